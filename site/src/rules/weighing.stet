@@ -1,0 +1,63 @@
+// What a count and a scale say about some stones.
+import json { Json }
+
+pub type Carats = Decimal(3)
+
+// These limits are far beyond any parcel. They keep a slip of the finger from overflowing a sum.
+pub type Weight = Carats where 0 <= it <= 10_000_000
+pub type Count = Int where 0 <= it <= 1_000_000_000
+
+// A scale rounds to the nearest step, so it can be wrong by half a step either way.
+pub table Scale    | step: Carats | places: Int {
+  hundredths       | 0.01         | 2
+  five_thousandths | 0.005        | 3
+  thousandths      | 0.001        | 3
+}
+
+pub data Weighing { stones: Count, weight: Weight, scale: Scale }
+pub Weighing is Json
+
+pub type Mistake = not_a_count | not_a_weight | between_steps(Scale)
+
+pub fn Mistake.message(self) -> Text {
+  match self {
+    :not_a_count => "Enter the number of stones as a whole number."
+    :not_a_weight => "Enter the weight in carats, such as 12.34."
+    :between_steps(scale) =>
+      "This scale reads in steps of {scale.show(scale.step)} ct. Read it again."
+  }
+}
+
+pub fn read_count(typed: Str) -> Count {
+  number = typed.trim().parse_digits(10) else fail Mistake.not_a_count
+  Count.of(number) else fail Mistake.not_a_count
+}
+
+// Reads a typed weight, and refuses one that this scale couldn't have shown.
+pub fn Scale.read(self, typed: Str) -> Weight {
+  claim if succeeds { result.units % @step.units == 0 }
+
+  number = with_decimal_point(typed.trim())
+  if not number.bytes.all(byte => byte.is_digit() or byte == '.') { fail Mistake.not_a_weight }
+  carats = Carats.read(number) else fail Mistake.not_a_weight
+  weight = Weight.of(carats) else fail Mistake.not_a_weight
+  if weight.units % @step.units != 0 { fail Mistake.between_steps(self) }
+  weight
+}
+
+// Some keypads only have a comma. One before three digits might mark thousands, so it's left there
+// to be refused.
+fn with_decimal_point(typed: Str) -> Text {
+  (whole, some(fraction)) = typed.cut(',') else return typed
+  if fraction.size == 3 { typed } else { "{whole}.{fraction}" }
+}
+
+// Writes a weight as this scale's display does. It never drops a digit other than a zero.
+pub fn Scale.show(self, weight: Carats) -> Text {
+  text = "{weight}"
+  if @places == 2 { text.strip_suffix("0") else text } else { text }
+}
+
+pub fn Weighing.weight_text(self) -> Text { "{@scale.show(@weight)} ct" }
+
+pub fn Weighing.text(self) -> Text { "{@stones.with_noun("stone", "stones")} · {@weight_text()}" }
