@@ -1,0 +1,94 @@
+// One comparison: the weighings of what went into a part of the sorting, and of what came out.
+import ./weighing { Carats, Weighing }
+
+// Half of the finest step needs a fourth decimal place.
+pub type Allowance = Decimal(4)
+
+pub data Balance { went_in: List<Weighing>, came_out: List<Weighing> }
+
+pub fn total_stones(weighings: [Weighing]) -> Int { weighings.sum(it => it.stones) }
+
+pub fn total_weight(weighings: [Weighing]) -> Carats {
+  Carats.units(weighings.sum(it => it.weight.units))
+}
+
+// Both differences are negative when less came out than went in.
+pub fn Balance.stone_difference(self) -> Int { total_stones(@came_out) - total_stones(@went_in) }
+
+pub fn Balance.weight_difference(self) -> Carats {
+  total_weight(@came_out) - total_weight(@went_in)
+}
+
+pub fn Balance.weighing_count(self) -> Int { @went_in.size + @came_out.size }
+
+// Each weighing in this comparison brings half a step of its own scale. Nothing else brings any.
+pub fn Balance.allowance(self) -> Allowance {
+  claim 2 * result.units == 10 * (@went_in + @came_out).sum(it => it.scale.step.units)
+
+  Allowance.units(5 * (total_steps(@went_in) + total_steps(@came_out)))
+}
+
+fn total_steps(weighings: [Weighing]) -> Int { weighings.sum(it => it.scale.step.units) }
+
+pub fn Balance.is_weight_allowed(self) -> Bool {
+  10 * @weight_difference().units.abs() <= @allowance().units
+}
+
+pub fn Balance.agrees(self) -> Bool {
+  spec counts_match = @went_in.sum(it => it.stones) == @came_out.sum(it => it.stones)
+  spec gap = @went_in.sum(it => it.weight.units) - @came_out.sum(it => it.weight.units)
+  spec steps = @went_in.sum(it => it.scale.step.units) + @came_out.sum(it => it.scale.step.units)
+  claim result == (counts_match and -steps <= 2 * gap <= steps)
+
+  @stone_difference() == 0 and @is_weight_allowed()
+}
+
+// What follows is about the harm that a wrong allowance would do, either way.
+
+// A weighing, with what the stones really weigh in billionths of a carat.
+pub data Actual { shown: Weighing, weight: Int }
+
+spec fn Actual.step(self) -> Int { @shown.scale.step.units * 1_000_000 }
+
+spec fn Actual.is_only_rounded(self) -> Bool {
+  -@step() <= 2 * (@shown.weight.units * 1_000_000 - @weight) <= @step()
+}
+
+spec fn shows(weighings: [Weighing], actuals: [Actual]) -> Bool {
+  weighings == actuals.map(it => it.shown) and every actual in actuals { actual.is_only_rounded() }
+}
+
+pub proof fn rounding_accuses_nobody(balance: Balance, went_in: [Actual], came_out: [Actual]) {
+  require shows(balance.went_in, went_in) and shows(balance.came_out, came_out)
+  require balance.went_in.sum(it => it.stones) == balance.came_out.sum(it => it.stones)
+  require went_in.sum(it => it.weight) == came_out.sum(it => it.weight)
+  claim balance.agrees()
+
+  rounding_adds_up(went_in)
+  rounding_adds_up(came_out)
+}
+
+// Rounding can hide a real loss or gain of at most one step for each weighing.
+pub proof fn rounding_hides_little(balance: Balance, went_in: [Actual], came_out: [Actual]) {
+  require shows(balance.went_in, went_in) and shows(balance.came_out, came_out)
+  require balance.agrees()
+
+  spec lost = went_in.sum(it => it.weight) - came_out.sum(it => it.weight)
+  spec steps = went_in.sum(it => it.step()) + came_out.sum(it => it.step())
+  claim -steps <= lost <= steps
+
+  rounding_adds_up(went_in)
+  rounding_adds_up(came_out)
+}
+
+proof fn rounding_adds_up(actuals: [Actual]) {
+  require every actual in actuals { actual.is_only_rounded() }
+
+  spec shown = actuals.map(it => it.shown)
+  spec steps = actuals.sum(it => it.step())
+  spec error = shown.sum(it => it.weight.units) * 1_000_000 - actuals.sum(it => it.weight)
+  claim steps == shown.sum(it => it.scale.step.units) * 1_000_000
+  claim -steps <= 2 * error <= steps
+
+  if actuals.size > 0 { rounding_adds_up(actuals[..actuals.size - 1]) }
+}
