@@ -1,0 +1,46 @@
+// A parcel's sorting, with the figures that were logged along the way.
+import json { Json }
+import ./sorting { Grade, Sorting }
+import ./weighing { Weighing }
+
+// A tray may be filled without being counted and weighed. A difference then can't be narrowed as
+// far.
+pub data NewTray { grade: Grade = Grade {}, logged: Weighing? = none }
+
+pub type Parcel {
+  pub readonly sorting: Sorting,
+  pub readonly issued: Weighing,
+  log: Map<Int, Weighing>,
+}
+
+pub Parcel is Json
+
+pub fn Parcel.new(reference: Str, issued: Weighing) -> Parcel {
+  Parcel { sorting: Sorting(reference), issued, log: Map() }
+}
+
+// Returns what a tray held when it was filled, if that was logged.
+pub fn Parcel.logged(self, tray: Int) -> Weighing? {
+  if tray == 0 { @issued } else { @log.get(tray) }
+}
+
+pub fn Parcel.sort(edit self, sources: [Int], filled: [NewTray]) {
+  first = @sorting.trays.size
+  @sorting.sort(sources, filled.map(tray => tray.grade))
+  for offset, tray in filled {
+    if tray.logged is some(weighing) { @log[first + offset] = weighing }
+  }
+}
+
+// Logs a tray's figures late, or mends ones that were mistyped.
+pub fn Parcel.set_logged(edit self, tray: Int, weighing: Weighing) {
+  require 0 <= tray < @sorting.trays.size
+
+  if tray == 0 { @issued = weighing } else { @log[tray] = weighing }
+}
+
+pub fn Parcel.undo_last_sort(edit self) {
+  @sorting.undo_last_sort()
+  remaining = @sorting.trays.size
+  @log.retain((tray, _) => tray < remaining)
+}
