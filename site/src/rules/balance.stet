@@ -34,11 +34,16 @@ pub fn Balance.is_weight_allowed(self) -> Bool {
   10 * @weight_difference().units.abs() <= @allowance().units
 }
 
+// This is the rule as the brief gives it. The counts match exactly, and the weights are within half
+// a step for each weighing.
+pub spec fn agree(went_in: [Weighing], came_out: [Weighing]) -> Bool {
+  gap = went_in.sum(it => it.weight.units) - came_out.sum(it => it.weight.units)
+  steps = went_in.sum(it => it.scale.step.units) + came_out.sum(it => it.scale.step.units)
+  went_in.sum(it => it.stones) == came_out.sum(it => it.stones) and -steps <= 2 * gap <= steps
+}
+
 pub fn Balance.agrees(self) -> Bool {
-  spec counts_match = @went_in.sum(it => it.stones) == @came_out.sum(it => it.stones)
-  spec gap = @went_in.sum(it => it.weight.units) - @came_out.sum(it => it.weight.units)
-  spec steps = @went_in.sum(it => it.scale.step.units) + @came_out.sum(it => it.scale.step.units)
-  claim result == (counts_match and -steps <= 2 * gap <= steps)
+  claim result == agree(@went_in, @came_out)
 
   @stone_difference() == 0 and @is_weight_allowed()
 }

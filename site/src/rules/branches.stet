@@ -44,6 +44,13 @@ pub fn single_tray(tray: Int) -> Branch {
 type Reach = next_weighings | bench
 
 pub fn all(parcel: Parcel) -> List<Branch> {
+  claim result.has(whole_parcel(parcel.sorting))
+  claim every tray in 0..parcel.sorting.trays.size {
+    if parcel.sorting.holds_stones(tray) and parcel.logged(tray) is not none {
+      result.has(single_tray(tray))
+    }
+  }
+
   var found: List<Branch> = [whole_parcel(parcel.sorting)]
   for tray in 0..parcel.sorting.trays.size {
     for branch in starting_at(parcel, tray) {

@@ -1,0 +1,84 @@
+import ./helpers { logged, two_branches, unlogged, weighed }
+import ./weighing { Count, Weight }
+
+// Each row has a tray of the first parcel, its count and its weight.
+fn found(rows: [(Int, Count, Weight)], parcel: Int = 0) -> List<Reading> {
+  rows.map(((tray, stones, weight)) => Reading {
+    tray: TrayId { parcel, tray },
+    round: 0,
+    weighing: weighed(stones, weight),
+    seal: "",
+    at: Moment.epoch(),
+  })
+}
+
+fn to_recheck(parcels: [Parcel], readings: [Reading]) -> Text {
+  plan_recheck(parcels, readings).due.map(tray => tray.code()).join(" ")
+}
+
+const all_there = found([(3, 4, 4), (4, 6, 6), (5, 5, 5), (6, 15, 15)])
+const one_short = found([(3, 4, 4), (4, 6, 6), (5, 4, 5), (6, 15, 15)])
+
+test "a parcel is accounted for only once every tray has been read" {
+  expect is_accounted_for(two_branches(), 0, all_there)
+  expect to_recheck([two_branches()], all_there) == ""
+  expect not is_accounted_for(two_branches(), 0, found([(3, 10, 10), (5, 20, 20)]))
+}
+
+test "a missing stone is narrowed to its branch" {
+  expect not is_accounted_for(two_branches(), 0, one_short)
+  expect to_recheck([two_branches()], one_short) == "A5 A6"
+}
+
+test "a logged tray narrows it further" {
+  var parcel = two_branches()
+  parcel.set_logged(6, weighed(15, 15))
+  expect to_recheck([parcel], one_short) == "A5"
+}
+
+test "opposite errors in two branches don't cancel" {
+  moved = found([(3, 5, 5), (4, 6, 6), (5, 4, 4), (6, 15, 15)])
+  expect not is_accounted_for(two_branches(), 0, moved)
+  expect to_recheck([two_branches()], moved) == "A3 A4 A5 A6"
+}
+
+test "opposite errors in two parcels don't cancel" {
+  parcels = [two_branches(), Parcel("Other", weighed(5, 5))]
+  expect to_recheck(parcels, one_short + found([(0, 6, 5)], parcel: 1)) == "A5 A6 B"
+}
+
+test "a branch can't borrow the allowance of other trays" {
+  // The whole parcel's five weighings would allow this 0.02 ct, but the branch's three don't.
+  light = found([(3, 4, 3.98), (4, 6, 6), (5, 5, 5), (6, 15, 15)])
+  expect to_recheck([two_branches()], light) == "A3 A4"
+}
+
+test "small losses that each fit one step's allowance are caught together" {
+  var parcel = Parcel("Shaved", weighed(9, 9))
+  parcel.sort([0], [logged(5, 5), logged(4, 4)])
+  parcel.sort([1], [logged(5, 4.99)])
+  expect to_recheck([parcel], found([(2, 4, 4), (3, 5, 4.98)])) == "A3"
+}
+
+test "a stone lost in a split leads to the trays that came of it" {
+  var parcel = Parcel("Dropped", weighed(9, 9))
+  parcel.sort([0], [logged(5, 5), logged(4, 4)])
+  parcel.sort([1], [logged(2, 2), logged(2, 2)])
+  expect to_recheck([parcel], found([(2, 4, 4), (3, 2, 2), (4, 2, 2)])) == "A3 A4"
+}
+
+test "a recheck takes the first reading's place, and adds no allowance" {
+  rechecked = one_short + found([(5, 5, 5), (6, 15, 15)])
+  expect is_accounted_for(two_branches(), 0, rechecked)
+  expect compare([two_branches()], rechecked)[0].balance.allowance() == 0.025
+}
+
+test "only a tray whose two readings differ is read a third time" {
+  twice = one_short + found([(5, 3, 5), (6, 15, 15.01)])
+  expect to_recheck([two_branches()], twice) == "A5"
+  expect to_recheck([two_branches()], twice + found([(5, 2, 5)])) == ""
+}
+
+test "codes go on past Z" {
+  expect [0, 25, 26, 27, 702].map(readings.parcel_letter) == ["A", "Z", "AA", "AB", "AAA"]
+}

@@ -1,0 +1,50 @@
+// What the sorter finds in each tray at the end of the shift.
+import ./balance { Balance }
+import ./weighing { Weighing }
+
+// Two readings that differ need a third to decide between them. Any more would let someone find
+// the expected figures by trying.
+pub const most_readings = 3
+
+pub data TrayId { parcel: Int, tray: Int }
+
+// Round 0 is the first weigh-back, and each later round is a recheck.
+pub data Reading { tray: TrayId, round: Int, weighing: Weighing, seal: Text, at: Moment }
+
+// Parcels are lettered A to Z, and then AA, AB and so on.
+pub fn parcel_letter(parcel: Int) -> Text {
+  last = "{Char(u8(65 + parcel % 26))}"
+  if parcel < 26 { last } else { parcel_letter(parcel / 26 - 1) + last }
+}
+
+// Parcel A is sorted into the trays A1, A2 and so on.
+pub fn TrayId.code(self) -> Text {
+  if @tray == 0 { parcel_letter(@parcel) } else { "{parcel_letter(@parcel)}{@tray}" }
+}
+
+pub fn of_tray(readings: [Reading], tray: TrayId) -> List<Reading> {
+  readings.filter(reading => reading.tray == tray)
+}
+
+// Returns the weighing that's compared with the log. Earlier ones are only kept on record.
+pub fn latest(readings: [Reading], tray: TrayId) -> Weighing? {
+  claim (result is none) == (every reading in readings { reading.tray != tray })
+  claim every at, reading in readings {
+    if reading.tray == tray
+        and every later in at + 1..readings.size { readings[later].tray != tray } {
+      result == reading.weighing
+    }
+  }
+
+  readings.last_where(reading => reading.tray == tray)?.weighing
+}
+
+// Another reading of a settled tray would tell us nothing new.
+pub fn is_settled(readings: [Reading], tray: TrayId) -> Bool {
+  claim if readings.count(it => it.tray == tray) >= most_readings { result }
+  claim if readings.count(it => it.tray == tray) < 2 { not result }
+
+  taken = of_tray(readings, tray)
+  [first, second] = taken else return taken.size >= most_readings
+  Balance { went_in: [first.weighing], came_out: [second.weighing] }.agrees()
+}
