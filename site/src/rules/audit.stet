@@ -17,6 +17,16 @@ pub fn balance_of(parcel: Parcel, number: Int, branch: Branch, readings: [Readin
   }
 }
 
+pub fn is_balanced(parcels: [Parcel], readings: [Reading]) -> Bool {
+  claim result == (every number, parcel in parcels { is_accounted_for(parcel, number, readings) })
+
+  for number, parcel in parcels {
+    if not is_accounted_for(parcel, number, readings) { return false }
+  }
+
+  true
+}
+
 pub fn is_accounted_for(parcel: Parcel, number: Int, readings: [Reading]) -> Bool {
   claim if result { is_all_back(parcel, number, readings) }
   claim if result {

@@ -1,0 +1,168 @@
+// One sorter's shift, from the first parcel to the verdict.
+import json { Json }
+import ./audit
+import ./parcel { NewTray, Parcel }
+import ./readings { Reading, TrayId, most_readings }
+import ./sorting { Sorting }
+import ./weighing { Scale, Weighing }
+
+pub type Outcome = balanced | referred | stopped
+pub type Stage = sorting | weighing | closed(Outcome)
+
+pub type LogEntry =
+  | issue(reference: Text, weighing: Weighing)
+  | sort(parcel: Int, sources: List<Int>, filled: List<NewTray>)
+  | figures(tray: TrayId, weighing: Weighing)
+  | undo_sort(parcel: Int)
+  | withdraw(parcel: Int)
+
+pub table Refusal | message: Str {
+  out_of_date     | "The shift has moved on, perhaps in another tab, so that wasn't saved."
+  no_seal         | "Enter the number that's printed on the seal."
+  seal_used       | "That seal has been used already in this shift. Take a new one."
+}
+
+pub type Shift {
+  pub readonly sorter: Text,
+  pub readonly scale: Scale,
+  pub readonly started: Moment,
+  // This is private so that a view can only get the expected figures from `figures`.
+  parcels: List<Parcel> = [],
+  pub readonly stage: Stage = :sorting,
+  pub readonly readings: List<Reading> = [],
+  pub readonly round: Int = 0,
+  pub readonly suspected: List<TrayId> = [],
+  pub readonly due: List<TrayId> = [],
+}
+  // There's no way back to the log once a tray has been read.
+  claim if @stage == :sorting { @readings.size == 0 }
+  // allow(slow-guard): One person reads only so many trays in a shift.
+  claim every tray in @due { @readings.count(it => it.tray == tray) < most_readings }
+  // allow(slow-guard): The same goes for this one.
+  claim every reading in @readings {
+    @readings.count(it => it.tray == reading.tray) <= most_readings
+  }
+  // Readings are only ever added.
+  claim every method { keeps_readings(old self, self) }
+  claim every method {
+    if (old self).stage != :sorting { identical(@parcels, (old self).parcels) }
+  }
+  claim every method {
+    if (old self).stage is :closed(_) { identical(self, old self) }
+  }
+  claim every method {
+    if @stage == :closed(:balanced) and (old self).stage != @stage {
+      is_all_accounted_for(@parcels, @readings)
+    }
+  }
+
+pub Shift is Json
+
+spec fn keeps_readings(was: Shift, now: Shift) -> Bool {
+  was.readings.size <= now.readings.size
+    and every at, reading in was.readings { now.readings[at] == reading }
+}
+
+// Each parcel has to be whole by itself.
+spec fn is_all_accounted_for(parcels: [Parcel], taken: [Reading]) -> Bool {
+  every number, parcel in parcels {
+    audit.is_all_back(parcel, number, taken) and every tray in parcel.sorting.on_bench() {
+      audit.matches_own_log(parcel, TrayId { parcel: number, tray }, taken)
+    }
+  }
+}
+
+pub fn Shift.new(sorter: Str, scale: Scale, started: Moment) -> Shift {
+  Shift { sorter, scale, started }
+}
+
+// Returns the parcels with their logged figures, which are hidden for all of the weigh-back.
+pub fn Shift.figures(self) -> List<Parcel>? {
+  claim (result is none) == (@stage == :weighing)
+
+  if @stage == :weighing { none } else { @parcels }
+}
+
+pub fn Shift.sortings(self) -> List<Sorting> { @parcels.map(parcel => parcel.sorting) }
+
+// Only the last parcel can go, since the others' letters are already on their trays.
+pub fn Shift.can_withdraw(self, parcel: Int) -> Bool {
+  parcel == @parcels.size - 1 and @parcels.last()?.sorting.trays.size == 1
+}
+
+pub fn Shift.log(edit self, entry: LogEntry) {
+  if @stage != :sorting { fail Refusal.out_of_date }
+  match entry {
+    :issue(reference, weighing) => @parcels.push(Parcel(reference, weighing))
+    :sort(number, sources, filled) => {
+      edit parcel = @parcels.get(number) else fail Refusal.out_of_date
+      parcel.sort(sources, filled) catch _ { fail Refusal.out_of_date }
+    }
+    :figures(id, weighing) => {
+      edit parcel = @parcels.get(id.parcel) else fail Refusal.out_of_date
+      if not 0 <= id.tray < parcel.sorting.trays.size { fail Refusal.out_of_date }
+      parcel.set_logged(id.tray, weighing)
+    }
+    :undo_sort(number) => {
+      edit parcel = @parcels.get(number) else fail Refusal.out_of_date
+      parcel.undo_last_sort()
+    }
+    :withdraw(number) => {
+      if not @can_withdraw(number) { fail Refusal.out_of_date }
+      _ = @parcels.pop()
+    }
+  }
+}
+
+pub fn Shift.begin_weigh_back(edit self) {
+  if @stage != :sorting or @parcels.is_empty() { fail Refusal.out_of_date }
+  @stage = :weighing
+  @due = audit.on_bench(@parcels)
+}
+
+pub fn Shift.return_to_sorting(edit self) {
+  if @stage != :weighing or not @readings.is_empty() { fail Refusal.out_of_date }
+  @stage = :sorting
+  @due = []
+}
+
+// Ends the weigh-back early, for something that only a supervisor can settle.
+pub fn Shift.stop(edit self) {
+  if @stage != :weighing { fail Refusal.out_of_date }
+  @stage = :closed(:stopped)
+}
+
+// Nothing is compared until a round's last tray, so no single reading gets an answer.
+pub fn Shift.record(edit self, reading: Reading) {
+  spec is_due =
+    old @stage == :weighing and reading.round == old @round and (old @due).has(reading.tray)
+  spec is_new_seal = not reading.seal.is_empty()
+    and every it in old @readings { it.seal != reading.seal }
+  claim succeeds == (is_due and is_new_seal)
+  claim if fails { identical(self, old self) } else { @readings == old @readings + [reading] }
+
+  if @stage != :weighing or reading.round != @round or not @due.has(reading.tray) {
+    fail Refusal.out_of_date
+  }
+
+  if reading.seal.is_empty() { fail Refusal.no_seal }
+  if @readings.any(it => it.seal == reading.seal) { fail Refusal.seal_used }
+
+  @readings.push(reading)
+  @due.retain(tray => tray != reading.tray)
+  if @due.is_empty() { @end_round() }
+}
+
+fn Shift.end_round(edit self) {
+  require @stage == :weighing
+
+  if audit.is_balanced(@parcels, @readings) {
+    @stage = :closed(:balanced)
+    return
+  }
+
+  recheck = audit.plan_recheck(@parcels, @readings)
+  @suspected = recheck.suspected
+  @due = recheck.due
+  if @due.is_empty() { @stage = :closed(:referred) } else { @round += 1 }
+}

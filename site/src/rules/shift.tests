@@ -1,0 +1,97 @@
+import ./helpers { logged, weighed }
+import ./weighing { Count, Weight }
+
+// A1 should have 4 stones of 4 ct, and A2 should have 6 of 6 ct.
+fn weighing_back() -> Shift {
+  var shift = Shift("Naledi", :hundredths, Moment.epoch())
+  shift.log(:issue("P-1", weighed(10, 10)))
+  shift.log(:sort(0, [0], [logged(4, 4), logged(6, 6)]))
+  shift.begin_weigh_back()
+  shift
+}
+
+fn Shift.reading(self, tray: Int, stones: Count, weight: Weight) -> Reading {
+  id = TrayId { parcel: 0, tray }
+  Reading {
+    tray: id,
+    round: @round,
+    weighing: weighed(stones, weight),
+    seal: "S{@readings.size}",
+    at: @started,
+  }
+}
+
+fn Shift.find(edit self, tray: Int, stones: Count, weight: Weight) {
+  @record(@reading(tray, stones, weight))
+}
+
+test "a shift balances when every tray agrees, and its figures are hidden until then" {
+  var shift = weighing_back()
+  shift.find(2, 6, 6.01)
+  expect shift.figures() is none
+  shift.find(1, 4, 4)
+  expect shift.stage == :closed(:balanced) and shift.figures() is not none
+}
+
+test "a recheck mends a miscount, and keeps it on record" {
+  var shift = weighing_back()
+  shift.find(1, 3, 4)
+  expect shift.suspected.is_empty()
+  shift.find(2, 6, 6)
+  expect shift.round == 1 and shift.due.map(it => it.code()) == ["A1"] and shift.figures() is none
+  shift.find(1, 4, 4)
+  expect shift.stage == :closed(:balanced)
+  expect shift.readings.map(it => it.weighing.stones) == [3, 6, 4]
+}
+
+test "a difference that a recheck confirms is referred" {
+  var shift = weighing_back()
+  shift.find(2, 6, 6)
+  for _ in 0..2 { shift.find(1, 3, 3) }
+  expect shift.stage == :closed(:referred)
+}
+
+test "guessing ends after three readings" {
+  var shift = weighing_back()
+  shift.find(2, 6, 6)
+  for guess in 1..=3 { shift.find(1, guess, 4) }
+  expect shift.stage == :closed(:referred)
+  expect shift.find(1, 4, 4) fails Refusal.out_of_date
+}
+
+test "a reading is refused twice over, from an earlier round, or without a new seal" {
+  var shift = weighing_back()
+  stale = Reading { ..shift.reading(1, 4, 4), seal: "X" }
+  shift.find(1, 3, 4)
+  expect shift.record(stale) fails Refusal.out_of_date
+  expect shift.record(Reading { ..shift.reading(2, 6, 6), seal: "S0" }) fails Refusal.seal_used
+  expect shift.record(Reading { ..shift.reading(2, 6, 6), seal: "" }) fails Refusal.no_seal
+  shift.find(2, 6, 6)
+  expect shift.record(stale) fails Refusal.out_of_date
+}
+
+test "the log reopens only before the first reading" {
+  var shift = weighing_back()
+  expect shift.log(:undo_sort(0)) fails Refusal.out_of_date
+  shift.return_to_sorting()
+  shift.begin_weigh_back()
+  shift.find(1, 4, 4)
+  expect shift.return_to_sorting() fails Refusal.out_of_date
+}
+
+test "only the last parcel can be withdrawn, and only before it's sorted" {
+  var shift = weighing_back()
+  shift.return_to_sorting()
+  shift.log(:issue("P-2", weighed(1, 1)))
+  shift.log(:issue("P-3", weighed(1, 1)))
+  expect shift.log(:withdraw(1)) fails Refusal.out_of_date
+  shift.log(:withdraw(2))
+  shift.log(:withdraw(1))
+  expect shift.log(:withdraw(0)) fails Refusal.out_of_date
+}
+
+test "a shift reads back as it was saved" {
+  var shift = weighing_back()
+  shift.find(1, 3, 4)
+  expect json.decode<Shift>(json.encode(shift)) == shift
+}
