@@ -1,0 +1,41 @@
+.bar,
+main {
+  padding-inline: max(1rem, (100% - 76rem) / 2);
+}
+
+.bar {
+  display: flex;
+  align-items: center;
+  justify-content: space-between;
+  padding-block: 0.7rem;
+  border-bottom: 3px solid var(--sky);
+  background: var(--ink);
+  color: #b4c6da;
+  font-size: 0.85rem;
+}
+
+.bar a {
+  display: flex;
+  align-items: center;
+  gap: 0.5rem;
+  color: #fff;
+  font: 600 1.25rem var(--font-heading);
+  text-decoration: none;
+}
+
+main {
+  gap: 1.25rem;
+  padding-block: 1.5rem 3rem;
+}
+
+@media (width < 32rem) {
+  .bar span {
+    display: none;
+  }
+}
+
+@media print {
+  .bar {
+    display: none;
+  }
+}

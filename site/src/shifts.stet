@@ -1,0 +1,25 @@
+// The shifts that are saved in this browser.
+import json { Json }
+import page
+import router
+import storage
+import ./rules/shift { Shift }
+import ./rules/weighing { Scale }
+
+pub data Saved { key id: Text, shift: Shift }
+Saved is Json
+
+live store = storage.records<Saved>("shifts", shows_notice: false)
+
+pub live newest_first = @store.all.values().sorted_by(saved => saved.shift.started).reversed()
+pub live is_loading = @store.is_loading
+pub live cannot_save = @store.has_failed or @store.is_unavailable
+pub live unreadable_count = @store.unreadable.size
+
+pub fn find(id: Str) -> Saved? { @store.all.get(id) }
+
+pub fn start(sorter: Str, scale: Scale) {
+  id = "{page.uuid()}"
+  @store.set(id, Saved { id, shift: Shift(sorter, scale, Clock.now()) })
+  router.push("?shift={id}")
+}

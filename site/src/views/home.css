@@ -1,0 +1,26 @@
+.hero {
+  display: grid;
+  grid-template-columns: repeat(auto-fit, minmax(min(24rem, 100%), 1fr));
+  align-items: center;
+  gap: 1.5rem 3rem;
+  padding-block: 1rem;
+}
+
+h1 {
+  font-size: clamp(2rem, 4.5vw, 3.2rem);
+  line-height: 1.05;
+}
+
+h2 {
+  font-size: 1.35rem;
+}
+
+.lead {
+  color: var(--muted-foreground);
+  font-size: 1.1rem;
+}
+
+.columns {
+  align-items: stretch;
+  gap: 1.25rem;
+}

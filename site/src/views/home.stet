@@ -1,0 +1,78 @@
+// The first screen, where a shift is started or picked up again.
+import locale
+import ../rules/shift { Stage }
+import ../rules/weighing { Scale }
+import ../shifts
+import ./fields { Problem, ScaleField }
+
+pub view Home() {
+  <section class="hero">
+    <div class="stack">
+      <p class="eyebrow">"Diamond parcel weigh-back"</p>
+      <h1>"Account for every stone before you leave the bench."</h1>
+      <p class="lead">
+        "Log each split as you sort. At the end of the shift, follow the prompts to zero, weigh, count and seal each tray. If anything disagrees, you recheck only the branch that it's in."
+      </p>
+    </div>
+  </section>
+  <div class="columns"><StartForm/></div>
+  if shifts.unreadable_count > 0 {
+    <p class="alert warning">
+      "{shifts.unreadable_count.with_noun("saved shift", "saved shifts")} couldn't be read."
+    </p>
+  }
+  if not shifts.newest_first.is_empty() { <SavedShifts/> }
+}
+
+view StartForm() {
+  var sorter = ""
+  var scale = Scale.hundredths
+  var problem: Text? = none
+
+  fn start() {
+    if @sorter.is_blank() {
+      @problem = "Enter your name, which goes on the record."
+    } else {
+      shifts.start(@sorter.trim(), @scale)
+    }
+  }
+
+  <form class="card" on.submit={start()}>
+    <h2>"Start a shift"</h2>
+    <label>"Sorter" <input autocomplete="name" maxlength="60" value={edit @sorter}/></label>
+    <ScaleField label="Your bench scale reads to" scale={edit @scale}/>
+    <Problem message={@problem}/>
+    <button class="primary">"Start the shift"</button>
+  </form>
+}
+
+table status(stage: Stage) -> (Str, Literal) {
+  :sorting           => ("Sorting", "primary")
+  :weighing          => ("Weighing back", "warning")
+  :closed(:balanced) => ("Balanced", "success")
+  :closed(:referred) => ("Referred", "danger")
+  :closed(:stopped)  => ("Stopped", "danger")
+}
+
+view SavedShifts() {
+  <section class="card stack">
+    <h2>"Shifts in this browser"</h2>
+    <ul class="list">
+      for saved in shifts.newest_first {
+        (label, tone) = status(saved.shift.stage)
+        references = saved.shift.sortings().map(sorting => sorting.reference)
+        <li>
+          <div>
+            <a href="?shift={saved.id}">
+              "{saved.shift.sorter}, {locale.date_time(saved.shift.started)}"
+            </a>
+            <small>
+              if references.is_empty() { "No parcels" } else { {references.join(", ")} }
+            </small>
+          </div>
+          <span class="badge {tone}">{label}</span>
+        </li>
+      }
+    </ul>
+  </section>
+}
