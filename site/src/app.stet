@@ -1,4 +1,6 @@
 import icons { Icon }
+import widgets/dialog
+import widgets/toasts
 import ./shifts
 import ./views/home { Home }
 import ./views/log { SortingLog }
@@ -16,6 +18,8 @@ view Frame(children: view()) {
     }
     children()
   </main>
+  <dialog.ConfirmDialog/>
+  <toasts.ToastList/>
 }
 
 // The shift's id is in the query, so the page needs no routing from whatever serves it.

@@ -3,7 +3,7 @@ import json { Json }
 import page
 import router
 import storage
-import ./rules/shift { Shift }
+import ./rules/shift { LogEntry, Refusal, Shift }
 import ./rules/weighing { Scale }
 
 pub data Saved { key id: Text, shift: Shift }
@@ -23,3 +23,10 @@ pub fn start(sorter: Str, scale: Scale) {
   @store.set(id, Saved { id, shift: Shift(sorter, scale, Clock.now()) })
   router.push("?shift={id}")
 }
+
+// Changes the newest saved version of a shift, which another tab may have moved on.
+fn change(id: Str, step: fn(edit Shift) fails Refusal) {
+  if not @store.change(id, saved => step(edit saved.shift)) { fail Refusal.out_of_date }
+}
+
+pub fn log(id: Str, entry: LogEntry) { change(id, shift => shift.log(entry)) }

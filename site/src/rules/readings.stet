@@ -22,6 +22,10 @@ pub fn TrayId.code(self) -> Text {
   if @tray == 0 { parcel_letter(@parcel) } else { "{parcel_letter(@parcel)}{@tray}" }
 }
 
+pub fn codes(parcel: Int, trays: [Int]) -> Text {
+  trays.map(tray => TrayId { parcel, tray }.code()).join(" + ")
+}
+
 pub fn of_tray(readings: [Reading], tray: TrayId) -> List<Reading> {
   readings.filter(reading => reading.tray == tray)
 }

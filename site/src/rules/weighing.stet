@@ -17,11 +17,12 @@ pub table Scale    | step: Carats | places: Int {
 pub data Weighing { stones: Count, weight: Weight, scale: Scale }
 pub Weighing is Json
 
-pub type Mistake = not_a_count | not_a_weight | between_steps(Scale)
+pub type Mistake = not_a_count | no_stones | not_a_weight | between_steps(Scale)
 
 pub fn Mistake.message(self) -> Text {
   match self {
     :not_a_count => "Enter the number of stones as a whole number."
+    :no_stones => "There has to be at least one stone."
     :not_a_weight => "Enter the weight in carats, such as 12.34."
     :between_steps(scale) =>
       "This scale reads in steps of {scale.show(scale.step)} ct. Read it again."
@@ -61,3 +62,16 @@ pub fn Scale.show(self, weight: Carats) -> Text {
 pub fn Weighing.weight_text(self) -> Text { "{@scale.show(@weight)} ct" }
 
 pub fn Weighing.text(self) -> Text { "{@stones.with_noun("stone", "stones")} · {@weight_text()}" }
+
+// A count and a weight for the log, as they're being typed.
+pub data Typed { stones: Text = "", weight: Text = "" }
+
+pub fn Weighing.typed(self) -> Typed { Typed { stones: "{@stones}", weight: @scale.show(@weight) } }
+
+pub fn Typed.is_blank(self) -> Bool { @stones.is_blank() and @weight.is_blank() }
+
+pub fn Typed.read(self, scale: Scale) -> Weighing {
+  stones = read_count(@stones)
+  if stones == 0 { fail Mistake.no_stones }
+  Weighing { stones, weight: scale.read(@weight), scale }
+}

@@ -1,5 +1,6 @@
 // Fields that several forms share.
-import ../rules/weighing { Scale }
+import widgets/dialog
+import ../rules/weighing { Scale, Typed }
 
 pub view ScaleField(label: Str, edit scale: Scale) {
   <label>
@@ -14,4 +15,31 @@ pub view ScaleField(label: Str, edit scale: Scale) {
 
 pub view Problem(message: Text?) {
   if message is some(text) { <p class="alert danger" role="alert">{text}</p> }
+}
+
+pub view FigureFields(edit typed: Typed, edit scale: Scale) {
+  <div class="columns">
+    <label>
+      "Stones" <input inputmode="numeric" autocomplete="off" value={edit @typed.stones}/>
+    </label>
+    <label>
+      "Carats" <input inputmode="decimal" autocomplete="off" value={edit @typed.weight}/>
+    </label>
+  </div>
+  <ScaleField label="Weighed on a scale that reads to" scale={edit @scale}/>
+}
+
+// A stray click outside doesn't close this, since that would lose what's been typed.
+pub view FormDialog(title: Str, accept: Str, problem: Text?, children: view(), on.save, on.close) {
+  <dialog.AlertDialog class="form-dialog" aria-label={title} on.close={on.close()}>
+    <form on.submit={on.save()}>
+      <h2>{title}</h2>
+      children()
+      <Problem message={problem}/>
+      <footer>
+        <button type="button" on.click={on.close()}>"Cancel"</button>
+        <button class="primary">{accept}</button>
+      </footer>
+    </form>
+  </dialog.AlertDialog>
 }

@@ -1,7 +1,70 @@
 // The screen for during the shift, on which parcels and their splits are logged.
-import ../rules/shift { Shift }
+import icons { Icon }
+import widgets/dialog
+import widgets/toasts
+import ../rules/parcel { Parcel }
+import ../rules/readings { TrayId, parcel_letter }
+import ../rules/shift { LogEntry, Shift }
+import ../shifts
+import ./figures_dialogs { FiguresDialog, IssueDialog }
 import ./heading { ShiftHeading }
+import ./log_table { LogTable }
 
 pub view SortingLog(id: Str, shift: Shift) {
-  <ShiftHeading key={id} title="Sorting log" shift={shift}></ShiftHeading>
+  var is_adding = false
+  live parcels = shift.figures() else []
+
+  <ShiftHeading title="Sorting log" shift={shift}>
+    <button on.click={@is_adding = true}><Icon name={icons.plus}/>"Add a parcel"</button>
+  </ShiftHeading>
+  if @parcels.is_empty() {
+    <p class="card empty">
+      "Add the parcel that you were issued, with the count and weight on its slip."
+    </p>
+  }
+  for number, parcel in @parcels key number {
+    <ParcelLog id={id} shift={shift} parcel={parcel} number={number}/>
+  }
+  if @is_adding {
+    <IssueDialog id={id} bench_scale={shift.scale} on.close={@is_adding = false}/>
+  }
+}
+
+view ParcelLog(id: Str, shift: Shift, parcel: Parcel, number: Int) {
+  var editing: Int? = none
+  live letter = parcel_letter(number)
+
+  action take_back(question: Text, entry: LogEntry) {
+    skip if running
+
+    if await dialog.confirm(question, accept: "Take it out", is_destructive: true) {
+      shifts.log(id, entry) catch refusal { toasts.show(refusal.message, kind: :error) }
+    }
+  }
+
+  <section class="card stack">
+    <header class="row">
+      <h2>"Parcel {@letter} · {parcel.sorting.reference}"</h2>
+      <div class="row end">
+        if shift.can_withdraw(number) {
+          <button
+            class="ghost"
+            on.click={take_back("Take parcel {@letter} out of the log?", :withdraw(number))}
+          >
+            "Remove parcel"
+          </button>
+        }
+      </div>
+    </header>
+    <LogTable parcel={parcel} number={number} on.edit={@editing = value}/>
+  </section>
+  if @editing is some(tray) {
+    <FiguresDialog
+      id={id}
+      tray={TrayId { parcel: number, tray }}
+      logged={parcel.logged(tray)}
+      bench_scale={shift.scale}
+      on.close={@editing = none}
+    />
+  }
 }

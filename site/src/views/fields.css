@@ -1,0 +1,9 @@
+.columns {
+  --column-width: 7rem;
+  gap: 1rem;
+}
+
+.form-dialog {
+  width: 40rem;
+  max-width: calc(100vw - 1.5rem);
+}

@@ -1,0 +1,59 @@
+// The forms that log one count and weight.
+import ../rules/readings { TrayId }
+import ../rules/weighing { Scale, Typed, Weighing }
+import ../shifts
+import ./fields { FigureFields, FormDialog }
+
+pub view IssueDialog(id: Str, bench_scale: Scale, on.close) {
+  var reference = ""
+  var typed = Typed {}
+  var scale = bench_scale
+  var problem: Text? = none
+
+  fn refuse(reason: Str) { @problem = reason }
+
+  fn save() {
+    if @reference.is_blank() { return refuse("Enter the reference from the parcel's slip.") }
+    weighing = @typed.read(@scale) catch mistake { return refuse(mistake.message()) }
+    shifts.log(id, :issue(@reference.trim(), weighing)) catch refusal {
+      return refuse(refusal.message)
+    }
+
+    on.close()
+  }
+
+  <FormDialog
+    title="What does the parcel's slip say?"
+    accept="Add parcel"
+    problem={@problem}
+    on.save={save()}
+    on.close={on.close()}
+  >
+    <label>"Reference" <input autocomplete="off" maxlength="30" value={edit @reference}/></label>
+    <FigureFields typed={edit @typed} scale={edit @scale}/>
+  </FormDialog>
+}
+
+pub view FiguresDialog(id: Str, tray: TrayId, logged: Weighing?, bench_scale: Scale, on.close) {
+  var typed = logged?.typed() else Typed {}
+  var scale = logged?.scale else bench_scale
+  var problem: Text? = none
+
+  fn refuse(reason: Str) { @problem = reason }
+
+  fn save() {
+    weighing = @typed.read(@scale) catch mistake { return refuse(mistake.message()) }
+    shifts.log(id, :figures(tray, weighing)) catch refusal { return refuse(refusal.message) }
+    on.close()
+  }
+
+  <FormDialog
+    title="Figures for {tray.code()}"
+    accept="Save"
+    problem={@problem}
+    on.save={save()}
+    on.close={on.close()}
+  >
+    <FigureFields typed={edit @typed} scale={edit @scale}/>
+  </FormDialog>
+}
