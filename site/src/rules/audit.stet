@@ -2,7 +2,7 @@
 import ./balance { Balance }
 import ./branches { Branch }
 import ./parcel { Parcel }
-import ./readings { Reading, TrayId, is_settled, latest }
+import ./readings { Reading, TrayId, codes, is_settled, latest }
 
 // No comparison spans two parcels, so an error in one can't cancel an error in another.
 pub data Comparison { parcel: Int, branch: Branch, balance: Balance }
@@ -92,6 +92,13 @@ pub fn Comparison.is_part_of(self, wider: Comparison) -> Bool {
   @parcel == wider.parcel and @branch.is_part_of(wider.branch)
 }
 
+// Names a comparison by its trays, as in "A1 → A3 + A4".
+pub fn Comparison.text(self) -> Text {
+  from = codes(@parcel, @branch.entering)
+  to = codes(@parcel, (@branch.passed_on + @branch.on_bench).sorted())
+  if from == to { from } else { "{from} → {to}" }
+}
+
 pub fn Comparison.ids(self, trays: [Int]) -> List<TrayId> {
   trays.map(tray => TrayId { parcel: @parcel, tray })
 }
@@ -102,6 +109,11 @@ pub fn narrowest(comparisons: [Comparison]) -> List<Comparison> {
 
   disagreeing = comparisons.filter(it => not it.balance.agrees())
   disagreeing.filter(wide => not disagreeing.any(narrow => narrow.is_part_of(wide)))
+}
+
+// Returns the splits whose logged figures disagree among themselves, which no reading can mend.
+pub fn mismatches_in_log(parcels: [Parcel]) -> List<Comparison> {
+  narrowest(compare(parcels, []).filter(it => it.branch.on_bench.is_empty()))
 }
 
 // `suspected` has all the trays of the branches in doubt, and `due` those to open again.

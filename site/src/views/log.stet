@@ -2,6 +2,7 @@
 import icons { Icon }
 import widgets/dialog
 import widgets/toasts
+import ../rules/audit
 import ../rules/parcel { Parcel }
 import ../rules/readings { TrayId, parcel_letter }
 import ../rules/shift { LogEntry, Shift }
@@ -9,6 +10,7 @@ import ../shifts
 import ./figures_dialogs { FiguresDialog, IssueDialog }
 import ./heading { ShiftHeading }
 import ./log_table { LogTable }
+import ./sort_dialog { SortDialog }
 
 pub view SortingLog(id: Str, shift: Shift) {
   var is_adding = false
@@ -22,6 +24,11 @@ pub view SortingLog(id: Str, shift: Shift) {
       "Add the parcel that you were issued, with the count and weight on its slip."
     </p>
   }
+  for mismatch in audit.mismatches_in_log(@parcels) key mismatch.text() {
+    <p class="alert warning">
+      "The figures for {mismatch.text()} don't add up. Look for a typing mistake or a dropped stone now, or the shift will go to a supervisor."
+    </p>
+  }
   for number, parcel in @parcels key number {
     <ParcelLog id={id} shift={shift} parcel={parcel} number={number}/>
   }
@@ -32,6 +39,7 @@ pub view SortingLog(id: Str, shift: Shift) {
 
 view ParcelLog(id: Str, shift: Shift, parcel: Parcel, number: Int) {
   var editing: Int? = none
+  var is_sorting = false
   live letter = parcel_letter(number)
 
   action take_back(question: Text, entry: LogEntry) {
@@ -54,10 +62,34 @@ view ParcelLog(id: Str, shift: Shift, parcel: Parcel, number: Int) {
             "Remove parcel"
           </button>
         }
+        if parcel.sorting.trays.size > 1 {
+          <button
+            class="ghost"
+            aria-label="Undo last split of {@letter}"
+            on.click={take_back(
+              "Take parcel {@letter}'s last split out of the log?",
+              :undo_sort(number),
+            )}
+          >
+            <Icon name={icons.undo_2}/>"Undo last split"
+          </button>
+        }
+        <button aria-label="Split or regroup {@letter}" on.click={@is_sorting = true}>
+          <Icon name={icons.split}/>"Split or regroup"
+        </button>
       </div>
     </header>
     <LogTable parcel={parcel} number={number} on.edit={@editing = value}/>
   </section>
+  if @is_sorting {
+    <SortDialog
+      id={id}
+      sorting={parcel.sorting}
+      number={number}
+      scale={shift.scale}
+      on.close={@is_sorting = false}
+    />
+  }
   if @editing is some(tray) {
     <FiguresDialog
       id={id}

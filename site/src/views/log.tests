@@ -1,5 +1,5 @@
-import test_tabs { role }
-import ./steps { add_parcel, rows, start_shift }
+import test_tabs { css, open_tab, role }
+import ./steps { add_parcel, rows, sort, sorted_shift, start_shift }
 
 with test_tabs
 
@@ -31,4 +31,59 @@ test "a slip that's mistyped is explained, and what was typed stays" {
   expect tab.texts(role(:alert)) == ["This scale reads in steps of 0.01 ct. Read it again."]
   tab.click("Cancel")
   expect rows(tab, "main", 6).is_empty()
+}
+
+test "splits and a regrouping are listed, and the last can be undone" {
+  tab = sorted_shift()
+  before = rows(tab, "main", 6)
+  sort(tab, "A", ["A4", "A2"], [("A5", "50", "40")])
+  expect rows(tab, "main", 6) == [
+    "A | Mixed | Issued | 83 | 69.83 | Emptied",
+    "A1 | Mixed | A | 46 | 41.19 | Emptied",
+    "A2 | Mixed | A | 37 | 28.64 | Emptied",
+    "A3 | Mixed | A1 | – | – | On the bench",
+    "A4 | Mixed | A1 | – | – | Emptied",
+    "A5 | Mixed | A2 + A4 | 50 | 40.00 | On the bench",
+  ]
+  tab.click("Undo last split of A")
+  tab.click("Take it out")
+  expect rows(tab, "main", 6) == before
+}
+
+test "removing a tray from the form keeps what was typed for the others" {
+  tab = start_shift()
+  add_parcel(tab, "JWA-1", "10", "10")
+  tab.click("Split or regroup A")
+  tab.type("Color of A2", "Cape")
+  tab.type("Size of A2", "+11")
+  tab.click("Remove A1")
+  tab.click("Log it")
+  expect rows(tab, "main", 6)[1..] == ["A1 | Cape +11 | A | – | – | On the bench"]
+}
+
+test "a split needs a source, and both of a tray's figures or neither" {
+  tab = sorted_shift()
+  sort(tab, "A", [], [("A5", "", ""), ("A6", "4", "")])
+  expect tab.texts(role(:alert)) == ["Tick the trays that you tipped out."]
+  tab.click("Tip out A2")
+  tab.click("Log it")
+  expect tab.texts(role(:alert)) == ["A6: Enter the weight in carats, such as 12.34."]
+}
+
+test "a split that doesn't add up is logged as it is, with a warning" {
+  tab = sorted_shift()
+  expect tab.count(css(".alert")) == 0
+  sort(tab, "A", ["A2"], [("A5", "30", "20"), ("A6", "6", "8.64")])
+  expect tab.has_text(css(".alert"), "The figures for A2 → A5 + A6 don't add up.")
+}
+
+test "two tabs can't both empty one tray" {
+  first = sorted_shift()
+  second = open_tab(first.address())
+  second.click("Split or regroup A")
+  second.click("Tip out A2")
+  sort(first, "A", ["A2"], [("A5", "", "")])
+  second.click("Log it")
+  expect second.has_text(role(:alert), "The shift has moved on")
+  expect rows(first, "main", 6).size == 6
 }

@@ -21,3 +21,29 @@ pub fn rows(tab: BrowserTab, within: Str, columns: Size) -> List<Text> {
   cells = tab.texts(css("{within} tbody td")).filter(cell => not cell.is_blank())
   cells.chunks(columns).list().map(row => row.join(" | "))
 }
+
+// Each of the filled trays has its code, its stones and its carats.
+pub fn sort(tab: BrowserTab, parcel: Str, sources: [Str], filled: [(Str, Str, Str)]) {
+  tab.click("Split or regroup {parcel}")
+  for source in sources {
+    if not tab.is_checked("Tip out {source}") { tab.click("Tip out {source}") }
+  }
+
+  if filled.size == 1 { tab.click("Remove {filled[0].0}") }
+  for at, (code, stones, carats) in filled {
+    if at >= 2 { tab.click("Another tray") }
+    tab.type("Stones in {code}", stones)
+    tab.type("Carats in {code}", carats)
+  }
+
+  tab.click("Log it")
+}
+
+// A2 should have 37 stones of 28.64 ct. A3 and A4 aren't logged, and share 46 of 41.19 ct.
+pub fn sorted_shift() -> BrowserTab {
+  tab = start_shift()
+  add_parcel(tab, "JWA-1", "83", "69.83")
+  sort(tab, "A", ["A"], [("A1", "46", "41.19"), ("A2", "37", "28.64")])
+  sort(tab, "A", ["A1"], [("A3", "", ""), ("A4", "", "")])
+  tab
+}
