@@ -86,4 +86,7 @@ test "two tabs can't both empty one tray" {
   second.click("Log it")
   expect second.has_text(role(:alert), "The shift has moved on")
   expect rows(first, "main", 6).size == 6
+  second.click("Tip out A3")
+  second.click("Log it")
+  expect rows(first, "main", 6).size == 8
 }

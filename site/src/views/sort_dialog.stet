@@ -46,6 +46,8 @@ pub view SortDialog(id: Str, sorting: Sorting, number: Int, scale: Scale, on.clo
     }
 
     shifts.log(id, :sort(number, @sources.sorted(), filled)) catch refusal {
+      // A tray that was emptied elsewhere has no checkbox left to untick.
+      @sources = []
       return refuse(refusal.message)
     }
 
