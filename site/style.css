@@ -45,3 +45,10 @@ h2 {
     background: light-dark(#eef2f6, #0b1119);
   }
 }
+
+[data-color="mixed"] { --stone: #c5d8e8 }
+[data-color="white"] { --stone: #f4faff }
+[data-color="cape"] { --stone: #f3e29a }
+[data-color="brown"] { --stone: #c79a6b }
+[data-color="gray"] { --stone: #a3a9b0 }
+[data-color="fancy"] { --stone: #f0a9c4 }

@@ -11,6 +11,7 @@ import ./figures_dialogs { FiguresDialog, IssueDialog }
 import ./heading { ShiftHeading }
 import ./log_table { LogTable }
 import ./sort_dialog { SortDialog }
+import ./sorting_map { Mark, SortingMap }
 
 pub view SortingLog(id: Str, shift: Shift) {
   var is_adding = false
@@ -79,6 +80,7 @@ view ParcelLog(id: Str, shift: Shift, parcel: Parcel, number: Int) {
         </button>
       </div>
     </header>
+    <SortingMap sorting={parcel.sorting} number={number} marks={marks(parcel)}/>
     <LogTable parcel={parcel} number={number} on.edit={@editing = value}/>
   </section>
   if @is_sorting {
@@ -99,4 +101,11 @@ view ParcelLog(id: Str, shift: Shift, parcel: Parcel, number: Int) {
       on.close={@editing = none}
     />
   }
+}
+
+fn marks(parcel: Parcel) -> List<Mark> {
+  parcel.sorting.positions().map(tray => Mark {
+    tone: if parcel.sorting.holds_stones(tray) { :plain } else { :emptied },
+    detail: parcel.logged(tray)?.text() else "Not logged",
+  })
 }

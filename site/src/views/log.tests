@@ -90,3 +90,16 @@ test "two tabs can't both empty one tray" {
   second.click("Log it")
   expect rows(first, "main", 6).size == 8
 }
+
+test "the map has each tray with its logged figures" {
+  tab = sorted_shift()
+  expect tab.texts(css(".tray tspan")) == ["A", "A1", "A2", "A3", "A4"]
+  expect tab.texts(css(".tray .detail")) == [
+    "83 stones · 69.83 ct",
+    "46 stones · 41.19 ct",
+    "37 stones · 28.64 ct",
+    "Not logged",
+    "Not logged",
+  ]
+  expect tab.texts(css("[data-tone=emptied] tspan")) == ["A", "A1"]
+}

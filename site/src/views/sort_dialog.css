@@ -1,4 +1,5 @@
 .source {
+  display: flex;
   align-items: center;
   padding: 0.45rem 0.7rem;
   border: 1px solid var(--border);
