@@ -4,6 +4,8 @@ import widgets/toasts
 import ./shifts
 import ./views/home { Home }
 import ./views/log { SortingLog }
+import ./views/report { Report }
+import ./views/weigh_back { WeighBack }
 
 view Frame(children: view()) {
   <header class="bar">
@@ -28,8 +30,16 @@ view Page(shift: Text = "") at "/" in Frame {
   if shift.is_empty() {
     <Home/>
   } else if shifts.find(shift) is some(saved) {
-    <SortingLog key={saved.id} id={saved.id} shift={saved.shift}/>
+    <ShiftScreen key={saved.id} saved={saved}/>
   } else if not shifts.is_loading {
     <p class="empty">"That shift isn't saved in this browser." <a href="/">"See all shifts"</a></p>
+  }
+}
+
+view ShiftScreen(saved: shifts.Saved) {
+  match saved.shift.stage {
+    :sorting => <SortingLog id={saved.id} shift={saved.shift}/>
+    :weighing => <WeighBack id={saved.id} shift={saved.shift}/>
+    :closed(outcome) => <Report shift={saved.shift} outcome={outcome}/>
   }
 }

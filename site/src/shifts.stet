@@ -3,8 +3,10 @@ import json { Json }
 import page
 import router
 import storage
+import widgets/toasts
+import ./rules/readings { Reading, TrayId }
 import ./rules/shift { LogEntry, Refusal, Shift }
-import ./rules/weighing { Scale }
+import ./rules/weighing { Scale, Weighing }
 
 pub data Saved { key id: Text, shift: Shift }
 Saved is Json
@@ -30,3 +32,17 @@ fn change(id: Str, step: fn(edit Shift) fails Refusal) {
 }
 
 pub fn log(id: Str, entry: LogEntry) { change(id, shift => shift.log(entry)) }
+
+pub fn record(id: Str, tray: TrayId, round: Int, weighing: Weighing, seal: Str) {
+  reading = Reading { tray, round, weighing, seal, at: Clock.now() }
+  change(id, shift => shift.record(reading))
+}
+
+pub fn begin_weigh_back(id: Str) { change_or_explain(id, shift => shift.begin_weigh_back()) }
+
+pub fn return_to_sorting(id: Str) { change_or_explain(id, shift => shift.return_to_sorting()) }
+
+// This is for a button that has no form in which to show a refusal.
+fn change_or_explain(id: Str, step: fn(edit Shift) fails Refusal) {
+  change(id, step) catch refusal { toasts.show(refusal.message, kind: :error) }
+}

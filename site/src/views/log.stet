@@ -19,6 +19,9 @@ pub view SortingLog(id: Str, shift: Shift) {
 
   <ShiftHeading title="Sorting log" shift={shift}>
     <button on.click={@is_adding = true}><Icon name={icons.plus}/>"Add a parcel"</button>
+    <button class="primary" disabled={@parcels.is_empty()} on.click={shifts.begin_weigh_back(id)}>
+      <Icon name={icons.scale}/>"Begin weigh-back"
+    </button>
   </ShiftHeading>
   if @parcels.is_empty() {
     <p class="card empty">

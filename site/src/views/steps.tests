@@ -47,3 +47,19 @@ pub fn sorted_shift() -> BrowserTab {
   sort(tab, "A", ["A1"], [("A3", "", ""), ("A4", "", "")])
   tab
 }
+
+pub fn weighing_back() -> BrowserTab {
+  tab = sorted_shift()
+  tab.click("Begin weigh-back")
+  tab
+}
+
+pub fn answer(tab: BrowserTab, typed: Str) {
+  tab.type(css("#answer"), typed)
+  tab.press("enter")
+}
+
+pub fn read_tray(tab: BrowserTab, code: Str, stones: Str, carats: Str, seal: Str) {
+  expect tab.texts(css("form h2 .code")) == [code]
+  for typed in ["0", carats, stones, seal] { answer(tab, typed) }
+}

@@ -1,0 +1,39 @@
+// The four prompts that each tray goes through. A step holds the answers so far, so there's nothing
+// to seal until a tray has been weighed and counted.
+import ./weighing { Mistake, Scale, Weighing, Weight, read_count }
+
+pub type Step = zero | weigh | count(Weight) | seal(Weighing)
+
+pub table position(step: Step) -> Int {
+  :zero     => 0
+  :weigh    => 1
+  :count(_) => 2
+  :seal(_)  => 3
+}
+
+// Returns the step that follows this answer. A seal is answered by recording the reading instead.
+pub fn Step.after(self, typed: Str, scale: Scale) -> Step {
+  claim if succeeds and self is not :seal(_) { position(result) == position(self) + 1 }
+
+  match self {
+    :zero => {
+      shown = scale.read(typed) catch _ { fail Mistake.not_zero }
+      if shown != 0 { fail Mistake.not_zero }
+      :weigh
+    }
+    :weigh => :count(scale.read(typed))
+    :count(weight) => :seal(Weighing { stones: read_count(typed), weight, scale })
+    :seal(_) => self
+  }
+}
+
+pub fn Step.previous(self) -> Step {
+  match self {
+    :zero | :weigh => :zero
+    :count(_) => :weigh
+    :seal(weighing) => :count(weighing.weight)
+  }
+}
+
+// Spaces and case are dropped, so that one seal can't be entered twice by spelling it differently.
+pub fn read_seal(typed: Str) -> Text { typed.trim().replace(" ", "").upper_ascii() }

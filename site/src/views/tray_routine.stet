@@ -1,0 +1,90 @@
+// Leads the sorter through one tray.
+import ../rules/routine { Step }
+import ../rules/readings { TrayId }
+import ../rules/shift { Shift }
+import ../shifts
+import ./fields { Problem }
+
+table Prompt | title: Str | question: Str           | unit: Str | button: Str {
+  zero       | "Zero"     | "The empty scale shows" | "ct"      | "Next: weigh"
+  weigh      | "Weigh"    | "The stones weigh"      | "ct"      | "Next: count"
+  count      | "Count"    | "Stones counted"        | "stones"  | "Next: seal"
+  seal       | "Seal"     | "Seal number"           | ""        | "Seal and record"
+}
+
+fn instruction(step: Step, is_recheck: Bool) -> Text {
+  match step {
+    :zero => "Brush the pan clean, put it on the scale and press zero."
+    :weigh => "Tip all of this tray's stones into the pan, and wait for the display to settle."
+    :count(_) if is_recheck =>
+      "Count afresh, in rows of five. Enter what you see, and not what you remember."
+    :count(_) => "Lay the stones out on the pad in rows of five, and count them."
+    :seal(weighing) => "You found {weighing.text()}. If that's typed right, put the stones back and close the tray with a new seal."
+  }
+}
+
+pub view TrayRoutine(id: Str, shift: Shift, tray: TrayId) {
+  var step = Step.zero
+  var typed = ""
+  var problem: Text? = none
+  live prompt = Prompt.all[routine.position(@step)]
+  live sorting = shift.sortings()[tray.parcel]
+  live grade = @sorting.trays[tray.tray].grade
+
+  fn go_to(next: Step) { (@step, @typed, @problem) = (next, "", none) }
+
+  fn refuse(reason: Str) {
+    @problem = reason
+    Window.focus("answer")
+  }
+
+  fn answer() {
+    if @step is :seal(weighing) {
+      shifts.record(id, tray, shift.round, weighing, routine.read_seal(@typed)) catch refusal {
+        refuse(refusal.message)
+      }
+    } else {
+      next = @step.after(@typed, shift.scale) catch mistake { return refuse(mistake.message()) }
+      go_to(next)
+    }
+  }
+
+  <form class="card" on.submit={answer()}>
+    <header class="row">
+      <h2><span class="code">{tray.code()}</span>" {@grade.text()}"</h2>
+      <span class="muted end">{@sorting.reference}</span>
+    </header>
+    <ol class="steps">
+      for each_prompt in Prompt.all {
+        <li
+          class.done={Int(each_prompt) < Int(@prompt)}
+          aria-current={if each_prompt == @prompt { "step" }}
+        >
+          {each_prompt.title}
+        </li>
+      }
+    </ol>
+    <p id="instruction">{instruction(@step, shift.round > 0)}</p>
+    <label for="answer">{@prompt.question}</label>
+    <div class="input">
+      <input
+        id="answer"
+        key={@prompt.name}
+        autofocus
+        autocomplete="off"
+        maxlength="20"
+        inputmode={if @prompt == :seal { "text" } else { "decimal" }}
+        aria-describedby="instruction"
+        value={edit @typed}
+      />
+      <span>{@prompt.unit}</span>
+    </div>
+    <Problem message={@problem}/>
+    <div class="row">
+      <button type="button" disabled={@step == :zero} on.click={go_to(@step.previous())}>
+        "Back"
+      </button>
+      <button class="primary">{@prompt.button}</button>
+    </div>
+  </form>
+}

@@ -1,0 +1,49 @@
+// The screen for the end of the shift. It shows no logged figure, and no earlier reading.
+import ../rules/readings { TrayId, parcel_letter }
+import ../rules/shift { Shift }
+import ../rules/sorting { Sorting }
+import ../shifts
+import ./heading { ShiftHeading }
+import ./sorting_map { Mark, SortingMap }
+import ./tray_routine { TrayRoutine }
+
+pub view WeighBack(id: Str, shift: Shift) {
+  live sealed = shift.readings.count(reading => reading.round == shift.round)
+  live current = shift.due.first()
+
+  <ShiftHeading title="Weigh-back" shift={shift}>
+    if shift.readings.is_empty() {
+      <button on.click={shifts.return_to_sorting(id)}>"Back to the log"</button>
+    }
+  </ShiftHeading>
+  <div class="bench">
+    <div class="stack prompts">
+      if @current is some(tray) {
+        <TrayRoutine key={(tray, shift.round)} id={id} shift={shift} tray={tray}/>
+      }
+    </div>
+    <section class="card stack">
+      <label>
+        <span class="progress">"{@sealed} of {@sealed + shift.due.size} sealed"</span>
+        <progress value={@sealed} max={@sealed + shift.due.size}></progress>
+      </label>
+      for number, sorting in shift.sortings() key number {
+        <h2>"Parcel {parcel_letter(number)} · {sorting.reference}"</h2>
+        <SortingMap
+          sorting={sorting}
+          number={number}
+          marks={sorting.positions()
+            .map(tray => mark(shift, sorting, TrayId { parcel: number, tray }, @current))}
+        />
+      }
+      <small class="muted">"The logged figures stay hidden until the weigh-back is over."</small>
+    </section>
+  </div>
+}
+
+fn mark(shift: Shift, sorting: Sorting, tray: TrayId, current: TrayId?) -> Mark {
+  if tray == current { return Mark { tone: :current, detail: "In hand" } }
+  if not sorting.holds_stones(tray.tray) { return Mark { tone: :emptied, detail: "Emptied" } }
+  if shift.due.has(tray) { return Mark { tone: :plain, detail: "To weigh" } }
+  Mark { tone: :done, detail: "Sealed" }
+}

@@ -1,0 +1,74 @@
+import test_tabs { css, open_tab, role }
+import ./steps { answer, read_tray, start_shift, weighing_back }
+
+with test_tabs
+
+test "there's nothing to weigh back without a parcel" {
+  expect start_shift().is_disabled("Begin weigh-back")
+}
+
+test "each tray on the bench is zeroed, weighed, counted and sealed" {
+  tab = weighing_back()
+  expect tab.texts(css("form h2")) == ["A2 Mixed"] and tab.is_focused("The empty scale shows")
+  answer(tab, "0.00")
+  expect tab.is_focused("The stones weigh")
+  answer(tab, "28.65")
+  expect tab.is_focused("Stones counted")
+  answer(tab, "37")
+  expect tab.has_text(css("#instruction"), "You found 37 stones · 28.65 ct.")
+  answer(tab, "S1")
+  expect tab.is_visible("1 of 3 sealed") and tab.is_focused("The empty scale shows")
+  expect tab.texts(css(".tray .detail")) == ["Emptied", "Emptied", "Sealed", "In hand", "To weigh"]
+  read_tray(tab, "A3", "20", "20.00", "S2")
+  read_tray(tab, "A4", "26", "21.19", "S3")
+  expect tab.is_visible("Every stone is accounted for")
+}
+
+test "weighing waits for the scale to show zero" {
+  tab = weighing_back()
+  for shown in ["", "0.01", "-0.01"] {
+    answer(tab, shown)
+    expect tab.has_text(role(:alert), "The empty scale has to show 0.")
+  }
+}
+
+test "a mistyped weight can be mended before sealing" {
+  tab = weighing_back()
+  for typed in ["0", "286.4", "37"] { answer(tab, typed) }
+  for _ in 0..2 { tab.click("Back") }
+  for typed in ["28.64", "37"] { answer(tab, typed) }
+  expect tab.has_text(css("#instruction"), "You found 37 stones · 28.64 ct.")
+}
+
+test "a seal can't be used twice, however it's spelled" {
+  tab = weighing_back()
+  read_tray(tab, "A2", "37", "28.64", "BW 001")
+  read_tray(tab, "A3", "20", "20.00", "bw001")
+  expect tab.has_text(role(:alert), "That seal has been used already")
+  answer(tab, "bw002")
+  expect tab.is_visible("2 of 3 sealed")
+}
+
+test "the log can be reopened only until a tray is sealed" {
+  tab = weighing_back()
+  tab.click("Back to the log")
+  tab.click("Begin weigh-back")
+  read_tray(tab, "A2", "37", "28.64", "S1")
+  expect not tab.is_visible("Back to the log")
+}
+
+test "after a reload, sealed trays stay sealed and the one in hand starts from zero" {
+  tab = weighing_back()
+  read_tray(tab, "A2", "37", "28.64", "S1")
+  for typed in ["0", "20.00"] { answer(tab, typed) }
+  tab.reload()
+  expect tab.texts(css("form h2")) == ["A3 Mixed"] and tab.is_visible("The empty scale shows")
+}
+
+test "a half-read tray that another tab seals isn't carried over to the next tray" {
+  first = weighing_back()
+  second = open_tab(first.address())
+  for typed in ["0", "28.64", "37"] { answer(second, typed) }
+  read_tray(first, "A2", "37", "28.64", "S1")
+  expect second.texts(css("form h2")) == ["A3 Mixed"] and second.is_visible("The empty scale shows")
+}
