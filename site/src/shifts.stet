@@ -3,6 +3,7 @@ import json { Json }
 import page
 import router
 import storage
+import widgets/dialog
 import widgets/toasts
 import ./rules/readings { Reading, TrayId }
 import ./rules/shift { LogEntry, Refusal, Shift }
@@ -41,6 +42,21 @@ pub fn record(id: Str, tray: TrayId, round: Int, weighing: Weighing, seal: Str) 
 pub fn begin_weigh_back(id: Str) { change_or_explain(id, shift => shift.begin_weigh_back()) }
 
 pub fn return_to_sorting(id: Str) { change_or_explain(id, shift => shift.return_to_sorting()) }
+
+pub action ask_to_stop(id: Text) {
+  skip if running
+
+  detail = "This is for a broken seal, a faulty scale or a tray that isn't in the log. The shift ends without balancing, and can't be resumed."
+  if await dialog.confirm(
+    "Stop the weigh-back?",
+    detail: detail,
+    accept: "Stop",
+    decline: "Carry on",
+    is_destructive: true,
+  ) {
+    change_or_explain(id, shift => shift.stop())
+  }
+}
 
 // This is for a button that has no form in which to show a refusal.
 fn change_or_explain(id: Str, step: fn(edit Shift) fails Refusal) {

@@ -43,6 +43,10 @@ pub fn latest(readings: [Reading], tray: TrayId) -> Weighing? {
   readings.last_where(reading => reading.tray == tray)?.weighing
 }
 
+pub fn last_seal(readings: [Reading], tray: TrayId) -> Text? {
+  readings.last_where(reading => reading.tray == tray)?.seal
+}
+
 // Another reading of a settled tray would tell us nothing new.
 pub fn is_settled(readings: [Reading], tray: TrayId) -> Bool {
   claim if readings.count(it => it.tray == tray) >= most_readings { result }

@@ -1,6 +1,6 @@
 // Leads the sorter through one tray.
 import ../rules/routine { Step }
-import ../rules/readings { TrayId }
+import ../rules/readings { TrayId, last_seal }
 import ../rules/shift { Shift }
 import ../shifts
 import ./fields { Problem }
@@ -12,11 +12,14 @@ table Prompt | title: Str | question: Str           | unit: Str | button: Str {
   seal       | "Seal"     | "Seal number"           | ""        | "Seal and record"
 }
 
-fn instruction(step: Step, is_recheck: Bool) -> Text {
+// A tray has a seal already only if this is a recheck.
+fn instruction(step: Step, old_seal: Text?) -> Text {
   match step {
+    :zero if old_seal is some(seal) =>
+      "Check that seal {seal} is whole, and break it. Then brush the pan clean and press zero."
     :zero => "Brush the pan clean, put it on the scale and press zero."
     :weigh => "Tip all of this tray's stones into the pan, and wait for the display to settle."
-    :count(_) if is_recheck =>
+    :count(_) if old_seal is not none =>
       "Count afresh, in rows of five. Enter what you see, and not what you remember."
     :count(_) => "Lay the stones out on the pad in rows of five, and count them."
     :seal(weighing) => "You found {weighing.text()}. If that's typed right, put the stones back and close the tray with a new seal."
@@ -64,7 +67,7 @@ pub view TrayRoutine(id: Str, shift: Shift, tray: TrayId) {
         </li>
       }
     </ol>
-    <p id="instruction">{instruction(@step, shift.round > 0)}</p>
+    <p id="instruction">{instruction(@step, last_seal(shift.readings, tray))}</p>
     <label for="answer">{@prompt.question}</label>
     <div class="input">
       <input

@@ -4,22 +4,28 @@ import ../rules/shift { Shift }
 import ../rules/sorting { Sorting }
 import ../shifts
 import ./heading { ShiftHeading }
+import ./recheck_notice { RecheckNotice }
 import ./sorting_map { Mark, SortingMap }
 import ./tray_routine { TrayRoutine }
 
 pub view WeighBack(id: Str, shift: Shift) {
+  var round_begun = 0
   live sealed = shift.readings.count(reading => reading.round == shift.round)
-  live current = shift.due.first()
+  live is_under_way = @round_begun == shift.round or @sealed > 0
+  live current: TrayId? = if @is_under_way { shift.due.first() } else { none }
 
-  <ShiftHeading title="Weigh-back" shift={shift}>
+  <ShiftHeading title={if shift.round == 0 { "Weigh-back" } else { "Recheck" }} shift={shift}>
     if shift.readings.is_empty() {
       <button on.click={shifts.return_to_sorting(id)}>"Back to the log"</button>
     }
+    <button on.click={shifts.ask_to_stop(id)}>"Stop for a supervisor"</button>
   </ShiftHeading>
   <div class="bench">
     <div class="stack prompts">
       if @current is some(tray) {
         <TrayRoutine key={(tray, shift.round)} id={id} shift={shift} tray={tray}/>
+      } else {
+        <RecheckNotice shift={shift} on.begin={@round_begun = shift.round}/>
       }
     </div>
     <section class="card stack">
@@ -43,7 +49,15 @@ pub view WeighBack(id: Str, shift: Shift) {
 
 fn mark(shift: Shift, sorting: Sorting, tray: TrayId, current: TrayId?) -> Mark {
   if tray == current { return Mark { tone: :current, detail: "In hand" } }
-  if not sorting.holds_stones(tray.tray) { return Mark { tone: :emptied, detail: "Emptied" } }
-  if shift.due.has(tray) { return Mark { tone: :plain, detail: "To weigh" } }
-  Mark { tone: :done, detail: "Sealed" }
+  is_suspected = shift.suspected.has(tray)
+  if not sorting.holds_stones(tray.tray) {
+    return Mark { tone: if is_suspected { :doubted } else { :emptied }, detail: "Emptied" }
+  }
+
+  if not shift.due.has(tray) { return Mark { tone: :done, detail: "Sealed" } }
+  if is_suspected {
+    Mark { tone: :doubted, detail: "To recheck" }
+  } else {
+    Mark { tone: :plain, detail: "To weigh" }
+  }
 }
