@@ -1,6 +1,10 @@
 // The record of a shift that's over, with all of its figures.
+import icons { Icon }
+import ../rules/audit { Comparison }
+import ../rules/findings
 import ../rules/shift { Outcome, Shift }
 import ./heading { ShiftHeading }
+import ./parcel_report { ParcelReport }
 
 table verdict(outcome: Outcome) -> Str {
   :balanced => "Every stone is accounted for"
@@ -8,7 +12,44 @@ table verdict(outcome: Outcome) -> Str {
   :stopped  => "Stopped for a supervisor"
 }
 
+table advice(outcome: Outcome) -> Str {
+  :balanced => "The counts match, and the weights are within the scale's rounding. Hand in your sealed trays."
+  :referred => "A difference remains that rechecking can't settle. Leave the trays sealed, and stay at the bench."
+  :stopped  => "The weigh-back wasn't finished, so this shift hasn't balanced. Stay at the bench."
+}
+
 pub view Report(shift: Shift, outcome: Outcome) {
+  live parcels = shift.figures() else []
+  live comparisons = findings.completed(@parcels, shift.readings)
+
   <ShiftHeading title="Shift record" shift={shift}></ShiftHeading>
-  <h2>{verdict(outcome)}</h2>
+  <Verdict shift={shift} outcome={outcome} differences={audit.narrowest(@comparisons)}/>
+  for number, parcel in @parcels key number {
+    <ParcelReport
+      shift={shift}
+      parcel={parcel}
+      number={number}
+      comparisons={@comparisons.filter(it => it.parcel == number)}
+    />
+  }
+}
+
+view Verdict(shift: Shift, outcome: Outcome, differences: [Comparison]) {
+  <section class="verdict" class.balanced={outcome == :balanced} tabindex="-1" autofocus>
+    <Icon
+      class="emblem"
+      name={if outcome == :balanced { icons.badge_check } else { icons.shield_alert }}
+    />
+    <div>
+      <h2>{verdict(outcome)}</h2>
+      <p>{advice(outcome)}</p>
+      if not differences.is_empty() {
+        <ul>
+          for at, difference in differences key at {
+            <li>{findings.sentence(difference, shift.scale)}</li>
+          }
+        </ul>
+      }
+    </div>
+  </section>
 }

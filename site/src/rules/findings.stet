@@ -1,0 +1,57 @@
+// Puts a closed shift's comparisons into words.
+import ./audit { Comparison }
+import ./balance { Balance }
+import ./parcel { Parcel }
+import ./readings { Reading, latest }
+import ./weighing { Scale }
+
+// A shift that was stopped may have unread trays, which mustn't be taken for missing stones.
+pub fn completed(parcels: [Parcel], readings: [Reading]) -> List<Comparison> {
+  audit.compare(parcels, readings)
+    .filter(it => it.ids(it.branch.on_bench).all(tray => latest(readings, tray) is not none))
+}
+
+fn sign(number: Int) -> Str {
+  if number < 0 { "−" } else if number > 0 { "+" } else { "" }
+}
+
+pub fn stone_difference(balance: Balance) -> Text {
+  "{sign(balance.stone_difference())}{balance.stone_difference().abs().with_noun("stone", "stones")}"
+}
+
+pub fn weight_difference(balance: Balance, scale: Scale) -> Text {
+  "{sign(balance.weight_difference().units)}{scale.show(balance.weight_difference().abs())} ct"
+}
+
+pub fn allowance(balance: Balance) -> Text {
+  digits = "{balance.allowance()}"
+  "±{digits.strip_suffix("0") else digits} ct"
+}
+
+// Says how a comparison that disagrees does so, as in "1 stone short and 0.42 ct light".
+pub fn fault(balance: Balance, scale: Scale) -> Text {
+  var faults = List<Text>()
+  stones = balance.stone_difference()
+  if stones != 0 {
+    faults.push(
+      "{stones.abs().with_noun("stone", "stones")} {if stones < 0 { "short" } else { "over" }}"
+    )
+  }
+
+  weight = balance.weight_difference()
+  if not balance.is_weight_allowed() {
+    faults.push("{scale.show(weight.abs())} ct {if weight < 0 { "light" } else { "heavy" }}")
+  }
+
+  faults.join(" and ")
+}
+
+pub fn sentence(comparison: Comparison, scale: Scale) -> Text {
+  when = if comparison.branch.on_bench.is_empty() {
+    "as it was logged"
+  } else {
+    "at the weigh-back"
+  }
+
+  "{comparison.text()} was {fault(comparison.balance, scale)} {when}."
+}

@@ -1,0 +1,114 @@
+// One parcel's part of the shift record.
+import fields
+import extra/data_table { column }
+import ../rules/audit { Comparison }
+import ../rules/balance { Balance, total_stones, total_weight }
+import ../rules/findings
+import ../rules/parcel { Parcel }
+import ../rules/readings { Reading, TrayId, codes, latest, parcel_letter }
+import ../rules/shift { Shift }
+import ../rules/weighing { Scale, Weighing }
+import ./log_table { all_rows }
+import ./sorting_map { Mark, SortingMap }
+
+pub view ParcelReport(shift: Shift, parcel: Parcel, number: Int, comparisons: [Comparison]) {
+  live whole = comparisons.first_where(it => it.branch.trays == parcel.sorting.positions())?.balance
+  live faulty = audit.narrowest(comparisons).flat_map(it => it.branch.trays)
+  live marks = parcel.sorting.positions().map(tray => {
+    usual = mark(parcel, TrayId { parcel: number, tray }, shift.readings)
+    if @faulty.has(tray) { Mark { ..usual, tone: :wrong } } else { usual }
+  })
+
+  <section class="card stack parcel">
+    <h2>"Parcel {parcel_letter(number)} · {parcel.sorting.reference}"</h2>
+    if @whole is some(whole) {
+      <Totals whole={whole} scale={shift.scale}/>
+    } else {
+      <p class="alert warning">"Some of this parcel's trays weren't weighed back."</p>
+    }
+    <SortingMap sorting={parcel.sorting} number={number} marks={@marks}/>
+    <Comparisons parcel={parcel} comparisons={comparisons} scale={shift.scale}/>
+  </section>
+}
+
+fn mark(parcel: Parcel, id: TrayId, taken: [Reading]) -> Mark {
+  if not parcel.sorting.holds_stones(id.tray) {
+    return Mark { tone: :emptied, detail: parcel.logged(id.tray)?.text() else "Not logged" }
+  }
+
+  found = latest(taken, id) else return Mark { tone: :doubted, detail: "Not weighed back" }
+  Mark { tone: :done, detail: found.text() }
+}
+
+fn total(weighings: [Weighing], scale: Scale) -> Text {
+  "{total_stones(weighings).with_noun("stone", "stones")} · {scale.show(total_weight(weighings))} ct"
+}
+
+fn difference(compared: Balance, scale: Scale) -> Text {
+  "{findings.stone_difference(compared)} · {findings.weight_difference(compared, scale)}"
+}
+
+view Totals(whole: Balance, scale: Scale) {
+  <dl class="stats">
+    <div><dt>"Issued"</dt><dd>{total(whole.went_in, scale)}</dd></div>
+    <div><dt>"Weighed back"</dt><dd>{total(whole.came_out, scale)}</dd></div>
+    <div><dt>"Difference"</dt><dd>{difference(whole, scale)}</dd></div>
+  </dl>
+}
+
+data Row {
+  id: Text,
+  trays: Text,
+  against: Text,
+  went_in: Text,
+  came_out: Text,
+  difference: Text,
+  allowance: Text,
+  agrees: Bool,
+}
+
+pub Row is fields.Fields
+
+fn Row.of(comparison: Comparison, parcel: Parcel, scale: Scale) -> Row {
+  compared = comparison.balance
+  is_whole = comparison.branch.trays == parcel.sorting.positions()
+  Row {
+    id: codes(comparison.parcel, comparison.branch.trays),
+    trays: if is_whole { "Whole parcel" } else { comparison.text() },
+    against: if comparison.branch.on_bench.is_empty() { "Split" } else { "Weigh-back" },
+    went_in: total(compared.went_in, scale),
+    came_out: total(compared.came_out, scale),
+    difference: difference(compared, scale),
+    allowance: "{findings.allowance(compared)} from {compared.weighing_count()} weighings",
+    agrees: compared.agrees(),
+  }
+}
+
+view Comparisons(parcel: Parcel, comparisons: [Comparison], scale: Scale) {
+  var query = all_rows
+  live columns = [
+    column("trays", "Branch", sortable: false, cell_class: "wrap"),
+    column("against", "Checked at"),
+    column("went_in", "Went in", sortable: false, numeric: true),
+    column("came_out", "Came out", sortable: false, numeric: true),
+    column("difference", "Difference", sortable: false, numeric: true),
+    column("allowance", "Allowance", sortable: false),
+    column("agrees", "Result", cell_class: "card-top"),
+  ]
+  live rows = comparisons.map(comparison => Row.of(comparison, parcel, scale))
+  live table = data_table.table(@rows, row => row.id, @columns, @query, on.query: @query = value)
+
+  <data_table.Table
+    table={@table}
+    label="Comparisons for {parcel.sorting.reference}"
+    empty="Nothing could be compared."
+  >
+    view cell(row, field) {
+      match field {
+        "agrees" if row.agrees => <span class="badge success">"Agrees"</span>
+        "agrees" => <span class="badge danger">"Disagrees"</span>
+        else => "{@table.cell_text(row, field)}"
+      }
+    }
+  </data_table.Table>
+}

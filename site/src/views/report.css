@@ -1,0 +1,34 @@
+.verdict {
+  --tone: var(--bad);
+  display: flex;
+  gap: 1rem;
+  padding: 1.25rem;
+  border: 1px solid var(--tone);
+  border-radius: var(--radius);
+  outline: none;
+  background: var(--bad-wash);
+  font-size: 1rem;
+}
+
+.balanced {
+  --tone: var(--good);
+  background: var(--good-wash);
+}
+
+.emblem {
+  flex: none;
+  width: 2.75rem;
+  height: 2.75rem;
+  color: var(--tone);
+}
+
+.verdict h2 {
+  margin-bottom: 0.25rem;
+  color: var(--tone);
+  font-size: 1.7rem;
+}
+
+.verdict ul {
+  margin: 0.6rem 0 0;
+  font-weight: 600;
+}

@@ -1,0 +1,70 @@
+import test_tabs { BrowserTab, css }
+import ./steps { add_parcel, read_tray, rows, sort, start_shift, weighing_back }
+
+with test_tabs
+
+// A3 is one stone of 0.42 ct short both times, though its first reading is a step heavier.
+fn referred_shift() -> BrowserTab {
+  tab = weighing_back()
+  read_tray(tab, "A2", "37", "28.65", "S1")
+  read_tray(tab, "A3", "19", "19.66", "S2")
+  read_tray(tab, "A4", "26", "21.12", "S3")
+  tab.click("Begin the recheck")
+  read_tray(tab, "A3", "19", "19.65", "S4")
+  read_tray(tab, "A4", "26", "21.12", "S5")
+  tab
+}
+
+test "the record says where the difference is, and shows its working" {
+  tab = referred_shift()
+  expect tab.texts(css(".verdict li"))
+    == ["A1 → A3 + A4 was 1 stone short and 0.42 ct light at the weigh-back."]
+  expect tab.texts(css(".stats dd"))
+    == ["83 stones · 69.83 ct", "82 stones · 69.42 ct", "−1 stone · −0.41 ct"]
+  expect rows(tab, ".parcel", 7) == [
+    "Whole parcel | Weigh-back | 83 stones · 69.83 ct | 82 stones · 69.42 ct | −1 stone · −0.41 ct | ±0.020 ct from 4 weighings | Disagrees",
+    "A → A1 + A2 | Split | 83 stones · 69.83 ct | 83 stones · 69.83 ct | 0 stones · 0.00 ct | ±0.015 ct from 3 weighings | Agrees",
+    "A1 → A3 + A4 | Weigh-back | 46 stones · 41.19 ct | 45 stones · 40.77 ct | −1 stone · −0.42 ct | ±0.015 ct from 3 weighings | Disagrees",
+    "A2 | Weigh-back | 37 stones · 28.64 ct | 37 stones · 28.65 ct | 0 stones · +0.01 ct | ±0.010 ct from 2 weighings | Agrees",
+  ]
+  expect tab.texts(css("[data-tone=wrong] tspan")) == ["A1", "A3", "A4"]
+  expect tab.texts(css("[data-tone=done] .detail")) == ["37 stones · 28.65 ct"]
+}
+
+test "a stone in the wrong parcel is referred, though the shift's total is right" {
+  tab = start_shift()
+  add_parcel(tab, "JWA-1", "10", "10")
+  add_parcel(tab, "ORA-2", "5", "5")
+  tab.click("Begin weigh-back")
+  for round in 0..2 {
+    if round == 1 { tab.click("Begin the recheck") }
+    read_tray(tab, "A", "9", "9.25", "A{round}")
+    read_tray(tab, "B", "6", "5.75", "B{round}")
+  }
+
+  expect tab.texts(css(".verdict li")) == [
+    "A was 1 stone short and 0.75 ct light at the weigh-back.",
+    "B was 1 stone over and 0.75 ct heavy at the weigh-back.",
+  ]
+}
+
+test "a split that disagrees with itself is referred with no recheck, if the readings all agree" {
+  tab = start_shift()
+  add_parcel(tab, "JWA-1", "10", "10")
+  sort(tab, "A", ["A"], [("A1", "4", "4.01"), ("A2", "6", "6.01")])
+  tab.click("Begin weigh-back")
+  read_tray(tab, "A1", "4", "4", "S1")
+  read_tray(tab, "A2", "6", "6", "S2")
+  expect tab.is_visible("Call a supervisor")
+  expect tab.texts(css(".verdict li")) == ["A → A1 + A2 was 0.02 ct heavy as it was logged."]
+}
+
+test "trays that a stopped shift didn't reach aren't reported as missing stones" {
+  tab = weighing_back()
+  read_tray(tab, "A2", "36", "28.64", "S1")
+  tab.click("Stop for a supervisor")
+  tab.click("Stop")
+  expect tab.texts(css(".verdict li")) == ["A2 was 1 stone short at the weigh-back."]
+  expect tab.is_visible("Some of this parcel's trays weren't weighed back.")
+  expect tab.texts(css("[data-tone=doubted] tspan")) == ["A3", "A4"]
+}
