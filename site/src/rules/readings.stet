@@ -11,6 +11,10 @@ pub data TrayId { parcel: Int, tray: Int }
 // Round 0 is the first weigh-back, and each later round is a recheck.
 pub data Reading { tray: TrayId, round: Int, weighing: Weighing, seal: Text, at: Moment }
 
+pub fn Reading.occasion(self) -> Text {
+  if @round == 0 { "First" } else { "Recheck {@round}" }
+}
+
 // Parcels are lettered A to Z, and then AA, AB and so on.
 pub fn parcel_letter(parcel: Int) -> Text {
   last = "{Char(u8(65 + parcel % 26))}"

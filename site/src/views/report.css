@@ -32,3 +32,21 @@
   margin: 0.6rem 0 0;
   font-weight: 600;
 }
+
+.signatures {
+  display: none;
+}
+
+@media print {
+  .signatures {
+    display: flex;
+    gap: 3rem;
+    padding-top: 3rem;
+    break-inside: avoid;
+  }
+
+  .signatures p {
+    flex: 1;
+    border-top: 1px solid;
+  }
+}

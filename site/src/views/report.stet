@@ -1,10 +1,15 @@
 // The record of a shift that's over, with all of its figures.
+import browser
 import icons { Icon }
+import locale
+import time
 import ../rules/audit { Comparison }
 import ../rules/findings
+import ../rules/ledger
 import ../rules/shift { Outcome, Shift }
 import ./heading { ShiftHeading }
 import ./parcel_report { ParcelReport }
+import ./readings_table { ReadingsTable }
 
 table verdict(outcome: Outcome) -> Str {
   :balanced => "Every stone is accounted for"
@@ -22,7 +27,10 @@ pub view Report(shift: Shift, outcome: Outcome) {
   live parcels = shift.figures() else []
   live comparisons = findings.completed(@parcels, shift.readings)
 
-  <ShiftHeading title="Shift record" shift={shift}></ShiftHeading>
+  <ShiftHeading title="Shift record" shift={shift}>
+    <button on.click={download(shift)}><Icon name={icons.download}/>"Download CSV"</button>
+    <button class="primary" on.click={Window.print()}><Icon name={icons.printer}/>"Print"</button>
+  </ShiftHeading>
   <Verdict shift={shift} outcome={outcome} differences={audit.narrowest(@comparisons)}/>
   for number, parcel in @parcels key number {
     <ParcelReport
@@ -32,6 +40,14 @@ pub view Report(shift: Shift, outcome: Outcome) {
       comparisons={@comparisons.filter(it => it.parcel == number)}
     />
   }
+  <ReadingsTable taken={shift.readings}/>
+  <div class="signatures"><p>"Sorter's signature"</p><p>"Supervisor's signature"</p></div>
+}
+
+fn download(shift: Shift) {
+  text = ledger.to_csv(shift) else panic("a closed shift shows its figures")
+  day = locale.local_date(shift.started) else time.date(shift.started)
+  Files.download(File([text], "weigh-back-{day}.csv"))
 }
 
 view Verdict(shift: Shift, outcome: Outcome, differences: [Comparison]) {

@@ -68,3 +68,32 @@ test "trays that a stopped shift didn't reach aren't reported as missing stones"
   expect tab.is_visible("Some of this parcel's trays weren't weighed back.")
   expect tab.texts(css("[data-tone=doubted] tspan")) == ["A3", "A4"]
 }
+
+test "a recheck is listed after the first reading, which stays" {
+  tab = referred_shift()
+  tab.reload()
+  expect rows(tab, ".readings", 7) == [
+    "A2 | First | 37 | 28.65 | S1 | 9:00 AM | Final",
+    "A3 | First | 19 | 19.66 | S2 | 9:00 AM | Rechecked",
+    "A4 | First | 26 | 21.12 | S3 | 9:00 AM | Rechecked",
+    "A3 | Recheck 1 | 19 | 19.65 | S4 | 9:00 AM | Final",
+    "A4 | Recheck 1 | 26 | 21.12 | S5 | 9:00 AM | Final",
+  ]
+}
+
+test "the download has the log and every reading" {
+  tab = referred_shift()
+  tab.click("Download CSV")
+  [file] = tab.downloads() else panic("there's one download")
+  expect file.name == "weigh-back-2027-03-01.csv"
+  expect file.text().lines()[1..].map(line => line.cut_last(',').0) == [
+    "Naledi,JWA-1,A,Mixed,,83,69.83,0.01,Issued,",
+    "Naledi,JWA-1,A1,Mixed,A,46,41.19,0.01,Logged,",
+    "Naledi,JWA-1,A2,Mixed,A,37,28.64,0.01,Logged,",
+    "Naledi,JWA-1,A2,Mixed,A,37,28.65,0.01,First,S1",
+    "Naledi,JWA-1,A3,Mixed,A1,19,19.66,0.01,First,S2",
+    "Naledi,JWA-1,A4,Mixed,A1,26,21.12,0.01,First,S3",
+    "Naledi,JWA-1,A3,Mixed,A1,19,19.65,0.01,Recheck 1,S4",
+    "Naledi,JWA-1,A4,Mixed,A1,26,21.12,0.01,Recheck 1,S5",
+  ]
+}

@@ -1,0 +1,53 @@
+// Lists every figure that was entered in a shift, for a spreadsheet.
+import csv
+import ./readings { TrayId, codes }
+import ./shift { Shift }
+import ./sorting { Sorting }
+import ./weighing { Weighing }
+
+const header: List<Text> = [
+  "Sorter", "Parcel", "Tray", "Color and size", "From", "Stones", "Carats", "Scale step", "Entry",
+  "Seal", "Time",
+]
+
+// Returns none during the weigh-back, when the figures are hidden.
+pub fn to_csv(shift: Shift) -> Text? {
+  parcels = try shift.figures()
+
+  // A spreadsheet would otherwise drop the zeros from a seal such as 00417.
+  formats =
+    header.map(name => if name is "Parcel" | "Seal" { csv.ColumnFormat.words } else { :general })
+  var out = csv.Writer.for_people(',', formats)
+  out.write_row(header)
+  for number, parcel in parcels {
+    for tray in parcel.sorting.positions() {
+      logged = parcel.logged(tray) else continue
+      entry: List<Text> = [if tray == 0 { "Issued" } else { "Logged" }, "", ""]
+      out.write_row(cells(shift, parcel.sorting, TrayId { parcel: number, tray }, logged) + entry)
+    }
+  }
+
+  for reading in shift.readings {
+    entry: List<Text> = [reading.occasion(), reading.seal, "{reading.at}"]
+    sorting = parcels[reading.tray.parcel].sorting
+    out.write_row(cells(shift, sorting, reading.tray, reading.weighing) + entry)
+  }
+
+  // Excel needs this mark to read the file as UTF-8.
+  "\u{feff}{out.take_text()}"
+}
+
+fn cells(shift: Shift, sorting: Sorting, id: TrayId, weighing: Weighing) -> List<Text> {
+  tray = sorting.trays[id.tray]
+  scale = weighing.scale
+  [
+    shift.sorter,
+    sorting.reference,
+    id.code(),
+    tray.grade.text(),
+    codes(id.parcel, tray.sources),
+    "{weighing.stones}",
+    scale.show(weighing.weight),
+    scale.show(scale.step),
+  ]
+}
