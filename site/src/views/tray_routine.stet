@@ -4,6 +4,7 @@ import ../rules/readings { TrayId, last_seal }
 import ../rules/shift { Shift }
 import ../shifts
 import ./fields { Problem }
+import ./scene { Props, Scene }
 
 table Prompt | title: Str | question: Str           | unit: Str | button: Str {
   zero       | "Zero"     | "The empty scale shows" | "ct"      | "Next: weigh"
@@ -67,6 +68,7 @@ pub view TrayRoutine(id: Str, shift: Shift, tray: TrayId) {
         </li>
       }
     </ol>
+    <Scene class="scene" aria-hidden="true" step={@step} color={@grade.color} props={Props {}}/>
     <p id="instruction">{instruction(@step, last_seal(shift.readings, tray))}</p>
     <label for="answer">{@prompt.question}</label>
     <div class="input">
