@@ -39,7 +39,7 @@ view Page(shift: Text = "") at "/" in Frame {
 view ShiftScreen(saved: shifts.Saved) {
   match saved.shift.stage {
     :sorting => <SortingLog id={saved.id} shift={saved.shift}/>
-    :weighing => <WeighBack id={saved.id} shift={saved.shift}/>
+    :weighing => <WeighBack id={saved.id} shift={saved.shift} drill={saved.drill}/>
     :closed(outcome) => <Report shift={saved.shift} outcome={outcome}/>
   }
 }

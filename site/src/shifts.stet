@@ -5,11 +5,13 @@ import router
 import storage
 import widgets/dialog
 import widgets/toasts
+import ./rules/practice { Drill }
 import ./rules/readings { Reading, TrayId }
 import ./rules/shift { LogEntry, Refusal, Shift }
 import ./rules/weighing { Scale, Weighing }
 
-pub data Saved { key id: Text, shift: Shift }
+// Only a practice shift has a drill.
+pub data Saved { key id: Text, shift: Shift, drill: Drill? }
 Saved is Json
 
 live store = storage.records<Saved>("shifts", shows_notice: false)
@@ -21,9 +23,13 @@ pub live unreadable_count = @store.unreadable.size
 
 pub fn find(id: Str) -> Saved? { @store.all.get(id) }
 
-pub fn start(sorter: Str, scale: Scale) {
+pub fn start(sorter: Str, scale: Scale) { save_and_open(Shift(sorter, scale, Clock.now()), none) }
+
+pub fn start_practice(drill: Drill) { save_and_open(practice.sorted_shift(Clock.now()), drill) }
+
+fn save_and_open(shift: Shift, drill: Drill?) {
   id = "{page.uuid()}"
-  @store.set(id, Saved { id, shift: Shift(sorter, scale, Clock.now()) })
+  @store.set(id, Saved { id, shift, drill })
   router.push("?shift={id}")
 }
 

@@ -24,3 +24,26 @@ h2 {
   align-items: stretch;
   gap: 1.25rem;
 }
+
+.drills {
+  display: grid;
+  gap: 0.5rem;
+}
+
+.drills button {
+  display: flex;
+  align-items: center;
+  justify-content: space-between;
+  padding: 0.6rem 0.9rem;
+  border: 1px solid var(--border);
+  border-radius: var(--radius);
+  text-align: start;
+}
+
+.drills button:hover {
+  border-color: var(--primary);
+}
+
+.drills small {
+  display: block;
+}

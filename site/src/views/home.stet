@@ -1,5 +1,7 @@
 // The first screen, where a shift is started or picked up again.
+import icons { Icon }
 import locale
+import ../rules/practice { Drill }
 import ../rules/shift { Stage }
 import ../rules/weighing { Scale }
 import ../shifts
@@ -15,7 +17,7 @@ pub view Home() {
       </p>
     </div>
   </section>
-  <div class="columns"><StartForm/></div>
+  <div class="columns"><StartForm/><Drills/></div>
   if shifts.unreadable_count > 0 {
     <p class="alert warning">
       "{shifts.unreadable_count.with_noun("saved shift", "saved shifts")} couldn't be read."
@@ -44,6 +46,20 @@ view StartForm() {
     <Problem message={@problem}/>
     <button class="primary">"Start the shift"</button>
   </form>
+}
+
+view Drills() {
+  <section class="card stack">
+    <h2>"No diamonds to hand? Practice."</h2>
+    <div class="drills">
+      for drill in Drill.all {
+        <button class="plain" aria-label={drill.title} on.click={shifts.start_practice(drill)}>
+          <span><strong>{drill.title}</strong><small class="muted">{drill.hint}</small></span>
+          <Icon name={icons.arrow_right}/>
+        </button>
+      }
+    </div>
+  </section>
 }
 
 table status(stage: Stage) -> (Str, Literal) {

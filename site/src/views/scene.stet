@@ -1,9 +1,19 @@
 // A picture of the bench at each step of a tray's routine.
 import ../rules/routine { Step }
 import ../rules/sorting { Color }
+import ../rules/weighing { Weighing }
 
-// What there is to see. The page can't see a real bench, so there the defaults stand in.
-pub data Props { display: Text = "–.––", stones: Int? = none, seal: Text = "" }
+// What there is to read in practice. A real bench's picture has none, and only shows what to do.
+pub data Props { contents: Weighing, seal: Text }
+
+fn Props.description(self, step: Step) -> Text {
+  match step {
+    :zero => "The empty scale shows 0.00 ct."
+    :weigh => "The scale shows {@contents.weight_text()}."
+    :count(_) => "The pad has {(@contents.stones / 5).with_noun("row", "rows")} of five, and {@contents.stones % 5} over."
+    :seal(_) => "The seal's number is {@seal}."
+  }
+}
 
 // Rough stones are worn octahedra and cubes. Each of these has an outline and then its edges.
 const shapes: [(Str, Str)] = [
@@ -12,13 +22,23 @@ const shapes: [(Str, Str)] = [
   ("M-1-11 3-10 11 6 8 9-8 9-11 5Z", "M-1-11 0 2 11 6M0 2-8 9"),
 ]
 
-pub view Scene(step: Step, color: Color, props: Props, ...svg) {
-  <svg viewBox="0 0 400 160" data-color={color} ...>
+pub view Scene(step: Step, color: Color, props: Props?) {
+  live stones: Int? = props?.contents.stones
+  live heap = @stones else 12
+
+  <svg
+    class="scene"
+    viewBox="0 0 400 160"
+    data-color={color}
+    role="img"
+    aria-hidden={props is none}
+    aria-label={props?.description(step)}
+  >
     match step {
-      :zero => <BenchScale display="0.00" stones={0}/>
-      :weigh => <BenchScale display={props.display} stones={props.stones else 12}/>
-      :count(_) => <Pad stones={props.stones}/>
-      :seal(_) => <SealedTray seal={props.seal} stones={props.stones else 12}/>
+      :zero => <BenchScale display="0.00 ct" stones={0}/>
+      :weigh => <BenchScale display={props?.contents.weight_text() else "–.–– ct"} stones={@heap}/>
+      :count(_) => <Pad stones={@stones}/>
+      :seal(_) => <SealedTray seal={props?.seal else ""} stones={@heap}/>
     }
   </svg>
 }
@@ -51,7 +71,7 @@ view BenchScale(display: Str, stones: Int) {
   <path class="steel" d="M192 78h16v16h-16ZM128 68h144q-8 14-28 14h-88q-20 0-28-14Z"/>
   <path class="casing" d="M108 92h184l14 48q1 8-7 8h-198q-8 0-7-8Z"/>
   <rect class="screen" x="140" y="103" width="120" height="34" rx="4"/>
-  <text class="display" x="251" y="127">"{display} ct"</text>
+  <text class="display" x="251" y="127">{display}</text>
   <circle class="steel" cx="122" cy="120" r="7"/>
   <circle class="steel" cx="278" cy="120" r="7"/>
 }

@@ -56,7 +56,7 @@ input {
   padding-block: 0.35rem;
 }
 
-button {
+.row button {
   min-height: 2.8rem;
   font-size: 1rem;
 }

@@ -1,7 +1,9 @@
 // Leads the sorter through one tray.
+import ../rules/practice { Drill }
 import ../rules/routine { Step }
 import ../rules/readings { TrayId, last_seal }
 import ../rules/shift { Shift }
+import ../rules/weighing { Weighing }
 import ../shifts
 import ./fields { Problem }
 import ./scene { Props, Scene }
@@ -27,13 +29,14 @@ fn instruction(step: Step, old_seal: Text?) -> Text {
   }
 }
 
-pub view TrayRoutine(id: Str, shift: Shift, tray: TrayId) {
+pub view TrayRoutine(id: Str, shift: Shift, tray: TrayId, drill: Drill?) {
   var step = Step.zero
   var typed = ""
   var problem: Text? = none
   live prompt = Prompt.all[routine.position(@step)]
   live sorting = shift.sortings()[tray.parcel]
   live grade = @sorting.trays[tray.tray].grade
+  live pretend = drill?.contents(tray, shift.round)
 
   fn go_to(next: Step) { (@step, @typed, @problem) = (next, "", none) }
 
@@ -42,11 +45,13 @@ pub view TrayRoutine(id: Str, shift: Shift, tray: TrayId) {
     Window.focus("answer")
   }
 
+  fn record(weighing: Weighing, seal: Str) {
+    shifts.record(id, tray, shift.round, weighing, seal) catch refusal { refuse(refusal.message) }
+  }
+
   fn answer() {
     if @step is :seal(weighing) {
-      shifts.record(id, tray, shift.round, weighing, routine.read_seal(@typed)) catch refusal {
-        refuse(refusal.message)
-      }
+      record(weighing, routine.read_seal(@typed))
     } else {
       next = @step.after(@typed, shift.scale) catch mistake { return refuse(mistake.message()) }
       go_to(next)
@@ -68,7 +73,11 @@ pub view TrayRoutine(id: Str, shift: Shift, tray: TrayId) {
         </li>
       }
     </ol>
-    <Scene class="scene" aria-hidden="true" step={@step} color={@grade.color} props={Props {}}/>
+    <Scene
+      step={@step}
+      color={@grade.color}
+      props={@pretend.map(contents => Props { contents, seal: practice.next_seal(shift) })}
+    />
     <p id="instruction">{instruction(@step, last_seal(shift.readings, tray))}</p>
     <label for="answer">{@prompt.question}</label>
     <div class="input">
@@ -91,5 +100,13 @@ pub view TrayRoutine(id: Str, shift: Shift, tray: TrayId) {
       </button>
       <button class="primary">{@prompt.button}</button>
     </div>
+    if @pretend is some(contents) {
+      <small class="muted">
+        "In practice, read your answers off the picture. "
+        <button type="button" class="link" on.click={record(contents, practice.next_seal(shift))}>
+          "Do this tray for me"
+        </button>
+      </small>
+    }
   </form>
 }

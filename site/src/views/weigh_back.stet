@@ -1,4 +1,5 @@
 // The screen for the end of the shift. It shows no logged figure, and no earlier reading.
+import ../rules/practice { Drill }
 import ../rules/readings { TrayId, parcel_letter }
 import ../rules/shift { Shift }
 import ../rules/sorting { Sorting }
@@ -8,14 +9,14 @@ import ./recheck_notice { RecheckNotice }
 import ./sorting_map { Mark, SortingMap }
 import ./tray_routine { TrayRoutine }
 
-pub view WeighBack(id: Str, shift: Shift) {
+pub view WeighBack(id: Str, shift: Shift, drill: Drill?) {
   var round_begun = 0
   live sealed = shift.readings.count(reading => reading.round == shift.round)
   live is_under_way = @round_begun == shift.round or @sealed > 0
   live current: TrayId? = if @is_under_way { shift.due.first() } else { none }
 
   <ShiftHeading title={if shift.round == 0 { "Weigh-back" } else { "Recheck" }} shift={shift}>
-    if shift.readings.is_empty() {
+    if shift.readings.is_empty() and drill is none {
       <button on.click={shifts.return_to_sorting(id)}>"Back to the log"</button>
     }
     <button on.click={shifts.ask_to_stop(id)}>"Stop for a supervisor"</button>
@@ -23,7 +24,7 @@ pub view WeighBack(id: Str, shift: Shift) {
   <div class="bench">
     <div class="stack prompts">
       if @current is some(tray) {
-        <TrayRoutine key={(tray, shift.round)} id={id} shift={shift} tray={tray}/>
+        <TrayRoutine key={(tray, shift.round)} id={id} shift={shift} tray={tray} drill={drill}/>
       } else {
         <RecheckNotice shift={shift} on.begin={@round_begun = shift.round}/>
       }
