@@ -1,4 +1,5 @@
 import test_tabs { css, open_tab, role }
+import ./views/steps { read_tray, sorted_shift, weighing_back }
 
 with test_tabs
 
@@ -29,4 +30,24 @@ test "the sorter is told when nothing can be saved" {
   tab.type("Sorter", "Naledi")
   tab.click("Start the shift")
   expect tab.has_text(role(:alert), "This browser isn't saving your work.")
+}
+
+test "a shift with no readings can be discarded" {
+  tab = sorted_shift()
+  tab.click("Weigh-Back")
+  tab.click("Discard")
+  tab.click("Cancel")
+  expect tab.count(css(".list li")) == 1
+  tab.click("Discard")
+  tab.click("Discard it")
+  expect tab.count(css(".list li")) == 0
+}
+
+test "one that has a reading can't be, even if the question was already open" {
+  bench = weighing_back()
+  home = open_tab("/")
+  home.click("Discard")
+  read_tray(bench, "A2", "37", "28.64", "S1")
+  home.click("Discard it")
+  expect home.texts(css(".list .badge")) == ["Weighing back"] and not home.is_visible("Discard")
 }

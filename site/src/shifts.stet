@@ -64,6 +64,20 @@ pub action ask_to_stop(id: Text) {
   }
 }
 
+// Discarding a real shift would erase its readings, so that's only offered while it has none.
+pub fn Saved.can_discard(self) -> Bool {
+  @drill is not none or (@shift.readings.is_empty() and @shift.stage is not :closed(_))
+}
+
+pub action ask_to_discard(id: Text) {
+  skip if running
+
+  is_sure = await dialog.confirm("Discard this shift?", accept: "Discard it", is_destructive: true)
+
+  // Another tab may have sealed a tray while the question was open.
+  if is_sure and find(id) is some(saved) and saved.can_discard() { @store.remove(id) }
+}
+
 // This is for a button that has no form in which to show a refusal.
 fn change_or_explain(id: Str, step: fn(edit Shift) fails Refusal) {
   change(id, step) catch refusal { toasts.show(refusal.message, kind: :error) }

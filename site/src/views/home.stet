@@ -86,6 +86,11 @@ view SavedShifts() {
               if references.is_empty() { "No parcels" } else { {references.join(", ")} }
             </small>
           </div>
+          if saved.can_discard() {
+            <button class="ghost small" on.click={shifts.ask_to_discard(saved.id)}>
+              "Discard"
+            </button>
+          }
           <span class="badge {tone}">{label}</span>
         </li>
       }
