@@ -17,7 +17,12 @@
 
 h1,
 h2 {
+  font-family: var(--font-heading);
   letter-spacing: 0;
+}
+
+h2 {
+  font-size: 1.3rem;
 }
 
 .eyebrow {
@@ -41,6 +46,7 @@ h2 {
 }
 
 @media screen {
+  html,
   body {
     background: light-dark(#eef2f6, #0b1119);
   }
@@ -52,3 +58,13 @@ h2 {
 [data-color="brown"] { --stone: #c79a6b }
 [data-color="gray"] { --stone: #a3a9b0 }
 [data-color="fancy"] { --stone: #f0a9c4 }
+
+/* The comparisons have seven columns, which have to fit across a sheet. */
+@media print {
+  main th,
+  main td {
+    padding-inline: 0.3rem;
+    font-size: 0.7rem;
+    white-space: normal;
+  }
+}

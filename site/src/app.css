@@ -10,15 +10,16 @@ main {
   padding-block: 0.7rem;
   border-bottom: 3px solid var(--sky);
   background: var(--ink);
-  color: #b4c6da;
-  font-size: 0.85rem;
 }
 
 .bar a {
+  color: #fff;
+}
+
+.name {
   display: flex;
   align-items: center;
   gap: 0.5rem;
-  color: #fff;
   font: 600 1.25rem var(--font-heading);
   text-decoration: none;
 }
@@ -26,12 +27,6 @@ main {
 main {
   gap: 1.25rem;
   padding-block: 1.5rem 3rem;
-}
-
-@media (width < 32rem) {
-  .bar span {
-    display: none;
-  }
 }
 
 @media print {

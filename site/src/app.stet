@@ -1,4 +1,5 @@
 import icons { Icon }
+import router
 import widgets/dialog
 import widgets/toasts
 import ./shifts
@@ -9,8 +10,8 @@ import ./views/weigh_back { WeighBack }
 
 view Frame(children: view()) {
   <header class="bar">
-    <a href="/"><Icon name={icons.gem}/>"Weigh-Back"</a>
-    <span>"Every stone, every tray, every shift"</span>
+    <a class="name" href="/"><Icon name={icons.gem}/>"Weigh-Back"</a>
+    if router.query("shift") is not none { <a href="/">"All shifts"</a> }
   </header>
   <main class="stack">
     if shifts.cannot_save {

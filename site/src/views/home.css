@@ -2,7 +2,7 @@
   display: grid;
   grid-template-columns: repeat(auto-fit, minmax(min(24rem, 100%), 1fr));
   align-items: center;
-  gap: 1.5rem 3rem;
+  gap: 1.25rem;
   padding-block: 1rem;
 }
 
@@ -11,13 +11,24 @@ h1 {
   line-height: 1.05;
 }
 
-h2 {
-  font-size: 1.35rem;
-}
-
 .lead {
   color: var(--muted-foreground);
   font-size: 1.1rem;
+}
+
+.pictures {
+  display: grid;
+  grid-template-columns: 1fr 1fr;
+  gap: 0.6rem 0.75rem;
+  margin: 0;
+  padding: 0;
+  list-style: none;
+}
+
+.pictures li {
+  display: grid;
+  gap: 0.2rem;
+  margin: 0;
 }
 
 .columns {

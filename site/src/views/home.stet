@@ -2,10 +2,12 @@
 import icons { Icon }
 import locale
 import ../rules/practice { Drill }
+import ../rules/routine { Step }
 import ../rules/shift { Stage }
-import ../rules/weighing { Scale }
+import ../rules/weighing { Scale, Weighing }
 import ../shifts
 import ./fields { Problem, ScaleField }
+import ./scene { Props, Scene }
 
 pub view Home() {
   <section class="hero">
@@ -16,6 +18,7 @@ pub view Home() {
         "Log each split as you sort. At the end of the shift, follow the prompts to zero, weigh, count and seal each tray. If anything disagrees, you recheck only the branch that it's in."
       </p>
     </div>
+    <RoutineInPictures/>
   </section>
   <div class="columns"><StartForm/><Drills/></div>
   if shifts.unreadable_count > 0 {
@@ -24,6 +27,29 @@ pub view Home() {
     </p>
   }
   if not shifts.newest_first.is_empty() { <SavedShifts/> }
+}
+
+const sample = Props {
+  contents: Weighing { stones: 13, weight: 6.42, scale: :hundredths },
+  seal: "7301",
+}
+
+const pictures: [(Str, Step)] = [
+  ("Zero", :zero),
+  ("Weigh", :weigh),
+  ("Count", :count(6.42)),
+  ("Seal", :seal(sample.contents)),
+]
+
+view RoutineInPictures() {
+  <ol class="pictures">
+    for at, (title, step) in pictures key at {
+      <li>
+        <span class="eyebrow">"{at + 1} · {title}"</span>
+        <Scene step={step} color={:cape} props={sample}/>
+      </li>
+    }
+  </ol>
 }
 
 view StartForm() {

@@ -18,6 +18,8 @@ svg {
 
 [data-tone="emptied"] { --wash: var(--muted); --words: var(--muted-foreground) }
 [data-tone="current"] { --edge: var(--primary); --wash: var(--primary); --words: var(--primary-foreground) }
+/* A sealed tray isn't green, since that would suggest that it agrees. */
+[data-tone="sealed"] { --edge: var(--sky); --wash: light-dark(#dfeefb, #142b42) }
 [data-tone="done"] { --edge: var(--good); --wash: var(--good-wash) }
 [data-tone="doubted"] { --edge: var(--doubt); --wash: var(--doubt-wash) }
 [data-tone="wrong"] { --edge: var(--bad); --wash: var(--bad-wash) }
@@ -36,7 +38,7 @@ rect {
 
 text {
   fill: var(--words);
-  font-size: 13px;
+  font-size: 14px;
 }
 
 tspan {
@@ -44,11 +46,21 @@ tspan {
 }
 
 .detail {
-  font-size: 12px;
+  font-size: 13px;
 }
 
 .gem {
   fill: var(--stone);
   stroke: #4a5a6c;
   stroke-width: 0.75;
+}
+
+@media print {
+  svg {
+    padding-bottom: 0;
+  }
+
+  .map :global(button) {
+    display: none;
+  }
 }

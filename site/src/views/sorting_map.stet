@@ -4,13 +4,10 @@ import ../rules/map_layout { Point, card_height, card_width }
 import ../rules/readings { TrayId }
 import ../rules/sorting { Grade, Sorting }
 
-pub type Tone = plain | emptied | current | done | doubted | wrong
+pub type Tone = plain | emptied | current | sealed | done | doubted | wrong
 
 // What a screen has to say about one tray.
 pub data Mark { tone: Tone, detail: Text }
-
-// A small map is padded to this width, so that it isn't blown up to fill its frame.
-const least_width = 640.0
 
 pub view SortingMap(sorting: Sorting, number: Int, marks: [Mark]) {
   <div class="map">
@@ -20,13 +17,12 @@ pub view SortingMap(sorting: Sorting, number: Int, marks: [Mark]) {
   </div>
 }
 
-pub view Drawing(sorting: Sorting, number: Int, marks: [Mark]) {
+view Drawing(sorting: Sorting, number: Int, marks: [Mark]) {
   live layout = map_layout.lay_out(sorting)
-  live width = max(@layout.width + 8.0, least_width)
 
   <svg
-    viewBox="{(@layout.width - @width) / 2.0} -4 {@width} {@layout.height + 8.0}"
-    style.max-width="{@width * 1.1}px"
+    viewBox="-4 -4 {@layout.width + 8.0} {@layout.height + 8.0}"
+    style.max-width="{@layout.width + 8.0}px"
     role="group"
     aria-label="How {sorting.reference} was sorted"
   >

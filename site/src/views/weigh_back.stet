@@ -55,7 +55,7 @@ fn mark(shift: Shift, sorting: Sorting, tray: TrayId, current: TrayId?) -> Mark 
     return Mark { tone: if is_suspected { :doubted } else { :emptied }, detail: "Emptied" }
   }
 
-  if not shift.due.has(tray) { return Mark { tone: :done, detail: "Sealed" } }
+  if not shift.due.has(tray) { return Mark { tone: :sealed, detail: "Sealed" } }
   if is_suspected {
     Mark { tone: :doubted, detail: "To recheck" }
   } else {
