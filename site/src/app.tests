@@ -51,3 +51,13 @@ test "one that has a reading can't be, even if the question was already open" {
   home.click("Discard it")
   expect home.texts(css(".list .badge")) == ["Weighing back"] and not home.is_visible("Discard")
 }
+
+test "an open shift is offered first, until it's closed" {
+  tab = weighing_back()
+  tab.click("All shifts")
+  tab.click("Continue")
+  tab.click("Stop for a supervisor")
+  tab.click("Stop")
+  tab.click("All shifts")
+  expect not tab.is_visible("Continue") and tab.texts(css(".list .badge")) == ["Stopped"]
+}

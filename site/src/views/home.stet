@@ -10,6 +10,12 @@ import ./fields { Problem, ScaleField }
 import ./scene { Props, Scene }
 
 pub view Home() {
+  for saved in shifts.newest_first if saved.drill is none and saved.shift.stage is not :closed(_) {
+    <div class="card row">
+      <strong>"{saved.shift.sorter}'s shift is still open."</strong>
+      <a class="button primary end" href="?shift={saved.id}">"Continue"</a>
+    </div>
+  }
   <section class="hero">
     <div class="stack">
       <p class="eyebrow">"Diamond parcel weigh-back"</p>
