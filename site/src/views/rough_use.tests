@@ -1,0 +1,67 @@
+import json
+import test_tabs { BrowserTab, css, open_tab }
+import ../rules/helpers { logged, weighed }
+import ../rules/readings { Reading }
+import ../rules/shift { Shift }
+import ../shifts { Saved }
+import ./steps { read_tray, sorted_shift }
+
+with test_tabs
+
+// A parcel is split into ten sizes, and each of those into ten colors.
+fn hundred_trays() -> Shift {
+  var large = Shift("Naledi", :hundredths, Moment.epoch())
+  large.log(:issue("Large", weighed(1000, 500)))
+  large.log(:sort(0, [0], List.filled(10, logged(100, 50))))
+  for size in 1..=10 { large.log(:sort(0, [size], List.filled(10, logged(10, 5)))) }
+  large
+}
+
+fn open_saved(text: Str) -> BrowserTab {
+  tab = open_tab("/")
+  tab.store_file("shifts/one", text.bytes)
+  tab.visit("/?shift=one")
+  tab
+}
+
+test "of a hundred trays only the wrong one is rechecked, and the record has them all" {
+  set_time_limit(120s)
+  var large = hundred_trays()
+  large.begin_weigh_back()
+  for tray in copy large.due[..99] {
+    large.record(Reading {
+      tray,
+      round: 0,
+      weighing: weighed(10, 5),
+      seal: tray.code(),
+      at: large.started,
+    })
+  }
+
+  tab = open_saved(json.encode(Saved { id: "one", shift: large, drill: none }))
+  read_tray(tab, "A110", "10", "4.98", "S1")
+  expect tab.texts(css(".list .code")) == ["A110"]
+  tab.click("Begin the recheck")
+  read_tray(tab, "A110", "10", "4.98", "S2")
+  expect tab.texts(css(".verdict li")) == ["A110 was 0.02 ct light at the weigh-back."]
+  expect tab.count(css(".parcel tbody tr")) == 122 and tab.count(css(".readings tbody tr")) == 101
+}
+
+test "a damaged shift is reported" {
+  tab = open_saved(`{"id":"one"}`)
+  tab.click("See all shifts")
+  expect tab.is_visible("1 saved shift couldn't be read.")
+}
+
+test "the log survives random use" {
+  set_time_limit(120s)
+  sorted_shift().run_random_steps(150)
+}
+
+test "so does a recheck" {
+  set_time_limit(120s)
+  tab = open_tab("/")
+  tab.click("The stray stone")
+  for _ in 0..6 { tab.click("Do this tray for me") }
+  tab.run_random_steps(150)
+}
