@@ -1,4 +1,4 @@
-import test_tabs { css, open_tab, role }
+import test_tabs { css, open_tab, role, wait }
 import ./views/steps { read_tray, sorted_shift, weighing_back }
 
 with test_tabs
@@ -60,4 +60,13 @@ test "an open shift is offered first, until it's closed" {
   tab.click("Stop")
   tab.click("All shifts")
   expect not tab.is_visible("Continue") and tab.texts(css(".list .badge")) == ["Stopped"]
+}
+
+test "the newest shift is listed first" {
+  tab = sorted_shift()
+  wait(1h)
+  tab.click("All shifts")
+  tab.click("The stray stone")
+  tab.click("All shifts")
+  expect tab.texts(css(".list small")) == ["JWA-0417, ORA-2208", "JWA-1"]
 }

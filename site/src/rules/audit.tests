@@ -47,6 +47,13 @@ test "opposite errors in two parcels don't cancel" {
   expect to_recheck(parcels, one_short + found([(0, 6, 5)], parcel: 1)) == "A5 A6 B"
 }
 
+test "a narrow difference in one parcel doesn't explain a wide one in another" {
+  var other = Parcel("Other", weighed(5, 5))
+  other.sort([0], [unlogged, unlogged])
+  taken = found([(0, 2, 2)]) + found([(1, 3, 3), (2, 3, 3)], parcel: 1)
+  expect to_recheck([Parcel("Unsorted", weighed(3, 3)), other], taken) == "A B1 B2"
+}
+
 test "a branch can't borrow the allowance of other trays" {
   // The whole parcel's five weighings would allow this 0.02 ct, but the branch's three don't.
   light = found([(3, 4, 3.98), (4, 6, 6), (5, 5, 5), (6, 15, 15)])

@@ -31,6 +31,7 @@ test "a miscount is narrowed to its branch, and a recheck clears it" {
 
   // The branch agrees by now, but the page doesn't let on until the round is over.
   expect tab.texts(css("[data-tone=doubted] tspan")) == ["A1"]
+  tab.reload()
   read_tray(tab, "A4", "26", "21.12", "S5")
   expect tab.is_visible("Every stone is accounted for")
 }

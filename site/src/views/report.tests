@@ -46,6 +46,10 @@ test "a stone in the wrong parcel is referred, though the shift's total is right
     "A was 1 stone short and 0.75 ct light at the weigh-back.",
     "B was 1 stone over and 0.75 ct heavy at the weigh-back.",
   ]
+  expect tab.texts(css(".stats dd"))[3..]
+    == ["5 stones · 5.00 ct", "6 stones · 5.75 ct", "+1 stone · +0.75 ct"]
+  tab.click("Download CSV")
+  expect tab.downloads()[0].text().contains("Naledi,ORA-2,B,Mixed,,6,5.75,0.01,Recheck 1,B1,")
 }
 
 test "a split that disagrees with itself is referred with no recheck, if the readings all agree" {

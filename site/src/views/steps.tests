@@ -1,9 +1,10 @@
 // What a sorter does on the page, for the other tests to use.
 import test_tabs { BrowserTab, css, open_tab }
 
-pub fn start_shift() -> BrowserTab {
+pub fn start_shift(scale: Str = "0.01 ct") -> BrowserTab {
   tab = open_tab("/")
   tab.type("Sorter", "Naledi")
+  tab.type("Your bench scale reads to", scale)
   tab.click("Start the shift")
   tab
 }

@@ -1,5 +1,5 @@
 import test_tabs { css, open_tab, role }
-import ./steps { answer, read_tray, start_shift, weighing_back }
+import ./steps { add_parcel, answer, read_tray, start_shift, weighing_back }
 
 with test_tabs
 
@@ -71,4 +71,14 @@ test "a half-read tray that another tab seals isn't carried over to the next tra
   for typed in ["0", "28.64", "37"] { answer(second, typed) }
   read_tray(first, "A2", "37", "28.64", "S1")
   expect second.texts(css("form h2")) == ["A3 Mixed"] and second.is_visible("The empty scale shows")
+}
+
+test "a finer scale takes a third decimal, and allows less" {
+  tab = start_shift(scale: "0.001 ct")
+  add_parcel(tab, "JWA-1", "3", "1.234")
+  tab.click("Begin weigh-back")
+  read_tray(tab, "A", "3", "1.232", "S1")
+  tab.click("Begin the recheck")
+  read_tray(tab, "A", "3", "1.233", "S2")
+  expect tab.is_visible("Every stone is accounted for")
 }
