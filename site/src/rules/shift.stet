@@ -36,6 +36,7 @@ pub type Shift {
 }
   // There's no way back to the log once a tray has been read.
   claim if @stage == :sorting { @readings.size == 0 }
+  // No tray is read more than three times.
   // allow(slow-guard): One person reads only so many trays in a shift.
   claim every tray in @due { @readings.count(it => it.tray == tray) < most_readings }
   // allow(slow-guard): The same goes for this one.
@@ -44,12 +45,14 @@ pub type Shift {
   }
   // Readings are only ever added.
   claim every method { keeps_readings(old self, self) }
+  // The log can't be changed to fit the readings, and a verdict is final.
   claim every method {
     if (old self).stage != :sorting { identical(@parcels, (old self).parcels) }
   }
   claim every method {
     if (old self).stage is :closed(_) { identical(self, old self) }
   }
+  // Nobody is told that a shift balances while a parcel or a logged tray is out.
   claim every method {
     if @stage == :closed(:balanced) and (old self).stage != @stage {
       is_all_accounted_for(@parcels, @readings)

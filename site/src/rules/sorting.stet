@@ -47,6 +47,7 @@ pub fn Sorting.holds_stones(self, tray: Int) -> Bool {
 // Returns the trays that haven't been emptied, which are those to weigh back.
 pub fn Sorting.on_bench(self) -> List<Int> {
   claim every tray: Int { result.has(tray) == @holds_stones(tray) }
+  claim every at in 1..result.size { result[at - 1] < result[at] }
 
   @positions().filter(tray => @holds_stones(tray))
 }
