@@ -6,6 +6,7 @@
   border: 1px solid var(--tone);
   border-radius: var(--radius);
   outline: none;
+  scroll-margin-top: 14rem;
   background: var(--bad-wash);
   font-size: 1rem;
 }
