@@ -35,19 +35,26 @@ pub fn is_accounted_for(parcel: Parcel, number: Int, readings: [Reading]) -> Boo
     }
   }
 
-  prove every tray in parcel.sorting.on_bench() {
-    if latest(readings, TrayId { parcel: number, tray }) is not none
-        and balance_of(parcel, number, branches.single_tray(tray), readings).agrees() {
-      matches_own_log(parcel, TrayId { parcel: number, tray }, readings)
-    }
-  } by {
-    single_tray_has_two_weighings(parcel, TrayId { parcel: number, tray }, readings)
-  }
-
   is_all_read = parcel.sorting.on_bench()
     .all(tray => latest(readings, TrayId { parcel: number, tray }) is not none)
   is_all_read
-    and branches.all(parcel).all(branch => balance_of(parcel, number, branch, readings).agrees())
+    and branches.all(parcel).all(branch => branch_agrees(parcel, number, branch, readings))
+}
+
+fn branch_agrees(parcel: Parcel, number: Int, branch: Branch, readings: [Reading]) -> Bool {
+  spec first = TrayId { parcel: number, tray: branch.trays.first() else 0 }
+  spec is_one_read_tray =
+    branch == branches.single_tray(first.tray) and latest(readings, first) is not none
+  claim if result and is_one_read_tray { matches_own_log(parcel, first, readings) }
+
+  compared = balance_of(parcel, number, branch, readings)
+  prove if is_one_read_tray
+      and parcel.logged(first.tray) is some(logged)
+      and latest(readings, first) is some(found) {
+    compared.went_in == [logged] and compared.came_out == [found]
+  }
+
+  compared.agrees()
 }
 
 // The bench holds what was issued. Weighings in between, and older readings, add no allowance.
@@ -64,13 +71,6 @@ pub spec fn matches_own_log(parcel: Parcel, id: TrayId, readings: [Reading]) -> 
   found = latest(readings, id) else return false
   logged = parcel.logged(id.tray) else return true
   balance.agree([logged], [found])
-}
-
-proof fn single_tray_has_two_weighings(parcel: Parcel, id: TrayId, readings: [Reading]) {
-  spec single = balance_of(parcel, id.parcel, branches.single_tray(id.tray), readings)
-  claim if parcel.logged(id.tray) is some(logged) and latest(readings, id) is some(found) {
-    single.went_in == [logged] and single.came_out == [found]
-  }
 }
 
 pub fn compare(parcels: [Parcel], readings: [Reading]) -> List<Comparison> {
