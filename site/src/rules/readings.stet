@@ -56,6 +56,11 @@ pub fn is_settled(readings: [Reading], tray: TrayId) -> Bool {
   claim if readings.count(it => it.tray == tray) >= most_readings { result }
   claim if readings.count(it => it.tray == tray) < 2 { not result }
 
+  // Two readings settle a tray only if their weights agree as well as their counts.
+  claim if readings.filter(it => it.tray == tray) is [earlier, later] {
+    result == balance.agree([earlier.weighing], [later.weighing])
+  }
+
   taken = of_tray(readings, tray)
   [first, second] = taken else return taken.size >= most_readings
   Balance { went_in: [first.weighing], came_out: [second.weighing] }.agrees()

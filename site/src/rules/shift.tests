@@ -51,6 +51,24 @@ test "a difference that a recheck confirms is referred" {
   expect shift.stage == :closed(:referred)
 }
 
+test "two weights that differ get a third reading, though the counts are the same" {
+  var shift = weighing_back()
+  shift.find(2, 6, 6)
+  shift.find(1, 4, 3.5)
+  shift.find(1, 4, each(3.48, 3.52, 3.8))
+  expect shift.round == 2 and shift.due.map(it => it.code()) == ["A1"]
+  shift.find(1, 4, 4)
+  expect shift.stage == :closed(:balanced)
+}
+
+test "two weights that differ only by rounding don't" {
+  var shift = weighing_back()
+  shift.find(2, 6, 6)
+  shift.find(1, 4, 3.5)
+  shift.find(1, 4, each(3.49, 3.51))
+  expect shift.stage == :closed(:referred)
+}
+
 test "guessing ends after three readings" {
   var shift = weighing_back()
   shift.find(2, 6, 6)
