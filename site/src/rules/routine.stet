@@ -14,6 +14,9 @@ pub table position(step: Step) -> Int {
 // Returns the step that follows this answer. A seal is answered by recording the reading instead.
 pub fn Step.after(self, typed: Str, scale: Scale) -> Step {
   claim if succeeds and self is not :seal(_) { position(result) == position(self) + 1 }
+  claim if succeeds and self is :count(weighed) {
+    result is :seal(found) and found.weight == weighed and found.scale == scale
+  }
 
   match self {
     :zero => {

@@ -72,6 +72,8 @@ pub fn Weighing.typed(self) -> Typed { Typed { stones: "{@stones}", weight: @sca
 pub fn Typed.is_blank(self) -> Bool { @stones.is_blank() and @weight.is_blank() }
 
 pub fn Typed.read(self, scale: Scale) -> Weighing {
+  claim if succeeds { result.scale == scale and result.stones > 0 }
+
   stones = read_count(@stones)
   if stones == 0 { fail Mistake.no_stones }
   Weighing { stones, weight: scale.read(@weight), scale }

@@ -1,0 +1,72 @@
+// A weighing's allowance comes from its scale, so each form has to log the right one.
+import test_tabs { BrowserTab, css, role }
+import ./steps { add_parcel, read_tray, sort, start_shift }
+
+with test_tabs
+
+const scale_field = "Weighed on a scale that reads to"
+
+// Every weight here is a whole number, which any scale would take.
+fn split_on(step: Str) -> BrowserTab {
+  tab = start_shift(scale: "{step} ct")
+  add_parcel(tab, "JWA-1", "10", "10")
+  sort(tab, "A", ["A"], [("A1", "4", "4"), ("A2", "", "")])
+  tab
+}
+
+// Weighs the trays back, and returns each weighing's tray and scale step from the download.
+fn steps_on_record(tab: BrowserTab) -> List<Text> {
+  tab.click("Begin weigh-back")
+  read_tray(tab, "A1", "4", "4", "S1")
+  read_tray(tab, "A2", "6", "6", "S2")
+  tab.click("Download CSV")
+  tab.downloads()[0].text().lines()[1..].map(line => {
+    cells = line.split(',').list()
+    "{cells[2]} {cells[7]}"
+  })
+}
+
+test "every form logs the bench's scale unless it's told otherwise" {
+  (step, allowance) = each(("0.01", "0.015"), ("0.005", "0.0075"), ("0.001", "0.0015"))
+  tab = split_on(step)
+  tab.click("Edit figures for A2")
+  tab.type("Stones", "6")
+  tab.type("Carats", "6")
+  tab.click("Save")
+  expect steps_on_record(tab) == ["A", "A1", "A2", "A1", "A2"].map(tray => "{tray} {step}")
+  expect tab.count(css("td", text: "±{allowance} ct from 3 weighings")) == 2
+}
+
+test "a slip's own scale is kept, and isn't passed on to its trays" {
+  tab = start_shift(scale: "0.005 ct")
+  tab.click("Add a parcel")
+  for field in ["Reference", "Stones", "Carats"] { tab.type(field, "10") }
+  tab.type(scale_field, "0.001 ct")
+  tab.click("Add parcel")
+  sort(tab, "A", ["A"], [("A1", "4", "4"), ("A2", "", "")])
+  tab.click("Edit figures for A2")
+  for field in ["Stones", "Carats"] { tab.type(field, "6") }
+  tab.click("Save")
+  expect steps_on_record(tab) == ["A 0.001", "A1 0.005", "A2 0.005", "A1 0.005", "A2 0.005"]
+  expect tab.count(css("td", text: "±0.0055 ct from 3 weighings")) == 2
+}
+
+test "a figure that's opened and saved again keeps the scale that it was logged on" {
+  (bench, other) = each(("0.01", "0.001"), ("0.001", "0.005"))
+  tab = split_on(bench)
+  for tray in ["A", "A1"] {
+    tab.click("Edit figures for {tray}")
+    tab.type(scale_field, "{other} ct")
+    tab.click("Save")
+    tab.click("Edit figures for {tray}")
+    tab.click("Save")
+  }
+
+  expect steps_on_record(tab) == ["A {other}", "A1 {other}", "A1 {bench}", "A2 {bench}"]
+}
+
+test "a split refuses a weight that the bench's scale couldn't have shown" {
+  tab = split_on("0.005")
+  sort(tab, "A", ["A1"], [("A3", "1", "1.005"), ("A4", "3", "2.996")])
+  expect tab.texts(role(:alert)) == ["A4: This scale reads in steps of 0.005 ct. Read it again."]
+}
