@@ -1,8 +1,8 @@
 // What a sorter does on the page, for the other tests to use.
 import test_tabs { BrowserTab, css, open_tab }
 
-pub fn start_shift(scale: Str = "0.01 ct") -> BrowserTab {
-  tab = open_tab("/")
+pub fn start_shift(scale: Str = "0.01 ct", browser: Str = "tab") -> BrowserTab {
+  tab = open_tab("/", browser: browser)
   tab.type("Sorter", "Naledi")
   tab.type("Your bench scale reads to", scale)
   tab.click("Start the shift")
