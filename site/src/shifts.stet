@@ -66,7 +66,7 @@ pub action ask_to_stop(id: Text) {
 
 // Discarding a real shift would erase its readings, so that's only offered while it has none.
 pub fn Saved.can_discard(self) -> Bool {
-  @drill is not none or (@shift.readings.is_empty() and @shift.stage is not :closed(_))
+  @drill is not none or (@shift.sealings().is_empty() and @shift.stage is not :closed(_))
 }
 
 pub action ask_to_discard(id: Text) {

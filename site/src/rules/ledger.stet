@@ -13,6 +13,7 @@ const header: List<Text> = [
 // Returns none during the weigh-back, when the figures are hidden.
 pub fn to_csv(shift: Shift) -> Text? {
   parcels = try shift.figures()
+  taken = try shift.shown_readings()
 
   // A spreadsheet would otherwise drop the zeros from a seal such as 00417.
   formats =
@@ -27,7 +28,7 @@ pub fn to_csv(shift: Shift) -> Text? {
     }
   }
 
-  for reading in shift.readings {
+  for reading in taken {
     entry: List<Text> = [reading.occasion(), reading.seal, "{reading.at}"]
     sorting = parcels[reading.tray.parcel].sorting
     out.write_row(cells(shift, sorting, reading.tray, reading.weighing) + entry)

@@ -65,6 +65,6 @@ pub fn Drill.contents(self, id: TrayId, round: Int) -> Weighing {
 // The sorter may have typed any number on an earlier tray, so this skips those that are taken.
 pub fn next_seal(shift: Shift) -> Text {
   var number = 7301
-  while shift.readings.any(reading => reading.seal == "{number}") { number += 1 }
+  while shift.sealings().any(sealing => sealing.seal == "{number}") { number += 1 }
   "{number}"
 }

@@ -11,6 +11,9 @@ pub data TrayId { parcel: Int, tray: Int }
 // Round 0 is the first weigh-back, and each later round is a recheck.
 pub data Reading { tray: TrayId, round: Int, weighing: Weighing, seal: Text, at: Moment }
 
+// A reading without its figures, which can be shown to someone who mustn't see those.
+pub data Sealing { tray: TrayId, round: Int, seal: Text }
+
 pub fn Reading.occasion(self) -> Text {
   if @round == 0 { "First" } else { "Recheck {@round}" }
 }
@@ -47,8 +50,8 @@ pub fn latest(readings: [Reading], tray: TrayId) -> Weighing? {
   readings.last_where(reading => reading.tray == tray)?.weighing
 }
 
-pub fn last_seal(readings: [Reading], tray: TrayId) -> Text? {
-  readings.last_where(reading => reading.tray == tray)?.seal
+pub fn last_seal(sealings: [Sealing], tray: TrayId) -> Text? {
+  sealings.last_where(sealing => sealing.tray == tray)?.seal
 }
 
 // Another reading of a settled tray would tell us nothing new.

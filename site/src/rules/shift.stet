@@ -2,7 +2,7 @@
 import json { Json }
 import ./audit
 import ./parcel { NewTray, Parcel }
-import ./readings { Reading, TrayId, most_readings }
+import ./readings { Reading, Sealing, TrayId, most_readings }
 import ./sorting { Sorting }
 import ./weighing { Scale, Weighing }
 
@@ -29,7 +29,8 @@ pub type Shift {
   // This is private so that a view can only get the expected figures from `figures`.
   parcels: List<Parcel> = [],
   pub readonly stage: Stage = :sorting,
-  pub readonly readings: List<Reading> = [],
+  // Likewise, a view can only get an earlier reading's figures from `shown_readings`.
+  readings: List<Reading> = [],
   pub readonly round: Int = 0,
   pub readonly suspected: List<TrayId> = [],
   pub readonly due: List<TrayId> = [],
@@ -86,7 +87,18 @@ pub fn Shift.figures(self) -> List<Parcel>? {
   if @stage == :weighing { none } else { @parcels }
 }
 
+// The readings are hidden for all of the weigh-back too.
+pub fn Shift.shown_readings(self) -> List<Reading>? {
+  claim if @stage == :weighing { result is none } else { result == @readings }
+
+  if @stage == :weighing { none } else { @readings }
+}
+
 pub fn Shift.sortings(self) -> List<Sorting> { @parcels.map(parcel => parcel.sorting) }
+
+pub fn Shift.sealings(self) -> List<Sealing> {
+  @readings.map(it => Sealing { tray: it.tray, round: it.round, seal: it.seal })
+}
 
 // Only the last parcel can go, since the others' letters are already on their trays.
 pub fn Shift.can_withdraw(self, parcel: Int) -> Bool {

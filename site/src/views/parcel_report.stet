@@ -13,9 +13,10 @@ import ./sorting_map { Mark, SortingMap }
 
 pub view ParcelReport(shift: Shift, parcel: Parcel, number: Int, comparisons: [Comparison]) {
   live whole = comparisons.first_where(it => it.branch.trays == parcel.sorting.positions())?.balance
+  live taken = shift.shown_readings() else []
   live faulty = audit.narrowest(comparisons).flat_map(it => it.branch.trays)
   live marks = parcel.sorting.positions().map(tray => {
-    usual = mark(parcel, TrayId { parcel: number, tray }, shift.readings)
+    usual = mark(parcel, TrayId { parcel: number, tray }, @taken)
     if @faulty.has(tray) { Mark { ..usual, tone: :wrong } } else { usual }
   })
 

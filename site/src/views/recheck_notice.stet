@@ -17,7 +17,7 @@ pub view RecheckNotice(shift: Shift, on.begin) {
       for tray in shift.due key tray {
         <li>
           <span class="code">{tray.code()}</span>
-          <div>" Seal {last_seal(shift.readings, tray) else ""}"</div>
+          <div>" Seal {last_seal(shift.sealings(), tray) else ""}"</div>
         </li>
       }
     </ul>

@@ -25,7 +25,8 @@ table advice(outcome: Outcome) -> Str {
 
 pub view Report(shift: Shift, outcome: Outcome) {
   live parcels = shift.figures() else []
-  live comparisons = findings.completed(@parcels, shift.readings)
+  live taken = shift.shown_readings() else []
+  live comparisons = findings.completed(@parcels, @taken)
 
   <ShiftHeading title="Shift record" shift={shift}>
     <button on.click={download(shift)}><Icon name={icons.download}/>"Download CSV"</button>
@@ -40,7 +41,7 @@ pub view Report(shift: Shift, outcome: Outcome) {
       comparisons={@comparisons.filter(it => it.parcel == number)}
     />
   }
-  <ReadingsTable taken={shift.readings}/>
+  <ReadingsTable taken={@taken}/>
   <div class="signatures"><p>"Sorter's signature"</p><p>"Supervisor's signature"</p></div>
 }
 

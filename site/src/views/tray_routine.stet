@@ -78,7 +78,7 @@ pub view TrayRoutine(id: Str, shift: Shift, tray: TrayId, drill: Drill?) {
       color={@grade.color}
       props={@pretend.map(contents => Props { contents, seal: practice.next_seal(shift) })}
     />
-    <p id="instruction">{instruction(@step, last_seal(shift.readings, tray))}</p>
+    <p id="instruction">{instruction(@step, last_seal(shift.sealings(), tray))}</p>
     <label for="answer">{@prompt.question}</label>
     <div class="input">
       <input

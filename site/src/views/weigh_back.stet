@@ -11,12 +11,12 @@ import ./tray_routine { TrayRoutine }
 
 pub view WeighBack(id: Str, shift: Shift, drill: Drill?) {
   var round_begun = 0
-  live sealed = shift.readings.count(reading => reading.round == shift.round)
+  live sealed = shift.sealings().count(sealing => sealing.round == shift.round)
   live is_under_way = @round_begun == shift.round or @sealed > 0
   live current: TrayId? = if @is_under_way { shift.due.first() } else { none }
 
   <ShiftHeading title={if shift.round == 0 { "Weigh-back" } else { "Recheck" }} shift={shift}>
-    if shift.readings.is_empty() and drill is none {
+    if shift.sealings().is_empty() and drill is none {
       <button on.click={shifts.return_to_sorting(id)}>"Back to the log"</button>
     }
     <button on.click={shifts.ask_to_stop(id)}>"Stop for a supervisor"</button>
