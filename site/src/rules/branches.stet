@@ -1,7 +1,10 @@
 // Finds the parts of a parcel's sorting that can be balanced on their own, because everything that
 // entered or left them was weighed.
+import ./branch_spec { comes_from, has_true_edges, is_branch, is_narrowest, starts_at, surrounds }
 import ./parcel { Parcel }
 import ./sorting { Sorting }
+
+part proofs/branches
 
 pub data Branch {
   trays: List<Int>,
@@ -14,6 +17,9 @@ pub data Branch {
 }
 
 fn Branch.of(sorting: Sorting, trays: [Int]) -> Branch {
+  proved require trays == range_list(0, sorting.trays.size).filter(tray => trays.has(tray))
+  claim result.trays == trays and has_true_edges(sorting, result)
+
   Branch {
     trays,
     entering: trays.filter(tray => not is_filled_from(sorting, tray, trays)),
@@ -41,9 +47,15 @@ pub fn single_tray(tray: Int) -> Branch {
 
 // A branch that stops at the next weighings pins a difference down. One that runs on to the bench
 // catches small losses that each fit one step's allowance, but add up.
-type Reach = next_weighings | bench
+pub type Reach = next_weighings | bench
 
 pub fn all(parcel: Parcel) -> List<Branch> {
+  // No branch is made up, and none is missed.
+  claim every branch in result { is_branch(parcel, branch) }
+  claim every branch: Branch {
+    if is_branch(parcel, branch) { result.has(branch) }
+  }
+
   claim result.has(whole_parcel(parcel.sorting))
   claim every tray in 0..parcel.sorting.trays.size {
     if parcel.sorting.holds_stones(tray) and parcel.logged(tray) is not none {
@@ -52,37 +64,107 @@ pub fn all(parcel: Parcel) -> List<Branch> {
   }
 
   var found: List<Branch> = [whole_parcel(parcel.sorting)]
+  proof whole_parcel_is_a_branch(parcel, found[0])
   for tray in 0..parcel.sorting.trays.size {
-    for branch in starting_at(parcel, tray) {
-      if not found.has(branch) { found.push(branch) }
+    invariant every branch in found { is_branch(parcel, branch) }
+    invariant every start in 0..tray {
+      every branch: Branch {
+        if starts_at(parcel, branch, start) { found.has(branch) }
+      }
     }
+
+    add_new(edit found, starting_at(parcel, tray))
   }
 
   found
 }
 
+fn add_new(edit found: List<Branch>, more: [Branch]) {
+  claim every branch: Branch {
+    found.has(branch) == ((old found).has(branch) or more.has(branch))
+  }
+
+  for branch in more {
+    if not found.has(branch) { found.push(branch) }
+  }
+}
+
 fn starting_at(parcel: Parcel, tray: Int) -> List<Branch> {
+  claim every branch: Branch { result.has(branch) == starts_at(parcel, branch, tray) }
+
   if parcel.logged(tray) is none { return [] }
-  if parcel.sorting.holds_stones(tray) { return [single_tray(tray)] }
-  Reach.all.map(reach => grow(parcel, tray, reach))
+  if parcel.sorting.holds_stones(tray) {
+    proof bench_tray_is_a_branch(parcel, tray)
+    proof narrowest_is_unique(parcel, single_tray(tray), tray, :next_weighings)
+    proof narrowest_is_unique(parcel, single_tray(tray), tray, :bench)
+    return [single_tray(tray)]
+  }
+
+  (near, far) = (grow(parcel, tray, :next_weighings), grow(parcel, tray, :bench))
+  proof narrowest_is_unique(parcel, near, tray, :next_weighings)
+  proof narrowest_is_unique(parcel, far, tray, :bench)
+  [near, far]
 }
 
 // Trays that were tipped out together can't be told apart afterward, and nor can an unlogged tray
 // from its sources. So a branch that has one of those has to have them all.
 fn grow(parcel: Parcel, start: Int, reach: Reach) -> Branch {
+  require 0 <= start < parcel.sorting.trays.size
+  claim has_true_edges(parcel.sorting, result)
+  claim is_narrowest(parcel, result.trays, start, reach)
+
   var inside = Set.of([start])
   loop {
+    invariant inside.has(start) and has_only_needed(parcel, inside, start, reach)
+
     size_before = inside.size
-    for at, tray in parcel.sorting.trays {
-      is_unlogged = parcel.logged(at) is none
-      if tray.sources.any(source => inside.has(source)) or (is_unlogged and inside.has(at)) {
-        for source in tray.sources { inside.add(source) }
-        if is_unlogged or reach == :bench { inside.add(at) }
+    spec before = inside
+    for at in 0..parcel.sorting.trays.size {
+      invariant inside.has(start) and has_only_needed(parcel, inside, start, reach)
+      invariant inside.size >= size_before
+      invariant if inside.size == size_before {
+        identical(inside, before)
+          and every done in 0..at { is_whole_at(parcel, before, done, reach) }
       }
+
+      spread(parcel, edit inside, at, reach)
     }
 
     if inside.size == size_before { break }
   }
 
-  Branch.of(parcel.sorting, parcel.sorting.positions().filter(tray => inside.has(tray)))
+  prove every at in 0..parcel.sorting.trays.size { is_whole_at(parcel, inside, at, reach) }
+  trays = parcel.sorting.positions().filter(tray => inside.has(tray))
+  prove every tray: Int {
+    trays.has(tray) == (0 <= tray < parcel.sorting.trays.size and inside.has(tray))
+  }
+
+  proof filter_same(
+    range_list(0, parcel.sorting.trays.size),
+    tray => inside.has(tray),
+    tray => trays.has(tray),
+  )
+  prove surrounds(parcel, trays, start, reach)
+  Branch.of(parcel.sorting, trays)
+}
+
+fn spread(parcel: Parcel, edit inside: Set<Int>, at: Int, reach: Reach) {
+  require 0 <= at < parcel.sorting.trays.size
+  claim inside.size >= old inside.size and every tray in old inside { inside.has(tray) }
+  claim if inside.size == old inside.size {
+    identical(inside, old inside) and is_whole_at(parcel, inside, at, reach)
+  }
+
+  claim every start: Int {
+    if has_only_needed(parcel, old inside, start, reach) {
+      has_only_needed(parcel, inside, start, reach)
+    }
+  }
+
+  sources = parcel.sorting.trays[at].sources
+  is_unlogged = parcel.logged(at) is none
+  if sources.any(source => inside.has(source)) or (is_unlogged and inside.has(at)) {
+    for source in sources { inside.add(source) }
+    if is_unlogged or reach == :bench { inside.add(at) }
+  }
 }

@@ -38,7 +38,11 @@ pub fn Sorting.new(reference: Str) -> Sorting {
   Sorting { reference, trays: [Tray { grade: Grade {}, sources: [] }] }
 }
 
-pub fn Sorting.positions(self) -> List<Int> { List.filled_by(@trays.size, at => Int(at)) }
+pub fn Sorting.positions(self) -> List<Int> {
+  claim result == range_list(0, @trays.size)
+
+  List.filled_by(@trays.size, at => Int(at))
+}
 
 pub fn Sorting.holds_stones(self, tray: Int) -> Bool {
   0 <= tray < @trays.size and not @trays.any(it => it.sources.has(tray))
