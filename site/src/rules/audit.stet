@@ -1,4 +1,5 @@
 // Compares the readings with the log, and works out where a difference lies.
+import ./audit_spec { edges_agree, parcel_balances, shift_balances }
 import ./balance { Balance }
 import ./branches { Branch }
 import ./parcel { Parcel }
@@ -19,6 +20,7 @@ pub fn balance_of(parcel: Parcel, number: Int, branch: Branch, readings: [Readin
 
 pub fn is_balanced(parcels: [Parcel], readings: [Reading]) -> Bool {
   claim result == (every number, parcel in parcels { is_accounted_for(parcel, number, readings) })
+  claim result == shift_balances(parcels, readings)
 
   for number, parcel in parcels {
     if not is_accounted_for(parcel, number, readings) { return false }
@@ -28,6 +30,9 @@ pub fn is_balanced(parcels: [Parcel], readings: [Reading]) -> Bool {
 }
 
 pub fn is_accounted_for(parcel: Parcel, number: Int, readings: [Reading]) -> Bool {
+  claim result == parcel_balances(parcel, number, readings)
+
+  // These two hold however a branch is defined.
   claim if result { is_all_back(parcel, number, readings) }
   claim if result {
     every tray in parcel.sorting.on_bench() {
@@ -42,6 +47,8 @@ pub fn is_accounted_for(parcel: Parcel, number: Int, readings: [Reading]) -> Boo
 }
 
 fn branch_agrees(parcel: Parcel, number: Int, branch: Branch, readings: [Reading]) -> Bool {
+  claim result == edges_agree(parcel, number, branch, readings)
+
   spec first = TrayId { parcel: number, tray: branch.trays.first() else 0 }
   spec is_one_read_tray =
     branch == branches.single_tray(first.tray) and latest(readings, first) is not none

@@ -42,6 +42,18 @@ test "opposite errors in two branches don't cancel" {
   expect to_recheck([two_branches()], moved) == "A3 A4 A5 A6"
 }
 
+test "nor do they in two branches that several trays enter" {
+  var parcel = Parcel("Paired", weighed(40, 40))
+  parcel.sort([0], List.filled(4, logged(10, 10)))
+  parcel.sort([1, 2], [unlogged])
+  parcel.sort([3, 4], [unlogged])
+  expect is_accounted_for(parcel, 0, found([(5, 20, 20), (6, 20, 20)]))
+
+  moved = found([(5, 19, 19), (6, 21, 21)])
+  expect not is_accounted_for(parcel, 0, moved)
+  expect to_recheck([parcel], moved) == "A5 A6"
+}
+
 test "opposite errors in two parcels don't cancel" {
   parcels = [two_branches(), Parcel("Other", weighed(5, 5))]
   expect to_recheck(parcels, one_short + found([(0, 6, 5)], parcel: 1)) == "A5 A6 B"

@@ -1,6 +1,7 @@
 // One sorter's shift, from the first parcel to the verdict.
 import json { Json }
 import ./audit
+import ./audit_spec { shift_balances }
 import ./parcel { NewTray, Parcel }
 import ./readings { Reading, Sealing, TrayId, most_readings }
 import ./sorting { Sorting }
@@ -53,10 +54,10 @@ pub type Shift {
   claim every method {
     if (old self).stage is :closed(_) { identical(self, old self) }
   }
-  // Nobody is told that a shift balances while a parcel or a logged tray is out.
+  // Nobody is told that a shift balances while a parcel, a branch or a logged tray is out.
   claim every method {
     if @stage == :closed(:balanced) and (old self).stage != @stage {
-      is_all_accounted_for(@parcels, @readings)
+      is_all_accounted_for(@parcels, @readings) and shift_balances(@parcels, @readings)
     }
   }
 
