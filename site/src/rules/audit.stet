@@ -1,6 +1,10 @@
 // Compares the readings with the log, and works out where a difference lies.
-import ./audit_spec { edges_agree, parcel_balances, shift_balances }
+import ./audit_spec {
+  edges_agree, is_in_doubt, is_on_bench, is_suspected, is_to_blame, lies_within, needs_recheck,
+  parcel_balances, shift_balances,
+}
 import ./balance { Balance }
+import ./branch_spec { is_branch }
 import ./branches { Branch }
 import ./parcel { Parcel }
 import ./readings { Reading, TrayId, codes, is_settled, latest }
@@ -10,6 +14,9 @@ pub data Comparison { parcel: Int, branch: Branch, balance: Balance }
 
 // A branch's balance has only the weighings at its edges, and not those inside it or elsewhere.
 pub fn balance_of(parcel: Parcel, number: Int, branch: Branch, readings: [Reading]) -> Balance {
+  claim balance.agree(result.went_in, result.came_out)
+    == edges_agree(parcel, number, branch, readings)
+
   passed_on = branch.passed_on.filter_map(tray => parcel.logged(tray))
   read_back = branch.on_bench.filter_map(tray => latest(readings, TrayId { parcel: number, tray }))
   Balance {
@@ -81,21 +88,58 @@ pub spec fn matches_own_log(parcel: Parcel, id: TrayId, readings: [Reading]) -> 
 }
 
 pub fn compare(parcels: [Parcel], readings: [Reading]) -> List<Comparison> {
+  claim every found in result { is_true_comparison(parcels, found, readings) }
+  claim every number, parcel in parcels { has_every_branch(result, parcel, number) }
+
   var comparisons = List<Comparison>()
   for number, parcel in parcels {
-    for branch in branches.all(parcel) {
-      comparisons.push(Comparison {
-        parcel: number,
-        branch,
-        balance: balance_of(parcel, number, branch, readings),
-      })
-    }
+    invariant every found in comparisons { is_true_comparison(parcels, found, readings) }
+    invariant every done in 0..number { has_every_branch(comparisons, parcels[done], done) }
+
+    comparisons.append(compare_parcel(parcel, number, readings))
   }
 
   comparisons
 }
 
+fn compare_parcel(parcel: Parcel, number: Int, readings: [Reading]) -> List<Comparison> {
+  claim every found in result {
+    found.parcel == number
+      and is_branch(parcel, found.branch)
+      and found.sides_agree() == edges_agree(parcel, number, found.branch, readings)
+  }
+
+  claim has_every_branch(result, parcel, number)
+
+  branches.all(parcel).map(branch => Comparison {
+    parcel: number,
+    branch,
+    balance: balance_of(parcel, number, branch, readings),
+  })
+}
+
+spec fn Comparison.sides_agree(self) -> Bool { balance.agree(@balance.went_in, @balance.came_out) }
+
+// The comparison is of a real branch, and has the result that its edges call for.
+spec fn is_true_comparison(parcels: [Parcel], found: Comparison, readings: [Reading]) -> Bool {
+  parcel = parcels.get(found.parcel) else return false
+  is_branch(parcel, found.branch)
+    and found.sides_agree() == edges_agree(parcel, found.parcel, found.branch, readings)
+}
+
+spec fn has_branch(comparisons: [Comparison], number: Int, branch: Branch) -> Bool {
+  any found in comparisons { found.parcel == number and found.branch == branch }
+}
+
+spec fn has_every_branch(comparisons: [Comparison], parcel: Parcel, number: Int) -> Bool {
+  every branch: Branch {
+    if is_branch(parcel, branch) { has_branch(comparisons, number, branch) }
+  }
+}
+
 pub fn Comparison.is_part_of(self, wider: Comparison) -> Bool {
+  claim result == (@parcel == wider.parcel and lies_within(@branch, wider.branch))
+
   @parcel == wider.parcel and @branch.is_part_of(wider.branch)
 }
 
@@ -107,12 +151,24 @@ pub fn Comparison.text(self) -> Text {
 }
 
 pub fn Comparison.ids(self, trays: [Int]) -> List<TrayId> {
+  claim every id: TrayId {
+    result.has(id) == (id.parcel == @parcel and trays.has(id.tray))
+  }
+
   trays.map(tray => TrayId { parcel: @parcel, tray })
 }
 
 // Returns the comparisons that disagree, apart from any that only contain a narrower one that does.
 pub fn narrowest(comparisons: [Comparison]) -> List<Comparison> {
   claim every found in result { comparisons.has(found) and not found.balance.agrees() }
+  claim every wide in comparisons {
+    result.has(wide)
+      == (not wide.sides_agree() and every narrow in comparisons {
+        narrow.sides_agree()
+          or narrow.parcel != wide.parcel
+          or not lies_within(narrow.branch, wide.branch)
+      })
+  }
 
   disagreeing = comparisons.filter(it => not it.balance.agrees())
   disagreeing.filter(wide => not disagreeing.any(narrow => narrow.is_part_of(wide)))
@@ -131,14 +187,54 @@ pub fn plan_recheck(parcels: [Parcel], readings: [Reading]) -> Recheck {
     result.suspected.has(tray) and not is_settled(readings, tray)
   }
 
-  // A branch whose trays have all been emptied has nothing left to weigh.
-  weighable = compare(parcels, readings).filter(it => not it.branch.on_bench.is_empty())
-  suspected = narrowest(weighable).flat_map(it => it.ids(it.branch.trays))
+  // A recheck leaves out no tray that needs one, and opens no other.
+  claim every id: TrayId {
+    result.suspected.has(id) == is_suspected(parcels, id, readings)
+  }
+
+  claim every id: TrayId { result.due.has(id) == needs_recheck(parcels, id, readings) }
+
+  suspected = trays_of(to_blame(parcels, readings))
   due = on_bench(parcels).filter(tray => suspected.has(tray) and not is_settled(readings, tray))
   Recheck { suspected, due }
 }
 
+fn to_blame(parcels: [Parcel], readings: [Reading]) -> List<Comparison> {
+  claim every found in result { is_to_blame(parcels, found.parcel, found.branch, readings) }
+  claim every number: Int {
+    every branch: Branch {
+      if is_to_blame(parcels, number, branch, readings) { has_branch(result, number, branch) }
+    }
+  }
+
+  // A branch whose trays have all been emptied has nothing left to weigh.
+  weighable = compare(parcels, readings).filter(it => not it.branch.on_bench.is_empty())
+  prove every found in weighable {
+    found.sides_agree() != is_in_doubt(parcels, found.parcel, found.branch, readings)
+  }
+
+  prove every number: Int {
+    every branch: Branch {
+      if is_in_doubt(parcels, number, branch, readings) { has_branch(weighable, number, branch) }
+    }
+  }
+
+  narrowest(weighable)
+}
+
+fn trays_of(comparisons: [Comparison]) -> List<TrayId> {
+  claim every id: TrayId {
+    result.has(id) == any found in comparisons {
+      found.parcel == id.parcel and found.branch.trays.has(id.tray)
+    }
+  }
+
+  comparisons.flat_map(it => it.ids(it.branch.trays))
+}
+
 pub fn on_bench(parcels: [Parcel]) -> List<TrayId> {
+  claim every id: TrayId { result.has(id) == is_on_bench(parcels, id) }
+
   var trays = List<TrayId>()
   for number, parcel in parcels {
     trays.append(parcel.sorting.on_bench().map(tray => TrayId { parcel: number, tray }))

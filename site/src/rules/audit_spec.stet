@@ -33,3 +33,57 @@ pub spec fn parcel_balances(parcel: Parcel, number: Int, readings: [Reading]) ->
 pub spec fn shift_balances(parcels: [Parcel], readings: [Reading]) -> Bool {
   every number, parcel in parcels { parcel_balances(parcel, number, readings) }
 }
+
+// The branch disagrees, and still has trays to weigh.
+pub spec fn is_in_doubt(
+  parcels: [Parcel],
+  number: Int,
+  branch: Branch,
+  readings: [Reading],
+) -> Bool {
+  opaque
+  parcel = parcels.get(number) else return false
+  is_branch(parcel, branch)
+    and not branch.on_bench.is_empty()
+    and not edges_agree(parcel, number, branch, readings)
+}
+
+pub spec fn lies_within(narrow: Branch, wide: Branch) -> Bool {
+  opaque
+  narrow.trays.size < wide.trays.size and every tray in narrow.trays { wide.trays.has(tray) }
+}
+
+// A branch is let off if a narrower one inside it is in doubt too.
+pub spec fn is_to_blame(
+  parcels: [Parcel],
+  number: Int,
+  branch: Branch,
+  readings: [Reading],
+) -> Bool {
+  is_in_doubt(parcels, number, branch, readings) and every narrow: Branch {
+    not (lies_within(narrow, branch) and is_in_doubt(parcels, number, narrow, readings))
+  }
+}
+
+pub spec fn is_suspected(parcels: [Parcel], id: TrayId, readings: [Reading]) -> Bool {
+  any branch: Branch {
+    is_to_blame(parcels, id.parcel, branch, readings) and branch.trays.has(id.tray)
+  }
+}
+
+pub spec fn is_on_bench(parcels: [Parcel], id: TrayId) -> Bool {
+  0 <= id.parcel < parcels.size and parcels[id.parcel].sorting.holds_stones(id.tray)
+}
+
+// A tray is read a third time only if its first two readings disagree, and never a fourth.
+pub spec fn may_be_read_again(readings: [Reading], id: TrayId) -> Bool {
+  opaque
+  taken = readings.filter(it => it.tray == id)
+  taken.size < 2 or (taken.size == 2 and not agree([taken[0].weighing], [taken[1].weighing]))
+}
+
+pub spec fn needs_recheck(parcels: [Parcel], id: TrayId, readings: [Reading]) -> Bool {
+  is_suspected(parcels, id, readings)
+    and is_on_bench(parcels, id)
+    and may_be_read_again(readings, id)
+}

@@ -1,4 +1,5 @@
 // What the sorter finds in each tray at the end of the shift.
+import ./audit_spec
 import ./balance { Balance }
 import ./weighing { Weighing }
 
@@ -58,6 +59,7 @@ pub fn last_seal(sealings: [Sealing], tray: TrayId) -> Text? {
 pub fn is_settled(readings: [Reading], tray: TrayId) -> Bool {
   claim if readings.count(it => it.tray == tray) >= most_readings { result }
   claim if readings.count(it => it.tray == tray) < 2 { not result }
+  claim result == not audit_spec.may_be_read_again(readings, tray)
 
   // Two readings settle a tray only if their weights agree as well as their counts.
   claim if readings.filter(it => it.tray == tray) is [earlier, later] {
