@@ -1,7 +1,7 @@
 // One sorter's shift, from the first parcel to the verdict.
 import json { Json }
 import ./audit
-import ./audit_spec { shift_balances }
+import ./audit_spec { is_on_bench, is_suspected, needs_recheck, shift_balances }
 import ./parcel { NewTray, Parcel }
 import ./readings { Reading, Sealing, TrayId, most_readings }
 import ./sorting { Sorting }
@@ -60,6 +60,12 @@ pub type Shift {
       is_all_accounted_for(@parcels, @readings) and shift_balances(@parcels, @readings)
     }
   }
+  // Nobody is referred to a supervisor if their shift balances, or while a recheck is still owed.
+  claim every method {
+    if @stage == :closed(:referred) and (old self).stage != @stage {
+      is_past_rechecking(@parcels, @readings)
+    }
+  }
 
 pub Shift is Json
 
@@ -77,6 +83,20 @@ spec fn is_all_accounted_for(parcels: [Parcel], taken: [Reading]) -> Bool {
   }
 }
 
+spec fn is_past_rechecking(parcels: [Parcel], taken: [Reading]) -> Bool {
+  not shift_balances(parcels, taken) and every id: TrayId { not needs_recheck(parcels, id, taken) }
+}
+
+// A round ends with a verdict, or else the next one begins with the trays that need a recheck.
+spec fn Shift.has_ended_round(self, round: Int) -> Bool {
+  if shift_balances(@parcels, @readings) { return @stage == :closed(:balanced) }
+  if is_past_rechecking(@parcels, @readings) { return @stage == :closed(:referred) }
+  @stage == :weighing and @round == round + 1 and every id: TrayId {
+    @due.has(id) == needs_recheck(@parcels, id, @readings)
+      and @suspected.has(id) == is_suspected(@parcels, id, @readings)
+  }
+}
+
 pub fn Shift.new(sorter: Str, scale: Scale, started: Moment) -> Shift {
   Shift { sorter, scale, started }
 }
@@ -84,6 +104,7 @@ pub fn Shift.new(sorter: Str, scale: Scale, started: Moment) -> Shift {
 // Returns the parcels with their logged figures, which are hidden for all of the weigh-back.
 pub fn Shift.figures(self) -> List<Parcel>? {
   claim (result is none) == (@stage == :weighing)
+  claim if result is some(shown) { identical(shown, @parcels) }
 
   if @stage == :weighing { none } else { @parcels }
 }
@@ -131,6 +152,12 @@ pub fn Shift.log(edit self, entry: LogEntry) {
 }
 
 pub fn Shift.begin_weigh_back(edit self) {
+  claim succeeds == (old @stage == :sorting and old @parcels.size > 0)
+  claim identical(@parcels, old @parcels)
+  claim if succeeds {
+    @stage == :weighing and every id: TrayId { @due.has(id) == is_on_bench(@parcels, id) }
+  }
+
   if @stage != :sorting or @parcels.is_empty() { fail Refusal.out_of_date }
   @stage = :weighing
   @due = audit.on_bench(@parcels)
@@ -157,6 +184,15 @@ pub fn Shift.record(edit self, reading: Reading) {
   claim succeeds == (is_due and is_new_seal)
   claim if fails { identical(self, old self) } else { @readings == old @readings + [reading] }
 
+  spec still_due = (old @due).filter(tray => tray != reading.tray)
+  claim if succeeds and still_due.is_empty() { @has_ended_round(old @round) }
+  claim if succeeds and not still_due.is_empty() {
+    @stage == :weighing
+      and @round == old @round
+      and @suspected == old @suspected
+      and @due == still_due
+  }
+
   if @stage != :weighing or reading.round != @round or not @due.has(reading.tray) {
     fail Refusal.out_of_date
   }
@@ -171,6 +207,7 @@ pub fn Shift.record(edit self, reading: Reading) {
 
 fn Shift.end_round(edit self) {
   require @stage == :weighing
+  claim @has_ended_round(old @round)
 
   if audit.is_balanced(@parcels, @readings) {
     @stage = :closed(:balanced)
