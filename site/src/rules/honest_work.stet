@@ -1,0 +1,76 @@
+// The other claims are about figures. These are about real stones, and the harm of accusing someone
+// who has lost none. They'd fail if audit_spec.stet or branch_spec.stet asked for too much.
+import ./audit_spec { edges_agree, is_suspected, parcel_balances, shift_balances }
+import ./balance { agree }
+import ./branch_spec { comes_from, has_true_edges, is_branch, is_enclosed }
+import ./branches { Branch }
+import ./parcel { Parcel }
+import ./readings { Reading, TrayId, latest }
+import ./sorting { Sorting }
+import ./weighing { Weighing }
+
+part proofs/honest_work
+
+// A stone has its true weight in billionths of a carat, and the trays that it passed through.
+pub data Stone { weight: Int, route: List<Int> }
+
+type Measure = count | weight
+
+spec fn Stone.amount(self, measure: Measure) -> Int {
+  if measure == :count { 1 } else { @weight }
+}
+
+// This is what a tray really held.
+spec fn held(stones: [Stone], tray: Int, measure: Measure) -> Int {
+  stones.sum(stone => if stone.route.has(tray) { stone.amount(measure) } else { 0 })
+}
+
+// The count is right, and the weight is off only by the scale's rounding.
+spec fn is_true_of(figures: Weighing?, stones: [Stone], tray: Int) -> Bool {
+  shown = figures else return false
+  step = shown.scale.step.units * 1_000_000
+  error = shown.weight.units * 1_000_000 - held(stones, tray, :weight)
+  shown.stones == held(stones, tray, :count) and -step <= 2 * error <= step
+}
+
+// The route starts in the parcel, and each tray on it was filled from the one before.
+spec fn follows(sorting: Sorting, route: [Int]) -> Bool {
+  route.size > 0 and route[0] == 0 and every at in 1..route.size {
+    0 <= route[at] < sorting.trays.size and sorting.trays[route[at]].sources.has(route[at - 1])
+  }
+}
+
+spec fn all_reach_bench(sorting: Sorting, stones: [Stone]) -> Bool {
+  every stone in stones {
+    follows(sorting, stone.route) and sorting.holds_stones(stone.route[stone.route.size - 1])
+  }
+}
+
+spec fn is_truly_logged(parcel: Parcel, stones: [Stone]) -> Bool {
+  all_reach_bench(parcel.sorting, stones) and every tray in 0..parcel.sorting.trays.size {
+    parcel.logged(tray) is none or is_true_of(parcel.logged(tray), stones, tray)
+  }
+}
+
+spec fn is_truly_read(readings: [Reading], id: TrayId, stones: [Stone]) -> Bool {
+  is_true_of(latest(readings, id), stones, id.tray)
+}
+
+spec fn is_honest(parcel: Parcel, number: Int, readings: [Reading], stones: [Stone]) -> Bool {
+  is_truly_logged(parcel, stones) and every tray in 0..parcel.sorting.trays.size {
+    if parcel.sorting.holds_stones(tray) {
+      is_truly_read(readings, TrayId { parcel: number, tray }, stones)
+    }
+  }
+}
+
+// However the stones were sorted and whichever trays were logged, true figures always balance.
+pub proof fn honest_shift_balances(parcels: [Parcel], readings: [Reading], stones: [List<Stone>]) {
+  require stones.size == parcels.size
+  require every number, parcel in parcels { is_honest(parcel, number, readings, stones[number]) }
+  claim shift_balances(parcels, readings)
+
+  prove every number, parcel in parcels { parcel_balances(parcel, number, readings) } by {
+    honest_parcel_balances(parcel, number, readings, stones[number])
+  }
+}
