@@ -1,6 +1,8 @@
 // The other claims are about figures. These are about real stones, and the harm of accusing someone
 // who has lost none. They'd fail if audit_spec.stet or branch_spec.stet asked for too much.
-import ./audit_spec { edges_agree, is_suspected, parcel_balances, shift_balances }
+import ./audit_spec {
+  edges_agree, is_in_doubt, is_suspected, is_to_blame, lies_within, parcel_balances, shift_balances,
+}
 import ./balance { agree }
 import ./branch_spec { comes_from, has_true_edges, is_branch, is_enclosed }
 import ./branches { Branch }
@@ -72,5 +74,66 @@ pub proof fn honest_shift_balances(parcels: [Parcel], readings: [Reading], stone
 
   prove every number, parcel in parcels { parcel_balances(parcel, number, readings) } by {
     honest_parcel_balances(parcel, number, readings, stones[number])
+  }
+}
+
+// No tray of an honest parcel is opened again, whatever has gone wrong in the other parcels.
+pub proof fn honest_parcel_is_left_alone(
+  parcels: [Parcel],
+  id: TrayId,
+  readings: [Reading],
+  stones: [Stone],
+) {
+  require 0 <= id.parcel < parcels.size
+    and is_honest(parcels[id.parcel], id.parcel, readings, stones)
+  claim not is_suspected(parcels, id, readings)
+
+  honest_parcel_balances(parcels[id.parcel], id.parcel, readings, stones)
+}
+
+// If one tray's reading is all that's wrong in a parcel, any difference is traced to that tray.
+pub proof fn lone_error_is_found(
+  parcels: [Parcel],
+  wrong: TrayId,
+  readings: [Reading],
+  stones: [Stone],
+  branch: Branch,
+) {
+  require 0 <= wrong.parcel < parcels.size
+
+  spec parcel = parcels[wrong.parcel]
+
+  require is_honest_apart_from(parcel, wrong, readings, stones)
+  require is_branch(parcel, branch) and not edges_agree(parcel, wrong.parcel, branch, readings)
+
+  claim is_suspected(parcels, wrong, readings)
+
+  decreases branch.trays.size
+
+  edges_are_weighed(parcel, branch)
+  if not branch.on_bench.has(wrong.tray) {
+    true_branch_agrees(parcel, wrong.parcel, branch, readings, stones)
+  }
+
+  prove branch.trays.has(wrong.tray) and is_in_doubt(parcels, wrong.parcel, branch, readings)
+  prove every narrow: Branch {
+    if lies_within(narrow, branch) and is_in_doubt(parcels, wrong.parcel, narrow, readings) {
+      is_suspected(parcels, wrong, readings)
+    }
+  } by {
+    lone_error_is_found(parcels, wrong, readings, stones, narrow)
+  }
+}
+
+spec fn is_honest_apart_from(
+  parcel: Parcel,
+  wrong: TrayId,
+  readings: [Reading],
+  stones: [Stone],
+) -> Bool {
+  is_truly_logged(parcel, stones) and every tray in 0..parcel.sorting.trays.size {
+    if parcel.sorting.holds_stones(tray) and tray != wrong.tray {
+      is_truly_read(readings, TrayId { ..wrong, tray }, stones)
+    }
   }
 }
