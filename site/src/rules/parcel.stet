@@ -12,10 +12,14 @@ pub type Parcel {
   pub readonly issued: Weighing,
   log: Map<Int, Weighing>,
 }
+  // An undone tray leaves no figures for the next one to inherit.
+  claim every tray, _ in @log { tray < @sorting.trays.size }
 
 pub Parcel is Json
 
 pub fn Parcel.new(reference: Str, issued: Weighing) -> Parcel {
+  claim result.logged(0) == issued and result.sorting.trays.size == 1
+
   Parcel { sorting: Sorting(reference), issued, log: Map() }
 }
 
@@ -25,6 +29,13 @@ pub fn Parcel.logged(self, tray: Int) -> Weighing? {
 }
 
 pub fn Parcel.sort(edit self, sources: [Int], filled: [NewTray]) {
+  spec kept = old @sorting.trays.size
+  claim if fails { identical(self, old self) }
+  claim every tray in 0..kept { @logged(tray) == (old self).logged(tray) }
+  claim if succeeds {
+    every offset, tray in filled { @logged(kept + offset) == tray.logged }
+  }
+
   first = @sorting.trays.size
   @sorting.sort(sources, filled.map(tray => tray.grade))
   for offset, tray in filled {
@@ -35,11 +46,15 @@ pub fn Parcel.sort(edit self, sources: [Int], filled: [NewTray]) {
 // Logs a tray's figures late, or mends ones that were mistyped.
 pub fn Parcel.set_logged(edit self, tray: Int, weighing: Weighing) {
   require 0 <= tray < @sorting.trays.size
+  claim @logged(tray) == weighing and @sorting == old @sorting
+  claim every other: Int { other == tray or @logged(other) == (old self).logged(other) }
 
   if tray == 0 { @issued = weighing } else { @log[tray] = weighing }
 }
 
 pub fn Parcel.undo_last_sort(edit self) {
+  claim every tray in 0..@sorting.trays.size { @logged(tray) == (old self).logged(tray) }
+
   @sorting.undo_last_sort()
   remaining = @sorting.trays.size
   @log.retain((tray, _) => tray < remaining)

@@ -128,6 +128,8 @@ pub fn Shift.can_withdraw(self, parcel: Int) -> Bool {
 }
 
 pub fn Shift.log(edit self, entry: LogEntry) {
+  claim if fails { identical(self, old self) }
+
   if @stage != :sorting { fail Refusal.out_of_date }
   match entry {
     :issue(reference, weighing) => @parcels.push(Parcel(reference, weighing))

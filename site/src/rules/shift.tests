@@ -108,8 +108,35 @@ test "only the last parcel can be withdrawn, and only before it's sorted" {
   expect shift.log(:withdraw(0)) fails Refusal.out_of_date
 }
 
+test "an entry for a parcel or a tray that has gone is refused" {
+  var shift = weighing_back()
+  shift.return_to_sorting()
+  entries: List<LogEntry> = [
+    :sort(1, [0], [logged(1, 1)]),
+    :figures(TrayId { parcel: 1, tray: 0 }, weighed(1, 1)),
+    :figures(TrayId { parcel: 0, tray: 3 }, weighed(1, 1)),
+    :undo_sort(1),
+  ]
+  for entry in entries { expect shift.log(entry) fails Refusal.out_of_date }
+}
+
+test "only a weigh-back can be stopped" {
+  var shift = weighing_back()
+  shift.return_to_sorting()
+  expect shift.stop() fails Refusal.out_of_date
+}
+
 test "a shift reads back as it was saved" {
   var shift = weighing_back()
   shift.find(1, 3, 4)
   expect json.decode<Shift>(json.encode(shift)) == shift
+}
+
+const first_version: Str = embed "samples/first_version.json"
+
+test "a recheck that the page's first version saved can be finished" {
+  var shift = json.decode<Shift>(first_version)
+  shift.find(1, 4, 4)
+  expect shift.stage == :closed(:balanced)
+  expect shift.readings.map(it => it.weighing.stones) == [6, 3, 4]
 }

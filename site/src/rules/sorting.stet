@@ -66,6 +66,10 @@ pub fn Sorting.sort(edit self, sources: [Int], grades: [Grade]) {
     every source in sources { (old self).holds_stones(source) }
   }
 
+  claim if succeeds {
+    @trays == old @trays + grades.map(grade => Tray { grade, sources })
+  }
+
   if sources.is_empty() or grades.is_empty() { fail SortRefusal.nothing_to_sort }
   if not sources.all(source => @holds_stones(source)) { fail SortRefusal.already_emptied }
   @trays.append(grades.map(grade => Tray { grade, sources }))
@@ -73,6 +77,8 @@ pub fn Sorting.sort(edit self, sources: [Int], grades: [Grade]) {
 
 // The trays of one sort share their sources, and no other tray has those.
 pub fn Sorting.undo_last_sort(edit self) {
+  claim @trays.is_prefix_of(old @trays)
+
   sources = copy @trays[@trays.size - 1].sources
   while @trays.size > 1 and @trays[@trays.size - 1].sources == sources { _ = @trays.pop() }
 }
