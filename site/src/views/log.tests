@@ -103,3 +103,50 @@ test "the map has each tray with its logged figures" {
   ]
   expect tab.texts(css("[data-tone=emptied] tspan")) == ["A", "A1"]
 }
+
+test "a second parcel's splits, figures and undos leave the first alone" {
+  tab = sorted_shift()
+  first = rows(tab, "main", 6)
+  add_parcel(tab, "ORA-2", "10", "10")
+  sort(tab, "B", ["B"], [("B1", "1", "1"), ("B2", "", ""), ("B3", "3", "3"), ("B4", "4", "4")])
+  sort(tab, "B", ["B3", "B4"], [("B5", "", "")])
+  tab.click("Edit figures for B2")
+  for field in ["Stones", "Carats"] { tab.type(field, "2") }
+  tab.click("Save")
+  tab.click("Undo last split of B")
+  tab.click("Take it out")
+  second: List<Text> = [
+    "B | Mixed | Issued | 10 | 10.00 | Emptied",
+    "B1 | Mixed | B | 1 | 1.00 | On the bench",
+    "B2 | Mixed | B | 2 | 2.00 | On the bench",
+    "B3 | Mixed | B | 3 | 3.00 | On the bench",
+    "B4 | Mixed | B | 4 | 4.00 | On the bench",
+  ]
+  expect rows(tab, "main", 6) == first + second
+}
+
+test "an undo that's canceled takes nothing out" {
+  tab = sorted_shift()
+  tab.click("Undo last split of A")
+  tab.click("Cancel")
+  expect rows(tab, "main", 6).size == 5
+}
+
+test "a regrouping gets a warning too, even if only its weight is out" {
+  tab = start_shift()
+  add_parcel(tab, "JWA-1", "10", "10")
+  sort(tab, "A", ["A"], [("A1", "4", "4"), ("A2", "6", "6")])
+  sort(tab, "A", ["A1", "A2"], [("A3", "10", "9.98")])
+  expect tab.has_text(css(".alert"), "The figures for A1 + A2 → A3 don't add up.")
+}
+
+test "figures that come too late for the log are refused in their form" {
+  first = sorted_shift()
+  second = open_tab(first.address())
+  second.click("Edit figures for A4")
+  for field in ["Stones", "Carats"] { second.type(field, "2") }
+  first.click("Undo last split of A")
+  first.click("Take it out")
+  second.click("Save")
+  expect second.has_text(role(:alert), "The shift has moved on")
+}
