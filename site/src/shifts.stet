@@ -8,6 +8,7 @@ import widgets/toasts
 import ./rules/practice { Drill }
 import ./rules/readings { Reading, TrayId }
 import ./rules/shift { LogEntry, Refusal, Shift }
+import ./rules/sorting { Sorting }
 import ./rules/weighing { Scale, Weighing }
 
 // Only a practice shift has a drill.
@@ -39,6 +40,14 @@ fn change(id: Str, step: fn(edit Shift) fails Refusal) {
 }
 
 pub fn log(id: Str, entry: LogEntry) { change(id, shift => shift.log(entry)) }
+
+// "The last split" would be a different one if another tab has changed the trays that were `seen`.
+pub fn take_back(id: Str, seen: [Sorting], entry: LogEntry) {
+  change(id, shift => {
+    if shift.sortings() != seen { fail Refusal.out_of_date }
+    shift.log(entry)
+  })
+}
 
 pub fn record(id: Str, tray: TrayId, round: Int, weighing: Weighing, seal: Str) {
   reading = Reading { tray, round, weighing, seal, at: Clock.now() }

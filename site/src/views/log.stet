@@ -49,8 +49,9 @@ view ParcelLog(id: Str, shift: Shift, parcel: Parcel, number: Int) {
   action take_back(question: Text, entry: LogEntry) {
     skip if running
 
+    seen = shift.sortings()
     if await dialog.confirm(question, accept: "Take it out", is_destructive: true) {
-      shifts.log(id, entry) catch refusal { toasts.show(refusal.message, kind: :error) }
+      shifts.take_back(id, seen, entry) catch refusal { toasts.show(refusal.message, kind: :error) }
     }
   }
 

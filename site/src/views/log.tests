@@ -150,3 +150,12 @@ test "figures that come too late for the log are refused in their form" {
   second.click("Save")
   expect second.has_text(role(:alert), "The shift has moved on")
 }
+
+test "two tabs that undo the same split take out only that one" {
+  first = sorted_shift()
+  second = open_tab(first.address())
+  for tab in [first, second] { tab.click("Undo last split of A") }
+  for tab in [first, second] { tab.click("Take it out") }
+  expect rows(first, "main", 6).size == 3
+  expect second.has_text(css("body"), "The shift has moved on")
+}
