@@ -1,4 +1,4 @@
-import test_tabs { BrowserTab, css }
+import test_tabs { BrowserTab, css, wait }
 import ./steps { add_parcel, read_tray, rows, sort, start_shift, weighing_back }
 
 with test_tabs
@@ -99,5 +99,93 @@ test "the download has the log and every reading" {
     "Naledi,JWA-1,A4,Mixed,A1,26,21.12,0.01,First,S3",
     "Naledi,JWA-1,A3,Mixed,A1,19,19.65,0.01,Recheck 1,S4",
     "Naledi,JWA-1,A4,Mixed,A1,26,21.12,0.01,Recheck 1,S5",
+  ]
+}
+
+test "a stone that moves between two regrouped trays shows in both of their branches" {
+  tab = start_shift()
+  add_parcel(tab, "JWA-1", "40", "40")
+  sort(
+    tab,
+    "A",
+    ["A"],
+    [("A1", "10", "10"), ("A2", "10", "10"), ("A3", "10", "10"), ("A4", "10", "10")],
+  )
+  sort(tab, "A", ["A1", "A2"], [("A5", "", "")])
+  sort(tab, "A", ["A3", "A4"], [("A6", "", "")])
+  tab.click("Begin weigh-back")
+  for round in 0..2 {
+    if round == 1 { tab.click("Begin the recheck") }
+    read_tray(tab, "A5", "19", "19", "S{round}")
+    read_tray(tab, "A6", "21", "21", "T{round}")
+  }
+
+  expect tab.is_visible("Call a supervisor")
+  expect rows(tab, ".parcel", 7)[2..] == [
+    "A1 + A2 → A5 | Weigh-back | 20 stones · 20.00 ct | 19 stones · 19.00 ct | −1 stone · −1.00 ct | ±0.015 ct from 3 weighings | Disagrees",
+    "A3 + A4 → A6 | Weigh-back | 20 stones · 20.00 ct | 21 stones · 21.00 ct | +1 stone · +1.00 ct | ±0.015 ct from 3 weighings | Disagrees",
+  ]
+}
+
+test "one unread tray is enough to leave its branch out" {
+  tab = weighing_back()
+  read_tray(tab, "A2", "37", "28.64", "S1")
+  read_tray(tab, "A3", "20", "20.07", "S2")
+  for button in ["Stop for a supervisor", "Stop"] { tab.click(button) }
+  expect tab.is_visible("Stopped for a supervisor") and tab.count(css(".verdict li")) == 0
+}
+
+// A parcel of 10 stones and 10 ct is weighed back at each of these weights, five minutes apart.
+fn weighed_back_as(weights: [Str]) -> BrowserTab {
+  tab = start_shift()
+  add_parcel(tab, "JWA-1", "10", "10")
+  tab.click("Begin weigh-back")
+  for round, carats in weights {
+    wait(5m)
+    if round > 0 { tab.click("Begin the recheck") }
+    read_tray(tab, "A", "10", carats, "S{round}")
+  }
+
+  tab
+}
+
+test "all three readings are on record with their times, and only the third is final" {
+  tab = weighed_back_as(["9.50", "9.80", "10"])
+  expect rows(tab, ".readings", 7) == [
+    "A | First | 10 | 9.50 | S0 | 9:05 AM | Rechecked",
+    "A | Recheck 1 | 10 | 9.80 | S1 | 9:10 AM | Rechecked",
+    "A | Recheck 2 | 10 | 10.00 | S2 | 9:15 AM | Final",
+  ]
+  tab.click("Download CSV")
+  expect tab.downloads()[0].text().contains("9.80,0.01,Recheck 1,S1,2027-03-01T09:10:")
+}
+
+test "only a balanced shift looks balanced, on its record and on the first screen" {
+  badge = each("Balanced", "Referred", "Stopped")
+  tab = weighed_back_as(["9"])
+  if badge == "Stopped" {
+    for button in ["Stop for a supervisor", "Stop"] { tab.click(button) }
+  } else {
+    tab.click("Begin the recheck")
+    read_tray(tab, "A", "10", if badge == "Balanced" { "10" } else { "9" }, "S1")
+  }
+
+  expect tab.has_text(css(".verdict"), "Hand in your sealed trays.") == (badge == "Balanced")
+  expect tab.is_visible(css(".verdict.balanced")) == (badge == "Balanced")
+  tab.click("All shifts")
+  expect tab.texts(css(".list .badge")) == [badge]
+}
+
+test "the download letters each parcel's log, and keeps the zeros at the start of a seal" {
+  tab = start_shift()
+  add_parcel(tab, "JWA-1", "10", "10")
+  add_parcel(tab, "ORA-2", "5", "5")
+  tab.click("Begin weigh-back")
+  read_tray(tab, "A", "10", "10", "00417")
+  read_tray(tab, "B", "5", "5", "S2")
+  tab.click("Download CSV")
+  expect tab.downloads()[0].text().lines()[2..4].map(line => line.cut_last(',').0) == [
+    "Naledi,ORA-2,B,Mixed,,5,5.00,0.01,Issued,",
+    `"Naledi","JWA-1","A","Mixed","","10","10.00","0.01","First","'00417"`,
   ]
 }
