@@ -14,8 +14,12 @@ pub table position(step: Step) -> Int {
 // Returns the step that follows this answer. A seal is answered by recording the reading instead.
 pub fn Step.after(self, typed: Str, scale: Scale) -> Step {
   claim if succeeds and self is not :seal(_) { position(result) == position(self) + 1 }
+
+  // A reading holds just what was typed, on a scale that showed zero.
+  claim if succeeds and self == :zero { scale.read(typed) == 0 }
+  claim if succeeds and self == :weigh { result == :count(scale.read(typed)) }
   claim if succeeds and self is :count(weighed) {
-    result is :seal(found) and found.weight == weighed and found.scale == scale
+    result == :seal(Weighing { stones: read_count(typed), weight: weighed, scale })
   }
 
   match self {

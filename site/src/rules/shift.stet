@@ -173,6 +173,9 @@ pub fn Shift.return_to_sorting(edit self) {
 
 // Ends the weigh-back early, for something that only a supervisor can settle.
 pub fn Shift.stop(edit self) {
+  claim succeeds == (old @stage == :weighing)
+  claim if succeeds { @stage == :closed(:stopped) }
+
   if @stage != :weighing { fail Refusal.out_of_date }
   @stage = :closed(:stopped)
 }

@@ -82,3 +82,9 @@ test "a finer scale takes a third decimal, and allows less" {
   read_tray(tab, "A", "3", "1.233", "S2")
   expect tab.is_visible("Every stone is accounted for")
 }
+
+test "an empty tray is read as no stones" {
+  tab = weighing_back()
+  for _ in 0..3 { answer(tab, "0") }
+  expect tab.has_text(css("#instruction"), "You found 0 stones · 0.00 ct.")
+}
