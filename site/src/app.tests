@@ -52,6 +52,21 @@ test "one that has a reading can't be, even if the question was already open" {
   expect home.texts(css(".list .badge")) == ["Weighing back"] and not home.is_visible("Discard")
 }
 
+test "nor can one that was stopped before its first reading" {
+  tab = weighing_back()
+  for button in ["Stop for a supervisor", "Stop", "All shifts"] { tab.click(button) }
+  expect tab.texts(css(".list .badge")) == ["Stopped"] and not tab.is_visible("Discard")
+}
+
+test "a practice shift can be, even with a reading" {
+  tab = open_tab("/")
+  for button in ["The stray stone", "Do this tray for me", "All shifts", "Discard", "Discard it"] {
+    tab.click(button)
+  }
+
+  expect tab.count(css(".list li")) == 0
+}
+
 test "an open shift is offered first, until it's closed" {
   tab = weighing_back()
   tab.click("All shifts")
