@@ -92,12 +92,7 @@ pub fn compare(parcels: [Parcel], readings: [Reading]) -> List<Comparison> {
   claim every number, parcel in parcels { has_every_branch(result, parcel, number) }
 
   var comparisons = List<Comparison>()
-  for number, parcel in parcels {
-    invariant every found in comparisons { is_true_comparison(parcels, found, readings) }
-    invariant every done in 0..number { has_every_branch(comparisons, parcels[done], done) }
-
-    comparisons.append(compare_parcel(parcel, number, readings))
-  }
+  for number, parcel in parcels { comparisons.append(compare_parcel(parcel, number, readings)) }
 
   comparisons
 }

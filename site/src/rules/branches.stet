@@ -67,11 +67,6 @@ pub fn all(parcel: Parcel) -> List<Branch> {
   proof whole_parcel_is_a_branch(parcel, found[0])
   for tray in 0..parcel.sorting.trays.size {
     invariant every branch in found { is_branch(parcel, branch) }
-    invariant every start in 0..tray {
-      every branch: Branch {
-        if starts_at(parcel, branch, start) { found.has(branch) }
-      }
-    }
 
     add_new(edit found, starting_at(parcel, tray))
   }
@@ -115,8 +110,6 @@ fn grow(parcel: Parcel, start: Int, reach: Reach) -> Branch {
 
   var inside = Set.of([start])
   loop {
-    invariant inside.has(start) and has_only_needed(parcel, inside, start, reach)
-
     size_before = inside.size
     spec before = inside
     for at in 0..parcel.sorting.trays.size {
@@ -133,6 +126,7 @@ fn grow(parcel: Parcel, start: Int, reach: Reach) -> Branch {
     if inside.size == size_before { break }
   }
 
+  // The last pass added nothing.
   prove every at in 0..parcel.sorting.trays.size { is_whole_at(parcel, inside, at, reach) }
   trays = parcel.sorting.positions().filter(tray => inside.has(tray))
   prove every tray: Int {
@@ -144,7 +138,6 @@ fn grow(parcel: Parcel, start: Int, reach: Reach) -> Branch {
     tray => inside.has(tray),
     tray => trays.has(tray),
   )
-  prove surrounds(parcel, trays, start, reach)
   Branch.of(parcel.sorting, trays)
 }
 

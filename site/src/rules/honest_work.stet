@@ -115,6 +115,7 @@ pub proof fn lone_error_is_found(
     true_branch_agrees(parcel, wrong.parcel, branch, readings, stones)
   }
 
+  // Any branch that disagrees has the wrong tray in it, and so the narrowest does.
   prove branch.trays.has(wrong.tray) and is_in_doubt(parcels, wrong.parcel, branch, readings)
   prove every narrow: Branch {
     if lies_within(narrow, branch) and is_in_doubt(parcels, wrong.parcel, narrow, readings) {

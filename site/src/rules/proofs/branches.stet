@@ -26,13 +26,11 @@ proof fn narrowest_is_unique(parcel: Parcel, found: Branch, start: Int, reach: R
       other == found
     }
   } by {
-    prove every tray: Int { found.trays.has(tray) == other.trays.has(tray) }
     filter_same(
       range_list(0, parcel.sorting.trays.size),
       tray => found.trays.has(tray),
       tray => other.trays.has(tray),
     )
-    prove found.trays == other.trays
   }
 }
 
@@ -90,9 +88,5 @@ proof fn slip_reaches_every_tray(parcel: Parcel, trays: [Int], size: Int) {
   require surrounds(parcel, trays, 0, :bench) and size <= parcel.sorting.trays.size
   claim every tray in 0..size { trays.has(tray) }
 
-  if size > 1 {
-    slip_reaches_every_tray(parcel, trays, size - 1)
-    prove trays.has(parcel.sorting.trays[size - 1].sources[0])
-    prove comes_from(parcel.sorting, size - 1, trays)
-  }
+  if size > 1 { slip_reaches_every_tray(parcel, trays, size - 1) }
 }

@@ -9,7 +9,6 @@ proof fn honest_parcel_balances(parcel: Parcel, number: Int, readings: [Reading]
   prove every branch: Branch {
     if is_branch(parcel, branch) { edges_agree(parcel, number, branch, readings) }
   } by {
-    edges_are_weighed(parcel, branch)
     true_branch_agrees(parcel, number, branch, readings, stones)
   }
 }
@@ -85,9 +84,9 @@ proof fn stones_are_conserved(parcel: Parcel, branch: Branch, stones: [Stone], m
   if stones.size > 0 {
     stones_are_conserved(parcel, branch, stones[..stones.size - 1], measure)
     route_crosses_in_turn(parcel, branch, stones[stones.size - 1].route)
-    last_stone_adds(branch.entering, stones, measure)
-    last_stone_adds(branch.passed_on, stones, measure)
-    last_stone_adds(branch.on_bench, stones, measure)
+    last_stone_adds(branch.entering, stones, measure)   // This is what it brings in,
+    last_stone_adds(branch.passed_on, stones, measure)  // what it takes on to other branches,
+    last_stone_adds(branch.on_bench, stones, measure)   // and what it leaves on the bench.
   }
 }
 
