@@ -27,6 +27,7 @@ To try it without diamonds, pick one of the three drills on the first screen.
   nothing.
 - **Opposite errors in separate parcels never cancel.** Each parcel has to agree by itself. So does
   each logged tray, both with the next weighings of its stones and with the trays that they end in.
+  If its stones were mixed with others, they're compared together, as one *branch*.
 - **A recheck adds a reading.** The latest is the one that's compared, and all stay on the record.
 - **A recheck is blind.** Until the shift closes, the weigh-back shows no logged figure, no earlier
   reading, and nothing about a difference but its branch. It compares only when a round is over.
@@ -34,7 +35,8 @@ To try it without diamonds, pick one of the three drills on the first screen.
 The brief leaves these open, so they were decided here.
 
 - A tray is logged with both its count and its weight, or with neither. Unlogged trays from one
-  source are checked together, so a stone that moves between two of those can't be noticed.
+  source are checked together, so a stone that moves between two of those can't be noticed. Nor can
+  a wrong figure for a tray that's tipped back in with an unlogged one of its own split.
 - Trays from different parcels can't be regrouped together.
 - A recheck covers the narrowest branches that disagree and still have trays to weigh. A tray is read
   a third time only if its first two readings disagree, and never a fourth. A difference that's left
@@ -47,26 +49,54 @@ The brief leaves these open, so they were decided here.
 
 These are claims in site/src/rules, and hold for every call that returns.
 
-- A comparison agrees exactly when its counts are equal and its weights are within half a step for
-  each of its weighings. So rounding alone never fails one, and never hides more than a step for
+- **A comparison** agrees exactly when its counts are equal and its weights are within half a step
+  for each of its weighings. So rounding alone never fails one, and never hides more than a step for
   each weighing (balance.stet).
-- A shift becomes balanced only if every tray on the bench has been read, each parcel's latest
-  readings agree with its own slip, and each logged tray on the bench agrees with its own log
-  (shift.stet, audit.stet).
-- No step of a shift changes or removes a reading. A reading is added exactly when its tray is due
-  in that round and it has a new seal, and no tray gets more than three.
-- The log can't change once a tray has been read, and a closed shift can't change at all.
-- `Shift.figures`, from which the views get logged figures, gives none during the weigh-back.
+- **The branches** are exactly the narrowest groups of trays, around each logged tray, that no stone
+  can enter or leave without being weighed. Each is compared by the weighings at its edges, with the
+  latest readings, and by no others (branch_spec.stet, audit_spec.stet).
+- **The verdict.** The first round covers every tray on the bench, and nothing is decided until a
+  round is over. The shift then balances exactly when every tray has been read and every branch of
+  every parcel agrees. It's referred exactly when it doesn't balance and no tray needs a recheck
+  (shift.stet).
+- **A recheck** opens the bench trays of the narrowest branches that disagree and still have trays
+  to weigh, and no others. It skips just those that have three readings, or two that agree in both
+  count and weight (audit_spec.stet).
+- **Honest work balances.** If every stone reaches the bench, every count is right and every weight
+  is only rounded, the shift balances, however it was sorted. Such a parcel is never rechecked for
+  another's sake. If one tray's reading is all that's wrong in a parcel, any difference that shows
+  is traced to a branch with that tray in it (honest_work.stet).
+- **Readings.** No step of a shift changes or removes one. A reading is added exactly when its tray
+  is due in that round and it has a new seal, and no tray gets more than three (shift.stet). The
+  prompts only go on from a zero, and keep the count, weight and scale they're given (routine.stet).
+- **The log.** A parcel keeps the figures that it's given, and logging, mending or undoing leaves
+  its other trays' figures alone (parcel.stet). The log can't change once a tray has been read, and
+  a closed shift can't change at all (shift.stet).
+- **Hidden figures.** A shift's log and readings are private. The two functions from which views get
+  their figures give none during the weigh-back (shift.stet).
+
+The proofs stop at the rules. They don't cover what a view passes in or draws, or the storage.
+
+## What's checked as the page runs
+
+A saved shift is checked as it's loaded, and reported if it's malformed, as when a tray has a fourth
+reading or is filled from a later one. Its verdict and its due trays aren't worked out again.
 
 ## What's only tested
 
-- The branches between one tray and a whole parcel: finding them, which weighings they use, and
-  choosing the ones to recheck. So is the fact that an honest shift does balance. Besides worked
-  examples, real_stones.tests sorts stones of known weight at random, and loses, swaps or moves one.
-- That the log and the readings hold what was typed.
-- All that the page shows, including that it shows no figure during a recheck, and the map, the
-  record and the CSV.
+- That each form passes on the right parcel, tray and scale (log.tests, scales.tests), and how typed
+  text becomes a count, a weight or a seal.
+- The size of each scale's step, and which trays count as emptied. The claims take both from the
+  code.
+- That a recheck looks blind. blind.tests takes two shifts with different figures through three
+  rounds, and compares their text, fields, hints such as placeholders, and numbers of elements. It
+  doesn't compare colors or sizes.
+- All else that the page shows: the map, the log's warnings, the record and the CSV.
+- That an undo takes out one whole split.
 - Saving, reloading, discarding, and using two tabs.
+
+Beside the proofs, real_stones.tests sorts stones of known weight at random, and loses, swaps or
+moves one.
 
 The printed layout and the phone layout were only looked at.
 

@@ -28,3 +28,10 @@ test "regrouping logged trays leaves their branches apart" {
   expect edges(parcel)
     == ["0 > 3 6 7", "0 > 1 2", "1 > 4 3", "1 5 > 3 7", "2 > 5 6", "2 4 > 6 7", "4 5 > 7"]
 }
+
+test "a logged tray that's tipped back in with an unlogged one of its own split is at no edge" {
+  var parcel = Parcel("Rejoined", weighed(10, 10))
+  parcel.sort([0], [logged(4, 4), unlogged])
+  parcel.sort([1, 2], [unlogged])
+  expect edges(parcel) == ["0 > 3"]
+}
