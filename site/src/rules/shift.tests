@@ -140,3 +140,14 @@ test "a recheck that the page's first version saved can be finished" {
   expect shift.stage == :closed(:balanced)
   expect shift.readings.map(it => it.weighing.stones) == [6, 3, 4]
 }
+
+test "a save with a fourth reading, or a tray filled from a later one, isn't read" {
+  again = `{"tray":{"parcel":0,"tray":2},"round":0,"seal":"X","at":"1970-01-01T00:00:00.000Z",`
+    + `"weighing":{"stones":6,"weight":6.000,"scale":"hundredths"}},`
+  thrice = first_version.replace(`"readings":[`, `"readings":[` + again.repeat(2))
+  expect json.try_decode<Shift>(thrice) is not none
+
+  (good, bad) =
+    each((`"readings":[`, `"readings":[` + again.repeat(3)), (`"sources":[0]`, `"sources":[2]`))
+  expect json.try_decode<Shift>(first_version.replace(good, bad)) is none
+}

@@ -61,6 +61,16 @@ test "removing a tray from the form keeps what was typed for the others" {
   expect rows(tab, "main", 6)[1..] == ["A1 | Cape +11 | A | – | – | On the bench"]
 }
 
+test "removing a tray that was added to the form removes only that one" {
+  tab = start_shift()
+  add_parcel(tab, "JWA-1", "10", "10")
+  for button in ["Split or regroup A", "Another tray", "Another tray", "Remove A3", "Log it"] {
+    tab.click(button)
+  }
+
+  expect tab.texts(css(".tray tspan")) == ["A", "A1", "A2", "A3"]
+}
+
 test "a split needs a source, and both of a tray's figures or neither" {
   tab = sorted_shift()
   sort(tab, "A", [], [("A5", "", ""), ("A6", "4", "")])
