@@ -169,3 +169,16 @@ test "two tabs that undo the same split take out only that one" {
   expect rows(first, "main", 6).size == 3
   expect second.has_text(css("body"), "The shift has moved on")
 }
+
+test "figures for a tray that was undone don't go to the next tray with its code" {
+  first = sorted_shift()
+  second = open_tab(first.address())
+  second.click("Edit figures for A4")
+  for field in ["Stones", "Carats"] { second.type(field, "2") }
+  first.click("Undo last split of A")
+  first.click("Take it out")
+  sort(first, "A", ["A2"], [("A3", "30", "20"), ("A4", "7", "8.64")])
+  second.click("Save")
+  expect rows(first, "main", 6).last() == "A4 | Mixed | A2 | 7 | 8.64 | On the bench"
+  expect second.has_text(role(:alert), "The shift has moved on")
+}
