@@ -1,0 +1,96 @@
+// A form names its trays by their codes, and an undo gives those codes to other trays. So whatever
+// one tab has open, and whatever another does meanwhile, it mustn't act on trays that it never
+// showed.
+import json
+import test_tabs { BrowserTab, css, open_tab }
+import ../rules/helpers { logged, unlogged, weighed }
+import ../rules/readings { TrayId }
+import ../rules/shift { LogEntry, Shift }
+import ../shifts { Saved }
+import ./steps { answer }
+
+with test_tabs
+
+// B is split into B1 and B2.
+const at_first: List<LogEntry> = [
+  :issue("JWA-1", weighed(5, 5)),
+  :issue("ORA-2", weighed(10, 10)),
+  :sort(1, [0], [logged(4, 4), logged(6, 6)]),
+]
+
+fn shift_after(entries: [LogEntry]) -> Shift {
+  var shift = Shift("Naledi", :hundredths, Moment.epoch())
+  for entry in entries { shift.log(entry) }
+  shift
+}
+
+// A tab in the background may see only the last of another's changes, so they come as one save.
+fn save_elsewhere(tab: BrowserTab, shift: Shift) {
+  tab.store_file("shifts/one", json.encode(Saved { id: "one", shift, drill: none }).bytes)
+}
+
+fn open(shift: Shift) -> BrowserTab {
+  tab = open_tab("/")
+  save_elsewhere(tab, shift)
+  tab.visit("/?shift=one")
+  tab
+}
+
+fn cells(tab: BrowserTab) -> List<Text> { tab.texts(css("tbody td")) }
+
+// Each has the buttons that open it, and the one that saves it.
+const forms: List<(List<Text>, Text)> = [
+  (["Edit figures for B1"], "Save"),
+  (["Split or regroup B", "Tip out B1"], "Log it"),
+  (["Undo last split of B"], "Take it out"),
+]
+
+const changes_to_b: List<List<LogEntry>> = [
+  [:undo_sort(1), :sort(1, [0], [logged(7, 7), logged(3, 3)])],
+  [:undo_sort(1), :sort(1, [0], [unlogged, unlogged, unlogged])],
+  [:undo_sort(1), :withdraw(1), :issue("LET-3", weighed(9, 9)), :sort(1, [0], [logged(9, 9)])],
+  [:sort(1, [2], [unlogged, unlogged])],
+  [:figures(TrayId { parcel: 1, tray: 1 }, weighed(5, 4))],
+]
+
+test "no form changes a parcel that another tab has changed since it was opened" {
+  set_time_limit(120s)
+  (opening, saving) = forms[each(0..forms.size)]
+  tab = open(shift_after(at_first))
+  for button in opening { tab.click(button) }
+  save_elsewhere(tab, shift_after(at_first + changes_to_b[each(0..changes_to_b.size)]))
+  before = cells(tab)
+  tab.click(saving)
+  expect cells(tab) == before
+  expect tab.has_text(css("body"), "The shift has moved on")
+}
+
+test "nor is a parcel removed in place of another that had its letter and reference" {
+  tab = open(shift_after(at_first[..2]))
+  tab.click("Remove parcel")
+  save_elsewhere(tab, shift_after(at_first[..1] + [:issue("ORA-2", weighed(11, 10))]))
+  tab.click("Take it out")
+  expect tab.texts(css("tbody .code")) == ["A", "B"]
+}
+
+test "a change to another parcel holds up no form" {
+  (opening, saving) = forms[each(0..forms.size)]
+  tab = open(shift_after(at_first))
+  for button in opening { tab.click(button) }
+  if saving == "Save" { tab.type("Stones", "3") }
+  save_elsewhere(tab, shift_after(at_first + [:sort(0, [0], [unlogged])]))
+  before = cells(tab)
+  tab.click(saving)
+  expect cells(tab) != before
+}
+
+test "a half-read tray isn't carried over to another that has taken its code" {
+  var seen = shift_after([:issue("JWA-1", weighed(5, 5))])
+  var since = shift_after([:issue("ORA-2", weighed(10, 10))])
+  seen.begin_weigh_back()
+  since.begin_weigh_back()
+  tab = open(seen)
+  for typed in ["0", "5", "5"] { answer(tab, typed) }
+  save_elsewhere(tab, since)
+  expect tab.texts(css("form label")) == ["The empty scale shows"]
+}
