@@ -5,10 +5,10 @@ import router
 import storage
 import widgets/dialog
 import widgets/toasts
+import ./rules/parcel { Parcel }
 import ./rules/practice { Drill }
 import ./rules/readings { Reading, TrayId }
 import ./rules/shift { LogEntry, Refusal, Shift }
-import ./rules/sorting { Sorting }
 import ./rules/weighing { Scale, Weighing }
 
 // Only a practice shift has a drill.
@@ -39,12 +39,15 @@ fn change(id: Str, step: fn(edit Shift) fails Refusal) {
   if not @store.change(id, saved => step(edit saved.shift)) { fail Refusal.out_of_date }
 }
 
-pub fn log(id: Str, entry: LogEntry) { change(id, shift => shift.log(entry)) }
+pub fn issue(id: Str, reference: Str, weighing: Weighing) {
+  change(id, shift => shift.log(:issue(reference, weighing)))
+}
 
-// "The last split" would be a different one if another tab has changed the trays that were `seen`.
-pub fn take_back(id: Str, seen: [Sorting], entry: LogEntry) {
+// An entry names its parcel and trays by position, and an undo in another tab can give those to
+// others. So it's refused unless the parcel is still as it was `seen` when the form opened.
+pub fn log(id: Str, number: Int, seen: Parcel, entry: LogEntry) {
   change(id, shift => {
-    if shift.sortings() != seen { fail Refusal.out_of_date }
+    if shift.figures()?.get(number) != seen { fail Refusal.out_of_date }
     shift.log(entry)
   })
 }

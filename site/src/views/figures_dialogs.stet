@@ -1,6 +1,7 @@
 // The forms that log one count and weight.
+import ../rules/parcel { Parcel }
 import ../rules/readings { TrayId }
-import ../rules/weighing { Scale, Typed, Weighing }
+import ../rules/weighing { Scale, Typed }
 import ../shifts
 import ./fields { FigureFields, FormDialog }
 
@@ -15,7 +16,7 @@ pub view IssueDialog(id: Str, bench_scale: Scale, on.close) {
   fn save() {
     if @reference.is_blank() { return refuse("Enter the reference from the parcel's slip.") }
     weighing = @typed.read(@scale) catch mistake { return refuse(mistake.message()) }
-    shifts.log(id, :issue(@reference.trim(), weighing)) catch refusal {
+    shifts.issue(id, @reference.trim(), weighing) catch refusal {
       return refuse(refusal.message)
     }
 
@@ -34,16 +35,17 @@ pub view IssueDialog(id: Str, bench_scale: Scale, on.close) {
   </FormDialog>
 }
 
-pub view FiguresDialog(id: Str, tray: TrayId, logged: Weighing?, bench_scale: Scale, on.close) {
-  var typed = logged?.typed() else Typed {}
-  var scale = logged?.scale else bench_scale
+pub view FiguresDialog(id: Str, parcel: Parcel, tray: TrayId, bench_scale: Scale, on.close) {
+  var seen = parcel
+  var typed = parcel.logged(tray.tray)?.typed() else Typed {}
+  var scale = parcel.logged(tray.tray)?.scale else bench_scale
   var problem: Text? = none
 
   fn refuse(reason: Str) { @problem = reason }
 
   fn save() {
     weighing = @typed.read(@scale) catch mistake { return refuse(mistake.message()) }
-    shifts.log(id, :figures(tray, weighing)) catch refusal { return refuse(refusal.message) }
+    shifts.log(id, tray.parcel, @seen, :figures(tray, weighing)) catch refusal { return refuse(refusal.message) }
     on.close()
   }
 

@@ -49,9 +49,11 @@ view ParcelLog(id: Str, shift: Shift, parcel: Parcel, number: Int) {
   action take_back(question: Text, entry: LogEntry) {
     skip if running
 
-    seen = shift.sortings()
+    seen = copy parcel
     if await dialog.confirm(question, accept: "Take it out", is_destructive: true) {
-      shifts.take_back(id, seen, entry) catch refusal { toasts.show(refusal.message, kind: :error) }
+      shifts.log(id, number, seen, entry) catch refusal {
+        toasts.show(refusal.message, kind: :error)
+      }
     }
   }
 
@@ -90,7 +92,7 @@ view ParcelLog(id: Str, shift: Shift, parcel: Parcel, number: Int) {
   if @is_sorting {
     <SortDialog
       id={id}
-      sorting={parcel.sorting}
+      parcel={parcel}
       number={number}
       scale={shift.scale}
       on.close={@is_sorting = false}
@@ -99,8 +101,8 @@ view ParcelLog(id: Str, shift: Shift, parcel: Parcel, number: Int) {
   if @editing is some(tray) {
     <FiguresDialog
       id={id}
+      parcel={parcel}
       tray={TrayId { parcel: number, tray }}
-      logged={parcel.logged(tray)}
       bench_scale={shift.scale}
       on.close={@editing = none}
     />

@@ -1,8 +1,8 @@
 // The form that logs a split or a regrouping.
 import icons { Icon }
-import ../rules/parcel { NewTray }
+import ../rules/parcel { NewTray, Parcel }
 import ../rules/readings { TrayId }
-import ../rules/sorting { Color, Grade, Sorting }
+import ../rules/sorting { Color, Grade }
 import ../rules/weighing { Scale, Typed }
 import ../shifts
 import ./fields { FormDialog }
@@ -14,8 +14,10 @@ fn Draft.read(self, scale: Scale) -> NewTray {
   if @typed.is_blank() { NewTray { grade } } else { NewTray { grade, logged: @typed.read(scale) } }
 }
 
-pub view SortDialog(id: Str, sorting: Sorting, number: Int, scale: Scale, on.close) {
-  var sources: List<Int> = if sorting.on_bench().size == 1 { sorting.on_bench() } else { [] }
+pub view SortDialog(id: Str, parcel: Parcel, number: Int, scale: Scale, on.close) {
+  live sorting = parcel.sorting
+  var seen = parcel
+  var sources: List<Int> = if @sorting.on_bench().size == 1 { @sorting.on_bench() } else { [] }
   var drafts: List<Draft> = [Draft { id: 0 }, Draft { id: 1 }]
   var next_id = 2
   var problem: Text? = none
@@ -39,15 +41,15 @@ pub view SortDialog(id: Str, sorting: Sorting, number: Int, scale: Scale, on.clo
     var filled = List<NewTray>()
     for at, draft in copy @drafts {
       tray = draft.read(scale) catch mistake {
-        return refuse("{code(sorting.trays.size + at)}: {mistake.message()}")
+        return refuse("{code(@sorting.trays.size + at)}: {mistake.message()}")
       }
 
       filled.push(tray)
     }
 
-    shifts.log(id, :sort(number, @sources.sorted(), filled)) catch refusal {
-      // A tray that was emptied elsewhere has no checkbox left to untick.
-      @sources = []
+    shifts.log(id, number, @seen, :sort(number, @sources.sorted(), filled)) catch refusal {
+      // The sorter chooses again, from the trays as they are now.
+      (@seen, @sources) = (parcel, [])
       return refuse(refusal.message)
     }
 
@@ -55,7 +57,7 @@ pub view SortDialog(id: Str, sorting: Sorting, number: Int, scale: Scale, on.clo
   }
 
   <FormDialog
-    title="Split or regroup {sorting.reference}"
+    title="Split or regroup {@sorting.reference}"
     accept="Log it"
     problem={@problem}
     on.save={save()}
@@ -64,7 +66,7 @@ pub view SortDialog(id: Str, sorting: Sorting, number: Int, scale: Scale, on.clo
     <fieldset>
       <legend>"Which trays did you tip out?"</legend>
       <div class="row">
-        for tray in sorting.on_bench() {
+        for tray in @sorting.on_bench() {
           <label class="source">
             <input
               type="checkbox"
@@ -73,7 +75,7 @@ pub view SortDialog(id: Str, sorting: Sorting, number: Int, scale: Scale, on.clo
               on.change={choose(tray, checked)}
             />
             <span class="code">{code(tray)}</span>
-            {sorting.trays[tray].grade.text()}
+            {@sorting.trays[tray].grade.text()}
           </label>
         }
       </div>
@@ -82,7 +84,7 @@ pub view SortDialog(id: Str, sorting: Sorting, number: Int, scale: Scale, on.clo
       <legend>"What did you sort them into?"</legend>
       for at, draft in @drafts {
         <DraftRow
-          code={code(sorting.trays.size + at)}
+          code={code(@sorting.trays.size + at)}
           draft={edit @drafts[at]}
           is_only={@drafts.size == 1}
           on.remove={@drafts.retain(other => other.id != draft.id)}

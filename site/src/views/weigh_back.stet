@@ -24,7 +24,14 @@ pub view WeighBack(id: Str, shift: Shift, drill: Drill?) {
   <div class="bench">
     <div class="stack prompts">
       if @current is some(tray) {
-        <TrayRoutine key={(tray, shift.round)} id={id} shift={shift} tray={tray} drill={drill}/>
+        // Another tab can go back to the log, and give this tray's code to a different one.
+        <TrayRoutine
+          key={(tray, shift.round, shift.sortings())}
+          id={id}
+          shift={shift}
+          tray={tray}
+          drill={drill}
+        />
       } else {
         <RecheckNotice shift={shift} on.begin={@round_begun = shift.round}/>
       }
