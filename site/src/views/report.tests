@@ -189,3 +189,18 @@ test "the download letters each parcel's log, and keeps the zeros at the start o
     `"Naledi","JWA-1","A","Mixed","","10","10.00","0.01","First","'00417"`,
   ]
 }
+
+test "a tray that was never filled doesn't excuse a loss" {
+  tab = start_shift()
+  add_parcel(tab, "JWA-1", "10", "10")
+  sort(tab, "A", ["A"], [("A1", "", ""), ("A2", "", ""), ("A3", "", "")])
+  tab.click("Begin weigh-back")
+  read_tray(tab, "A1", "5", "4.99", "S1")
+  read_tray(tab, "A2", "5", "4.99", "S2")
+  read_tray(tab, "A3", "0", "0", "S3")
+  expect tab.is_visible("The figures don't agree yet")
+  for button in ["Stop for a supervisor", "Stop"] { tab.click(button) }
+  expect rows(tab, ".parcel", 7) == [
+    "Whole parcel | Weigh-back | 10 stones · 10.00 ct | 10 stones · 9.98 ct | 0 stones · −0.02 ct | ±0.015 ct from 3 weighings | Disagrees",
+  ]
+}
