@@ -97,3 +97,9 @@ proof fn rounding_adds_up(actuals: [Actual]) {
 
   if actuals.size > 0 { rounding_adds_up(actuals[..actuals.size - 1]) }
 }
+
+// Nothing is weighed from an empty tray, so listing one can't turn a loss into an agreement.
+pub proof fn empty_tray_changes_nothing(went_in: [Weighing], came_out: [Weighing], tray: Weighing) {
+  require tray.stones == 0 and tray.weight == 0
+  claim agree(went_in, came_out + [tray]) == agree(went_in, came_out)
+}

@@ -16,9 +16,7 @@ pub view IssueDialog(id: Str, bench_scale: Scale, on.close) {
   fn save() {
     if @reference.is_blank() { return refuse("Enter the reference from the parcel's slip.") }
     weighing = @typed.read(@scale) catch mistake { return refuse(mistake.message()) }
-    shifts.issue(id, @reference.trim(), weighing) catch refusal {
-      return refuse(refusal.message)
-    }
+    shifts.issue(id, @reference.trim(), weighing) catch refusal { return refuse(refusal.message) }
 
     on.close()
   }
@@ -45,7 +43,10 @@ pub view FiguresDialog(id: Str, parcel: Parcel, tray: TrayId, bench_scale: Scale
 
   fn save() {
     weighing = @typed.read(@scale) catch mistake { return refuse(mistake.message()) }
-    shifts.log(id, tray.parcel, @seen, :figures(tray, weighing)) catch refusal { return refuse(refusal.message) }
+    shifts.log(id, tray.parcel, @seen, :figures(tray, weighing)) catch refusal {
+      return refuse(refusal.message)
+    }
+
     on.close()
   }
 
