@@ -23,8 +23,8 @@ To try it without diamonds, pick one of the three drills on the first screen.
 
 - **Counts match exactly,** whatever the weights say.
 - **The allowance is half a step of the scale for each weighing in a comparison.** One tray against
-  two, on a 0.01 ct scale, gets ±0.015 ct. Other trays, weighings in between and older readings add
-  nothing.
+  two, on a 0.01 ct scale, gets ±0.015 ct. Other trays, empty trays, weighings in between and older
+  readings add nothing.
 - **Opposite errors in separate parcels never cancel.** Each parcel has to agree by itself. So does
   each logged tray, both with the next weighings of its stones and with the trays that they end in.
   If its stones were mixed with others, they're compared together, as one *branch*.

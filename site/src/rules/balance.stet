@@ -19,26 +19,38 @@ pub fn Balance.weight_difference(self) -> Carats {
   total_weight(@came_out) - total_weight(@went_in)
 }
 
-pub fn Balance.weighing_count(self) -> Int { @went_in.size + @came_out.size }
+// An empty tray puts nothing on the scale, so it has nothing to round.
+fn is_empty_tray(weighing: Weighing) -> Bool { weighing.stones == 0 and weighing.weight == 0 }
+
+pub fn Balance.weighing_count(self) -> Int {
+  (@went_in + @came_out).count(it => not is_empty_tray(it))
+}
 
 // Each weighing in this comparison brings half a step of its own scale. Nothing else brings any.
 pub fn Balance.allowance(self) -> Allowance {
-  claim 2 * result.units == 10 * (@went_in + @came_out).sum(it => it.scale.step.units)
+  claim 2 * result.units == 10 * (@went_in + @came_out).sum(rounding_step)
 
   Allowance.units(5 * (total_steps(@went_in) + total_steps(@came_out)))
 }
 
-fn total_steps(weighings: [Weighing]) -> Int { weighings.sum(it => it.scale.step.units) }
+fn total_steps(weighings: [Weighing]) -> Int {
+  weighings.sum(it => if is_empty_tray(it) { 0 } else { it.scale.step.units })
+}
 
 pub fn Balance.is_weight_allowed(self) -> Bool {
   10 * @weight_difference().units.abs() <= @allowance().units
+}
+
+// The step that a weighing was rounded to, in thousandths of a carat.
+pub spec fn rounding_step(weighing: Weighing) -> Int {
+  if weighing.stones > 0 or weighing.weight > 0 { weighing.scale.step.units } else { 0 }
 }
 
 // This is the rule as the brief gives it. The counts match exactly, and the weights are within half
 // a step for each weighing.
 pub spec fn agree(went_in: [Weighing], came_out: [Weighing]) -> Bool {
   gap = went_in.sum(it => it.weight.units) - came_out.sum(it => it.weight.units)
-  steps = went_in.sum(it => it.scale.step.units) + came_out.sum(it => it.scale.step.units)
+  steps = went_in.sum(rounding_step) + came_out.sum(rounding_step)
   went_in.sum(it => it.stones) == came_out.sum(it => it.stones) and -steps <= 2 * gap <= steps
 }
 
@@ -53,7 +65,7 @@ pub fn Balance.agrees(self) -> Bool {
 // A weighing, with what the stones really weigh in billionths of a carat.
 pub data Actual { shown: Weighing, weight: Int }
 
-spec fn Actual.step(self) -> Int { @shown.scale.step.units * 1_000_000 }
+spec fn Actual.step(self) -> Int { rounding_step(@shown) * 1_000_000 }
 
 spec fn Actual.is_only_rounded(self) -> Bool {
   -@step() <= 2 * (@shown.weight.units * 1_000_000 - @weight) <= @step()
@@ -92,7 +104,7 @@ proof fn rounding_adds_up(actuals: [Actual]) {
   spec shown = actuals.map(it => it.shown)
   spec steps = actuals.sum(it => it.step())
   spec error = shown.sum(it => it.weight.units) * 1_000_000 - actuals.sum(it => it.weight)
-  claim steps == shown.sum(it => it.scale.step.units) * 1_000_000
+  claim steps == shown.sum(rounding_step) * 1_000_000
   claim -steps <= 2 * error <= steps
 
   if actuals.size > 0 { rounding_adds_up(actuals[..actuals.size - 1]) }

@@ -3,7 +3,7 @@
 import ./audit_spec {
   edges_agree, is_in_doubt, is_suspected, is_to_blame, lies_within, parcel_balances, shift_balances,
 }
-import ./balance { agree }
+import ./balance { agree, rounding_step }
 import ./branch_spec { comes_from, has_true_edges, is_branch, is_enclosed }
 import ./branches { Branch }
 import ./parcel { Parcel }

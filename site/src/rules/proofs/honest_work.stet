@@ -65,14 +65,22 @@ proof fn true_figures_add_up(trays: [Int], stones: [Stone], figures: fn(Int) -> 
   require every tray in trays { is_true_of(figures(tray), stones, tray) }
 
   spec shown = trays.filter_map(figures)
-  spec steps = shown.sum(it => it.scale.step.units) * 1_000_000
+  spec steps = shown.sum(rounding_step) * 1_000_000
   spec error = shown.sum(it => it.weight.units) * 1_000_000 - total(trays, stones, :weight)
   claim shown.sum(it => it.stones) == total(trays, stones, :count)
   claim -steps <= 2 * error <= steps
 
   if trays.size > 0 {
     true_figures_add_up(trays[..trays.size - 1], stones, figures)
+    no_stones_weigh_nothing(stones, trays[trays.size - 1])
   }
+}
+
+proof fn no_stones_weigh_nothing(stones: [Stone], tray: Int) {
+  claim held(stones, tray, :count) >= 0
+  claim if held(stones, tray, :count) == 0 { held(stones, tray, :weight) == 0 }
+
+  if stones.size > 0 { no_stones_weigh_nothing(stones[..stones.size - 1], tray) }
 }
 
 proof fn stones_are_conserved(parcel: Parcel, branch: Branch, stones: [Stone], measure: Measure) {
