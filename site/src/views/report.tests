@@ -204,3 +204,19 @@ test "a tray that was never filled doesn't excuse a loss" {
     "Whole parcel | Weigh-back | 10 stones · 10.00 ct | 10 stones · 9.98 ct | 0 stones · −0.02 ct | ±0.015 ct from 3 weighings | Disagrees",
   ]
 }
+
+test "a split that gave more than went into it doesn't balance, even if it's tipped back together" {
+  tab = start_shift()
+  add_parcel(tab, "JWA-1", "10", "10")
+  sort(tab, "A", ["A"], [("A1", "40", "4"), ("A2", "", "")])
+  warnings = tab.texts(css(".alert"))
+  sort(tab, "A", ["A1", "A2"], [("A3", "", "")])
+  tab.click("Begin weigh-back")
+  read_tray(tab, "A3", "10", "10", "S1")
+  expect tab.is_visible("Call a supervisor")
+  expect tab.texts(css(".verdict li")) == ["A1 was logged with 30 stones more than there was in A."]
+  expect tab.texts(css("[data-tone=wrong] tspan")) == ["A", "A1"]
+  expect warnings == [
+    "A1 was logged with 30 stones more than there was in A. Look for a typing mistake now, or the shift will go to a supervisor.",
+  ]
+}
