@@ -102,3 +102,26 @@ test "a stone that moves out of a logged tray gets both trays rechecked" (
   bench.trays.get_or_insert(to, []).push(stone)
   expect not bench.balances() and bench.rechecks(from) and bench.rechecks(to)
 }
+
+// Returns the figures that a tray can't exceed: the slip's, and its sources' if they all have some.
+fn Bench.limits(self, tray: Int) -> List<List<Weighing>> {
+  sources = @parcel.sorting.trays[tray].sources
+  known = sources.filter_map(source => @parcel.logged(source))
+  if known.size == sources.size { [[@parcel.issued], known] } else { [[@parcel.issued]] }
+}
+
+test "no tray can be logged with more than its sources, or its parcel, ever held" (seed: u64) {
+  honest = sorted_at_random(seed)
+  for tray in 1..honest.parcel.sorting.trays.size {
+    truth = honest.parcel.logged(tray) else continue
+    for held in honest.limits(tray) {
+      stones = held.sum(it => it.stones) + 1
+      weight = Carats.units(held.sum(it => it.weight.units) + 200)
+      for mistyped in [Weighing { ..truth, stones }, Weighing { ..truth, weight }] {
+        var bench = copy honest
+        bench.parcel.set_logged(tray, mistyped)
+        expect not bench.balances()
+      }
+    }
+  }
+}
