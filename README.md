@@ -25,9 +25,11 @@ To try it without diamonds, pick one of the three drills on the first screen.
 - **The allowance is half a step of the scale for each weighing in a comparison.** One tray against
   two, on a 0.01 ct scale, gets ±0.015 ct. Other trays, empty trays, weighings in between and older
   readings add nothing.
-- **Opposite errors in separate parcels never cancel.** Each parcel has to agree by itself. So does
-  each logged tray, both with the next weighings of its stones and with the trays that they end in.
-  If its stones were mixed with others, they're compared together, as one *branch*.
+- **Opposite errors in separate parcels never cancel.** Each parcel has to agree by itself. Within
+  it, a logged tray is compared both with the next weighings of its stones and with the trays that
+  they end in. If its stones were mixed with others, they're compared together, as one *branch*.
+- **A split can't give more than went into it,** even if some of its trays weren't logged. The
+  logged ones are held against the last weighings of their stones, and against the slip.
 - **A recheck adds a reading.** The latest is the one that's compared, and all stay on the record.
 - **A recheck is blind.** Until the shift closes, the weigh-back shows no logged figure, no earlier
   reading, and nothing about a difference but its branch. It compares only when a round is over.
@@ -56,9 +58,11 @@ These are claims in site/src/rules, and hold for every call that returns.
   can enter or leave without being weighed. Each is compared by the weighings at its edges, with the
   latest readings, and by no others (branch_spec.stet, audit_spec.stet).
 - **The verdict.** The first round covers every tray on the bench, and nothing is decided until a
-  round is over. The shift then balances exactly when every tray has been read and every branch of
-  every parcel agrees. It's referred exactly when it doesn't balance and no tray needs a recheck
-  (shift.stet).
+  round is over. The shift then balances exactly when every tray has been read, every branch of
+  every parcel agrees, and no split was found to give more than went in. It's referred exactly when
+  it doesn't balance and no tray needs a recheck (shift.stet).
+- **A split that's found to give too much** really does, by more than rounding (overfills.stet).
+  Finding those splits is only tested.
 - **A recheck** opens the bench trays of the narrowest branches that disagree and still have trays
   to weigh, and no others. It skips just those that have three readings, or two that agree in both
   count and weight (audit_spec.stet).
@@ -96,7 +100,7 @@ reading or is filled from a later one. Its verdict and its due trays aren't work
 - Saving, reloading, discarding, and using two tabs.
 
 Beside the proofs, real_stones.tests sorts stones of known weight at random, and loses, swaps or
-moves one.
+moves one, or logs a tray with more than there was.
 
 The printed layout and the phone layout were only looked at.
 

@@ -6,6 +6,7 @@ import ./audit_spec {
 import ./balance { Balance }
 import ./branch_spec { is_branch }
 import ./branches { Branch }
+import ./overfills
 import ./parcel { Parcel }
 import ./readings { Reading, TrayId, codes, is_settled, latest }
 
@@ -50,6 +51,7 @@ pub fn is_accounted_for(parcel: Parcel, number: Int, readings: [Reading]) -> Boo
   is_all_read = parcel.sorting.on_bench()
     .all(tray => latest(readings, TrayId { parcel: number, tray }) is not none)
   is_all_read
+    and overfills.all(parcel).is_empty()
     and branches.all(parcel).all(branch => branch_agrees(parcel, number, branch, readings))
 }
 
@@ -172,6 +174,23 @@ pub fn narrowest(comparisons: [Comparison]) -> List<Comparison> {
 // Returns the splits whose logged figures disagree among themselves, which no reading can mend.
 pub fn mismatches_in_log(parcels: [Parcel]) -> List<Comparison> {
   narrowest(compare(parcels, []).filter(it => it.branch.on_bench.is_empty()))
+}
+
+// Returns the trays that were logged with more than there was, unless a mismatch explains that.
+pub fn overfills_in_log(parcels: [Parcel]) -> List<Comparison> {
+  var found = List<Comparison>()
+  for number, parcel in parcels {
+    for branch in overfills.all(parcel) {
+      found.push(Comparison {
+        parcel: number,
+        branch,
+        balance: balance_of(parcel, number, branch, []),
+      })
+    }
+  }
+
+  mismatches = mismatches_in_log(parcels)
+  narrowest(found).filter(wide => not mismatches.any(it => it == wide or it.is_part_of(wide)))
 }
 
 // `suspected` has all the trays of the branches in doubt, and `due` those to open again.

@@ -3,6 +3,7 @@
 import ./balance { agree }
 import ./branch_spec { is_branch }
 import ./branches { Branch }
+import ./overfills
 import ./parcel { Parcel }
 import ./readings { Reading, TrayId, latest }
 
@@ -25,9 +26,11 @@ pub spec fn is_all_read(parcel: Parcel, number: Int, readings: [Reading]) -> Boo
 }
 
 pub spec fn parcel_balances(parcel: Parcel, number: Int, readings: [Reading]) -> Bool {
-  is_all_read(parcel, number, readings) and every branch: Branch {
-    if is_branch(parcel, branch) { edges_agree(parcel, number, branch, readings) }
-  }
+  is_all_read(parcel, number, readings)
+    and overfills.all(parcel).is_empty()
+    and every branch: Branch {
+      if is_branch(parcel, branch) { edges_agree(parcel, number, branch, readings) }
+    }
 }
 
 pub spec fn shift_balances(parcels: [Parcel], readings: [Reading]) -> Bool {

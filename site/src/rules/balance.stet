@@ -60,6 +60,23 @@ pub fn Balance.agrees(self) -> Bool {
   @stone_difference() == 0 and @is_weight_allowed()
 }
 
+pub fn Balance.has_extra_stones(self) -> Bool { @stone_difference() > 0 }
+
+pub fn Balance.is_too_heavy(self) -> Bool { @weight_difference() > 0 and not @is_weight_allowed() }
+
+// More came out than went in, by any stone, or by more weight than rounding could explain.
+pub spec fn is_gain(went_in: [Weighing], came_out: [Weighing]) -> Bool {
+  gain = came_out.sum(it => it.weight.units) - went_in.sum(it => it.weight.units)
+  came_out.sum(it => it.stones) > went_in.sum(it => it.stones)
+    or 2 * gain > went_in.sum(rounding_step) + came_out.sum(rounding_step)
+}
+
+pub fn Balance.has_gained(self) -> Bool {
+  claim result == is_gain(@went_in, @came_out)
+
+  @has_extra_stones() or @is_too_heavy()
+}
+
 // What follows is about the harm that a wrong allowance would do, either way.
 
 // A weighing, with what the stones really weigh in billionths of a carat.

@@ -2,7 +2,7 @@
 import ./audit { Comparison }
 import ./balance { Balance }
 import ./parcel { Parcel }
-import ./readings { Reading, latest }
+import ./readings { Reading, codes, latest }
 import ./weighing { Scale }
 
 // A shift that was stopped may have unread trays, which mustn't be taken for missing stones.
@@ -44,6 +44,20 @@ pub fn fault(balance: Balance, scale: Scale) -> Text {
   }
 
   faults.join(" and ")
+}
+
+pub fn overfill_sentence(overfill: Comparison, scale: Scale) -> Text {
+  compared = overfill.balance
+  var extra = List<Text>()
+  if compared.has_extra_stones() {
+    extra.push(compared.stone_difference().with_noun("stone", "stones"))
+  }
+
+  if compared.is_too_heavy() { extra.push("{scale.show(compared.weight_difference())} ct") }
+
+  filled = codes(overfill.parcel, overfill.branch.passed_on)
+  sources = codes(overfill.parcel, overfill.branch.entering)
+  "{filled} was logged with {extra.join(" and ")} more than there was in {sources}."
 }
 
 pub fn sentence(comparison: Comparison, scale: Scale) -> Text {

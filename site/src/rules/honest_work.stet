@@ -6,12 +6,14 @@ import ./audit_spec {
 import ./balance { agree, rounding_step }
 import ./branch_spec { comes_from, has_true_edges, is_branch, is_enclosed }
 import ./branches { Branch }
+import ./overfills { bounds_its_trays, exceeds, is_only_from }
 import ./parcel { Parcel }
 import ./readings { Reading, TrayId, latest }
 import ./sorting { Sorting }
 import ./weighing { Weighing }
 
 part proofs/honest_work
+part proofs/honest_splits
 
 // A stone has its true weight in billionths of a carat, and the trays that it passed through.
 pub data Stone { weight: Int, route: List<Int> }
@@ -44,7 +46,9 @@ spec fn follows(sorting: Sorting, route: [Int]) -> Bool {
 
 spec fn all_reach_bench(sorting: Sorting, stones: [Stone]) -> Bool {
   every stone in stones {
-    follows(sorting, stone.route) and sorting.holds_stones(stone.route[stone.route.size - 1])
+    stone.weight >= 0
+      and follows(sorting, stone.route)
+      and sorting.holds_stones(stone.route[stone.route.size - 1])
   }
 }
 

@@ -3,6 +3,7 @@ import icons { Icon }
 import widgets/dialog
 import widgets/toasts
 import ../rules/audit
+import ../rules/findings
 import ../rules/parcel { Parcel }
 import ../rules/readings { TrayId, parcel_letter }
 import ../rules/shift { LogEntry, Shift }
@@ -31,6 +32,11 @@ pub view SortingLog(id: Str, shift: Shift) {
   for mismatch in audit.mismatches_in_log(@parcels) key mismatch.text() {
     <p class="alert warning">
       "The figures for {mismatch.text()} don't add up. Look for a typing mistake or a dropped stone now, or the shift will go to a supervisor."
+    </p>
+  }
+  for at, overfill in audit.overfills_in_log(@parcels) key at {
+    <p class="alert warning">
+      "{findings.overfill_sentence(overfill, shift.scale)} Look for a typing mistake now, or the shift will go to a supervisor."
     </p>
   }
   for number, parcel in @parcels key number {

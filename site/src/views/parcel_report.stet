@@ -11,10 +11,17 @@ import ../rules/weighing { Scale, Weighing }
 import ./log_table { all_rows }
 import ./sorting_map { Mark, SortingMap }
 
-pub view ParcelReport(shift: Shift, parcel: Parcel, number: Int, comparisons: [Comparison]) {
+pub view ParcelReport(
+  shift: Shift,
+  parcel: Parcel,
+  number: Int,
+  comparisons: [Comparison],
+  overfills: [Comparison],
+) {
   live whole = comparisons.first_where(it => it.branch.trays == parcel.sorting.positions())?.balance
   live taken = shift.shown_readings() else []
   live faulty = audit.narrowest(comparisons).flat_map(it => it.branch.trays)
+    + overfills.flat_map(it => it.branch.trays + it.branch.passed_on)
   live marks = parcel.sorting.positions().map(tray => {
     usual = mark(parcel, TrayId { parcel: number, tray }, @taken)
     if @faulty.has(tray) { Mark { ..usual, tone: :wrong } } else { usual }

@@ -3,7 +3,7 @@ import browser
 import icons { Icon }
 import locale
 import time
-import ../rules/audit { Comparison }
+import ../rules/audit
 import ../rules/findings
 import ../rules/ledger
 import ../rules/shift { Outcome, Shift }
@@ -27,18 +27,22 @@ pub view Report(shift: Shift, outcome: Outcome) {
   live parcels = shift.figures() else []
   live taken = shift.shown_readings() else []
   live comparisons = findings.completed(@parcels, @taken)
+  live overfills = audit.overfills_in_log(@parcels)
+  live differences = audit.narrowest(@comparisons).map(it => findings.sentence(it, shift.scale))
+    + @overfills.map(it => findings.overfill_sentence(it, shift.scale))
 
   <ShiftHeading title="Shift record" shift={shift}>
     <button on.click={download(shift)}><Icon name={icons.download}/>"Download CSV"</button>
     <button class="primary" on.click={Window.print()}><Icon name={icons.printer}/>"Print"</button>
   </ShiftHeading>
-  <Verdict shift={shift} outcome={outcome} differences={audit.narrowest(@comparisons)}/>
+  <Verdict outcome={outcome} differences={@differences}/>
   for number, parcel in @parcels key number {
     <ParcelReport
       shift={shift}
       parcel={parcel}
       number={number}
       comparisons={@comparisons.filter(it => it.parcel == number)}
+      overfills={@overfills.filter(it => it.parcel == number)}
     />
   }
   <ReadingsTable taken={@taken}/>
@@ -51,7 +55,7 @@ fn download(shift: Shift) {
   Files.download(File([text], "weigh-back-{day}.csv"))
 }
 
-view Verdict(shift: Shift, outcome: Outcome, differences: [Comparison]) {
+view Verdict(outcome: Outcome, differences: [Text]) {
   <section class="verdict" class.balanced={outcome == :balanced} tabindex="-1" autofocus>
     <Icon
       class="emblem"
@@ -63,7 +67,7 @@ view Verdict(shift: Shift, outcome: Outcome, differences: [Comparison]) {
       if not differences.is_empty() {
         <ul>
           for at, difference in differences key at {
-            <li>{findings.sentence(difference, shift.scale)}</li>
+            <li>{difference}</li>
           }
         </ul>
       }

@@ -11,6 +11,9 @@ proof fn honest_parcel_balances(parcel: Parcel, number: Int, readings: [Reading]
   } by {
     true_branch_agrees(parcel, number, branch, readings, stones)
   }
+
+  spec found = overfills.all(parcel)
+  if found.size > 0 { true_log_never_exceeds(parcel, found[0], stones) }
 }
 
 proof fn true_branch_agrees(

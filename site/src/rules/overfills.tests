@@ -1,0 +1,40 @@
+import ./audit
+import ./findings
+import ./helpers { logged, unlogged, weighed }
+import ./parcel { NewTray }
+
+// Ten stones of 10 ct go through these sorts.
+fn findings_after(sorts: List<(List<Int>, List<NewTray>)>) -> List<Text> {
+  var parcel = Parcel("Sorted", weighed(10, 10))
+  for (sources, filled) in sorts { parcel.sort(sources, filled) }
+  audit.overfills_in_log([Parcel("Other", weighed(99, 99)), parcel])
+    .map(it => findings.overfill_sentence(it, :hundredths))
+}
+
+test "logged trays may hold all that went in, to within rounding" {
+  expect findings_after([([0], [logged(4, 4), logged(6, 6.01), unlogged])]).is_empty()
+  expect findings_after([([0], [logged(4, 4), logged(6, 6.02), unlogged])])
+    == ["B1 + B2 was logged with 0.02 ct more than there was in B."]
+}
+
+test "the stones are followed back through unlogged trays, to their last weighing" {
+  expect findings_after([
+    ([0], [logged(4, 4), unlogged]),
+    ([1], [unlogged, unlogged]),
+    ([3], [logged(5, 40), unlogged]),
+  ]) == ["B5 was logged with 1 stone and 36.00 ct more than there was in B1."]
+}
+
+test "stones that were weighed twice on the way don't count twice" {
+  expect findings_after([
+    ([0], [logged(9, 9), unlogged]),
+    ([1], [unlogged, unlogged]),
+    ([3], [logged(8, 8)]),
+    ([4, 5], [logged(15, 9), unlogged]),
+  ]) == ["B6 was logged with 5 stones more than there was in B."]
+}
+
+test "a split whose figures are all there is reported as a mismatch, and not again" {
+  expect findings_after([([0], [logged(4, 4), logged(60, 6)]), ([1], [logged(2, 2), unlogged])])
+    .is_empty()
+}

@@ -1,0 +1,68 @@
+// A stone can't leave some trays more often than it enters them. So true figures never show more
+// coming out of a split than went in, whichever of its trays were logged.
+part of honest_work
+
+proof fn true_log_never_exceeds(parcel: Parcel, branch: Branch, stones: [Stone]) {
+  require bounds_its_trays(parcel, branch) and is_truly_logged(parcel, stones)
+  claim not exceeds(parcel, branch)
+
+  no_stone_appears(parcel, branch, stones, :count)
+  no_stone_appears(parcel, branch, stones, :weight)
+  true_figures_add_up(branch.entering, stones, tray => parcel.logged(tray))
+  true_figures_add_up(branch.passed_on, stones, tray => parcel.logged(tray))
+}
+
+proof fn no_stone_appears(parcel: Parcel, branch: Branch, stones: [Stone], measure: Measure) {
+  require bounds_its_trays(parcel, branch) and all_reach_bench(parcel.sorting, stones)
+  claim total(branch.passed_on, stones, measure) <= total(branch.entering, stones, measure)
+
+  if stones.size > 0 {
+    no_stone_appears(parcel, branch, stones[..stones.size - 1], measure)
+    route_enters_first(parcel, branch, stones[stones.size - 1].route)
+    last_stone_adds(branch.entering, stones, measure)
+    last_stone_adds(branch.passed_on, stones, measure)
+  }
+}
+
+proof fn route_enters_first(parcel: Parcel, branch: Branch, route: [Int]) {
+  require bounds_its_trays(parcel, branch) and follows(parcel.sorting, route)
+
+  spec end = route[route.size - 1]
+  claim every tray in route { tray <= end }
+  claim visits(branch.passed_on, route) + Int(branch.trays.has(end))
+    <= visits(branch.entering, route)
+
+  if route.size > 1 {
+    route_enters_first(parcel, branch, route[..route.size - 1])
+    spec source = route[route.size - 2]
+    prove parcel.sorting.trays[end].sources.has(source)
+    prove source < end
+    prove if is_only_from(parcel.sorting, end, branch.trays) { branch.trays.has(source) }
+  }
+
+  bounds_at(parcel, branch, end)
+  last_tray_adds(branch.entering, route)
+  last_tray_adds(branch.passed_on, route)
+}
+
+proof fn bounds_at(parcel: Parcel, branch: Branch, tray: Int) {
+  require bounds_its_trays(parcel, branch) and 0 <= tray < parcel.sorting.trays.size
+
+  spec sorting = parcel.sorting
+  spec inside = branch.trays
+  claim times_listed(branch.entering, tray)
+    == Int(inside.has(tray) and not is_only_from(sorting, tray, inside))
+  claim times_listed(branch.passed_on, tray)
+    <= Int(not inside.has(tray) and is_only_from(sorting, tray, inside))
+
+  spec every_tray = range_list(0, sorting.trays.size)
+  range_lists_once(sorting.trays.size, tray)
+  filter_lists(every_tray, tray, it => inside.has(it) and not is_only_from(sorting, it, inside))
+  filter_lists(
+    every_tray,
+    tray,
+    it => not inside.has(it)
+      and is_only_from(sorting, it, inside)
+      and parcel.logged(it) is not none,
+  )
+}
