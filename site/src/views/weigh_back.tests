@@ -88,3 +88,10 @@ test "an empty tray is read as no stones" {
   for _ in 0..3 { answer(tab, "0") }
   expect tab.has_text(css("#instruction"), "You found 0 stones · 0.00 ct.")
 }
+
+test "two long seals that differ only at the end are both taken" {
+  tab = weighing_back()
+  read_tray(tab, "A2", "37", "28.64", "GAB-2027-BENCH-00004171")
+  read_tray(tab, "A3", "20", "20.00", "GAB-2027-BENCH-00004172")
+  expect tab.is_visible("2 of 3 sealed")
+}
