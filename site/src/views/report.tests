@@ -1,4 +1,4 @@
-import test_tabs { BrowserTab, css, wait }
+import test_tabs { BrowserTab, css, open_tab, wait }
 import ./steps { add_parcel, read_tray, rows, sort, start_shift, weighing_back }
 
 with test_tabs
@@ -219,4 +219,18 @@ test "a split that gave more than went into it doesn't balance, even if it's tip
   expect warnings == [
     "A1 was logged with 30 stones more than there was in A. Look for a typing mistake now, or the shift will go to a supervisor.",
   ]
+}
+
+test "a name, a reference and a seal go on the record whole, however long" {
+  set_time_limit(120s)
+  text = "X7".repeat(each(1, 11, 16, 40))
+  tab = open_tab("/")
+  tab.type("Sorter", text)
+  tab.click("Start the shift")
+  add_parcel(tab, text, "10", "10")
+  tab.click("Begin weigh-back")
+  read_tray(tab, "A", "10", "10", text)
+  tab.click("Download CSV")
+  expect tab.downloads()[0].text().lines()[2].cut_last(',').0
+    == "{text},{text},A,Mixed,,10,10.00,0.01,First,{text}"
 }
