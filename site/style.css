@@ -23,6 +23,7 @@ h2 {
 
 h2 {
   font-size: 1.3rem;
+  overflow-wrap: anywhere;
 }
 
 .eyebrow {

@@ -28,7 +28,7 @@ pub view IssueDialog(id: Str, bench_scale: Scale, on.close) {
     on.save={save()}
     on.close={on.close()}
   >
-    <label>"Reference" <input autocomplete="off" maxlength="30" value={edit @reference}/></label>
+    <label>"Reference" <input autocomplete="off" value={edit @reference}/></label>
     <FigureFields typed={edit @typed} scale={edit @scale}/>
   </FormDialog>
 }

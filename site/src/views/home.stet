@@ -73,7 +73,7 @@ view StartForm() {
 
   <form class="card" on.submit={start()}>
     <h2>"Start a shift"</h2>
-    <label>"Sorter" <input autocomplete="name" maxlength="60" value={edit @sorter}/></label>
+    <label>"Sorter" <input autocomplete="name" value={edit @sorter}/></label>
     <ScaleField label="Your bench scale reads to" scale={edit @scale}/>
     <Problem message={@problem}/>
     <button class="primary">"Start the shift"</button>

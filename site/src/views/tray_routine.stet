@@ -86,7 +86,6 @@ pub view TrayRoutine(id: Str, shift: Shift, tray: TrayId, drill: Drill?) {
         key={@prompt.name}
         autofocus
         autocomplete="off"
-        maxlength="20"
         inputmode={if @prompt == :seal { "text" } else { "decimal" }}
         aria-describedby="instruction"
         value={edit @typed}
