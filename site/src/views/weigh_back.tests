@@ -95,3 +95,13 @@ test "two long seals that differ only at the end are both taken" {
   read_tray(tab, "A3", "20", "20.00", "GAB-2027-BENCH-00004172")
   expect tab.is_visible("2 of 3 sealed")
 }
+
+test "a space that was pasted or scanned doesn't make a seal, or a new one" {
+  space = each("\u{a0}", "\u{2009}")
+  tab = weighing_back()
+  read_tray(tab, "A2", "37", "28.64", "BW 001")
+  read_tray(tab, "A3", "20", "20.00", "BW{space}001")
+  expect tab.has_text(role(:alert), "That seal has been used already")
+  answer(tab, space)
+  expect tab.has_text(role(:alert), "Enter the number that's printed on the seal.")
+}
