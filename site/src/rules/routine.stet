@@ -43,4 +43,11 @@ pub fn Step.previous(self) -> Step {
 }
 
 // Spaces and case are dropped, so that one seal can't be entered twice by spelling it differently.
-pub fn read_seal(typed: Str) -> Text { typed.trim().replace(" ", "").upper_ascii() }
+pub fn read_seal(typed: Str) -> Text {
+  var seal = ""
+  for char in typed.chars {
+    if not char.is_space() { seal.push_char(char) }
+  }
+
+  seal.upper_ascii()
+}
