@@ -53,6 +53,11 @@ test "a damaged shift is reported" {
   expect tab.is_visible("1 saved shift couldn't be read.")
 }
 
+test "its own address says so too, and not that it was never saved" {
+  expect open_saved(`{"id":"one"}`)
+    .has_text(css("main"), "is saved in this browser, but couldn't be read")
+}
+
 test "the log survives random use" {
   set_time_limit(120s)
   sorted_shift().run_random_steps(150)
