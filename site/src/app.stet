@@ -33,7 +33,14 @@ view Page(shift: Text = "") at "/" in Frame {
   } else if shifts.find(shift) is some(saved) {
     <ShiftScreen key={saved.id} saved={saved}/>
   } else if not shifts.is_loading {
-    <p class="empty">"That shift isn't saved in this browser." <a href="/">"See all shifts"</a></p>
+    <p class="empty">
+      if shifts.is_unreadable(shift) {
+        "That shift is saved in this browser, but couldn't be read."
+      } else {
+        "That shift isn't saved in this browser."
+      }
+      <a href="/">"See all shifts"</a>
+    </p>
   }
 }
 

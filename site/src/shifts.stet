@@ -24,6 +24,8 @@ pub live unreadable_count = @store.unreadable.size
 
 pub fn find(id: Str) -> Saved? { @store.all.get(id) }
 
+pub fn is_unreadable(id: Str) -> Bool { @store.unreadable.has(id) }
+
 pub fn start(sorter: Str, scale: Scale) { save_and_open(Shift(sorter, scale, Clock.now()), none) }
 
 pub fn start_practice(drill: Drill) { save_and_open(practice.sorted_shift(Clock.now()), drill) }
