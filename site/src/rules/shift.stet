@@ -127,8 +127,40 @@ pub fn Shift.can_withdraw(self, parcel: Int) -> Bool {
   parcel == @parcels.size - 1 and @parcels.last()?.sorting.trays.size == 1
 }
 
+spec fn LogEntry.is_for(self, parcel: Int) -> Bool {
+  match self {
+    :issue(_, _) => false
+    :figures(id, _) => id.parcel == parcel
+    :sort(number, _, _) | :undo_sort(number) | :withdraw(number) => number == parcel
+  }
+}
+
 pub fn Shift.log(edit self, entry: LogEntry) {
   claim if fails { identical(self, old self) }
+
+  // Figures go to the tray that they're for, and no entry touches another parcel.
+  claim if succeeds and entry is :issue(_, slip) {
+    @parcels.size == old @parcels.size + 1 and @parcels.last()?.issued == slip
+  }
+
+  claim if succeeds and entry is :figures(id, weighing) {
+    @parcels[id.parcel].logged(id.tray) == weighing
+  }
+
+  claim if succeeds and entry is :sort(number, _, filled) {
+    every offset, tray in filled {
+      @parcels[number].logged((old @parcels)[number].sorting.trays.size + offset) == tray.logged
+    }
+  }
+
+  claim every number, parcel in old @parcels {
+    entry.is_for(number) or (number < @parcels.size and identical(@parcels[number], parcel))
+  }
+
+  // A parcel that has been sorted can't vanish from the log.
+  claim every number, parcel in old @parcels {
+    number < @parcels.size or parcel.sorting.trays.size == 1
+  }
 
   if @stage != :sorting { fail Refusal.out_of_date }
   match entry {
