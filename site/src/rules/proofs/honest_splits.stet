@@ -19,8 +19,8 @@ proof fn no_stone_appears(parcel: Parcel, branch: Branch, stones: [Stone], measu
   if stones.size > 0 {
     no_stone_appears(parcel, branch, stones[..stones.size - 1], measure)
     route_enters_first(parcel, branch, stones[stones.size - 1].route)
-    last_stone_adds(branch.entering, stones, measure)
-    last_stone_adds(branch.passed_on, stones, measure)
+    last_stone_adds(branch.entering, stones, measure)   // This is what it brings in,
+    last_stone_adds(branch.passed_on, stones, measure)  // and what it takes out.
   }
 }
 
@@ -35,8 +35,6 @@ proof fn route_enters_first(parcel: Parcel, branch: Branch, route: [Int]) {
   if route.size > 1 {
     route_enters_first(parcel, branch, route[..route.size - 1])
     spec source = route[route.size - 2]
-    prove parcel.sorting.trays[end].sources.has(source)
-    prove source < end
     prove if is_only_from(parcel.sorting, end, branch.trays) { branch.trays.has(source) }
   }
 
@@ -58,11 +56,4 @@ proof fn bounds_at(parcel: Parcel, branch: Branch, tray: Int) {
   spec every_tray = range_list(0, sorting.trays.size)
   range_lists_once(sorting.trays.size, tray)
   filter_lists(every_tray, tray, it => inside.has(it) and not is_only_from(sorting, it, inside))
-  filter_lists(
-    every_tray,
-    tray,
-    it => not inside.has(it)
-      and is_only_from(sorting, it, inside)
-      and parcel.logged(it) is not none,
-  )
 }
