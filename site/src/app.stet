@@ -16,7 +16,7 @@ view Frame(children: view()) {
   <main class="stack">
     if shifts.cannot_save {
       <p class="alert danger" role="alert">
-        "This browser isn't saving your work. Keep this tab open, and print the record at the end."
+        "This browser isn't saving your work. Keep this tab open, use no other for this shift, and print the record at the end."
       </p>
     }
     children()
