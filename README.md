@@ -8,6 +8,26 @@ server, and keeps its shifts in the browser. It's written in Stet, whose pages a
     stet test           # runs the tests, two of which need Chromium
     stet prove          # proves the claims
 
+## Questions for the owner
+
+1. **Should a split with a blank tray be allowed?** Once a logged tray's stones are mixed with
+   unlogged ones from the same source, even several sorts later, its figures have nothing to match
+   exactly. A figure that's more than went in is caught. Any other wrong figure for that tray can
+   balance, and the record doesn't mark it. The parcel's total is still checked in full.
+   Requiring figures for every tray would close this, at the cost of more weighing.
+2. **Should a shift be limited to one tab?** A tab saves the whole shift. If its saves have been
+   failing, its next good one replaces whatever another tab has sealed meanwhile, and those readings
+   are lost. The same goes for two saves at one instant. The page only warns against a second tab.
+3. **Should changes to the log be on the record?** Until the first seal, any figure can be
+   overwritten without a trace, including the slip's, and even after the first tray has been weighed.
+   But a figure that was put on the wrong tray can't be blanked, except by undoing its split.
+4. **Should a recheck be skipped when the log itself doesn't add up?** No reading can balance such a
+   shift, yet the trays that came of that split are reopened before it's referred.
+5. **Is "12,345" a weight of 12.345 ct?** It's refused, since the comma might mark thousands. So on
+   a keypad that only has a comma, a three-place weight has to be typed as "12,3450".
+6. **Should a reading with a weight but no stones be refused,** or one with stones but no weight?
+   Both are recorded and compared as typed.
+
 ## Using it
 
 1. **Log.** Start a shift, add each parcel from its slip, and log each split or regrouping. Label
@@ -28,6 +48,7 @@ To try it without diamonds, pick one of the three drills on the first screen.
 - **Opposite errors in separate parcels never cancel.** Each parcel has to agree by itself. Within
   it, a logged tray is compared both with the next weighings of its stones and with the trays that
   they end in. If its stones were mixed with others, they're compared together, as one *branch*.
+  Question 1 has the exception.
 - **A split can't give more than went into it,** even if some of its trays weren't logged. The
   logged ones are held against the last weighings of their stones, and against the slip.
 - **A recheck adds a reading.** The latest is the one that's compared, and all stay on the record.
@@ -37,15 +58,17 @@ To try it without diamonds, pick one of the three drills on the first screen.
 The brief leaves these open, so they were decided here.
 
 - A tray is logged with both its count and its weight, or with neither. Unlogged trays from one
-  source are checked together, so a stone that moves between two of those can't be noticed. Nor can
-  a wrong figure for a tray that's tipped back in with an unlogged one of its own split.
+  source are checked together, so a stone that moves between two of those can't be noticed.
 - Trays from different parcels can't be regrouped together.
 - A recheck covers the narrowest branches that disagree and still have trays to weigh. A tray is read
   a third time only if its first two readings disagree, and never a fourth. A difference that's left
   goes to a supervisor.
 - A split that doesn't add up is logged with a warning, since refusing it would invite a made-up
   figure. The log can be mended until the first tray is sealed.
-- A seal is used once in a shift. A real shift can't be discarded once it has a reading or is closed.
+- A form isn't saved if another tab has changed its parcel since it was opened.
+- A tray's size has at most ten characters, to fit the map.
+- A seal is used once in a shift, whatever its spaces or case. A real shift can't be discarded once
+  it has a reading or is closed.
 
 ## What's proved
 
@@ -53,7 +76,7 @@ These are claims in site/src/rules, and hold for every call that returns.
 
 - **A comparison** agrees exactly when its counts are equal and its weights are within half a step
   for each of its weighings. So rounding alone never fails one, and never hides more than a step for
-  each weighing (balance.stet).
+  each weighing. An empty tray changes no comparison (balance.stet).
 - **The branches** are exactly the narrowest groups of trays, around each logged tray, that no stone
   can enter or leave without being weighed. Each is compared by the weighings at its edges, with the
   latest readings, and by no others (branch_spec.stet, audit_spec.stet).
@@ -61,8 +84,8 @@ These are claims in site/src/rules, and hold for every call that returns.
   round is over. The shift then balances exactly when every tray has been read, every branch of
   every parcel agrees, and no split was found to give more than went in. It's referred exactly when
   it doesn't balance and no tray needs a recheck (shift.stet).
-- **A split that's found to give too much** really does, by more than rounding (overfills.stet).
-  Finding those splits is only tested.
+- **A split that's found to give too much** really does, in its count, or in its weight by more than
+  rounding (overfills.stet). Finding those splits is only tested.
 - **A recheck** opens the bench trays of the narrowest branches that disagree and still have trays
   to weigh, and no others. It skips just those that have three readings, or two that agree in both
   count and weight (audit_spec.stet).
@@ -74,8 +97,9 @@ These are claims in site/src/rules, and hold for every call that returns.
   is due in that round and it has a new seal, and no tray gets more than three (shift.stet). The
   prompts only go on from a zero, and keep the count, weight and scale they're given (routine.stet).
 - **The log.** A parcel keeps the figures that it's given, and logging, mending or undoing leaves
-  its other trays' figures alone (parcel.stet). The log can't change once a tray has been read, and
-  a closed shift can't change at all (shift.stet).
+  its other trays' figures alone (parcel.stet). An entry's figures go to its own trays, and it
+  changes no other parcel. The log can't change once a tray has been read, and a closed shift can't
+  change at all (shift.stet).
 - **Hidden figures.** A shift's log and readings are private. The two functions from which views get
   their figures give none during the weigh-back (shift.stet).
 
@@ -83,8 +107,10 @@ The proofs stop at the rules. They don't cover what a view passes in or draws, o
 
 ## What's checked as the page runs
 
-A saved shift is checked as it's loaded, and reported if it's malformed, as when a tray has a fourth
-reading or is filled from a later one. Its verdict and its due trays aren't worked out again.
+A saved shift is reported as unreadable if it has the wrong shape, or a tray that has a fourth
+reading or is filled from a later one. Not every edit by hand is noticed: one that names a tray that
+doesn't exist can blank the screen. Its verdict and its due trays aren't worked out again, though its
+record's comparisons are.
 
 ## What's only tested
 
@@ -97,7 +123,7 @@ reading or is filled from a later one. Its verdict and its due trays aren't work
   doesn't compare colors or sizes.
 - All else that the page shows: the map, the log's warnings, the record and the CSV.
 - That an undo takes out one whole split.
-- Saving, reloading, discarding, and using two tabs.
+- Saving, reloading, discarding, and using two tabs (two_tabs.tests).
 
 Beside the proofs, real_stones.tests sorts stones of known weight at random, and loses, swaps or
 moves one, or logs a tray with more than there was.
@@ -108,7 +134,7 @@ The printed layout and the phone layout were only looked at.
 
 The page guards against mistakes, and isn't tamper-proof. A sorter sees the log while sorting, and
 anyone can read or edit the browser's storage. Clearing that storage erases the records, so print or
-download those that matter. If two tabs save one shift at the same instant, the later save wins.
+download those that matter.
 
 ## Stet's parts
 
