@@ -1,6 +1,6 @@
 // A tab whose saves have failed holds work that other tabs haven't seen, and may not see theirs.
 import test_tabs { BrowserTab, css, open_tab }
-import ./steps { read_tray, weighing_back }
+import ./steps { answer, read_tray, weighing_back }
 
 with test_tabs
 
@@ -22,7 +22,7 @@ fn seals_at(tab: BrowserTab, address: Str) -> List<Text> {
     for button in ["Stop for a supervisor", "Stop"] { tab.click(button) }
   }
 
-  tab.texts(css(".readings tbody tr")).map(row => row.words().list()[4])
+  tab.texts(css(".readings tbody td:nth-child(5)"))
 }
 
 fn seal_a2_while_full(tab: BrowserTab) {
@@ -61,4 +61,78 @@ test "a lone tab whose saves fail and recover ends with one ordinary record" {
   expect tab.is_visible("Every stone is accounted for") and tab.has_text(css("main"), "Hand in")
   expect not tab.has_text(css("main"), "copy") and not tab.has_text(css("main"), must_compare)
   expect listed(tab).map(address => seals_at(tab, address)) == [["S1", "S2", "S3"]]
+}
+
+type Act = seal | stop | reopen_log | discard | start_another | reload
+data Move { is_first_tab: Bool, act: Act, is_full: Bool = false }
+type Moves = List<Move> where it.size <= 8
+
+fn click_if_offered(tab: BrowserTab, buttons: [Str]) {
+  for button in buttons {
+    if tab.count(css("button", text: button)) == 1 { tab.click(button) }
+  }
+}
+
+// Returns whether the seal went on a tray. A tab that leaves the shift comes back without a reload.
+fn act_out(tab: BrowserTab, act: Act, seal: Str) -> Bool {
+  match act {
+    :seal => {
+      click_if_offered(tab, ["Begin weigh-back", "Begin the recheck"])
+      if not tab.is_visible(css("#answer")) { return false }
+      for typed in ["0", "20", "20", seal] { answer(tab, typed) }
+    }
+    :stop => click_if_offered(tab, ["Stop for a supervisor", "Stop"])
+    :reopen_log => click_if_offered(tab, ["Back to the log"])
+    :discard => {
+      tab.click("All shifts")
+      click_if_offered(tab, ["Discard", "Discard it"])
+      tab.back()
+    }
+    :start_another => {
+      for button in ["All shifts", "The stray stone"] { tab.click(button) }
+      for _ in 0..2 { tab.back() }
+    }
+    :reload => tab.reload()
+  }
+
+  act == :seal
+}
+
+fn expect_saved_readings_to_last(moves: [Move]) {
+  first = weighing_back()
+  second = open_tab(first.address())
+  var saved = List<Text>()
+  for at, move in moves {
+    tab = if move.is_first_tab { first } else { second }
+    tab.set_storage_full(move.is_full)
+    if act_out(tab, move.act, "S{at}") and not move.is_full { saved.push("S{at}") }
+  }
+
+  first.set_storage_full(false)
+  reader = open_tab("/")
+  var on_record = List<Text>()
+  for address in listed(reader) {
+    seals = seals_at(reader, address)
+    if reader.has_text(css("hgroup"), "Naledi") and not saved.all(seal => seals.has(seal)) {
+      expect reader.has_text(css("main"), must_compare)
+    }
+
+    on_record.append(seals)
+  }
+
+  expect saved.filter(seal => not on_record.has(seal)) == []
+}
+
+test "a saved reading outlasts whatever another tab failed to save, and whatever that does next" {
+  set_time_limit(120s)
+  expect_saved_readings_to_last([
+    Move { is_first_tab: true, act: each(Act.seal, :stop, :reopen_log, :discard), is_full: true },
+    Move { is_first_tab: false, act: :seal },
+    Move { is_first_tab: true, act: each(Act.seal, :stop, :discard, :start_another) },
+  ])
+}
+
+test "and it outlasts any moves that two tabs make" (moves: Moves) {
+  set_time_limit(120s)
+  expect_saved_readings_to_last(moves)
 }
