@@ -5,7 +5,7 @@ day's splits, and narrows any difference down to the trays that are worth openin
 server, and keeps its shifts in the browser. It's written in Stet, whose pages are experimental.
 
     stet run --watch    # serves the page
-    stet test           # runs the tests, two of which need Chromium
+    stet test           # runs the tests, three of which need Chromium
     stet prove          # proves the claims
 
 ## Questions for the owner
@@ -15,17 +15,14 @@ server, and keeps its shifts in the browser. It's written in Stet, whose pages a
    exactly. A figure that's more than went in is caught. Any other wrong figure for that tray can
    balance, and the record doesn't mark it. The parcel's total is still checked in full.
    Requiring figures for every tray would close this, at the cost of more weighing.
-2. **Should a shift be limited to one tab?** A tab saves the whole shift. If its saves have been
-   failing, its next good one replaces whatever another tab has sealed meanwhile, and those readings
-   are lost. The same goes for two saves at one instant. The page only warns against a second tab.
-3. **Should changes to the log be on the record?** Until the first seal, any figure can be
+2. **Should changes to the log be on the record?** Until the first seal, any figure can be
    overwritten without a trace, including the slip's, and even after the first tray has been weighed.
    But a figure that was put on the wrong tray can't be blanked, except by undoing its split.
-4. **Should a recheck be skipped when the log itself doesn't add up?** No reading can balance such a
+3. **Should a recheck be skipped when the log itself doesn't add up?** No reading can balance such a
    shift, yet the trays that came of that split are reopened before it's referred.
-5. **Is "12,345" a weight of 12.345 ct?** It's refused, since the comma might mark thousands. So on
+4. **Is "12,345" a weight of 12.345 ct?** It's refused, since the comma might mark thousands. So on
    a keypad that only has a comma, a three-place weight has to be typed as "12,3450".
-6. **Should a reading with a weight but no stones be refused,** or one with stones but no weight?
+5. **Should a reading with a weight but no stones be refused,** or one with stones but no weight?
    Both are recorded and compared as typed.
 
 ## Using it
@@ -54,6 +51,9 @@ To try it without diamonds, pick one of the three drills on the first screen.
 - **A recheck adds a reading.** The latest is the one that's compared, and all stay on the record.
 - **A recheck is blind.** Until the shift closes, the weigh-back shows no logged figure, no earlier
   reading, and nothing about a difference but its branch. It compares only when a round is over.
+- **No save erases a reading.** If two tabs go on from the same point and record different things,
+  both copies are kept. That can follow a failed save, or two saves at one instant. Each copy says,
+  on screen and in print, that a supervisor must compare them, and neither says to hand in.
 
 The brief leaves these open, so they were decided here.
 
@@ -68,7 +68,9 @@ The brief leaves these open, so they were decided here.
 - A form isn't saved if another tab has changed its parcel since it was opened.
 - A tray's size has at most ten characters, to fit the map.
 - A seal is used once in a shift, whatever its spaces or case. A real shift can't be discarded once
-  it has a reading or is closed.
+  any copy of it has a reading or is closed. Discarding takes all of its copies.
+- Two tabs' logs that differ are kept as two copies too, and so is a stop in one tab while the other
+  reads on. A tab that has nothing that the other lacks just catches up. Copies are never merged.
 
 ## What's proved
 

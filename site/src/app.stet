@@ -2,7 +2,9 @@ import icons { Icon }
 import router
 import widgets/dialog
 import widgets/toasts
+import ./rules/copies { Saved }
 import ./shifts
+import ./views/copies_notice { CopiesNotice }
 import ./views/home { Home }
 import ./views/log { SortingLog }
 import ./views/report { Report }
@@ -25,7 +27,7 @@ view Frame(children: view()) {
   <toasts.ToastList/>
 }
 
-// The shift's id is in the query, so the page needs no routing from whatever serves it.
+// The shift's address is in the query, so the page needs no routing from whatever serves it.
 view Page(shift: Text = "") at "/" in Frame {
   <title>"Diamond Parcel Weigh-Back"</title>
   if shift.is_empty() {
@@ -44,10 +46,20 @@ view Page(shift: Text = "") at "/" in Frame {
   }
 }
 
-view ShiftScreen(saved: shifts.Saved) {
+view ShiftScreen(saved: Saved) {
+  live address = saved.address()
+  live has_other_copy = shifts.has_several_copies(saved.id)
+
+  if @has_other_copy {
+    <CopiesNotice shown={@address} addresses={shifts.addresses_of_copies(saved.id)}/>
+  }
   match saved.shift.stage {
-    :sorting => <SortingLog id={saved.id} shift={saved.shift}/>
-    :weighing => <WeighBack id={saved.id} shift={saved.shift} drill={saved.drill}/>
-    :closed(outcome) => <Report shift={saved.shift} outcome={outcome}/>
+    :sorting => <SortingLog address={@address} shift={saved.shift}/>
+    :weighing => <WeighBack address={@address} shift={saved.shift} drill={saved.drill}/>
+    :closed(outcome) => <Report
+      shift={saved.shift}
+      outcome={outcome}
+      has_other_copy={@has_other_copy}
+    />
   }
 }

@@ -69,7 +69,7 @@ pub type Shift {
 
 pub Shift is Json
 
-spec fn keeps_readings(was: Shift, now: Shift) -> Bool {
+pub spec fn keeps_readings(was: Shift, now: Shift) -> Bool {
   was.readings.size <= now.readings.size
     and every at, reading in was.readings { now.readings[at] == reading }
 }
@@ -120,6 +120,16 @@ pub fn Shift.sortings(self) -> List<Sorting> { @parcels.map(parcel => parcel.sor
 
 pub fn Shift.sealings(self) -> List<Sealing> {
   @readings.map(it => Sealing { tray: it.tray, round: it.round, seal: it.seal })
+}
+
+pub fn Shift.has_readings_of(self, other: Shift) -> Bool {
+  claim result == keeps_readings(other, self)
+
+  other.readings.size <= @readings.size and @readings[..other.readings.size] == other.readings
+}
+
+pub fn Shift.has_log_and_verdict_of(self, other: Shift) -> Bool {
+  if other.stage is :closed(_) { self == other } else { @parcels == other.parcels }
 }
 
 // Only the last parcel can go, since the others' letters are already on their trays.

@@ -1,6 +1,6 @@
 // A tab whose saves have failed holds work that other tabs haven't seen, and may not see theirs.
 import test_tabs { BrowserTab, css, open_tab }
-import ./steps { answer, read_tray, weighing_back }
+import ./steps { add_parcel, answer, read_tray, sorted_shift, weighing_back }
 
 with test_tabs
 
@@ -37,20 +37,62 @@ fn finish(tab: BrowserTab) {
   read_tray(tab, "A4", "26", "21.19", "S3")
 }
 
-test "readings that two tabs took for one shift are both kept, and neither is handed in" {
+// The first tab's copy balances, and the second's is still open, with a tray that's a stone short.
+fn two_copies() -> (BrowserTab, BrowserTab) {
   first = weighing_back()
   second = open_tab(first.address())
   seal_a2_while_full(first)
   read_tray(second, "A2", "36", "28.00", "T1")
   read_tray(second, "A3", "20", "20.00", "T2")
   finish(first)
-  for tab in [first, second] { tab.reload() }
+  (first, second)
+}
+
+test "readings that two tabs took for one shift are both kept, and neither is handed in" {
+  (first, second) = two_copies()
+  for tab in [first, second] {
+    expect tab.has_text(css("main"), must_compare)
+    tab.reload()
+  }
 
   expect seals_at(first, first.address()) == ["S1", "S2", "S3"]
   expect seals_at(second, second.address()) == ["T1", "T2"]
   for tab in [first, second] {
     expect tab.has_text(css("main"), must_compare) and not tab.has_text(css("main"), "Hand in")
   }
+}
+
+test "each copy leads to the other, and neither looks balanced or can be discarded" {
+  (tab, _) = two_copies()
+  expect tab.texts(css(".verdict:not(.balanced) h2")) == ["Call a supervisor"]
+  tab.click(css(".copies a"))
+  expect tab.is_visible("2 of 3 sealed")
+  tab.click(css(".copies a"))
+  expect tab.is_visible("Shift record")
+  tab.click("All shifts")
+  expect tab.texts(css(".list .badge")) == ["Copy to compare", "Copy to compare"]
+  expect not tab.is_visible("Discard")
+}
+
+test "each copy's printout says that there's another, and which one it is" {
+  set_time_limit(120s)
+  (first, second) = two_copies()
+  _ = seals_at(second, second.address())
+  for tab in [first, second] {
+    tab.set_printing(true)
+    expect tab.has_text(css("main"), must_compare)
+  }
+
+  expect [first, second].flat_map(tab => tab.texts(css(".copies span"))).sorted()
+    == ["This is copy 1 of 2.", "This is copy 2 of 2."]
+}
+
+test "a copy that can't be read still keeps the other from being handed in" {
+  (first, second) = two_copies()
+  first.store_file("shifts/{second.address().replace("/?shift=", "")}", "damaged".bytes)
+  expect first.has_text(css("main"), must_compare) and not first.has_text(css("main"), "Hand in")
+  first.click("Open copy 2")
+  expect first.has_text(css("main"), "is saved in this browser, but couldn't be read")
 }
 
 test "a lone tab whose saves fail and recover ends with one ordinary record" {
@@ -61,6 +103,79 @@ test "a lone tab whose saves fail and recover ends with one ordinary record" {
   expect tab.is_visible("Every stone is accounted for") and tab.has_text(css("main"), "Hand in")
   expect not tab.has_text(css("main"), "copy") and not tab.has_text(css("main"), must_compare)
   expect listed(tab).map(address => seals_at(tab, address)) == [["S1", "S2", "S3"]]
+}
+
+test "a save that fails leaves the one before it" {
+  tab = weighing_back()
+  read_tray(tab, "A2", "37", "28.64", "S1")
+  tab.set_storage_full(true)
+  finish(tab)
+  tab.reload()
+  expect tab.is_visible("1 of 3 sealed")
+}
+
+test "two tabs that take turns, or that only repeat each other, make one record" {
+  first = sorted_shift()
+  second = open_tab(first.address())
+  first.set_storage_full(true)
+  first.click("Begin weigh-back")
+  first.set_storage_full(false)
+  second.click("Begin weigh-back")
+  read_tray(second, "A2", "37", "28.64", "S1")
+  read_tray(first, "A3", "20", "20.00", "S2")
+  read_tray(second, "A4", "26", "21.19", "S3")
+  for tab in [first, second] { expect tab.has_text(css("main"), "Hand in") }
+  expect listed(first).map(address => seals_at(first, address)) == [["S1", "S2", "S3"]]
+}
+
+test "figures that two tabs logged apart are both kept too" {
+  first = sorted_shift()
+  second = open_tab(first.address())
+  first.set_storage_full(true)
+  add_parcel(first, "ORA-2", "5", "5")
+  first.set_storage_full(false)
+  add_parcel(second, "LET-3", "7", "7")
+  first.click("Begin weigh-back")
+  for tab in [first, second] { expect tab.has_text(css("main"), must_compare) }
+  expect listed(first).size == 2
+  expect first.texts(css(".list small")).sorted() == ["JWA-1, LET-3", "JWA-1, ORA-2"]
+  first.click(css(".list li:first-child button"))
+  first.click("Discard it")
+  expect listed(first).is_empty()
+}
+
+// A1 is to be rechecked, and the seals so far are S0 and S1.
+const first_version: Str = embed "../rules/samples/first_version.json"
+
+fn save_as_first_version(tab: BrowserTab, shift: Str) {
+  tab.store_file("shifts/one", (`{"id":"one","shift":` + shift + `}`).bytes)
+}
+
+test "a shift that the page's first version saved ends as one ordinary record" {
+  tab = open_tab("/")
+  save_as_first_version(tab, first_version)
+  tab.visit("/?shift=one")
+  tab.click("Begin the recheck")
+  read_tray(tab, "A1", "4", "4", "S2")
+  expect tab.has_text(css("main"), "Hand in")
+  expect listed(tab).map(address => seals_at(tab, address)) == [["S0", "S1", "S2"]]
+}
+
+test "a reading from a tab that still runs that version isn't erased either" {
+  tab = open_tab("/")
+  save_as_first_version(tab, first_version)
+  tab.visit("/?shift=one")
+  tab.click("Begin the recheck")
+  tab.set_storage_full(true)
+  read_tray(tab, "A1", "4", "4", "S2")
+  tab.set_storage_full(false)
+
+  reading = `{"tray":{"parcel":0,"tray":1},"round":1,"seal":"T1","at":"1970-01-01T00:00:00.000Z",`
+    + `"weighing":{"stones":2,"weight":4.000,"scale":"hundredths"}}`
+  save_as_first_version(tab, first_version.replace(`],"round":1`, ",{reading}" + `],"round":2`))
+  for button in ["All shifts", "The stray stone"] { tab.click(button) }
+  expect listed(tab)[1..].map(address => seals_at(tab, address))
+    == [["S0", "S1", "T1"], ["S0", "S1", "S2"]]
 }
 
 type Act = seal | stop | reopen_log | discard | start_another | reload

@@ -5,7 +5,7 @@ import ../rules/weighing { Scale, Typed }
 import ../shifts
 import ./fields { FigureFields, FormDialog }
 
-pub view IssueDialog(id: Str, bench_scale: Scale, on.close) {
+pub view IssueDialog(address: Str, bench_scale: Scale, on.close) {
   var reference = ""
   var typed = Typed {}
   var scale = bench_scale
@@ -16,7 +16,9 @@ pub view IssueDialog(id: Str, bench_scale: Scale, on.close) {
   fn save() {
     if @reference.is_blank() { return refuse("Enter the reference from the parcel's slip.") }
     weighing = @typed.read(@scale) catch mistake { return refuse(mistake.message()) }
-    shifts.issue(id, @reference.trim(), weighing) catch refusal { return refuse(refusal.message) }
+    shifts.issue(address, @reference.trim(), weighing) catch refusal {
+      return refuse(refusal.message)
+    }
 
     on.close()
   }
@@ -33,7 +35,7 @@ pub view IssueDialog(id: Str, bench_scale: Scale, on.close) {
   </FormDialog>
 }
 
-pub view FiguresDialog(id: Str, parcel: Parcel, tray: TrayId, bench_scale: Scale, on.close) {
+pub view FiguresDialog(address: Str, parcel: Parcel, tray: TrayId, bench_scale: Scale, on.close) {
   var seen = parcel
   var typed = parcel.logged(tray.tray)?.typed() else Typed {}
   var scale = parcel.logged(tray.tray)?.scale else bench_scale
@@ -43,7 +45,7 @@ pub view FiguresDialog(id: Str, parcel: Parcel, tray: TrayId, bench_scale: Scale
 
   fn save() {
     weighing = @typed.read(@scale) catch mistake { return refuse(mistake.message()) }
-    shifts.log(id, tray.parcel, @seen, :figures(tray, weighing)) catch refusal {
+    shifts.log(address, tray.parcel, @seen, :figures(tray, weighing)) catch refusal {
       return refuse(refusal.message)
     }
 

@@ -10,10 +10,12 @@ import ./fields { Problem, ScaleField }
 import ./scene { Props, Scene }
 
 pub view Home() {
-  for saved in shifts.newest_first if saved.drill is none and saved.shift.stage is not :closed(_) {
+  for saved in shifts.newest_first
+      if saved.drill is none and saved.shift.stage is not :closed(_)
+      key saved.address() {
     <div class="card row">
       <strong>"{saved.shift.sorter}'s shift is still open."</strong>
-      <a class="button primary end" href="?shift={saved.id}">"Continue"</a>
+      <a class="button primary end" href="?shift={saved.address()}">"Continue"</a>
     </div>
   }
   <section class="hero">
@@ -94,31 +96,32 @@ view Drills() {
   </section>
 }
 
-table status(stage: Stage) -> (Str, Literal) {
-  :sorting           => ("Sorting", "primary")
-  :weighing          => ("Weighing back", "warning")
-  :closed(:balanced) => ("Balanced", "success")
-  :closed(:referred) => ("Referred", "danger")
-  :closed(:stopped)  => ("Stopped", "danger")
+table status(stage: Stage, has_other_copy: Bool) -> (Str, Literal) {
+  _                  | true => ("Copy to compare", "danger")
+  :sorting           | _    => ("Sorting", "primary")
+  :weighing          | _    => ("Weighing back", "warning")
+  :closed(:balanced) | _    => ("Balanced", "success")
+  :closed(:referred) | _    => ("Referred", "danger")
+  :closed(:stopped)  | _    => ("Stopped", "danger")
 }
 
 view SavedShifts() {
   <section class="card stack">
     <h2>"Shifts in this browser"</h2>
     <ul class="list">
-      for saved in shifts.newest_first {
-        (label, tone) = status(saved.shift.stage)
+      for saved in shifts.newest_first key saved.address() {
+        (label, tone) = status(saved.shift.stage, shifts.has_several_copies(saved.id))
         references = saved.shift.sortings().map(sorting => sorting.reference)
         <li>
           <div>
-            <a href="?shift={saved.id}">
+            <a href="?shift={saved.address()}">
               "{saved.shift.sorter}, {locale.date_time(saved.shift.started)}"
             </a>
             <small>
               if references.is_empty() { "No parcels" } else { {references.join(", ")} }
             </small>
           </div>
-          if saved.can_discard() {
+          if shifts.can_discard(saved.id) {
             <button class="ghost small" on.click={shifts.ask_to_discard(saved.id)}>
               "Discard"
             </button>

@@ -14,13 +14,17 @@ import ./log_table { LogTable }
 import ./sort_dialog { SortDialog }
 import ./sorting_map { Mark, SortingMap }
 
-pub view SortingLog(id: Str, shift: Shift) {
+pub view SortingLog(address: Str, shift: Shift) {
   var is_adding = false
   live parcels = shift.figures() else []
 
   <ShiftHeading title="Sorting log" shift={shift}>
     <button on.click={@is_adding = true}><Icon name={icons.plus}/>"Add a parcel"</button>
-    <button class="primary" disabled={@parcels.is_empty()} on.click={shifts.begin_weigh_back(id)}>
+    <button
+      class="primary"
+      disabled={@parcels.is_empty()}
+      on.click={shifts.begin_weigh_back(address)}
+    >
       <Icon name={icons.scale}/>"Begin weigh-back"
     </button>
   </ShiftHeading>
@@ -40,14 +44,14 @@ pub view SortingLog(id: Str, shift: Shift) {
     </p>
   }
   for number, parcel in @parcels key number {
-    <ParcelLog id={id} shift={shift} parcel={parcel} number={number}/>
+    <ParcelLog address={address} shift={shift} parcel={parcel} number={number}/>
   }
   if @is_adding {
-    <IssueDialog id={id} bench_scale={shift.scale} on.close={@is_adding = false}/>
+    <IssueDialog address={address} bench_scale={shift.scale} on.close={@is_adding = false}/>
   }
 }
 
-view ParcelLog(id: Str, shift: Shift, parcel: Parcel, number: Int) {
+view ParcelLog(address: Str, shift: Shift, parcel: Parcel, number: Int) {
   var editing: Int? = none
   var is_sorting = false
   live letter = parcel_letter(number)
@@ -57,7 +61,7 @@ view ParcelLog(id: Str, shift: Shift, parcel: Parcel, number: Int) {
 
     seen = copy parcel
     if await dialog.confirm(question, accept: "Take it out", is_destructive: true) {
-      shifts.log(id, number, seen, entry) catch refusal {
+      shifts.log(address, number, seen, entry) catch refusal {
         toasts.show(refusal.message, kind: :error)
       }
     }
@@ -97,7 +101,7 @@ view ParcelLog(id: Str, shift: Shift, parcel: Parcel, number: Int) {
   </section>
   if @is_sorting {
     <SortDialog
-      id={id}
+      address={address}
       parcel={parcel}
       number={number}
       scale={shift.scale}
@@ -106,7 +110,7 @@ view ParcelLog(id: Str, shift: Shift, parcel: Parcel, number: Int) {
   }
   if @editing is some(tray) {
     <FiguresDialog
-      id={id}
+      address={address}
       parcel={parcel}
       tray={TrayId { parcel: number, tray }}
       bench_scale={shift.scale}

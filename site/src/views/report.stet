@@ -11,19 +11,21 @@ import ./heading { ShiftHeading }
 import ./parcel_report { ParcelReport }
 import ./readings_table { ReadingsTable }
 
-table verdict(outcome: Outcome) -> Str {
-  :balanced => "Every stone is accounted for"
-  :referred => "Call a supervisor"
-  :stopped  => "Stopped for a supervisor"
+table verdict(outcome: Outcome, has_other_copy: Bool) -> Str {
+  :balanced | false => "Every stone is accounted for"
+  :balanced | true  => "Call a supervisor"
+  :referred | _     => "Call a supervisor"
+  :stopped  | _     => "Stopped for a supervisor"
 }
 
-table advice(outcome: Outcome) -> Str {
-  :balanced => "The counts match, and the weights are within the scale's rounding. Hand in your sealed trays."
-  :referred => "A difference remains that rechecking can't settle. Leave the trays sealed, and stay at the bench."
-  :stopped  => "The weigh-back wasn't finished, so this shift hasn't balanced. Stay at the bench."
+table advice(outcome: Outcome, has_other_copy: Bool) -> Str {
+  :balanced | false => "The counts match, and the weights are within the scale's rounding. Hand in your sealed trays."
+  :balanced | true  => "This copy agrees with its log, but another is different. Leave the trays sealed, and stay at the bench."
+  :referred | _     => "A difference remains that rechecking can't settle. Leave the trays sealed, and stay at the bench."
+  :stopped  | _     => "The weigh-back wasn't finished, so this shift hasn't balanced. Stay at the bench."
 }
 
-pub view Report(shift: Shift, outcome: Outcome) {
+pub view Report(shift: Shift, outcome: Outcome, has_other_copy: Bool) {
   live parcels = shift.figures() else []
   live taken = shift.shown_readings() else []
   live comparisons = findings.completed(@parcels, @taken)
@@ -35,7 +37,7 @@ pub view Report(shift: Shift, outcome: Outcome) {
     <button on.click={download(shift)}><Icon name={icons.download}/>"Download CSV"</button>
     <button class="primary" on.click={Window.print()}><Icon name={icons.printer}/>"Print"</button>
   </ShiftHeading>
-  <Verdict outcome={outcome} differences={@differences}/>
+  <Verdict outcome={outcome} has_other_copy={has_other_copy} differences={@differences}/>
   for number, parcel in @parcels key number {
     <ParcelReport
       shift={shift}
@@ -55,15 +57,14 @@ fn download(shift: Shift) {
   Files.download(File([text], "weigh-back-{day}.csv"))
 }
 
-view Verdict(outcome: Outcome, differences: [Text]) {
-  <section class="verdict" class.balanced={outcome == :balanced} tabindex="-1" autofocus>
-    <Icon
-      class="emblem"
-      name={if outcome == :balanced { icons.badge_check } else { icons.shield_alert }}
-    />
+view Verdict(outcome: Outcome, has_other_copy: Bool, differences: [Text]) {
+  live is_cleared = outcome == :balanced and not has_other_copy
+
+  <section class="verdict" class.balanced={@is_cleared} tabindex="-1" autofocus>
+    <Icon class="emblem" name={if @is_cleared { icons.badge_check } else { icons.shield_alert }}/>
     <div>
-      <h2>{verdict(outcome)}</h2>
-      <p>{advice(outcome)}</p>
+      <h2>{verdict(outcome, has_other_copy)}</h2>
+      <p>{advice(outcome, has_other_copy)}</p>
       if not differences.is_empty() {
         <ul>
           for at, difference in differences key at {

@@ -1,9 +1,9 @@
 import json
 import test_tabs { BrowserTab, css, open_tab }
+import ../rules/copies { Saved }
 import ../rules/helpers { logged, weighed }
 import ../rules/readings { Reading }
 import ../rules/shift { Shift }
-import ../shifts { Saved }
 import ./steps { read_tray, sorted_shift }
 
 with test_tabs

@@ -14,7 +14,7 @@ fn Draft.read(self, scale: Scale) -> NewTray {
   if @typed.is_blank() { NewTray { grade } } else { NewTray { grade, logged: @typed.read(scale) } }
 }
 
-pub view SortDialog(id: Str, parcel: Parcel, number: Int, scale: Scale, on.close) {
+pub view SortDialog(address: Str, parcel: Parcel, number: Int, scale: Scale, on.close) {
   live sorting = parcel.sorting
   var seen = parcel
   var sources: List<Int> = if @sorting.on_bench().size == 1 { @sorting.on_bench() } else { [] }
@@ -47,7 +47,7 @@ pub view SortDialog(id: Str, parcel: Parcel, number: Int, scale: Scale, on.close
       filled.push(tray)
     }
 
-    shifts.log(id, number, @seen, :sort(number, @sources.sorted(), filled)) catch refusal {
+    shifts.log(address, number, @seen, :sort(number, @sources.sorted(), filled)) catch refusal {
       // The sorter chooses again, from the trays as they are now.
       (@seen, @sources) = (parcel, [])
       return refuse(refusal.message)

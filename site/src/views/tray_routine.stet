@@ -29,7 +29,7 @@ fn instruction(step: Step, old_seal: Text?) -> Text {
   }
 }
 
-pub view TrayRoutine(id: Str, shift: Shift, tray: TrayId, drill: Drill?) {
+pub view TrayRoutine(address: Str, shift: Shift, tray: TrayId, drill: Drill?) {
   var step = Step.zero
   var typed = ""
   var problem: Text? = none
@@ -46,7 +46,9 @@ pub view TrayRoutine(id: Str, shift: Shift, tray: TrayId, drill: Drill?) {
   }
 
   fn record(weighing: Weighing, seal: Str) {
-    shifts.record(id, tray, shift.round, weighing, seal) catch refusal { refuse(refusal.message) }
+    shifts.record(address, tray, shift.round, weighing, seal) catch refusal {
+      refuse(refusal.message)
+    }
   }
 
   fn answer() {

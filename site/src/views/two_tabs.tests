@@ -3,10 +3,10 @@
 // showed.
 import json
 import test_tabs { BrowserTab, css, open_tab }
+import ../rules/copies { Saved }
 import ../rules/helpers { logged, unlogged, weighed }
 import ../rules/readings { TrayId }
 import ../rules/shift { LogEntry, Shift }
-import ../shifts { Saved }
 import ./steps { answer }
 
 with test_tabs

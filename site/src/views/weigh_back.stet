@@ -9,7 +9,7 @@ import ./recheck_notice { RecheckNotice }
 import ./sorting_map { Mark, SortingMap }
 import ./tray_routine { TrayRoutine }
 
-pub view WeighBack(id: Str, shift: Shift, drill: Drill?) {
+pub view WeighBack(address: Str, shift: Shift, drill: Drill?) {
   var round_begun = 0
   live sealed = shift.sealings().count(sealing => sealing.round == shift.round)
   live is_under_way = @round_begun == shift.round or @sealed > 0
@@ -17,9 +17,9 @@ pub view WeighBack(id: Str, shift: Shift, drill: Drill?) {
 
   <ShiftHeading title={if shift.round == 0 { "Weigh-back" } else { "Recheck" }} shift={shift}>
     if shift.sealings().is_empty() and drill is none {
-      <button on.click={shifts.return_to_sorting(id)}>"Back to the log"</button>
+      <button on.click={shifts.return_to_sorting(address)}>"Back to the log"</button>
     }
-    <button on.click={shifts.ask_to_stop(id)}>"Stop for a supervisor"</button>
+    <button on.click={shifts.ask_to_stop(address)}>"Stop for a supervisor"</button>
   </ShiftHeading>
   <div class="bench">
     <div class="stack prompts">
@@ -27,7 +27,7 @@ pub view WeighBack(id: Str, shift: Shift, drill: Drill?) {
         // Another tab can go back to the log, and give this tray's code to a different one.
         <TrayRoutine
           key={(tray, shift.round, shift.sortings())}
-          id={id}
+          address={address}
           shift={shift}
           tray={tray}
           drill={drill}
