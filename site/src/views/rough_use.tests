@@ -4,7 +4,7 @@ import ../rules/copies { Saved }
 import ../rules/helpers { logged, weighed }
 import ../rules/readings { Reading }
 import ../rules/shift { Shift }
-import ./steps { read_tray, sorted_shift }
+import ./steps { read_tray, sorted_shift, weighing_back }
 
 with test_tabs
 
@@ -56,6 +56,24 @@ test "a damaged shift is reported" {
 test "its own address says so too, and not that it was never saved" {
   expect open_saved(`{"id":"one"}`)
     .has_text(css("main"), "is saved in this browser, but couldn't be read")
+}
+
+test "so is one whose due tray doesn't exist, and other shifts still open" {
+  tab = weighing_back()
+  address = tab.address()
+  key = "shifts/{address.replace("/?shift=", "")}"
+  good = tab.stored_file(key)?.text() else panic("the shift is saved")
+  for button in ["All shifts", "The stray stone"] { tab.click(button) }
+  other = tab.address()
+
+  due = `"due":[{"parcel":0,"tray":`
+  tab.store_file(key, good.replace("{due}2", "{due}9").bytes)
+  tab.visit(address)
+  expect tab.has_text(css("main"), "is saved in this browser, but couldn't be read")
+  tab.click("See all shifts")
+  expect tab.is_visible("1 saved shift couldn't be read.")
+  tab.visit(other)
+  expect tab.is_visible("0 of 6 sealed")
 }
 
 test "the log survives random use" {
