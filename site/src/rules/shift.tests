@@ -151,3 +151,22 @@ test "a save with a fourth reading, or a tray filled from a later one, isn't rea
     each((`"readings":[`, `"readings":[` + again.repeat(3)), (`"sources":[0]`, `"sources":[2]`))
   expect json.try_decode<Shift>(first_version.replace(good, bad)) is none
 }
+
+// The sample has a tray that's due, one that's suspected, two readings, two figures and two
+// sources.
+test "a save isn't read if any place in it names a tray or a parcel that it doesn't have" {
+  marker = each(`"parcel":`, `"tray":`, `"sources":[`, `"log":[[`, `}],[`)
+  missing = each("3", "9", "-1")
+  stage = each(`"weighing",`, `{"closed":"stopped"},`)
+  good = first_version.replace(`"stage":"weighing",`, `"stage":` + stage)
+  expect json.try_decode<Shift>(good) is not none
+
+  places = List
+    .filled_by(good.size, at => Int(at))
+    .filter(at => good.bytes[..at].ends_with(marker) and good[at].is_digit())
+  expect not places.is_empty()
+  for at in places {
+    damaged = good[..at] + missing + good[at + 1..]
+    expect json.try_decode<Shift>(damaged) is none
+  }
+}
