@@ -109,10 +109,10 @@ The proofs stop at the rules. They don't cover what a view passes in or draws, o
 
 ## What's checked as the page runs
 
-A saved shift is reported as unreadable if it has the wrong shape, or a tray that has a fourth
-reading or is filled from a later one. Not every edit by hand is noticed: one that names a tray that
-doesn't exist can blank the screen. Its verdict and its due trays aren't worked out again, though its
-record's comparisons are.
+A saved shift is reported as unreadable if it has the wrong shape, or names a tray or a parcel that
+it doesn't have. So is one with a tray that has a fourth reading, is filled from a later one, or is
+due or read though it was emptied. Not every edit by hand is noticed. A shift's verdict and its due
+trays aren't worked out again, though its record's comparisons are.
 
 ## What's only tested
 

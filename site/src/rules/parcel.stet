@@ -13,7 +13,7 @@ pub type Parcel {
   log: Map<Int, Weighing>,
 }
   // An undone tray leaves no figures for the next one to inherit.
-  claim every tray, _ in @log { tray < @sorting.trays.size }
+  claim every tray, _ in @log { 0 < tray < @sorting.trays.size }
 
 pub Parcel is Json
 

@@ -38,6 +38,11 @@ pub type Shift {
 }
   // There's no way back to the log once a tray has been read.
   claim if @stage == :sorting { @readings.size == 0 }
+  // A shift names only trays that it has. A saved one that breaks this can't be read.
+  claim if @stage == :sorting { @due.size == 0 and @suspected.size == 0 }
+  claim every tray in @due { can_be_read(@parcels, tray) }
+  claim every reading in @readings { can_be_read(@parcels, reading.tray) }
+  claim every tray in @suspected { has_tray(@parcels, tray) }
   // No tray is read more than three times.
   // allow(slow-guard): One person reads only so many trays in a shift.
   claim every tray in @due { @readings.count(it => it.tray == tray) < most_readings }
@@ -68,6 +73,14 @@ pub type Shift {
   }
 
 pub Shift is Json
+
+fn has_tray(parcels: [Parcel], id: TrayId) -> Bool {
+  0 <= id.parcel < parcels.size and 0 <= id.tray < parcels[id.parcel].sorting.trays.size
+}
+
+fn can_be_read(parcels: [Parcel], id: TrayId) -> Bool {
+  has_tray(parcels, id) and parcels[id.parcel].sorting.holds_stones(id.tray)
+}
 
 pub spec fn keeps_readings(was: Shift, now: Shift) -> Bool {
   was.readings.size <= now.readings.size
@@ -210,7 +223,7 @@ pub fn Shift.begin_weigh_back(edit self) {
 pub fn Shift.return_to_sorting(edit self) {
   if @stage != :weighing or not @readings.is_empty() { fail Refusal.out_of_date }
   @stage = :sorting
-  @due = []
+  (@due, @suspected) = ([], [])
 }
 
 // Ends the weigh-back early, for something that only a supervisor can settle.
@@ -262,7 +275,16 @@ fn Shift.end_round(edit self) {
   }
 
   recheck = audit.plan_recheck(@parcels, @readings)
+  prove every id in recheck.suspected { has_tray(@parcels, id) } by {
+    suspected_tray_exists(@parcels, id, @readings)
+  }
+
   @suspected = recheck.suspected
   @due = recheck.due
   if @due.is_empty() { @stage = :closed(:referred) } else { @round += 1 }
+}
+
+proof fn suspected_tray_exists(parcels: [Parcel], id: TrayId, taken: [Reading]) {
+  require is_suspected(parcels, id, taken)
+  claim has_tray(parcels, id)
 }
