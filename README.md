@@ -20,9 +20,7 @@ server, and keeps its shifts in the browser. It's written in Stet, whose pages a
    But a figure that was put on the wrong tray can't be blanked, except by undoing its split.
 3. **Should a recheck be skipped when the log itself doesn't add up?** No reading can balance such a
    shift, yet the trays that came of that split are reopened before it's referred.
-4. **Is "12,345" a weight of 12.345 ct?** It's refused, since the comma might mark thousands. So on
-   a keypad that only has a comma, a three-place weight has to be typed as "12,3450".
-5. **Should a reading with a weight but no stones be refused,** or one with stones but no weight?
+4. **Should a reading with a weight but no stones be refused,** or one with stones but no weight?
    Both are recorded and compared as typed.
 
 ## Using it
@@ -54,6 +52,9 @@ To try it without diamonds, pick one of the three drills on the first screen.
 - **No save erases a reading.** If two tabs go on from the same point and record different things,
   both copies are kept. That can follow a failed save, or two saves at one instant. Each copy says,
   on screen and in print, that a supervisor must compare them, and neither says to hand in.
+- **Thousands are never marked.** On a three-place scale a comma is a decimal point, whatever follows
+  it, so "12,345" is 12.345 ct. On a 0.01 ct scale it's one too, but is refused before exactly three
+  digits. A weight with two separators is always refused.
 
 The brief leaves these open, so they were decided here.
 

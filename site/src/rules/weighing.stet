@@ -39,7 +39,7 @@ pub fn read_count(typed: Str) -> Count {
 pub fn Scale.read(self, typed: Str) -> Weight {
   claim if succeeds { result.units % @step.units == 0 }
 
-  number = with_decimal_point(typed.trim())
+  number = @with_decimal_point(typed.trim())
   if not number.bytes.all(byte => byte.is_digit() or byte == '.') { fail Mistake.not_a_weight }
   carats = Carats.read(number) else fail Mistake.not_a_weight
   weight = Weight.of(carats) else fail Mistake.not_a_weight
@@ -47,11 +47,11 @@ pub fn Scale.read(self, typed: Str) -> Weight {
   weight
 }
 
-// Some keypads only have a comma. One before three digits might mark thousands, so it's left there
-// to be refused.
-fn with_decimal_point(typed: Str) -> Text {
+// Some keypads only have a comma. A two-place scale can't show three digits after it, so there it
+// might mark thousands, and is left to be refused.
+fn Scale.with_decimal_point(self, typed: Str) -> Text {
   (whole, some(fraction)) = typed.cut(',') else return typed
-  if fraction.size == 3 { typed } else { "{whole}.{fraction}" }
+  if @places == 2 and fraction.size == 3 { typed } else { "{whole}.{fraction}" }
 }
 
 // Writes a weight as this scale's display does. It never drops a digit other than a zero.

@@ -70,3 +70,15 @@ test "a split refuses a weight that the bench's scale couldn't have shown" {
   sort(tab, "A", ["A1"], [("A3", "1", "1.005"), ("A4", "3", "2.996")])
   expect tab.texts(role(:alert)) == ["A4: This scale reads in steps of 0.005 ct. Read it again."]
 }
+
+test "a three-place scale takes a comma in the log and at the weigh-back" {
+  tab = start_shift(scale: "0.001 ct")
+  add_parcel(tab, "JWA-1", "10", "12,345")
+  sort(tab, "A", ["A"], [("A1", "1", "0,123"), ("A2", "", "")])
+  tab.click("Begin weigh-back")
+  read_tray(tab, "A1", "1", "0,123", "S1")
+  read_tray(tab, "A2", "9", "12,222", "S2")
+  expect tab.is_visible("Every stone is accounted for")
+  expect tab.texts(css(".tray .detail"))
+    == ["10 stones · 12.345 ct", "1 stone · 0.123 ct", "9 stones · 12.222 ct"]
+}
