@@ -20,8 +20,6 @@ server, and keeps its shifts in the browser. It's written in Stet, whose pages a
    But a figure that was put on the wrong tray can't be blanked, except by undoing its split.
 3. **Should a recheck be skipped when the log itself doesn't add up?** No reading can balance such a
    shift, yet the trays that came of that split are reopened before it's referred.
-4. **Should a reading with a weight but no stones be refused,** or one with stones but no weight?
-   Both are recorded and compared as typed.
 
 ## Using it
 
@@ -55,6 +53,8 @@ To try it without diamonds, pick one of the three drills on the first screen.
 - **Thousands are never marked.** On a three-place scale a comma is a decimal point, whatever follows
   it, so "12,345" is 12.345 ct. On a 0.01 ct scale it's one too, but is refused before exactly three
   digits. A weight with two separators is always refused.
+- **A weight with no stones is refused** at the count prompt, and nothing is recorded. An empty tray
+  is taken, and so are stones that weigh 0.00 ct. Readings that were saved earlier stay as they are.
 
 The brief leaves these open, so they were decided here.
 
@@ -98,7 +98,8 @@ These are claims in site/src/rules, and hold for every call that returns.
   is traced to a branch with that tray in it (honest_work.stet).
 - **Readings.** No step of a shift changes or removes one. A reading is added exactly when its tray
   is due in that round and it has a new seal, and no tray gets more than three (shift.stet). The
-  prompts only go on from a zero, and keep the count, weight and scale they're given (routine.stet).
+  prompts only go on from a zero, and keep the count, weight and scale they're given. They refuse
+  a count just when it's unreadable, or is 0 for a tray that had a weight (routine.stet).
 - **The log.** A parcel keeps the figures that it's given, and logging, mending or undoing leaves
   its other trays' figures alone (parcel.stet). An entry's figures go to its own trays, and it
   changes no other parcel. The log can't change once a tray has been read, and a closed shift can't

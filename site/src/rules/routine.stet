@@ -22,6 +22,12 @@ pub fn Step.after(self, typed: Str, scale: Scale) -> Step {
     result == :seal(Weighing { stones: read_count(typed), weight: weighed, scale })
   }
 
+  // No reading has a weight without stones. A tiny stone can round to no weight, so that's taken.
+  claim if succeeds and self is :count(_) and result is :seal(found) { found.stones > 0 or found.weight == 0 }
+  claim if self is :count(weighed) {
+    succeeds == (read_count(typed) succeeds and (read_count(typed) > 0 or weighed == 0))
+  }
+
   match self {
     :zero => {
       shown = scale.read(typed) catch _ { fail Mistake.not_zero }
@@ -29,7 +35,11 @@ pub fn Step.after(self, typed: Str, scale: Scale) -> Step {
       :weigh
     }
     :weigh => :count(scale.read(typed))
-    :count(weight) => :seal(Weighing { stones: read_count(typed), weight, scale })
+    :count(weight) => {
+      stones = read_count(typed)
+      if stones == 0 and weight > 0 { fail Mistake.weight_without_stones }
+      :seal(Weighing { stones, weight, scale })
+    }
     :seal(_) => self
   }
 }

@@ -141,6 +141,11 @@ test "a recheck that the page's first version saved can be finished" {
   expect shift.readings.map(it => it.weighing.stones) == [6, 3, 4]
 }
 
+test "a reading that it saved with a weight and no stones stays as it is" {
+  shift = json.decode<Shift>(first_version.replace(`"stones":3`, `"stones":0`))
+  expect shift.readings[1].weighing == weighed(0, 4)
+}
+
 test "a save with a fourth reading, or a tray filled from a later one, isn't read" {
   again = `{"tray":{"parcel":0,"tray":2},"round":0,"seal":"X","at":"1970-01-01T00:00:00.000Z",`
     + `"weighing":{"stones":6,"weight":6.000,"scale":"hundredths"}},`

@@ -89,6 +89,21 @@ test "an empty tray is read as no stones" {
   expect tab.has_text(css("#instruction"), "You found 0 stones · 0.00 ct.")
 }
 
+test "a weight with no stones is refused, and the prompt stays" {
+  tab = weighing_back()
+  for typed in ["0", "1.19", "0"] { answer(tab, typed) }
+  expect tab.has_text(role(:alert), "Something was weighed, so there has to be a stone.")
+  expect tab.is_focused("Stones counted") and tab.is_visible("0 of 3 sealed")
+  answer(tab, "2")
+  expect tab.has_text(css("#instruction"), "You found 2 stones · 1.19 ct.")
+}
+
+test "a stone whose weight rounds to nothing is taken" {
+  tab = weighing_back()
+  for typed in ["0", "0.00", "1"] { answer(tab, typed) }
+  expect tab.has_text(css("#instruction"), "You found 1 stone · 0.00 ct.")
+}
+
 test "two long seals that differ only at the end are both taken" {
   tab = weighing_back()
   read_tray(tab, "A2", "37", "28.64", "GAB-2027-BENCH-00004171")
