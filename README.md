@@ -10,15 +10,10 @@ server, and keeps its shifts in the browser. It's written in Stet, whose pages a
 
 ## Questions for the owner
 
-1. **Should a split with a blank tray be allowed?** Once a logged tray's stones are mixed with
-   unlogged ones from the same source, even several sorts later, its figures have nothing to match
-   exactly. A figure that's more than went in is caught. Any other wrong figure for that tray can
-   balance, and the record doesn't mark it. The parcel's total is still checked in full.
-   Requiring figures for every tray would close this, at the cost of more weighing.
-2. **Should changes to the log be on the record?** Until the first seal, any figure can be
+1. **Should changes to the log be on the record?** Until the first seal, any figure can be
    overwritten without a trace, including the slip's, and even after the first tray has been weighed.
    But a figure that was put on the wrong tray can't be blanked, except by undoing its split.
-3. **Should a recheck be skipped when the log itself doesn't add up?** No reading can balance such a
+2. **Should a recheck be skipped when the log itself doesn't add up?** No reading can balance such a
    shift, yet the trays that came of that split are reopened before it's referred.
 
 ## Using it
@@ -41,7 +36,10 @@ To try it without diamonds, pick one of the three drills on the first screen.
 - **Opposite errors in separate parcels never cancel.** Each parcel has to agree by itself. Within
   it, a logged tray is compared both with the next weighings of its stones and with the trays that
   they end in. If its stones were mixed with others, they're compared together, as one *branch*.
-  Question 1 has the exception.
+- **Blank trays are allowed.** Once a logged tray's stones are mixed with unlogged ones from the same
+  source, its figures have nothing to match, and a wrong one can balance. So the record names each
+  logged tray that's in none of its comparisons as "logged but not checked". That doesn't affect the
+  verdict, and the parcel's total is still checked in full.
 - **A split can't give more than went into it,** even if some of its trays weren't logged. The
   logged ones are held against the last weighings of their stones, and against the slip.
 - **A recheck adds a reading.** The latest is the one that's compared, and all stay on the record.
@@ -89,6 +87,8 @@ These are claims in site/src/rules, and hold for every call that returns.
   it doesn't balance and no tray needs a recheck (shift.stet).
 - **A split that's found to give too much** really does, in its count, or in its weight by more than
   rounding (overfills.stet). Finding those splits is only tested.
+- **The trays called unchecked** are exactly the logged ones that are in none of the comparisons
+  given (findings.stet). That those are the record's comparisons is only tested.
 - **A recheck** opens the bench trays of the narrowest branches that disagree and still have trays
   to weigh, and no others. It skips just those that have three readings, or two that agree in both
   count and weight (audit_spec.stet).

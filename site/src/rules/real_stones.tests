@@ -2,6 +2,7 @@
 // them. Nothing here works out a branch or an allowance.
 import random
 import ./audit
+import ./findings
 import ./parcel { NewTray, Parcel }
 import ./readings { Reading, TrayId }
 import ./weighing { Carats, Scale, Weighing }
@@ -123,5 +124,19 @@ test "no tray can be logged with more than its sources, or its parcel, ever held
         expect not bench.balances()
       }
     }
+  }
+}
+
+test "a tray is called unchecked just when a wrong count for it shows in no comparison" (
+  seed: u64,
+) {
+  honest = sorted_at_random(seed)
+  taken = honest.read_back()
+  named = findings.unchecked(honest.parcel, findings.completed([honest.parcel], taken))
+  for tray in 0..honest.parcel.sorting.trays.size {
+    truth = honest.parcel.logged(tray) else continue
+    var mistyped = copy honest.parcel
+    mistyped.set_logged(tray, Weighing { ..truth, stones: truth.stones + 1 })
+    expect named.has(tray) == findings.completed([mistyped], taken).all(it => it.balance.agrees())
   }
 }

@@ -22,6 +22,7 @@ pub view ParcelReport(
   live taken = shift.shown_readings() else []
   live faulty = audit.narrowest(comparisons).flat_map(it => it.branch.trays)
     + overfills.flat_map(it => it.branch.trays + it.branch.passed_on)
+  live unchecked = findings.unchecked(parcel, comparisons)
   live marks = parcel.sorting.positions().map(tray => {
     usual = mark(parcel, TrayId { parcel: number, tray }, @taken)
     if @faulty.has(tray) { Mark { ..usual, tone: :wrong } } else { usual }
@@ -33,6 +34,11 @@ pub view ParcelReport(
       <Totals whole={whole} scale={shift.scale}/>
     } else {
       <p class="alert warning">"Some of this parcel's trays weren't weighed back."</p>
+    }
+    if not @unchecked.is_empty() {
+      <p class="alert warning unchecked">
+        "{@unchecked.map(tray => TrayId { parcel: number, tray }.code()).join(", ")}: logged but not checked. These figures are in no comparison, so don't rely on them."
+      </p>
     }
     <SortingMap sorting={parcel.sorting} number={number} marks={@marks}/>
     <Comparisons parcel={parcel} comparisons={comparisons} scale={shift.scale}/>

@@ -234,3 +234,38 @@ test "a name, a reference and a seal go on the record whole, however long" {
   expect tab.downloads()[0].text().lines()[2].cut_last(',').0
     == "{text},{text},A,Mixed,,10,10.00,0.01,First,{text}"
 }
+
+const unchecked_note =
+  "logged but not checked. These figures are in no comparison, so don't rely on them."
+
+test "a logged tray that was mixed with a blank one is named as unchecked, and the shift balances" {
+  tab = start_shift()
+  add_parcel(tab, "JWA-1", "10", "10")
+  sort(tab, "A", ["A"], [("A1", "9", "1.00"), ("A2", "", "")])
+  sort(tab, "A", ["A1", "A2"], [("A3", "", "")])
+  tab.click("Begin weigh-back")
+  read_tray(tab, "A3", "10", "10", "S1")
+  expect tab.is_visible("Every stone is accounted for")
+  expect tab.texts(css(".unchecked")) == ["A1: {unchecked_note}"]
+}
+
+test "one that's weighed back by itself isn't" {
+  tab = start_shift()
+  add_parcel(tab, "JWA-1", "10", "10")
+  sort(tab, "A", ["A"], [("A1", "4", "4"), ("A2", "", "")])
+  tab.click("Begin weigh-back")
+  read_tray(tab, "A1", "4", "4", "S1")
+  read_tray(tab, "A2", "6", "6", "S2")
+  expect tab.is_visible("Every stone is accounted for") and tab.count(css(".unchecked")) == 0
+}
+
+test "figures that a stopped shift never got to compare are named too, each in its own parcel" {
+  tab = start_shift()
+  add_parcel(tab, "JWA-1", "10", "10")
+  add_parcel(tab, "ORA-2", "5", "5")
+  sort(tab, "B", ["B"], [("B1", "4", "4"), ("B2", "", "")])
+  tab.click("Begin weigh-back")
+  read_tray(tab, "A", "10", "10", "S1")
+  for button in ["Stop for a supervisor", "Stop"] { tab.click(button) }
+  expect tab.texts(css(".unchecked")) == ["B, B1: {unchecked_note}"]
+}
