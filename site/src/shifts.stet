@@ -77,15 +77,17 @@ fn change(address: Str, step: fn(edit Shift) fails Refusal) {
 }
 
 pub fn issue(address: Str, reference: Str, weighing: Weighing) {
-  change(address, shift => shift.log(:issue(reference, weighing)))
+  now = Clock.now()
+  change(address, shift => shift.log(:issue(reference, weighing), now))
 }
 
 // An entry names its parcel and trays by position, and an undo in another tab can give those to
 // others. So it's refused unless the parcel is still as it was `seen` when the form opened.
 pub fn log(address: Str, number: Int, seen: Parcel, entry: LogEntry) {
+  now = Clock.now()
   change(address, shift => {
     if shift.figures()?.get(number) != seen { fail Refusal.out_of_date }
-    shift.log(entry)
+    shift.log(entry, now)
   })
 }
 

@@ -9,8 +9,8 @@ data Move { saves_missed: u8, step: Step }
 
 fn take_step(edit shift: Shift, step: Step, name: Str) {
   match step {
-    :split => shift.log(:sort(0, [0], [logged(4, 4), logged(6, 6)]))
-    :undo => shift.log(:undo_sort(0))
+    :split => shift.log(:sort(0, [0], [logged(4, 4), logged(6, 6)]), Moment.epoch())
+    :undo => shift.log(:undo_sort(0), Moment.epoch())
     :begin => shift.begin_weigh_back()
     :reopen_log => shift.return_to_sorting()
     :stop => shift.stop()
@@ -26,7 +26,7 @@ fn take_step(edit shift: Shift, step: Step, name: Str) {
 // Returns the copies that the moves leave, and every seal that was saved on the way.
 fn play(moves: [Move], is_first_version: Bool) -> (List<Saved>, List<Text>) {
   var shift = Shift("Naledi", :hundredths, Moment.epoch())
-  shift.log(:issue("P-1", weighed(10, 10)))
+  shift.log(:issue("P-1", weighed(10, 10)), Moment.epoch())
   first = Saved { id: "one", shift, drill: none, saves: if is_first_version { [] } else { ["S"] } }
   var stored = Map.of([first], it => (it.address(), it)), history: List<Saved> = [first]
   var seals = List<Text>()

@@ -14,13 +14,15 @@ pub fn completed(parcels: [Parcel], readings: [Reading]) -> List<Comparison> {
 // Returns the logged trays whose figures are on neither side of any of the parcel's comparisons.
 pub fn unchecked(parcel: Parcel, comparisons: [Comparison]) -> List<Int> {
   claim every tray in 0..parcel.sorting.trays.size {
-    result.has(tray) == (parcel.logged(tray) is not none and every it in comparisons {
-      not it.branch.entering.has(tray) and not it.branch.passed_on.has(tray)
-    })
+    result.has(tray)
+      == (parcel.logged(tray) is not none and every it in comparisons {
+        not it.branch.entering.has(tray) and not it.branch.passed_on.has(tray)
+      })
   }
 
   compared = comparisons.flat_map(it => it.branch.entering + it.branch.passed_on)
-  parcel.sorting.positions().filter(tray => parcel.logged(tray) is not none and not compared.has(tray))
+  parcel.sorting.positions()
+    .filter(tray => parcel.logged(tray) is not none and not compared.has(tray))
 }
 
 fn sign(number: Int) -> Str {

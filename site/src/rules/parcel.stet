@@ -1,5 +1,6 @@
 // A parcel's sorting, with the figures that were logged along the way.
 import json { Json }
+import ./readings { TrayId }
 import ./sorting { Grade, Sorting }
 import ./weighing { Weighing }
 
@@ -58,4 +59,8 @@ pub fn Parcel.undo_last_sort(edit self) {
   @sorting.undo_last_sort()
   remaining = @sorting.trays.size
   @log.retain((tray, _) => tray < remaining)
+}
+
+pub fn has_tray(parcels: [Parcel], id: TrayId) -> Bool {
+  0 <= id.parcel < parcels.size and 0 <= id.tray < parcels[id.parcel].sorting.trays.size
 }

@@ -36,7 +36,7 @@ const entries: List<LogEntry> = [
 pub fn sorted_shift(started: Moment) -> Shift {
   var shift = Shift("Practice", :hundredths, started)
   {
-    for entry in entries { shift.log(entry) }
+    for entry in entries { shift.log(entry, started) }
     shift.begin_weigh_back()
   } catch _ {
     panic("the practice log is in order")

@@ -23,7 +23,10 @@ pub fn Step.after(self, typed: Str, scale: Scale) -> Step {
   }
 
   // No reading has a weight without stones. A tiny stone can round to no weight, so that's taken.
-  claim if succeeds and self is :count(_) and result is :seal(found) { found.stones > 0 or found.weight == 0 }
+  claim if succeeds and self is :count(_) and result is :seal(found) {
+    found.stones > 0 or found.weight == 0
+  }
+
   claim if self is :count(weighed) {
     succeeds == (read_count(typed) succeeds and (read_count(typed) > 0 or weighed == 0))
   }

@@ -2,7 +2,8 @@
 import json { Json }
 import ./audit
 import ./audit_spec { is_on_bench, is_suspected, needs_recheck, shift_balances }
-import ./parcel { NewTray, Parcel }
+import ./changes { Change, loses_no_figures }
+import ./parcel { NewTray, Parcel, has_tray }
 import ./readings { Reading, Sealing, TrayId, most_readings }
 import ./sorting { Sorting }
 import ./weighing { Scale, Weighing }
@@ -35,6 +36,8 @@ pub type Shift {
   pub readonly round: Int = 0,
   pub readonly suspected: List<TrayId> = [],
   pub readonly due: List<TrayId> = [],
+  // These are oldest first, and a view can only get them from `shown_changes`.
+  changes: List<Change> = [],
 }
   // There's no way back to the log once a tray has been read.
   claim if @stage == :sorting { @readings.size == 0 }
@@ -52,9 +55,13 @@ pub type Shift {
   }
   // Readings are only ever added.
   claim every method { keeps_readings(old self, self) }
+  // Every figure that was ever logged still stands, or else is in the list of changes.
+  claim every method { keeps_figures(old self, self) }
   // The log can't be changed to fit the readings, and a verdict is final.
   claim every method {
-    if (old self).stage != :sorting { identical(@parcels, (old self).parcels) }
+    if (old self).stage != :sorting {
+      identical(@parcels, (old self).parcels) and @changes == (old self).changes
+    }
   }
   claim every method {
     if (old self).stage is :closed(_) { identical(self, old self) }
@@ -74,10 +81,6 @@ pub type Shift {
 
 pub Shift is Json
 
-fn has_tray(parcels: [Parcel], id: TrayId) -> Bool {
-  0 <= id.parcel < parcels.size and 0 <= id.tray < parcels[id.parcel].sorting.trays.size
-}
-
 fn can_be_read(parcels: [Parcel], id: TrayId) -> Bool {
   has_tray(parcels, id) and parcels[id.parcel].sorting.holds_stones(id.tray)
 }
@@ -85,6 +88,11 @@ fn can_be_read(parcels: [Parcel], id: TrayId) -> Bool {
 pub spec fn keeps_readings(was: Shift, now: Shift) -> Bool {
   was.readings.size <= now.readings.size
     and every at, reading in was.readings { now.readings[at] == reading }
+}
+
+spec fn keeps_figures(was: Shift, now: Shift) -> Bool {
+  was.changes.is_prefix_of(now.changes)
+    and loses_no_figures(was.parcels, now.parcels, now.changes[was.changes.size..])
 }
 
 // Each parcel has to be whole by itself.
@@ -129,6 +137,13 @@ pub fn Shift.shown_readings(self) -> List<Reading>? {
   if @stage == :weighing { none } else { @readings }
 }
 
+// So are the figures that were changed.
+pub fn Shift.shown_changes(self) -> List<Change>? {
+  claim if @stage == :weighing { result is none } else { result == @changes }
+
+  if @stage == :weighing { none } else { @changes }
+}
+
 pub fn Shift.sortings(self) -> List<Sorting> { @parcels.map(parcel => parcel.sorting) }
 
 pub fn Shift.sealings(self) -> List<Sealing> {
@@ -142,7 +157,11 @@ pub fn Shift.has_readings_of(self, other: Shift) -> Bool {
 }
 
 pub fn Shift.has_log_and_verdict_of(self, other: Shift) -> Bool {
-  if other.stage is :closed(_) { self == other } else { @parcels == other.parcels }
+  if other.stage is :closed(_) {
+    self == other
+  } else {
+    @parcels == other.parcels and @changes == other.changes
+  }
 }
 
 // Only the last parcel can go, since the others' letters are already on their trays.
@@ -158,8 +177,13 @@ spec fn LogEntry.is_for(self, parcel: Int) -> Bool {
   }
 }
 
-pub fn Shift.log(edit self, entry: LogEntry) {
+pub fn Shift.log(edit self, entry: LogEntry, at: Moment) {
   claim if fails { identical(self, old self) }
+
+  // Only real changes are listed, so filling a blank tray or saving the same figures adds none.
+  claim every change in @changes[old @changes.size..] {
+    change.is_true_of(old @parcels, @parcels) and change.at == at
+  }
 
   // Figures go to the tray that they're for, and no entry touches another parcel.
   claim if succeeds and entry is :issue(_, slip) {
@@ -186,6 +210,7 @@ pub fn Shift.log(edit self, entry: LogEntry) {
   }
 
   if @stage != :sorting { fail Refusal.out_of_date }
+  before = copy @parcels
   match entry {
     :issue(reference, weighing) => @parcels.push(Parcel(reference, weighing))
     :sort(number, sources, filled) => {
@@ -206,6 +231,8 @@ pub fn Shift.log(edit self, entry: LogEntry) {
       _ = @parcels.pop()
     }
   }
+
+  @changes.append(changes.between(before, @parcels, at))
 }
 
 pub fn Shift.begin_weigh_back(edit self) {

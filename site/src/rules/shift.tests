@@ -4,8 +4,8 @@ import ./weighing { Count, Weight }
 // A1 should have 4 stones of 4 ct, and A2 should have 6 of 6 ct.
 fn weighing_back() -> Shift {
   var shift = Shift("Naledi", :hundredths, Moment.epoch())
-  shift.log(:issue("P-1", weighed(10, 10)))
-  shift.log(:sort(0, [0], [logged(4, 4), logged(6, 6)]))
+  shift.log(:issue("P-1", weighed(10, 10)), Moment.epoch())
+  shift.log(:sort(0, [0], [logged(4, 4), logged(6, 6)]), Moment.epoch())
   shift.begin_weigh_back()
   shift
 }
@@ -90,7 +90,7 @@ test "a reading is refused twice over, from an earlier round, or without a new s
 
 test "the log reopens only before the first reading" {
   var shift = weighing_back()
-  expect shift.log(:undo_sort(0)) fails Refusal.out_of_date
+  expect shift.log(:undo_sort(0), Moment.epoch()) fails Refusal.out_of_date
   shift.return_to_sorting()
   shift.begin_weigh_back()
   shift.find(1, 4, 4)
@@ -100,12 +100,12 @@ test "the log reopens only before the first reading" {
 test "only the last parcel can be withdrawn, and only before it's sorted" {
   var shift = weighing_back()
   shift.return_to_sorting()
-  shift.log(:issue("P-2", weighed(1, 1)))
-  shift.log(:issue("P-3", weighed(1, 1)))
-  expect shift.log(:withdraw(1)) fails Refusal.out_of_date
-  shift.log(:withdraw(2))
-  shift.log(:withdraw(1))
-  expect shift.log(:withdraw(0)) fails Refusal.out_of_date
+  shift.log(:issue("P-2", weighed(1, 1)), Moment.epoch())
+  shift.log(:issue("P-3", weighed(1, 1)), Moment.epoch())
+  expect shift.log(:withdraw(1), Moment.epoch()) fails Refusal.out_of_date
+  shift.log(:withdraw(2), Moment.epoch())
+  shift.log(:withdraw(1), Moment.epoch())
+  expect shift.log(:withdraw(0), Moment.epoch()) fails Refusal.out_of_date
 }
 
 test "an entry for a parcel or a tray that has gone is refused" {
@@ -117,7 +117,31 @@ test "an entry for a parcel or a tray that has gone is refused" {
     :figures(TrayId { parcel: 0, tray: 3 }, weighed(1, 1)),
     :undo_sort(1),
   ]
-  for entry in entries { expect shift.log(entry) fails Refusal.out_of_date }
+  for entry in entries {
+    expect shift.log(entry, Moment.epoch()) fails Refusal.out_of_date
+  }
+}
+
+test "a change is listed with its time, and is hidden during the weigh-back" {
+  var shift = weighing_back()
+  shift.return_to_sorting()
+  (tray, at) = (TrayId { parcel: 0, tray: 1 }, Moment.epoch() + 5m)
+  now = each(weighed(5, 4), weighed(4, 4.01), weighed(4, 4, scale: :thousandths))
+  for _ in 0..2 { shift.log(:figures(tray, now), at) }
+  expect shift.shown_changes()
+    == some([Change { tray, reference: "P-1", was: weighed(4, 4), fate: :replaced(now), at }])
+  shift.begin_weigh_back()
+  expect shift.shown_changes() is none
+}
+
+test "an undo and a removal list each figure that goes with them, once" {
+  var shift = weighing_back()
+  shift.return_to_sorting()
+  entries: List<LogEntry> = [:undo_sort(0), :undo_sort(0), :withdraw(0)]
+  for entry in entries { shift.log(entry, Moment.epoch()) }
+  expect shift.changes.map(it => "{it.tray.code()} {it.was.stones}") == ["A1 4", "A2 6", "A 10"]
+  expect shift.changes.all(it => it.fate == :taken_out)
+  expect json.decode<Shift>(json.encode(shift)) == shift
 }
 
 test "only a weigh-back can be stopped" {
@@ -139,6 +163,7 @@ test "a recheck that the page's first version saved can be finished" {
   shift.find(1, 4, 4)
   expect shift.stage == :closed(:balanced)
   expect shift.readings.map(it => it.weighing.stones) == [6, 3, 4]
+  expect shift.shown_changes()?.size == 0
 }
 
 test "a reading that it saved with a weight and no stones stays as it is" {

@@ -17,13 +17,20 @@ pub table Scale    | step: Carats | places: Int {
 pub data Weighing { stones: Count, weight: Weight, scale: Scale }
 pub Weighing is Json
 
-pub type Mistake = not_a_count | no_stones | weight_without_stones | not_a_weight | not_zero | between_steps(Scale)
+pub type Mistake =
+  | not_a_count
+  | no_stones
+  | weight_without_stones
+  | not_a_weight
+  | not_zero
+  | between_steps(Scale)
 
 pub fn Mistake.message(self) -> Text {
   match self {
     :not_a_count => "Enter the number of stones as a whole number."
     :no_stones => "There has to be at least one stone."
-    :weight_without_stones => "Something was weighed, so there has to be a stone. Count again, or go back and weigh again."
+    :weight_without_stones =>
+      "Something was weighed, so there has to be a stone. Count again, or go back and weigh again."
     :not_a_weight => "Enter the weight in carats, such as 12.34."
     :not_zero => "The empty scale has to show 0. Zero it again, and enter what it shows."
     :between_steps(scale) =>

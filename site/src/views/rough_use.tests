@@ -11,9 +11,12 @@ with test_tabs
 // A parcel is split into ten sizes, and each of those into ten colors.
 fn hundred_trays() -> Shift {
   var large = Shift("Naledi", :hundredths, Moment.epoch())
-  large.log(:issue("Large", weighed(1000, 500)))
-  large.log(:sort(0, [0], List.filled(10, logged(100, 50))))
-  for size in 1..=10 { large.log(:sort(0, [size], List.filled(10, logged(10, 5)))) }
+  large.log(:issue("Large", weighed(1000, 500)), Moment.epoch())
+  large.log(:sort(0, [0], List.filled(10, logged(100, 50))), Moment.epoch())
+  for size in 1..=10 {
+    large.log(:sort(0, [size], List.filled(10, logged(10, 5))), Moment.epoch())
+  }
+
   large
 }
 

@@ -20,7 +20,7 @@ const at_first: List<LogEntry> = [
 
 fn shift_after(entries: [LogEntry]) -> Shift {
   var shift = Shift("Naledi", :hundredths, Moment.epoch())
-  for entry in entries { shift.log(entry) }
+  for entry in entries { shift.log(entry, Moment.epoch()) }
   shift
 }
 

@@ -1,0 +1,57 @@
+// What became of figures that were logged, and no longer stand.
+import ./parcel { Parcel, has_tray }
+import ./readings { TrayId }
+import ./weighing { Weighing }
+
+// Figures are taken out along with their tray, by undoing its split or removing its parcel.
+pub type Fate = replaced(Weighing) | blanked | taken_out
+
+// A removed parcel's letter can go to another, so a change keeps the parcel's reference.
+pub data Change { tray: TrayId, reference: Text, was: Weighing, fate: Fate, at: Moment }
+
+// Returns the changes that one entry made to the log, in the order of the trays.
+pub fn between(before: [Parcel], after: [Parcel], at: Moment) -> List<Change> {
+  claim loses_no_figures(before, after, result)
+  claim every change in result { change.is_true_of(before, after) and change.at == at }
+
+  var found = List<Change>()
+  for number, parcel in before {
+    for position in 0..parcel.sorting.trays.size {
+      was = parcel.logged(position) else continue
+      tray = TrayId { parcel: number, tray: position }
+      fate = fate_of(was, tray, after) else continue
+      found.push(Change { tray, reference: parcel.sorting.reference, was, fate, at })
+    }
+  }
+
+  found
+}
+
+// Returns none if the figures still stand.
+fn fate_of(was: Weighing, id: TrayId, after: [Parcel]) -> Fate? {
+  if not has_tray(after, id) { return :taken_out }
+  now = after[id.parcel].logged(id.tray) else return :blanked
+  if now == was { none } else { :replaced(now) }
+}
+
+pub spec fn standing(parcels: [Parcel], id: TrayId) -> Weighing? {
+  if has_tray(parcels, id) { parcels[id.parcel].logged(id.tray) } else { none }
+}
+
+// Each figure that was in the log is still there for the same tray, or else is listed.
+pub spec fn loses_no_figures(before: [Parcel], after: [Parcel], listed: [Change]) -> Bool {
+  every id: TrayId {
+    if standing(before, id) is some(was) {
+      standing(after, id) == was or any change in listed { change.tray == id and change.was == was }
+    }
+  }
+}
+
+// The change gives the tray's figures before and after, and those differ.
+pub spec fn Change.is_true_of(self, before: [Parcel], after: [Parcel]) -> Bool {
+  standing(before, @tray) == @was and standing(after, @tray) != @was and match @fate {
+    :replaced(now) => standing(after, @tray) == now
+    :blanked => has_tray(after, @tray) and standing(after, @tray) is none
+    :taken_out => not has_tray(after, @tray)
+  }
+}
