@@ -53,6 +53,11 @@ To try it without diamonds, pick one of the three drills on the first screen.
   digits. A weight with two separators is always refused.
 - **A weight with no stones is refused** at the count prompt, and nothing is recorded. An empty tray
   is taken, and so are stones that weigh 0.00 ct. Readings that were saved earlier stay as they are.
+- **Changes to the log go on the record,** and in the CSV, oldest first. Each has the tray, the old
+  figures, the new ones and the time. That includes the slip's figures, and those that are taken out
+  with an undone split or a removed parcel. Filling in a blank tray isn't a change, and nor is saving
+  the same count, weight and scale again. The list is hidden during the weigh-back, and doesn't
+  affect the verdict. It's empty for what was done before the page kept one.
 
 The brief leaves these open, so they were decided here.
 

@@ -9,6 +9,25 @@ pub type Fate = replaced(Weighing) | blanked | taken_out
 // A removed parcel's letter can go to another, so a change keeps the parcel's reference.
 pub data Change { tray: TrayId, reference: Text, was: Weighing, fate: Fate, at: Moment }
 
+pub fn Change.was_text(self) -> Text { @figures_text(@was) }
+
+pub fn Change.fate_text(self) -> Text {
+  match @fate {
+    :replaced(now) => "Changed to {@figures_text(now)}"
+    :blanked => "Blanked"
+    :taken_out => "Taken out"
+  }
+}
+
+// A new scale may be all that changed, so then each side names its own.
+fn Change.figures_text(self, figures: Weighing) -> Text {
+  if @fate is :replaced(now) and now.scale != @was.scale {
+    "{figures.text()} on a {figures.scale.show(figures.scale.step)} ct scale"
+  } else {
+    figures.text()
+  }
+}
+
 // Returns the changes that one entry made to the log, in the order of the trays.
 pub fn between(before: [Parcel], after: [Parcel], at: Moment) -> List<Change> {
   claim loses_no_figures(before, after, result)

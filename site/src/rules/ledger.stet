@@ -14,6 +14,7 @@ const header: List<Text> = [
 pub fn to_csv(shift: Shift) -> Text? {
   parcels = try shift.figures()
   taken = try shift.shown_readings()
+  made = try shift.shown_changes()
 
   // A spreadsheet would otherwise drop the zeros from a seal such as 00417.
   formats =
@@ -28,6 +29,13 @@ pub fn to_csv(shift: Shift) -> Text? {
     }
   }
 
+  // The row has the old figures. Its tray may have gone, so it has no color, size or sources.
+  for change in made {
+    tray: List<Text> = [shift.sorter, change.reference, change.tray.code(), "", ""]
+    entry: List<Text> = [change.fate_text(), "", "{change.at}"]
+    out.write_row(tray + figure_cells(change.was) + entry)
+  }
+
   for reading in taken {
     entry: List<Text> = [reading.occasion(), reading.seal, "{reading.at}"]
     sorting = parcels[reading.tray.parcel].sorting
@@ -40,15 +48,11 @@ pub fn to_csv(shift: Shift) -> Text? {
 
 fn cells(shift: Shift, sorting: Sorting, id: TrayId, weighing: Weighing) -> List<Text> {
   tray = sorting.trays[id.tray]
+  names: List<Text> = [shift.sorter, sorting.reference, id.code(), tray.grade.text(), codes(id.parcel, tray.sources)]
+  names + figure_cells(weighing)
+}
+
+fn figure_cells(weighing: Weighing) -> List<Text> {
   scale = weighing.scale
-  [
-    shift.sorter,
-    sorting.reference,
-    id.code(),
-    tray.grade.text(),
-    codes(id.parcel, tray.sources),
-    "{weighing.stones}",
-    scale.show(weighing.weight),
-    scale.show(scale.step),
-  ]
+  ["{weighing.stones}", scale.show(weighing.weight), scale.show(scale.step)]
 }

@@ -2,7 +2,7 @@
 // stone short where the other is heavy. If the weigh-back is blind, their pages can't be told
 // apart.
 import test_tabs { BrowserTab, css }
-import ./steps { add_parcel, answer, sort, sorted_shift, start_shift }
+import ./steps { add_parcel, answer, edit_figures, sort, sorted_shift, start_shift }
 
 with test_tabs
 
@@ -43,7 +43,10 @@ data Pair { short: BrowserTab, heavy: BrowserTab }
 
 fn Pair.new() -> Pair {
   heavy = start_shift(browser: "the next bench")
-  add_parcel(heavy, "JWA-1", "152", "105.44")
+  add_parcel(heavy, "JWA-1", "153", "106.01")
+
+  // Only this one has a change to its log, and not even that may show.
+  edit_figures(heavy, "A", "152", "105.44")
   sort(heavy, "A", ["A"], [("A1", "143", "98.5"), ("A2", "9", "6.94")])
   sort(heavy, "A", ["A1"], [("A3", "", ""), ("A4", "", "")])
   Pair { short: sorted_shift(), heavy }

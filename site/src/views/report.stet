@@ -7,6 +7,7 @@ import ../rules/audit
 import ../rules/findings
 import ../rules/ledger
 import ../rules/shift { Outcome, Shift }
+import ./changes_table { ChangesTable }
 import ./heading { ShiftHeading }
 import ./parcel_report { ParcelReport }
 import ./readings_table { ReadingsTable }
@@ -47,6 +48,7 @@ pub view Report(shift: Shift, outcome: Outcome, has_other_copy: Bool) {
       overfills={@overfills.filter(it => it.parcel == number)}
     />
   }
+  <ChangesTable made={shift.shown_changes() else []}/>
   <ReadingsTable taken={@taken}/>
   <div class="signatures"><p>"Sorter's signature"</p><p>"Supervisor's signature"</p></div>
 }

@@ -62,7 +62,9 @@ test "a figure that's opened and saved again keeps the scale that it was logged 
     tab.click("Save")
   }
 
-  expect steps_on_record(tab) == ["A {other}", "A1 {other}", "A1 {bench}", "A2 {bench}"]
+  // The log comes first, then the figures that were changed, and then the readings.
+  expect steps_on_record(tab)
+    == ["A {other}", "A1 {other}", "A {bench}", "A1 {bench}", "A1 {bench}", "A2 {bench}"]
 }
 
 test "a split refuses a weight that the bench's scale couldn't have shown" {

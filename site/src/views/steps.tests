@@ -17,6 +17,13 @@ pub fn add_parcel(tab: BrowserTab, reference: Str, stones: Str, carats: Str) {
   tab.click("Add parcel")
 }
 
+pub fn edit_figures(tab: BrowserTab, code: Str, stones: Str, carats: Str) {
+  tab.click("Edit figures for {code}")
+  tab.type("Stones", stones)
+  tab.type("Carats", carats)
+  tab.click("Save")
+}
+
 // Returns the rows of the tables in `within`, with a bar between the cells.
 pub fn rows(tab: BrowserTab, within: Str, columns: Size) -> List<Text> {
   cells = tab.texts(css("{within} tbody td")).filter(cell => not cell.is_blank())

@@ -1,0 +1,57 @@
+import test_tabs { BrowserTab, css, wait }
+import ./steps { add_parcel, edit_figures, read_tray, rows, start_shift }
+
+with test_tabs
+
+// Returns the download's rows without their header, with each time cut to the minute.
+fn downloaded(tab: BrowserTab) -> List<Text> {
+  tab.click("Download CSV")
+  tab.downloads()[0].text().lines()[1..].map(line => line.cut_last(':').0)
+}
+
+test "a slip that's changed to fit the bench balances, with the change on the record" {
+  tab = start_shift()
+  add_parcel(tab, "JWA-1", "10", "10.00")
+  for button in ["Begin weigh-back", "Back to the log"] { tab.click(button) }
+  wait(5m)
+  edit_figures(tab, "A", "9", "9.20")
+  wait(5m)
+  tab.click("Begin weigh-back")
+  figures = ["10 stones", "10.00", "9 stones", "9.20"]
+  expect not figures.any(figure => tab.has_text(css("main"), figure))
+  read_tray(tab, "A", "9", "9.20", "S1")
+  tab.reload()
+
+  expect tab.is_visible("Every stone is accounted for")
+  expect figures.all(figure => tab.has_text(css("main"), figure))
+  expect rows(tab, ".changes", 5)
+    == ["A | JWA-1 | 10 stones · 10.00 ct | Changed to 9 stones · 9.20 ct | 9:05 AM"]
+  expect downloaded(tab) == [
+    "Naledi,JWA-1,A,Mixed,,9,9.20,0.01,Issued,,",
+    "Naledi,JWA-1,A,,,10,10.00,0.01,Changed to 9 stones · 9.20 ct,,2027-03-01T09:05",
+    "Naledi,JWA-1,A,Mixed,,9,9.20,0.01,First,S1,2027-03-01T09:10",
+  ]
+}
+
+test "a change of scale is spelled out, and a removed parcel keeps its own reference" {
+  tab = start_shift(scale: "0.005 ct")
+  add_parcel(tab, "JWA-1", "10", "10")
+  tab.click("Edit figures for A")
+  tab.type("Weighed on a scale that reads to", "0.001 ct")
+  for button in ["Save", "Remove parcel", "Take it out"] { tab.click(button) }
+  add_parcel(tab, "ORA-2", "5", "5")
+  for button in ["Begin weigh-back", "Stop for a supervisor", "Stop"] { tab.click(button) }
+  expect rows(tab, ".changes", 5) == [
+    "A | JWA-1 | 10 stones · 10.000 ct on a 0.005 ct scale | Changed to 10 stones · 10.000 ct on a 0.001 ct scale | 9:00 AM",
+    "A | JWA-1 | 10 stones · 10.000 ct | Taken out | 9:00 AM",
+  ]
+  expect downloaded(tab)[2] == "Naledi,JWA-1,A,,,10,10.000,0.001,Taken out,,2027-03-01T09:00"
+}
+
+test "a log that was never changed says so" {
+  tab = start_shift()
+  add_parcel(tab, "JWA-1", "10", "10")
+  tab.click("Begin weigh-back")
+  read_tray(tab, "A", "10", "10", "S1")
+  expect tab.has_text(css(".changes"), "No change was recorded.")
+}
