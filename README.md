@@ -10,10 +10,7 @@ server, and keeps its shifts in the browser. It's written in Stet, whose pages a
 
 ## Questions for the owner
 
-1. **Should changes to the log be on the record?** Until the first seal, any figure can be
-   overwritten without a trace, including the slip's, and even after the first tray has been weighed.
-   But a figure that was put on the wrong tray can't be blanked, except by undoing its split.
-2. **Should a recheck be skipped when the log itself doesn't add up?** No reading can balance such a
+1. **Should a recheck be skipped when the log itself doesn't add up?** No reading can balance such a
    shift, yet the trays that came of that split are reopened before it's referred.
 
 ## Using it
@@ -58,6 +55,8 @@ To try it without diamonds, pick one of the three drills on the first screen.
   with an undone split or a removed parcel. Filling in a blank tray isn't a change, and nor is saving
   the same count, weight and scale again. The list is hidden during the weigh-back, and doesn't
   affect the verdict. It's empty for what was done before the page kept one.
+- **Emptying both fields blanks a tray's figures,** and is listed as a change. The slip's can't be
+  blanked.
 
 The brief leaves these open, so they were decided here.
 

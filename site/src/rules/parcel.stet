@@ -53,6 +53,15 @@ pub fn Parcel.set_logged(edit self, tray: Int, weighing: Weighing) {
   if tray == 0 { @issued = weighing } else { @log[tray] = weighing }
 }
 
+// The first tray has the slip's figures, which can't be blanked.
+pub fn Parcel.blank(edit self, tray: Int) {
+  require tray > 0
+  claim @logged(tray) is none and @sorting == old @sorting
+  claim every other: Int { other == tray or @logged(other) == (old self).logged(other) }
+
+  _ = @log.swap_remove(tray)
+}
+
 pub fn Parcel.undo_last_sort(edit self) {
   claim every tray in 0..@sorting.trays.size { @logged(tray) == (old self).logged(tray) }
 

@@ -15,11 +15,13 @@ pub type LogEntry =
   | issue(reference: Text, weighing: Weighing)
   | sort(parcel: Int, sources: List<Int>, filled: List<NewTray>)
   | figures(tray: TrayId, weighing: Weighing)
+  | blank(tray: TrayId)
   | undo_sort(parcel: Int)
   | withdraw(parcel: Int)
 
 pub table Refusal | message: Str {
   out_of_date     | "The shift has moved on, perhaps in another tab, so that wasn't saved."
+  slip_needed     | "The slip's figures can't be left blank."
   no_seal         | "Enter the number that's printed on the seal."
   seal_used       | "That seal has been used already in this shift. Take a new one."
 }
@@ -172,7 +174,7 @@ pub fn Shift.can_withdraw(self, parcel: Int) -> Bool {
 spec fn LogEntry.is_for(self, parcel: Int) -> Bool {
   match self {
     :issue(_, _) => false
-    :figures(id, _) => id.parcel == parcel
+    :figures(id, _) | :blank(id) => id.parcel == parcel
     :sort(number, _, _) | :undo_sort(number) | :withdraw(number) => number == parcel
   }
 }
@@ -192,6 +194,10 @@ pub fn Shift.log(edit self, entry: LogEntry, at: Moment) {
 
   claim if succeeds and entry is :figures(id, weighing) {
     @parcels[id.parcel].logged(id.tray) == weighing
+  }
+
+  claim if succeeds and entry is :blank(id) {
+    id.tray > 0 and @parcels[id.parcel].logged(id.tray) is none
   }
 
   claim if succeeds and entry is :sort(number, _, filled) {
@@ -221,6 +227,11 @@ pub fn Shift.log(edit self, entry: LogEntry, at: Moment) {
       edit parcel = @parcels.get(id.parcel) else fail Refusal.out_of_date
       if not 0 <= id.tray < parcel.sorting.trays.size { fail Refusal.out_of_date }
       parcel.set_logged(id.tray, weighing)
+    }
+    :blank(id) => {
+      if not has_tray(@parcels, id) { fail Refusal.out_of_date }
+      if id.tray == 0 { fail Refusal.slip_needed }
+      @parcels[id.parcel].blank(id.tray)
     }
     :undo_sort(number) => {
       edit parcel = @parcels.get(number) else fail Refusal.out_of_date

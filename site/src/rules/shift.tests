@@ -115,6 +115,7 @@ test "an entry for a parcel or a tray that has gone is refused" {
     :sort(1, [0], [logged(1, 1)]),
     :figures(TrayId { parcel: 1, tray: 0 }, weighed(1, 1)),
     :figures(TrayId { parcel: 0, tray: 3 }, weighed(1, 1)),
+    :blank(TrayId { parcel: 0, tray: 3 }),
     :undo_sort(1),
   ]
   for entry in entries {

@@ -1,5 +1,5 @@
-import test_tabs { BrowserTab, css, wait }
-import ./steps { add_parcel, edit_figures, read_tray, rows, start_shift }
+import test_tabs { BrowserTab, css, role, wait }
+import ./steps { add_parcel, edit_figures, read_tray, rows, sort, start_shift }
 
 with test_tabs
 
@@ -31,6 +31,47 @@ test "a slip that's changed to fit the bench balances, with the change on the re
     "Naledi,JWA-1,A,,,10,10.00,0.01,Changed to 9 stones · 9.20 ct,,2027-03-01T09:05",
     "Naledi,JWA-1,A,Mixed,,9,9.20,0.01,First,S1,2027-03-01T09:10",
   ]
+}
+
+test "figures that are blanked or taken out are listed, and ones that are filled in or kept aren't" {
+  tab = start_shift()
+  add_parcel(tab, "JWA-1", "10", "10.00")
+  sort(tab, "A", ["A"], [("A1", "4", "4.00"), ("A2", "", "")])
+  for button in ["Edit figures for A1", "Save", "Edit figures for A2", "Save"] { tab.click(button) }
+  edit_figures(tab, "A2", "6", "6.00")
+  edit_figures(tab, "A1", "", "")
+  expect tab.texts(css(".tray .detail"))
+    == ["10 stones · 10.00 ct", "Not logged", "6 stones · 6.00 ct"]
+  edit_figures(tab, "A", "", "")
+  expect tab.texts(role(:alert)) == ["The slip's figures can't be left blank."]
+  wait(1m)
+  for button in ["Cancel", "Undo last split of A", "Take it out"] { tab.click(button) }
+  add_parcel(tab, "ORA-2", "5", "2.50")
+  wait(1m)
+  for button in ["Remove parcel", "Take it out", "Begin weigh-back"] { tab.click(button) }
+  read_tray(tab, "A", "10", "10.00", "S1")
+
+  expect tab.is_visible("Every stone is accounted for")
+  expect rows(tab, ".changes", 5) == [
+    "A1 | JWA-1 | 4 stones · 4.00 ct | Blanked | 9:00 AM",
+    "A2 | JWA-1 | 6 stones · 6.00 ct | Taken out | 9:01 AM",
+    "B | ORA-2 | 5 stones · 2.50 ct | Taken out | 9:02 AM",
+  ]
+  expect downloaded(tab)[1..4] == [
+    "Naledi,JWA-1,A1,,,4,4.00,0.01,Blanked,,2027-03-01T09:00",
+    "Naledi,JWA-1,A2,,,6,6.00,0.01,Taken out,,2027-03-01T09:01",
+    "Naledi,ORA-2,B,,,5,2.50,0.01,Taken out,,2027-03-01T09:02",
+  ]
+}
+
+test "emptying just one field blanks nothing" {
+  (stones, carats) = each(("4", ""), ("", "4"))
+  tab = start_shift()
+  add_parcel(tab, "JWA-1", "10", "10")
+  sort(tab, "A", ["A"], [("A1", "4", "4"), ("A2", "", "")])
+  edit_figures(tab, "A1", stones, carats)
+  expect tab.has_text(role(:alert), "Enter the")
+  expect tab.texts(css(".tray .detail"))[1] == "4 stones · 4.00 ct"
 }
 
 test "a change of scale is spelled out, and a removed parcel keeps its own reference" {

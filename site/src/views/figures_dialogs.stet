@@ -1,6 +1,7 @@
 // The forms that log one count and weight.
 import ../rules/parcel { Parcel }
 import ../rules/readings { TrayId }
+import ../rules/shift { LogEntry }
 import ../rules/weighing { Scale, Typed }
 import ../shifts
 import ./fields { FigureFields, FormDialog }
@@ -44,8 +45,13 @@ pub view FiguresDialog(address: Str, parcel: Parcel, tray: TrayId, bench_scale: 
   fn refuse(reason: Str) { @problem = reason }
 
   fn save() {
-    weighing = @typed.read(@scale) catch mistake { return refuse(mistake.message()) }
-    shifts.log(address, tray.parcel, @seen, :figures(tray, weighing)) catch refusal {
+    entry: LogEntry = if @typed.is_blank() {
+      :blank(tray)
+    } else {
+      :figures(tray, @typed.read(@scale) catch mistake { return refuse(mistake.message()) })
+    }
+
+    shifts.log(address, tray.parcel, @seen, entry) catch refusal {
       return refuse(refusal.message)
     }
 
@@ -60,5 +66,11 @@ pub view FiguresDialog(address: Str, parcel: Parcel, tray: TrayId, bench_scale: 
     on.close={on.close()}
   >
     <FigureFields typed={edit @typed} scale={edit @scale}/>
+    if parcel.logged(tray.tray) is not none {
+      <small class="muted">
+        "A change goes on the shift's record."
+        if tray.tray > 0 { " To blank these figures, empty both fields." }
+      </small>
+    }
   </FormDialog>
 }
