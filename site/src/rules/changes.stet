@@ -35,7 +35,15 @@ pub fn between(before: [Parcel], after: [Parcel], at: Moment) -> List<Change> {
 
   var found = List<Change>()
   for number, parcel in before {
+    invariant every id: TrayId { id.parcel >= number or is_kept(id, before, after, found) }
+
     for position in 0..parcel.sorting.trays.size {
+      invariant every id: TrayId {
+        if id.parcel < number or (id.parcel == number and id.tray < position) {
+          is_kept(id, before, after, found)
+        }
+      }
+
       was = parcel.logged(position) else continue
       tray = TrayId { parcel: number, tray: position }
       fate = fate_of(was, tray, after) else continue
@@ -53,17 +61,18 @@ fn fate_of(was: Weighing, id: TrayId, after: [Parcel]) -> Fate? {
   if now == was { none } else { :replaced(now) }
 }
 
-pub spec fn standing(parcels: [Parcel], id: TrayId) -> Weighing? {
+spec fn standing(parcels: [Parcel], id: TrayId) -> Weighing? {
   if has_tray(parcels, id) { parcels[id.parcel].logged(id.tray) } else { none }
 }
 
 // Each figure that was in the log is still there for the same tray, or else is listed.
 pub spec fn loses_no_figures(before: [Parcel], after: [Parcel], listed: [Change]) -> Bool {
-  every id: TrayId {
-    if standing(before, id) is some(was) {
-      standing(after, id) == was or any change in listed { change.tray == id and change.was == was }
-    }
-  }
+  every id: TrayId { is_kept(id, before, after, listed) }
+}
+
+spec fn is_kept(id: TrayId, before: [Parcel], after: [Parcel], listed: [Change]) -> Bool {
+  was = standing(before, id) else return true
+  standing(after, id) == was or any change in listed { change.tray == id and change.was == was }
 }
 
 // The change gives the tray's figures before and after, and those differ.

@@ -48,7 +48,13 @@ pub fn to_csv(shift: Shift) -> Text? {
 
 fn cells(shift: Shift, sorting: Sorting, id: TrayId, weighing: Weighing) -> List<Text> {
   tray = sorting.trays[id.tray]
-  names: List<Text> = [shift.sorter, sorting.reference, id.code(), tray.grade.text(), codes(id.parcel, tray.sources)]
+  names: List<Text> = [
+    shift.sorter,
+    sorting.reference,
+    id.code(),
+    tray.grade.text(),
+    codes(id.parcel, tray.sources),
+  ]
   names + figure_cells(weighing)
 }
 

@@ -51,9 +51,7 @@ pub view FiguresDialog(address: Str, parcel: Parcel, tray: TrayId, bench_scale: 
       :figures(tray, @typed.read(@scale) catch mistake { return refuse(mistake.message()) })
     }
 
-    shifts.log(address, tray.parcel, @seen, entry) catch refusal {
-      return refuse(refusal.message)
-    }
+    shifts.log(address, tray.parcel, @seen, entry) catch refusal { return refuse(refusal.message) }
 
     on.close()
   }
