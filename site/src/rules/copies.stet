@@ -12,7 +12,7 @@ pub data Saved {
   drill: Drill?,
   // A random name for each save that led to this one, and last for this one.
   saves: List<Text> = [],
-  // What the save that `is_overwritable` held, if this began as one.
+  // The shift as the page's first version saved it, if this went on from such a save.
   began_as: Shift? = none,
 }
 
@@ -44,15 +44,15 @@ fn Saved.progress(self) -> (Int, Bool, Int, Text) {
 }
 
 fn Saved.hides(self, other: Saved) -> Bool {
-  claim if result {
-    @id == other.id and keeps_readings(other.shift, @shift) and self != other
-  }
+  claim if result { keeps_readings(other.shift, @shift) }
 
   @id == other.id
     and @progress() > other.progress()
     and @shift.has_readings_of(other.shift)
     and (@follows(other) or @shift.has_log_and_verdict_of(other.shift))
 }
+
+fn is_hidden(saved: Saved, saves: [Saved]) -> Bool { saves.any(other => other.hides(saved)) }
 
 pub fn by_id(stored: Map<Text, Saved>) -> Map<Text, List<Saved>> {
   var saves = Map<Text, List<Saved>>()
@@ -62,22 +62,46 @@ pub fn by_id(stored: Map<Text, Saved>) -> Map<Text, List<Saved>> {
 
 // Returns the copies among one shift's saves. Their order stays the same as each of them goes on.
 pub fn distinct(saves: [Saved]) -> List<Saved> {
-  saves.filter(it => not saves.any(other => other.hides(it))).sorted_by(it => it.saves)
+  // Every reading that's in any save is in one of the copies.
+  claim every saved in saves {
+    any shown in result { keeps_readings(saved.shift, shown.shift) }
+  }
+
+  prove every saved in saves { is_in_a_copy(saved, saves) } by { hiding_ends(saved, saves) }
+  saves.filter(it => not is_hidden(it, saves)).sorted_by(it => it.saves)
 }
 
 // Whether a save can be removed, given that `saves` are on disk.
 pub fn Saved.is_spent(self, saves: [Saved]) -> Bool {
-  claim if result {
-    any kept in saves {
-      kept != self and kept.id == @id and keeps_readings(@shift, kept.shift)
-    }
-  }
+  // Its readings are in a save that isn't hidden, and so isn't spent itself.
+  claim if result { is_hidden(self, saves) and is_in_a_copy(self, saves) }
 
-  not @is_overwritable() and saves.any(other => other.hides(self))
+  prove if is_hidden(self, saves) { is_in_a_copy(self, saves) } by { hiding_ends(self, saves) }
+  not @is_overwritable() and is_hidden(self, saves)
 }
 
 // An address leads to the copy that carried on from it. If there's none, it leads to the first.
 pub fn at_address(copies: [Saved], address: Str) -> read Saved? {
   save = address.cut('_').1 else return copies.first()
   copies.first_where(it => it.saves.has(save)) else copies.first()
+}
+
+spec fn is_in_a_copy(saved: Saved, saves: [Saved]) -> Bool {
+  any shown in saves {
+    keeps_readings(saved.shift, shown.shift) and not is_hidden(shown, saves)
+  }
+}
+
+// A save is hidden only by one that's further on, so they can't all hide each other.
+proof fn hiding_ends(saved: Saved, saves: [Saved]) {
+  require saves.has(saved) or is_hidden(saved, saves)
+  claim is_in_a_copy(saved, saves)
+  decreases saves.count(it => it.progress() > saved.progress())
+
+  if saves.first_where(other => other.hides(saved)) is some(later) {
+    hiding_ends(later, saves)
+    prove every shown in saves {
+      if keeps_readings(later.shift, shown.shift) { keeps_readings(saved.shift, shown.shift) }
+    }
+  }
 }

@@ -1,56 +1,78 @@
-import ./helpers { logged, weighed }
-import ./readings { Reading }
+import ./helpers { logged, unlogged, weighed }
+import ./readings { Reading, TrayId }
 import ./shift { Refusal }
 
-type Step = split | undo | begin | reopen_log | seal | stop
+type Step = split | undo | mend | blank | begin | reopen_log | seal | stop
 
 // A tab may work from any save that there has ever been, since it may not have heard of the rest.
 data Move { saves_missed: u8, step: Step }
 
-fn take_step(edit shift: Shift, step: Step, name: Str) {
+fn take_step(edit shift: Shift, step: Step, number: Int) {
+  // No two steps log the same figures, so none can stand in for another.
+  figures = weighed(100 + number, 4)
+  tray = TrayId { parcel: 0, tray: 1 }
   match step {
-    :split => shift.log(:sort(0, [0], [logged(4, 4), logged(6, 6)]), Moment.epoch())
+    :split => shift.log(:sort(0, [0], [logged(figures.stones, 4), unlogged]), Moment.epoch())
     :undo => shift.log(:undo_sort(0), Moment.epoch())
+    :mend => shift.log(:figures(tray, figures), Moment.epoch())
+    :blank => shift.log(:blank(tray), Moment.epoch())
     :begin => shift.begin_weigh_back()
     :reopen_log => shift.return_to_sorting()
     :stop => shift.stop()
     :seal => {
       if shift.stage == :sorting { shift.begin_weigh_back() }
-      tray = shift.due.first() else fail Refusal.out_of_date
-      weighing = weighed(4, 4)
-      shift.record(Reading { tray, round: shift.round, weighing, seal: name, at: shift.started })
+      due = shift.due.first() else fail Refusal.out_of_date
+      shift.record(Reading {
+        tray: due,
+        round: shift.round,
+        weighing: figures,
+        seal: "S{number}",
+        at: shift.started,
+      })
     }
   }
 }
 
-// Returns the copies that the moves leave, and every seal that was saved on the way.
-fn play(moves: [Move], is_first_version: Bool) -> (List<Saved>, List<Text>) {
+// Returns the copies that the moves leave, and the count in each figure and reading that was saved
+// on the way.
+fn play(moves: [Move], is_first_version: Bool) -> (List<Saved>, List<Int>) {
   var shift = Shift("Naledi", :hundredths, Moment.epoch())
   shift.log(:issue("P-1", weighed(10, 10)), Moment.epoch())
   first = Saved { id: "one", shift, drill: none, saves: if is_first_version { [] } else { ["S"] } }
   var stored = Map.of([first], it => (it.address(), it)), history: List<Saved> = [first]
-  var seals = List<Text>()
+  var counts = List<Int>()
   for at, move in moves {
     last = copy history[history.size - 1 - move.saves_missed % history.size]
     shift = copy last.shift
-    take_step(edit shift, move.step, "S{at}") catch _ { continue }
+    take_step(edit shift, move.step, at) catch _ { continue }
     next = last.followed_by(shift, "S{at}")
     stored[next.address()] = next
     on_disk = stored.values()
     stored.retain((_, it) => not it.is_spent(on_disk))
     history.push(next)
-    if move.step == :seal { seals.push("S{at}") }
+    if move.step is :split | :mend | :seal { counts.push(100 + at) }
   }
 
-  (distinct(stored.values()), seals)
+  (distinct(stored.values()), counts)
 }
 
-test "however stale each tab is, every saved seal is in a copy" (moves: List<Move>, is_old: Bool) {
-  (left, seals) = play(moves, is_old)
-  for seal in seals {
-    expect left.any(it => it.shift.sealings().any(made => made.seal == seal))
-  }
+// Returns the counts on a shift's record, after stopping its weigh-back if that's open.
+fn counts_on_record(take shift: Shift) -> List<Int> {
+  if shift.stage == :weighing { shift.stop() }
+  parcel = shift.figures()?.first() else panic("the parcel shows")
+  standing = parcel.sorting.positions().filter_map(tray => parcel.logged(tray))
+  changed = (shift.shown_changes() else []).map(it => it.was)
+  found = (shift.shown_readings() else []).map(it => it.weighing)
+  (standing + changed + found).map(it => Int(it.stones))
+}
 
+test "however stale each tab is, every reading and figure that was saved is in a copy" (
+  moves: List<Move>,
+  is_old: Bool,
+) {
+  (left, counts) = play(moves, is_old)
+  on_record = left.flat_map(it => counts_on_record(it.shift))
+  expect counts.filter(count => not on_record.has(count)) == []
   for one in left { expect at_address(left, one.address()) == one }
 }
 
