@@ -89,6 +89,23 @@ test "a change of scale is spelled out, and a removed parcel keeps its own refer
   expect downloaded(tab)[2] == "Naledi,JWA-1,A,,,10,10.000,0.001,Taken out,,2027-03-01T09:00"
 }
 
+test "every figure that was logged is on the record, however early the weigh-back stops" {
+  tab = start_shift()
+  add_parcel(tab, "JWA-1", "30", "30")
+  sort(tab, "A", ["A"], [("A1", "11", "11"), ("A2", "7", "7"), ("A3", "13", "13")])
+  edit_figures(tab, "A3", "12", "12")
+  add_parcel(tab, "ORA-2", "5", "5")
+  tab.click("Begin weigh-back")
+  for code in ["A1", "A2", "A3"][..each(0..=3)] { read_tray(tab, code, "1", "1", code) }
+  for button in ["Stop for a supervisor", "Stop"] { tab.click(button) }
+  for count in [30, 11, 7, 13, 12, 5] {
+    expect tab.has_text(css("main"), "{count} stones · {count}.00 ct")
+  }
+
+  expect tab.texts(css(".unread")).last()
+    == "B wasn't weighed back, and was logged as 5 stones · 5.00 ct."
+}
+
 test "a log that was never changed says so" {
   tab = start_shift()
   add_parcel(tab, "JWA-1", "10", "10")

@@ -34,6 +34,13 @@ pub view ParcelReport(
       <Totals whole={whole} scale={shift.scale}/>
     } else {
       <p class="alert warning">"Some of this parcel's trays weren't weighed back."</p>
+      // Neither the map nor a comparison gives these figures, so the record would lack them.
+      for tray in parcel.sorting.on_bench() {
+        id = TrayId { parcel: number, tray }
+        if parcel.logged(tray) is some(logged) and latest(@taken, id) is none {
+          <p class="unread">"{id.code()} wasn't weighed back, and was logged as {logged.text()}."</p>
+        }
+      }
     }
     if not @unchecked.is_empty() {
       <p class="alert warning unchecked">
