@@ -27,8 +27,8 @@ pub view ChangesTable(made: [Change]) {
   live columns = [
     column("tray", "Tray", sortable: false),
     column("reference", "Parcel", sortable: false),
-    column("was", "Was logged as", sortable: false),
-    column("now", "Change", sortable: false),
+    column("was", "Was logged as", sortable: false, cell_class: "wrap"),
+    column("now", "Change", sortable: false, cell_class: "wrap"),
     column("at", "Time", sortable: false),
   ]
   live table =
@@ -36,14 +36,18 @@ pub view ChangesTable(made: [Change]) {
 
   <section class="card stack changes">
     <h2>"Changes to the log"</h2>
-    <data_table.Table table={@table} label="Changes to the log" empty="No change was recorded.">
-      view cell(row, field) {
-        match field {
-          "tray" => <span class="code">{row.tray}</span>
-          "at" => "{locale.moment_time(row.at)}"
-          else => "{@table.cell_text(row, field)}"
+    if made.is_empty() {
+      <p class="muted">"No change was recorded."</p>
+    } else {
+      <data_table.Table table={@table} label="Changes to the log">
+        view cell(row, field) {
+          match field {
+            "tray" => <span class="code">{row.tray}</span>
+            "at" => "{locale.moment_time(row.at)}"
+            else => "{@table.cell_text(row, field)}"
+          }
         }
-      }
-    </data_table.Table>
+      </data_table.Table>
+    }
   </section>
 }
