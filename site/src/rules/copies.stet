@@ -67,7 +67,7 @@ pub fn distinct(saves: [Saved]) -> List<Saved> {
     any shown in result { keeps_readings(saved.shift, shown.shift) }
   }
 
-  prove every saved in saves { is_in_a_copy(saved, saves) } by { hiding_ends(saved, saves) }
+  prove every at in 0..saves.size { is_in_a_copy(saves[at], saves) } by { hiding_ends(saves, at) }
   saves.filter(it => not is_hidden(it, saves)).sorted_by(it => it.saves)
 }
 
@@ -76,7 +76,7 @@ pub fn Saved.is_spent(self, saves: [Saved]) -> Bool {
   // Its readings are in a save that isn't hidden, and so isn't spent itself.
   claim if result { is_hidden(self, saves) and is_in_a_copy(self, saves) }
 
-  prove if is_hidden(self, saves) { is_in_a_copy(self, saves) } by { hiding_ends(self, saves) }
+  prove every at in 0..saves.size { is_in_a_copy(saves[at], saves) } by { hiding_ends(saves, at) }
   not @is_overwritable() and is_hidden(self, saves)
 }
 
@@ -93,15 +93,10 @@ spec fn is_in_a_copy(saved: Saved, saves: [Saved]) -> Bool {
 }
 
 // A save is hidden only by one that's further on, so they can't all hide each other.
-proof fn hiding_ends(saved: Saved, saves: [Saved]) {
-  require saves.has(saved) or is_hidden(saved, saves)
-  claim is_in_a_copy(saved, saves)
-  decreases saves.count(it => it.progress() > saved.progress())
+proof fn hiding_ends(saves: [Saved], at: Int) {
+  require 0 <= at < saves.size
+  claim is_in_a_copy(saves[at], saves)
+  decreases saves.count(it => it.progress() > saves[at].progress())
 
-  if saves.first_where(other => other.hides(saved)) is some(later) {
-    hiding_ends(later, saves)
-    prove every shown in saves {
-      if keeps_readings(later.shift, shown.shift) { keeps_readings(saved.shift, shown.shift) }
-    }
-  }
+  if saves.find_where(other => other.hides(saves[at])) is some(later) { hiding_ends(saves, later) }
 }

@@ -38,7 +38,9 @@ pub view ParcelReport(
       for tray in parcel.sorting.on_bench() {
         id = TrayId { parcel: number, tray }
         if parcel.logged(tray) is some(logged) and latest(@taken, id) is none {
-          <p class="unread">"{id.code()} wasn't weighed back, and was logged as {logged.text()}."</p>
+          <p class="unread">
+            "{id.code()} wasn't weighed back, and was logged as {logged.text()}."
+          </p>
         }
       }
     }
