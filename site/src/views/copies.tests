@@ -1,6 +1,6 @@
 // A tab whose saves have failed holds work that other tabs haven't seen, and may not see theirs.
 import test_tabs { BrowserTab, css, open_tab }
-import ./steps { add_parcel, answer, read_tray, sorted_shift, weighing_back }
+import ./steps { add_parcel, answer, read_tray, sorted_shift, storage_key, weighing_back }
 
 with test_tabs
 
@@ -89,7 +89,7 @@ test "each copy's printout says that there's another, and which one it is" {
 
 test "a copy that can't be read still keeps the other from being handed in" {
   (first, second) = two_copies()
-  first.store_file("shifts/{second.address().replace("/?shift=", "")}", "damaged".bytes)
+  first.store_file(storage_key(second.address()), "damaged".bytes)
   expect first.has_text(css("main"), must_compare) and not first.has_text(css("main"), "Hand in")
   first.click("Open copy 2")
   expect first.has_text(css("main"), "is saved in this browser, but couldn't be read")
@@ -103,6 +103,15 @@ test "a lone tab whose saves fail and recover ends with one ordinary record" {
   expect tab.is_visible("Every stone is accounted for") and tab.has_text(css("main"), "Hand in")
   expect not tab.has_text(css("main"), "copy") and not tab.has_text(css("main"), must_compare)
   expect listed(tab).map(address => seals_at(tab, address)) == [["S1", "S2", "S3"]]
+}
+
+test "an earlier save doesn't stay in storage, and its address still leads to the shift" {
+  tab = weighing_back()
+  earlier = tab.address()
+  expect tab.stored_file(storage_key(earlier)) is not none
+  read_tray(tab, "A2", "37", "28.64", "S1")
+  expect tab.stored_file(storage_key(earlier)) is none
+  expect open_tab(earlier).is_visible("1 of 3 sealed")
 }
 
 test "a save that fails leaves the one before it" {

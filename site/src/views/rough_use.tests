@@ -4,7 +4,7 @@ import ../rules/copies { Saved }
 import ../rules/helpers { logged, weighed }
 import ../rules/readings { Reading }
 import ../rules/shift { Shift }
-import ./steps { read_tray, sorted_shift, weighing_back }
+import ./steps { read_tray, sorted_shift, storage_key, weighing_back }
 
 with test_tabs
 
@@ -64,7 +64,7 @@ test "its own address says so too, and not that it was never saved" {
 test "so is one whose due tray doesn't exist, and other shifts still open" {
   tab = weighing_back()
   address = tab.address()
-  key = "shifts/{address.replace("/?shift=", "")}"
+  key = storage_key(address)
   good = tab.stored_file(key)?.text() else panic("the shift is saved")
   for button in ["All shifts", "The stray stone"] { tab.click(button) }
   other = tab.address()

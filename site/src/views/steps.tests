@@ -71,3 +71,6 @@ pub fn read_tray(tab: BrowserTab, code: Str, stones: Str, carats: Str, seal: Str
   expect tab.texts(css("form h2 .code")) == [code]
   for typed in ["0", carats, stones, seal] { answer(tab, typed) }
 }
+
+// A save is stored under the name that its address gives.
+pub fn storage_key(address: Str) -> Text { address.replace("/?shift=", "shifts/") }
