@@ -8,23 +8,28 @@ server, and keeps its shifts in the browser. It's written in Stet, whose pages a
     stet test           # runs the tests, three of which need Chromium
     stet prove          # proves the claims
 
-## Questions for the owner
-
-1. **Should a recheck be skipped when the log itself doesn't add up?** No reading can balance such a
-   shift, yet the trays that came of that split are reopened before it's referred.
-
 ## Using it
 
 1. **Log.** Start a shift, add each parcel from its slip, and log each split or regrouping. Label
    the trays with the codes that the page gives them.
 2. **Weigh back.** For each tray, zero the scale, weigh, count and seal. Enter moves on.
 3. **Recheck.** If anything disagrees, the map marks its branch, and you redo just those trays.
-4. **Hand in.** The shift balances, or goes to a supervisor. Its record shows every comparison and
-   reading, and can be printed. The figures that were entered can be downloaded as CSV.
+4. **Hand in.** The shift balances, or goes to a supervisor. Its record shows every comparison,
+   change to the log and reading, and can be printed. The figures that were entered can be
+   downloaded as CSV.
 
 To try it without diamonds, pick one of the three drills on the first screen.
 
 ## The rules
+
+Three things must always hold:
+
+- A reading that has been saved is never erased, whatever another tab does.
+- Every figure that was ever logged in a shift is on its record, either as it stands or in the list
+  of changes.
+- During the weigh-back no figure shows, old or new.
+
+The other rules follow.
 
 - **Counts match exactly,** whatever the weights say.
 - **The allowance is half a step of the scale for each weighing in a comparison.** One tray against
@@ -38,8 +43,11 @@ To try it without diamonds, pick one of the three drills on the first screen.
   logged tray that's in none of its comparisons as "logged but not checked". That doesn't affect the
   verdict, and the parcel's total is still checked in full.
 - **A split can't give more than went into it,** even if some of its trays weren't logged. The
-  logged ones are held against the last weighings of their stones, and against the slip.
+  logged ones are held against the last weighings of their stones, and against the slip. One that
+  gives too much is referred.
 - **A recheck adds a reading.** The latest is the one that's compared, and all stay on the record.
+  Trays are rechecked even when the log doesn't add up, since that shows the supervisor which figure
+  is wrong.
 - **A recheck is blind.** Until the shift closes, the weigh-back shows no logged figure, no earlier
   reading, and nothing about a difference but its branch. It compares only when a round is over.
 - **No save erases a reading.** If two tabs go on from the same point and record different things,
@@ -54,7 +62,7 @@ To try it without diamonds, pick one of the three drills on the first screen.
   figures, the new ones and the time. That includes the slip's figures, and those that are taken out
   with an undone split or a removed parcel. Filling in a blank tray isn't a change, and nor is saving
   the same count, weight and scale again. The list is hidden during the weigh-back, and doesn't
-  affect the verdict. It's empty for what was done before the page kept one.
+  affect the verdict. A shift that was saved before the page kept a list opens with an empty one.
 - **Emptying both fields blanks a tray's figures,** and is listed as a change. The slip's can't be
   blanked.
 
@@ -74,6 +82,10 @@ The brief leaves these open, so they were decided here.
   any copy of it has a reading or is closed. Discarding takes all of its copies.
 - Two tabs' logs that differ are kept as two copies too, and so is a stop in one tab while the other
   reads on. A tab that has nothing that the other lacks just catches up. Copies are never merged.
+  One that can't be read still counts as another copy.
+- A tray is "logged but not checked" even if it was found to hold more than went in, or if its only
+  comparisons were cut short by a stop.
+- In the CSV a change is one row. It has the old figures, and its Entry says what became of them.
 
 ## What's proved
 
@@ -108,8 +120,15 @@ These are claims in site/src/rules, and hold for every call that returns.
   its other trays' figures alone (parcel.stet). An entry's figures go to its own trays, and it
   changes no other parcel. The log can't change once a tray has been read, and a closed shift can't
   change at all (shift.stet).
-- **Hidden figures.** A shift's log and readings are private. The two functions from which views get
-  their figures give none during the weigh-back (shift.stet).
+- **Changes.** No step of a shift drops a logged figure without listing it, or alters an earlier
+  entry in the list. Each change that's listed gives its tray's true figures before and after, and
+  those differ. The slip's figures are never blanked (shift.stet, changes.stet).
+- **Copies.** Every reading in any of a shift's saves is in one of the copies that are picked from
+  them. A save is picked for removal only if one that isn't has all of its readings (copies.stet).
+  The same for logged figures is only tested, and so is that a lone tab makes just one copy.
+- **A shift names only trays that it has** as due, suspected or read (shift.stet).
+- **Hidden figures.** A shift's log, changes and readings are private. The three functions from
+  which views get their figures give none during the weigh-back (shift.stet).
 
 The proofs stop at the rules. They don't cover what a view passes in or draws, or the storage.
 
@@ -117,8 +136,9 @@ The proofs stop at the rules. They don't cover what a view passes in or draws, o
 
 A saved shift is reported as unreadable if it has the wrong shape, or names a tray or a parcel that
 it doesn't have. So is one with a tray that has a fourth reading, is filled from a later one, or is
-due or read though it was emptied. Not every edit by hand is noticed. A shift's verdict and its due
-trays aren't worked out again, though its record's comparisons are.
+due or read though it was emptied. Its list of changes may name trays that have since been taken
+out. Not every edit by hand is noticed. A shift's verdict and its due trays aren't worked out again,
+though its record's comparisons are.
 
 ## What's only tested
 
@@ -131,18 +151,30 @@ trays aren't worked out again, though its record's comparisons are.
   doesn't compare colors or sizes.
 - All else that the page shows: the map, the log's warnings, the record and the CSV.
 - That an undo takes out one whole split.
-- Saving, reloading, discarding, and using two tabs (two_tabs.tests).
+- Saving, reloading, discarding, and using two tabs (two_tabs.tests). views/copies.tests has two
+  tabs make random moves while storage fills and recovers. rules/copies.tests has tabs work from
+  stale saves, which is what two saves at one instant come to.
 
 Beside the proofs, real_stones.tests sorts stones of known weight at random, and loses, swaps or
 moves one, or logs a tray with more than there was.
 
-The printed layout and the phone layout were only looked at.
+A test checks that each copy's warning prints. The rest of the printed layout, and the phone layout,
+were only looked at.
 
 ## Limits
 
 The page guards against mistakes, and isn't tamper-proof. A sorter sees the log while sorting, and
 anyone can read or edit the browser's storage. Clearing that storage erases the records, so print or
 download those that matter.
+
+- Work whose save failed is only in its tab until that tab's next good save. Until then no other tab
+  knows of it, so one may say to hand in, and closing or reloading the tab loses it.
+- Each copy hides its figures during its own weigh-back. A copy that's closed, or still being logged,
+  shows them even while another is being weighed back. The CSV doesn't mention other copies.
+- Discarding a shift that has no readings takes its list of changes with it.
+- Reload any tab that was opened before this version of the page. It can't open newer saves, lists
+  no changes, and doesn't warn of copies. A reading that it saves is kept, unless another such tab
+  overwrites it, or the shift was being discarded.
 
 ## Stet's parts
 
