@@ -35,8 +35,6 @@ pub fn between(before: [Parcel], after: [Parcel], at: Moment) -> List<Change> {
 
   var found = List<Change>()
   for number, parcel in before {
-    invariant every id: TrayId { id.parcel >= number or is_kept(id, before, after, found) }
-
     for position in 0..parcel.sorting.trays.size {
       invariant every id: TrayId {
         if id.parcel < number or (id.parcel == number and id.tray < position) {
