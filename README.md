@@ -1,8 +1,9 @@
 # Diamond Parcel Weigh-Back
 
 A web page for a sorter of rough diamonds. It leads the end-of-shift recount, compares that with the
-day's splits, and narrows any difference down to the trays that are worth opening again. It has no
-server, and keeps its shifts in the browser. It's written in Stet, whose pages are experimental.
+day's splits, and narrows any difference down to the trays that are worth opening again. A supervisor
+settles what's left. It has no server, and keeps its shifts in the browser. It's written in Stet,
+whose pages are experimental.
 
     stet run --watch    # serves the page
     stet test           # runs the tests, three of which need Chromium
@@ -17,17 +18,24 @@ server, and keeps its shifts in the browser. It's written in Stet, whose pages a
 4. **Hand in.** The shift balances, or goes to a supervisor. Its record shows every comparison,
    change to the log and reading, and can be printed. The figures that were entered can be
    downloaded as CSV.
+5. **Settle.** A shift that's referred or stopped waits for a supervisor. They count the trays in
+   doubt blind, see the record, count again or correct the log if need be, and sign.
 
-To try it without diamonds, pick one of the three drills on the first screen.
+To try it without diamonds, pick one of the three drills on the first screen. They lead into the
+supervisor's part too.
 
 ## The rules
 
-Three things must always hold:
+These must always hold:
 
 - A reading that has been saved is never erased, whatever another tab does.
 - Every figure that was ever logged in a shift is on its record, either as it stands or in the list
   of changes.
-- During the weigh-back no figure shows, old or new.
+- During the weigh-back no figure shows, old or new. Unless the sorter balances, none shows from the
+  first seal until the supervisor's blind count ends.
+- A shift is cleared only if every tray has been read and every parcel balances by itself. No note
+  or signature overrides that.
+- Nothing that a supervisor does erases a reading, a logged figure or the sorter's verdict.
 
 The other rules follow.
 
@@ -48,7 +56,7 @@ The other rules follow.
 - **A recheck adds a reading.** The latest is the one that's compared, and all stay on the record.
   Trays are rechecked even when the log doesn't add up, since that shows the supervisor which figure
   is wrong.
-- **A recheck is blind.** Until the shift closes, the weigh-back shows no logged figure, no earlier
+- **A recheck is blind.** The weigh-back shows no logged figure, no earlier
   reading, and nothing about a difference but its branch. It compares only when a round is over.
 - **No save erases a reading.** If two tabs go on from the same point and record different things,
   both copies are kept. That can follow a failed save, or two saves at one instant. Each copy says,
@@ -65,27 +73,61 @@ The other rules follow.
   affect the verdict. A shift that was saved before the page kept a list opens with an empty one.
 - **Emptying both fields blanks a tray's figures,** and is listed as a change. The slip's can't be
   blanked.
+- **A changed slip is named beside any verdict,** whoever changed it, and even if it was changed
+  back.
+- **The map follows the work.** On a laptop it shows the tray in hand, or else the first marked
+  branch, without scrolling. On the record, a parcel's comparisons come before its map.
 
-The brief leaves these open, so they were decided here.
+These are the supervisor's.
+
+- **The hand-over** shows the trays in doubt and their seals, but no figure, difference or download.
+  The supervisor picks their scale and gives a name. That can't be blank or the sorter's, ignoring
+  case and spaces.
+- **The blind count** covers every unread tray, and the trays of the narrowest fully read branches
+  that disagree, however often they've been read. Others can be added before it begins. Each gets
+  the usual prompts and a new seal, and its allowance comes from the supervisor's scale. The record
+  shows when the count is over, or if there's nothing to count.
+- **Any count can be broken off,** and keeps what was sealed.
+- **Until it's signed,** the record says that it's unsigned. The supervisor can count chosen trays
+  again. No figure shows meanwhile, but those readings are marked "not blind". They can also correct
+  or blank logged figures, always with a reason, and each goes in the list of changes. The slip's
+  can't be blanked, and blank trays, splits and parcels can't be changed.
+- **Signing is final, and the page decides its kind.** A shift is "Cleared" when every tray has been
+  read and it balances, with the latest readings and the corrected log. Otherwise it's "Closed with
+  a difference", which needs a note, and lists the unread trays and what still disagrees. Only a
+  cleared shift says to hand in, and not if it has another copy.
+- **The record** gives the outcome, name, time and note, and the sorter's verdict and differences as
+  they stood at the hand-over. It says who made each reading and change, and why a figure was
+  corrected. The CSV has that in By and Note, and a row for the signature.
+- **A supervisor's work is as safe as a reading** from reloads and other tabs.
+- **A shift that closed before there were hand-overs** opens on its record, and stays final.
+
+The brief and the tickets leave these open, so they were decided here.
 
 - A tray is logged with both its count and its weight, or with neither. Unlogged trays from one
   source are checked together, so a stone that moves between two of those can't be noticed.
 - Trays from different parcels can't be regrouped together.
-- A recheck covers the narrowest branches that disagree and still have trays to weigh. A tray is read
-  a third time only if its first two readings disagree, and never a fourth. A difference that's left
-  goes to a supervisor.
+- A recheck covers the narrowest branches that disagree and still have trays to weigh. The sorter
+  reads a tray a third time only if its first two readings disagree, and never a fourth. A difference
+  that's left goes to a supervisor.
 - A split that doesn't add up is logged with a warning, since refusing it would invite a made-up
-  figure. The log can be mended until the first tray is sealed.
+  figure. The sorter can mend the log until the first tray is sealed.
 - A form isn't saved if another tab has changed its parcel since it was opened.
 - A tray's size has at most ten characters, to fit the map.
 - A seal is used once in a shift, whatever its spaces or case. A real shift can't be discarded once
-  any copy of it has a reading or is closed. Discarding takes all of its copies.
+  any copy of it has a reading, or is handed over or closed. Discarding takes all of its copies.
 - Two tabs' logs that differ are kept as two copies too, and so is a stop in one tab while the other
   reads on. A tab that has nothing that the other lacks just catches up. Copies are never merged.
   One that can't be read still counts as another copy.
 - A tray is "logged but not checked" even if it was found to hold more than went in, or if its only
   comparisons were cut short by a stop.
 - In the CSV a change is one row. It has the old figures, and its Entry says what became of them.
+- A shift has one supervisor, whose name and scale are fixed once they begin.
+- Breaking off the blind count ends it for good, since the record then shows.
+- A tray that the supervisor blanks is a blank tray from then on, so it can't be given figures again.
+- A parcel that was removed is named beside the verdict too, since removing one and adding it again
+  would be a way to change its slip.
+- A signature is refused if another tab has changed the shift since its form was opened.
 
 ## What's proved
 
@@ -167,10 +209,13 @@ The page guards against mistakes, and isn't tamper-proof. A sorter sees the log 
 anyone can read or edit the browser's storage. Clearing that storage erases the records, so print or
 download those that matter.
 
+- A supervisor has no password. Anyone who types a name that isn't the sorter's can take a shift
+  over, and anyone at that browser can carry on in that name until it's signed.
 - Work whose save failed is only in its tab until that tab's next good save. Until then no other tab
   knows of it, so one may say to hand in, and closing or reloading the tab loses it.
-- Each copy hides its figures during its own weigh-back. A copy that's closed, or still being logged,
-  shows them even while another is being weighed back. The CSV doesn't mention other copies.
+- Each copy hides its figures during its own weigh-back, hand-over and counts. A copy that shows its
+  record, or is still being logged, shows them even while another is being counted. The CSV doesn't
+  mention other copies.
 - Discarding a shift that has no readings takes its list of changes with it.
 - Reload any tab that was opened before this version of the page. It can't open newer saves, lists
   no changes, and doesn't warn of copies. A reading that it saves is kept, unless another such tab
