@@ -49,8 +49,8 @@ pub view ParcelReport(
         "{@unchecked.map(tray => TrayId { parcel: number, tray }.code()).join(", ")}: logged but not checked. These figures are in no comparison, so don't rely on them."
       </p>
     }
-    <SortingMap sorting={parcel.sorting} number={number} marks={@marks}/>
     <Comparisons parcel={parcel} comparisons={comparisons} scale={shift.scale}/>
+    <SortingMap sorting={parcel.sorting} number={number} marks={@marks}/>
   </section>
 }
 

@@ -269,3 +269,8 @@ test "figures that a stopped shift never got to compare are named too, each in i
   for button in ["Stop for a supervisor", "Stop"] { tab.click(button) }
   expect tab.texts(css(".unchecked")) == ["B, B1: {unchecked_note}"]
 }
+
+test "a parcel's comparisons come before its map" {
+  tab = referred_shift()
+  expect tab.count(css(".parcel > :has(table) ~ .map")) == 1
+}
