@@ -5,17 +5,34 @@
   gap: 1.25rem;
 }
 
+.overview {
+  display: grid;
+  grid-template: auto minmax(0, 1fr) auto / minmax(0, 1fr);
+  gap: 0.75rem;
+}
+
 progress {
   width: 100%;
 }
 
-@media (width >= 60rem) {
+@media screen and (width >= 60rem) {
   .bench {
     grid-template-columns: 28rem minmax(0, 1fr);
   }
 
-  .prompts {
+  .prompts,
+  .overview {
     position: sticky;
     top: 1rem;
+  }
+
+  /* The maps scroll by themselves, so the heading and any warning stay in view. */
+  .overview {
+    max-height: max(20rem, 100dvh - 11.5rem);
+  }
+
+  .maps {
+    overflow-y: auto;
+    scroll-padding-block: 4rem;
   }
 }

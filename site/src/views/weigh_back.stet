@@ -1,4 +1,5 @@
 // The screen for the end of the shift. It shows no logged figure, and no earlier reading.
+import ../rules/map_layout
 import ../rules/practice { Drill }
 import ../rules/readings { TrayId, parcel_letter }
 import ../rules/shift { Shift }
@@ -6,7 +7,7 @@ import ../rules/sorting { Sorting }
 import ../shifts
 import ./heading { ShiftHeading }
 import ./recheck_notice { RecheckNotice }
-import ./sorting_map { Mark, SortingMap }
+import ./sorting_map { Mark, SortingMap, card_id }
 import ./tray_routine { TrayRoutine }
 
 pub view WeighBack(address: Str, shift: Shift, drill: Drill?) {
@@ -14,6 +15,16 @@ pub view WeighBack(address: Str, shift: Shift, drill: Drill?) {
   live sealed = shift.sealings().count(sealing => sealing.round == shift.round)
   live is_under_way = @round_begun == shift.round or @sealed > 0
   live current: TrayId? = if @is_under_way { shift.due.first() } else { none }
+  live to_show = if @current is some(tray) { [tray] } else { ends_of_first_marks(shift) }
+
+  // On a narrow screen the map is below the prompts, which have to stay in view.
+  task follow_on_map {
+    restart on @to_show
+
+    await next_draw()
+    if not Window.matches_media("(width >= 60rem)") { return }
+    for tray in @to_show { Window.scroll_into_view(card_id(tray)) }
+  }
 
   <ShiftHeading title={if shift.round == 0 { "Weigh-back" } else { "Recheck" }} shift={shift}>
     if shift.sealings().is_empty() and drill is none {
@@ -36,23 +47,35 @@ pub view WeighBack(address: Str, shift: Shift, drill: Drill?) {
         <RecheckNotice shift={shift} on.begin={@round_begun = shift.round}/>
       }
     </div>
-    <section class="card stack">
+    <section class="card overview">
       <label>
         <span class="progress">"{@sealed} of {@sealed + shift.due.size} sealed"</span>
         <progress value={@sealed} max={@sealed + shift.due.size}></progress>
       </label>
-      for number, sorting in shift.sortings() key number {
-        <h2>"Parcel {parcel_letter(number)} · {sorting.reference}"</h2>
-        <SortingMap
-          sorting={sorting}
-          number={number}
-          marks={sorting.positions()
-            .map(tray => mark(shift, sorting, TrayId { parcel: number, tray }, @current))}
-        />
-      }
+      <div class="stack maps">
+        for number, sorting in shift.sortings() key number {
+          <h2>"Parcel {parcel_letter(number)} · {sorting.reference}"</h2>
+          <SortingMap
+            sorting={sorting}
+            number={number}
+            marks={sorting.positions()
+              .map(tray => mark(shift, sorting, TrayId { parcel: number, tray }, @current))}
+          />
+        }
+      </div>
       <small class="muted">"The logged figures stay hidden until the weigh-back is over."</small>
     </section>
   </div>
+}
+
+// Returns the lowest and then the highest of the first parcel's marked trays. Showing those in turn
+// leaves the first marked branch in view, with as much as fits below it.
+fn ends_of_first_marks(shift: Shift) -> List<TrayId> {
+  marked = shift.suspected + shift.due
+  parcel = marked.map(it => it.parcel).min() else return []
+  placed = map_layout.lay_out(shift.sortings()[parcel]).trays
+  downward = marked.filter(it => it.parcel == parcel).sorted_by(it => placed[it.tray].card.y)
+  [downward[downward.size - 1], downward[0]]
 }
 
 fn mark(shift: Shift, sorting: Sorting, tray: TrayId, current: TrayId?) -> Mark {

@@ -1,0 +1,75 @@
+// With 30 trays the maps are several screens tall, and the part that matters has to be in view.
+import json
+import test_tabs { BrowserTab, css, open_tab }
+import ../rules/copies { Saved }
+import ../rules/helpers { logged, unlogged, weighed }
+import ../rules/readings { Reading }
+import ../rules/shift { Shift }
+import ./steps { read_tray }
+
+with test_tabs
+
+const laptop_height = 650
+
+// A is split into A1 to A10, and each of those into three blank trays, from A11 to A40.
+fn thirty_trays(read_count: Size, short: [Str] = []) -> Shift {
+  var large = Shift("Naledi", :hundredths, Moment.epoch())
+  large.log(:issue("Large", weighed(300, 150)), large.started)
+  large.log(:sort(0, [0], List.filled(10, logged(30, 15))), large.started)
+  for size in 1..=10 {
+    large.log(:sort(0, [size], List.filled(3, unlogged)), large.started)
+  }
+
+  large.begin_weigh_back()
+  for tray in copy large.due[..read_count] {
+    weighing = weighed(if short.has(tray.code()) { 9 } else { 10 }, 5)
+    large.record(Reading { tray, round: 0, weighing, seal: tray.code(), at: large.started })
+  }
+
+  large
+}
+
+fn open(shift: Shift, width: Int = 1366) -> BrowserTab {
+  tab = open_tab("/")
+  tab.resize(width, laptop_height)
+  tab.store_file("shifts/one", json.encode(Saved { id: "one", shift, drill: none }).bytes)
+  tab.visit("/?shift=one")
+  tab
+}
+
+fn is_on_screen(tab: BrowserTab, target: Str) -> Bool {
+  box = tab.bounding_box(target)
+  box.y >= 0.0 and box.y + box.height <= F64(laptop_height)
+}
+
+fn shows_trays(tab: BrowserTab, trays: [Int]) -> Bool {
+  maps = tab.bounding_box(css(".maps"))
+  trays.all(tray => {
+    card = css("#tray-0-{tray}")
+    box = tab.bounding_box(card)
+    is_on_screen(tab, card) and box.y >= maps.y and box.y + box.height <= maps.y + maps.height
+  })
+}
+
+test "the tray in hand is in view with its prompt, and then the first marked branch is" {
+  set_time_limit(120s)
+  tab = open(thirty_trays(29, short: ["A30"]))
+  expect shows_trays(tab, [40]) and is_on_screen(tab, css("#answer"))
+  expect not shows_trays(tab, [29])
+  read_tray(tab, "A40", "9", "5", "S1")
+  expect shows_trays(tab, [7, 29, 30, 31]) and is_on_screen(tab, "Begin the recheck")
+  tab.click("Begin the recheck")
+  for code in ["A29", "A30", "A31"] { read_tray(tab, code, "10", "5", "S{code}") }
+  expect shows_trays(tab, [38]) and is_on_screen(tab, css("#answer"))
+}
+
+test "a long list of trays to recheck doesn't push the map out of view" {
+  set_time_limit(120s)
+  tab = open(thirty_trays(30, short: ["A17", "A20", "A23", "A26", "A29", "A32", "A35", "A38"]))
+  expect shows_trays(tab, [3, 17, 18, 19]) and is_on_screen(tab, "Begin the recheck")
+}
+
+test "on a phone it's the prompt that stays in view" {
+  set_time_limit(120s)
+  expect is_on_screen(open(thirty_trays(29), width: 390), css("#answer"))
+}
