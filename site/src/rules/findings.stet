@@ -1,6 +1,7 @@
 // Puts a closed shift's comparisons into words.
 import ./audit { Comparison }
 import ./balance { Balance }
+import ./changes { Change }
 import ./parcel { Parcel }
 import ./readings { Reading, codes, latest }
 import ./weighing { Scale }
@@ -82,4 +83,19 @@ pub fn sentence(comparison: Comparison, scale: Scale) -> Text {
   }
 
   "{comparison.text()} was {fault(comparison.balance, scale)} {when}."
+}
+
+// A slip can also be changed by removing its parcel and adding it again, so a removal counts.
+pub fn slip_changes(made: [Change]) -> List<Text> {
+  claim result.is_empty() == every change in made { change.tray.tray != 0 }
+
+  var sentences = List<Text>()
+  for change in made {
+    if change.tray.tray != 0 { continue }
+    fate = if change.fate == :taken_out { "taken out with their parcel" } else { "changed" }
+    said = "{change.tray.code()}'s slip figures were {fate} ({change.reference})."
+    if not sentences.has(said) { sentences.push(said) }
+  }
+
+  sentences
 }

@@ -23,6 +23,7 @@ test "a slip that's changed to fit the bench balances, with the change on the re
   tab.reload()
 
   expect tab.is_visible("Every stone is accounted for")
+  expect tab.texts(css(".verdict .slip")) == ["A's slip figures were changed (JWA-1)."]
   expect figures.all(figure => tab.has_text(css("main"), figure))
   expect rows(tab, ".changes", 5)
     == ["A | JWA-1 | 10 stones · 10.00 ct | Changed to 9 stones · 9.20 ct | 9:05 AM"]
@@ -57,6 +58,7 @@ test "figures that are blanked or taken out are listed, and ones that are filled
     "A2 | JWA-1 | 6 stones · 6.00 ct | Taken out | 9:01 AM",
     "B | ORA-2 | 5 stones · 2.50 ct | Taken out | 9:02 AM",
   ]
+  expect tab.texts(css(".slip")) == ["B's slip figures were taken out with their parcel (ORA-2)."]
   expect downloaded(tab)[1..4] == [
     "Naledi,JWA-1,A1,,,4,4.00,0.01,Blanked,,2027-03-01T09:00",
     "Naledi,JWA-1,A2,,,6,6.00,0.01,Taken out,,2027-03-01T09:01",
@@ -111,5 +113,15 @@ test "a log that was never changed says so" {
   add_parcel(tab, "JWA-1", "10", "10")
   tab.click("Begin weigh-back")
   read_tray(tab, "A", "10", "10", "S1")
-  expect tab.has_text(css(".changes"), "No change was recorded.")
+  expect tab.has_text(css(".changes"), "No change was recorded.") and tab.count(css(".slip")) == 0
+}
+
+test "a slip that was changed and changed back is named, once" {
+  tab = start_shift()
+  add_parcel(tab, "JWA-1", "10", "10")
+  edit_figures(tab, "A", "9", "9")
+  edit_figures(tab, "A", "10", "10")
+  tab.click("Begin weigh-back")
+  read_tray(tab, "A", "10", "10", "S1")
+  expect tab.texts(css(".verdict .slip")) == ["A's slip figures were changed (JWA-1)."]
 }

@@ -34,6 +34,11 @@
   font-weight: 600;
 }
 
+.slip {
+  margin-top: 0.6rem;
+  font-weight: 600;
+}
+
 .signatures {
   display: none;
 }

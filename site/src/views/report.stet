@@ -29,6 +29,7 @@ table advice(outcome: Outcome, has_other_copy: Bool) -> Str {
 pub view Report(shift: Shift, outcome: Outcome, has_other_copy: Bool) {
   live parcels = shift.figures() else []
   live taken = shift.shown_readings() else []
+  live made = shift.shown_changes() else []
   live comparisons = findings.completed(@parcels, @taken)
   live overfills = audit.overfills_in_log(@parcels)
   live differences = audit.narrowest(@comparisons).map(it => findings.sentence(it, shift.scale))
@@ -38,7 +39,7 @@ pub view Report(shift: Shift, outcome: Outcome, has_other_copy: Bool) {
     <button on.click={download(shift)}><Icon name={icons.download}/>"Download CSV"</button>
     <button class="primary" on.click={Window.print()}><Icon name={icons.printer}/>"Print"</button>
   </ShiftHeading>
-  <Verdict outcome={outcome} has_other_copy={has_other_copy} differences={@differences}/>
+  <Verdict outcome={outcome} has_other_copy={has_other_copy} differences={@differences} slips={findings.slip_changes(@made)}/>
   for number, parcel in @parcels key number {
     <ParcelReport
       shift={shift}
@@ -48,7 +49,7 @@ pub view Report(shift: Shift, outcome: Outcome, has_other_copy: Bool) {
       overfills={@overfills.filter(it => it.parcel == number)}
     />
   }
-  <ChangesTable made={shift.shown_changes() else []}/>
+  <ChangesTable made={@made}/>
   <ReadingsTable taken={@taken}/>
   <div class="signatures"><p>"Sorter's signature"</p><p>"Supervisor's signature"</p></div>
 }
@@ -59,7 +60,7 @@ fn download(shift: Shift) {
   Files.download(File([text], "weigh-back-{day}.csv"))
 }
 
-view Verdict(outcome: Outcome, has_other_copy: Bool, differences: [Text]) {
+view Verdict(outcome: Outcome, has_other_copy: Bool, differences: [Text], slips: [Text]) {
   live is_cleared = outcome == :balanced and not has_other_copy
 
   <section class="verdict" class.balanced={@is_cleared} tabindex="-1" autofocus>
@@ -74,6 +75,7 @@ view Verdict(outcome: Outcome, has_other_copy: Bool, differences: [Text]) {
           }
         </ul>
       }
+      for slip in slips { <p class="alert warning slip">{slip}</p> }
     </div>
   </section>
 }
