@@ -1,7 +1,7 @@
 // Compares the readings with the log, and works out where a difference lies.
 import ./audit_spec {
-  edges_agree, is_in_doubt, is_on_bench, is_suspected, is_to_blame, lies_within, needs_recheck,
-  parcel_balances, shift_balances,
+  edges_agree, is_held_in_doubt, is_in_doubt, is_on_bench, is_suspected, is_to_blame, lies_within,
+  needs_blind_count, needs_recheck, parcel_balances, shift_balances,
 }
 import ./balance { Balance }
 import ./branch_spec { is_branch }
@@ -155,6 +155,12 @@ pub fn Comparison.ids(self, trays: [Int]) -> List<TrayId> {
   trays.map(tray => TrayId { parcel: @parcel, tray })
 }
 
+pub fn Comparison.is_fully_read(self, readings: [Reading]) -> Bool {
+  claim result == audit_spec.is_fully_read(@parcel, @branch, readings)
+
+  @branch.on_bench.all(tray => latest(readings, TrayId { parcel: @parcel, tray }) is not none)
+}
+
 // Returns the comparisons that disagree, apart from any that only contain a narrower one that does.
 pub fn narrowest(comparisons: [Comparison]) -> List<Comparison> {
   claim every found in result { comparisons.has(found) and not found.balance.agrees() }
@@ -210,6 +216,20 @@ pub fn plan_recheck(parcels: [Parcel], readings: [Reading]) -> Recheck {
 
   suspected = trays_of(to_blame(parcels, readings))
   due = on_bench(parcels).filter(tray => suspected.has(tray) and not is_settled(readings, tray))
+  Recheck { suspected, due }
+}
+
+pub fn plan_blind_count(parcels: [Parcel], readings: [Reading]) -> Recheck {
+  claim every id: TrayId {
+    result.suspected.has(id) == is_held_in_doubt(parcels, id, readings)
+  }
+
+  claim every id: TrayId {
+    result.due.has(id) == needs_blind_count(parcels, id, readings)
+  }
+
+  suspected = trays_of(to_blame(parcels, readings).filter(it => it.is_fully_read(readings)))
+  due = on_bench(parcels).filter(tray => suspected.has(tray) or latest(readings, tray) is none)
   Recheck { suspected, due }
 }
 

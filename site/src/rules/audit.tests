@@ -101,3 +101,27 @@ test "only a tray whose two readings differ is read a third time" {
 test "codes go on past Z" {
   expect [0, 25, 26, 27, 702].map(readings.parcel_letter) == ["A", "Z", "AA", "AB", "AAA"]
 }
+
+fn to_count_blind(parcel: Parcel, readings: [Reading]) -> Text {
+  plan_blind_count([parcel], readings).due.map(tray => tray.code()).join(" ")
+}
+
+test "a blind count has the narrowest branch that disagrees, however often it's been read" {
+  thrice = one_short + one_short + one_short
+  expect to_recheck([two_branches()], thrice) == ""
+  expect to_count_blind(two_branches(), thrice) == "A5 A6"
+  expect to_count_blind(two_branches(), all_there) == ""
+}
+
+test "it has every unread tray, but a tray isn't doubted for being beside one" {
+  expect to_count_blind(two_branches(), []) == "A3 A4 A5 A6"
+  expect to_count_blind(two_branches(), one_short[..3]) == "A6"
+  expect to_count_blind(two_branches(), one_short[1..]) == "A3 A5 A6"
+}
+
+test "a branch that ends at an unread tray's logged figures is still compared" {
+  var parcel = Parcel("Wide", weighed(10, 10))
+  parcel.sort([0], [logged(4, 4), unlogged, unlogged])
+  expect to_count_blind(parcel, found([(2, 1, 1), (3, 1, 1)])) == "A1 A2 A3"
+  expect to_count_blind(parcel, found([(2, 1, 1), (3, 5, 5)])) == "A1"
+}

@@ -90,3 +90,23 @@ pub spec fn needs_recheck(parcels: [Parcel], id: TrayId, readings: [Reading]) ->
     and is_on_bench(parcels, id)
     and may_be_read_again(readings, id)
 }
+
+// An unread tray isn't a loss, so only a fully read branch is held against a shift that's handed
+// over. Any narrower branch inside such a one is fully read too.
+pub spec fn is_held_in_doubt(parcels: [Parcel], id: TrayId, readings: [Reading]) -> Bool {
+  any branch: Branch {
+    is_to_blame(parcels, id.parcel, branch, readings)
+      and is_fully_read(id.parcel, branch, readings)
+      and branch.trays.has(id.tray)
+  }
+}
+
+pub spec fn is_fully_read(number: Int, branch: Branch, readings: [Reading]) -> Bool {
+  every tray in branch.on_bench { latest(readings, TrayId { parcel: number, tray }) is not none }
+}
+
+// It doesn't matter how often the tray has been read.
+pub spec fn needs_blind_count(parcels: [Parcel], id: TrayId, readings: [Reading]) -> Bool {
+  is_on_bench(parcels, id)
+    and (latest(readings, id) is none or is_held_in_doubt(parcels, id, readings))
+}

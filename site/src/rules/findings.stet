@@ -3,13 +3,12 @@ import ./audit { Comparison }
 import ./balance { Balance }
 import ./changes { Change }
 import ./parcel { Parcel }
-import ./readings { Reading, codes, latest }
+import ./readings { Reading, codes }
 import ./weighing { Scale }
 
 // A shift that was stopped may have unread trays, which mustn't be taken for missing stones.
 pub fn completed(parcels: [Parcel], readings: [Reading]) -> List<Comparison> {
-  audit.compare(parcels, readings)
-    .filter(it => it.ids(it.branch.on_bench).all(tray => latest(readings, tray) is not none))
+  audit.compare(parcels, readings).filter(it => it.is_fully_read(readings))
 }
 
 // Returns the logged trays whose figures are on neither side of any of the parcel's comparisons.
