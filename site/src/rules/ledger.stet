@@ -7,7 +7,7 @@ import ./weighing { Weighing }
 
 const header: List<Text> = [
   "Sorter", "Parcel", "Tray", "Color and size", "From", "Stones", "Carats", "Scale step", "Entry",
-  "Seal", "Time",
+  "Seal", "Time", "By", "Note",
 ]
 
 // Returns none during the weigh-back, when the figures are hidden.
@@ -24,7 +24,7 @@ pub fn to_csv(shift: Shift) -> Text? {
   for number, parcel in parcels {
     for tray in parcel.sorting.positions() {
       logged = parcel.logged(tray) else continue
-      entry: List<Text> = [if tray == 0 { "Issued" } else { "Logged" }, "", ""]
+      entry: List<Text> = [if tray == 0 { "Issued" } else { "Logged" }, "", "", shift.sorter, ""]
       out.write_row(cells(shift, parcel.sorting, TrayId { parcel: number, tray }, logged) + entry)
     }
   }
@@ -32,12 +32,12 @@ pub fn to_csv(shift: Shift) -> Text? {
   // The row has the old figures. Its tray may have gone, so it has no color, size or sources.
   for change in made {
     tray: List<Text> = [shift.sorter, change.reference, change.tray.code(), "", ""]
-    entry: List<Text> = [change.fate_text(), "", "{change.at}"]
+    entry: List<Text> = [change.fate_text(), "", "{change.at}", shift.sorter, ""]
     out.write_row(tray + figure_cells(change.was) + entry)
   }
 
   for reading in taken {
-    entry: List<Text> = [reading.occasion(), reading.seal, "{reading.at}"]
+    entry: List<Text> = [reading.occasion(), reading.seal, "{reading.at}", shift.sorter, ""]
     sorting = parcels[reading.tray.parcel].sorting
     out.write_row(cells(shift, sorting, reading.tray, reading.weighing) + entry)
   }

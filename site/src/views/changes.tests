@@ -1,13 +1,7 @@
-import test_tabs { BrowserTab, css, role, wait }
-import ./steps { add_parcel, edit_figures, read_tray, rows, sort, start_shift }
+import test_tabs { css, role, wait }
+import ./steps { add_parcel, downloaded, edit_figures, read_tray, rows, sort, start_shift }
 
 with test_tabs
-
-// Returns the download's rows without their header, with each time cut to the minute.
-fn downloaded(tab: BrowserTab) -> List<Text> {
-  tab.click("Download CSV")
-  tab.downloads()[0].text().lines()[1..].map(line => line.cut_last(':').0)
-}
 
 test "a slip that's changed to fit the bench balances, with the change on the record" {
   tab = start_shift()
@@ -25,12 +19,12 @@ test "a slip that's changed to fit the bench balances, with the change on the re
   expect tab.is_visible("Every stone is accounted for")
   expect tab.texts(css(".verdict .slip")) == ["A's slip figures were changed (JWA-1)."]
   expect figures.all(figure => tab.has_text(css("main"), figure))
-  expect rows(tab, ".changes", 5)
-    == ["A | JWA-1 | 10 stones · 10.00 ct | Changed to 9 stones · 9.20 ct | 9:05 AM"]
-  expect downloaded(tab) == [
-    "Naledi,JWA-1,A,Mixed,,9,9.20,0.01,Issued,,",
-    "Naledi,JWA-1,A,,,10,10.00,0.01,Changed to 9 stones · 9.20 ct,,2027-03-01T09:05",
-    "Naledi,JWA-1,A,Mixed,,9,9.20,0.01,First,S1,2027-03-01T09:10",
+  expect rows(tab, ".changes", 6)
+    == ["A | JWA-1 | 10 stones · 10.00 ct | Changed to 9 stones · 9.20 ct | 9:05 AM | Naledi"]
+  expect downloaded(tab)[1..] == [
+    "Naledi,JWA-1,A,Mixed,,9,9.20,0.01,Issued,,,Naledi,",
+    "Naledi,JWA-1,A,,,10,10.00,0.01,Changed to 9 stones · 9.20 ct,,09:05,Naledi,",
+    "Naledi,JWA-1,A,Mixed,,9,9.20,0.01,First,S1,09:10,Naledi,",
   ]
 }
 
@@ -53,16 +47,16 @@ test "figures that are blanked or taken out are listed, and ones that are filled
   read_tray(tab, "A", "10", "10.00", "S1")
 
   expect tab.is_visible("Every stone is accounted for")
-  expect rows(tab, ".changes", 5) == [
-    "A1 | JWA-1 | 4 stones · 4.00 ct | Blanked | 9:00 AM",
-    "A2 | JWA-1 | 6 stones · 6.00 ct | Taken out | 9:01 AM",
-    "B | ORA-2 | 5 stones · 2.50 ct | Taken out | 9:02 AM",
+  expect rows(tab, ".changes", 6) == [
+    "A1 | JWA-1 | 4 stones · 4.00 ct | Blanked | 9:00 AM | Naledi",
+    "A2 | JWA-1 | 6 stones · 6.00 ct | Taken out | 9:01 AM | Naledi",
+    "B | ORA-2 | 5 stones · 2.50 ct | Taken out | 9:02 AM | Naledi",
   ]
   expect tab.texts(css(".slip")) == ["B's slip figures were taken out with their parcel (ORA-2)."]
-  expect downloaded(tab)[1..4] == [
-    "Naledi,JWA-1,A1,,,4,4.00,0.01,Blanked,,2027-03-01T09:00",
-    "Naledi,JWA-1,A2,,,6,6.00,0.01,Taken out,,2027-03-01T09:01",
-    "Naledi,ORA-2,B,,,5,2.50,0.01,Taken out,,2027-03-01T09:02",
+  expect downloaded(tab)[2..5] == [
+    "Naledi,JWA-1,A1,,,4,4.00,0.01,Blanked,,09:00,Naledi,",
+    "Naledi,JWA-1,A2,,,6,6.00,0.01,Taken out,,09:01,Naledi,",
+    "Naledi,ORA-2,B,,,5,2.50,0.01,Taken out,,09:02,Naledi,",
   ]
 }
 
@@ -84,11 +78,11 @@ test "a change of scale is spelled out, and a removed parcel keeps its own refer
   for button in ["Save", "Remove parcel", "Take it out"] { tab.click(button) }
   add_parcel(tab, "ORA-2", "5", "5")
   for button in ["Begin weigh-back", "Stop for a supervisor", "Stop"] { tab.click(button) }
-  expect rows(tab, ".changes", 5) == [
-    "A | JWA-1 | 10 stones · 10.000 ct on a 0.005 ct scale | Changed to 10 stones · 10.000 ct on a 0.001 ct scale | 9:00 AM",
-    "A | JWA-1 | 10 stones · 10.000 ct | Taken out | 9:00 AM",
+  expect rows(tab, ".changes", 6) == [
+    "A | JWA-1 | 10 stones · 10.000 ct on a 0.005 ct scale | Changed to 10 stones · 10.000 ct on a 0.001 ct scale | 9:00 AM | Naledi",
+    "A | JWA-1 | 10 stones · 10.000 ct | Taken out | 9:00 AM | Naledi",
   ]
-  expect downloaded(tab)[2] == "Naledi,JWA-1,A,,,10,10.000,0.001,Taken out,,2027-03-01T09:00"
+  expect downloaded(tab)[3] == "Naledi,JWA-1,A,,,10,10.000,0.001,Taken out,,09:00,Naledi,"
 }
 
 test "every figure that was logged is on the record, however early the weigh-back stops" {

@@ -2,13 +2,14 @@
 import fields
 import locale
 import extra/data_table { column }
-import ../rules/changes { Change }
+import ../rules/shift { Shift }
 import ./log_table { all_rows }
 
-data Row { number: Int, tray: Text, reference: Text, was: Text, now: Text, at: Moment }
+data Row { number: Int, tray: Text, reference: Text, was: Text, now: Text, at: Moment, by: Text }
 pub Row is fields.Fields
 
-fn rows(made: [Change]) -> List<Row> {
+fn rows(shift: Shift) -> List<Row> {
+  made = shift.shown_changes() else []
   List.filled_by(made.size, number => {
     change = made[number]
     Row {
@@ -18,25 +19,28 @@ fn rows(made: [Change]) -> List<Row> {
       was: change.was_text(),
       now: change.fate_text(),
       at: change.at,
+      by: shift.sorter,
     }
   })
 }
 
-pub view ChangesTable(made: [Change]) {
+pub view ChangesTable(shift: Shift) {
   var query = all_rows
+  live made = rows(shift)
   live columns = [
     column("tray", "Tray", sortable: false),
     column("reference", "Parcel", sortable: false),
     column("was", "Was logged as", sortable: false, cell_class: "wrap"),
     column("now", "Change", sortable: false, cell_class: "wrap"),
     column("at", "Time", sortable: false),
+    column("by", "By", sortable: false, cell_class: "wrap"),
   ]
   live table =
-    data_table.table(rows(made), row => "{row.number}", @columns, @query, on.query: @query = value)
+    data_table.table(@made, row => "{row.number}", @columns, @query, on.query: @query = value)
 
   <section class="card stack changes">
     <h2>"Changes to the log"</h2>
-    if made.is_empty() {
+    if @made.is_empty() {
       <p class="muted">"No change was recorded."</p>
     } else {
       <data_table.Table table={@table} label="Changes to the log">

@@ -2,7 +2,7 @@
 import fields
 import locale
 import extra/data_table { column }
-import ../rules/readings { Reading }
+import ../rules/shift { Shift }
 import ./log_table { all_rows }
 
 data Row {
@@ -12,12 +12,14 @@ data Row {
   carats: Text,
   seal: Text,
   at: Moment,
+  by: Text,
   is_final: Bool,
 }
 
 pub Row is fields.Fields
 
-fn rows(taken: [Reading]) -> List<Row> {
+fn rows(shift: Shift) -> List<Row> {
+  taken = shift.shown_readings() else []
   taken.map(reading => Row {
     tray: reading.tray.code(),
     occasion: reading.occasion(),
@@ -25,11 +27,12 @@ fn rows(taken: [Reading]) -> List<Row> {
     carats: reading.weighing.scale.show(reading.weighing.weight),
     seal: reading.seal,
     at: reading.at,
+    by: shift.sorter,
     is_final: not taken.any(other => other.tray == reading.tray and other.round > reading.round),
   })
 }
 
-pub view ReadingsTable(taken: [Reading]) {
+pub view ReadingsTable(shift: Shift) {
   var query = all_rows
   live columns = [
     column("tray", "Tray"),
@@ -38,10 +41,11 @@ pub view ReadingsTable(taken: [Reading]) {
     column("carats", "Carats", sortable: false, numeric: true),
     column("seal", "Seal"),
     column("at", "Time"),
+    column("by", "By", cell_class: "wrap"),
     column("is_final", "Standing", cell_class: "card-top"),
   ]
   live table =
-    data_table.table(rows(taken), row => row.seal, @columns, @query, on.query: @query = value)
+    data_table.table(rows(shift), row => row.seal, @columns, @query, on.query: @query = value)
 
   <section class="card stack readings">
     <h2>"Every reading"</h2>

@@ -29,7 +29,6 @@ table advice(outcome: Outcome, has_other_copy: Bool) -> Str {
 pub view Report(shift: Shift, outcome: Outcome, has_other_copy: Bool) {
   live parcels = shift.figures() else []
   live taken = shift.shown_readings() else []
-  live made = shift.shown_changes() else []
   live comparisons = findings.completed(@parcels, @taken)
   live overfills = audit.overfills_in_log(@parcels)
   live differences = audit.narrowest(@comparisons).map(it => findings.sentence(it, shift.scale))
@@ -39,7 +38,12 @@ pub view Report(shift: Shift, outcome: Outcome, has_other_copy: Bool) {
     <button on.click={download(shift)}><Icon name={icons.download}/>"Download CSV"</button>
     <button class="primary" on.click={Window.print()}><Icon name={icons.printer}/>"Print"</button>
   </ShiftHeading>
-  <Verdict outcome={outcome} has_other_copy={has_other_copy} differences={@differences} slips={findings.slip_changes(@made)}/>
+  <Verdict
+    outcome={outcome}
+    has_other_copy={has_other_copy}
+    differences={@differences}
+    slips={findings.slip_changes(shift.shown_changes() else [])}
+  />
   for number, parcel in @parcels key number {
     <ParcelReport
       shift={shift}
@@ -49,8 +53,8 @@ pub view Report(shift: Shift, outcome: Outcome, has_other_copy: Bool) {
       overfills={@overfills.filter(it => it.parcel == number)}
     />
   }
-  <ChangesTable made={@made}/>
-  <ReadingsTable taken={@taken}/>
+  <ChangesTable shift={shift}/>
+  <ReadingsTable shift={shift}/>
   <div class="signatures"><p>"Sorter's signature"</p><p>"Supervisor's signature"</p></div>
 }
 

@@ -1,5 +1,5 @@
 import test_tabs { BrowserTab, css, open_tab, wait }
-import ./steps { add_parcel, read_tray, rows, sort, start_shift, weighing_back }
+import ./steps { add_parcel, downloaded, read_tray, rows, sort, start_shift, weighing_back }
 
 with test_tabs
 
@@ -76,29 +76,32 @@ test "trays that a stopped shift didn't reach aren't reported as missing stones"
 test "a recheck is listed after the first reading, which stays" {
   tab = referred_shift()
   tab.reload()
-  expect rows(tab, ".readings", 7) == [
-    "A2 | First | 37 | 28.65 | S1 | 9:00 AM | Final",
-    "A3 | First | 19 | 19.66 | S2 | 9:00 AM | Rechecked",
-    "A4 | First | 26 | 21.12 | S3 | 9:00 AM | Rechecked",
-    "A3 | Recheck 1 | 19 | 19.65 | S4 | 9:00 AM | Final",
-    "A4 | Recheck 1 | 26 | 21.12 | S5 | 9:00 AM | Final",
+  expect rows(tab, ".readings", 8) == [
+    "A2 | First | 37 | 28.65 | S1 | 9:00 AM | Naledi | Final",
+    "A3 | First | 19 | 19.66 | S2 | 9:00 AM | Naledi | Rechecked",
+    "A4 | First | 26 | 21.12 | S3 | 9:00 AM | Naledi | Rechecked",
+    "A3 | Recheck 1 | 19 | 19.65 | S4 | 9:00 AM | Naledi | Final",
+    "A4 | Recheck 1 | 26 | 21.12 | S5 | 9:00 AM | Naledi | Final",
   ]
 }
 
 test "the download has the log and every reading" {
   tab = referred_shift()
-  tab.click("Download CSV")
+  lines = downloaded(tab)
   [file] = tab.downloads() else panic("there's one download")
   expect file.name == "weigh-back-2027-03-01.csv"
-  expect file.text().lines()[1..].map(line => line.cut_last(',').0) == [
-    "Naledi,JWA-1,A,Mixed,,83,69.83,0.01,Issued,",
-    "Naledi,JWA-1,A1,Mixed,A,46,41.19,0.01,Logged,",
-    "Naledi,JWA-1,A2,Mixed,A,37,28.64,0.01,Logged,",
-    "Naledi,JWA-1,A2,Mixed,A,37,28.65,0.01,First,S1",
-    "Naledi,JWA-1,A3,Mixed,A1,19,19.66,0.01,First,S2",
-    "Naledi,JWA-1,A4,Mixed,A1,26,21.12,0.01,First,S3",
-    "Naledi,JWA-1,A3,Mixed,A1,19,19.65,0.01,Recheck 1,S4",
-    "Naledi,JWA-1,A4,Mixed,A1,26,21.12,0.01,Recheck 1,S5",
+  expect lines[0].ends_with(
+    "Sorter,Parcel,Tray,Color and size,From,Stones,Carats,Scale step,Entry,Seal,Time,By,Note"
+  )
+  expect lines[1..] == [
+    "Naledi,JWA-1,A,Mixed,,83,69.83,0.01,Issued,,,Naledi,",
+    "Naledi,JWA-1,A1,Mixed,A,46,41.19,0.01,Logged,,,Naledi,",
+    "Naledi,JWA-1,A2,Mixed,A,37,28.64,0.01,Logged,,,Naledi,",
+    "Naledi,JWA-1,A2,Mixed,A,37,28.65,0.01,First,S1,09:00,Naledi,",
+    "Naledi,JWA-1,A3,Mixed,A1,19,19.66,0.01,First,S2,09:00,Naledi,",
+    "Naledi,JWA-1,A4,Mixed,A1,26,21.12,0.01,First,S3,09:00,Naledi,",
+    "Naledi,JWA-1,A3,Mixed,A1,19,19.65,0.01,Recheck 1,S4,09:00,Naledi,",
+    "Naledi,JWA-1,A4,Mixed,A1,26,21.12,0.01,Recheck 1,S5,09:00,Naledi,",
   ]
 }
 
@@ -151,10 +154,10 @@ fn weighed_back_as(weights: [Str]) -> BrowserTab {
 
 test "all three readings are on record with their times, and only the third is final" {
   tab = weighed_back_as(["9.50", "9.80", "10"])
-  expect rows(tab, ".readings", 7) == [
-    "A | First | 10 | 9.50 | S0 | 9:05 AM | Rechecked",
-    "A | Recheck 1 | 10 | 9.80 | S1 | 9:10 AM | Rechecked",
-    "A | Recheck 2 | 10 | 10.00 | S2 | 9:15 AM | Final",
+  expect rows(tab, ".readings", 8) == [
+    "A | First | 10 | 9.50 | S0 | 9:05 AM | Naledi | Rechecked",
+    "A | Recheck 1 | 10 | 9.80 | S1 | 9:10 AM | Naledi | Rechecked",
+    "A | Recheck 2 | 10 | 10.00 | S2 | 9:15 AM | Naledi | Final",
   ]
   tab.click("Download CSV")
   expect tab.downloads()[0].text().contains("9.80,0.01,Recheck 1,S1,2027-03-01T09:10:")
@@ -183,10 +186,9 @@ test "the download letters each parcel's log, and keeps the zeros at the start o
   tab.click("Begin weigh-back")
   read_tray(tab, "A", "10", "10", "00417")
   read_tray(tab, "B", "5", "5", "S2")
-  tab.click("Download CSV")
-  expect tab.downloads()[0].text().lines()[2..4].map(line => line.cut_last(',').0) == [
-    "Naledi,ORA-2,B,Mixed,,5,5.00,0.01,Issued,",
-    `"Naledi","JWA-1","A","Mixed","","10","10.00","0.01","First","'00417"`,
+  expect downloaded(tab)[2..4] == [
+    "Naledi,ORA-2,B,Mixed,,5,5.00,0.01,Issued,,,Naledi,",
+    `"Naledi","JWA-1","A","Mixed","","10","10.00","0.01","First","'00417","09:00","Naledi",""`,
   ]
 }
 
@@ -230,9 +232,7 @@ test "a name, a reference and a seal go on the record whole, however long" {
   add_parcel(tab, text, "10", "10")
   tab.click("Begin weigh-back")
   read_tray(tab, "A", "10", "10", text)
-  tab.click("Download CSV")
-  expect tab.downloads()[0].text().lines()[2].cut_last(',').0
-    == "{text},{text},A,Mixed,,10,10.00,0.01,First,{text}"
+  expect downloaded(tab)[2] == "{text},{text},A,Mixed,,10,10.00,0.01,First,{text},09:00,{text},"
 }
 
 const unchecked_note =

@@ -74,3 +74,13 @@ pub fn read_tray(tab: BrowserTab, code: Str, stones: Str, carats: Str, seal: Str
 
 // A save is stored under the name that its address gives.
 pub fn storage_key(address: Str) -> Text { address.replace("/?shift=", "shifts/") }
+
+// Returns the download's lines, with each time cut to its hour and minute.
+pub fn downloaded(tab: BrowserTab) -> List<Text> {
+  tab.click("Download CSV")
+  file = tab.downloads().last() else panic("there's a download")
+  file.text().lines().map(line => {
+    (before, some(time)) = line.cut_text("2027-03-01T") else return "{line}"
+    "{before}{time.first_bytes(5)}{time.cut('Z').1 else panic("a time is in UTC")}"
+  })
+}
