@@ -55,11 +55,11 @@ view ShiftScreen(saved: Saved) {
   }
   match saved.shift.stage {
     :sorting => <SortingLog address={@address} shift={saved.shift}/>
-    :weighing => <WeighBack address={@address} shift={saved.shift} drill={saved.drill}/>
-    :closed(outcome) => <Report
+    :weighing | :handed_over | :counting(_) => <WeighBack
+      address={@address}
       shift={saved.shift}
-      outcome={outcome}
-      has_other_copy={@has_other_copy}
+      drill={saved.drill}
     />
+    :closed(_) | :unsigned => <Report shift={saved.shift} has_other_copy={@has_other_copy}/>
   }
 }

@@ -55,7 +55,8 @@ test "one that has a reading can't be, even if the question was already open" {
 test "nor can one that was stopped before its first reading" {
   tab = weighing_back()
   for button in ["Stop for a supervisor", "Stop", "All shifts"] { tab.click(button) }
-  expect tab.texts(css(".list .badge")) == ["Stopped"] and not tab.is_visible("Discard")
+  expect tab.texts(css(".list .badge")) == ["Waiting for a supervisor"]
+    and not tab.is_visible("Discard")
 }
 
 test "a practice shift can be, even with a reading" {
@@ -67,14 +68,25 @@ test "a practice shift can be, even with a reading" {
   expect tab.count(css(".list li")) == 0
 }
 
-test "an open shift is offered first, until it's closed" {
+test "a shift that has balanced isn't offered as open" {
+  tab = weighing_back()
+  read_tray(tab, "A2", "37", "28.64", "S1")
+  read_tray(tab, "A3", "20", "20.00", "S2")
+  read_tray(tab, "A4", "26", "21.19", "S3")
+  tab.click("All shifts")
+  expect not tab.is_visible("Continue") and tab.texts(css(".list .badge")) == ["Balanced"]
+}
+
+test "an open shift is offered first, and so is one that waits for a supervisor" {
   tab = weighing_back()
   tab.click("All shifts")
   tab.click("Continue")
   tab.click("Stop for a supervisor")
   tab.click("Stop")
   tab.click("All shifts")
-  expect not tab.is_visible("Continue") and tab.texts(css(".list .badge")) == ["Stopped"]
+  expect tab.is_visible("Naledi's shift is waiting for a supervisor.")
+  tab.click("Continue")
+  expect tab.is_visible("Hand-over")
 }
 
 test "the newest shift is listed first" {

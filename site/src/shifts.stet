@@ -7,8 +7,8 @@ import widgets/toasts
 import ./rules/copies { Saved, shift_id }
 import ./rules/parcel { Parcel }
 import ./rules/practice { Drill }
-import ./rules/readings { Reading, TrayId }
-import ./rules/shift { LogEntry, Refusal, Shift }
+import ./rules/readings { Reader, Reading, TrayId }
+import ./rules/shift { LogEntry, Refusal, Shift, Supervisor }
 import ./rules/weighing { Scale, Weighing }
 
 live store = storage.records<Saved>("shifts", shows_notice: false)
@@ -91,8 +91,8 @@ pub fn log(address: Str, number: Int, seen: Parcel, entry: LogEntry) {
   })
 }
 
-pub fn record(address: Str, tray: TrayId, round: Int, weighing: Weighing, seal: Str) {
-  reading = Reading { tray, round, weighing, seal, at: Clock.now() }
+pub fn record(address: Str, tray: TrayId, round: Int, by: Reader, weighing: Weighing, seal: Str) {
+  reading = Reading { tray, round, weighing, seal, at: Clock.now(), by }
   change(address, shift => shift.record(reading))
 }
 
@@ -107,7 +107,7 @@ pub fn return_to_sorting(address: Str) {
 pub action ask_to_stop(address: Text) {
   skip if running
 
-  detail = "This is for a broken seal, a faulty scale or a tray that isn't in the log. The shift ends without balancing, and can't be resumed."
+  detail = "This is for a broken seal, a faulty scale or a tray that isn't in the log. The shift is handed over without balancing, and you can't resume it."
   if await dialog.confirm(
     "Stop the weigh-back?",
     detail: detail,
@@ -119,11 +119,29 @@ pub action ask_to_stop(address: Text) {
   }
 }
 
+pub fn take_over(address: Str, supervisor: Supervisor, added: [TrayId]) {
+  change(address, shift => shift.take_over(supervisor, added))
+}
+
+pub action ask_to_break_off(address: Text, round: Int) {
+  skip if running
+
+  detail = "The trays that you've sealed keep their readings. The record will show, so no later count can be blind."
+  if await dialog.confirm(
+    "Break off the count?",
+    detail: detail,
+    accept: "Break off",
+    decline: "Carry on",
+  ) {
+    change_or_explain(address, shift => shift.break_off(round))
+  }
+}
+
 // Discarding a real shift would erase its readings, so that's only offered while no copy has one.
 pub fn can_discard(id: Str) -> Bool {
   copies_of(id).all(
     it => it.drill is not none
-      or (it.shift.sealings().is_empty() and it.shift.stage is not :closed(_))
+      or (it.shift.sealings().is_empty() and it.shift.stage is :sorting | :weighing)
   )
 }
 

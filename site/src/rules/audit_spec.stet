@@ -102,7 +102,9 @@ pub spec fn is_held_in_doubt(parcels: [Parcel], id: TrayId, readings: [Reading])
 }
 
 pub spec fn is_fully_read(number: Int, branch: Branch, readings: [Reading]) -> Bool {
-  every tray in branch.on_bench { latest(readings, TrayId { parcel: number, tray }) is not none }
+  every tray in branch.on_bench {
+    latest(readings, TrayId { parcel: number, tray }) is not none
+  }
 }
 
 // It doesn't matter how often the tray has been read.

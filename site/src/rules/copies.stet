@@ -40,7 +40,7 @@ fn Saved.follows(self, other: Saved) -> Bool {
 
 // Of two saves that say the same, this picks the same one in every tab.
 fn Saved.progress(self) -> (Int, Bool, Int, Text) {
-  (@shift.sealings().size, @shift.stage is :closed(_), @saves.size, @address())
+  (@shift.sealings().size, @shift.stage is not (:sorting | :weighing), @saves.size, @address())
 }
 
 fn Saved.hides(self, other: Saved) -> Bool {

@@ -1,6 +1,6 @@
 import ./helpers { logged, unlogged, weighed }
 import ./readings { Reading, TrayId }
-import ./shift { Refusal }
+import ./shift { Refusal, Supervisor }
 
 type Step = split | undo | mend | blank | begin | reopen_log | seal | stop
 
@@ -56,9 +56,14 @@ fn play(moves: [Move], is_first_version: Bool) -> (List<Saved>, List<Int>) {
   (distinct(stored.values()), counts)
 }
 
-// Returns the counts on a shift's record, after stopping its weigh-back if that's open.
+// Returns the counts on a shift's record, after cutting short whatever hides that.
 fn counts_on_record(take shift: Shift) -> List<Int> {
   if shift.stage == :weighing { shift.stop() }
+  if shift.stage == :handed_over {
+    shift.take_over(Supervisor { name: "Floor Two", scale: :hundredths }, [])
+  }
+
+  if shift.stage is :counting(_) { shift.break_off(shift.round) }
   parcel = shift.figures()?.first() else panic("the parcel shows")
   standing = parcel.sorting.positions().filter_map(tray => parcel.logged(tray))
   changed = (shift.shown_changes() else []).map(it => it.was)

@@ -74,7 +74,7 @@ pub fn overfill_sentence(overfill: Comparison, scale: Scale) -> Text {
   "{filled} was logged with {extra.join(" and ")} more than there was in {sources}."
 }
 
-pub fn sentence(comparison: Comparison, scale: Scale) -> Text {
+fn sentence(comparison: Comparison, scale: Scale) -> Text {
   when = if comparison.branch.on_bench.is_empty() {
     "as it was logged"
   } else {
@@ -82,6 +82,11 @@ pub fn sentence(comparison: Comparison, scale: Scale) -> Text {
   }
 
   "{comparison.text()} was {fault(comparison.balance, scale)} {when}."
+}
+
+pub fn differences(comparisons: [Comparison], overfills: [Comparison], scale: Scale) -> List<Text> {
+  audit.narrowest(comparisons).map(it => sentence(it, scale))
+    + overfills.map(it => overfill_sentence(it, scale))
 }
 
 // A slip can also be changed by removing its parcel and adding it again, so a removal counts.

@@ -10,7 +10,7 @@ const header: List<Text> = [
   "Seal", "Time", "By", "Note",
 ]
 
-// Returns none during the weigh-back, when the figures are hidden.
+// Returns none while the figures are hidden.
 pub fn to_csv(shift: Shift) -> Text? {
   parcels = try shift.figures()
   taken = try shift.shown_readings()
@@ -37,7 +37,13 @@ pub fn to_csv(shift: Shift) -> Text? {
   }
 
   for reading in taken {
-    entry: List<Text> = [reading.occasion(), reading.seal, "{reading.at}", shift.sorter, ""]
+    entry: List<Text> = [
+      reading.occasion(),
+      reading.seal,
+      "{reading.at}",
+      shift.name_of(reading.by),
+      "",
+    ]
     sorting = parcels[reading.tray.parcel].sorting
     out.write_row(cells(shift, sorting, reading.tray, reading.weighing) + entry)
   }

@@ -1,22 +1,38 @@
-// What the sorter finds in each tray at the end of the shift.
+// What the sorter, or a supervisor, finds in each tray at the end of the shift.
 import ./audit_spec
 import ./balance { Balance }
 import ./weighing { Weighing }
 
-// Two readings that differ need a third to decide between them. Any more would let someone find
+// Two readings that differ need a third to decide between them. Any more would let a sorter find
 // the expected figures by trying.
 pub const most_readings = 3
 
 pub data TrayId { parcel: Int, tray: Int }
 
-// Round 0 is the first weigh-back, and each later round is a recheck.
-pub data Reading { tray: TrayId, round: Int, weighing: Weighing, seal: Text, at: Moment }
+// A supervisor's count is blind until the record has been shown.
+pub type Sight = blind | not_blind
+pub type Reader = sorter | supervisor(Sight)
+
+// Round 0 is the first weigh-back, and each later round is a recheck or a supervisor's count.
+pub data Reading {
+  tray: TrayId,
+  round: Int,
+  weighing: Weighing,
+  seal: Text,
+  at: Moment,
+  by: Reader = :sorter,
+}
 
 // A reading without its figures, which can be shown to someone who mustn't see those.
 pub data Sealing { tray: TrayId, round: Int, seal: Text }
 
 pub fn Reading.occasion(self) -> Text {
-  if @round == 0 { "First" } else { "Recheck {@round}" }
+  match @by {
+    :sorter if @round == 0 => "First"
+    :sorter => "Recheck {@round}"
+    :supervisor(:blind) => "Blind count"
+    :supervisor(:not_blind) => "Recount (not blind)"
+  }
 }
 
 // Parcels are lettered A to Z, and then AA, AB and so on.
@@ -37,6 +53,8 @@ pub fn codes(parcel: Int, trays: [Int]) -> Text {
 pub fn of_tray(readings: [Reading], tray: TrayId) -> List<Reading> {
   readings.filter(reading => reading.tray == tray)
 }
+
+pub fn by_sorter(readings: [Reading]) -> List<Reading> { readings.filter(it => it.by == :sorter) }
 
 // Returns the weighing that's compared with the log. Earlier ones are only kept on record.
 pub fn latest(readings: [Reading], tray: TrayId) -> Weighing? {

@@ -1,15 +1,27 @@
-// One sorter's shift, from the first parcel to the verdict.
+// One sorter's shift, from the first parcel to the verdict. A supervisor's steps are in
+// settling.stet.
 import json { Json }
+import unicode
 import ./audit
-import ./audit_spec { is_on_bench, is_suspected, needs_recheck, shift_balances }
+import ./audit_spec {
+  is_held_in_doubt, is_on_bench, is_suspected, needs_blind_count, needs_recheck, shift_balances,
+}
 import ./changes { Change, loses_no_figures }
 import ./parcel { NewTray, Parcel, has_tray }
-import ./readings { Reading, Sealing, TrayId, most_readings }
+import ./readings { Reader, Reading, Sealing, Sight, TrayId, by_sorter, most_readings }
 import ./sorting { Sorting }
 import ./weighing { Scale, Weighing }
 
+part settling
+
+// Only a shift that was saved before there were hand-overs is closed as referred or stopped.
 pub type Outcome = balanced | referred | stopped
-pub type Stage = sorting | weighing | closed(Outcome)
+
+pub type Stage = sorting | weighing | closed(Outcome) | handed_over | counting(Sight) | unsigned
+
+pub fn Stage.hides_figures(self) -> Bool { self is :weighing | :handed_over | :counting(_) }
+
+spec fn Stage.is_blind(self) -> Bool { self is :weighing | :handed_over | :counting(:blind) }
 
 pub type LogEntry =
   | issue(reference: Text, weighing: Weighing)
@@ -24,6 +36,8 @@ pub table Refusal | message: Str {
   slip_needed     | "The slip's figures can't be left blank."
   no_seal         | "Enter the number that's printed on the seal."
   seal_used       | "That seal has been used already in this shift. Take a new one."
+  no_name         | "Enter your name, which goes on the record."
+  sorters_name    | "That's the sorter's name. Someone else has to settle this shift."
 }
 
 pub type Shift {
@@ -40,6 +54,9 @@ pub type Shift {
   pub readonly due: List<TrayId> = [],
   // These are oldest first, and a view can only get them from `shown_changes`.
   changes: List<Change> = [],
+  // This has figures too, so a view can only get it from `shown_hand_over`.
+  hand_over: HandOver? = none,
+  pub readonly supervisor: Supervisor? = none,
 }
   // There's no way back to the log once a tray has been read.
   claim if @stage == :sorting { @readings.size == 0 }
@@ -48,12 +65,19 @@ pub type Shift {
   claim every tray in @due { can_be_read(@parcels, tray) }
   claim every reading in @readings { can_be_read(@parcels, reading.tray) }
   claim every tray in @suspected { has_tray(@parcels, tray) }
-  // No tray is read more than three times.
+  // A supervisor's work comes after a hand-over, and has their name.
+  claim (@hand_over is none) == (@stage is :sorting | :weighing | :closed(_))
+  claim (@supervisor is none) == (@hand_over is none or @stage == :handed_over)
+  claim every reading in @readings { reading.by == :sorter or @supervisor is not none }
+  claim if @stage is :counting(_) { @due.size > 0 }
+  // The sorter reads no tray more than three times.
   // allow(slow-guard): One person reads only so many trays in a shift.
-  claim every tray in @due { @readings.count(it => it.tray == tray) < most_readings }
+  claim every tray in @due {
+    @hand_over is not none or @readings.count(it => it.tray == tray) < most_readings
+  }
   // allow(slow-guard): The same goes for this one.
   claim every reading in @readings {
-    @readings.count(it => it.tray == reading.tray) <= most_readings
+    @readings.count(it => it.tray == reading.tray and it.by == :sorter) <= most_readings
   }
   // Readings are only ever added.
   claim every method { keeps_readings(old self, self) }
@@ -76,9 +100,30 @@ pub type Shift {
   }
   // Nobody is referred to a supervisor if their shift balances, or while a recheck is still owed.
   claim every method {
-    if @stage == :closed(:referred) and (old self).stage != @stage {
+    if @cause() == :referred and (old self).cause() is none {
       is_past_rechecking(@parcels, @readings)
     }
+  }
+  // A shift that doesn't balance is no dead end.
+  claim every method {
+    if @stage is :closed(outcome) and (old self).stage != @stage { outcome == :balanced }
+  }
+  // The sorter's verdict, and the log and readings behind it, stay as they were at the hand-over.
+  claim every method {
+    if (old self).hand_over is not none {
+      identical(@hand_over, (old self).hand_over)
+        and by_sorter(@readings) == by_sorter((old self).readings)
+    }
+  }
+  // After the first seal, figures come back only if the sorter balances or the blind count is over.
+  claim every method {
+    if (old self).stage.hides_figures() and not @stage.hides_figures() and @readings.size > 0 {
+      @stage == :closed(:balanced) or (@stage == :unsigned and @supervisor is not none)
+    }
+  }
+  // Once they've shown, there's no way back to a blind count.
+  claim every method {
+    if @stage.is_blind() { (old self).stage.is_blind() or (old self).stage == :sorting }
   }
 
 pub Shift is Json
@@ -113,7 +158,7 @@ spec fn is_past_rechecking(parcels: [Parcel], taken: [Reading]) -> Bool {
 // A round ends with a verdict, or else the next one begins with the trays that need a recheck.
 spec fn Shift.has_ended_round(self, round: Int) -> Bool {
   if shift_balances(@parcels, @readings) { return @stage == :closed(:balanced) }
-  if is_past_rechecking(@parcels, @readings) { return @stage == :closed(:referred) }
+  if is_past_rechecking(@parcels, @readings) { return @is_handed_over(:referred) }
   @stage == :weighing and @round == round + 1 and every id: TrayId {
     @due.has(id) == needs_recheck(@parcels, id, @readings)
       and @suspected.has(id) == is_suspected(@parcels, id, @readings)
@@ -124,26 +169,27 @@ pub fn Shift.new(sorter: Str, scale: Scale, started: Moment) -> Shift {
   Shift { sorter, scale, started }
 }
 
-// Returns the parcels with their logged figures, which are hidden for all of the weigh-back.
+// Returns the parcels with their logged figures, which are hidden for all of the weigh-back, the
+// hand-over and a supervisor's counts.
 pub fn Shift.figures(self) -> List<Parcel>? {
-  claim (result is none) == (@stage == :weighing)
+  claim (result is none) == (@stage is :weighing | :handed_over | :counting(_))
   claim if result is some(shown) { identical(shown, @parcels) }
 
-  if @stage == :weighing { none } else { @parcels }
+  if @stage.hides_figures() { none } else { @parcels }
 }
 
-// The readings are hidden for all of the weigh-back too.
+// The readings are hidden then too.
 pub fn Shift.shown_readings(self) -> List<Reading>? {
-  claim if @stage == :weighing { result is none } else { result == @readings }
+  claim if @figures() is none { result is none } else { result == @readings }
 
-  if @stage == :weighing { none } else { @readings }
+  if @stage.hides_figures() { none } else { @readings }
 }
 
 // So are the figures that were changed.
 pub fn Shift.shown_changes(self) -> List<Change>? {
-  claim if @stage == :weighing { result is none } else { result == @changes }
+  claim if @figures() is none { result is none } else { result == @changes }
 
-  if @stage == :weighing { none } else { @changes }
+  if @stage.hides_figures() { none } else { @changes }
 }
 
 pub fn Shift.sortings(self) -> List<Sorting> { @parcels.map(parcel => parcel.sorting) }
@@ -159,7 +205,7 @@ pub fn Shift.has_readings_of(self, other: Shift) -> Bool {
 }
 
 pub fn Shift.has_log_and_verdict_of(self, other: Shift) -> Bool {
-  if other.stage is :closed(_) {
+  if other.stage is not (:sorting | :weighing) {
     self == other
   } else {
     @parcels == other.parcels and @changes == other.changes
@@ -267,40 +313,67 @@ pub fn Shift.return_to_sorting(edit self) {
 // Ends the weigh-back early, for something that only a supervisor can settle.
 pub fn Shift.stop(edit self) {
   claim succeeds == (old @stage == :weighing)
-  claim if succeeds { @stage == :closed(:stopped) }
+  claim if succeeds { @is_handed_over(:stopped) }
 
   if @stage != :weighing { fail Refusal.out_of_date }
-  @stage = :closed(:stopped)
+  @wait_for_supervisor(:stopped)
+}
+
+// Returns whose readings are being taken.
+pub fn Shift.reader(self) -> Reader? {
+  match @stage {
+    :weighing => :sorter
+    :counting(sight) => :supervisor(sight)
+    else => none
+  }
+}
+
+// Returns the scale that they're taken on.
+pub fn Shift.scale_in_use(self) -> Scale { @supervisor?.scale else @scale }
+
+pub fn Shift.name_of(self, reader: Reader) -> Text {
+  if reader == :sorter { @sorter } else { @supervisors_name() }
 }
 
 // Nothing is compared until a round's last tray, so no single reading gets an answer.
 pub fn Shift.record(edit self, reading: Reading) {
-  spec is_due =
-    old @stage == :weighing and reading.round == old @round and (old @due).has(reading.tray)
+  spec is_in_turn = match reading.by {
+    :sorter => old @stage == :weighing
+    :supervisor(sight) =>
+      old @stage == :counting(sight) and old @supervisor?.scale == reading.weighing.scale
+  }
+
+  spec is_due = is_in_turn and reading.round == old @round and (old @due).has(reading.tray)
   spec is_new_seal = not reading.seal.is_empty()
     and every it in old @readings { it.seal != reading.seal }
   claim succeeds == (is_due and is_new_seal)
   claim if fails { identical(self, old self) } else { @readings == old @readings + [reading] }
 
   spec still_due = (old @due).filter(tray => tray != reading.tray)
-  claim if succeeds and still_due.is_empty() { @has_ended_round(old @round) }
+  claim if succeeds and still_due.is_empty() {
+    if reading.by == :sorter { @has_ended_round(old @round) } else { @stage == :unsigned }
+  }
+
   claim if succeeds and not still_due.is_empty() {
-    @stage == :weighing
+    @stage == old @stage
       and @round == old @round
       and @suspected == old @suspected
       and @due == still_due
   }
 
-  if @stage != :weighing or reading.round != @round or not @due.has(reading.tray) {
+  if @reader() != reading.by or reading.round != @round or not @due.has(reading.tray) {
     fail Refusal.out_of_date
   }
+
+  if @supervisor is some(it) and it.scale != reading.weighing.scale { fail Refusal.out_of_date }
 
   if reading.seal.is_empty() { fail Refusal.no_seal }
   if @readings.any(it => it.seal == reading.seal) { fail Refusal.seal_used }
 
   @readings.push(reading)
   @due.retain(tray => tray != reading.tray)
-  if @due.is_empty() { @end_round() }
+  if not @due.is_empty() { return }
+  if @stage == :weighing { @end_round() } else { (@stage, @suspected) = (:unsigned, []) }
 }
 
 fn Shift.end_round(edit self) {
@@ -313,13 +386,14 @@ fn Shift.end_round(edit self) {
   }
 
   recheck = audit.plan_recheck(@parcels, @readings)
+  if recheck.due.is_empty() { return @wait_for_supervisor(:referred) }
   prove every id in recheck.suspected { has_tray(@parcels, id) } by {
     suspected_tray_exists(@parcels, id, @readings)
   }
 
   @suspected = recheck.suspected
   @due = recheck.due
-  if @due.is_empty() { @stage = :closed(:referred) } else { @round += 1 }
+  @round += 1
 }
 
 proof fn suspected_tray_exists(parcels: [Parcel], id: TrayId, taken: [Reading]) {

@@ -48,7 +48,7 @@ test "a difference that a recheck confirms is referred" {
   var shift = weighing_back()
   shift.find(2, 6, 6)
   for _ in 0..2 { shift.find(1, 3, 3) }
-  expect shift.stage == :closed(:referred)
+  expect shift.stage == :handed_over and shift.cause() == :referred
 }
 
 test "two weights that differ get a third reading, though the counts are the same" {
@@ -66,14 +66,14 @@ test "two weights that differ only by rounding don't" {
   shift.find(2, 6, 6)
   shift.find(1, 4, 3.5)
   shift.find(1, 4, each(3.49, 3.51))
-  expect shift.stage == :closed(:referred)
+  expect shift.stage == :handed_over and shift.cause() == :referred
 }
 
 test "guessing ends after three readings" {
   var shift = weighing_back()
   shift.find(2, 6, 6)
   for guess in 1..=3 { shift.find(1, guess, 4) }
-  expect shift.stage == :closed(:referred)
+  expect shift.stage == :handed_over and shift.cause() == :referred
   expect shift.find(1, 4, 4) fails Refusal.out_of_date
 }
 

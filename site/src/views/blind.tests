@@ -113,3 +113,22 @@ test "no screen of a weigh-back depends on the log's figures or an earlier readi
   pair.answer("S6", "S6")
   for tab in [pair.short, pair.heavy] { expect tab.is_visible("Every stone is accounted for") }
 }
+
+test "nor does the hand-over, or any screen of the supervisor's blind count" {
+  set_time_limit(120s)
+  pair = Pair()
+  pair.click("Begin weigh-back")
+  pair.read_tray(("36", "28.64"), ("9", "7.94"), "S1")
+  pair.read_tray(("20", "20.07"), ("140", "94.20"), "S2")
+  for button in ["Stop for a supervisor", "Stop", "All shifts", "Continue"] { pair.click(button) }
+  for tab in [pair.short, pair.heavy] { tab.type("Supervisor's name", "Floor Two") }
+  pair.click("Begin the blind count")
+
+  // One sorter's tray agrees now, and the other's doesn't.
+  pair.read_tray(("37", "28.64"), ("9", "7.94"), "S3")
+  for tab in [pair.short, pair.heavy] { tab.reload() }
+  pair.expect_alike()
+  pair.weigh_and_count(("26", "21.12"), ("3", "4.30"))
+  pair.answer("S4", "S4")
+  expect look(pair.short) != look(pair.heavy)
+}

@@ -1,5 +1,7 @@
 import test_tabs { css, role, wait }
-import ./steps { add_parcel, downloaded, edit_figures, read_tray, rows, sort, start_shift }
+import ./steps {
+  add_parcel, downloaded, edit_figures, read_tray, rows, skip_to_record, sort, start_shift, stop,
+}
 
 with test_tabs
 
@@ -78,6 +80,7 @@ test "a change of scale is spelled out, and a removed parcel keeps its own refer
   for button in ["Save", "Remove parcel", "Take it out"] { tab.click(button) }
   add_parcel(tab, "ORA-2", "5", "5")
   for button in ["Begin weigh-back", "Stop for a supervisor", "Stop"] { tab.click(button) }
+  skip_to_record(tab)
   expect rows(tab, ".changes", 6) == [
     "A | JWA-1 | 10 stones · 10.000 ct on a 0.005 ct scale | Changed to 10 stones · 10.000 ct on a 0.001 ct scale | 9:00 AM | Naledi",
     "A | JWA-1 | 10 stones · 10.000 ct | Taken out | 9:00 AM | Naledi",
@@ -93,7 +96,8 @@ test "every figure that was logged is on the record, however early the weigh-bac
   add_parcel(tab, "ORA-2", "5", "5")
   tab.click("Begin weigh-back")
   for code in ["A1", "A2", "A3"][..each(0..=3)] { read_tray(tab, code, "1", "1", code) }
-  for button in ["Stop for a supervisor", "Stop"] { tab.click(button) }
+  stop(tab)
+  skip_to_record(tab)
   for count in [30, 11, 7, 13, 12, 5] {
     expect tab.has_text(css("main"), "{count} stones · {count}.00 ct")
   }

@@ -1,6 +1,8 @@
 // A tab whose saves have failed holds work that other tabs haven't seen, and may not see theirs.
 import test_tabs { BrowserTab, css, open_tab }
-import ./steps { add_parcel, answer, read_tray, sorted_shift, storage_key, weighing_back }
+import ./steps {
+  add_parcel, answer, read_tray, skip_to_record, sorted_shift, stop, storage_key, weighing_back,
+}
 
 with test_tabs
 
@@ -15,13 +17,11 @@ fn listed(tab: BrowserTab) -> List<Text> {
   })
 }
 
-// Returns the seals on the record at an address, after stopping its weigh-back if that's open.
+// Returns the seals on the record at an address, after cutting short whatever hides that.
 fn seals_at(tab: BrowserTab, address: Str) -> List<Text> {
   tab.visit(address)
-  if tab.is_visible("Stop for a supervisor") {
-    for button in ["Stop for a supervisor", "Stop"] { tab.click(button) }
-  }
-
+  if tab.is_visible("Stop for a supervisor") { stop(tab) }
+  if tab.is_visible("Hand-over") { skip_to_record(tab) }
   tab.texts(css(".readings tbody td:nth-child(5)"))
 }
 

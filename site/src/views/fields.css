@@ -7,3 +7,8 @@
   width: 40rem;
   max-width: calc(100vw - 1.5rem);
 }
+
+.trays {
+  display: grid;
+  gap: 0.375rem;
+}

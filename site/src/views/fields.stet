@@ -1,5 +1,7 @@
 // Fields that several forms share.
+import widgets/combobox { MultiSelect, Option }
 import widgets/dialog
+import ../rules/readings { TrayId }
 import ../rules/weighing { Scale, Typed }
 
 pub view ScaleField(label: Str, edit scale: Scale) {
@@ -11,6 +13,26 @@ pub view ScaleField(label: Str, edit scale: Scale) {
       }
     </select>
   </label>
+}
+
+fn option(tray: TrayId) -> Option { Option { value: tray.code(), label: tray.code() } }
+
+pub view TraysField(label: Str, offered: [TrayId], edit chosen: List<TrayId>) {
+  var search = ""
+  live matches = offered.filter(tray => tray.code().starts_with(@search.trim().upper_ascii()))
+
+  <div class="trays">
+    <label for="trays">{label}</label>
+    <MultiSelect
+      id="trays"
+      placeholder="Pick or type a tray's code"
+      chosen={@chosen.map(option)}
+      options={@matches.map(option)}
+      no_options="There's no other tray to pick."
+      on.search={@search = value}
+      on.change={@chosen = offered.filter(tray => value.has(option(tray)))}
+    />
+  </div>
 }
 
 pub view Problem(message: Text?) {

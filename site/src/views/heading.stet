@@ -9,6 +9,11 @@ pub view ShiftHeading(title: Str, shift: Shift, children: view()) {
       <p>
         "{shift.sorter} · {locale.date_time(shift.started)} · scale reads to {shift.scale.show(shift.scale.step)} ct"
       </p>
+      if shift.supervisor is some(supervisor) {
+        <p>
+          "Supervisor {supervisor.name} · scale reads to {supervisor.scale.show(supervisor.scale.step)} ct"
+        </p>
+      }
     </hgroup>
     <div class="row buttons">children()</div>
   </header>

@@ -9,12 +9,18 @@ import ../shifts
 import ./fields { Problem, ScaleField }
 import ./scene { Props, Scene }
 
+table unfinished(stage: Stage) -> Str? {
+  :sorting or :weighing     => "still open"
+  :handed_over              => "waiting for a supervisor"
+  :counting(_) or :unsigned => "with a supervisor, and isn't signed yet"
+  :closed(_)                => none
+}
+
 pub view Home() {
-  for saved in shifts.newest_first
-      if saved.drill is none and saved.shift.stage is not :closed(_)
-      key saved.address() {
+  for saved in shifts.newest_first if saved.drill is none key saved.address() {
+    state = unfinished(saved.shift.stage) else continue
     <div class="card row">
-      <strong>"{saved.shift.sorter}'s shift is still open."</strong>
+      <strong>"{saved.shift.sorter}'s shift is {state}."</strong>
       <a class="button primary end" href="?shift={saved.address()}">"Continue"</a>
     </div>
   }
@@ -103,6 +109,9 @@ table status(stage: Stage, has_other_copy: Bool) -> (Str, Literal) {
   :closed(:balanced) | _    => ("Balanced", "success")
   :closed(:referred) | _    => ("Referred", "danger")
   :closed(:stopped)  | _    => ("Stopped", "danger")
+  :handed_over       | _    => ("Waiting for a supervisor", "danger")
+  :counting(_)       | _    => ("Supervisor counting", "warning")
+  :unsigned          | _    => ("Unsigned", "warning")
 }
 
 view SavedShifts() {

@@ -5,7 +5,7 @@ import ../rules/copies { Saved }
 import ../rules/helpers { logged, unlogged, weighed }
 import ../rules/readings { Reading }
 import ../rules/shift { Shift }
-import ./steps { read_tray }
+import ./steps { read_tray, take_over }
 
 with test_tabs
 
@@ -72,4 +72,15 @@ test "a long list of trays to recheck doesn't push the map out of view" {
 test "on a phone it's the prompt that stays in view" {
   set_time_limit(120s)
   expect is_on_screen(open(thirty_trays(29), width: 390), css("#answer"))
+}
+
+test "so is the first marked branch at a hand-over, and the tray in the supervisor's hand" {
+  set_time_limit(120s)
+  var large = thirty_trays(26, short: ["A30"])
+  large.stop()
+  tab = open(large)
+  expect shows_trays(tab, [7, 29, 30, 31]) and is_on_screen(tab, css(".hand-over h2"))
+  take_over(tab)
+  for code in ["A29", "A30", "A31"] { read_tray(tab, code, "10", "5", "S{code}") }
+  expect shows_trays(tab, [37]) and is_on_screen(tab, css("#answer"))
 }

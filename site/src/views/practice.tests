@@ -1,5 +1,5 @@
 import test_tabs { BrowserTab, css, open_tab }
-import ./steps { answer }
+import ./steps { answer, skip_to_record }
 
 with test_tabs
 
@@ -39,6 +39,7 @@ test "the stone in the scoop turns up on the recheck" {
 test "the stray stone shows in both parcels" {
   tab = after_first_round("The stray stone")
   recheck(tab, ["A7", "B1"])
+  skip_to_record(tab)
   expect tab.texts(css(".verdict li")) == [
     "A2 → A6 + A7 was 1 stone short and 0.22 ct light at the weigh-back.",
     "B1 was 1 stone over and 0.22 ct heavy at the weigh-back.",
@@ -48,5 +49,6 @@ test "the stray stone shows in both parcels" {
 test "the swapped stone shows only in a weight" {
   tab = after_first_round("The swapped stone")
   recheck(tab, ["B2"])
+  skip_to_record(tab)
   expect tab.texts(css(".verdict li")) == ["B2 was 0.21 ct light at the weigh-back."]
 }

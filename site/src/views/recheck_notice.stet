@@ -13,17 +13,27 @@ pub view RecheckNotice(shift: Shift, on.begin) {
       "The difference is in the part of the sorting that's marked on the map. Look in your scoop and tweezers, and under the pad. Then recheck just "
       if shift.due.size == 1 { "this tray." } else { "these trays." }
     </p>
-    <ul class="list">
-      for tray in shift.due key tray {
-        <li>
-          <span class="code">{tray.code()}</span>
-          <div>" Seal {last_seal(shift.sealings(), tray) else ""}"</div>
-        </li>
-      }
-    </ul>
+    <DueTrays shift={shift}/>
     <small class="muted">"Your earlier readings stay on the record."</small>
     <button class="primary" autofocus aria-describedby="why" on.click={on.begin()}>
       "Begin the recheck"
     </button>
   </section>
+}
+
+pub view DueTrays(shift: Shift) {
+  <ul class="list">
+    for tray in shift.due key tray {
+      <li>
+        <span class="code">{tray.code()}</span>
+        <div>
+          if last_seal(shift.sealings(), tray) is some(seal) {
+            " Seal {seal}"
+          } else {
+            " Not weighed back"
+          }
+        </div>
+      </li>
+    }
+  </ul>
 }

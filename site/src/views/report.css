@@ -1,44 +1,3 @@
-.verdict {
-  --tone: var(--bad);
-  display: flex;
-  gap: 1rem;
-  padding: 1.25rem;
-  border: 1px solid var(--tone);
-  border-radius: var(--radius);
-  outline: none;
-  scroll-margin-top: 14rem;
-  background: var(--bad-wash);
-  font-size: 1rem;
-}
-
-.balanced {
-  --tone: var(--good);
-  background: var(--good-wash);
-}
-
-.emblem {
-  flex: none;
-  width: 2.75rem;
-  height: 2.75rem;
-  color: var(--tone);
-}
-
-.verdict h2 {
-  margin-bottom: 0.25rem;
-  color: var(--tone);
-  font-size: 1.7rem;
-}
-
-.verdict ul {
-  margin: 0.6rem 0 0;
-  font-weight: 600;
-}
-
-.slip {
-  margin-top: 0.6rem;
-  font-weight: 600;
-}
-
 .signatures {
   display: none;
 }

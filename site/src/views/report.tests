@@ -1,5 +1,7 @@
 import test_tabs { BrowserTab, css, open_tab, wait }
-import ./steps { add_parcel, downloaded, read_tray, rows, sort, start_shift, weighing_back }
+import ./steps {
+  add_parcel, downloaded, read_tray, rows, skip_to_record, sort, start_shift, stop, weighing_back,
+}
 
 with test_tabs
 
@@ -12,6 +14,7 @@ fn referred_shift() -> BrowserTab {
   tab.click("Begin the recheck")
   read_tray(tab, "A3", "19", "19.65", "S4")
   read_tray(tab, "A4", "26", "21.12", "S5")
+  skip_to_record(tab)
   tab
 }
 
@@ -42,6 +45,7 @@ test "a stone in the wrong parcel is referred, though the shift's total is right
     read_tray(tab, "B", "6", "5.75", "B{round}")
   }
 
+  skip_to_record(tab)
   expect tab.texts(css(".verdict li")) == [
     "A was 1 stone short and 0.75 ct light at the weigh-back.",
     "B was 1 stone over and 0.75 ct heavy at the weigh-back.",
@@ -60,14 +64,15 @@ test "a split that disagrees with itself is referred with no recheck, if the rea
   read_tray(tab, "A1", "4", "4", "S1")
   read_tray(tab, "A2", "6", "6", "S2")
   expect tab.is_visible("Call a supervisor")
+  skip_to_record(tab)
   expect tab.texts(css(".verdict li")) == ["A → A1 + A2 was 0.02 ct heavy as it was logged."]
 }
 
 test "trays that a stopped shift didn't reach aren't reported as missing stones" {
   tab = weighing_back()
   read_tray(tab, "A2", "36", "28.64", "S1")
-  tab.click("Stop for a supervisor")
-  tab.click("Stop")
+  stop(tab)
+  skip_to_record(tab)
   expect tab.texts(css(".verdict li")) == ["A2 was 1 stone short at the weigh-back."]
   expect tab.is_visible("Some of this parcel's trays weren't weighed back.")
   expect tab.texts(css("[data-tone=doubted] tspan")) == ["A3", "A4"]
@@ -124,6 +129,7 @@ test "a stone that moves between two regrouped trays shows in both of their bran
   }
 
   expect tab.is_visible("Call a supervisor")
+  skip_to_record(tab)
   expect rows(tab, ".parcel", 7)[2..] == [
     "A1 + A2 → A5 | Weigh-back | 20 stones · 20.00 ct | 19 stones · 19.00 ct | −1 stone · −1.00 ct | ±0.015 ct from 3 weighings | Disagrees",
     "A3 + A4 → A6 | Weigh-back | 20 stones · 20.00 ct | 21 stones · 21.00 ct | +1 stone · +1.00 ct | ±0.015 ct from 3 weighings | Disagrees",
@@ -134,8 +140,10 @@ test "one unread tray is enough to leave its branch out" {
   tab = weighing_back()
   read_tray(tab, "A2", "37", "28.64", "S1")
   read_tray(tab, "A3", "20", "20.07", "S2")
-  for button in ["Stop for a supervisor", "Stop"] { tab.click(button) }
-  expect tab.is_visible("Stopped for a supervisor") and tab.count(css(".verdict li")) == 0
+  stop(tab)
+  expect tab.is_visible("Stopped for a supervisor")
+  skip_to_record(tab)
+  expect tab.is_visible("Shift record") and tab.count(css(".verdict li")) == 0
 }
 
 // A parcel of 10 stones and 10 ct is weighed back at each of these weights, five minutes apart.
@@ -164,19 +172,22 @@ test "all three readings are on record with their times, and only the third is f
 }
 
 test "only a balanced shift looks balanced, on its record and on the first screen" {
-  badge = each("Balanced", "Referred", "Stopped")
+  ending = each("Balanced", "Referred", "Stopped")
   tab = weighed_back_as(["9"])
-  if badge == "Stopped" {
-    for button in ["Stop for a supervisor", "Stop"] { tab.click(button) }
+  if ending == "Stopped" {
+    stop(tab)
   } else {
     tab.click("Begin the recheck")
-    read_tray(tab, "A", "10", if badge == "Balanced" { "10" } else { "9" }, "S1")
+    read_tray(tab, "A", "10", if ending == "Balanced" { "10" } else { "9" }, "S1")
   }
 
-  expect tab.has_text(css(".verdict"), "Hand in your sealed trays.") == (badge == "Balanced")
-  expect tab.is_visible(css(".verdict.balanced")) == (badge == "Balanced")
+  is_balanced = ending == "Balanced"
+  expect tab.has_text(css("main"), "Hand in") == is_balanced
+  if not is_balanced { skip_to_record(tab) }
+  expect tab.has_text(css(".verdict"), "Hand in your sealed trays.") == is_balanced
+  expect tab.is_visible(css(".verdict.balanced")) == is_balanced
   tab.click("All shifts")
-  expect tab.texts(css(".list .badge")) == [badge]
+  expect tab.texts(css(".list .badge")) == [if is_balanced { "Balanced" } else { "Unsigned" }]
 }
 
 test "the download letters each parcel's log, and keeps the zeros at the start of a seal" {
@@ -201,7 +212,8 @@ test "a tray that was never filled doesn't excuse a loss" {
   read_tray(tab, "A2", "5", "4.99", "S2")
   read_tray(tab, "A3", "0", "0", "S3")
   expect tab.is_visible("The figures don't agree yet")
-  for button in ["Stop for a supervisor", "Stop"] { tab.click(button) }
+  stop(tab)
+  skip_to_record(tab)
   expect rows(tab, ".parcel", 7) == [
     "Whole parcel | Weigh-back | 10 stones · 10.00 ct | 10 stones · 9.98 ct | 0 stones · −0.02 ct | ±0.015 ct from 3 weighings | Disagrees",
   ]
@@ -216,6 +228,7 @@ test "a split that gave more than went into it doesn't balance, even if it's tip
   tab.click("Begin weigh-back")
   read_tray(tab, "A3", "10", "10", "S1")
   expect tab.is_visible("Call a supervisor")
+  skip_to_record(tab)
   expect tab.texts(css(".verdict li")) == ["A1 was logged with 30 stones more than there was in A."]
   expect tab.texts(css("[data-tone=wrong] tspan")) == ["A", "A1"]
   expect warnings == [
@@ -266,7 +279,8 @@ test "figures that a stopped shift never got to compare are named too, each in i
   sort(tab, "B", ["B"], [("B1", "4", "4"), ("B2", "", "")])
   tab.click("Begin weigh-back")
   read_tray(tab, "A", "10", "10", "S1")
-  for button in ["Stop for a supervisor", "Stop"] { tab.click(button) }
+  stop(tab)
+  skip_to_record(tab)
   expect tab.texts(css(".unchecked")) == ["B, B1: {unchecked_note}"]
 }
 

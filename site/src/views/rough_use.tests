@@ -4,7 +4,7 @@ import ../rules/copies { Saved }
 import ../rules/helpers { logged, weighed }
 import ../rules/readings { Reading }
 import ../rules/shift { Shift }
-import ./steps { read_tray, sorted_shift, storage_key, weighing_back }
+import ./steps { read_tray, skip_to_record, sorted_shift, storage_key, weighing_back }
 
 with test_tabs
 
@@ -46,6 +46,7 @@ test "of a hundred trays only the wrong one is rechecked, and the record has the
   expect tab.texts(css(".list .code")) == ["A110"]
   tab.click("Begin the recheck")
   read_tray(tab, "A110", "10", "4.98", "S2")
+  skip_to_record(tab)
   expect tab.texts(css(".verdict li")) == ["A110 was 0.02 ct light at the weigh-back."]
   expect tab.count(css(".parcel tbody tr")) == 122 and tab.count(css(".readings tbody tr")) == 101
 }

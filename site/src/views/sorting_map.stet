@@ -43,7 +43,12 @@ view Drawing(sorting: Sorting, number: Int, marks: [Mark]) {
 }
 
 view Card(at: Point, id: TrayId, grade: Grade, mark: Mark) {
-  <g id={card_id(id)} class="tray" data-tone={mark.tone} transform="translate({at.x} {at.y - card_height / 2.0})">
+  <g
+    id={card_id(id)}
+    class="tray"
+    data-tone={mark.tone}
+    transform="translate({at.x} {at.y - card_height / 2.0})"
+  >
     <rect width={card_width} height={card_height} rx="8"/>
     <path class="gem" data-color={grade.color} d="M16 9 22 16 16 23 10 16Z"/>
     <text x="28" y="20.5">

@@ -1,5 +1,5 @@
-// What a sorter does on the page, for the other tests to use.
-import test_tabs { BrowserTab, css, open_tab }
+// What a sorter or a supervisor does on the page, for the other tests to use.
+import test_tabs { BrowserTab, css, open_tab, role }
 
 pub fn start_shift(scale: Str = "0.01 ct", browser: Str = "tab") -> BrowserTab {
   tab = open_tab("/", browser: browser)
@@ -83,4 +83,28 @@ pub fn downloaded(tab: BrowserTab) -> List<Text> {
     (before, some(time)) = line.cut_text("2027-03-01T") else return "{line}"
     "{before}{time.first_bytes(5)}{time.cut('Z').1 else panic("a time is in UTC")}"
   })
+}
+
+pub fn stop(tab: BrowserTab) {
+  for button in ["Stop for a supervisor", "Stop"] { tab.click(button) }
+}
+
+pub fn take_over(tab: BrowserTab) {
+  tab.type("Supervisor's name", "Floor Two")
+  tab.click(css(".hand-over .primary"))
+}
+
+pub fn break_off(tab: BrowserTab) {
+  for button in ["Break off the count", "Break off"] { tab.click(button) }
+}
+
+// Goes from a hand-over to the record, without adding a reading.
+pub fn skip_to_record(tab: BrowserTab) {
+  take_over(tab)
+  if tab.is_visible("Break off the count") { break_off(tab) }
+}
+
+pub fn pick_tray(tab: BrowserTab, code: Str) {
+  tab.type(css("#trays"), code)
+  tab.click(role(:option, code))
 }

@@ -1,7 +1,7 @@
-// Leads the sorter through one tray.
+// Leads the sorter, or a supervisor, through one tray.
 import ../rules/practice { Drill }
 import ../rules/routine { Step }
-import ../rules/readings { TrayId, last_seal }
+import ../rules/readings { Reader, TrayId, last_seal }
 import ../rules/shift { Shift }
 import ../rules/weighing { Weighing }
 import ../shifts
@@ -15,7 +15,7 @@ table Prompt | title: Str | question: Str           | unit: Str | button: Str {
   seal       | "Seal"     | "Seal number"           | ""        | "Seal and record"
 }
 
-// A tray has a seal already only if this is a recheck.
+// A tray has a seal already only if it has been read before.
 fn instruction(step: Step, old_seal: Text?) -> Text {
   match step {
     :zero if old_seal is some(seal) =>
@@ -29,7 +29,7 @@ fn instruction(step: Step, old_seal: Text?) -> Text {
   }
 }
 
-pub view TrayRoutine(address: Str, shift: Shift, tray: TrayId, drill: Drill?) {
+pub view TrayRoutine(address: Str, shift: Shift, tray: TrayId, by: Reader, drill: Drill?) {
   var step = Step.zero
   var typed = ""
   var problem: Text? = none
@@ -46,7 +46,7 @@ pub view TrayRoutine(address: Str, shift: Shift, tray: TrayId, drill: Drill?) {
   }
 
   fn record(weighing: Weighing, seal: Str) {
-    shifts.record(address, tray, shift.round, weighing, seal) catch refusal {
+    shifts.record(address, tray, shift.round, by, weighing, seal) catch refusal {
       refuse(refusal.message)
     }
   }
@@ -55,7 +55,10 @@ pub view TrayRoutine(address: Str, shift: Shift, tray: TrayId, drill: Drill?) {
     if @step is :seal(weighing) {
       record(weighing, routine.read_seal(@typed))
     } else {
-      next = @step.after(@typed, shift.scale) catch mistake { return refuse(mistake.message()) }
+      next = @step.after(@typed, shift.scale_in_use()) catch mistake {
+        return refuse(mistake.message())
+      }
+
       go_to(next)
     }
   }

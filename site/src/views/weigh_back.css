@@ -6,8 +6,8 @@
 }
 
 .overview {
-  display: grid;
-  grid-template: auto minmax(0, 1fr) auto / minmax(0, 1fr);
+  display: flex;
+  flex-direction: column;
   gap: 0.75rem;
 }
 

@@ -1,19 +1,33 @@
-// The screen for the end of the shift. It shows no logged figure, and no earlier reading.
+// The screen on which trays are counted or handed over. It shows no logged figure, and no earlier
+// reading.
 import ../rules/map_layout
 import ../rules/practice { Drill }
 import ../rules/readings { TrayId, parcel_letter }
-import ../rules/shift { Shift }
+import ../rules/shift { Shift, Stage }
 import ../rules/sorting { Sorting }
 import ../shifts
+import ./hand_over { HandOverForm }
 import ./heading { ShiftHeading }
 import ./recheck_notice { RecheckNotice }
 import ./sorting_map { Mark, SortingMap, card_id }
 import ./tray_routine { TrayRoutine }
 
+table title(stage: Stage, round: Int) -> Str {
+  :handed_over          | _ => "Hand-over"
+  :counting(:blind)     | _ => "Blind count"
+  :counting(:not_blind) | _ => "Recount"
+  _                     | 0 => "Weigh-back"
+  _                     | _ => "Recheck"
+}
+
 pub view WeighBack(address: Str, shift: Shift, drill: Drill?) {
   var round_begun = 0
   live sealed = shift.sealings().count(sealing => sealing.round == shift.round)
-  live is_under_way = @round_begun == shift.round or @sealed > 0
+  live is_under_way = match shift.stage {
+    :weighing => @round_begun == shift.round or @sealed > 0
+    else => shift.stage is :counting(_)
+  }
+
   live current: TrayId? = if @is_under_way { shift.due.first() } else { none }
   live to_show = if @current is some(tray) { [tray] } else { ends_of_first_marks(shift) }
 
@@ -26,32 +40,43 @@ pub view WeighBack(address: Str, shift: Shift, drill: Drill?) {
     for tray in @to_show { Window.scroll_into_view(card_id(tray)) }
   }
 
-  <ShiftHeading title={if shift.round == 0 { "Weigh-back" } else { "Recheck" }} shift={shift}>
-    if shift.sealings().is_empty() and drill is none {
-      <button on.click={shifts.return_to_sorting(address)}>"Back to the log"</button>
+  <ShiftHeading title={title(shift.stage, shift.round)} shift={shift}>
+    if shift.stage == :weighing {
+      if shift.sealings().is_empty() and drill is none {
+        <button on.click={shifts.return_to_sorting(address)}>"Back to the log"</button>
+      }
+      <button on.click={shifts.ask_to_stop(address)}>"Stop for a supervisor"</button>
+    } else if shift.stage is :counting(_) {
+      <button on.click={shifts.ask_to_break_off(address, shift.round)}>
+        "Break off the count"
+      </button>
     }
-    <button on.click={shifts.ask_to_stop(address)}>"Stop for a supervisor"</button>
   </ShiftHeading>
   <div class="bench">
     <div class="stack prompts">
-      if @current is some(tray) {
+      if @current is some(tray) and shift.reader() is some(by) {
         // Another tab can go back to the log, and give this tray's code to a different one.
         <TrayRoutine
           key={(tray, shift.round, shift.sortings())}
           address={address}
           shift={shift}
           tray={tray}
+          by={by}
           drill={drill}
         />
+      } else if shift.cause() is some(cause) {
+        <HandOverForm address={address} shift={shift} cause={cause}/>
       } else {
         <RecheckNotice shift={shift} on.begin={@round_begun = shift.round}/>
       }
     </div>
     <section class="card overview">
-      <label>
-        <span class="progress">"{@sealed} of {@sealed + shift.due.size} sealed"</span>
-        <progress value={@sealed} max={@sealed + shift.due.size}></progress>
-      </label>
+      if shift.stage != :handed_over {
+        <label>
+          <span class="progress">"{@sealed} of {@sealed + shift.due.size} sealed"</span>
+          <progress value={@sealed} max={@sealed + shift.due.size}></progress>
+        </label>
+      }
       <div class="stack maps">
         for number, sorting in shift.sortings() key number {
           <h2>"Parcel {parcel_letter(number)} · {sorting.reference}"</h2>
@@ -63,7 +88,10 @@ pub view WeighBack(address: Str, shift: Shift, drill: Drill?) {
           />
         }
       </div>
-      <small class="muted">"The logged figures stay hidden until the weigh-back is over."</small>
+      <small class="muted">
+        "The logged figures stay hidden until the "
+        if shift.stage == :weighing { "weigh-back is over." } else { "supervisor's count is over." }
+      </small>
     </section>
   </div>
 }
@@ -86,6 +114,7 @@ fn mark(shift: Shift, sorting: Sorting, tray: TrayId, current: TrayId?) -> Mark 
   }
 
   if not shift.due.has(tray) { return Mark { tone: :sealed, detail: "Sealed" } }
+  if shift.stage != :weighing { return Mark { tone: :doubted, detail: "To count" } }
   if is_suspected {
     Mark { tone: :doubted, detail: "To recheck" }
   } else {

@@ -1,0 +1,89 @@
+// What a supervisor does with a shift that didn't balance.
+part of shift
+
+pub type Cause = referred | stopped
+
+// The sorter's verdict. Its differences come from this log and the sorter's own readings.
+pub data HandOver { cause: Cause, parcels: List<Parcel> }
+
+pub data Supervisor { name: Text, scale: Scale }
+
+pub fn Shift.cause(self) -> Cause? { @hand_over?.cause }
+
+pub fn Shift.shown_hand_over(self) -> HandOver? {
+  claim if @figures() is none { result is none } else { identical(result, @hand_over) }
+
+  if @stage.hides_figures() { none } else { @hand_over }
+}
+
+pub fn Shift.supervisors_name(self) -> Text {
+  @supervisor?.name else panic("a supervisor's work has their name")
+}
+
+pub fn Shift.trays_on_bench(self) -> List<TrayId> { audit.on_bench(@parcels) }
+
+spec fn Shift.is_handed_over(self, cause: Cause) -> Bool {
+  verdict = @hand_over else return false
+  @stage == :handed_over
+    and verdict.cause == cause
+    and identical(verdict.parcels, @parcels)
+    and every id: TrayId {
+      @due.has(id) == needs_blind_count(@parcels, id, @readings)
+        and @suspected.has(id) == is_held_in_doubt(@parcels, id, @readings)
+    }
+}
+
+fn Shift.wait_for_supervisor(edit self, cause: Cause) {
+  require @stage == :weighing
+  proved require cause == :stopped or is_past_rechecking(@parcels, @readings)
+  claim @is_handed_over(cause)
+
+  count = audit.plan_blind_count(@parcels, @readings)
+  prove every id in count.suspected { has_tray(@parcels, id) } by {
+    suspected_tray_exists(@parcels, id, @readings)
+  }
+
+  @hand_over = HandOver { cause, parcels: @parcels }
+  (@stage, @due, @suspected) = (:handed_over, count.due, count.suspected)
+}
+
+// Names that differ only in case, spaces or characters that don't show have the same key.
+fn name_key(name: Str) -> Text {
+  var shown = ""
+  for char in name.chars {
+    if not char.is_space() and not unicode.is_default_ignorable(char) { shown.push_char(char) }
+  }
+
+  unicode.name_key(shown)
+}
+
+// Begins the blind count, with any trays that were `added` to those in doubt.
+pub fn Shift.take_over(edit self, supervisor: Supervisor, added: [TrayId]) {
+  spec key = name_key(supervisor.name)
+  claim succeeds == (old @stage == :handed_over and key != "" and key != name_key(@sorter))
+  claim if fails { identical(self, old self) }
+  claim if succeeds {
+    @supervisor == supervisor
+      and @stage == (if @due.is_empty() { Stage.unsigned } else { :counting(:blind) })
+      and every id: TrayId {
+        @due.has(id) == ((old @due).has(id) or (added.has(id) and is_on_bench(@parcels, id)))
+      }
+  }
+
+  if @stage != :handed_over { fail Refusal.out_of_date }
+  if name_key(supervisor.name) == "" { fail Refusal.no_name }
+  if name_key(supervisor.name) == name_key(@sorter) { fail Refusal.sorters_name }
+
+  @due = @trays_on_bench().filter(tray => @due.has(tray) or added.has(tray))
+  @supervisor = supervisor
+  @stage = if @due.is_empty() { :unsigned } else { :counting(:blind) }
+  @round += 1
+}
+
+pub fn Shift.break_off(edit self, round: Int) {
+  claim succeeds == (old @stage is :counting(_) and round == old @round)
+  claim if succeeds { @stage == :unsigned }
+
+  if @stage is not :counting(_) or round != @round { fail Refusal.out_of_date }
+  (@stage, @due, @suspected) = (:unsigned, [], [])
+}

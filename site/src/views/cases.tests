@@ -1,0 +1,51 @@
+// Shifts that don't balance, each as far as its hand-over, for the supervisor's tests to use.
+import test_tabs { BrowserTab, open_tab }
+import ./steps { add_parcel, read_tray, sort, stop }
+
+pub fn issued(stones: Str, carats: Str) -> BrowserTab {
+  tab = open_tab("/")
+  tab.type("Sorter", "Bench One")
+  tab.click("Start the shift")
+  add_parcel(tab, "JWA-1", stones, carats)
+  tab
+}
+
+pub fn usual_shift() -> BrowserTab {
+  tab = issued("10", "10.00")
+  sort(tab, "A", ["A"], [("A1", "4", "4.00"), ("A2", "6", "6.00")])
+  tab.click("Begin weigh-back")
+  tab
+}
+
+// A2's seals are S2, S3 and S4.
+pub fn stone_short() -> BrowserTab {
+  tab = usual_shift()
+  read_tray(tab, "A1", "4", "4.00", "S1")
+  for round, carats in ["5.20", "5.30", "5.20"] {
+    if round > 0 { tab.click("Begin the recheck") }
+    read_tray(tab, "A2", "5", carats, "S{round + 2}")
+  }
+
+  tab
+}
+
+// A4 wasn't reached.
+pub fn stopped_early() -> BrowserTab {
+  tab = issued("83", "69.83")
+  sort(tab, "A", ["A"], [("A1", "46", "41.19"), ("A2", "37", "28.64")])
+  sort(tab, "A", ["A1"], [("A3", "", ""), ("A4", "", "")])
+  tab.click("Begin weigh-back")
+  read_tray(tab, "A2", "36", "28.00", "S1")
+  read_tray(tab, "A3", "20", "20.00", "S2")
+  stop(tab)
+  tab
+}
+
+pub fn log_alone_wrong() -> BrowserTab {
+  tab = issued("10", "10.00")
+  sort(tab, "A", ["A"], [("A1", "9", "11.00"), ("A2", "", "")])
+  sort(tab, "A", ["A1", "A2"], [("A3", "", "")])
+  tab.click("Begin weigh-back")
+  read_tray(tab, "A3", "10", "10.00", "S1")
+  tab
+}

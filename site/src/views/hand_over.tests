@@ -1,0 +1,133 @@
+import sim { always }
+import test_tabs { BrowserTab, css, open_tab, role }
+import ./cases { log_alone_wrong, stone_short, stopped_early }
+import ./steps { answer, break_off, pick_tray, read_tray, rows, stop, take_over }
+
+with test_tabs
+
+fn shows_figures(tab: BrowserTab) -> Bool {
+  ["10.00", "4.00", "6.00", "5.20", "5.30", "0.80", " stones · ", "short", "Download"].any(
+    figure => tab.has_text(css("main"), figure) or tab.has_text(css(".tray text"), figure)
+  )
+}
+
+test "the hand-over names the tray in doubt and its last seal, and shows no figure" {
+  tab = stone_short()
+  for _ in 0..2 {
+    expect tab.texts(css(".list li")) == ["A2 Seal S4"] and not shows_figures(tab)
+    expect tab.texts(css("[data-tone=doubted] tspan")) == ["A2"]
+    tab.reload()
+  }
+
+  always(
+    () => not shows_figures(tab),
+    () => {
+      take_over(tab)
+      tab.reload()
+      expect tab.has_text(css("#instruction"), "seal S4")
+      for typed in ["0", "6.01"] { answer(tab, typed) }
+    },
+  )
+  for typed in ["6", "T1"] { answer(tab, typed) }
+  expect shows_figures(tab)
+}
+
+test "a supervisor's name can't be blank or the sorter's" {
+  tab = stone_short()
+  for name in ["", " \u{a0}\u{200b}"] {
+    tab.type("Supervisor's name", name)
+    tab.click("Begin the blind count")
+    expect tab.texts(role(:alert)) == ["Enter your name, which goes on the record."]
+  }
+
+  for name in [" bench  ONE", "BenchOne", "Bench\u{a0}O\u{200b}ne"] {
+    tab.type("Supervisor's name", name)
+    tab.click("Begin the blind count")
+    expect tab.has_text(role(:alert), "That's the sorter's name.")
+  }
+}
+
+test "a blind reading needs a new seal, becomes the latest, and leaves the sorter's verdict" {
+  tab = stone_short()
+  take_over(tab)
+  read_tray(tab, "A2", "6", "6.00", "S1")
+  expect tab.has_text(role(:alert), "That seal has been used already")
+  answer(tab, "T1")
+  tab.reload()
+  expect tab.texts(css(".verdict h2")) == ["Unsigned"] and not tab.has_text(css("main"), "Hand in")
+  expect tab.count(css(".verdict li")) == 0
+  expect rows(tab, ".readings", 8)[3..] == [
+    "A2 | Recheck 2 | 5 | 5.20 | S4 | 9:00 AM | Bench One | Rechecked",
+    "A2 | Blind count | 6 | 6.00 | T1 | 9:00 AM | Floor Two | Final",
+  ]
+  expect tab.texts(css(".sorters p, .sorters li")) == [
+    "Bench One was referred to a supervisor.",
+    "A2 was 1 stone short and 0.80 ct light at the weigh-back.",
+  ]
+}
+
+test "a stopped shift's count has its unread trays too, and keeps what was sealed if it's broken off" {
+  tab = stopped_early()
+  expect tab.texts(css(".list li")) == ["A2 Seal S1", "A4 Not weighed back"]
+  take_over(tab)
+  read_tray(tab, "A2", "37", "28.64", "T1")
+  for button in ["Break off the count", "Carry on"] { tab.click(button) }
+  for typed in ["0", "21.19"] { answer(tab, typed) }
+  break_off(tab)
+  expect tab.texts(css(".readings tbody td:nth-child(5)")) == ["S1", "S2", "T1"]
+  expect tab.texts(css(".sorters p, .sorters li")) == [
+    "Bench One stopped the weigh-back for a supervisor.",
+    "A2 was 1 stone short and 0.64 ct light at the weigh-back.",
+  ]
+}
+
+test "other trays can be added, and Enter in that field doesn't begin the count" {
+  tab = stopped_early()
+  tab.type("Supervisor's name", "Floor Two")
+  tab.type(css("#trays"), "A9")
+  tab.press("enter")
+  expect tab.is_visible("Hand-over")
+  tab.type(css("#trays"), "a")
+  expect tab.texts(css("[role=option]")) == ["A3"]
+  pick_tray(tab, "A3")
+  take_over(tab)
+  expect tab.texts(css(".tray .detail"))
+    == ["Emptied", "Emptied", "In hand", "To count", "To count"]
+}
+
+test "with no tray in doubt, the record shows as soon as there's a name" {
+  tab = log_alone_wrong()
+  expect tab.has_text(css(".hand-over"), "No tray is in doubt.") and not shows_figures(tab)
+  take_over(tab)
+  expect tab.texts(css(".verdict li")) == ["A1 was logged with 1.00 ct more than there was in A."]
+}
+
+const saved_as_referred: Str = embed "../rules/samples/before_hand_overs_referred.json"
+const saved_while_weighing: Str = embed "../rules/samples/before_hand_overs_weighing.json"
+
+fn open_saved(text: Str) -> BrowserTab {
+  tab = open_tab("/")
+  tab.store_file("shifts/one_first", text.bytes)
+  tab.visit("/?shift=one_first")
+  tab
+}
+
+test "a shift that closed before there were hand-overs opens on its record, and is final" {
+  (outcome, headline, badge) = each(
+    ("referred", "Call a supervisor", "Referred"),
+    ("stopped", "Stopped for a supervisor", "Stopped"),
+  )
+  tab = open_saved(saved_as_referred.replace("referred", outcome))
+  expect tab.texts(css(".verdict h2, .verdict li"))
+    == [headline, "A2 was 1 stone short and 0.80 ct light at the weigh-back."]
+  expect tab.texts(css("main > header button")) == ["Download CSV", "Print"]
+  expect tab.count(css(".verdict button, .sorters, main form")) == 0
+  tab.click("All shifts")
+  expect tab.texts(css(".list .badge")) == [badge] and not tab.is_visible("Continue")
+}
+
+test "one that was saved in the middle of its weigh-back is handed over when it's stopped" {
+  tab = open_saved(saved_while_weighing)
+  stop(tab)
+  expect tab.is_visible("Hand-over") and tab.texts(css(".list li")) == ["A2 Not weighed back"]
+}

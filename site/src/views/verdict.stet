@@ -1,0 +1,71 @@
+// The top of the record, which says how the shift stands.
+import icons { Icon }
+import ../rules/audit
+import ../rules/findings
+import ../rules/readings { by_sorter }
+import ../rules/shift { HandOver, Shift, Stage }
+
+table headline(stage: Stage, has_other_copy: Bool) -> Str {
+  :closed(:balanced) | false => "Every stone is accounted for"
+  :closed(:balanced) | true  => "Call a supervisor"
+  :closed(:referred) | _     => "Call a supervisor"
+  :closed(:stopped)  | _     => "Stopped for a supervisor"
+  _                  | _     => "Unsigned"
+}
+
+table advice(stage: Stage, has_other_copy: Bool) -> Str {
+  :closed(:balanced) | false => "The counts match, and the weights are within the scale's rounding. Hand in your sealed trays."
+  :closed(:balanced) | true  => "This copy agrees with its log, but another is different. Leave the trays sealed, and stay at the bench."
+  :closed(:referred) | _     => "A difference remains that rechecking can't settle. Leave the trays sealed, and stay at the bench."
+  :closed(:stopped)  | _     => "The weigh-back wasn't finished, so this shift hasn't balanced. Stay at the bench."
+  _                  | _     => "The trays stay at the bench until the supervisor has signed."
+}
+
+pub view Verdict(shift: Shift, has_other_copy: Bool, differences: [Text]) {
+  live may_hand_in = shift.stage == :closed(:balanced) and not has_other_copy
+
+  <section
+    class="verdict"
+    class.balanced={@may_hand_in}
+    class.unsigned={shift.stage == :unsigned}
+    tabindex="-1"
+    autofocus
+  >
+    <Icon class="emblem" name={if @may_hand_in { icons.badge_check } else { icons.shield_alert }}/>
+    <div>
+      <h2>{headline(shift.stage, has_other_copy)}</h2>
+      <p>{advice(shift.stage, has_other_copy)}</p>
+      <Sentences sentences={differences}/>
+      for slip in findings.slip_changes(shift.shown_changes() else []) {
+        <p class="alert warning slip">{slip}</p>
+      }
+    </div>
+  </section>
+}
+
+pub view SortersVerdict(shift: Shift, hand_over: HandOver) {
+  live differences = findings.differences(
+    findings.completed(hand_over.parcels, by_sorter(shift.shown_readings() else [])),
+    audit.overfills_in_log(hand_over.parcels),
+    shift.scale,
+  )
+
+  <section class="card sorters">
+    <h2>"The sorter's verdict, at the hand-over"</h2>
+    <p>
+      match hand_over.cause {
+        :referred => "{shift.sorter} was referred to a supervisor."
+        :stopped => "{shift.sorter} stopped the weigh-back for a supervisor."
+      }
+    </p>
+    <Sentences sentences={@differences}/>
+  </section>
+}
+
+view Sentences(sentences: [Text]) {
+  if not sentences.is_empty() {
+    <ul>
+      for at, sentence in sentences key at { <li>{sentence}</li> }
+    </ul>
+  }
+}
