@@ -60,6 +60,10 @@ view ShiftScreen(saved: Saved) {
       shift={saved.shift}
       drill={saved.drill}
     />
-    :closed(_) | :unsigned => <Report shift={saved.shift} has_other_copy={@has_other_copy}/>
+    :closed(_) | :unsigned | :signed(_) => <Report
+      address={@address}
+      shift={saved.shift}
+      has_other_copy={@has_other_copy}
+    />
   }
 }

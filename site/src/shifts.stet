@@ -137,6 +137,15 @@ pub action ask_to_break_off(address: Text, round: Int) {
   }
 }
 
+// A signature is final, so it's refused unless the shift is still as it was `seen`.
+pub fn sign(address: Str, seen: Shift, note: Str) {
+  now = Clock.now()
+  change(address, shift => {
+    if shift != seen { fail Refusal.out_of_date }
+    shift.sign(note, now)
+  })
+}
+
 // Discarding a real shift would erase its readings, so that's only offered while no copy has one.
 pub fn can_discard(id: Str) -> Bool {
   copies_of(id).all(

@@ -1,9 +1,9 @@
-// Puts a closed shift's comparisons into words.
+// Puts a shift's comparisons into words.
 import ./audit { Comparison }
 import ./balance { Balance }
 import ./changes { Change }
 import ./parcel { Parcel }
-import ./readings { Reading, codes }
+import ./readings { Reading, codes, latest }
 import ./weighing { Scale }
 
 // A shift that was stopped may have unread trays, which mustn't be taken for missing stones.
@@ -87,6 +87,12 @@ fn sentence(comparison: Comparison, scale: Scale) -> Text {
 pub fn differences(comparisons: [Comparison], overfills: [Comparison], scale: Scale) -> List<Text> {
   audit.narrowest(comparisons).map(it => sentence(it, scale))
     + overfills.map(it => overfill_sentence(it, scale))
+}
+
+pub fn unread(parcels: [Parcel], readings: [Reading]) -> List<Text> {
+  audit.on_bench(parcels)
+    .filter(tray => latest(readings, tray) is none)
+    .map(tray => "{tray.code()} is unread.")
 }
 
 // A slip can also be changed by removing its parcel and adding it again, so a removal counts.

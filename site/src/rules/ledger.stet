@@ -17,8 +17,12 @@ pub fn to_csv(shift: Shift) -> Text? {
   made = try shift.shown_changes()
 
   // A spreadsheet would otherwise drop the zeros from a seal such as 00417.
-  formats =
-    header.map(name => if name is "Parcel" | "Seal" { csv.ColumnFormat.words } else { :general })
+  formats = header.map(name => if name is "Parcel" | "Seal" | "Note" {
+    csv.ColumnFormat.words
+  } else {
+    :general
+  })
+
   var out = csv.Writer.for_people(',', formats)
   out.write_row(header)
   for number, parcel in parcels {
@@ -46,6 +50,17 @@ pub fn to_csv(shift: Shift) -> Text? {
     ]
     sorting = parcels[reading.tray.parcel].sorting
     out.write_row(cells(shift, sorting, reading.tray, reading.weighing) + entry)
+  }
+
+  if shift.stage is :signed(signature) {
+    entry: List<Text> = [
+      "Signed: {signature.settlement.label}",
+      "",
+      "{signature.at}",
+      shift.supervisors_name(),
+      signature.note,
+    ]
+    out.write_row([shift.sorter] + List.filled(header.size - entry.size - 1, "") + entry)
   }
 
   // Excel needs this mark to read the file as UTF-8.

@@ -8,6 +8,13 @@ pub data HandOver { cause: Cause, parcels: List<Parcel> }
 
 pub data Supervisor { name: Text, scale: Scale }
 
+pub table Settlement | label: Str {
+  cleared            | "Cleared"
+  with_difference    | "Closed with a difference"
+}
+
+pub data Signature { settlement: Settlement, note: Text, at: Moment }
+
 pub fn Shift.cause(self) -> Cause? { @hand_over?.cause }
 
 pub fn Shift.shown_hand_over(self) -> HandOver? {
@@ -86,4 +93,26 @@ pub fn Shift.break_off(edit self, round: Int) {
 
   if @stage is not :counting(_) or round != @round { fail Refusal.out_of_date }
   (@stage, @due, @suspected) = (:unsigned, [], [])
+}
+
+// The signer has no say in which kind of signature it is.
+pub fn Shift.sign(edit self, note: Str, at: Moment) {
+  spec balances = shift_balances(old @parcels, old @readings)
+  claim succeeds == (old @stage == :unsigned and (balances or not note.is_blank()))
+  claim if fails { identical(self, old self) }
+  claim if succeeds {
+    @stage is :signed(it)
+      and (it.settlement == :cleared) == balances
+      and it.note == note
+      and it.at == at
+  }
+
+  if @stage != :unsigned { fail Refusal.out_of_date }
+  settlement = settlement_for(@parcels, @readings)
+  if settlement != :cleared and note.is_blank() { fail Refusal.no_note }
+  @stage = :signed(Signature { settlement, note, at })
+}
+
+pub fn settlement_for(parcels: [Parcel], taken: [Reading]) -> Settlement {
+  if audit.is_balanced(parcels, taken) { :cleared } else { :with_difference }
 }

@@ -17,9 +17,18 @@ part settling
 // Only a shift that was saved before there were hand-overs is closed as referred or stopped.
 pub type Outcome = balanced | referred | stopped
 
-pub type Stage = sorting | weighing | closed(Outcome) | handed_over | counting(Sight) | unsigned
+pub type Stage =
+  | sorting
+  | weighing
+  | closed(Outcome)
+  | handed_over
+  | counting(Sight)
+  | unsigned
+  | signed(Signature)
 
 pub fn Stage.hides_figures(self) -> Bool { self is :weighing | :handed_over | :counting(_) }
+
+pub fn Stage.is_cleared(self) -> Bool { self is :signed(it) and it.settlement == :cleared }
 
 spec fn Stage.is_blind(self) -> Bool { self is :weighing | :handed_over | :counting(:blind) }
 
@@ -38,6 +47,7 @@ pub table Refusal | message: Str {
   seal_used       | "That seal has been used already in this shift. Take a new one."
   no_name         | "Enter your name, which goes on the record."
   sorters_name    | "That's the sorter's name. Someone else has to settle this shift."
+  no_note         | "This shift can't be cleared, so it needs a note."
 }
 
 pub type Shift {
@@ -90,11 +100,17 @@ pub type Shift {
     }
   }
   claim every method {
-    if (old self).stage is :closed(_) { identical(self, old self) }
+    if (old self).stage is :closed(_) | :signed(_) { identical(self, old self) }
   }
   // Nobody is told that a shift balances while a parcel, a branch or a logged tray is out.
   claim every method {
     if @stage == :closed(:balanced) and (old self).stage != @stage {
+      is_all_accounted_for(@parcels, @readings) and shift_balances(@parcels, @readings)
+    }
+  }
+  // The same goes for being cleared, whoever signs and whatever they write.
+  claim every method {
+    if @stage.is_cleared() and not (old self).stage.is_cleared() {
       is_all_accounted_for(@parcels, @readings) and shift_balances(@parcels, @readings)
     }
   }

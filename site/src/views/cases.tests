@@ -29,6 +29,20 @@ pub fn stone_short() -> BrowserTab {
   tab
 }
 
+// A stone of A's is in B.
+pub fn stray_stone() -> BrowserTab {
+  tab = issued("10", "10.00")
+  add_parcel(tab, "ORA-2", "5", "2.50")
+  tab.click("Begin weigh-back")
+  for round in 0..2 {
+    if round > 0 { tab.click("Begin the recheck") }
+    read_tray(tab, "A", "9", "9.78", "A{round}")
+    read_tray(tab, "B", "6", "2.72", "B{round}")
+  }
+
+  tab
+}
+
 // A4 wasn't reached.
 pub fn stopped_early() -> BrowserTab {
   tab = issued("83", "69.83")

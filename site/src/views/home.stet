@@ -13,7 +13,7 @@ table unfinished(stage: Stage) -> Str? {
   :sorting or :weighing     => "still open"
   :handed_over              => "waiting for a supervisor"
   :counting(_) or :unsigned => "with a supervisor, and isn't signed yet"
-  :closed(_)                => none
+  :closed(_) or :signed(_)  => none
 }
 
 pub view Home() {
@@ -112,6 +112,7 @@ table status(stage: Stage, has_other_copy: Bool) -> (Str, Literal) {
   :handed_over       | _    => ("Waiting for a supervisor", "danger")
   :counting(_)       | _    => ("Supervisor counting", "warning")
   :unsigned          | _    => ("Unsigned", "warning")
+  :signed(it)        | _    => (it.settlement.label, if it.settlement == :cleared { "success" } else { "danger" })
 }
 
 view SavedShifts() {

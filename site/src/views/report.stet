@@ -11,20 +11,26 @@ import ./changes_table { ChangesTable }
 import ./heading { ShiftHeading }
 import ./parcel_report { ParcelReport }
 import ./readings_table { ReadingsTable }
+import ./settling { SettlingButtons }
 import ./verdict { SortersVerdict, Verdict }
 
-pub view Report(shift: Shift, has_other_copy: Bool) {
+pub view Report(address: Str, shift: Shift, has_other_copy: Bool) {
   live parcels = shift.figures() else []
   live taken = shift.shown_readings() else []
   live comparisons = findings.completed(@parcels, @taken)
   live overfills = audit.overfills_in_log(@parcels)
-  live differences = findings.differences(@comparisons, @overfills, shift.scale)
+
+  // A shift that closed before there were hand-overs keeps the verdict that it had.
+  live unread = if shift.supervisor is none { [] } else { findings.unread(@parcels, @taken) }
+  live differences = @unread + findings.differences(@comparisons, @overfills, shift.scale)
 
   <ShiftHeading title="Shift record" shift={shift}>
     <button on.click={download(shift)}><Icon name={icons.download}/>"Download CSV"</button>
     <button class="primary" on.click={Window.print()}><Icon name={icons.printer}/>"Print"</button>
   </ShiftHeading>
-  <Verdict shift={shift} has_other_copy={has_other_copy} differences={@differences}/>
+  <Verdict shift={shift} has_other_copy={has_other_copy} differences={@differences}>
+    if shift.stage == :unsigned { <SettlingButtons address={address} shift={shift}/> }
+  </Verdict>
   if shift.shown_hand_over() is some(hand_over) {
     <SortersVerdict shift={shift} hand_over={hand_over}/>
   }

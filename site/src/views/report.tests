@@ -73,7 +73,8 @@ test "trays that a stopped shift didn't reach aren't reported as missing stones"
   read_tray(tab, "A2", "36", "28.64", "S1")
   stop(tab)
   skip_to_record(tab)
-  expect tab.texts(css(".verdict li")) == ["A2 was 1 stone short at the weigh-back."]
+  expect tab.texts(css(".verdict li"))
+    == ["A3 is unread.", "A4 is unread.", "A2 was 1 stone short at the weigh-back."]
   expect tab.is_visible("Some of this parcel's trays weren't weighed back.")
   expect tab.texts(css("[data-tone=doubted] tspan")) == ["A3", "A4"]
 }
@@ -143,7 +144,7 @@ test "one unread tray is enough to leave its branch out" {
   stop(tab)
   expect tab.is_visible("Stopped for a supervisor")
   skip_to_record(tab)
-  expect tab.is_visible("Shift record") and tab.count(css(".verdict li")) == 0
+  expect tab.texts(css(".verdict li")) == ["A4 is unread."]
 }
 
 // A parcel of 10 stones and 10 ct is weighed back at each of these weights, five minutes apart.

@@ -108,3 +108,9 @@ pub fn pick_tray(tab: BrowserTab, code: Str) {
   tab.type(css("#trays"), code)
   tab.click(role(:option, code))
 }
+
+pub fn sign(tab: BrowserTab, note: Str) {
+  tab.click("Sign")
+  tab.type(css("textarea"), note)
+  tab.click("Sign the record")
+}

@@ -47,6 +47,18 @@ ul {
   font-weight: 600;
 }
 
+.signed {
+  margin-top: 0.6rem;
+}
+
+.note {
+  white-space: pre-line;
+}
+
+p {
+  overflow-wrap: anywhere;
+}
+
 .sorters h2 {
   margin-bottom: 0.5rem;
 }

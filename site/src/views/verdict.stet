@@ -1,28 +1,34 @@
 // The top of the record, which says how the shift stands.
 import icons { Icon }
+import locale
 import ../rules/audit
 import ../rules/findings
 import ../rules/readings { by_sorter }
-import ../rules/shift { HandOver, Shift, Stage }
+import ../rules/shift { HandOver, Shift, Signature, Stage }
 
 table headline(stage: Stage, has_other_copy: Bool) -> Str {
   :closed(:balanced) | false => "Every stone is accounted for"
   :closed(:balanced) | true  => "Call a supervisor"
   :closed(:referred) | _     => "Call a supervisor"
   :closed(:stopped)  | _     => "Stopped for a supervisor"
+  :signed(it)        | _     => it.settlement.label
   _                  | _     => "Unsigned"
 }
 
 table advice(stage: Stage, has_other_copy: Bool) -> Str {
-  :closed(:balanced) | false => "The counts match, and the weights are within the scale's rounding. Hand in your sealed trays."
-  :closed(:balanced) | true  => "This copy agrees with its log, but another is different. Leave the trays sealed, and stay at the bench."
-  :closed(:referred) | _     => "A difference remains that rechecking can't settle. Leave the trays sealed, and stay at the bench."
-  :closed(:stopped)  | _     => "The weigh-back wasn't finished, so this shift hasn't balanced. Stay at the bench."
-  _                  | _     => "The trays stay at the bench until the supervisor has signed."
+  :closed(:balanced) | false                              => "The counts match, and the weights are within the scale's rounding. Hand in your sealed trays."
+  :closed(:balanced) | true                               => "This copy agrees with its log, but another is different. Leave the trays sealed, and stay at the bench."
+  :closed(:referred) | _                                  => "A difference remains that rechecking can't settle. Leave the trays sealed, and stay at the bench."
+  :closed(:stopped)  | _                                  => "The weigh-back wasn't finished, so this shift hasn't balanced. Stay at the bench."
+  :signed(Signature { settlement: :cleared, .. }) | false => "Every tray has been read, and every parcel balances. Hand in the sealed trays."
+  :signed(Signature { settlement: :cleared, .. }) | true  => "This copy balances, but another is different. Leave the trays sealed."
+  :signed(_)         | _                                  => "This shift didn't balance. Leave the trays sealed."
+  _                  | _                                  => "The trays stay at the bench until the supervisor has signed."
 }
 
-pub view Verdict(shift: Shift, has_other_copy: Bool, differences: [Text]) {
-  live may_hand_in = shift.stage == :closed(:balanced) and not has_other_copy
+pub view Verdict(shift: Shift, has_other_copy: Bool, differences: [Text], children: view()) {
+  live may_hand_in =
+    (shift.stage == :closed(:balanced) or shift.stage.is_cleared()) and not has_other_copy
 
   <section
     class="verdict"
@@ -39,6 +45,13 @@ pub view Verdict(shift: Shift, has_other_copy: Bool, differences: [Text]) {
       for slip in findings.slip_changes(shift.shown_changes() else []) {
         <p class="alert warning slip">{slip}</p>
       }
+      if shift.stage is :signed(signature) {
+        <p class="signed">
+          "Signed by {shift.supervisors_name()}, {locale.date_time(signature.at)}."
+        </p>
+        if not signature.note.is_blank() { <p class="note">"Note: {signature.note}"</p> }
+      }
+      children()
     </div>
   </section>
 }

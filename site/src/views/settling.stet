@@ -1,0 +1,63 @@
+// What a supervisor can do from the record, until it's signed.
+import icons { Icon }
+import ../rules/shift { Settlement, Shift, settlement_for }
+import ../shifts
+import ./fields { FormDialog }
+
+type Form = sign
+
+table prospect(settlement: Settlement) -> Str {
+  :cleared         => "Every tray has been read and the shift balances, so it can be cleared."
+  :with_difference => "As it stands, this shift can't be cleared."
+}
+
+pub view SettlingButtons(address: Str, shift: Shift) {
+  var open: Form? = none
+  live settlement = settlement_for(shift.figures() else [], shift.shown_readings() else [])
+
+  <p class="prospect">{prospect(@settlement)}</p>
+  <div class="row settling">
+    <button class="primary" on.click={@open = :sign}><Icon name={icons.signature}/>"Sign"</button>
+  </div>
+  if @open is some(form) {
+    match form {
+      :sign => <SignDialog
+        address={address}
+        shift={shift}
+        settlement={@settlement}
+        on.close={@open = none}
+      />
+    }
+  }
+}
+
+view SignDialog(address: Str, shift: Shift, settlement: Settlement, on.close) {
+  var seen = shift
+  var note = ""
+  var problem: Text? = none
+
+  fn save() {
+    shifts.sign(address, @seen, @note.trim()) catch refusal {
+      (@seen, @problem) = (shift, refusal.message)
+      return
+    }
+
+    on.close()
+  }
+
+  <FormDialog
+    title="Sign as “{settlement.label}”"
+    accept="Sign the record"
+    problem={@problem}
+    on.save={save()}
+    on.close={on.close()}
+  >
+    <p>
+      "You're signing as {shift.supervisors_name()}. After that, nothing can be counted or corrected."
+    </p>
+    <label>
+      if settlement == :cleared { "Note (optional)" } else { "Note" }
+      <textarea value={edit @note}></textarea>
+    </label>
+  </FormDialog>
+}
