@@ -123,6 +123,10 @@ pub fn take_over(address: Str, supervisor: Supervisor, added: [TrayId]) {
   change(address, shift => shift.take_over(supervisor, added))
 }
 
+pub fn count_again(address: Str, chosen: [TrayId]) {
+  change(address, shift => shift.count_again(chosen))
+}
+
 pub action ask_to_break_off(address: Text, round: Int) {
   skip if running
 

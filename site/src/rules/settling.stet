@@ -95,6 +95,22 @@ pub fn Shift.break_off(edit self, round: Int) {
   (@stage, @due, @suspected) = (:unsigned, [], [])
 }
 
+pub fn Shift.count_again(edit self, chosen: [TrayId]) {
+  claim succeeds == (old @stage == :unsigned and any id in chosen { is_on_bench(@parcels, id) })
+  claim if fails { identical(self, old self) }
+  claim if succeeds {
+    @stage == :counting(:not_blind) and every id: TrayId {
+      @due.has(id) == (chosen.has(id) and is_on_bench(@parcels, id))
+    }
+  }
+
+  if @stage != :unsigned { fail Refusal.out_of_date }
+  due = @trays_on_bench().filter(tray => chosen.has(tray))
+  if due.is_empty() { fail Refusal.no_trays }
+  (@stage, @due) = (:counting(:not_blind), due)
+  @round += 1
+}
+
 // The signer has no say in which kind of signature it is.
 pub fn Shift.sign(edit self, note: Str, at: Moment) {
   spec balances = shift_balances(old @parcels, old @readings)

@@ -47,6 +47,7 @@ pub table Refusal | message: Str {
   seal_used       | "That seal has been used already in this shift. Take a new one."
   no_name         | "Enter your name, which goes on the record."
   sorters_name    | "That's the sorter's name. Someone else has to settle this shift."
+  no_trays        | "Pick the trays to count."
   no_note         | "This shift can't be cleared, so it needs a note."
 }
 

@@ -1,10 +1,11 @@
 // What a supervisor can do from the record, until it's signed.
 import icons { Icon }
+import ../rules/readings { TrayId }
 import ../rules/shift { Settlement, Shift, settlement_for }
 import ../shifts
-import ./fields { FormDialog }
+import ./fields { FormDialog, TraysField }
 
-type Form = sign
+type Form = count_again | sign
 
 table prospect(settlement: Settlement) -> Str {
   :cleared         => "Every tray has been read and the shift balances, so it can be cleared."
@@ -17,10 +18,12 @@ pub view SettlingButtons(address: Str, shift: Shift) {
 
   <p class="prospect">{prospect(@settlement)}</p>
   <div class="row settling">
+    <button on.click={@open = :count_again}><Icon name={icons.scale}/>"Count trays again"</button>
     <button class="primary" on.click={@open = :sign}><Icon name={icons.signature}/>"Sign"</button>
   </div>
   if @open is some(form) {
     match form {
+      :count_again => <CountDialog address={address} shift={shift} on.close={@open = none}/>
       :sign => <SignDialog
         address={address}
         shift={shift}
@@ -29,6 +32,26 @@ pub view SettlingButtons(address: Str, shift: Shift) {
       />
     }
   }
+}
+
+view CountDialog(address: Str, shift: Shift, on.close) {
+  var chosen = List<TrayId>()
+  var problem: Text? = none
+
+  fn begin() {
+    shifts.count_again(address, @chosen) catch refusal { @problem = refusal.message }
+  }
+
+  <FormDialog
+    title="Which trays will you count?"
+    accept="Begin the count"
+    problem={@problem}
+    on.save={begin()}
+    on.close={on.close()}
+  >
+    <TraysField label="Trays" offered={shift.trays_on_bench()} chosen={edit @chosen}/>
+    <small class="muted">"You've seen the record, so these readings are marked “not blind”."</small>
+  </FormDialog>
 }
 
 view SignDialog(address: Str, shift: Shift, settlement: Settlement, on.close) {

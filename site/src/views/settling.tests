@@ -1,6 +1,8 @@
 import test_tabs { BrowserTab, css, open_tab, role, wait }
-import ./cases { stone_short, stopped_early, stray_stone }
-import ./steps { break_off, downloaded, pick_tray, read_tray, rows, sign, take_over }
+import ./cases { stone_short, stopped_early, stray_stone, usual_shift }
+import ./steps {
+  answer, break_off, count_again, downloaded, pick_tray, read_tray, rows, sign, take_over,
+}
 
 with test_tabs
 
@@ -67,6 +69,64 @@ test "one that still disagrees needs a note, and is closed with each parcel's di
     == "Bench One,,,,,,,,Signed: Closed with a difference,,09:00,Floor Two,Sent to security"
   tab.click("All shifts")
   expect tab.texts(css(".list .badge")) == ["Closed with a difference"]
+}
+
+test "a stray stone that's put back is cleared only when both of its trays are counted again" {
+  set_time_limit(120s)
+  tab = stray_stone_confirmed()
+  count_again(tab, ["A"])
+  tab.reload()
+  expect not ["10.00", "9.78", "2.50", "2.72", "short"].any(it => tab.has_text(css("main"), it))
+  read_tray(tab, "A", "10", "10.00", "T3")
+  expect tab.is_visible(cannot_clear)
+  count_again(tab, ["B"])
+  read_tray(tab, "B", "5", "2.50", "T4")
+  sign(tab, "")
+  expect verdict(tab) == ["Cleared"] and tab.count(css(".sorters li")) == 2
+  expect rows(tab, ".readings", 8)[4..] == [
+    "A | Blind count | 9 | 9.78 | T1 | 9:00 AM | Floor Two | Rechecked",
+    "B | Blind count | 6 | 2.72 | T2 | 9:00 AM | Floor Two | Rechecked",
+    "A | Recount (not blind) | 10 | 10.00 | T3 | 9:00 AM | Floor Two | Final",
+    "B | Recount (not blind) | 5 | 2.50 | T4 | 9:00 AM | Floor Two | Final",
+  ]
+}
+
+test "a supervisor's reading takes its allowance from the supervisor's scale" {
+  set_time_limit(120s)
+  tab = usual_shift()
+  read_tray(tab, "A1", "4", "4.03", "S1")
+  read_tray(tab, "A2", "6", "6.00", "S2")
+  tab.click("Begin the recheck")
+  read_tray(tab, "A1", "4", "4.03", "S3")
+  tab.type("Supervisor's scale reads to", "0.001 ct")
+  take_over(tab)
+  read_tray(tab, "A1", "4", "4.006", "T1")
+  expect tab.is_visible(cannot_clear)
+  expect rows(tab, ".parcel", 7)[2]
+    == "A1 | Weigh-back | 4 stones · 4.00 ct | 4 stones · 4.006 ct | 0 stones · +0.006 ct | ±0.0055 ct from 2 weighings | Disagrees"
+  count_again(tab, ["A1"])
+  read_tray(tab, "A1", "4", "4.005", "T2")
+  sign(tab, "")
+  expect verdict(tab) == ["Cleared"]
+  expect rows(tab, ".parcel", 7)[0]
+    == "Whole parcel | Weigh-back | 10 stones · 10.00 ct | 10 stones · 10.005 ct | 0 stones · +0.005 ct | ±0.0105 ct from 3 weighings | Agrees"
+}
+
+test "a recount needs a tray, and can be broken off too" {
+  set_time_limit(120s)
+  tab = stopped_early()
+  take_over(tab)
+  break_off(tab)
+  count_again(tab, [])
+  expect tab.texts(role(:alert)) == ["Pick the trays to count."]
+  tab.click("Cancel")
+  count_again(tab, ["A3", "A2"])
+  expect tab.texts(css(".tray .detail"))[2..] == ["In hand", "To count", "Unread"]
+  read_tray(tab, "A2", "37", "28.64", "T1")
+  answer(tab, "0")
+  break_off(tab)
+  expect tab.texts(css(".readings tbody td:nth-child(2)"))
+    == ["First", "First", "Recount (not blind)"]
 }
 
 test "an unread tray is a difference, but isn't a loss" {

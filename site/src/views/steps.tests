@@ -114,3 +114,9 @@ pub fn sign(tab: BrowserTab, note: Str) {
   tab.type(css("textarea"), note)
   tab.click("Sign the record")
 }
+
+pub fn count_again(tab: BrowserTab, codes: [Str]) {
+  tab.click("Count trays again")
+  for code in codes { pick_tray(tab, code) }
+  tab.click("Begin the count")
+}

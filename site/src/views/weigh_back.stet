@@ -2,7 +2,7 @@
 // reading.
 import ../rules/map_layout
 import ../rules/practice { Drill }
-import ../rules/readings { TrayId, parcel_letter }
+import ../rules/readings { TrayId, last_seal, parcel_letter }
 import ../rules/shift { Shift, Stage }
 import ../rules/sorting { Sorting }
 import ../shifts
@@ -113,7 +113,16 @@ fn mark(shift: Shift, sorting: Sorting, tray: TrayId, current: TrayId?) -> Mark 
     return Mark { tone: if is_suspected { :doubted } else { :emptied }, detail: "Emptied" }
   }
 
-  if not shift.due.has(tray) { return Mark { tone: :sealed, detail: "Sealed" } }
+  if not shift.due.has(tray) {
+    // A count that was broken off can leave a tray unread.
+    is_sealed = shift.stage == :weighing or last_seal(shift.sealings(), tray) is not none
+    return if is_sealed {
+      Mark { tone: :sealed, detail: "Sealed" }
+    } else {
+      Mark { tone: :plain, detail: "Unread" }
+    }
+  }
+
   if shift.stage != :weighing { return Mark { tone: :doubted, detail: "To count" } }
   if is_suspected {
     Mark { tone: :doubted, detail: "To recheck" }
