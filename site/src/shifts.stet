@@ -141,6 +141,15 @@ pub action ask_to_break_off(address: Text, round: Int) {
   }
 }
 
+// Like an entry in the log, this is refused unless the parcel is still as it was `seen`.
+pub fn correct(address: Str, seen: Parcel, tray: TrayId, figures: Weighing?, reason: Str) {
+  now = Clock.now()
+  change(address, shift => {
+    if shift.figures()?.get(tray.parcel) != seen { fail Refusal.out_of_date }
+    shift.correct(tray, figures, reason, now)
+  })
+}
+
 // A signature is final, so it's refused unless the shift is still as it was `seen`.
 pub fn sign(address: Str, seen: Shift, note: Str) {
   now = Clock.now()

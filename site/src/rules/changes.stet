@@ -6,8 +6,21 @@ import ./weighing { Weighing }
 // Figures are taken out along with their tray, by undoing its split or removing its parcel.
 pub type Fate = replaced(Weighing) | blanked | taken_out
 
+pub type Author = sorter | supervisor(reason: Text)
+
 // A removed parcel's letter can go to another, so a change keeps the parcel's reference.
-pub data Change { tray: TrayId, reference: Text, was: Weighing, fate: Fate, at: Moment }
+pub data Change {
+  tray: TrayId,
+  reference: Text,
+  was: Weighing,
+  fate: Fate,
+  at: Moment,
+  by: Author = :sorter,
+}
+
+pub fn Change.reason(self) -> Text {
+  if @by is :supervisor(reason) { reason } else { "" }
+}
 
 pub fn Change.was_text(self) -> Text { @figures_text(@was) }
 
@@ -29,9 +42,11 @@ fn Change.figures_text(self, figures: Weighing) -> Text {
 }
 
 // Returns the changes that one entry made to the log, in the order of the trays.
-pub fn between(before: [Parcel], after: [Parcel], at: Moment) -> List<Change> {
+pub fn between(before: [Parcel], after: [Parcel], at: Moment, by: Author) -> List<Change> {
   claim loses_no_figures(before, after, result)
-  claim every change in result { change.is_true_of(before, after) and change.at == at }
+  claim every change in result {
+    change.is_true_of(before, after) and change.at == at and change.by == by
+  }
 
   var found = List<Change>()
   for number, parcel in before {
@@ -45,7 +60,7 @@ pub fn between(before: [Parcel], after: [Parcel], at: Moment) -> List<Change> {
       was = parcel.logged(position) else continue
       tray = TrayId { parcel: number, tray: position }
       fate = fate_of(was, tray, after) else continue
-      found.push(Change { tray, reference: parcel.sorting.reference, was, fate, at })
+      found.push(Change { tray, reference: parcel.sorting.reference, was, fate, at, by })
     }
   }
 

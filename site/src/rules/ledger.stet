@@ -28,15 +28,23 @@ pub fn to_csv(shift: Shift) -> Text? {
   for number, parcel in parcels {
     for tray in parcel.sorting.positions() {
       logged = parcel.logged(tray) else continue
-      entry: List<Text> = [if tray == 0 { "Issued" } else { "Logged" }, "", "", shift.sorter, ""]
-      out.write_row(cells(shift, parcel.sorting, TrayId { parcel: number, tray }, logged) + entry)
+      id = TrayId { parcel: number, tray }
+      by = made.last_where(it => it.tray == id).map(it => shift.author_of(it)) else shift.sorter
+      entry: List<Text> = [if tray == 0 { "Issued" } else { "Logged" }, "", "", by, ""]
+      out.write_row(cells(shift, parcel.sorting, id, logged) + entry)
     }
   }
 
   // The row has the old figures. Its tray may have gone, so it has no color, size or sources.
   for change in made {
     tray: List<Text> = [shift.sorter, change.reference, change.tray.code(), "", ""]
-    entry: List<Text> = [change.fate_text(), "", "{change.at}", shift.sorter, ""]
+    entry: List<Text> = [
+      change.fate_text(),
+      "",
+      "{change.at}",
+      shift.author_of(change),
+      change.reason(),
+    ]
     out.write_row(tray + figure_cells(change.was) + entry)
   }
 
@@ -45,7 +53,7 @@ pub fn to_csv(shift: Shift) -> Text? {
       reading.occasion(),
       reading.seal,
       "{reading.at}",
-      shift.name_of(reading.by),
+      shift.reader_of(reading),
       "",
     ]
     sorting = parcels[reading.tray.parcel].sorting

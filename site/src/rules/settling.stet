@@ -111,6 +111,53 @@ pub fn Shift.count_again(edit self, chosen: [TrayId]) {
   @round += 1
 }
 
+// The parcels, their splits and their blank trays stay as they are, and each change has a reason.
+spec fn only_corrects(was: Shift, now: Shift) -> Bool {
+  now.parcels.size == was.parcels.size
+    and (every number, parcel in was.parcels {
+      now.parcels[number].sorting == parcel.sorting and every tray: Int {
+        parcel.logged(tray) is not none or now.parcels[number].logged(tray) is none
+      }
+    })
+    and every at, change in now.changes {
+      at < was.changes.size or (change.by is :supervisor(reason) and not reason.is_blank())
+    }
+}
+
+// With no `figures`, this blanks the tray.
+pub fn Shift.correct(edit self, id: TrayId, figures: Weighing?, reason: Str, at: Moment) {
+  spec is_logged =
+    has_tray(old @parcels, id) and (old @parcels)[id.parcel].logged(id.tray) is not none
+  spec blanks_slip = id.tray == 0 and figures is none
+  claim succeeds
+    == (old @stage == :unsigned and is_logged and not blanks_slip and not reason.is_blank())
+  claim if fails { identical(self, old self) }
+  claim if succeeds {
+    @stage == :unsigned and @parcels[id.parcel].logged(id.tray) == figures
+  }
+
+  claim every change in @changes[old @changes.size..] {
+    change.tray == id
+      and change.is_true_of(old @parcels, @parcels)
+      and change.at == at
+      and change.by == :supervisor(reason)
+  }
+
+  if @stage != :unsigned or not has_tray(@parcels, id) { fail Refusal.out_of_date }
+  if @parcels[id.parcel].logged(id.tray) is none { fail Refusal.not_logged }
+  if id.tray == 0 and figures is none { fail Refusal.slip_needed }
+  if reason.is_blank() { fail Refusal.no_reason }
+
+  before = copy @parcels
+  if figures is some(weighing) {
+    @parcels[id.parcel].set_logged(id.tray, weighing)
+  } else {
+    @parcels[id.parcel].blank(id.tray)
+  }
+
+  @changes.append(changes.between(before, @parcels, at, :supervisor(reason)))
+}
+
 // The signer has no say in which kind of signature it is.
 pub fn Shift.sign(edit self, note: Str, at: Moment) {
   spec balances = shift_balances(old @parcels, old @readings)

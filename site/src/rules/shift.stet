@@ -48,6 +48,8 @@ pub table Refusal | message: Str {
   no_name         | "Enter your name, which goes on the record."
   sorters_name    | "That's the sorter's name. Someone else has to settle this shift."
   no_trays        | "Pick the trays to count."
+  no_reason       | "Give the reason, which goes on the record."
+  not_logged      | "A blank tray can't be given figures now."
   no_note         | "This shift can't be cleared, so it needs a note."
 }
 
@@ -80,6 +82,7 @@ pub type Shift {
   claim (@hand_over is none) == (@stage is :sorting | :weighing | :closed(_))
   claim (@supervisor is none) == (@hand_over is none or @stage == :handed_over)
   claim every reading in @readings { reading.by == :sorter or @supervisor is not none }
+  claim every change in @changes { change.by == :sorter or @supervisor is not none }
   claim if @stage is :counting(_) { @due.size > 0 }
   // The sorter reads no tray more than three times.
   // allow(slow-guard): One person reads only so many trays in a shift.
@@ -94,12 +97,16 @@ pub type Shift {
   claim every method { keeps_readings(old self, self) }
   // Every figure that was ever logged still stands, or else is in the list of changes.
   claim every method { keeps_figures(old self, self) }
-  // The log can't be changed to fit the readings, and a verdict is final.
+  // The sorter can't change the log to fit the readings. A supervisor can only correct it.
   claim every method {
-    if (old self).stage != :sorting {
+    if (old self).stage is not (:sorting | :unsigned) {
       identical(@parcels, (old self).parcels) and @changes == (old self).changes
     }
   }
+  claim every method {
+    if (old self).stage == :unsigned { only_corrects(old self, self) }
+  }
+  // A balanced shift is final, and so is a signed one.
   claim every method {
     if (old self).stage is :closed(_) | :signed(_) { identical(self, old self) }
   }
@@ -247,7 +254,7 @@ pub fn Shift.log(edit self, entry: LogEntry, at: Moment) {
 
   // Only real changes are listed, so filling a blank tray or saving the same figures adds none.
   claim every change in @changes[old @changes.size..] {
-    change.is_true_of(old @parcels, @parcels) and change.at == at
+    change.is_true_of(old @parcels, @parcels) and change.at == at and change.by == :sorter
   }
 
   // Figures go to the tray that they're for, and no entry touches another parcel.
@@ -306,7 +313,7 @@ pub fn Shift.log(edit self, entry: LogEntry, at: Moment) {
     }
   }
 
-  @changes.append(changes.between(before, @parcels, at))
+  @changes.append(changes.between(before, @parcels, at, :sorter))
 }
 
 pub fn Shift.begin_weigh_back(edit self) {
@@ -348,8 +355,12 @@ pub fn Shift.reader(self) -> Reader? {
 // Returns the scale that they're taken on.
 pub fn Shift.scale_in_use(self) -> Scale { @supervisor?.scale else @scale }
 
-pub fn Shift.name_of(self, reader: Reader) -> Text {
-  if reader == :sorter { @sorter } else { @supervisors_name() }
+pub fn Shift.reader_of(self, reading: Reading) -> Text {
+  if reading.by == :sorter { @sorter } else { @supervisors_name() }
+}
+
+pub fn Shift.author_of(self, change: Change) -> Text {
+  if change.by == :sorter { @sorter } else { @supervisors_name() }
 }
 
 // Nothing is compared until a round's last tray, so no single reading gets an answer.

@@ -5,7 +5,17 @@ import extra/data_table { column }
 import ../rules/shift { Shift }
 import ./log_table { all_rows }
 
-data Row { number: Int, tray: Text, reference: Text, was: Text, now: Text, at: Moment, by: Text }
+data Row {
+  number: Int,
+  tray: Text,
+  reference: Text,
+  was: Text,
+  now: Text,
+  at: Moment,
+  by: Text,
+  reason: Text,
+}
+
 pub Row is fields.Fields
 
 fn rows(shift: Shift) -> List<Row> {
@@ -19,7 +29,8 @@ fn rows(shift: Shift) -> List<Row> {
       was: change.was_text(),
       now: change.fate_text(),
       at: change.at,
-      by: shift.sorter,
+      by: shift.author_of(change),
+      reason: change.reason(),
     }
   })
 }
@@ -34,6 +45,7 @@ pub view ChangesTable(shift: Shift) {
     column("now", "Change", sortable: false, cell_class: "wrap"),
     column("at", "Time", sortable: false),
     column("by", "By", sortable: false, cell_class: "wrap"),
+    column("reason", "Reason", sortable: false, cell_class: "wrap"),
   ]
   live table =
     data_table.table(@made, row => "{row.number}", @columns, @query, on.query: @query = value)

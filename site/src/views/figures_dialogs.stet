@@ -2,7 +2,7 @@
 import ../rules/parcel { Parcel }
 import ../rules/readings { TrayId }
 import ../rules/shift { LogEntry }
-import ../rules/weighing { Scale, Typed }
+import ../rules/weighing { Scale, Typed, Weighing }
 import ../shifts
 import ./fields { FigureFields, FormDialog }
 
@@ -68,6 +68,82 @@ pub view FiguresDialog(address: Str, parcel: Parcel, tray: TrayId, bench_scale: 
       <small class="muted">
         "A change goes on the shift's record."
         if tray.tray > 0 { " To blank these figures, empty both fields." }
+      </small>
+    }
+  </FormDialog>
+}
+
+data Logged { tray: TrayId, figures: Weighing }
+
+fn logged_trays(parcels: [Parcel]) -> List<Logged> {
+  var found = List<Logged>()
+  for number, parcel in parcels {
+    for tray in parcel.sorting.positions() {
+      figures = parcel.logged(tray) else continue
+      found.push(Logged { tray: TrayId { parcel: number, tray }, figures })
+    }
+  }
+
+  found
+}
+
+pub view CorrectionDialog(address: Str, parcels: List<Parcel>, on.close) {
+  var seen = parcels
+  var chosen: TrayId? = none
+  var typed = Typed {}
+  var scale = Scale.hundredths
+  var reason = ""
+  var problem: Text? = none
+  live offered = logged_trays(@seen)
+
+  fn choose(code: Str) {
+    picked = @offered.first_where(it => it.tray.code() == code) else return
+    (@chosen, @typed, @scale) = (picked.tray, picked.figures.typed(), picked.figures.scale)
+  }
+
+  fn refuse(message: Str) { @problem = message }
+
+  fn save() {
+    tray = @chosen else return refuse("Pick the tray whose figures are wrong.")
+    figures: Weighing? = if @typed.is_blank() {
+      none
+    } else {
+      @typed.read(@scale) catch mistake { return refuse(mistake.message()) }
+    }
+
+    shifts.correct(address, @seen[tray.parcel], tray, figures, @reason.trim()) catch refusal {
+      return refuse(refusal.message)
+    }
+
+    on.close()
+  }
+
+  <FormDialog
+    title="Correct a logged figure"
+    accept="Save"
+    problem={@problem}
+    on.save={save()}
+    on.close={on.close()}
+  >
+    <label>
+      "Logged tray"
+      <select value={@chosen?.code() else ""} on.change={choose(value)}>
+        <option value="" disabled>"Pick one"</option>
+        for logged in @offered key logged.tray {
+          <option value={logged.tray.code()}>
+            {logged.tray.code()} if logged.tray.tray == 0 { " (the slip)" }
+          </option>
+        }
+      </select>
+    </label>
+    if @chosen is some(tray) {
+      <FigureFields typed={edit @typed} scale={edit @scale}/>
+      <label>"Reason" <input autocomplete="off" value={edit @reason}/></label>
+      <small class="muted">
+        "The old figures stay on the record."
+        if tray.tray > 0 {
+          " To blank these, empty both fields. A blank tray can't be filled in again."
+        }
       </small>
     }
   </FormDialog>

@@ -27,7 +27,7 @@ fn rows(shift: Shift) -> List<Row> {
     carats: reading.weighing.scale.show(reading.weighing.weight),
     seal: reading.seal,
     at: reading.at,
-    by: shift.name_of(reading.by),
+    by: shift.reader_of(reading),
     is_final: not taken.any(other => other.tray == reading.tray and other.round > reading.round),
   })
 }

@@ -4,8 +4,9 @@ import ../rules/readings { TrayId }
 import ../rules/shift { Settlement, Shift, settlement_for }
 import ../shifts
 import ./fields { FormDialog, TraysField }
+import ./figures_dialogs { CorrectionDialog }
 
-type Form = count_again | sign
+type Form = count_again | correct | sign
 
 table prospect(settlement: Settlement) -> Str {
   :cleared         => "Every tray has been read and the shift balances, so it can be cleared."
@@ -19,11 +20,17 @@ pub view SettlingButtons(address: Str, shift: Shift) {
   <p class="prospect">{prospect(@settlement)}</p>
   <div class="row settling">
     <button on.click={@open = :count_again}><Icon name={icons.scale}/>"Count trays again"</button>
+    <button on.click={@open = :correct}><Icon name={icons.pencil}/>"Correct a figure"</button>
     <button class="primary" on.click={@open = :sign}><Icon name={icons.signature}/>"Sign"</button>
   </div>
   if @open is some(form) {
     match form {
       :count_again => <CountDialog address={address} shift={shift} on.close={@open = none}/>
+      :correct => <CorrectionDialog
+        address={address}
+        parcels={shift.figures() else []}
+        on.close={@open = none}
+      />
       :sign => <SignDialog
         address={address}
         shift={shift}

@@ -120,3 +120,12 @@ pub fn count_again(tab: BrowserTab, codes: [Str]) {
   for code in codes { pick_tray(tab, code) }
   tab.click("Begin the count")
 }
+
+pub fn correct(tab: BrowserTab, tray: Str, stones: Str, carats: Str, reason: Str) {
+  tab.click("Correct a figure")
+  tab.type("Logged tray", tray)
+  tab.type("Stones", stones)
+  tab.type("Carats", carats)
+  tab.type("Reason", reason)
+  tab.click("Save")
+}

@@ -1,0 +1,97 @@
+import test_tabs { BrowserTab, css, open_tab, role, wait }
+import ./cases { issued, log_alone_wrong }
+import ./steps { correct, downloaded, read_tray, rows, sign, sort, take_over }
+
+with test_tabs
+
+// The sorter reads the trays twice, and the supervisor's blind count gives the same.
+fn read_thrice(tab: BrowserTab, trays: [(Str, Str, Str)]) {
+  tab.click("Begin weigh-back")
+  for round in 0..3 {
+    if round == 1 { tab.click("Begin the recheck") }
+    if round == 2 { take_over(tab) }
+    for (code, stones, carats) in trays { read_tray(tab, code, stones, carats, "{code}-{round}") }
+  }
+}
+
+// A1 should have been logged as 12.23 ct.
+fn mistyped() -> BrowserTab {
+  tab = issued("30", "20.00")
+  sort(tab, "A", ["A"], [("A1", "18", "12.32"), ("A2", "", "")])
+  read_thrice(tab, [("A1", "18", "12.23"), ("A2", "12", "7.77")])
+  tab
+}
+
+test "a correction goes on the record with its reason, and leaves the sorter's verdict" {
+  tab = mistyped()
+  wait(5m)
+  correct(tab, "A1", "18", "12.23", "Digits swapped")
+  tab.reload()
+  sign(tab, "")
+  expect tab.texts(css(".verdict h2, .verdict li, .slip")) == ["Cleared"]
+  expect rows(tab, ".changes", 7) == [
+    "A1 | JWA-1 | 18 stones · 12.32 ct | Changed to 18 stones · 12.23 ct | 9:05 AM | Floor Two | Digits swapped",
+  ]
+  expect downloaded(tab)[1..4] == [
+    "Bench One,JWA-1,A,Mixed,,30,20.00,0.01,Issued,,,Bench One,",
+    "Bench One,JWA-1,A1,Mixed,A,18,12.23,0.01,Logged,,,Floor Two,",
+    "Bench One,JWA-1,A1,,,18,12.32,0.01,Changed to 18 stones · 12.23 ct,,09:05,Floor Two,Digits swapped",
+  ]
+  expect tab.texts(css(".sorters li")) == [
+    "A → A1 + A2 was 0.09 ct heavy at the weigh-back.",
+    "A1 was 0.09 ct light at the weigh-back.",
+  ]
+}
+
+test "it needs a reason, and can't fill a blank tray or blank the slip" {
+  tab = mistyped()
+  correct(tab, "A1", "18", "12.23", " ")
+  expect tab.texts(role(:alert)) == ["Give the reason, which goes on the record."]
+  expect tab.texts(css("dialog option"))[..4] == ["Pick one", "A (the slip)", "A1", "0.01 ct"]
+  tab.click("Cancel")
+  correct(tab, "A (the slip)", "", "", "Lost")
+  expect tab.texts(role(:alert)) == ["The slip's figures can't be left blank."]
+  tab.click("Cancel")
+  expect tab.has_text(css(".changes"), "No change was recorded.")
+}
+
+test "a log that's wrong by itself is cleared by blanking a tray, whose figures are still listed" {
+  tab = log_alone_wrong()
+  take_over(tab)
+  expect tab.is_visible("As it stands, this shift can't be cleared.")
+  correct(tab, "A1", "", "", "Never weighed")
+  sign(tab, "")
+  expect tab.texts(css(".verdict h2, .verdict li")) == ["Cleared"]
+  expect rows(tab, ".changes", 7)
+    == ["A1 | JWA-1 | 9 stones · 11.00 ct | Blanked | 9:00 AM | Floor Two | Never weighed"]
+  expect tab.texts(css(".sorters li")) == ["A1 was logged with 1.00 ct more than there was in A."]
+}
+
+test "a slip that the supervisor corrects is named beside the verdict" {
+  tab = issued("10", "10.00")
+  read_thrice(tab, [("A", "9", "9.20")])
+  correct(tab, "A (the slip)", "9", "9.20", "Wrong slip")
+  sign(tab, "")
+  expect tab.texts(css(".verdict h2, .verdict .slip"))
+    == ["Cleared", "A's slip figures were changed (JWA-1)."]
+}
+
+test "no correction or signature is saved over what another tab has corrected since" {
+  first = mistyped()
+  (second, third) = (open_tab(first.address()), open_tab(first.address()))
+  second.click("Correct a figure")
+  second.type("Logged tray", "A1")
+  second.type("Reason", "As it was")
+  third.click("Sign")
+  third.type(css("textarea"), "A1 is light")
+  correct(first, "A1", "18", "12.23", "Digits swapped")
+  second.click("Save")
+  third.click("Sign the record")
+  for tab in [second, third] { expect tab.has_text(role(:alert), "The shift has moved on") }
+  expect first.is_visible("Unsigned") and first.count(css(".changes tbody tr")) == 1
+
+  third.click("Sign the record")
+  for tab in [first, second] {
+    expect tab.is_visible("Cleared") and tab.count(css("main form, .verdict button")) == 0
+  }
+}
