@@ -3,7 +3,7 @@
 // save, even at the same instant, there are two copies.
 import json { Json }
 import ./practice { Drill }
-import ./shift { Shift, keeps_readings }
+import ./shift { Shift, keeps_work }
 
 pub data Saved {
   key id: Text,
@@ -39,16 +39,16 @@ fn Saved.follows(self, other: Saved) -> Bool {
 }
 
 // Of two saves that say the same, this picks the same one in every tab.
-fn Saved.progress(self) -> (Int, Bool, Int, Text) {
-  (@shift.sealings().size, @shift.stage is not (:sorting | :weighing), @saves.size, @address())
+fn Saved.progress(self) -> ((Int, Int, Int), Int, Text) {
+  (@shift.progress(), @saves.size, @address())
 }
 
 fn Saved.hides(self, other: Saved) -> Bool {
-  claim if result { keeps_readings(other.shift, @shift) }
+  claim if result { keeps_work(other.shift, @shift) }
 
   @id == other.id
     and @progress() > other.progress()
-    and @shift.has_readings_of(other.shift)
+    and @shift.has_work_of(other.shift)
     and (@follows(other) or @shift.has_log_and_verdict_of(other.shift))
 }
 
@@ -62,9 +62,9 @@ pub fn by_id(stored: Map<Text, Saved>) -> Map<Text, List<Saved>> {
 
 // Returns the copies among one shift's saves. Their order stays the same as each of them goes on.
 pub fn distinct(saves: [Saved]) -> List<Saved> {
-  // Every reading that's in any save is in one of the copies.
+  // Every reading, and all of a supervisor's work, that's in any save is in one of the copies.
   claim every saved in saves {
-    any shown in result { keeps_readings(saved.shift, shown.shift) }
+    any shown in result { keeps_work(saved.shift, shown.shift) }
   }
 
   prove every at in 0..saves.size { is_in_a_copy(saves[at], saves) } by { hiding_ends(saves, at) }
@@ -73,7 +73,7 @@ pub fn distinct(saves: [Saved]) -> List<Saved> {
 
 // Whether a save can be removed, given that `saves` are on disk.
 pub fn Saved.is_spent(self, saves: [Saved]) -> Bool {
-  // Its readings are in a save that isn't hidden, and so isn't spent itself.
+  // Its work is in a save that isn't hidden, and so isn't spent itself.
   claim if result { is_hidden(self, saves) and is_in_a_copy(self, saves) }
 
   prove every at in 0..saves.size { is_in_a_copy(saves[at], saves) } by { hiding_ends(saves, at) }
@@ -88,7 +88,7 @@ pub fn at_address(copies: [Saved], address: Str) -> read Saved? {
 
 spec fn is_in_a_copy(saved: Saved, saves: [Saved]) -> Bool {
   any shown in saves {
-    keeps_readings(saved.shift, shown.shift) and not is_hidden(shown, saves)
+    keeps_work(saved.shift, shown.shift) and not is_hidden(shown, saves)
   }
 }
 

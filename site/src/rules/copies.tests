@@ -2,7 +2,20 @@ import ./helpers { logged, unlogged, weighed }
 import ./readings { Reading, TrayId }
 import ./shift { Refusal, Supervisor }
 
-type Step = split | undo | mend | blank | begin | reopen_log | seal | stop
+type Step =
+  | split
+  | undo
+  | mend
+  | blank
+  | begin
+  | reopen_log
+  | seal
+  | stop
+  | take_over
+  | break_off
+  | count_again
+  | correct
+  | sign
 
 // A tab may work from any save that there has ever been, since it may not have heard of the rest.
 data Move { saves_missed: u8, step: Step }
@@ -19,6 +32,11 @@ fn take_step(edit shift: Shift, step: Step, number: Int) {
     :begin => shift.begin_weigh_back()
     :reopen_log => shift.return_to_sorting()
     :stop => shift.stop()
+    :take_over => shift.take_over(Supervisor { name: "Floor Two", scale: :hundredths }, [])
+    :break_off => shift.break_off(shift.round)
+    :count_again => shift.count_again(shift.trays_on_bench())
+    :correct => shift.correct(TrayId { parcel: 0, tray: 0 }, figures, "Mistyped", Moment.epoch())
+    :sign => shift.sign("{figures.stones}", Moment.epoch())
     :seal => {
       if shift.stage == :sorting { shift.begin_weigh_back() }
       due = shift.due.first() else fail Refusal.out_of_date
@@ -28,13 +46,14 @@ fn take_step(edit shift: Shift, step: Step, number: Int) {
         weighing: figures,
         seal: "S{number}",
         at: shift.started,
+        by: shift.reader() else fail Refusal.out_of_date,
       })
     }
   }
 }
 
-// Returns the copies that the moves leave, and the count in each figure and reading that was saved
-// on the way.
+// Returns the copies that the moves leave, and the count in each figure, reading and note that was
+// saved on the way.
 fn play(moves: [Move], is_first_version: Bool) -> (List<Saved>, List<Int>) {
   var shift = Shift("Naledi", :hundredths, Moment.epoch())
   shift.log(:issue("P-1", weighed(10, 10)), Moment.epoch())
@@ -50,7 +69,7 @@ fn play(moves: [Move], is_first_version: Bool) -> (List<Saved>, List<Int>) {
     on_disk = stored.values()
     stored.retain((_, it) => not it.is_spent(on_disk))
     history.push(next)
-    if move.step is :split | :mend | :seal { counts.push(100 + at) }
+    if move.step is :split | :mend | :seal | :correct | :sign { counts.push(100 + at) }
   }
 
   (distinct(stored.values()), counts)
@@ -68,21 +87,27 @@ fn counts_on_record(take shift: Shift) -> List<Int> {
   standing = parcel.sorting.positions().filter_map(tray => parcel.logged(tray))
   changed = (shift.shown_changes() else []).map(it => it.was)
   found = (shift.shown_readings() else []).map(it => it.weighing)
-  (standing + changed + found).map(it => Int(it.stones))
+  noted = if shift.stage is :signed(signature) { signature.note.to_int() } else { none }
+  (standing + changed + found).map(it => Int(it.stones)) + [noted].filter_map(it => it)
 }
 
-test "however stale each tab is, every reading and figure that was saved is in a copy" (
+fn in_turn(steps: [Step]) -> List<Move> { steps.map(step => Move { saves_missed: 0, step }) }
+
+// Random steps seldom get as far as a supervisor, so these lead the way.
+const to_the_record: List<Step> = [:split, :seal, :stop, :take_over, :break_off]
+
+test "however stale each tab is, every reading, figure and note that was saved is in a copy" (
   moves: List<Move>,
   is_old: Bool,
 ) {
-  (left, counts) = play(moves, is_old)
+  (left, counts) = play(in_turn(to_the_record[..each(0, 4, 5)]) + moves, is_old)
   on_record = left.flat_map(it => counts_on_record(it.shift))
   expect counts.filter(count => not on_record.has(count)) == []
   for one in left { expect at_address(left, one.address()) == one }
 }
 
 test "saves that follow one another leave one copy" (steps: List<Step>, is_old: Bool) {
-  expect play(steps.map(step => Move { saves_missed: 0, step }), is_old).0.size == 1
+  expect play(in_turn(to_the_record[..each(0, 4, 5)]) + in_turn(steps), is_old).0.size == 1
 }
 
 test "two tabs that save at the same instant leave two copies, unless they did the same" {
@@ -94,4 +119,28 @@ test "two tabs that save at the same instant leave two copies, unless they did t
     Move { saves_missed: 1, step: theirs },
   ]
   expect play(moves, each(true, false)).0.size == count
+}
+
+// Each has how far the shift had got, what two tabs then did apart, and how many copies that makes.
+const forks: List<(Size, List<Step>, List<Step>, Int)> = [
+  (2, [:stop], [:stop, :take_over, :seal, :correct, :sign], 1),
+  (2, [:stop], [:seal, :stop], 2),
+  (3, [:take_over], [:take_over, :seal], 1),
+  (3, [:take_over, :break_off], [:take_over], 1),
+  (4, [:seal], [:seal], 2),
+  (4, [:break_off], [:seal], 2),
+  (5, [:correct], [:correct], 2),
+  (5, [:correct], [:sign], 2),
+  (5, [:sign], [:sign], 2),
+  (5, [:sign], [:count_again, :seal], 2),
+  (5, [:count_again, :break_off], [:correct], 1),
+  (5, [:count_again], [:sign], 1),
+]
+
+test "a supervisor's tabs leave two copies, unless one has nothing that the other lacks" {
+  (shared, one, other, count) = forks[each(0..forks.size)]
+  (ours, theirs) = each((one, other), (other, one))
+  fork = Move { saves_missed: u8(ours.size), step: theirs[0] }
+  moves = in_turn(to_the_record[..shared]) + in_turn(ours) + [fork] + in_turn(theirs[1..])
+  expect play(moves, false).0.size == count
 }

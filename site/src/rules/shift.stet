@@ -93,8 +93,8 @@ pub type Shift {
   claim every reading in @readings {
     @readings.count(it => it.tray == reading.tray and it.by == :sorter) <= most_readings
   }
-  // Readings are only ever added.
-  claim every method { keeps_readings(old self, self) }
+  // Readings are only ever added, and so is a supervisor's work.
+  claim every method { keeps_work(old self, self) }
   // Every figure that was ever logged still stands, or else is in the list of changes.
   claim every method { keeps_figures(old self, self) }
   // The sorter can't change the log to fit the readings. A supervisor can only correct it.
@@ -156,9 +156,21 @@ fn can_be_read(parcels: [Parcel], id: TrayId) -> Bool {
   has_tray(parcels, id) and parcels[id.parcel].sorting.holds_stones(id.tray)
 }
 
-pub spec fn keeps_readings(was: Shift, now: Shift) -> Bool {
+spec fn keeps_readings(was: Shift, now: Shift) -> Bool {
   was.readings.size <= now.readings.size
     and every at, reading in was.readings { now.readings[at] == reading }
+}
+
+// The readings are kept. After a hand-over so are the sorter's verdict, and the supervisor's name,
+// corrections and signature.
+pub spec fn keeps_work(was: Shift, now: Shift) -> Bool {
+  keeps_readings(was, now)
+    and if was.hand_over is not none {
+      now.hand_over == was.hand_over
+        and was.changes.is_prefix_of(now.changes)
+        and (was.supervisor is none or now.supervisor == was.supervisor)
+        and (was.stage is not :signed(_) or now.stage == was.stage)
+    }
 }
 
 spec fn keeps_figures(was: Shift, now: Shift) -> Bool {
@@ -222,19 +234,47 @@ pub fn Shift.sealings(self) -> List<Sealing> {
   @readings.map(it => Sealing { tray: it.tray, round: it.round, seal: it.seal })
 }
 
-pub fn Shift.has_readings_of(self, other: Shift) -> Bool {
-  claim result == keeps_readings(other, self)
+pub fn Shift.has_work_of(self, other: Shift) -> Bool {
+  claim result == keeps_work(other, self)
 
-  other.readings.size <= @readings.size and @readings[..other.readings.size] == other.readings
-}
-
-pub fn Shift.has_log_and_verdict_of(self, other: Shift) -> Bool {
-  if other.stage is not (:sorting | :weighing) {
-    self == other
-  } else {
-    @parcels == other.parcels and @changes == other.changes
+  if other.readings.size > @readings.size or @readings[..other.readings.size] != other.readings {
+    return false
   }
+
+  if other.hand_over is none { return true }
+  @hand_over == other.hand_over
+    and other.changes.size <= @changes.size
+    and @changes[..other.changes.size] == other.changes
+    and (other.supervisor is none or @supervisor == other.supervisor)
+    and (other.stage is not :signed(_) or @stage == other.stage)
 }
+
+// Given that this has the other's work, returns whether the other could have gone on to become it.
+pub fn Shift.has_log_and_verdict_of(self, other: Shift) -> Bool {
+  if other.stage is :closed(_) | :signed(_) { return self == other }
+  @sorters_log() == other.sorters_log()
+    and @readings.count(it => is_too_late(other.stage, it.by))
+      == other.readings.count(it => is_too_late(other.stage, it.by))
+}
+
+fn Shift.sorters_log(self) -> (List<Parcel>, List<Change>) {
+  (@hand_over?.parcels else @parcels, @changes.filter(it => it.by == :sorter))
+}
+
+table phase(stage: Stage) -> Int {
+  :sorting or :weighing              => 0
+  :handed_over                       => 1
+  :counting(:blind)                  => 2
+  :unsigned or :counting(:not_blind) => 3
+  :closed(_) or :signed(_)           => 4
+}
+
+fn is_too_late(stage: Stage, reader: Reader) -> Bool {
+  phase(stage) > phase(if reader is :supervisor(sight) { :counting(sight) } else { :weighing })
+}
+
+// No step makes any of these smaller.
+pub fn Shift.progress(self) -> (Int, Int, Int) { (@readings.size, phase(@stage), @changes.size) }
 
 // Only the last parcel can go, since the others' letters are already on their trays.
 pub fn Shift.can_withdraw(self, parcel: Int) -> Bool {

@@ -1,7 +1,9 @@
 // A tab whose saves have failed holds work that other tabs haven't seen, and may not see theirs.
 import test_tabs { BrowserTab, css, open_tab }
+import ./cases { stone_short }
 import ./steps {
-  add_parcel, answer, read_tray, skip_to_record, sorted_shift, stop, storage_key, weighing_back,
+  add_parcel, answer, correct, read_tray, sign, skip_to_record, sorted_shift, stop, storage_key,
+  take_over, weighing_back,
 }
 
 with test_tabs
@@ -151,6 +153,43 @@ test "figures that two tabs logged apart are both kept too" {
   first.click(css(".list li:first-child button"))
   first.click("Discard it")
   expect listed(first).is_empty()
+}
+
+test "a supervisor's readings from two tabs are both kept, and a signed copy isn't handed in" {
+  first = stone_short()
+  take_over(first)
+  second = open_tab(first.address())
+  first.set_storage_full(true)
+  read_tray(first, "A2", "6", "6.00", "T1")
+  first.set_storage_full(false)
+  read_tray(second, "A2", "5", "5.20", "U1")
+  sign(first, "")
+  for tab in [first, second] {
+    tab.reload()
+    expect tab.has_text(css("main"), must_compare) and not tab.has_text(css("main"), "Hand in")
+  }
+
+  expect first.texts(css(".verdict:not(.balanced) h2")) == ["Cleared"]
+  expect seals_at(first, first.address()) == ["S1", "S2", "S3", "S4", "T1"]
+  expect seals_at(second, second.address()) == ["S1", "S2", "S3", "S4", "U1"]
+}
+
+test "a correction isn't lost to a signature that another tab made without it" {
+  first = stone_short()
+  skip_to_record(first)
+  second = open_tab(first.address())
+  first.set_storage_full(true)
+  sign(first, "Not found")
+  first.set_storage_full(false)
+  correct(second, "A2", "5", "5.20", "Miscounted")
+  for button in ["All shifts", "The stray stone"] { first.click(button) }
+  for _ in 0..2 { first.back() }
+  for tab in [first, second] {
+    tab.reload()
+    expect tab.has_text(css("main"), must_compare)
+  }
+
+  expect first.is_visible("Note: Not found") and second.has_text(css(".changes"), "Miscounted")
 }
 
 // A1 is to be rechecked, and the seals so far are S0 and S1.
