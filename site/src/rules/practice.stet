@@ -3,7 +3,7 @@ import ./parcel { NewTray }
 import ./readings { TrayId }
 import ./shift { LogEntry, Shift }
 import ./sorting { Color, Grade }
-import ./weighing { Count, Weighing, Weight }
+import ./weighing { Carats, Count, Scale, Weighing, Weight }
 
 pub table Drill | title: Str               | hint: Str {
   scoop         | "The stone in the scoop" | "A count comes up short, and a recheck clears it."
@@ -45,19 +45,26 @@ pub fn sorted_shift(started: Moment) -> Shift {
   shift
 }
 
-// Returns what a tray on the practice bench holds in a round.
-pub fn Drill.contents(self, id: TrayId, round: Int) -> Weighing {
+// Returns what's found in a tray on the practice bench in a round. A supervisor may bring a finer
+// scale than the sorter's.
+pub fn Drill.contents(self, id: TrayId, round: Int, scale: Scale) -> Weighing {
+  (stones, weight) = @held(id, round)
+  step = scale.step.units
+  Weighing { stones, weight: Carats.units((weight.units + step / 2) / step * step), scale }
+}
+
+fn Drill.held(self, id: TrayId, round: Int) -> (Count, Weight) {
   match id.code() {
-    "A3" => weighed(13, 6.42)
-    "A4" if self == :scoop and round == 0 => weighed(7, 3.41)
-    "A4" => weighed(8, 3.87)
-    "A7" if self == :stray => weighed(16, 3.49)
-    "A7" => weighed(17, 3.71)
-    "A8" => weighed(10, 3.28)
-    "B1" if self == :stray => weighed(8, 5.53)
-    "B1" => weighed(7, 5.31)
-    "B2" if self == :swap => weighed(4, 4.12)
-    "B2" => weighed(4, 4.33)
+    "A3" => (13, 6.42)
+    "A4" if self == :scoop and round == 0 => (7, 3.41)
+    "A4" => (8, 3.87)
+    "A7" if self == :stray => (16, 3.49)
+    "A7" => (17, 3.71)
+    "A8" => (10, 3.28)
+    "B1" if self == :stray => (8, 5.532)
+    "B1" => (7, 5.312)
+    "B2" if self == :swap => (4, 4.121)
+    "B2" => (4, 4.331)
     else => panic("the practice bench has no such tray")
   }
 }

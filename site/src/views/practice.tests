@@ -1,5 +1,5 @@
 import test_tabs { BrowserTab, css, open_tab }
-import ./steps { answer, skip_to_record }
+import ./steps { answer, sign, skip_to_record, stop, take_over }
 
 with test_tabs
 
@@ -51,4 +51,28 @@ test "the swapped stone shows only in a weight" {
   recheck(tab, ["B2"])
   skip_to_record(tab)
   expect tab.texts(css(".verdict li")) == ["B2 was 0.21 ct light at the weigh-back."]
+}
+
+test "a drill leads into the supervisor's count, and on to a signature" {
+  tab = after_first_round("The swapped stone")
+  recheck(tab, ["B2"])
+  take_over(tab)
+  tab.click("Do this tray for me")
+  sign(tab, "Swapped")
+  expect tab.texts(css(".verdict h2, .verdict li"))
+    == ["Closed with a difference", "B2 was 0.21 ct light at the weigh-back."]
+  for button in ["All shifts", "Discard", "Discard it"] { tab.click(button) }
+  expect tab.count(css(".list li")) == 0
+}
+
+test "a practice bench with nothing missing is cleared on any scale" {
+  (scale, b1) = each(("0.01 ct", "5.31"), ("0.005 ct", "5.310"), ("0.001 ct", "5.312"))
+  tab = open_tab("/")
+  tab.click("The stone in the scoop")
+  stop(tab)
+  tab.type("Supervisor's scale reads to", scale)
+  take_over(tab)
+  for _ in 0..6 { tab.click("Do this tray for me") }
+  sign(tab, "")
+  expect tab.is_visible("Cleared") and tab.texts(css(".readings tbody td:nth-child(4)"))[4] == b1
 }

@@ -36,7 +36,7 @@ pub view TrayRoutine(address: Str, shift: Shift, tray: TrayId, by: Reader, drill
   live prompt = Prompt.all[routine.position(@step)]
   live sorting = shift.sortings()[tray.parcel]
   live grade = @sorting.trays[tray.tray].grade
-  live pretend = drill?.contents(tray, shift.round)
+  live pretend = drill?.contents(tray, shift.round, shift.scale_in_use())
 
   fn go_to(next: Step) { (@step, @typed, @problem) = (next, "", none) }
 
