@@ -76,7 +76,7 @@ pub fn Saved.is_spent(self, saves: [Saved]) -> Bool {
   // Its work is in a save that isn't hidden, and so isn't spent itself.
   claim if result { is_hidden(self, saves) and is_in_a_copy(self, saves) }
 
-  prove every at in 0..saves.size { is_in_a_copy(saves[at], saves) } by { hiding_ends(saves, at) }
+  proof hidden_is_in_a_copy(self, saves)
   not @is_overwritable() and is_hidden(self, saves)
 }
 
@@ -99,4 +99,20 @@ proof fn hiding_ends(saves: [Saved], at: Int) {
   decreases saves.count(it => it.progress() > saves[at].progress())
 
   if saves.find_where(other => other.hides(saves[at])) is some(later) { hiding_ends(saves, later) }
+}
+
+proof fn hidden_is_in_a_copy(saved: Saved, saves: [Saved]) {
+  claim if is_hidden(saved, saves) { is_in_a_copy(saved, saves) }
+
+  later = saves.find_where(other => other.hides(saved)) else return
+  hiding_ends(saves, later)
+  prove every shown in saves {
+    if keeps_work(saves[later].shift, shown.shift) { keeps_work(saved.shift, shown.shift) }
+  } by {
+    kept_twice(saved.shift, saves[later].shift, shown.shift)
+  }
+}
+
+proof fn kept_twice(first: Shift, second: Shift, third: Shift) {
+  claim if keeps_work(first, second) and keeps_work(second, third) { keeps_work(first, third) }
 }
