@@ -23,14 +23,16 @@ pub view TraysField(label: Str, offered: [TrayId], edit chosen: List<TrayId>) {
 
   <div class="trays">
     <label for="trays">{label}</label>
+    // A code that's typed and left would look chosen, so leaving the field does choose it.
     <MultiSelect
       id="trays"
+      allows_custom={true}
       placeholder="Pick or type a tray's code"
       chosen={@chosen.map(option)}
       options={@matches.map(option)}
       no_options="There's no other tray to pick."
       on.search={@search = value}
-      on.change={@chosen = offered.filter(tray => value.has(option(tray)))}
+      on.change={@chosen = offered.filter(tray => value.any(it => it.value.upper_ascii() == tray.code()))}
     />
   </div>
 }

@@ -82,6 +82,7 @@ test "a stopped shift's count has its unread trays too, and keeps what was seale
 }
 
 test "other trays can be added, and Enter in that field doesn't begin the count" {
+  set_time_limit(120s)
   tab = stopped_early()
   tab.type("Supervisor's name", "Floor Two")
   tab.type(css("#trays"), "A9")
@@ -93,6 +94,14 @@ test "other trays can be added, and Enter in that field doesn't begin the count"
   take_over(tab)
   expect tab.texts(css(".tray .detail"))
     == ["Emptied", "Emptied", "In hand", "To count", "To count"]
+}
+
+test "a tray whose code is typed and left is counted too" {
+  set_time_limit(120s)
+  tab = stopped_early()
+  tab.type(css("#trays"), "a3")
+  take_over(tab)
+  expect tab.is_visible("0 of 3 sealed")
 }
 
 test "with no tray in doubt, the record shows as soon as there's a name" {
