@@ -60,10 +60,11 @@ h2 {
 [data-color="gray"] { --stone: #a3a9b0 }
 [data-color="fancy"] { --stone: #f0a9c4 }
 
-/* The comparisons have seven columns, which have to fit across a sheet. */
+/* The tables have up to eight columns, which have to fit across a sheet. */
 @media print {
   main th,
   main td {
+    min-width: 0;
     padding-inline: 0.3rem;
     font-size: 0.7rem;
     white-space: normal;

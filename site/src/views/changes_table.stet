@@ -44,7 +44,7 @@ pub view ChangesTable(shift: Shift) {
     column("was", "Was logged as", sortable: false, cell_class: "wrap"),
     column("now", "Change", sortable: false, cell_class: "wrap"),
     column("at", "Time", sortable: false),
-    column("by", "By", sortable: false, cell_class: "wrap"),
+    column("by", "By", sortable: false),
     column("reason", "Reason", sortable: false, cell_class: "wrap"),
   ]
   live table =

@@ -95,3 +95,15 @@ test "no correction or signature is saved over what another tab has corrected si
     expect tab.is_visible("Cleared") and tab.count(css("main form, .verdict button")) == 0
   }
 }
+
+test "every column of the changes and the readings fits across a printed sheet" {
+  set_time_limit(120s)
+  tab = mistyped()
+  correct(tab, "A1", "18", "12.23", "The digits were swapped, as the sorter's own notebook shows")
+  tab.resize(700, 1000)
+  tab.set_printing(true)
+  for part in [".changes", ".readings"] {
+    (card, grid) = (tab.bounding_box(css(part)), tab.bounding_box(css("{part} table")))
+    expect grid.x + grid.width < card.x + card.width
+  }
+}

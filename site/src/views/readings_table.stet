@@ -41,7 +41,7 @@ pub view ReadingsTable(shift: Shift) {
     column("carats", "Carats", sortable: false, numeric: true),
     column("seal", "Seal"),
     column("at", "Time"),
-    column("by", "By", cell_class: "wrap"),
+    column("by", "By"),
     column("is_final", "Standing", cell_class: "card-top"),
   ]
   live table =

@@ -44,6 +44,7 @@ ul {
 
 .slip {
   margin-top: 0.6rem;
+  border: 1px solid var(--doubt);
   font-weight: 600;
 }
 
