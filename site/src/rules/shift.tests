@@ -201,3 +201,59 @@ test "a save isn't read if any place in it names a tray or a parcel that it does
     expect json.try_decode<Shift>(damaged) is none
   }
 }
+
+// A2 was read a stone short, twice, and the supervisor has broken off without a reading.
+fn unsigned() -> Shift {
+  var shift = weighing_back()
+  shift.find(1, 4, 4)
+  for _ in 0..2 { shift.find(2, 5, 5) }
+  shift.take_over(Supervisor { name: "Floor Two", scale: :hundredths }, [])
+  shift.break_off(shift.round)
+  shift
+}
+
+const a2 = TrayId { parcel: 0, tray: 2 }
+
+test "a supervisor has no limit of readings, but none passes as blind or as the sorter's" {
+  var shift = unsigned()
+  for _ in 0..4 {
+    shift.count_again([a2])
+    reading = Reading { ..shift.reading(2, 6, 6), by: :supervisor(:not_blind) }
+    expect shift.record(Reading { ..reading, by: :sorter }) fails Refusal.out_of_date
+    expect shift.record(Reading { ..reading, by: :supervisor(:blind) }) fails Refusal.out_of_date
+    shift.record(reading)
+  }
+
+  expect shift.readings.size == 7 and json.decode<Shift>(json.encode(shift)) == shift
+}
+
+test "a tray that's been blanked can't be given figures again, and nor can the sorter's log reopen" {
+  var shift = unsigned()
+  shift.correct(a2, none, "Never weighed", shift.started)
+  expect shift.correct(a2, weighed(5, 5), "Was so", shift.started) fails Refusal.not_logged
+  expect shift.log(:figures(a2, weighed(5, 5)), shift.started) fails Refusal.out_of_date
+  expect shift.return_to_sorting() fails Refusal.out_of_date
+}
+
+test "blanking a short tray doesn't hide its stone, which is still missing from the slip" {
+  var shift = unsigned()
+  shift.correct(a2, none, "Never weighed", shift.started)
+  shift.sign("All is well", shift.started)
+  expect shift.stage is :signed(Signature { settlement: :with_difference, .. })
+  expect json.decode<Shift>(json.encode(shift)) == shift
+}
+
+test "a signed shift takes no more" {
+  var shift = unsigned()
+  shift.sign("Not found", shift.started)
+  expect shift.count_again([a2]) fails Refusal.out_of_date
+  expect shift.correct(a2, weighed(5, 5), "Miscounted", shift.started) fails Refusal.out_of_date
+  expect shift.sign("Found", shift.started) fails Refusal.out_of_date
+}
+
+test "a save that has lost its supervisor or its hand-over isn't read" {
+  saved = json.encode(unsigned())
+  field = each(`"supervisor":`, `"hand_over":`)
+  expect json.try_decode<Shift>(saved) is not none
+  expect json.try_decode<Shift>(saved.replace(field, `"lost":`)) is none
+}

@@ -3,8 +3,11 @@ import test_tabs { BrowserTab, css, open_tab }
 import ../rules/copies { Saved }
 import ../rules/helpers { logged, weighed }
 import ../rules/readings { Reading }
-import ../rules/shift { Shift }
-import ./steps { read_tray, skip_to_record, sorted_shift, storage_key, weighing_back }
+import ../rules/shift { Shift, Supervisor }
+import ./steps {
+  correct, downloaded, read_tray, sign, take_over, skip_to_record, sorted_shift, storage_key,
+  weighing_back,
+}
 
 with test_tabs
 
@@ -51,6 +54,34 @@ test "of a hundred trays only the wrong one is rechecked, and the record has the
   expect tab.count(css(".parcel tbody tr")) == 122 and tab.count(css(".readings tbody tr")) == 101
 }
 
+test "a supervisor can count all of a hundred trays, correct one and clear the shift" {
+  set_time_limit(120s)
+  var large = hundred_trays()
+  large.begin_weigh_back()
+  large.stop()
+  expect open_saved(json.encode(Saved { id: "one", shift: large, drill: none }))
+      .count(css(".due li"))
+    == 100
+
+  large.take_over(Supervisor { name: "Floor Two", scale: :hundredths }, [])
+  for tray in copy large.due[..99] {
+    large.record(Reading {
+      tray,
+      round: 1,
+      weighing: weighed(10, 5),
+      seal: tray.code(),
+      at: large.started,
+      by: :supervisor(:blind),
+    })
+  }
+
+  tab = open_saved(json.encode(Saved { id: "one", shift: large, drill: none }))
+  read_tray(tab, "A110", "10", "4.98", "S1")
+  correct(tab, "A110", "10", "4.98", "Misread")
+  sign(tab, "")
+  expect tab.is_visible("Cleared") and downloaded(tab).size == 1 + 111 + 1 + 100 + 1
+}
+
 test "a damaged shift is reported" {
   tab = open_saved(`{"id":"one"}`)
   tab.click("See all shifts")
@@ -91,4 +122,19 @@ test "so does a recheck" {
   tab.click("The stray stone")
   for _ in 0..6 { tab.click("Do this tray for me") }
   tab.run_random_steps(150)
+}
+
+test "and so does a supervisor's part" {
+  set_time_limit(120s)
+  tab = open_tab("/")
+  for button in ["The stray stone", "Do this tray for me", "Stop for a supervisor", "Stop"] {
+    tab.click(button)
+  }
+
+  take_over(tab)
+  if each(true, false) {
+    for _ in 0..5 { tab.click("Do this tray for me") }
+  }
+
+  tab.run_random_steps(100)
 }
