@@ -1,12 +1,12 @@
 # Diamond Parcel Weigh-Back
 
 A web page for a sorter of rough diamonds. It leads the end-of-shift recount, compares that with the
-day's splits, and narrows any difference down to the trays that are worth opening again. A supervisor
-settles what's left. It has no server, and keeps its shifts in the browser. It's written in Stet,
-whose pages are experimental.
+day's splits, and narrows any difference down to the trays that are worth opening again. A
+supervisor settles what's left. It has no server, and keeps its shifts in the browser. It's written
+in Stet, whose pages are experimental.
 
     stet run --watch    # serves the page
-    stet test           # runs the tests, three of which need Chromium
+    stet test           # runs the tests, some of which need Chromium
     stet prove          # proves the claims
 
 ## Using it
@@ -46,10 +46,10 @@ The other rules follow.
 - **Opposite errors in separate parcels never cancel.** Each parcel has to agree by itself. Within
   it, a logged tray is compared both with the next weighings of its stones and with the trays that
   they end in. If its stones were mixed with others, they're compared together, as one *branch*.
-- **Blank trays are allowed.** Once a logged tray's stones are mixed with unlogged ones from the same
-  source, its figures have nothing to match, and a wrong one can balance. So the record names each
-  logged tray that's in none of its comparisons as "logged but not checked". That doesn't affect the
-  verdict, and the parcel's total is still checked in full.
+- **Blank trays are allowed.** Once a logged tray's stones are mixed with unlogged ones from the
+  same source, its figures have nothing to match, and a wrong one can balance. So the record names
+  each logged tray that's in none of its comparisons as "logged but not checked". That doesn't
+  affect the verdict, and the parcel's total is still checked in full.
 - **A split can't give more than went into it,** even if some of its trays weren't logged. The
   logged ones are held against the last weighings of their stones, and against the slip. One that
   gives too much is referred.
@@ -61,16 +61,17 @@ The other rules follow.
 - **No save erases a reading.** If two tabs go on from the same point and record different things,
   both copies are kept. That can follow a failed save, or two saves at one instant. Each copy says,
   on screen and in print, that a supervisor must compare them, and neither says to hand in.
-- **Thousands are never marked.** On a three-place scale a comma is a decimal point, whatever follows
-  it, so "12,345" is 12.345 ct. On a 0.01 ct scale it's one too, but is refused before exactly three
-  digits. A weight with two separators is always refused.
+- **Thousands are never marked.** On a three-place scale a comma is a decimal point, whatever
+  follows it, so "12,345" is 12.345 ct. On a 0.01 ct scale it's one too, but is refused before
+  exactly three digits. A weight with two separators is always refused.
 - **A weight with no stones is refused** at the count prompt, and nothing is recorded. An empty tray
   is taken, and so are stones that weigh 0.00 ct. Readings that were saved earlier stay as they are.
 - **Changes to the log go on the record,** and in the CSV, oldest first. Each has the tray, the old
   figures, the new ones and the time. That includes the slip's figures, and those that are taken out
-  with an undone split or a removed parcel. Filling in a blank tray isn't a change, and nor is saving
-  the same count, weight and scale again. The list is hidden during the weigh-back, and doesn't
-  affect the verdict. A shift that was saved before the page kept a list opens with an empty one.
+  with an undone split or a removed parcel. Filling in a blank tray isn't a change, and nor is
+  saving the same count, weight and scale again. The list is hidden during the weigh-back, and
+  doesn't affect the verdict. A shift that was saved before the page kept a list opens with an empty
+  one.
 - **Emptying both fields blanks a tray's figures,** and is listed as a change. The slip's can't be
   blanked.
 - **A changed slip is named beside any verdict,** whoever changed it, and even if it was changed
@@ -108,8 +109,8 @@ The brief and the tickets leave these open, so they were decided here.
   source are checked together, so a stone that moves between two of those can't be noticed.
 - Trays from different parcels can't be regrouped together.
 - A recheck covers the narrowest branches that disagree and still have trays to weigh. The sorter
-  reads a tray a third time only if its first two readings disagree, and never a fourth. A difference
-  that's left goes to a supervisor.
+  reads a tray a third time only if its first two readings disagree, and never a fourth. A
+  difference that's left goes to a supervisor.
 - A split that doesn't add up is logged with a warning, since refusing it would invite a made-up
   figure. The sorter can mend the log until the first tray is sealed.
 - A form isn't saved if another tab has changed its parcel since it was opened.
@@ -124,10 +125,15 @@ The brief and the tickets leave these open, so they were decided here.
 - In the CSV a change is one row. It has the old figures, and its Entry says what became of them.
 - A shift has one supervisor, whose name and scale are fixed once they begin.
 - Breaking off the blind count ends it for good, since the record then shows.
-- A tray that the supervisor blanks is a blank tray from then on, so it can't be given figures again.
+- A tray that the supervisor blanks is a blank tray from then on, so it can't be given figures
+  again.
 - A parcel that was removed is named beside the verdict too, since removing one and adding it again
   would be a way to change its slip.
 - A signature is refused if another tab has changed the shift since its form was opened.
+- Breaking off the blind count in one tab while another counts on makes two copies, as a stop does.
+- In the CSV, a logged figure is By whoever entered it last.
+- An older shift's record has the new layout too: the By columns, the note on a changed slip, and
+  the comparisons before the map.
 
 ## What's proved
 
@@ -155,31 +161,49 @@ These are claims in site/src/rules, and hold for every call that returns.
   another's sake. If one tray's reading is all that's wrong in a parcel, any difference that shows
   is traced to a branch with that tray in it (honest_work.stet).
 - **Readings.** No step of a shift changes or removes one. A reading is added exactly when its tray
-  is due in that round and it has a new seal, and no tray gets more than three (shift.stet). The
-  prompts only go on from a zero, and keep the count, weight and scale they're given. They refuse
-  a count just when it's unreadable, or is 0 for a tray that had a weight (routine.stet).
+  is due in that round, it's that reader's turn and it has a new seal. A supervisor's must be on
+  their scale, and the sorter gives no tray more than three (shift.stet). The prompts only go on
+  from a zero, and keep the count, weight and scale they're given. They refuse a count just when
+  it's unreadable, or is 0 for a tray that had a weight (routine.stet).
+- **The blind count.** A shift that's referred or stopped is handed over, and never just closed. Its
+  count has exactly the unread trays, the bench trays of the narrowest branches in doubt that are
+  fully read, and those that were added. A later count has just the chosen trays, and can't be
+  marked blind. Once the figures have come back, no blind count can begin (audit_spec.stet,
+  settling.stet, shift.stet).
+- **Signing.** A signature says "Cleared" exactly when the shift balances, as above, with the latest
+  readings and the corrected log. Any other needs a note, and a signed shift can't change at all
+  (settling.stet, shift.stet).
+- **The sorter's verdict** keeps the log as it was at the hand-over, and no later step changes that,
+  or which readings are the sorter's (shift.stet). The differences that the record draws from them
+  are only tested.
 - **The log.** A parcel keeps the figures that it's given, and logging, mending or undoing leaves
   its other trays' figures alone (parcel.stet). An entry's figures go to its own trays, and it
-  changes no other parcel. The log can't change once a tray has been read, and a closed shift can't
-  change at all (shift.stet).
+  changes no other parcel. Once a tray has been read, the log changes only on an unsigned record.
+  Each such change has a reason, and none fills a blank tray or alters a split or a parcel. A closed
+  shift can't change at all (shift.stet, settling.stet).
 - **Changes.** No step of a shift drops a logged figure without listing it, or alters an earlier
   entry in the list. Each change that's listed gives its tray's true figures before and after, and
-  those differ. The slip's figures are never blanked (shift.stet, changes.stet).
+  those differ. The slip's figures are never blanked (shift.stet, changes.stet). There's a sentence
+  about slips exactly when the list has a change to one (findings.stet).
 - **Copies.** Every reading in any of a shift's saves is in one of the copies that are picked from
-  them. A save is picked for removal only if one that isn't has all of its readings (copies.stet).
-  The same for logged figures is only tested, and so is that a lone tab makes just one copy.
+  them. So is every hand-over, supervisor's name, correction and signature. A save is picked for
+  removal only if one that isn't has all of those (copies.stet). The same for the sorter's logged
+  figures is only tested, and so is that a lone tab makes just one copy.
 - **A shift names only trays that it has** as due, suspected or read (shift.stet).
-- **Hidden figures.** A shift's log, changes and readings are private. The three functions from
-  which views get their figures give none during the weigh-back (shift.stet).
+- **Hidden figures.** A shift's log, changes, readings and hand-over are private. The four functions
+  from which views get their figures give none during the weigh-back, the hand-over or a
+  supervisor's count. After the first seal they give them again only when the sorter balances, or
+  the blind count is over or has nothing to count (shift.stet, settling.stet).
 
 The proofs stop at the rules. They don't cover what a view passes in or draws, or the storage.
 
 ## What's checked as the page runs
 
 A saved shift is reported as unreadable if it has the wrong shape, or names a tray or a parcel that
-it doesn't have. So is one with a tray that has a fourth reading, is filled from a later one, or is
-due or read though it was emptied. Its list of changes may name trays that have since been taken
-out. Not every edit by hand is noticed. A shift's verdict and its due trays aren't worked out again,
+it doesn't have. So is one with a tray that has a fourth reading by the sorter, is filled from a
+later one, or is due or read though it was emptied, and one with a supervisor's work but no
+supervisor. Its list of changes may name trays that have since been taken out. Not every edit by
+hand is noticed. A shift's verdict, its kind of signature and its due trays aren't worked out again,
 though its record's comparisons are.
 
 ## What's only tested
@@ -188,20 +212,22 @@ though its record's comparisons are.
   text becomes a count, a weight or a seal.
 - The size of each scale's step, and which trays count as emptied. The claims take both from the
   code.
-- That a recheck looks blind. blind.tests takes two shifts with different figures through three
-  rounds, and compares their text, fields, hints such as placeholders, and numbers of elements. It
-  doesn't compare colors or sizes.
-- All else that the page shows: the map, the log's warnings, the record and the CSV.
+- Which names count as blank, or as the sorter's. The claim takes that from the code.
+- That a recheck, a hand-over and a blind count look blind. blind.tests takes two shifts with
+  different figures through them, and compares their text, fields, hints such as placeholders, and
+  numbers of elements. It doesn't compare colors or sizes.
+- All else that the page shows: the map, the log's warnings, the record and the CSV. That includes
+  when it says to hand in, and what's in view on a laptop (in_view.tests).
 - That an undo takes out one whole split.
 - Saving, reloading, discarding, and using two tabs (two_tabs.tests). views/copies.tests has two
   tabs make random moves while storage fills and recovers. rules/copies.tests has tabs work from
-  stale saves, which is what two saves at one instant come to.
+  stale saves, which is what two saves at one instant come to. A supervisor's steps are among those.
 
 Beside the proofs, real_stones.tests sorts stones of known weight at random, and loses, swaps or
 moves one, or logs a tray with more than there was.
 
-A test checks that each copy's warning prints. The rest of the printed layout, and the phone layout,
-were only looked at.
+Tests check that each copy's warning and the signature print, and that the changes and readings fit
+across a sheet. The rest of the printed layout, and the phone layout, were only looked at.
 
 ## Limits
 
@@ -216,13 +242,16 @@ download those that matter.
 - Each copy hides its figures during its own weigh-back, hand-over and counts. A copy that shows its
   record, or is still being logged, shows them even while another is being counted. The CSV doesn't
   mention other copies.
+- A map that has been zoomed in by hand isn't panned to the tray in hand.
 - Discarding a shift that has no readings takes its list of changes with it.
-- Reload any tab that was opened before this version of the page. It can't open newer saves, lists
-  no changes, and doesn't warn of copies. A reading that it saves is kept, unless another such tab
-  overwrites it, or the shift was being discarded.
+- Reload any tab that was opened before this version of the page. It can't open a shift that's been
+  handed over, and one that it refers or stops shows its figures and is final. One from the page's
+  first version also lists no changes, and doesn't warn of copies. A reading that it saves is kept,
+  unless another such tab overwrites it, or the shift was being discarded.
 
 ## Stet's parts
 
-The page uses the starter's look, extra/data_table, extra/zoomable, icons, and the dialog and toasts
-widgets. It leaves out extra/tree_view, because a regrouped tray has several parents, so the map is
-drawn here. It leaves out tabs, so that all of a shift's parcels show and print together.
+The page uses the starter's look, extra/data_table, extra/zoomable, icons, and the dialog, toasts
+and combobox widgets. It leaves out extra/tree_view, because a regrouped tray has several parents,
+so the map is drawn here. It leaves out tabs, so that all of a shift's parcels show and print
+together.
