@@ -32,7 +32,9 @@ pub view TraysField(label: Str, offered: [TrayId], edit chosen: List<TrayId>) {
       options={@matches.map(option)}
       no_options="There's no other tray to pick."
       on.search={@search = value}
-      on.change={@chosen = offered.filter(tray => value.any(it => it.value.upper_ascii() == tray.code()))}
+      on.change={
+        @chosen = offered.filter(tray => value.any(it => it.value.upper_ascii() == tray.code()))
+      }
     />
   </div>
 }
