@@ -21,6 +21,10 @@ in Stet, whose pages are experimental.
 5. **Settle.** A shift that's referred or stopped waits for a supervisor. They count the trays in
    doubt blind, see the record, count again or correct the log if need be, and sign.
 
+At any point, **Tray list** gives the trays on the bench, with their seals and each grade's total, to
+print for whoever receives them. It's in each screen's heading, and in the shift's row on the first
+screen.
+
 To try it without diamonds, pick one of the three drills on the first screen. They lead into the
 supervisor's part too.
 
@@ -36,6 +40,10 @@ These must always hold:
 - A shift is cleared only if every tray has been read and every parcel balances by itself. No note
   or signature overrides that.
 - Nothing that a supervisor does erases a reading, a logged figure or the sorter's verdict.
+- The tray list has every tray on the bench exactly once, and no emptied tray.
+- A total on the tray list is the exact sum of its rows. It's never rounded, and never takes in
+  another parcel.
+- Opening or printing the tray list changes nothing in the shift.
 
 The other rules follow.
 
@@ -74,10 +82,10 @@ The other rules follow.
   one.
 - **Emptying both fields blanks a tray's figures,** and is listed as a change. The slip's can't be
   blanked.
-- **A changed slip is named beside any verdict,** whoever changed it, and even if it was changed
-  back.
+- **A changed slip is named beside any verdict** on the record, whoever changed it, and even if it
+  was changed back.
 - **The map follows the work.** On a laptop it shows the tray in hand, or else the first marked
-  branch, without scrolling. On the record, a parcel's comparisons come before its map.
+  branch, without scrolling. A parcel's table comes before its map, in the log and on the record.
 
 These are the supervisor's.
 
@@ -102,6 +110,19 @@ These are the supervisor's.
   corrected. The CSV has that in By and Note, and a row for the signature.
 - **A supervisor's work is as safe as a reading** from reloads and other tabs.
 - **A shift that closed before there were hand-overs** opens on its record, and stays final.
+
+These are the tray list's.
+
+- **It gives the sorter, the date and the status,** as the first screen words that. It never says to
+  hand in, and a copy's list has the copy's warning. A shift with no parcel has none.
+- **Each tray on the bench has a row,** under its parcel and in order of number, with its latest
+  seal. Its figures are its latest reading, or else its logged ones, marked "logged".
+- **Each grade has a total,** in order of its first tray, and so has the parcel. A grade is a color
+  and a size, and sizes that differ only in case or spaces are the same. A total with a logged
+  figure in it is marked "logged" too.
+- **A figure or seal that it can't give is a dash,** and so is any total that needs it.
+- **It keeps a count blind.** During the weigh-back, the hand-over and a supervisor's counts it has
+  the trays, grades and seals, but all stones and carats are dashes, and nothing is marked "logged".
 
 The brief and the tickets leave these open, so they were decided here.
 
@@ -134,6 +155,12 @@ The brief and the tickets leave these open, so they were decided here.
 - In the CSV, a logged figure is By whoever entered it last.
 - An older shift's record has the new layout too: the By columns, the note on a changed slip, and
   the comparisons before the map.
+- On the tray list, a grade's total spells its size as that grade's first row does. Each row keeps
+  its own spelling, as on the map.
+- A total has as many decimal places as the finest of its rows. One that's a dash isn't marked
+  "logged".
+- The tray list's way back leads to where it was opened from. A tray that was half read, or a
+  hand-over's form, is still as it was left.
 
 ## What's proved
 
