@@ -1,6 +1,9 @@
 import test_tabs { BrowserTab, css, open_tab, role, wait }
 import ./cases { issued, log_alone_wrong }
-import ./steps { correct, downloaded, read_tray, rows, sign, sort, take_over }
+import ./steps {
+  add_parcel, correct, downloaded, read_tray, rows, sign, sort, start_shift, stop, skip_to_record,
+  take_over,
+}
 
 with test_tabs
 
@@ -74,6 +77,44 @@ test "a slip that the supervisor corrects is named beside the verdict" {
   sign(tab, "")
   expect tab.texts(css(".verdict h2, .verdict .slip"))
     == ["Cleared", "A's slip figures were changed (JWA-1)."]
+}
+
+test "a corrected slip keeps its fine scale, and so its narrow allowance" {
+  tab = start_shift(scale: "0.001 ct")
+  add_parcel(tab, "JWA-1", "10", "10.004")
+  read_thrice(tab, [("A", "10", "10.040")])
+  correct(tab, "A (the slip)", "10", "10.040", "Digits swapped")
+  sign(tab, "")
+  expect tab.is_visible("Cleared")
+  expect tab.texts(css(".parcel td:nth-child(6)")) == ["±0.001 ct from 2 weighings"]
+}
+
+// The slip, the bench and the supervisor each have a different scale, and any would take 9 ct.
+test "a correction keeps its own figure's scale, unless another is picked" {
+  (slip, bench, supervisor) =
+    each(("0.001", "0.005", "0.01"), ("0.005", "0.01", "0.001"), ("0.01", "0.001", "0.005"))
+  scale_field = "Weighed on a scale that reads to"
+  tab = start_shift(scale: "{bench} ct")
+  tab.click("Add a parcel")
+  for field in ["Reference", "Stones", "Carats"] { tab.type(field, "10") }
+  tab.type(scale_field, "{slip} ct")
+  tab.click("Add parcel")
+  sort(tab, "A", ["A"], [("A1", "4", "4"), ("A2", "6", "6")])
+  tab.click("Begin weigh-back")
+  stop(tab)
+  tab.type("Supervisor's scale reads to", "{supervisor} ct")
+  skip_to_record(tab)
+
+  for tray in ["A (the slip)", "A1"] { correct(tab, tray, "9", "9", "Misread") }
+  tab.click("Correct a figure")
+  tab.type("Logged tray", "A2")
+  tab.type(scale_field, "{supervisor} ct")
+  tab.type("Reason", "Wrong scale")
+  tab.click("Save")
+  expect downloaded(tab)[1..4].map(line => {
+    cells = line.split(',').list()
+    "{cells[2]} {cells[5]} {cells[7]}"
+  }) == ["A 9 {slip}", "A1 9 {bench}", "A2 6 {supervisor}"]
 }
 
 test "no correction or signature is saved over what another tab has corrected since" {
