@@ -84,3 +84,12 @@ test "so is the first marked branch at a hand-over, and the tray in the supervis
   for code in ["A29", "A30", "A31"] { read_tray(tab, code, "10", "5", "S{code}") }
   expect shows_trays(tab, [37]) and is_on_screen(tab, css("#answer"))
 }
+
+test "the log's table starts on the first screen, and its map comes after it" {
+  set_time_limit(120s)
+  var large = thirty_trays(0)
+  large.return_to_sorting()
+  tab = open(large)
+  expect is_on_screen(tab, "Edit figures for A1")
+  expect tab.bounding_box("Edit figures for A40").y < tab.bounding_box(css(".map")).y
+}

@@ -96,8 +96,8 @@ view ParcelLog(address: Str, shift: Shift, parcel: Parcel, number: Int) {
         </button>
       </div>
     </header>
-    <SortingMap sorting={parcel.sorting} number={number} marks={marks(parcel)}/>
     <LogTable parcel={parcel} number={number} on.edit={@editing = value}/>
+    <SortingMap sorting={parcel.sorting} number={number} marks={marks(parcel)}/>
   </section>
   if @is_sorting {
     <SortDialog
