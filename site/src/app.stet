@@ -8,6 +8,7 @@ import ./views/copies_notice { CopiesNotice }
 import ./views/home { Home }
 import ./views/log { SortingLog }
 import ./views/report { Report }
+import ./views/tray_list { Origin, TrayList, has_tray_list }
 import ./views/weigh_back { WeighBack }
 
 view Frame(children: view()) {
@@ -27,13 +28,14 @@ view Frame(children: view()) {
   <toasts.ToastList/>
 }
 
-// The shift's address is in the query, so the page needs no routing from whatever serves it.
-view Page(shift: Text = "") at "/" in Frame {
+// The shift's address is in the query, so the page needs no routing from whatever serves it. With
+// `list`, it shows the shift's tray list.
+view Page(shift: Text = "", list: Origin? = none) at "/" in Frame {
   <title>"Diamond Parcel Weigh-Back"</title>
   if shift.is_empty() {
     <Home/>
   } else if shifts.find(shift) is some(saved) {
-    <ShiftScreen key={saved.id} saved={saved}/>
+    <ShiftScreen key={saved.id} saved={saved} list={list}/>
   } else if not shifts.is_loading {
     <p class="empty">
       if shifts.is_unreadable(shift) {
@@ -46,24 +48,33 @@ view Page(shift: Text = "") at "/" in Frame {
   }
 }
 
-view ShiftScreen(saved: Saved) {
+view ShiftScreen(saved: Saved, list: Origin?) {
   live address = saved.address()
   live has_other_copy = shifts.has_several_copies(saved.id)
 
   if @has_other_copy {
     <CopiesNotice shown={@address} addresses={shifts.addresses_of_copies(saved.id)}/>
   }
-  match saved.shift.stage {
-    :sorting => <SortingLog address={@address} shift={saved.shift}/>
-    :weighing | :handed_over | :counting(_) => <WeighBack
-      address={@address}
-      shift={saved.shift}
-      drill={saved.drill}
-    />
-    :closed(_) | :unsigned | :signed(_) => <Report
+  if list is some(origin) and has_tray_list(saved.shift) {
+    <TrayList
       address={@address}
       shift={saved.shift}
       has_other_copy={@has_other_copy}
+      origin={origin}
     />
+  } else {
+    match saved.shift.stage {
+      :sorting => <SortingLog address={@address} shift={saved.shift}/>
+      :weighing | :handed_over | :counting(_) => <WeighBack
+        address={@address}
+        shift={saved.shift}
+        drill={saved.drill}
+      />
+      :closed(_) | :unsigned | :signed(_) => <Report
+        address={@address}
+        shift={saved.shift}
+        has_other_copy={@has_other_copy}
+      />
+    }
   }
 }

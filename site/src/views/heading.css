@@ -6,7 +6,7 @@ h1 {
   font-size: 2rem;
 }
 
-.buttons :global(button:not(.primary, .ghost)) {
+.buttons :global(:is(button, .button):not(.primary, .ghost)) {
   background: var(--card);
   box-shadow: 0 0 0 1px var(--border);
 }

@@ -58,3 +58,12 @@ h1 {
 .drills small {
   display: block;
 }
+
+/* On a phone, a shift's buttons go under its name. */
+.list li {
+  flex-wrap: wrap;
+}
+
+.list li > div {
+  flex-basis: 14rem;
+}

@@ -8,6 +8,8 @@ import ../rules/weighing { Scale, Weighing }
 import ../shifts
 import ./fields { Problem, ScaleField }
 import ./scene { Props, Scene }
+import ./status_badge { StatusBadge }
+import ./tray_list { TrayListLink }
 
 table unfinished(stage: Stage) -> Str? {
   :sorting or :weighing     => "still open"
@@ -102,25 +104,11 @@ view Drills() {
   </section>
 }
 
-table status(stage: Stage, has_other_copy: Bool) -> (Str, Literal) {
-  _                  | true => ("Copy to compare", "danger")
-  :sorting           | _    => ("Sorting", "primary")
-  :weighing          | _    => ("Weighing back", "warning")
-  :closed(:balanced) | _    => ("Balanced", "success")
-  :closed(:referred) | _    => ("Referred", "danger")
-  :closed(:stopped)  | _    => ("Stopped", "danger")
-  :handed_over       | _    => ("Waiting for a supervisor", "danger")
-  :counting(_)       | _    => ("Supervisor counting", "warning")
-  :unsigned          | _    => ("Unsigned", "warning")
-  :signed(it)        | _    => (it.settlement.label, if it.settlement == :cleared { "success" } else { "danger" })
-}
-
 view SavedShifts() {
   <section class="card stack">
     <h2>"Shifts in this browser"</h2>
     <ul class="list">
       for saved in shifts.newest_first key saved.address() {
-        (label, tone) = status(saved.shift.stage, shifts.has_several_copies(saved.id))
         references = saved.shift.sortings().map(sorting => sorting.reference)
         <li>
           <div>
@@ -131,12 +119,13 @@ view SavedShifts() {
               if references.is_empty() { "No parcels" } else { {references.join(", ")} }
             </small>
           </div>
+          <TrayListLink address={saved.address()} shift={saved.shift} origin={:home}/>
           if shifts.can_discard(saved.id) {
             <button class="ghost small" on.click={shifts.ask_to_discard(saved.id)}>
               "Discard"
             </button>
           }
-          <span class="badge {tone}">{label}</span>
+          <StatusBadge stage={saved.shift.stage} has_other_copy={shifts.has_several_copies(saved.id)}/>
         </li>
       }
     </ul>

@@ -13,12 +13,14 @@ import ./heading { ShiftHeading }
 import ./log_table { LogTable }
 import ./sort_dialog { SortDialog }
 import ./sorting_map { Mark, SortingMap }
+import ./tray_list { TrayListLink }
 
 pub view SortingLog(address: Str, shift: Shift) {
   var is_adding = false
   live parcels = shift.figures() else []
 
   <ShiftHeading title="Sorting log" shift={shift}>
+    <TrayListLink address={address} shift={shift}/>
     <button on.click={@is_adding = true}><Icon name={icons.plus}/>"Add a parcel"</button>
     <button
       class="primary"

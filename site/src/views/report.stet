@@ -12,6 +12,7 @@ import ./heading { ShiftHeading }
 import ./parcel_report { ParcelReport }
 import ./readings_table { ReadingsTable }
 import ./settling { SettlingButtons }
+import ./tray_list { TrayListLink }
 import ./verdict { SortersVerdict, Verdict }
 
 pub view Report(address: Str, shift: Shift, has_other_copy: Bool) {
@@ -25,6 +26,7 @@ pub view Report(address: Str, shift: Shift, has_other_copy: Bool) {
   live differences = @unread + findings.differences(@comparisons, @overfills, shift.scale)
 
   <ShiftHeading title="Shift record" shift={shift}>
+    <TrayListLink address={address} shift={shift}/>
     <button on.click={download(shift)}><Icon name={icons.download}/>"Download CSV"</button>
     <button class="primary" on.click={Window.print()}><Icon name={icons.printer}/>"Print"</button>
   </ShiftHeading>

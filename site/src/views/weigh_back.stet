@@ -10,6 +10,7 @@ import ./hand_over { HandOverForm }
 import ./heading { ShiftHeading }
 import ./recheck_notice { RecheckNotice }
 import ./sorting_map { Mark, SortingMap, card_id }
+import ./tray_list { TrayListLink }
 import ./tray_routine { TrayRoutine }
 
 table title(stage: Stage, round: Int) -> Str {
@@ -41,6 +42,7 @@ pub view WeighBack(address: Str, shift: Shift, drill: Drill?) {
   }
 
   <ShiftHeading title={title(shift.stage, shift.round)} shift={shift}>
+    <TrayListLink address={address} shift={shift}/>
     if shift.stage == :weighing {
       if shift.sealings().is_empty() and drill is none {
         <button on.click={shifts.return_to_sorting(address)}>"Back to the log"</button>
