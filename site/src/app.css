@@ -24,8 +24,12 @@ main {
   text-decoration: none;
 }
 
-main {
+main,
+.counting {
   gap: 1.25rem;
+}
+
+main {
   padding-block: 1.5rem 3rem;
 }
 

@@ -51,30 +51,37 @@ view Page(shift: Text = "", list: Origin? = none) at "/" in Frame {
 view ShiftScreen(saved: Saved, list: Origin?) {
   live address = saved.address()
   live has_other_copy = shifts.has_several_copies(saved.id)
+  live open_list = if has_tray_list(saved.shift) { list } else { none }
 
   if @has_other_copy {
     <CopiesNotice shown={@address} addresses={shifts.addresses_of_copies(saved.id)}/>
   }
-  if list is some(origin) and has_tray_list(saved.shift) {
+  if @open_list is some(origin) {
     <TrayList
       address={@address}
       shift={saved.shift}
       has_other_copy={@has_other_copy}
       origin={origin}
     />
-  } else {
-    match saved.shift.stage {
-      :sorting => <SortingLog address={@address} shift={saved.shift}/>
-      :weighing | :handed_over | :counting(_) => <WeighBack
-        address={@address}
-        shift={saved.shift}
-        drill={saved.drill}
-      />
-      :closed(_) | :unsigned | :signed(_) => <Report
-        address={@address}
-        shift={saved.shift}
-        has_other_copy={@has_other_copy}
-      />
+  }
+  match saved.shift.stage {
+    // This stays behind the list, so that a tray that's half read needn't be begun again.
+    :weighing | :handed_over | :counting(_) => {
+      <div class="stack counting" hidden={@open_list is not none}>
+        <WeighBack
+          address={@address}
+          shift={saved.shift}
+          drill={saved.drill}
+          is_showing={@open_list is none}
+        />
+      </div>
     }
+    _ if @open_list is not none => {}
+    :sorting => <SortingLog address={@address} shift={saved.shift}/>
+    :closed(_) | :unsigned | :signed(_) => <Report
+      address={@address}
+      shift={saved.shift}
+      has_other_copy={@has_other_copy}
+    />
   }
 }

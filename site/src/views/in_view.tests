@@ -93,3 +93,13 @@ test "the log's table starts on the first screen, and its map comes after it" {
   expect is_on_screen(tab, "Edit figures for A1")
   expect tab.bounding_box("Edit figures for A40").y < tab.bounding_box(css(".map")).y
 }
+
+test "the tray in hand is in view again after the tray list, even if that was reloaded" {
+  set_time_limit(120s)
+  tab = open(thirty_trays(29))
+  tab.click("Tray list")
+  if each(true, false) { tab.reload() }
+  tab.click("Back to the shift")
+  expect shows_trays(tab, [40]) and is_on_screen(tab, css("#answer"))
+  expect tab.is_focused(css("#answer"))
+}

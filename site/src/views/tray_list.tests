@@ -1,6 +1,6 @@
 import test_tabs { BrowserTab, css, open_tab }
 import ./cases { issued, usual_shift }
-import ./steps { add_parcel, read_tray, sort, start_shift }
+import ./steps { add_parcel, answer, pick_tray, read_tray, sort, start_shift, stop, take_over }
 
 with test_tabs
 
@@ -105,4 +105,28 @@ test "a rechecked tray has one row, with its latest reading and seal" {
   expect status(tab) == "Balanced"
   expect trays(tab) == ["A1 | Mixed | 4 | 4.01 | S1", "A2 | Mixed | 6 | 6.00 | S3"]
   expect totals(tab) == ["Mixed | 2 | 10 | 10.01", "Whole parcel | 2 | 10 | 10.01"]
+}
+
+test "a tray that's half read is out of sight behind the list, and goes on afterward" {
+  tab = usual_shift()
+  for typed in ["0", "4.03", "4"] { answer(tab, typed) }
+  tab.type(css("#answer"), "S")
+  expect tab.screen().contains("4.03")
+  tab.click("Tray list")
+  expect tab.texts(css("h1")) == ["Tray list"] and not tab.screen().contains("4.03")
+  if each(true, false) { tab.click("Back to the shift") } else { tab.back() }
+  expect tab.value(css("#answer")) == "S" and tab.is_focused(css("#answer"))
+  answer(tab, "S1")
+  expect tab.is_visible("1 of 2 sealed")
+}
+
+test "a supervisor can look at the list without losing the hand-over's form" {
+  tab = usual_shift()
+  read_tray(tab, "A1", "4", "4.00", "S1")
+  stop(tab)
+  pick_tray(tab, "A1")
+  tab.type("Supervisor's scale reads to", "0.001 ct")
+  for button in ["Tray list", "Back to the shift"] { tab.click(button) }
+  take_over(tab)
+  expect tab.is_visible("0 of 2 sealed") and tab.has_text(css("hgroup"), "reads to 0.001 ct")
 }

@@ -21,7 +21,7 @@ table title(stage: Stage, round: Int) -> Str {
   _                     | _ => "Recheck"
 }
 
-pub view WeighBack(address: Str, shift: Shift, drill: Drill?) {
+pub view WeighBack(address: Str, shift: Shift, drill: Drill?, is_showing: Bool) {
   var round_begun = 0
   live sealed = shift.sealings().count(sealing => sealing.round == shift.round)
   live is_under_way = match shift.stage {
@@ -34,11 +34,19 @@ pub view WeighBack(address: Str, shift: Shift, drill: Drill?) {
 
   // On a narrow screen the map is below the prompts, which have to stay in view.
   task follow_on_map {
+    run while is_showing
     restart on @to_show
 
     await next_draw()
     if not Window.matches_media("(width >= 60rem)") { return }
     for tray in @to_show { Window.scroll_into_view(card_id(tray)) }
+  }
+
+  // The prompt gets the focus back when the tray list closes.
+  task focus_prompt {
+    run while is_showing
+
+    if @current is not none { Window.focus("answer") }
   }
 
   <ShiftHeading title={title(shift.stage, shift.round)} shift={shift}>
