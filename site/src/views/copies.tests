@@ -14,7 +14,8 @@ const must_compare = "supervisor must compare"
 fn listed(tab: BrowserTab) -> List<Text> {
   tab.visit("/")
   List.filled_by(tab.count(css(".list li")), at => {
-    link = tab.attribute(css(".list li:nth-child({at + 1}) div > a"), "href") else panic("it has a link")
+    link =
+      tab.attribute(css(".list li:nth-child({at + 1}) div > a"), "href") else panic("it has a link")
     "/{link}"
   })
 }

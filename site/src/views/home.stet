@@ -125,7 +125,10 @@ view SavedShifts() {
               "Discard"
             </button>
           }
-          <StatusBadge stage={saved.shift.stage} has_other_copy={shifts.has_several_copies(saved.id)}/>
+          <StatusBadge
+            stage={saved.shift.stage}
+            has_other_copy={shifts.has_several_copies(saved.id)}
+          />
         </li>
       }
     </ul>

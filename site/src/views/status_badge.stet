@@ -15,5 +15,6 @@ table status(stage: Stage, has_other_copy: Bool) -> (Str, Literal) {
 
 pub view StatusBadge(stage: Stage, has_other_copy: Bool) {
   (label, tone) = status(stage, has_other_copy)
+
   <span class="badge {tone}">{label}</span>
 }

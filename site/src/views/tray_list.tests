@@ -1,6 +1,9 @@
-import test_tabs { BrowserTab, css, open_tab }
+import test_tabs { BrowserTab, css, open_tab, role }
 import ./cases { issued, usual_shift }
-import ./steps { add_parcel, answer, pick_tray, read_tray, sort, start_shift, stop, take_over }
+import ./steps {
+  add_parcel, answer, correct, pick_tray, read_tray, sign, skip_to_record, sort, start_shift, stop,
+  take_over,
+}
 
 with test_tabs
 
@@ -129,4 +132,156 @@ test "a supervisor can look at the list without losing the hand-over's form" {
   for button in ["Tray list", "Back to the shift"] { tab.click(button) }
   take_over(tab)
   expect tab.is_visible("0 of 2 sealed") and tab.has_text(css("hgroup"), "reads to 0.001 ct")
+}
+
+test "a total from two scales isn't rounded" {
+  tab = usual_shift()
+  read_tray(tab, "A1", "4", "4.03", "S1")
+  read_tray(tab, "A2", "6", "6.00", "S2")
+  tab.click("Begin the recheck")
+  read_tray(tab, "A1", "4", "4.03", "S3")
+  tab.type("Supervisor's scale reads to", "0.001 ct")
+  take_over(tab)
+  read_tray(tab, "A1", "4", "4.005", "S4")
+  sign(tab, "")
+  tab.click("Tray list")
+  expect status(tab) == "Cleared" and not tab.screen().lower_ascii().contains("hand in")
+  expect trays(tab) == ["A1 | Mixed | 4 | 4.005 | S4", "A2 | Mixed | 6 | 6.00 | S2"]
+  expect totals(tab) == ["Mixed | 2 | 10 | 10.005", "Whole parcel | 2 | 10 | 10.005"]
+}
+
+test "a fine scale's last zero is kept" {
+  tab = start_shift(scale: "0.001 ct")
+  add_parcel(tab, "JWA-1", "10", "10.004")
+  tab.click("Begin weigh-back")
+  for round in 1..=3 {
+    if round == 2 { tab.click("Begin the recheck") }
+    if round == 3 { take_over(tab) }
+    read_tray(tab, "A", "10", "10.040", "S{round}")
+  }
+
+  correct(tab, "A (the slip)", "10", "10.040", "Digits swapped")
+  sign(tab, "")
+  tab.click("Tray list")
+  expect trays(tab) == ["A | Mixed | 10 | 10.040 | S3"]
+  expect totals(tab) == ["Mixed | 1 | 10 | 10.040", "Whole parcel | 1 | 10 | 10.040"]
+}
+
+test "each parcel has its own totals, and none takes in both" {
+  tab = issued("10", "10.00")
+  add_parcel(tab, "ORA-2", "5", "2.50")
+  tab.click("Begin weigh-back")
+  for round in 0..3 {
+    if round == 1 { tab.click("Begin the recheck") }
+    if round == 2 { take_over(tab) }
+    read_tray(tab, "A", "9", "9.78", "S{2 * round + 1}")
+    read_tray(tab, "B", "6", "2.72", "S{2 * round + 2}")
+  }
+
+  sign(tab, "A stone of A's is in B")
+  tab.click("Tray list")
+  expect status(tab) == "Closed with a difference"
+  expect tab.texts(css("h2, .code")) == ["Parcel A · JWA-1", "A", "Parcel B · ORA-2", "B"]
+  expect trays(tab) == ["A | Mixed | 9 | 9.78 | S5", "B | Mixed | 6 | 2.72 | S6"]
+  expect totals(tab) == [
+    "Mixed | 1 | 9 | 9.78",
+    "Whole parcel | 1 | 9 | 9.78",
+    "Mixed | 1 | 6 | 2.72",
+    "Whole parcel | 1 | 6 | 2.72",
+  ]
+  expect not tab.has_text(css("main"), "15") and not tab.has_text(css("main"), "12.50")
+}
+
+test "trays that were never read have their logged figures, or dashes" {
+  tab = issued("83", "69.83")
+  split_by_grade(tab, [("White", "", "46", "41.19"), ("Brown", "", "", "")])
+  tab.click("Begin weigh-back")
+  stop(tab)
+  skip_to_record(tab)
+  sign(tab, "The scale is faulty")
+  tab.click("Tray list")
+  expect trays(tab) == ["A1 | White | 46 | 41.19 | logged | –", "A2 | Brown | – | – | –"]
+  expect totals(tab)
+    == ["White | 1 | 46 | 41.19 | logged", "Brown | 1 | – | –", "Whole parcel | 2 | – | –"]
+}
+
+test "a total of a reading and a corrected logged figure is marked as logged" {
+  tab = usual_shift()
+  read_tray(tab, "A1", "0", "0", "S1")
+  stop(tab)
+  skip_to_record(tab)
+  correct(tab, "A2", "7", "6.50", "Misread")
+  tab.click("Tray list")
+  expect status(tab) == "Unsigned"
+  expect trays(tab) == ["A1 | Mixed | 0 | 0.00 | S1", "A2 | Mixed | 7 | 6.50 | logged | –"]
+  expect totals(tab) == ["Mixed | 2 | 7 | 6.50 | logged", "Whole parcel | 2 | 7 | 6.50 | logged"]
+}
+
+fn expect_to_fit_a_sheet(tab: BrowserTab) {
+  tab.resize(700, 1000)
+  tab.set_printing(true)
+  expect not tab.overflows_horizontally(css("html"))
+  card = tab.bounding_box(css("section.card"))
+  for part in [".trays", ".totals"] {
+    grid = tab.bounding_box(css("{part} table"))
+    expect grid.x + grid.width < card.x + card.width and not tab.overflows_horizontally(css(part))
+  }
+
+  expect tab.texts(css("button, a, .map, input")) == []
+}
+
+test "the rows go by number, and print across a sheet with no buttons and no map" {
+  set_time_limit(120s)
+  tab = issued("30", "20.00")
+  split_by_grade(tab, List.filled(11, ("Mixed", "", "", "")))
+  sort(tab, "A", ["A2", "A5"], [("A12", "", "")])
+  tab.click("Tray list")
+  expect tab.texts(css("button, a, .map, input"))
+    == ["Weigh-Back", "All shifts", "Back to the shift", "Print"]
+  expect_to_fit_a_sheet(tab)
+  expect tab.texts(css(".code")) == ["A1", "A3", "A4", "A6", "A7", "A8", "A9", "A10", "A11", "A12"]
+  expect totals(tab) == ["Mixed | 10 | – | –", "Whole parcel | 10 | – | –"]
+  tab.set_printing(false)
+  tab.click("Back to the shift")
+  expect tab.is_visible("Sorting log") and tab.count(css(".card > :has(table) ~ .map")) == 1
+}
+
+test "so does a list with a very long seal, while the weigh-back waits behind it" {
+  set_time_limit(120s)
+  tab = usual_shift()
+  read_tray(tab, "A1", "4", "4.00", "0".repeat(200))
+  tab.click("Tray list")
+  expect_to_fit_a_sheet(tab)
+}
+
+test "each copy's list has its own seals and the warning, on screen and in print" {
+  set_time_limit(120s)
+  first = usual_shift()
+  second = open_tab(first.address())
+  first.set_storage_full(true)
+  read_tray(first, "A1", "4", "4.00", "S1")
+  first.set_storage_full(false)
+  read_tray(second, "A1", "4", "4.00", "T1")
+  read_tray(second, "A2", "6", "6.00", "T2")
+  read_tray(first, "A2", "6", "6.00", "S2")
+
+  home = open_tab("/")
+  from_home = [1, 2].map(row => {
+    home.click(css(".list li:nth-child({row}) > a"))
+    seals = home.texts(css(".trays td:last-child")).join(" ")
+    home.click("Back to all shifts")
+    seals
+  })
+
+  expect from_home.sorted() == ["S1 S2", "T1 T2"]
+  for tab in [first, second] { tab.click("Tray list") }
+  for (tab, letter) in [(first, "S"), (second, "T")] {
+    for is_printing in [false, true] {
+      tab.set_printing(is_printing)
+      expect trays(tab)
+        == ["A1 | Mixed | 4 | 4.00 | {letter}1", "A2 | Mixed | 6 | 6.00 | {letter}2"]
+      expect status(tab) == "Copy to compare"
+      expect tab.has_text(role(:alert), "supervisor must compare")
+    }
+  }
 }
