@@ -61,6 +61,10 @@ fn Pair.click(self, button: Str) {
   @expect_alike()
 }
 
+fn Pair.look_at_tray_list(self) {
+  for button in ["Tray list", "Back to the shift"] { @click(button) }
+}
+
 fn Pair.answer(self, short: Str, heavy: Str) {
   expect @short.value(css("#answer")) == ""
   answer(@short, short)
@@ -96,12 +100,14 @@ test "no screen of a weigh-back depends on the log's figures or an earlier readi
   expect look(pair.short) != look(pair.heavy)
 
   pair.click("Begin weigh-back")
+  pair.look_at_tray_list()
   pair.read_tray(("37", "28.64"), ("9", "6.94"), "S1")
   pair.read_tray(("19", "20.07"), ("140", "95.55"), "S2")
   pair.read_tray(("26", "21.12"), ("3", "4.30"), "S3")
 
   pair.click("Begin the recheck")
   pair.read_tray(("18", "20.07"), ("140", "94.85"), "S4")
+  pair.look_at_tray_list()
   for tab in [pair.short, pair.heavy] { tab.reload() }
   pair.expect_alike()
   pair.read_tray(("26", "21.12"), ("3", "4.30"), "S5")
@@ -121,11 +127,13 @@ test "nor does the hand-over, or any screen of the supervisor's blind count" {
   pair.read_tray(("36", "28.64"), ("9", "7.94"), "S1")
   pair.read_tray(("20", "20.07"), ("140", "94.20"), "S2")
   for button in ["Stop for a supervisor", "Stop", "All shifts", "Continue"] { pair.click(button) }
+  pair.look_at_tray_list()
   for tab in [pair.short, pair.heavy] { tab.type("Supervisor's name", "Floor Two") }
   pair.click("Begin the blind count")
 
   // One sorter's tray agrees now, and the other's doesn't.
   pair.read_tray(("37", "28.64"), ("9", "7.94"), "S3")
+  pair.look_at_tray_list()
   for tab in [pair.short, pair.heavy] { tab.reload() }
   pair.expect_alike()
   pair.weigh_and_count(("26", "21.12"), ("3", "4.30"))

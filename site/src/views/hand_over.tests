@@ -133,6 +133,8 @@ test "a shift that closed before there were hand-overs opens on its record, and 
   expect tab.count(css(".verdict button, .sorters, main form")) == 0
   tab.click("All shifts")
   expect tab.texts(css(".list .badge")) == [badge] and not tab.is_visible("Continue")
+  tab.click("Tray list")
+  expect tab.texts(css(".standing, .trays td:nth-child(3)")) == [badge, "4", "5"]
 }
 
 test "one that was saved in the middle of its weigh-back is handed over when it's stopped" {

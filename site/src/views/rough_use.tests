@@ -80,6 +80,10 @@ test "a supervisor can count all of a hundred trays, correct one and clear the s
   correct(tab, "A110", "10", "4.98", "Misread")
   sign(tab, "")
   expect tab.is_visible("Cleared") and downloaded(tab).size == 1 + 111 + 1 + 100 + 1
+  tab.click("Tray list")
+  expect tab.texts(css(".trays .code")) == List.filled_by(100, at => "A{at + 11}")
+  expect tab.texts(css(".totals tbody tr:last-child td"))[..4]
+    == ["Whole parcel", "100", "1000", "499.98"]
 }
 
 test "a damaged shift is reported" {

@@ -1,8 +1,8 @@
 import test_tabs { BrowserTab, css, open_tab, role }
-import ./cases { issued, usual_shift }
+import ./cases { issued, stone_short, usual_shift }
 import ./steps {
-  add_parcel, answer, correct, pick_tray, read_tray, sign, skip_to_record, sort, start_shift, stop,
-  take_over,
+  add_parcel, answer, correct, count_again, pick_tray, read_tray, sign, skip_to_record, sort,
+  start_shift, stop, storage_key, take_over,
 }
 
 with test_tabs
@@ -284,4 +284,51 @@ test "each copy's list has its own seals and the warning, on screen and in print
       expect tab.has_text(role(:alert), "supervisor must compare")
     }
   }
+}
+
+fn expect_no_figures(tab: BrowserTab, seals: (Str, Str)) {
+  expect trays(tab) == ["A1 | Mixed | – | – | {seals.0}", "A2 | Mixed | – | – | {seals.1}"]
+  expect totals(tab) == ["Mixed | 2 | – | –", "Whole parcel | 2 | – | –"]
+  expect tab.is_visible("Stones and carats stay hidden until the counting is over.")
+}
+
+test "a list that's left open in another tab keeps its seals, but no figure while trays are counted" {
+  tab = usual_shift()
+  for button in ["Back to the log", "Tray list"] { tab.click(button) }
+  list = open_tab(tab.address())
+  expect totals(list).last() == "Whole parcel | 2 | 10 | 10.00 | logged"
+
+  for button in ["Back to the shift", "Begin weigh-back"] { tab.click(button) }
+  expect status(list) == "Weighing back"
+  expect_no_figures(list, ("–", "–"))
+  read_tray(tab, "A1", "4", "4.00", "S1")
+  expect_no_figures(list, ("S1", "–"))
+  stop(tab)
+  expect status(list) == "Waiting for a supervisor"
+  expect_no_figures(list, ("S1", "–"))
+  take_over(tab)
+  expect status(list) == "Supervisor counting"
+  expect_no_figures(list, ("S1", "–"))
+  read_tray(tab, "A2", "5", "5.20", "S2")
+  expect totals(list).last() == "Whole parcel | 2 | 9 | 9.20"
+  count_again(tab, ["A2"])
+  expect_no_figures(list, ("S1", "S2"))
+}
+
+// Any save would go under a new key, and remove this one.
+test "opening and printing the list saves nothing, at any stage" {
+  set_time_limit(120s)
+  stage = each("Sorting log", "Weigh-back", "Hand-over", "Shift record")
+  tab = match stage {
+    "Sorting log" => issued("10", "10.00")
+    "Weigh-back" => usual_shift()
+    else => stone_short()
+  }
+
+  if stage == "Shift record" { skip_to_record(tab) }
+  (address, screen) = (tab.address(), tab.screen())
+  saved = tab.stored_file(storage_key(address))?.text() else panic("the shift is saved")
+  for button in ["Tray list", "Print", "Back to the shift"] { tab.click(button) }
+  expect tab.texts(css("h1")) == [stage] and tab.screen() == screen
+  expect tab.stored_file(storage_key(address))?.text() == saved
 }
