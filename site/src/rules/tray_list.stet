@@ -2,26 +2,30 @@
 import unicode
 import ./readings { TrayId, last_seal, latest }
 import ./shift { Shift }
-import ./sorting { Grade }
+import ./sorting { Color, Grade }
 import ./weighing { Carats, Scale, Weighing }
 
 // These are a tray's or a total's, so they can pass the limits of one weighing. The scale says how
 // many places to write.
 pub data Figures { stones: Int, weight: Carats, scale: Scale, is_logged: Bool }
 
-pub data Row { tray: TrayId, grade: Grade, figures: Figures?, seal: Text? }
+// Grades whose sizes differ only in case or spaces are of one kind.
+pub data Kind { color: Color, size: Text }
+
+pub data Row { tray: TrayId, grade: Grade, kind: Kind, figures: Figures?, seal: Text? }
 pub data Total { trays: Int, figures: Figures? }
-pub data GradeTotal { grade: Grade, total: Total }
+pub data GradeTotal { grade: Grade, kind: Kind, total: Total }
 pub data ParcelList { rows: List<Row>, grades: List<GradeTotal>, total: Total }
 
 pub fn of_parcel(shift: Shift, number: Int) -> ParcelList {
   require 0 <= number < shift.sortings().size
   spec sorting = shift.sortings()[number]
 
-  // Each of this parcel's trays on the bench is listed once, and no other tray is.
+  // This parcel's trays on the bench are listed, and no others. Their numbers rise, so none
+  // repeats.
   claim every id: TrayId {
-    result.rows.count(row => row.tray == id)
-      == (if id.parcel == number and sorting.holds_stones(id.tray) { 1 } else { 0 })
+    result.rows.any(row => row.tray == id)
+      == (id.parcel == number and sorting.holds_stones(id.tray))
   }
 
   claim every at in 1..result.rows.size {
@@ -30,19 +34,19 @@ pub fn of_parcel(shift: Shift, number: Int) -> ParcelList {
 
   claim every row in result.rows {
     row.grade == sorting.trays[row.tray.tray].grade
+      and row.kind == Kind.of(row.grade)
       and row.seal == last_seal(shift.sealings(), row.tray)
       and has_trays_figures(row, shift)
   }
 
   claim adds_up(result.total, result.rows)
   claim every it in result.grades {
-    adds_up(it.total, result.rows.filter(row => are_alike(row.grade, it.grade)))
+    adds_up(it.total, result.rows.filter(row => row.kind == it.kind))
+      and it.grade == result.rows.first_where(row => row.kind == it.kind)?.grade
   }
 
   // No tray is left out of the grades' totals, or is in two of them.
-  claim every row in result.rows {
-    result.grades.count(it => are_alike(row.grade, it.grade)) == 1
-  }
+  claim every row in result.rows { result.grades.count(it => it.kind == row.kind) == 1 }
 
   // The list is no way around a blind count.
   claim if shift.stage is :weighing | :handed_over | :counting(_) {
@@ -52,11 +56,13 @@ pub fn of_parcel(shift: Shift, number: Int) -> ParcelList {
   }
 
   rows = rows_of(shift, number)
-  grades = first_of_each_grade(rows).map(grade => GradeTotal {
-    grade,
-    total: total_of(rows.filter(row => are_alike(row.grade, grade))),
+  grades = first_of_each_grade(rows).map(first => GradeTotal {
+    grade: first.grade,
+    kind: first.kind,
+    total: total_of(rows.filter(row => row.kind == first.kind)),
   })
 
+  prove every it in grades { rows.any(row => row.kind == it.kind) }
   ParcelList { rows, grades, total: total_of(rows) }
 }
 
@@ -74,7 +80,8 @@ fn rows_of(shift: Shift, number: Int) -> List<Row> {
       parcel?.logged(position).map(logged => Figures.of(logged, is_logged: true))
     }
 
-    Row { tray, grade: sorting.trays[position].grade, figures, seal: last_seal(sealings, tray) }
+    grade = sorting.trays[position].grade
+    Row { tray, grade, kind: Kind.of(grade), figures, seal: last_seal(sealings, tray) }
   })
 }
 
@@ -83,6 +90,9 @@ fn Figures.of(weighing: Weighing, is_logged: Bool) -> Figures {
 }
 
 fn total_of(rows: [Row]) -> Total {
+  claim adds_up(result, rows)
+
+  proof known_figures_add_up(rows)
   known = rows.filter_map(row => row.figures)
   if known.size < rows.size { return Total { trays: rows.size, figures: none } }
 
@@ -97,21 +107,28 @@ fn total_of(rows: [Row]) -> Total {
   Total { trays: rows.size, figures }
 }
 
-fn first_of_each_grade(rows: [Row]) -> List<Grade> {
-  var grades = List<Grade>()
-  for row in rows {
-    if not grades.any(grade => are_alike(row.grade, grade)) { grades.push(row.grade) }
+fn first_of_each_grade(rows: [Row]) -> List<Row> {
+  claim every row in rows { result.count(first => first.kind == row.kind) == 1 }
+  claim every first in result { rows.first_where(row => row.kind == first.kind) == first }
+
+  var firsts = List<Row>()
+  for at, row in rows {
+    invariant every kind: Kind {
+      firsts.count(it => it.kind == kind)
+        == (if rows[..at].any(it => it.kind == kind) { 1 } else { 0 })
+    }
+
+    invariant every first in firsts { rows.first_where(it => it.kind == first.kind) == first }
+
+    if not firsts.any(first => first.kind == row.kind) { firsts.push(row) }
   }
 
-  grades
+  firsts
 }
 
-fn are_alike(one: Grade, other: Grade) -> Bool {
-  one.color == other.color and size_key(one.size) == size_key(other.size)
+fn Kind.of(grade: Grade) -> Kind {
+  Kind { color: grade.color, size: unicode.name_key(unicode.words(grade.size).join("")) }
 }
-
-// Sizes that differ only in case or spaces have the same key.
-fn size_key(size: Str) -> Text { unicode.name_key(unicode.words(size).join("")) }
 
 // A row has its tray's latest reading, or else what's logged for it, unless those are hidden.
 spec fn has_trays_figures(row: Row, shift: Shift) -> Bool {
@@ -135,4 +152,12 @@ spec fn adds_up(total: Total, rows: [Row]) -> Bool {
       and sum.weight.units == rows.sum(row => row.figures?.weight.units else 0)
       and sum.is_logged == rows.any(row => row.figures?.is_logged == true)
   }
+}
+
+proof fn known_figures_add_up(rows: [Row]) {
+  spec known = rows.filter_map(row => row.figures)
+  claim known.sum(it => it.stones) == rows.sum(row => row.figures?.stones else 0)
+  claim known.sum(it => it.weight.units) == rows.sum(row => row.figures?.weight.units else 0)
+
+  if rows.size > 0 { known_figures_add_up(rows[..rows.size - 1]) }
 }
