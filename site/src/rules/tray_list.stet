@@ -92,7 +92,6 @@ fn Figures.of(weighing: Weighing, is_logged: Bool) -> Figures {
 fn total_of(rows: [Row]) -> Total {
   claim adds_up(result, rows)
 
-  proof known_figures_add_up(rows)
   known = rows.filter_map(row => row.figures)
   if known.size < rows.size { return Total { trays: rows.size, figures: none } }
 
@@ -117,8 +116,6 @@ fn first_of_each_grade(rows: [Row]) -> List<Row> {
       firsts.count(it => it.kind == kind)
         == (if rows[..at].any(it => it.kind == kind) { 1 } else { 0 })
     }
-
-    invariant every first in firsts { rows.first_where(it => it.kind == first.kind) == first }
 
     if not firsts.any(first => first.kind == row.kind) { firsts.push(row) }
   }
@@ -152,12 +149,4 @@ spec fn adds_up(total: Total, rows: [Row]) -> Bool {
       and sum.weight.units == rows.sum(row => row.figures?.weight.units else 0)
       and sum.is_logged == rows.any(row => row.figures?.is_logged == true)
   }
-}
-
-proof fn known_figures_add_up(rows: [Row]) {
-  spec known = rows.filter_map(row => row.figures)
-  claim known.sum(it => it.stones) == rows.sum(row => row.figures?.stones else 0)
-  claim known.sum(it => it.weight.units) == rows.sum(row => row.figures?.weight.units else 0)
-
-  if rows.size > 0 { known_figures_add_up(rows[..rows.size - 1]) }
 }
