@@ -216,6 +216,13 @@ These are claims in site/src/rules, and hold for every call that returns.
   them. So is every hand-over, supervisor's name, correction and signature. A save is picked for
   removal only if one that isn't has all of those (copies.stet). The same for the sorter's logged
   figures is only tested, and so is that a lone tab makes just one copy.
+- **The tray list.** A parcel's rows are exactly its trays on the bench, once each and in order of
+  number. Each has its tray's grade, and its latest reading or else its logged figures, marked as
+  such. A total is the exact sum of its rows, and is marked just when one of them is. It has no
+  figures just when one of them has none. Every row is in exactly one grade's total, which is
+  spelled as its first row is. No row or total has a figure during the weigh-back, the hand-over or
+  a supervisor's count (tray_list.stet). The order of the grades, and how a total is written, are
+  only tested.
 - **A shift names only trays that it has** as due, suspected or read (shift.stet).
 - **Hidden figures.** A shift's log, changes, readings and hand-over are private. The four functions
   from which views get their figures give none during the weigh-back, the hand-over or a
@@ -240,11 +247,15 @@ though its record's comparisons are.
 - The size of each scale's step, and which trays count as emptied. The claims take both from the
   code.
 - Which names count as blank, or as the sorter's. The claim takes that from the code.
-- That a recheck, a hand-over and a blind count look blind. blind.tests takes two shifts with
-  different figures through them, and compares their text, fields, hints such as placeholders, and
-  numbers of elements. It doesn't compare colors or sizes.
-- All else that the page shows: the map, the log's warnings, the record and the CSV. That includes
-  when it says to hand in, and what's in view on a laptop (in_view.tests).
+- Which sizes count as the same on the tray list, and which seal is a tray's latest. The claims take
+  both from the code.
+- That opening or printing the tray list saves nothing (views/tray_list.tests).
+- That a correction keeps its figure's scale unless another is picked (corrections.tests).
+- That a recheck, a hand-over and a blind count look blind, and so do their tray lists. blind.tests
+  takes two shifts with different figures through them, and compares their text, fields, hints such
+  as placeholders, and numbers of elements. It doesn't compare colors or sizes.
+- All else that the page shows: the map, the log's warnings, the record, the tray list and the CSV.
+  That includes when it says to hand in, and what's in view on a laptop (in_view.tests).
 - That an undo takes out one whole split.
 - Saving, reloading, discarding, and using two tabs (two_tabs.tests). views/copies.tests has two
   tabs make random moves while storage fills and recovers. rules/copies.tests has tabs work from
@@ -253,8 +264,9 @@ though its record's comparisons are.
 Beside the proofs, real_stones.tests sorts stones of known weight at random, and loses, swaps or
 moves one, or logs a tray with more than there was.
 
-Tests check that each copy's warning and the signature print, and that the changes and readings fit
-across a sheet. The rest of the printed layout, and the phone layout, were only looked at.
+Tests check that each copy's warning and the signature print, and that the changes, the readings and
+the tray list fit across a sheet. The rest of the printed layout, and the phone layout, were only
+looked at.
 
 ## Limits
 
@@ -269,6 +281,10 @@ download those that matter.
 - Each copy hides its figures during its own weigh-back, hand-over and counts. A copy that shows its
   record, or is still being logged, shows them even while another is being counted. The CSV doesn't
   mention other copies.
+- A tray list that's printed while sorting has the logged figures, and the page can't hide that
+  sheet during the weigh-back.
+- The tray list gives a status, but no difference and no note of a changed slip. Those are on the
+  record.
 - A map that has been zoomed in by hand isn't panned to the tray in hand.
 - Discarding a shift that has no readings takes its list of changes with it.
 - Reload any tab that was opened before this version of the page. It can't open a shift that's been
@@ -281,4 +297,5 @@ download those that matter.
 The page uses the starter's look, extra/data_table, extra/zoomable, icons, and the dialog, toasts
 and combobox widgets. It leaves out extra/tree_view, because a regrouped tray has several parents,
 so the map is drawn here. It leaves out tabs, so that all of a shift's parcels show and print
-together.
+together. The tray list doesn't use data_table's groups, since its rows go by number and not by
+grade.
