@@ -332,3 +332,14 @@ test "opening and printing the list saves nothing, at any stage" {
   expect tab.texts(css("h1")) == [stage] and tab.screen() == screen
   expect tab.stored_file(storage_key(address))?.text() == saved
 }
+
+test "an open list follows another tab that adds a parcel and takes it out again" {
+  tab = issued("10", "10.00")
+  list = open_tab(tab.address())
+  list.click("Tray list")
+  add_parcel(tab, "ORA-2", "5", "2.50")
+  expect list.texts(css(".code")) == ["A", "B"]
+  for button in ["Remove parcel", "Take it out"] { tab.click(button) }
+  expect trays(list) == ["A | Mixed | 10 | 10.00 | logged | –"]
+    and not list.is_visible(role(:alert))
+}
