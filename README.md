@@ -164,72 +164,79 @@ The brief and the tickets leave these open, so they were decided here.
 
 ## What's proved
 
-These are claims in site/src/rules, and hold for every call that returns.
+These are claims about the rules, in site/src/rules. They don't cover what a form passes to a rule,
+what a screen or a printout shows, or the browser's storage, and they don't rule out a crash. They
+also take a few things from the code on trust, which are listed first under "What's only tested".
 
 - **A comparison** agrees exactly when its counts are equal and its weights are within half a step
   for each of its weighings. So rounding alone never fails one, and never hides more than a step for
   each weighing. An empty tray changes no comparison (balance.stet).
 - **The branches** are exactly the narrowest groups of trays, around each logged tray, that no stone
-  can enter or leave without being weighed. Each is compared by the weighings at its edges, with the
-  latest readings, and by no others (branch_spec.stet, audit_spec.stet).
+  can enter or leave without being weighed. Whether one agrees depends only on the weighings at its
+  edges, with each tray's latest reading (branch_spec.stet, audit_spec.stet). The totals and
+  differences that the record gives for it are only tested.
 - **The verdict.** The first round covers every tray on the bench, and nothing is decided until a
   round is over. The shift then balances exactly when every tray has been read, every branch of
-  every parcel agrees, and no split was found to give more than went in. It's referred exactly when
+  every parcel agrees, and no split was found to give more than went in. So in a balanced shift,
+  each parcel's trays add up to its own slip, to within rounding. A shift is referred exactly when
   it doesn't balance and no tray needs a recheck (shift.stet).
 - **A split that's found to give too much** really does, in its count, or in its weight by more than
-  rounding (overfills.stet). Finding those splits is only tested.
-- **The trays called unchecked** are exactly the logged ones that are in none of the comparisons
-  given (findings.stet). That those are the record's comparisons is only tested.
+  rounding (overfills.stet). Finding those splits is only tested, and the page misses some, so such
+  a shift can balance or be cleared (bug 2 in REVIEWS.md).
+- **"Logged but not checked"** names exactly the logged trays that are in none of a list of
+  comparisons (findings.stet). That the list is the one on the record is only tested.
 - **A recheck** opens the bench trays of the narrowest branches that disagree and still have trays
   to weigh, and no others. It skips just those that have three readings, or two that agree in both
   count and weight (audit_spec.stet).
 - **Honest work balances.** If every stone reaches the bench, every count is right and every weight
   is only rounded, the shift balances, however it was sorted. Such a parcel is never rechecked for
-  another's sake. If one tray's reading is all that's wrong in a parcel, any difference that shows
-  is traced to a branch with that tray in it (honest_work.stet).
-- **Readings.** No step of a shift changes or removes one. A reading is added exactly when its tray
-  is due in that round, it's that reader's turn and it has a new seal. A supervisor's must be on
-  their scale, and the sorter gives no tray more than three (shift.stet). The prompts only go on
-  from a zero, and keep the count, weight and scale they're given. They refuse a count just when
-  it's unreadable, or is 0 for a tray that had a weight (routine.stet).
-- **The blind count.** A shift that's referred or stopped is handed over, and never just closed. Its
-  count has exactly the unread trays, the bench trays of the narrowest branches in doubt that are
-  fully read, and those that were added. A later count has just the chosen trays, and can't be
-  marked blind. Once the figures have come back, no blind count can begin (audit_spec.stet,
-  settling.stet, shift.stet).
+  another's sake. If one tray's reading is all that's wrong in a parcel, and a difference shows,
+  that tray is among those in doubt (honest_work.stet).
+- **Readings.** No step of a shift changes or removes one. A reading is accepted exactly when its
+  tray is due in that round, it's that reader's turn and it has a new seal. A supervisor's must also
+  be on their scale. The sorter reads no tray more than three times (shift.stet).
+- **The prompts** go on only once the scale shows zero, and each passes on the weight, count and
+  scale unchanged. A count is refused just when it can't be read as a number of stones, or is 0 for
+  a tray that had a weight (routine.stet). Going back a prompt isn't covered.
+- **The blind count.** A shift that's referred or stopped is handed over, and never just closed. The
+  trays to count are exactly the unread ones, those on the bench in the narrowest fully read
+  branches that disagree, and any that the supervisor added. Once the record has shown, no count can
+  be marked blind, and each covers just the chosen trays (audit_spec.stet, settling.stet,
+  shift.stet).
 - **Signing.** A signature says "Cleared" exactly when the shift balances, as above, with the latest
-  readings and the corrected log. Any other needs a note, and a signed shift can't change at all
-  (settling.stet, shift.stet).
-- **The sorter's verdict** keeps the log as it was at the hand-over, and no later step changes that,
-  or which readings are the sorter's (shift.stet). The differences that the record draws from them
-  are only tested.
-- **The log.** A parcel keeps the figures that it's given, and logging, mending or undoing leaves
-  its other trays' figures alone (parcel.stet). An entry's figures go to its own trays, and it
-  changes no other parcel. Once a tray has been read, the log changes only on an unsigned record.
-  Each such change has a reason, and none fills a blank tray or alters a split or a parcel. A closed
-  shift can't change at all (shift.stet, settling.stet).
-- **Changes.** No step of a shift drops a logged figure without listing it, or alters an earlier
-  entry in the list. Each change that's listed gives its tray's true figures before and after, and
-  those differ. The slip's figures are never blanked (shift.stet, changes.stet). There's a sentence
-  about slips exactly when the list has a change to one (findings.stet).
-- **Copies.** Every reading in any of a shift's saves is in one of the copies that are picked from
-  them. So is every hand-over, supervisor's name, correction and signature. A save is picked for
-  removal only if one that isn't has all of those (copies.stet). The same for the sorter's logged
-  figures is only tested, and so is that a lone tab makes just one copy.
-- **The tray list.** A parcel's rows are exactly its trays on the bench, once each and in order of
-  number. Each has its tray's grade, and its latest reading or else its logged figures, marked as
-  such. A total is the exact sum of its rows, and is marked just when one of them is. It has no
-  figures just when one of them has none. Every row is in exactly one grade's total, which is
-  spelled as its first row is. No row or total has a figure during the weigh-back, the hand-over or
-  a supervisor's count (tray_list.stet). The order of the grades, and how a total is written, are
+  readings and the corrected log. Any other needs a note. A signed shift can't change at all, and
+  nor can one that the sorter balanced (settling.stet, shift.stet).
+- **The sorter's verdict** is kept with the log as it was at the hand-over. No later step changes
+  those, or the sorter's readings (shift.stet). The differences that the record lists from them are
   only tested.
-- **A shift names only trays that it has** as due, suspected or read (shift.stet).
-- **Hidden figures.** A shift's log, changes, readings and hand-over are private. The four functions
-  from which views get their figures give none during the weigh-back, the hand-over or a
-  supervisor's count. After the first seal they give them again only when the sorter balances, or
-  the blind count is over or has nothing to count (shift.stet, settling.stet).
-
-The proofs stop at the rules. They don't cover what a view passes in or draws, or the storage.
+- **The log.** An entry's figures go to the trays that they're for, and no other parcel changes
+  (shift.stet). Logging, mending or undoing leaves the parcel's other figures alone (parcel.stet).
+  That a good entry is accepted, and that a split keeps the sources and grades that were picked, are
+  only tested.
+- **Corrections.** Once a tray has been read, only a supervisor can change the log, between seeing
+  the record and signing it. Each change has a reason, and none fills a blank tray or alters a split
+  or a parcel (shift.stet, settling.stet).
+- **Changes.** No step of a shift drops a logged figure without listing it, or alters an earlier
+  entry in the list. Each listed change gives its tray's true figures before and after, and those
+  differ. The slip's figures are never blanked (shift.stet, changes.stet). There's a note about
+  slips exactly when the list has a change to one (findings.stet). Which slip it names is only
+  tested.
+- **Copies.** Every reading in any of a shift's saves is in one of its copies. So is every
+  hand-over, supervisor's name, correction and signature. An old save is tidied away only if one
+  that stays has all of those (copies.stet). It's only tested that the sorter's logged figures are
+  kept too, that a lone tab makes just one copy, and that Discard spares a real shift with readings.
+- **The tray list.** A parcel's rows are exactly its trays on the bench, once each and in order of
+  number. Each has its tray's grade, and its latest reading or else its logged figures, marked
+  "logged". Every row is in the parcel's total, and in exactly one grade's, which is spelled as its
+  first row is. A total is the exact sum of its rows. It's a dash just when one of them is, and
+  otherwise is marked "logged" just when one of them is (tray_list.stet). The order of the grades,
+  and how a total is written out, are only tested.
+- **A shift names only trays that it has** as due, in doubt or read (shift.stet).
+- **Hidden figures.** During the weigh-back, the hand-over and a supervisor's counts, a shift gives
+  the screens no figure from its log, its changes or its readings, and its tray list has none. After
+  the first seal they come back only when the sorter balances, or a supervisor has taken over and
+  their count has ended (shift.stet, settling.stet, tray_list.stet). Breaking off ends a count, even
+  before its first tray. Each copy of a shift hides only its own figures.
 
 ## What's checked as the page runs
 
@@ -242,13 +249,17 @@ though its record's comparisons are.
 
 ## What's only tested
 
-- That each form passes on the right parcel, tray and scale (log.tests, scales.tests), and how typed
-  text becomes a count, a weight or a seal.
-- The size of each scale's step, and which trays count as emptied. The claims take both from the
-  code.
-- Which names count as blank, or as the sorter's. The claim takes that from the code.
-- Which sizes count as the same on the tray list, and which seal is a tray's latest. The claims take
-  both from the code.
+The claims take these from the code, so a mistake in one would leave them all true:
+
+- The size of each scale's step, and which trays count as emptied.
+- How typed text becomes a count, a weight or a seal. So the claims don't say which spellings are
+  the same seal (bug 3 in REVIEWS.md).
+- Which names count as blank, or as the sorter's.
+- On the tray list, which colors and sizes count as one grade, and which seal is a tray's latest.
+
+These are only tested too:
+
+- That each form passes on the right parcel, tray and scale (log.tests, scales.tests).
 - That opening or printing the tray list saves nothing (views/tray_list.tests).
 - That a correction keeps its figure's scale unless another is picked (corrections.tests).
 - That a recheck, a hand-over and a blind count look blind, and so do their tray lists. blind.tests
@@ -266,7 +277,8 @@ moves one, or logs a tray with more than there was.
 
 Tests check that each copy's warning and the signature print, and that the changes, the readings and
 the tray list fit across a sheet. The rest of the printed layout, and the phone layout, were only
-looked at.
+looked at. No test breaks a printout into sheets, and a large parcel's record can print with figures
+hidden (bug 1 in REVIEWS.md).
 
 ## Limits
 
