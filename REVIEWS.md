@@ -84,3 +84,74 @@ README.md doesn't name these.
   regrouped trays' figures.
 - **The record writes "4,800 stones",** though README.md says that thousands are never marked. The
   tray list writes the same counts with no comma.
+
+## 2027-01-08, second review, at 8af355d
+
+The code is as it was for the review above, so bugs 1 to 3 are still open.
+
+### What was tried
+
+The built page was driven in Chromium 156, mostly where the review above didn't go.
+
+- Ninety random shifts of one to three parcels, with mixed scales, stops, reloads, broken-off
+  counts, recounts, corrections and blanked trays. A separate model matched the sums, differences
+  and allowances of all 685 comparisons on their records, the figures in every CSV, and every
+  grade's total on the tray lists. No figure showed during a count.
+- Double clicks on Undo, Stop, Break off and Sign at seven screen sizes, Back with a question open,
+  a frozen tab, and a log that Back brought out of the browser's cache during a weigh-back. Nothing
+  was done unasked, and no hidden figure stayed on the screen.
+- Three other locales, another time zone, plain HTTP, 28 parcels, and printing from a phone's width,
+  with five-digit figures, and with a seal of 96 characters.
+- A thousand saved shifts of 60 trays, which opened in a second. With 60 trays all regrouped into 60
+  twice, the slowest step took 1.5 s, and with 100 trays it took 10 s.
+
+### Bugs
+
+**4. A tray can be read with more than its only source held, and the shift balances.**
+
+- *Input.* A is 10 / 10.00, and is split into A1, 2 / 2.00, and A2, 8 / 8.00. Split A1 into blank
+  trays A3, White, and A4. Regroup A2 and A4 into a blank A5, Brown. A3 really holds 1 / 1.00 and A5
+  holds 9 / 9.00, but their labels get swapped. So read A3 as 9 / 9.00, and A5 as 1 / 1.00.
+- *Right answer.* A recheck of A3 and A5, and a referral if they read the same again. A3 came only
+  from A1, which had 2 stones, and A5 was given all of A2's 8, so neither reading can be true.
+  SPEC.md says that the results are compared with the recorded splits, and README.md that a split
+  can't give more than went into it, even if some of its trays weren't logged. If the same 9 / 9.00
+  is logged for A3, the page says "7 stones and 7.00 ct more than there was in A1" and refers it.
+- *What it did.* There's no recheck. The record says "Every stone is accounted for" and to hand in.
+  It has no warning, and no tray is "logged but not checked". The tray list says Balanced, with
+  9 / 9.00 of White and 1 / 1.00 of Brown. The parcel's total is right.
+- *It isn't bug 2 again.* There the log is impossible. Here the log is true, and the readings are
+  impossible. README.md spells its rule out only for logged trays, but the gaps that it names don't
+  cover this: A3 and A5 have different sources, and no logged figure is wrong.
+
+### For the owner to decide
+
+README.md gives the rule or the limit behind these. Each was tried, and could hurt someone.
+
+- **A coarser scale can clear a loss that has been measured.** On a 0.001 ct scale, A is
+  40 / 10.000 and is split into ten blank trays. Nine are read as 4 / 1.000 and one as 4 / 0.950,
+  twice each, so it's referred as 0.050 ct light. The supervisor picks 0.01 ct and finds the same
+  weights. The allowance grows to ±0.0505 ct, and the shift is Cleared with no note.
+- **A signature whose save failed can't be saved later from its own shift.** Storage filled before
+  the supervisor's only reading, and they signed "Closed with a difference". A minute after there
+  was room again it was still unsaved, and a signed shift has no step left that saves. The page
+  warns, and the browser asks before a reload. After one, the shift was back in its blind count,
+  though the record had been seen. A new reading was marked "Blind count", and it was Cleared.
+
+README.md doesn't name these.
+
+- **A stop has no reason, so a broken seal can be cleared unseen.** A is 10 / 10.00, in blank trays
+  A1 and A2, which are read as 3 / 3.00 and 6 / 6.00. A1 is rechecked as 4 / 4.00. The sorter finds
+  A2's seal broken, and stops, as the page advises. The hand-over says "No tray is in doubt". The
+  supervisor can clear it with no count and no note, and the tray list gives A2's broken seal.
+- **A recount that's broken off before its seal leaves no trace.** The supervisor breaks A2's seal
+  as told, enters 5 / 5.00 where the last reading was 6 / 6.00, breaks off and signs. The shift is
+  Cleared, with the 6 stones and the old seal.
+- **A referred sorter can just start again.** With JWA-9 a stone short and waiting for a supervisor,
+  a new shift took JWA-9 as 9 / 9.00, and one of the same seals. Its record says to hand in, and
+  doesn't mention the other shift. One shift also takes the same reference twice without a word.
+- **The log's warning can be out of sight.** It's at the top of the page. On a laptop, with six
+  trays in A, a split of B that was a stone short showed nothing in view. The sorter is meant to
+  look for the stone "now", but may not scroll up until the weigh-back.
+- **The page only opens at `/`.** At `/index.html` it says "There's nothing at this address", and
+  from a file it asks for a web server.
