@@ -1,6 +1,6 @@
 // A weighing's allowance comes from its scale, so each form has to log the right one.
 import test_tabs { BrowserTab, css, role }
-import ./steps { add_parcel, read_tray, sort, start_shift }
+import ./steps { add_parcel, read_tray, sign, sort, start_shift, take_over }
 
 with test_tabs
 
@@ -83,4 +83,34 @@ test "a three-place scale takes a comma in the log and at the weigh-back" {
   expect tab.is_visible("Every stone is accounted for")
   expect tab.texts(css(".tray .detail"))
     == ["10 stones · 12.345 ct", "1 stone · 0.123 ct", "9 stones · 12.222 ct"]
+}
+
+fn read_ten_light_trays(tab: BrowserTab, round: Int) {
+  for tray in 1..=10 {
+    read_tray(tab, "A{tray}", "4", if tray == 10 { "0.950" } else { "1.000" }, "S{round}-{tray}")
+  }
+}
+
+test "a loss that a fine scale measured can't be cleared on a coarser one" {
+  set_time_limit(120s)
+  tab = start_shift(scale: "0.001 ct")
+  add_parcel(tab, "JWA-1", "40", "10.000")
+  sort(tab, "A", ["A"], List.filled_by(10, at => "A{at + 1}").map(code => (code[..], "", "")))
+  for round, button in ["Begin weigh-back", "Begin the recheck"] {
+    tab.click(button)
+    read_ten_light_trays(tab, round)
+  }
+
+  tab.type("Supervisor's scale reads to", "0.01 ct")
+  take_over(tab)
+  expect tab.texts(role(:alert))
+    == ["That scale is coarser than the sorter's. Use one that's at least as fine."]
+  expect tab.is_visible("Your scale can't be coarser than the sorter's, which reads to 0.001 ct.")
+
+  tab.type("Supervisor's scale reads to", "0.001 ct")
+  take_over(tab)
+  read_ten_light_trays(tab, 2)
+  sign(tab, "Not found")
+  expect tab.texts(css(".verdict h2")) == ["Closed with a difference"]
+  expect tab.has_text(css(".verdict li"), "A10 was 0.050 ct light at the weigh-back.")
 }
