@@ -139,6 +139,16 @@ pub type Shift {
         and by_sorter(@readings) == by_sorter((old self).readings)
     }
   }
+  // A supervisor's readings are on the scale that they began with, and that never brings more
+  // allowance than the sorter's did. An older save may already have a coarser one, and keeps it.
+  claim every method {
+    if (old self).supervisor is none and @supervisor is some(it) { it.scale.step <= @scale.step }
+  }
+  claim every method {
+    every reading in @readings[(old self).readings.size..] {
+      reading.by == :sorter or reading.weighing.scale == @supervisor?.scale
+    }
+  }
   // After the first seal, figures come back only if the sorter balances or the blind count is over.
   claim every method {
     if (old self).stage.hides_figures() and not @stage.hides_figures() and @readings.size > 0 {
