@@ -92,6 +92,8 @@ These are the supervisor's.
 - **The hand-over** shows the trays in doubt and their seals, but no figure, difference or download.
   The supervisor picks their scale and gives a name. That can't be blank or the sorter's, ignoring
   case and spaces.
+- **A supervisor's scale can't be coarser than the sorter's,** even after a stop, since its wider
+  allowance could clear a loss that has been measured. The hand-over says so.
 - **The blind count** covers every unread tray, and the trays of the narrowest fully read branches
   that disagree, however often they've been read. Others can be added before it begins. Each gets
   the usual prompts and a new seal, and its allowance comes from the supervisor's scale. The record
@@ -203,6 +205,8 @@ also take a few things from the code on trust, which are listed first under "Wha
   branches that disagree, and any that the supervisor added. Once the record has shown, no count can
   be marked blind, and each covers just the chosen trays (audit_spec.stet, settling.stet,
   shift.stet).
+- **The supervisor's scale.** A supervisor can begin on the sorter's scale or a finer one, and never
+  on a coarser. All of their readings are on that scale (settling.stet, shift.stet).
 - **Signing.** A signature says "Cleared" exactly when the shift balances, as above, with the latest
   readings and the corrected log. Any other needs a note. A signed shift can't change at all, and
   nor can one that the sorter balanced (settling.stet, shift.stet).
@@ -288,6 +292,10 @@ download those that matter.
 
 - A supervisor has no password. Anyone who types a name that isn't the sorter's can take a shift
   over, and anyone at that browser can carry on in that name until it's signed.
+- A supervisor needs a scale at least as fine as the sorter's, even if the sorter stopped for a
+  faulty one. The page can't tell which scale is really used. One who began on a coarser scale
+  before there was this limit keeps it. A correction can still give a logged figure any scale, with
+  a reason, and is listed as a change.
 - Work whose save failed is only in its tab until that tab's next good save. Until then no other tab
   knows of it, so one may say to hand in, and closing or reloading the tab loses it.
 - Each copy hides its figures during its own weigh-back, hand-over and counts. A copy that shows its

@@ -67,7 +67,9 @@ fn name_key(name: Str) -> Text {
 // Begins the blind count, with any trays that were `added` to those in doubt.
 pub fn Shift.take_over(edit self, supervisor: Supervisor, added: [TrayId]) {
   spec key = name_key(supervisor.name)
-  claim succeeds == (old @stage == :handed_over and key != "" and key != name_key(@sorter))
+  spec is_someone_else = key != "" and key != name_key(old @sorter)
+  claim succeeds
+    == (old @stage == :handed_over and is_someone_else and supervisor.scale.step <= @scale.step)
   claim if fails { identical(self, old self) }
   claim if succeeds {
     @supervisor == supervisor
@@ -80,6 +82,7 @@ pub fn Shift.take_over(edit self, supervisor: Supervisor, added: [TrayId]) {
   if @stage != :handed_over { fail Refusal.out_of_date }
   if name_key(supervisor.name) == "" { fail Refusal.no_name }
   if name_key(supervisor.name) == name_key(@sorter) { fail Refusal.sorters_name }
+  if supervisor.scale.step > @scale.step { fail Refusal.coarser_scale }
 
   @due = @trays_on_bench().filter(tray => @due.has(tray) or added.has(tray))
   @supervisor = supervisor

@@ -47,6 +47,7 @@ pub table Refusal | message: Str {
   seal_used       | "That seal has been used already in this shift. Take a new one."
   no_name         | "Enter your name, which goes on the record."
   sorters_name    | "That's the sorter's name. Someone else has to settle this shift."
+  coarser_scale   | "That scale is coarser than the sorter's. Use one that's at least as fine."
   no_trays        | "Pick the trays to count."
   no_reason       | "Give the reason, which goes on the record."
   not_logged      | "A blank tray can't be given figures now."

@@ -92,7 +92,7 @@ test "a corrected slip keeps its fine scale, and so its narrow allowance" {
 // The slip, the bench and the supervisor each have a different scale, and any would take 9 ct.
 test "a correction keeps its own figure's scale, unless another is picked" {
   (slip, bench, supervisor) =
-    each(("0.001", "0.005", "0.01"), ("0.005", "0.01", "0.001"), ("0.01", "0.001", "0.005"))
+    each(("0.001", "0.01", "0.005"), ("0.005", "0.01", "0.001"), ("0.01", "0.005", "0.001"))
   scale_field = "Weighed on a scale that reads to"
   tab = start_shift(scale: "{bench} ct")
   tab.click("Add a parcel")

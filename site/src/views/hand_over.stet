@@ -42,6 +42,9 @@ pub view HandOverForm(address: Str, shift: Shift, cause: Cause) {
     }
     <form on.submit={begin()}>
       <ScaleField label="Supervisor's scale reads to" scale={edit @scale}/>
+      <small class="muted">
+        "Your scale can't be coarser than the sorter's, which reads to {shift.scale.show(shift.scale.step)} ct."
+      </small>
       <label>"Supervisor's name" <input autocomplete="off" value={edit @name}/></label>
       <Problem message={@problem}/>
       <button class="primary">

@@ -1,7 +1,7 @@
 import sim { always }
 import test_tabs { BrowserTab, css, open_tab, role }
 import ./cases { log_alone_wrong, stone_short, stopped_early }
-import ./steps { answer, break_off, pick_tray, read_tray, rows, stop, take_over }
+import ./steps { answer, break_off, pick_tray, read_tray, rows, sign, stop, take_over }
 
 with test_tabs
 
@@ -141,4 +141,14 @@ test "one that was saved in the middle of its weigh-back is handed over when it'
   tab = open_saved(saved_while_weighing)
   stop(tab)
   expect tab.is_visible("Hand-over") and tab.texts(css(".list li")) == ["A2 Not weighed back"]
+}
+
+const saved_with_coarser_scale: Str = embed "../rules/samples/older_coarser_count.json"
+
+test "a supervisor who began on a coarser scale, while that was allowed, keeps it" {
+  tab = open_saved(saved_with_coarser_scale)
+  expect tab.has_text(css("hgroup"), "Supervisor Floor Two · scale reads to 0.01 ct")
+  read_tray(tab, "A2", "6", "6.00", "S4")
+  sign(tab, "")
+  expect tab.is_visible("Cleared")
 }

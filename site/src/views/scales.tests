@@ -1,6 +1,6 @@
 // A weighing's allowance comes from its scale, so each form has to log the right one.
 import test_tabs { BrowserTab, css, role }
-import ./steps { add_parcel, read_tray, sign, sort, start_shift, take_over }
+import ./steps { add_parcel, read_tray, sign, sort, start_shift, stop, take_over }
 
 with test_tabs
 
@@ -113,4 +113,15 @@ test "a loss that a fine scale measured can't be cleared on a coarser one" {
   sign(tab, "Not found")
   expect tab.texts(css(".verdict h2")) == ["Closed with a difference"]
   expect tab.has_text(css(".verdict li"), "A10 was 0.050 ct light at the weigh-back.")
+}
+
+test "after a stop too, a supervisor can pick just the sorter's scale or a finer one" {
+  finest_first = ["0.001", "0.005", "0.01"]
+  (bench, picked) = (each(0..3), each(0..3))
+  tab = split_on(finest_first[bench])
+  tab.click("Begin weigh-back")
+  stop(tab)
+  tab.type("Supervisor's scale reads to", "{finest_first[picked]} ct")
+  take_over(tab)
+  expect tab.texts(css("h1")) == [if picked <= bench { "Blind count" } else { "Hand-over" }]
 }
