@@ -37,8 +37,8 @@ These must always hold:
   of changes.
 - During the weigh-back no figure shows, old or new. Unless the sorter balances, none shows from the
   first seal until the supervisor's blind count ends.
-- A shift is cleared only if every tray has been read and every parcel balances by itself. No note
-  or signature overrides that.
+- A shift is cleared only if every tray has been read, every parcel balances by itself and no seal
+  is in doubt. No note or signature overrides that.
 - Nothing that a supervisor does erases a reading, a logged figure or the sorter's verdict.
 - The tray list has every tray on the bench exactly once, and no emptied tray.
 - A total on the tray list is the exact sum of its rows. It's never rounded, and never takes in
@@ -94,19 +94,24 @@ These are the supervisor's.
   case and spaces.
 - **A supervisor's scale can't be coarser than the sorter's,** even after a stop, since its wider
   allowance could clear a loss that has been measured. The hand-over says so.
-- **The blind count** covers every unread tray, and the trays of the narrowest fully read branches
-  that disagree, however often they've been read. Others can be added before it begins. Each gets
-  the usual prompts and a new seal, and its allowance comes from the supervisor's scale. The record
-  shows when the count is over, or if there's nothing to count.
+- **The blind count** covers every unread tray, any whose seal is in doubt, and the trays of the
+  narrowest fully read branches that disagree, however often they've been read. Others can be added
+  before it begins. Each gets the usual prompts and a new seal, and its allowance comes from the
+  supervisor's scale. The record shows when the count is over, or if there's nothing to count.
 - **Any count can be broken off,** and keeps what was sealed.
+- **A stop or a break-off puts the next tray's seal in doubt,** if it has one, until that tray is
+  read again. That holds whatever was typed, even at a recheck's notice. Its readings stand. The
+  hand-over and the record name it, no prompt expects it to be whole, and it's a dash on the tray
+  list.
 - **Until it's signed,** the record says that it's unsigned. The supervisor can count chosen trays
   again. No figure shows meanwhile, but those readings are marked "not blind". They can also correct
   or blank logged figures, always with a reason, and each goes in the list of changes. The slip's
   can't be blanked, and blank trays, splits and parcels can't be changed.
 - **Signing is final, and the page decides its kind.** A shift is "Cleared" when every tray has been
-  read and it balances, with the latest readings and the corrected log. Otherwise it's "Closed with
-  a difference", which needs a note, and lists the unread trays and what still disagrees. Only a
-  cleared shift says to hand in, and not if it has another copy.
+  read, no seal is in doubt and it balances, with the latest readings and the corrected log.
+  Otherwise it's "Closed with a difference", which needs a note, and lists the unread trays, the
+  seals in doubt and what still disagrees. Only a cleared shift says to hand in, and not if it has
+  another copy.
 - **The record** gives the outcome, name, time and note, and the sorter's verdict and differences as
   they stood at the hand-over. It says who made each reading and change, and why a figure was
   corrected. The CSV has that in By and Note, and a row for the signature.
@@ -154,6 +159,10 @@ The brief and the tickets leave these open, so they were decided here.
   would be a way to change its slip.
 - A signature is refused if another tab has changed the shift since its form was opened.
 - Breaking off the blind count in one tab while another counts on makes two copies, as a stop does.
+- A seal that one tab put in doubt makes a second copy if another tab corrects or signs without
+  knowing of it, unless that tab has read the tray again.
+- Once a tray has been read again, the record no longer mentions its old seal's doubt. The CSV never
+  does, and both still give that seal with its reading.
 - In the CSV, a logged figure is By whoever entered it last.
 - An older shift's record has the new layout too: the By columns, the note on a changed slip, and
   the comparisons before the map.
@@ -201,15 +210,19 @@ also take a few things from the code on trust, which are listed first under "Wha
   scale unchanged. A count is refused just when it can't be read as a number of stones, or is 0 for
   a tray that had a weight (routine.stet). Going back a prompt isn't covered.
 - **The blind count.** A shift that's referred or stopped is handed over, and never just closed. The
-  trays to count are exactly the unread ones, those on the bench in the narrowest fully read
-  branches that disagree, and any that the supervisor added. Once the record has shown, no count can
-  be marked blind, and each covers just the chosen trays (audit_spec.stet, settling.stet,
-  shift.stet).
+  trays to count are exactly the unread ones, one whose seal is in doubt, those on the bench in the
+  narrowest fully read branches that disagree, and any that the supervisor added. Once the record
+  has shown, no count can be marked blind, and each covers just the chosen trays (audit_spec.stet,
+  settling.stet, shift.stet).
+- **Seals in doubt.** Any step that ends a count without a reading puts the next tray's seal in
+  doubt, if it has one, and nothing else does. Only a new reading of that tray ends the doubt.
+  Meanwhile the shift isn't balanced or cleared, and the tray list gives that tray no seal
+  (shift.stet, tray_list.stet). That the next tray is the one on the screen is only tested.
 - **The supervisor's scale.** A supervisor can begin on the sorter's scale or a finer one, and never
   on a coarser. All of their readings are on that scale (settling.stet, shift.stet).
 - **Signing.** A signature says "Cleared" exactly when the shift balances, as above, with the latest
-  readings and the corrected log. Any other needs a note. A signed shift can't change at all, and
-  nor can one that the sorter balanced (settling.stet, shift.stet).
+  readings and the corrected log, and no seal is in doubt. Any other needs a note. A signed shift
+  can't change at all, and nor can one that the sorter balanced (settling.stet, shift.stet).
 - **The sorter's verdict** is kept with the log as it was at the hand-over. No later step changes
   those, or the sorter's readings (shift.stet). The differences that the record lists from them are
   only tested.
@@ -226,9 +239,10 @@ also take a few things from the code on trust, which are listed first under "Wha
   slips exactly when the list has a change to one (findings.stet). Which slip it names is only
   tested.
 - **Copies.** Every reading in any of a shift's saves is in one of its copies. So is every
-  hand-over, supervisor's name, correction and signature. An old save is tidied away only if one
-  that stays has all of those (copies.stet). It's only tested that the sorter's logged figures are
-  kept too, that a lone tab makes just one copy, and that Discard spares a real shift with readings.
+  hand-over, supervisor's name, correction and signature, and every seal in doubt, unless that copy
+  has read its tray again. An old save is tidied away only if one that stays has all of those
+  (copies.stet). It's only tested that the sorter's logged figures are kept too, that a lone tab
+  makes just one copy, and that Discard spares a real shift with readings.
 - **The tray list.** A parcel's rows are exactly its trays on the bench, once each and in order of
   number. Each has its tray's grade, and its latest reading or else its logged figures, marked
   "logged". Every row is in the parcel's total, and in exactly one grade's, which is spelled as its
@@ -247,7 +261,8 @@ also take a few things from the code on trust, which are listed first under "Wha
 A saved shift is reported as unreadable if it has the wrong shape, or names a tray or a parcel that
 it doesn't have. So is one with a tray that has a fourth reading by the sorter, is filled from a
 later one, or is due or read though it was emptied, and one with a supervisor's work but no
-supervisor. Its list of changes may name trays that have since been taken out. Not every edit by
+supervisor. So is one that doubts the seal of an unread tray, or is cleared with a seal in doubt.
+Its list of changes may name trays that have since been taken out. Not every edit by
 hand is noticed. A shift's verdict, its kind of signature and its due trays aren't worked out again,
 though its record's comparisons are.
 
@@ -292,6 +307,9 @@ download those that matter.
 
 - A supervisor has no password. Anyone who types a name that isn't the sorter's can take a shift
   over, and anyone at that browser can carry on in that name until it's signed.
+- The page can't know of other broken seals. It doubts only that of the next tray due, so a
+  supervisor has to add any other to the count. A shift that was handed over before seals could be
+  in doubt keeps the trays that it had to count.
 - A supervisor needs a scale at least as fine as the sorter's, even if the sorter stopped for a
   faulty one. The page can't tell which scale is really used. One who began on a coarser scale
   before there was this limit keeps it. A correction can still give a logged figure any scale, with
@@ -307,10 +325,11 @@ download those that matter.
   record.
 - A map that has been zoomed in by hand isn't panned to the tray in hand.
 - Discarding a shift that has no readings takes its list of changes with it.
-- Reload any tab that was opened before this version of the page. It can't open a shift that's been
-  handed over, and one that it refers or stops shows its figures and is final. One from the page's
-  first version also lists no changes, and doesn't warn of copies. A reading that it saves is kept,
-  unless another such tab overwrites it, or the shift was being discarded.
+- Reload any tab that was opened before this version of the page. It goes by the older rules, and
+  its saves drop any doubt about a seal. One from before there were hand-overs can't open a shift
+  that's been handed over, and one that it refers or stops shows its figures and is final. One from
+  the page's first version also lists no changes, and doesn't warn of copies. A reading that it
+  saves is kept, unless another such tab overwrites it, or the shift was being discarded.
 
 ## Stet's parts
 

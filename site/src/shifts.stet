@@ -130,7 +130,7 @@ pub fn count_again(address: Str, chosen: [TrayId]) {
 pub action ask_to_break_off(address: Text, round: Int) {
   skip if running
 
-  detail = "The trays that you've sealed keep their readings. The record will show, so no later count can be blind."
+  detail = "The trays that you've sealed keep their readings. If the tray in hand has a seal, that's in doubt until the tray is counted again. The record will show, so no later count can be blind."
   if await dialog.confirm(
     "Break off the count?",
     detail: detail,

@@ -39,7 +39,7 @@ fn Saved.follows(self, other: Saved) -> Bool {
 }
 
 // Of two saves that say the same, this picks the same one in every tab.
-fn Saved.progress(self) -> ((Int, Int, Int), Int, Text) {
+fn Saved.progress(self) -> ((Int, Int, Int, Int), Int, Text) {
   (@shift.progress(), @saves.size, @address())
 }
 
@@ -98,7 +98,13 @@ proof fn hiding_ends(saves: [Saved], at: Int) {
   claim is_in_a_copy(saves[at], saves)
   decreases saves.count(it => it.progress() > saves[at].progress())
 
-  if saves.find_where(other => other.hides(saves[at])) is some(later) { hiding_ends(saves, later) }
+  later = saves.find_where(other => other.hides(saves[at])) else return
+  hiding_ends(saves, later)
+  prove every shown in saves {
+    if keeps_work(saves[later].shift, shown.shift) { keeps_work(saves[at].shift, shown.shift) }
+  } by {
+    kept_twice(saves[at].shift, saves[later].shift, shown.shift)
+  }
 }
 
 proof fn hidden_is_in_a_copy(saved: Saved, saves: [Saved]) {

@@ -144,3 +144,17 @@ test "a supervisor's tabs leave two copies, unless one has nothing that the othe
   moves = in_turn(to_the_record[..shared]) + in_turn(ours) + [fork] + in_turn(theirs[1..])
   expect play(moves, false).0.size == count
 }
+
+test "a seal that one tab put in doubt isn't lost to another, unless that read its tray again" {
+  (theirs, count) = each<(List<Step>, Int)>(
+    ([:sign], 2),
+    ([:correct], 2),
+    ([:count_again], 1),
+    ([:count_again, :seal], 1),
+  )
+  ours = in_turn(to_the_record[..4]) + in_turn([:seal, :seal, :count_again, :break_off])
+  fork = Move { saves_missed: 2, step: theirs[0] }
+  left = play(ours + [fork] + in_turn(theirs[1..]), false).0
+  expect left.size == count
+  expect left.any(it => not it.shift.doubted_seals.is_empty()) == not theirs.has(:seal)
+}

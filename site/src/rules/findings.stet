@@ -3,7 +3,7 @@ import ./audit { Comparison }
 import ./balance { Balance }
 import ./changes { Change }
 import ./parcel { Parcel }
-import ./readings { Reading, codes, latest }
+import ./readings { Reading, Sealing, TrayId, codes, last_seal, latest }
 import ./weighing { Scale }
 
 // A shift that was stopped may have unread trays, which mustn't be taken for missing stones.
@@ -93,6 +93,13 @@ pub fn unread(parcels: [Parcel], readings: [Reading]) -> List<Text> {
   audit.on_bench(parcels)
     .filter(tray => latest(readings, tray) is none)
     .map(tray => "{tray.code()} is unread.")
+}
+
+pub fn doubted_seals(trays: [TrayId], sealings: [Sealing]) -> List<Text> {
+  trays.map(tray => {
+    seal = last_seal(sealings, tray) else panic("only a seal that was put on can be in doubt")
+    "{tray.code()}'s seal, {seal}, is in doubt."
+  })
 }
 
 // A slip can also be changed by removing its parcel and adding it again, so a removal counts.

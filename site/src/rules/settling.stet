@@ -35,14 +35,14 @@ spec fn Shift.is_handed_over(self, cause: Cause) -> Bool {
     and verdict.cause == cause
     and identical(verdict.parcels, @parcels)
     and every id: TrayId {
-      @due.has(id) == needs_blind_count(@parcels, id, @readings)
+      @due.has(id) == (needs_blind_count(@parcels, id, @readings) or @doubted_seals.has(id))
         and @suspected.has(id) == is_held_in_doubt(@parcels, id, @readings)
     }
 }
 
 fn Shift.wait_for_supervisor(edit self, cause: Cause) {
   require @stage == :weighing
-  proved require cause == :stopped or is_past_rechecking(@parcels, @readings)
+  proved require cause == :stopped or (@due.is_empty() and is_past_rechecking(@parcels, @readings))
   claim @is_handed_over(cause)
 
   count = audit.plan_blind_count(@parcels, @readings)
@@ -50,8 +50,17 @@ fn Shift.wait_for_supervisor(edit self, cause: Cause) {
     suspected_tray_exists(@parcels, id, @readings)
   }
 
+  doubted = @doubts_if_cut_short()
+  due = @trays_on_bench().filter(tray => count.due.has(tray) or doubted.has(tray))
   @hand_over = HandOver { cause, parcels: @parcels }
-  (@stage, @due, @suspected) = (:handed_over, count.due, count.suspected)
+  (@stage, @due, @suspected, @doubted_seals) = (:handed_over, due, count.suspected, doubted)
+}
+
+// Nothing that was typed shows whether the next tray's seal has been broken, or was found broken.
+fn Shift.doubts_if_cut_short(self) -> List<TrayId> {
+  next = @due.first() else return @doubted_seals
+  is_new = @readings.any(it => it.tray == next) and not @doubted_seals.has(next)
+  if is_new { @doubted_seals + [next] } else { @doubted_seals }
 }
 
 // Names that differ only in case, spaces or characters that don't show have the same key.
@@ -95,6 +104,7 @@ pub fn Shift.break_off(edit self, round: Int) {
   claim if succeeds { @stage == :unsigned }
 
   if @stage is not :counting(_) or round != @round { fail Refusal.out_of_date }
+  @doubted_seals = @doubts_if_cut_short()
   (@stage, @due, @suspected) = (:unsigned, [], [])
 }
 
@@ -163,22 +173,23 @@ pub fn Shift.correct(edit self, id: TrayId, figures: Weighing?, reason: Str, at:
 
 // The signer has no say in which kind of signature it is.
 pub fn Shift.sign(edit self, note: Str, at: Moment) {
-  spec balances = shift_balances(old @parcels, old @readings)
-  claim succeeds == (old @stage == :unsigned and (balances or not note.is_blank()))
+  spec is_clear = shift_balances(old @parcels, old @readings) and old @doubted_seals.is_empty()
+  claim succeeds == (old @stage == :unsigned and (is_clear or not note.is_blank()))
   claim if fails { identical(self, old self) }
   claim if succeeds {
     @stage is :signed(it)
-      and (it.settlement == :cleared) == balances
+      and (it.settlement == :cleared) == is_clear
       and it.note == note
       and it.at == at
   }
 
   if @stage != :unsigned { fail Refusal.out_of_date }
-  settlement = settlement_for(@parcels, @readings)
+  settlement = settlement_for(@parcels, @readings, @doubted_seals)
   if settlement != :cleared and note.is_blank() { fail Refusal.no_note }
   @stage = :signed(Signature { settlement, note, at })
 }
 
-pub fn settlement_for(parcels: [Parcel], taken: [Reading]) -> Settlement {
-  if audit.is_balanced(parcels, taken) { :cleared } else { :with_difference }
+pub fn settlement_for(parcels: [Parcel], taken: [Reading], doubted_seals: [TrayId]) -> Settlement {
+  is_clear = doubted_seals.is_empty() and audit.is_balanced(parcels, taken)
+  if is_clear { :cleared } else { :with_difference }
 }

@@ -71,6 +71,8 @@ pub type Shift {
   // This has figures too, so a view can only get it from `shown_hand_over`.
   hand_over: HandOver? = none,
   pub readonly supervisor: Supervisor? = none,
+  // These trays may have been left open, since a count was cut short when they were next.
+  pub readonly doubted_seals: List<TrayId> = [],
 }
   // There's no way back to the log once a tray has been read.
   claim if @stage == :sorting { @readings.size == 0 }
@@ -85,17 +87,29 @@ pub type Shift {
   claim every reading in @readings { reading.by == :sorter or @supervisor is not none }
   claim every change in @changes { change.by == :sorter or @supervisor is not none }
   claim if @stage is :counting(_) { @due.size > 0 }
-  // The sorter reads no tray more than three times.
+  // Only a seal that was put on can be in doubt, and no shift balances or is cleared while one is.
   // allow(slow-guard): One person reads only so many trays in a shift.
+  claim every tray in @doubted_seals { @readings.any(it => it.tray == tray) }
+  claim if @hand_over is none or @stage.is_cleared() { @doubted_seals.size == 0 }
+  // The sorter reads no tray more than three times.
+  // allow(slow-guard): The same goes for this one.
   claim every tray in @due {
     @hand_over is not none or @readings.count(it => it.tray == tray) < most_readings
   }
-  // allow(slow-guard): The same goes for this one.
+  // allow(slow-guard): And for this one.
   claim every reading in @readings {
     @readings.count(it => it.tray == reading.tray and it.by == :sorter) <= most_readings
   }
   // Readings are only ever added, and so is a supervisor's work.
   claim every method { keeps_work(old self, self) }
+  // However a count is cut short, the next tray's seal is in doubt. Nothing else puts one in doubt.
+  claim every method {
+    every id: TrayId {
+      @doubted_seals.has(id)
+        == (leaves_open(old self, self, id)
+          or ((old self).doubted_seals.has(id) and not reads_again(old self, self, id)))
+    }
+  }
   // Every figure that was ever logged still stands, or else is in the list of changes.
   claim every method { keeps_figures(old self, self) }
   // The sorter can't change the log to fit the readings. A supervisor can only correct it.
@@ -172,10 +186,24 @@ spec fn keeps_readings(was: Shift, now: Shift) -> Bool {
     and every at, reading in was.readings { now.readings[at] == reading }
 }
 
-// The readings are kept. After a hand-over so are the sorter's verdict, and the supervisor's name,
-// corrections and signature.
+spec fn reads_again(was: Shift, now: Shift, id: TrayId) -> Bool {
+  any at in was.readings.size..now.readings.size { now.readings[at].tray == id }
+}
+
+// A count ended without a reading, when this tray was next and had a seal.
+spec fn leaves_open(was: Shift, now: Shift, id: TrayId) -> Bool {
+  was.stage is :weighing | :counting(_)
+    and now.stage != was.stage
+    and now.readings.size == was.readings.size
+    and was.due.first() == id
+    and was.readings.any(it => it.tray == id)
+}
+
+// The readings are kept, and a seal stays in doubt until its tray is read again. After a hand-over
+// the sorter's verdict is kept too, and so are the supervisor's name, corrections and signature.
 pub spec fn keeps_work(was: Shift, now: Shift) -> Bool {
   keeps_readings(was, now)
+    and (every id in was.doubted_seals { now.doubted_seals.has(id) or reads_again(was, now, id) })
     and if was.hand_over is not none {
       now.hand_over == was.hand_over
         and was.changes.is_prefix_of(now.changes)
@@ -252,6 +280,11 @@ pub fn Shift.has_work_of(self, other: Shift) -> Bool {
     return false
   }
 
+  read_since = @readings[other.readings.size..].map(it => it.tray)
+  if not other.doubted_seals.all(it => @doubted_seals.has(it) or read_since.has(it)) {
+    return false
+  }
+
   if other.hand_over is none { return true }
   @hand_over == other.hand_over
     and other.changes.size <= @changes.size
@@ -284,8 +317,10 @@ fn is_too_late(stage: Stage, reader: Reader) -> Bool {
   phase(stage) > phase(if reader is :supervisor(sight) { :counting(sight) } else { :weighing })
 }
 
-// No step makes any of these smaller.
-pub fn Shift.progress(self) -> (Int, Int, Int) { (@readings.size, phase(@stage), @changes.size) }
+// No step makes one of these smaller, unless it makes an earlier one greater.
+pub fn Shift.progress(self) -> (Int, Int, Int, Int) {
+  (@readings.size, @doubted_seals.size, phase(@stage), @changes.size)
+}
 
 // Only the last parcel can go, since the others' letters are already on their trays.
 pub fn Shift.can_withdraw(self, parcel: Int) -> Bool {
@@ -451,12 +486,13 @@ pub fn Shift.record(edit self, reading: Reading) {
 
   @readings.push(reading)
   @due.retain(tray => tray != reading.tray)
+  @doubted_seals.retain(tray => tray != reading.tray)
   if not @due.is_empty() { return }
   if @stage == :weighing { @end_round() } else { (@stage, @suspected) = (:unsigned, []) }
 }
 
 fn Shift.end_round(edit self) {
-  require @stage == :weighing
+  require @stage == :weighing and @due.is_empty()
   claim @has_ended_round(old @round)
 
   if audit.is_balanced(@parcels, @readings) {

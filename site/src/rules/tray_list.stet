@@ -35,7 +35,7 @@ pub fn of_parcel(shift: Shift, number: Int) -> ParcelList {
   claim every row in result.rows {
     row.grade == sorting.trays[row.tray.tray].grade
       and row.kind == Kind.of(row.grade)
-      and row.seal == last_seal(shift.sealings(), row.tray)
+      and has_trays_seal(row, shift)
       and has_trays_figures(row, shift)
   }
 
@@ -81,7 +81,8 @@ fn rows_of(shift: Shift, number: Int) -> List<Row> {
     }
 
     grade = sorting.trays[position].grade
-    Row { tray, grade, kind: Kind.of(grade), figures, seal: last_seal(sealings, tray) }
+    seal = if shift.doubted_seals.has(tray) { none } else { last_seal(sealings, tray) }
+    Row { tray, grade, kind: Kind.of(grade), figures, seal }
   })
 }
 
@@ -125,6 +126,12 @@ fn first_of_each_grade(rows: [Row]) -> List<Row> {
 
 fn Kind.of(grade: Grade) -> Kind {
   Kind { color: grade.color, size: unicode.name_key(unicode.words(grade.size).join("")) }
+}
+
+// Whoever receives a tray is never given a seal that's in doubt.
+spec fn has_trays_seal(row: Row, shift: Shift) -> Bool {
+  if shift.doubted_seals.has(row.tray) { return row.seal is none }
+  row.seal == last_seal(shift.sealings(), row.tray)
 }
 
 // A row has its tray's latest reading, or else what's logged for it, unless those are hidden.

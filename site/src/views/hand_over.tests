@@ -152,3 +152,13 @@ test "a supervisor who began on a coarser scale, while that was allowed, keeps i
   sign(tab, "")
   expect tab.is_visible("Cleared")
 }
+
+const saved_at_a_seal: Str = embed "../rules/samples/older_stopped_at_a_seal.json"
+
+test "one that was stopped before a seal could be in doubt keeps its trays to count" {
+  tab = open_saved(saved_at_a_seal)
+  expect tab.has_text(css(".hand-over"), "No tray is in doubt.")
+  take_over(tab)
+  sign(tab, "")
+  expect tab.is_visible("Cleared")
+}

@@ -41,6 +41,7 @@ test "the stray stone shows in both parcels" {
   recheck(tab, ["A7", "B1"])
   skip_to_record(tab)
   expect tab.texts(css(".verdict li")) == [
+    "A7's seal, 7307, is in doubt.",
     "A2 → A6 + A7 was 1 stone short and 0.22 ct light at the weigh-back.",
     "B1 was 1 stone over and 0.22 ct heavy at the weigh-back.",
   ]
@@ -50,7 +51,8 @@ test "the swapped stone shows only in a weight" {
   tab = after_first_round("The swapped stone")
   recheck(tab, ["B2"])
   skip_to_record(tab)
-  expect tab.texts(css(".verdict li")) == ["B2 was 0.21 ct light at the weigh-back."]
+  expect tab.texts(css(".verdict li"))
+    == ["B2's seal, 7307, is in doubt.", "B2 was 0.21 ct light at the weigh-back."]
 }
 
 test "a drill leads into the supervisor's count, and on to a signature" {

@@ -29,6 +29,7 @@ pub view DueTrays(shift: Shift) {
         <div>
           if last_seal(shift.sealings(), tray) is some(seal) {
             " Seal {seal}"
+            if shift.doubted_seals.has(tray) { <strong>" is in doubt"</strong> }
           } else {
             " Not weighed back"
           }

@@ -23,7 +23,9 @@ pub view Report(address: Str, shift: Shift, has_other_copy: Bool) {
 
   // A shift that closed before there were hand-overs keeps the verdict that it had.
   live unread = if shift.supervisor is none { [] } else { findings.unread(@parcels, @taken) }
-  live differences = @unread + findings.differences(@comparisons, @overfills, shift.scale)
+  live differences = @unread
+    + findings.doubted_seals(shift.doubted_seals, shift.sealings())
+    + findings.differences(@comparisons, @overfills, shift.scale)
 
   <ShiftHeading title="Shift record" shift={shift}>
     <TrayListLink address={address} shift={shift}/>

@@ -20,8 +20,10 @@ fn referred_shift() -> BrowserTab {
 
 test "the record says where the difference is, and shows its working" {
   tab = referred_shift()
-  expect tab.texts(css(".verdict li"))
-    == ["A1 → A3 + A4 was 1 stone short and 0.42 ct light at the weigh-back."]
+  expect tab.texts(css(".verdict li")) == [
+    "A3's seal, S4, is in doubt.",
+    "A1 → A3 + A4 was 1 stone short and 0.42 ct light at the weigh-back.",
+  ]
   expect tab.texts(css(".stats dd"))
     == ["83 stones · 69.83 ct", "82 stones · 69.42 ct", "−1 stone · −0.41 ct"]
   expect rows(tab, ".parcel", 7) == [
@@ -47,6 +49,7 @@ test "a stone in the wrong parcel is referred, though the shift's total is right
 
   skip_to_record(tab)
   expect tab.texts(css(".verdict li")) == [
+    "A's seal, A1, is in doubt.",
     "A was 1 stone short and 0.75 ct light at the weigh-back.",
     "B was 1 stone over and 0.75 ct heavy at the weigh-back.",
   ]
@@ -73,8 +76,12 @@ test "trays that a stopped shift didn't reach aren't reported as missing stones"
   read_tray(tab, "A2", "36", "28.64", "S1")
   stop(tab)
   skip_to_record(tab)
-  expect tab.texts(css(".verdict li"))
-    == ["A3 is unread.", "A4 is unread.", "A2 was 1 stone short at the weigh-back."]
+  expect tab.texts(css(".verdict li")) == [
+    "A3 is unread.",
+    "A4 is unread.",
+    "A2's seal, S1, is in doubt.",
+    "A2 was 1 stone short at the weigh-back.",
+  ]
   expect tab.is_visible("Some of this parcel's trays weren't weighed back.")
   expect tab.texts(css("[data-tone=doubted] tspan")) == ["A3", "A4"]
 }

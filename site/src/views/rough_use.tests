@@ -50,7 +50,8 @@ test "of a hundred trays only the wrong one is rechecked, and the record has the
   tab.click("Begin the recheck")
   read_tray(tab, "A110", "10", "4.98", "S2")
   skip_to_record(tab)
-  expect tab.texts(css(".verdict li")) == ["A110 was 0.02 ct light at the weigh-back."]
+  expect tab.texts(css(".verdict li"))
+    == ["A110's seal, S2, is in doubt.", "A110 was 0.02 ct light at the weigh-back."]
   expect tab.count(css(".parcel tbody tr")) == 122 and tab.count(css(".readings tbody tr")) == 101
 }
 

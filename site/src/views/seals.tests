@@ -61,6 +61,7 @@ test "if it isn't counted, the shift is closed with a difference, and its readin
   tab.click("Cancel")
   sign(tab, "Found open")
   expect verdict(tab) == ["Closed with a difference", "A2's seal, S2, is in doubt."]
+  expect tab.is_visible("This shift couldn't be cleared. Leave the trays as they are.")
   expect listed(tab) == ["A1 4 / 4.00 S3", "A2 6 / 6.00 –"]
 }
 
@@ -91,4 +92,16 @@ test "a recount that's broken off can't be cleared until the tray in hand is cou
   read_tray(tab, "A1", "4", "4.00", "S5")
   sign(tab, "")
   expect verdict(tab) == ["Cleared"] and listed(tab) == ["A1 4 / 4.00 S5", "A2 6 / 6.00 S4"]
+}
+
+test "while other trays are counted, the map doesn't call that one sealed" {
+  set_time_limit(120s)
+  tab = stopped_with_a2_in_hand()
+  take_over(tab)
+  break_off(tab)
+  count_again(tab, ["A1"])
+  expect tab.texts(css(".tray .detail")) == ["Emptied", "In hand", "Seal in doubt"]
+  expect tab.has_text(css("#instruction"), "Check that seal S3 is whole")
+  break_off(tab)
+  expect verdict(tab) == ["Unsigned", "A2's seal, S2, is in doubt.", "A1's seal, S3, is in doubt."]
 }

@@ -15,7 +15,8 @@ table prospect(settlement: Settlement) -> Str {
 
 pub view SettlingButtons(address: Str, shift: Shift) {
   var open: Form? = none
-  live settlement = settlement_for(shift.figures() else [], shift.shown_readings() else [])
+  live settlement =
+    settlement_for(shift.figures() else [], shift.shown_readings() else [], shift.doubted_seals)
 
   <p class="prospect">{prospect(@settlement)}</p>
   <div class="row settling">

@@ -98,7 +98,8 @@ pub fn break_off(tab: BrowserTab) {
   for button in ["Break off the count", "Break off"] { tab.click(button) }
 }
 
-// Goes from a hand-over to the record, without adding a reading.
+// Goes from a hand-over to the record, without adding a reading. If the first tray to count has a
+// seal, that leaves it in doubt.
 pub fn skip_to_record(tab: BrowserTab) {
   take_over(tab)
   if tab.is_visible("Break off the count") { break_off(tab) }

@@ -213,7 +213,7 @@ test "a total of a reading and a corrected logged figure is marked as logged" {
   correct(tab, "A2", "7", "6.50", "Misread")
   tab.click("Tray list")
   expect status(tab) == "Unsigned"
-  expect trays(tab) == ["A1 | Mixed | 0 | 0.00 | S1", "A2 | Mixed | 7 | 6.50 | logged | –"]
+  expect trays(tab) == ["A1 | Mixed | 0 | 0.00 | –", "A2 | Mixed | 7 | 6.50 | logged | –"]
   expect totals(tab) == ["Mixed | 2 | 7 | 6.50 | logged", "Whole parcel | 2 | 7 | 6.50 | logged"]
 }
 

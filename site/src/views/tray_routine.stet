@@ -16,8 +16,9 @@ table Prompt | title: Str | question: Str           | unit: Str | button: Str {
 }
 
 // A tray has a seal already only if it has been read before.
-fn instruction(step: Step, old_seal: Text?) -> Text {
+fn instruction(step: Step, old_seal: Text?, is_doubted: Bool) -> Text {
   match step {
+    :zero if is_doubted and old_seal is some(seal) => "Seal {seal} is in doubt, and may be broken already. Take it off. Then brush the pan clean and press zero."
     :zero if old_seal is some(seal) =>
       "Check that seal {seal} is whole, and break it. Then brush the pan clean and press zero."
     :zero => "Brush the pan clean, put it on the scale and press zero."
@@ -83,7 +84,9 @@ pub view TrayRoutine(address: Str, shift: Shift, tray: TrayId, by: Reader, drill
       color={@grade.color}
       props={@pretend.map(contents => Props { contents, seal: practice.next_seal(shift) })}
     />
-    <p id="instruction">{instruction(@step, last_seal(shift.sealings(), tray))}</p>
+    <p id="instruction">
+      {instruction(@step, last_seal(shift.sealings(), tray), shift.doubted_seals.has(tray))}
+    </p>
     <label for="answer">{@prompt.question}</label>
     <div class="input">
       <input

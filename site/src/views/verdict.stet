@@ -40,7 +40,12 @@ pub view Verdict(shift: Shift, has_other_copy: Bool, differences: [Text], childr
     <Icon class="emblem" name={if @may_hand_in { icons.badge_check } else { icons.shield_alert }}/>
     <div>
       <h2>{headline(shift.stage, has_other_copy)}</h2>
-      <p>{advice(shift.stage, has_other_copy)}</p>
+      // Such a shift's figures may well balance.
+      if shift.stage is :signed(_) and not shift.doubted_seals.is_empty() {
+        <p>"This shift couldn't be cleared. Leave the trays as they are."</p>
+      } else {
+        <p>{advice(shift.stage, has_other_copy)}</p>
+      }
       <Sentences sentences={differences}/>
       for slip in findings.slip_changes(shift.shown_changes() else []) {
         <p class="alert warning slip">{slip}</p>

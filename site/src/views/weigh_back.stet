@@ -124,6 +124,8 @@ fn mark(shift: Shift, sorting: Sorting, tray: TrayId, current: TrayId?) -> Mark 
   }
 
   if not shift.due.has(tray) {
+    if shift.doubted_seals.has(tray) { return Mark { tone: :doubted, detail: "Seal in doubt" } }
+
     // A count that was broken off can leave a tray unread.
     is_sealed = shift.stage == :weighing or last_seal(shift.sealings(), tray) is not none
     return if is_sealed {
