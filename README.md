@@ -39,6 +39,7 @@ These must always hold:
   first seal until the supervisor's blind count ends.
 - A shift is cleared only if every tray has been read, every parcel balances by itself and no seal
   is in doubt. No note or signature overrides that.
+- No shift balances or is cleared while trays hold more than their sources did.
 - Nothing that a supervisor does erases a reading, a logged figure or the sorter's verdict.
 - The tray list has every tray on the bench exactly once, and no emptied tray.
 - A total on the tray list is the exact sum of its rows. It's never rounded, and never takes in
@@ -58,9 +59,13 @@ The other rules follow.
   same source, its figures have nothing to match, and a wrong one can balance. So the record names
   each logged tray that's in none of its comparisons as "logged but not checked". That doesn't
   affect the verdict, and the parcel's total is still checked in full.
-- **A split can't give more than went into it,** even if some of its trays weren't logged. The
-  logged ones are held against the last weighings of their stones, and against the slip. One that
-  gives too much is referred.
+- **No set of logged or read trays can hold more than the last weighings of their stones,** followed
+  back through any number of blank trays. That goes for counts exactly, and for weights beyond the
+  allowance of those weighings. A split's logged trays are held against the slip too.
+- **If the log alone gives too much,** it's warned of and referred.
+- **If it takes readings to show it,** their narrowest branch disagrees once it's fully read, though
+  its totals match. It's rechecked and counted blind like any other. The record names the trays and
+  the excess, unless that branch's totals are over by as much.
 - **A recheck adds a reading.** The latest is the one that's compared, and all stay on the record.
   Trays are rechecked even when the log doesn't add up, since that shows the supervisor which figure
   is wrong.
@@ -142,6 +147,11 @@ The brief and the tickets leave these open, so they were decided here.
 - A split that doesn't add up is logged with a warning, since refusing it would invite a made-up
   figure. The sorter can mend the log until the first tray is sealed.
 - A form isn't saved if another tab has changed its parcel since it was opened.
+- Where several sets of the same trays hold too much, only some are named, so another may show once
+  those are put right. A tray that's named for its logged figures isn't held against the readings
+  too, since they can't mend it.
+- A logged tray can be in a set, and also be a last weighing for another tray in it. It then brings
+  its allowance to both sides, unless the excess shows in one split's trays without it.
 - A tray's size has at most ten characters, to fit the map.
 - A seal is used once in a shift, whatever its spaces or case. A real shift can't be discarded once
   any copy of it has a reading, or is handed over or closed. Discarding takes all of its copies.
@@ -166,6 +176,9 @@ The brief and the tickets leave these open, so they were decided here.
 - In the CSV, a logged figure is By whoever entered it last.
 - An older shift's record has the new layout too: the By columns, the note on a changed slip, and
   the comparisons before the map.
+- A shift that balanced or was cleared under older rules keeps its verdict, and its comparisons. If
+  its trays hold too much, a note below the verdict says so. Any other older record lists that among
+  its differences.
 - On the tray list, a grade's total spells its size as that grade's first row does. Each row keeps
   its own spelling, as on the map.
 - A total has as many decimal places as the finest of its rows. One that's a dash isn't marked
@@ -188,12 +201,11 @@ also take a few things from the code on trust, which are listed first under "Wha
   differences that the record gives for it are only tested.
 - **The verdict.** The first round covers every tray on the bench, and nothing is decided until a
   round is over. The shift then balances exactly when every tray has been read, every branch of
-  every parcel agrees, and no split was found to give more than went in. So in a balanced shift,
+  every parcel agrees, and no trays were found to hold more than went in. So in a balanced shift,
   each parcel's trays add up to its own slip, to within rounding. A shift is referred exactly when
   it doesn't balance and no tray needs a recheck (shift.stet).
-- **A split that's found to give too much** really does, in its count, or in its weight by more than
-  rounding (overfills.stet). Finding those splits is only tested, and the page misses some, so such
-  a shift can balance or be cleared (bug 2 in REVIEWS.md).
+- **Trays that are found to hold too much** really do, in their count, or in their weight by more
+  than rounding (overfills.stet). Finding them is only tested.
 - **"Logged but not checked"** names exactly the logged trays that are in none of a list of
   comparisons (findings.stet). That the list is the one on the record is only tested.
 - **A recheck** opens the bench trays of the narrowest branches that disagree and still have trays
@@ -292,7 +304,8 @@ These are only tested too:
   stale saves, which is what two saves at one instant come to. A supervisor's steps are among those.
 
 Beside the proofs, real_stones.tests sorts stones of known weight at random, and loses, swaps or
-moves one, or logs a tray with more than there was.
+moves one, or logs a tray with more than there was. every_set.tests holds the warnings, the verdict
+and the recheck to a slow model that tries every set of trays.
 
 Tests check that each copy's warning and the signature print, and that the changes, the readings and
 the tray list fit across a sheet. The rest of the printed layout, and the phone layout, were only

@@ -51,7 +51,8 @@ pub fn is_accounted_for(parcel: Parcel, number: Int, readings: [Reading]) -> Boo
   is_all_read = parcel.sorting.on_bench()
     .all(tray => latest(readings, TrayId { parcel: number, tray }) is not none)
   is_all_read
-    and overfills.all(parcel).is_empty()
+    and overfills.in_log(parcel).is_empty()
+    and overfills.in_readings(parcel, number, readings).is_empty()
     and branches.all(parcel).all(branch => branch_agrees(parcel, number, branch, readings))
 }
 
@@ -108,11 +109,11 @@ fn compare_parcel(parcel: Parcel, number: Int, readings: [Reading]) -> List<Comp
 
   claim has_every_branch(result, parcel, number)
 
-  branches.all(parcel).map(branch => Comparison {
-    parcel: number,
-    branch,
-    balance: balance_of(parcel, number, branch, readings),
-  })
+  branches.all(parcel).map(branch => Comparison.of(parcel, number, branch, readings))
+}
+
+fn Comparison.of(parcel: Parcel, number: Int, branch: Branch, readings: [Reading]) -> Comparison {
+  Comparison { parcel: number, branch, balance: balance_of(parcel, number, branch, readings) }
 }
 
 spec fn Comparison.sides_agree(self) -> Bool { balance.agree(@balance.went_in, @balance.came_out) }
@@ -173,8 +174,18 @@ pub fn narrowest(comparisons: [Comparison]) -> List<Comparison> {
       })
   }
 
-  disagreeing = comparisons.filter(it => not it.balance.agrees())
-  disagreeing.filter(wide => not disagreeing.any(narrow => narrow.is_part_of(wide)))
+  innermost(comparisons.filter(it => not it.balance.agrees()))
+}
+
+pub fn innermost(comparisons: [Comparison]) -> List<Comparison> {
+  claim every wide: Comparison {
+    result.has(wide)
+      == (comparisons.has(wide) and every narrow in comparisons {
+        narrow.parcel != wide.parcel or not lies_within(narrow.branch, wide.branch)
+      })
+  }
+
+  comparisons.filter(wide => not comparisons.any(narrow => narrow.is_part_of(wide)))
 }
 
 // Returns the splits whose logged figures disagree among themselves, which no reading can mend.
@@ -186,17 +197,23 @@ pub fn mismatches_in_log(parcels: [Parcel]) -> List<Comparison> {
 pub fn overfills_in_log(parcels: [Parcel]) -> List<Comparison> {
   var found = List<Comparison>()
   for number, parcel in parcels {
-    for branch in overfills.all(parcel) {
-      found.push(Comparison {
-        parcel: number,
-        branch,
-        balance: balance_of(parcel, number, branch, []),
-      })
-    }
+    found.append(overfills.in_log(parcel).map(it => Comparison.of(parcel, number, it, [])))
   }
 
   mismatches = mismatches_in_log(parcels)
   narrowest(found).filter(wide => not mismatches.any(it => it == wide or it.is_part_of(wide)))
+}
+
+pub fn overfills_in_readings(parcels: [Parcel], readings: [Reading]) -> List<Comparison> {
+  var found = List<Comparison>()
+  for number, parcel in parcels {
+    found.append(
+      overfills.in_readings(parcel, number, readings)
+        .map(it => Comparison.of(parcel, number, it, readings))
+    )
+  }
+
+  narrowest(found)
 }
 
 // `suspected` has all the trays of the branches in doubt, and `due` those to open again.
@@ -241,19 +258,46 @@ fn to_blame(parcels: [Parcel], readings: [Reading]) -> List<Comparison> {
     }
   }
 
-  // A branch whose trays have all been emptied has nothing left to weigh.
-  weighable = compare(parcels, readings).filter(it => not it.branch.on_bench.is_empty())
-  prove every found in weighable {
-    found.sides_agree() != is_in_doubt(parcels, found.parcel, found.branch, readings)
+  var in_doubt = List<Comparison>()
+  for number in 0..parcels.size {
+    invariant every found in in_doubt { is_in_doubt(parcels, found.parcel, found.branch, readings) }
+    invariant every done: Int {
+      every branch: Branch {
+        if done < number and is_in_doubt(parcels, done, branch, readings) {
+          has_branch(in_doubt, done, branch)
+        }
+      }
+    }
+
+    in_doubt.append(doubts_in(parcels, number, readings))
   }
 
   prove every number: Int {
     every branch: Branch {
-      if is_in_doubt(parcels, number, branch, readings) { has_branch(weighable, number, branch) }
+      if is_in_doubt(parcels, number, branch, readings) { has_branch(in_doubt, number, branch) }
     }
   }
 
-  narrowest(weighable)
+  innermost(in_doubt)
+}
+
+fn doubts_in(parcels: [Parcel], number: Int, readings: [Reading]) -> List<Comparison> {
+  require 0 <= number < parcels.size
+  claim every found in result {
+    found.parcel == number and is_in_doubt(parcels, number, found.branch, readings)
+  }
+
+  claim every branch: Branch {
+    if is_in_doubt(parcels, number, branch, readings) { has_branch(result, number, branch) }
+  }
+
+  // A branch whose trays have all been emptied has nothing left to weigh.
+  overfilled = overfills.in_readings(parcels[number], number, readings)
+  compare_parcel(parcels[number], number, readings).filter(
+    it => not it.branch.on_bench.is_empty()
+      and (not it.balance.agrees()
+        or overfilled.any(overfill => it.branch.has_readings_of(overfill)))
+  )
 }
 
 fn trays_of(comparisons: [Comparison]) -> List<TrayId> {

@@ -125,3 +125,22 @@ test "a branch that ends at an unread tray's logged figures is still compared" {
   expect to_count_blind(parcel, found([(2, 1, 1), (3, 1, 1)])) == "A1 A2 A3"
   expect to_count_blind(parcel, found([(2, 1, 1), (3, 5, 5)])) == "A1"
 }
+
+test "a tray that's read with too much is rechecked, even beside one that was logged with too much" {
+  var parcel = Parcel("Both", weighed(10, 10))
+  parcel.sort([0], [logged(2, 2), logged(8, 8)])
+  parcel.sort([1], [unlogged, unlogged])
+  parcel.sort([2], [logged(50, 5), unlogged])
+  parcel.sort([4, 5, 6], [unlogged])
+  expect to_recheck([parcel], found([(3, 1, 1), (7, 9, 9)])) == ""
+  expect to_recheck([parcel], found([(3, 9, 9), (7, 1, 1)])) == "A3 A7"
+}
+
+test "a reading and a logged tray can be too much together, and only their branch is rechecked" {
+  var parcel = Parcel("Mixed", weighed(15, 15))
+  parcel.sort([0], [logged(10, 10), logged(5, 5)])
+  parcel.sort([1], [logged(8, 8), unlogged, unlogged])
+  parcel.sort([3, 4], [unlogged])
+  expect is_accounted_for(parcel, 0, found([(2, 5, 5), (5, 2, 2), (6, 8, 8)]))
+  expect to_recheck([parcel], found([(2, 5, 5), (5, 3, 3), (6, 7, 7)])) == "A5 A6"
+}

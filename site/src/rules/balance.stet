@@ -33,8 +33,10 @@ pub fn Balance.allowance(self) -> Allowance {
   Allowance.units(5 * (total_steps(@went_in) + total_steps(@came_out)))
 }
 
-fn total_steps(weighings: [Weighing]) -> Int {
-  weighings.sum(it => if is_empty_tray(it) { 0 } else { it.scale.step.units })
+fn total_steps(weighings: [Weighing]) -> Int { weighings.sum(step_of) }
+
+fn step_of(weighing: Weighing) -> Int {
+  if is_empty_tray(weighing) { 0 } else { weighing.scale.step.units }
 }
 
 pub fn Balance.is_weight_allowed(self) -> Bool {
@@ -75,6 +77,22 @@ pub fn Balance.has_gained(self) -> Bool {
   claim result == is_gain(@went_in, @came_out)
 
   @has_extra_stones() or @is_too_heavy()
+}
+
+pub type Measure = stones | weight
+
+// These are the least and the most that there can really have been, if anything was weighed. A
+// weight is in halves of a thousandth of a carat.
+pub fn Measure.least(self, weighing: Weighing?) -> Int { @bound(weighing else return 0, -1) }
+
+pub fn Measure.most(self, weighing: Weighing?) -> Int { @bound(weighing else return 0, 1) }
+
+fn Measure.bound(self, weighing: Weighing, sign: Int) -> Int {
+  if self == :stones {
+    weighing.stones
+  } else {
+    2 * weighing.weight.units + sign * step_of(weighing)
+  }
 }
 
 // What follows is about the harm that a wrong allowance would do, either way.

@@ -37,6 +37,10 @@ pub fn Branch.is_part_of(self, wider: Branch) -> Bool {
   @trays.size < wider.trays.size and @trays.all(tray => wider.trays.has(tray))
 }
 
+pub fn Branch.has_readings_of(self, overfill: Branch) -> Bool {
+  not overfill.on_bench.is_empty() and overfill.on_bench.all(tray => @on_bench.has(tray))
+}
+
 pub fn whole_parcel(sorting: Sorting) -> Branch {
   Branch { trays: sorting.positions(), entering: [0], passed_on: [], on_bench: sorting.on_bench() }
 }

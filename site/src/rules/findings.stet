@@ -69,9 +69,43 @@ pub fn overfill_sentence(overfill: Comparison, scale: Scale) -> Text {
 
   if compared.is_too_heavy() { extra.push("{scale.show(compared.weight_difference())} ct") }
 
-  filled = codes(overfill.parcel, overfill.branch.passed_on)
-  sources = codes(overfill.parcel, overfill.branch.entering)
-  "{filled} was logged with {extra.join(" and ")} more than there was in {sources}."
+  trays = (overfill.branch.passed_on + overfill.branch.on_bench).sorted()
+  verb = if overfill.branch.on_bench.is_empty() {
+    "was logged with"
+  } else if trays.size == 1 {
+    "has"
+  } else {
+    "have"
+  }
+
+  (filled, sources) =
+    (codes(overfill.parcel, trays), codes(overfill.parcel, overfill.branch.entering))
+  "{filled} {verb} {extra.join(" and ")} more than there was in {sources}."
+}
+
+// Returns the comparison that an overfill makes disagree, which is the narrowest with its readings.
+pub fn around(overfill: Comparison, comparisons: [Comparison]) -> Comparison? {
+  comparisons
+    .filter(it => it.parcel == overfill.parcel and it.branch.has_readings_of(overfill.branch))
+    .min_by(it => it.branch.trays.size)
+}
+
+// Returns the overfills for a record to name. One that takes readings to show waits until its
+// branch is among those `completed`, and is left out if that branch's totals show it already.
+pub fn overfills_to_name(
+  parcels: [Parcel],
+  readings: [Reading],
+  completed: [Comparison],
+) -> List<Comparison> {
+  audit.overfills_in_log(parcels) + audit.overfills_in_readings(parcels, readings)
+    .filter(it => around(it, completed) is some(branch) and not shows(branch.balance, it.balance))
+}
+
+fn shows(totals: Balance, overfill: Balance) -> Bool {
+  has_its_weight =
+    totals.is_too_heavy() and totals.weight_difference() >= overfill.weight_difference()
+  (not overfill.has_extra_stones() or totals.stone_difference() >= overfill.stone_difference())
+    and (not overfill.is_too_heavy() or has_its_weight)
 }
 
 fn sentence(comparison: Comparison, scale: Scale) -> Text {

@@ -1,7 +1,8 @@
 // The other claims are about figures. These are about real stones, and the harm of accusing someone
 // who has lost none. They'd fail if audit_spec.stet or branch_spec.stet asked for too much.
 import ./audit_spec {
-  edges_agree, is_in_doubt, is_suspected, is_to_blame, lies_within, parcel_balances, shift_balances,
+  edges_agree, is_in_doubt, is_overread, is_suspected, is_to_blame, lies_within, parcel_balances,
+  shift_balances,
 }
 import ./balance { agree, rounding_step }
 import ./branch_spec { comes_from, has_true_edges, is_branch, is_enclosed }
@@ -108,7 +109,9 @@ pub proof fn lone_error_is_found(
   spec parcel = parcels[wrong.parcel]
 
   require is_honest_apart_from(parcel, wrong, readings, stones)
-  require is_branch(parcel, branch) and not edges_agree(parcel, wrong.parcel, branch, readings)
+  require is_branch(parcel, branch)
+  require not edges_agree(parcel, wrong.parcel, branch, readings)
+    or is_overread(parcel, wrong.parcel, branch, readings)
 
   claim is_suspected(parcels, wrong, readings)
 
@@ -117,6 +120,7 @@ pub proof fn lone_error_is_found(
   edges_are_weighed(parcel, branch)
   if not branch.on_bench.has(wrong.tray) {
     true_branch_agrees(parcel, wrong.parcel, branch, readings, stones)
+    true_branch_is_not_overread(parcel, wrong.parcel, branch, readings, stones)
   }
 
   // Any branch that disagrees has the wrong tray in it, and so the narrowest does.

@@ -38,3 +38,25 @@ test "a split whose figures are all there is reported as a mismatch, and not aga
   expect findings_after([([0], [logged(4, 4), logged(60, 6)]), ([1], [logged(2, 2), unlogged])])
     .is_empty()
 }
+
+test "each set of splits that gave too much is named whole, and apart from the others" {
+  expect findings_after([
+    ([0], [logged(5, 5), logged(5, 5)]),
+    ([1], [unlogged, unlogged, unlogged]),
+    ([2], [unlogged, unlogged]),
+    ([3], [logged(4, 1), unlogged]),
+    ([4], [logged(4, 1)]),
+    ([5], [logged(4, 1)]),
+    ([6], [logged(1, 3), unlogged]),
+    ([7], [logged(1, 3)]),
+  ])
+    == [
+      "B8 + B10 + B11 was logged with 7 stones more than there was in B1.",
+      "B12 + B14 was logged with 1.00 ct more than there was in B2.",
+    ]
+}
+
+test "trays of dust don't lend their allowance to one that's too heavy" {
+  expect findings_after([([0], [logged(4, 10.02), logged(1, 0), logged(1, 0), unlogged])])
+    == ["B1 was logged with 0.02 ct more than there was in B."]
+}

@@ -30,6 +30,8 @@ pub fn Stage.hides_figures(self) -> Bool { self is :weighing | :handed_over | :c
 
 pub fn Stage.is_cleared(self) -> Bool { self is :signed(it) and it.settlement == :cleared }
 
+pub fn Stage.has_passed(self) -> Bool { self == :closed(:balanced) or @is_cleared() }
+
 spec fn Stage.is_blind(self) -> Bool { self is :weighing | :handed_over | :counting(:blind) }
 
 pub type LogEntry =

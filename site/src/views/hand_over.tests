@@ -1,7 +1,7 @@
 import sim { always }
-import test_tabs { BrowserTab, css, open_tab, role }
+import test_tabs { BrowserTab, css, role }
 import ./cases { log_alone_wrong, stone_short, stopped_early }
-import ./steps { answer, break_off, pick_tray, read_tray, rows, sign, stop, take_over }
+import ./steps { answer, break_off, open_saved, pick_tray, read_tray, rows, sign, stop, take_over }
 
 with test_tabs
 
@@ -113,13 +113,6 @@ test "with no tray in doubt, the record shows as soon as there's a name" {
 
 const saved_as_referred: Str = embed "../rules/samples/before_hand_overs_referred.json"
 const saved_while_weighing: Str = embed "../rules/samples/before_hand_overs_weighing.json"
-
-fn open_saved(text: Str) -> BrowserTab {
-  tab = open_tab("/")
-  tab.store_file("shifts/one_first", text.bytes)
-  tab.visit("/?shift=one_first")
-  tab
-}
 
 test "a shift that closed before there were hand-overs opens on its record, and is final" {
   (outcome, headline, badge) = each(

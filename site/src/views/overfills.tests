@@ -1,7 +1,7 @@
 // Trays that hold more than their stones' last weighings, though every total matches.
 import test_tabs { BrowserTab, css }
 import ./cases { issued }
-import ./steps { correct, read_tray, rows, sign, sort, take_over }
+import ./steps { break_off, correct, open_saved, read_tray, rows, sign, sort, stop, take_over }
 
 with test_tabs
 
@@ -70,6 +70,46 @@ test "but not a step or a stone more" {
   tab = two_and_eight()
   read_trays(tab, [("A3", a3.0, a3.1), ("A5", a5.0, a5.1)], 0)
   expect tab.is_visible("Begin the recheck") and tab.texts(css(".list .code")) == ["A3", "A5"]
+}
+
+test "the excess is named beside a difference in the totals, unless that shows it already" {
+  excess = "A3 has 7 stones and 7.00 ct more than there was in A1."
+  (a5, fault, more) = each<(Str, Str, List<Text>)>(
+    ("0", "1 stone short and 1.00 ct light", [excess]),
+    ("2", "1 stone over and 1.00 ct heavy", [excess]),
+    ("8", "7 stones over and 7.00 ct heavy", []),
+  )
+  found = [swapped[0], ("A5", a5, a5)]
+  tab = two_and_eight()
+  read_trays(tab, found, 0)
+  stop(tab)
+  take_over(tab)
+  read_trays(tab, found, 1)
+  expect verdict(tab)[1] == "A1 + A2 → A3 + A5 was {fault} at the weigh-back."
+  expect verdict(tab)[2..] == more
+}
+
+test "a branch doesn't disagree until it's fully read" {
+  tab = two_and_eight()
+  read_trays(tab, swapped[..1], 0)
+  stop(tab)
+  expect tab.texts(css(".due .code")) == ["A5"]
+  take_over(tab)
+  break_off(tab)
+  expect verdict(tab) == ["Unsigned", "A5 is unread."]
+}
+
+const saved_as_balanced: Str = embed "../rules/samples/older_swapped_labels_balanced.json"
+const saved_as_cleared: Str = embed "../rules/samples/older_swapped_labels_cleared.json"
+
+test "a shift that had already passed with swapped labels keeps its verdict, above a note" {
+  (saved, headline) = each((saved_as_balanced, balanced[0][..]), (saved_as_cleared, "Cleared"))
+  tab = open_saved(saved)
+  expect verdict(tab) == [headline] and tab.has_text(css(".verdict.balanced"), "Hand in")
+  expect tab.texts(css(".parcel .badge")) == ["Agrees", "Agrees", "Agrees"]
+  expect tab.texts(css(".older")) == [
+    "The verdict stands, but is from before the page checked for this: A3 has 7 stones and 7.00 ct more than there was in A1.",
+  ]
 }
 
 // Returns the log's warnings too, as they were before the trays were tipped back together.

@@ -20,7 +20,8 @@ pub view ParcelReport(
 ) {
   live whole = comparisons.first_where(it => it.branch.trays == parcel.sorting.positions())?.balance
   live taken = shift.shown_readings() else []
-  live faulty = audit.narrowest(comparisons).flat_map(it => it.branch.trays)
+  live overread = overfills.filter_map(it => findings.around(it, comparisons))
+  live faulty = (audit.narrowest(comparisons) + @overread).flat_map(it => it.branch.trays)
     + overfills.flat_map(it => it.branch.trays + it.branch.passed_on)
   live unchecked = findings.unchecked(parcel, comparisons)
   live marks = parcel.sorting.positions().map(tray => {
@@ -49,7 +50,12 @@ pub view ParcelReport(
         "{@unchecked.map(tray => TrayId { parcel: number, tray }.code()).join(", ")}: logged but not checked. These figures are in no comparison, so don't rely on them."
       </p>
     }
-    <Comparisons parcel={parcel} comparisons={comparisons} scale={shift.scale}/>
+    <Comparisons
+      parcel={parcel}
+      comparisons={comparisons}
+      overread={@overread}
+      scale={shift.scale}
+    />
     <SortingMap sorting={parcel.sorting} number={number} marks={@marks}/>
   </section>
 }
@@ -92,7 +98,7 @@ data Row {
 
 pub Row is fields.Fields
 
-fn Row.of(comparison: Comparison, parcel: Parcel, scale: Scale) -> Row {
+fn Row.of(comparison: Comparison, is_overread: Bool, parcel: Parcel, scale: Scale) -> Row {
   compared = comparison.balance
   is_whole = comparison.branch.trays == parcel.sorting.positions()
   Row {
@@ -103,11 +109,12 @@ fn Row.of(comparison: Comparison, parcel: Parcel, scale: Scale) -> Row {
     came_out: total(compared.came_out, scale),
     difference: difference(compared, scale),
     allowance: "{findings.allowance(compared)} from {compared.weighing_count()} weighings",
-    agrees: compared.agrees(),
+    agrees: compared.agrees() and not is_overread,
   }
 }
 
-view Comparisons(parcel: Parcel, comparisons: [Comparison], scale: Scale) {
+// Those that are `overread` disagree whatever their totals, for an overfill in their readings.
+view Comparisons(parcel: Parcel, comparisons: [Comparison], overread: [Comparison], scale: Scale) {
   var query = all_rows
   live columns = [
     column("trays", "Branch", sortable: false, cell_class: "wrap"),
@@ -118,7 +125,7 @@ view Comparisons(parcel: Parcel, comparisons: [Comparison], scale: Scale) {
     column("allowance", "Allowance", sortable: false),
     column("agrees", "Result", cell_class: "card-top"),
   ]
-  live rows = comparisons.map(comparison => Row.of(comparison, parcel, scale))
+  live rows = comparisons.map(it => Row.of(it, overread.has(it), parcel, scale))
   live table = data_table.table(@rows, row => row.id, @columns, @query, on.query: @query = value)
 
   <data_table.Table

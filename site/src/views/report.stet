@@ -3,7 +3,6 @@ import browser
 import icons { Icon }
 import locale
 import time
-import ../rules/audit
 import ../rules/findings
 import ../rules/ledger
 import ../rules/shift { Shift }
@@ -19,7 +18,11 @@ pub view Report(address: Str, shift: Shift, has_other_copy: Bool) {
   live parcels = shift.figures() else []
   live taken = shift.shown_readings() else []
   live comparisons = findings.completed(@parcels, @taken)
-  live overfills = audit.overfills_in_log(@parcels)
+  live all_overfills = findings.overfills_to_name(@parcels, @taken, @comparisons)
+
+  // A shift that passed under older rules keeps its verdict, so any overfill is only noted below
+  // it.
+  live overfills = if shift.stage.has_passed() { [] } else { @all_overfills }
 
   // A shift that closed before there were hand-overs keeps the verdict that it had.
   live unread = if shift.supervisor is none { [] } else { findings.unread(@parcels, @taken) }
@@ -35,6 +38,13 @@ pub view Report(address: Str, shift: Shift, has_other_copy: Bool) {
   <Verdict shift={shift} has_other_copy={has_other_copy} differences={@differences}>
     if shift.stage == :unsigned { <SettlingButtons address={address} shift={shift}/> }
   </Verdict>
+  if shift.stage.has_passed() {
+    for at, overfill in @all_overfills key at {
+      <p class="alert warning older">
+        "The verdict stands, but is from before the page checked for this: {findings.overfill_sentence(overfill, shift.scale)}"
+      </p>
+    }
+  }
   if shift.shown_hand_over() is some(hand_over) {
     <SortersVerdict shift={shift} hand_over={hand_over}/>
   }

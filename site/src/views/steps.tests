@@ -75,6 +75,14 @@ pub fn read_tray(tab: BrowserTab, code: Str, stones: Str, carats: Str, seal: Str
 // A save is stored under the name that its address gives.
 pub fn storage_key(address: Str) -> Text { address.replace("/?shift=", "shifts/") }
 
+// Opens one of the saves in rules/samples.
+pub fn open_saved(text: Str) -> BrowserTab {
+  tab = open_tab("/")
+  tab.store_file("shifts/one_first", text.bytes)
+  tab.visit("/?shift=one_first")
+  tab
+}
+
 // Returns the download's lines, with each time cut to its hour and minute.
 pub fn downloaded(tab: BrowserTab) -> List<Text> {
   tab.click("Download CSV")

@@ -1,7 +1,6 @@
 // The top of the record, which says how the shift stands.
 import icons { Icon }
 import locale
-import ../rules/audit
 import ../rules/findings
 import ../rules/readings { by_sorter }
 import ../rules/shift { HandOver, Shift, Signature, Stage }
@@ -27,8 +26,7 @@ table advice(stage: Stage, has_other_copy: Bool) -> Str {
 }
 
 pub view Verdict(shift: Shift, has_other_copy: Bool, differences: [Text], children: view()) {
-  live may_hand_in =
-    (shift.stage == :closed(:balanced) or shift.stage.is_cleared()) and not has_other_copy
+  live may_hand_in = shift.stage.has_passed() and not has_other_copy
 
   <section
     class="verdict"
@@ -62,11 +60,10 @@ pub view Verdict(shift: Shift, has_other_copy: Bool, differences: [Text], childr
 }
 
 pub view SortersVerdict(shift: Shift, hand_over: HandOver) {
-  live differences = findings.differences(
-    findings.completed(hand_over.parcels, by_sorter(shift.shown_readings() else [])),
-    audit.overfills_in_log(hand_over.parcels),
-    shift.scale,
-  )
+  live taken = by_sorter(shift.shown_readings() else [])
+  live comparisons = findings.completed(hand_over.parcels, @taken)
+  live overfills = findings.overfills_to_name(hand_over.parcels, @taken, @comparisons)
+  live differences = findings.differences(@comparisons, @overfills, shift.scale)
 
   <section class="card sorters">
     <h2>"The sorter's verdict, at the hand-over"</h2>

@@ -12,8 +12,12 @@ proof fn honest_parcel_balances(parcel: Parcel, number: Int, readings: [Reading]
     true_branch_agrees(parcel, number, branch, readings, stones)
   }
 
-  spec found = overfills.all(parcel)
-  if found.size > 0 { true_log_never_exceeds(parcel, found[0], stones) }
+  spec logged = overfills.in_log(parcel)
+  if logged.size > 0 { true_figures_never_exceed(parcel, 0, logged[0], [], stones) }
+  spec read = overfills.in_readings(parcel, number, readings)
+  if read.size > 0 {
+    true_figures_never_exceed(parcel, number, read[0], readings, stones)
+  }
 }
 
 proof fn true_branch_agrees(
