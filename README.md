@@ -205,11 +205,17 @@ also take a few things from the code on trust, which are listed first under "Wha
   each parcel's trays add up to its own slip, to within rounding. A shift is referred exactly when
   it doesn't balance and no tray needs a recheck (shift.stet).
 - **Trays that are found to hold too much** really do, in their count, or in their weight by more
-  than rounding (overfills.stet). Finding them is only tested.
+  than rounding (overfills.stet).
+- **No shift balances or is cleared while any set of its trays holds more** than the last weighings
+  of their stones (overfill_spec.stet, shift.stet). That rests on a check of the search's answer,
+  which is made on every call, and panics if it fails (supply.stet). It's only tested that the
+  search passes that check, that the check against the slip misses nothing, and which sets are
+  warned of, rechecked and named.
 - **"Logged but not checked"** names exactly the logged trays that are in none of a list of
   comparisons (findings.stet). That the list is the one on the record is only tested.
 - **A recheck** opens the bench trays of the narrowest branches that disagree and still have trays
-  to weigh, and no others. It skips just those that have three readings, or two that agree in both
+  to weigh, and no others. A branch also disagrees if it has the readings of a set that was found to
+  hold too much. It skips just those that have three readings, or two that agree in both
   count and weight (audit_spec.stet).
 - **Honest work balances.** If every stone reaches the bench, every count is right and every weight
   is only rounded, the shift balances, however it was sorted. Such a parcel is never rechecked for

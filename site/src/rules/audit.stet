@@ -6,6 +6,7 @@ import ./audit_spec {
 import ./balance { Balance }
 import ./branch_spec { is_branch }
 import ./branches { Branch }
+import ./overfill_spec { has_no_overfill }
 import ./overfills
 import ./parcel { Parcel }
 import ./readings { Reading, TrayId, codes, is_settled, latest }
@@ -40,7 +41,8 @@ pub fn is_balanced(parcels: [Parcel], readings: [Reading]) -> Bool {
 pub fn is_accounted_for(parcel: Parcel, number: Int, readings: [Reading]) -> Bool {
   claim result == parcel_balances(parcel, number, readings)
 
-  // These two hold however a branch is defined.
+  // These hold however a branch is defined, and however overfills are looked for.
+  claim if result { has_no_overfill(parcel, number, readings) }
   claim if result { is_all_back(parcel, number, readings) }
   claim if result {
     every tray in parcel.sorting.on_bench() {

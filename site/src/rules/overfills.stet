@@ -6,39 +6,24 @@
 // `passed_on` and `on_bench` are the logged and the read trays that hold more than entered those.
 import ./audit
 import ./audit_spec { is_fully_read }
-import ./balance { Measure }
+import ./balance { Measure, rounding_step }
 import ./branches { Branch }
+import ./overfill_spec { has_no_overfill, held, holds_too_much, is_last_weighing }
 import ./parcel { Parcel }
 import ./readings { Reading, TrayId, latest }
 import ./sorting { Sorting }
-import ./supply { Supply }
+import ./supply { Supply, total }
 import ./weighing { Weighing }
+
+part proofs/overfills
 
 // How far back a tray's stones are followed.
 type Origin = last_weighings | slip
 
-// Returns each tray's logged figures, or else its latest reading if it's on the bench.
-fn figures_of(parcel: Parcel, number: Int, readings: [Reading]) -> List<Weighing?> {
-  claim result.size == parcel.sorting.trays.size
-  claim every tray, figures in result {
-    figures
-      == if parcel.logged(tray) is none and parcel.sorting.holds_stones(tray) {
-        latest(readings, TrayId { parcel: number, tray })
-      } else {
-        parcel.logged(tray)
-      }
-  }
-
-  parcel.sorting.positions().map(tray => {
-    if parcel.logged(tray) is some(logged) { return some(logged) }
-    found = try latest(readings, TrayId { parcel: number, tray })
-    if parcel.sorting.holds_stones(tray) { some(found) } else { none }
-  })
-}
-
 // Returns the overfills that the log shows by itself.
 pub fn in_log(parcel: Parcel) -> List<Branch> {
   claim every branch in result { is_overfilled(parcel, 0, branch, []) }
+  claim if result.is_empty() { has_no_overfill(parcel, 0, []) }
 
   among(parcel, 0, [], Origin.all, [])
 }
@@ -47,6 +32,9 @@ pub fn in_log(parcel: Parcel) -> List<Branch> {
 // since it would be too much with any readings.
 pub fn in_readings(parcel: Parcel, number: Int, readings: [Reading]) -> List<Branch> {
   claim every branch in result { is_overfilled(parcel, number, branch, readings) }
+  claim if result.is_empty() and in_log(parcel).is_empty() {
+    has_no_overfill(parcel, number, readings)
+  }
 
   among(parcel, number, readings, [:last_weighings], in_log(parcel).flat_map(it => it.passed_on))
 }
@@ -59,10 +47,14 @@ fn among(
   left_out: [Int],
 ) -> List<Branch> {
   claim every branch in result { is_overfilled(parcel, number, branch, readings) }
+  claim if result.is_empty() and left_out.is_empty() { has_no_overfill(parcel, number, readings) }
 
-  (sorting, figures) = (parcel.sorting, figures_of(parcel, number, readings))
-  weighed = sorting.positions()
-    .filter(tray => tray > 0 and figures[tray] is not none and not left_out.has(tray))
+  sorting = parcel.sorting
+  weighed = sorting.positions().filter(
+    tray => tray > 0
+      and figures_of(parcel, number, tray, readings) is not none
+      and not left_out.has(tray)
+  )
 
   prove every tray in weighed {
     parcel.logged(tray) is not none or latest(readings, TrayId { parcel: number, tray }) is not none
@@ -82,32 +74,68 @@ fn among(
 
   loop {
     named = found.flat_map(it => it.passed_on + it.on_bench)
-    set = overfilled_set(parcel, figures, weighed.filter(tray => not named.has(tray)))
-      else return found
+    set = overfilled_set(parcel, number, readings, left_out + named) else return found
     branch = leading_to(parcel, set, :last_weighings, weighed.filter(tray => set.has(tray)))
     if not gave_too_much(parcel, number, branch, readings) { panic("a shortfall is an overfill") }
     found.push(branch)
   }
 }
 
-// Returns some of these trays that together have more than the last weighings of their stones.
-fn overfilled_set(parcel: Parcel, figures: [Weighing?], trays: [Int]) -> List<Int>? {
-  (positions, sources) = (parcel.sorting.positions(), last_weighings(parcel))
-  for measure in Measure.all {
-    supply = Supply {
-      needs: positions.map(it => if trays.has(it) { measure.least(figures[it]) } else { 0 }),
-      stocks: positions.map(it => measure.most(parcel.logged(it))),
-      sources: copy sources,
-    }
+fn figures_of(parcel: Parcel, number: Int, tray: Int, readings: [Reading]) -> Weighing? {
+  claim result == held(parcel, number, tray, readings)
 
-    if supply.shortfall() is some(set) { return set }
+  if parcel.logged(tray) is some(logged) { return logged }
+  found = try latest(readings, TrayId { parcel: number, tray })
+  if parcel.sorting.holds_stones(tray) { found } else { none }
+}
+
+// Returns some trays that together have more than the last weighings of their stones.
+fn overfilled_set(parcel: Parcel, number: Int, readings: [Reading], left_out: [Int]) -> List<Int>? {
+  claim if result is none and left_out.is_empty() { has_no_overfill(parcel, number, readings) }
+
+  stones = supply_of(parcel, number, readings, left_out, :stones)
+  if stones.shortfall() is some(set) { return set }
+  weight = supply_of(parcel, number, readings, left_out, :weight)
+  if weight.shortfall() is some(set) { return set }
+  prove every set: List<Int> {
+    if left_out.is_empty() { not holds_too_much(parcel, number, set, readings) }
+  } by {
+    met_needs_hold_no_more(parcel, number, readings, stones, weight, set)
   }
 
   none
 }
 
+fn supply_of(
+  parcel: Parcel,
+  number: Int,
+  readings: [Reading],
+  left_out: [Int],
+  measure: Measure,
+) -> Supply {
+  claim if left_out.is_empty() { is_supply_of(result, parcel, number, readings, measure) }
+
+  trays = parcel.sorting.positions()
+  Supply {
+    needs: trays.map(tray => if tray == 0 or left_out.has(tray) {
+      0
+    } else {
+      measure.least(figures_of(parcel, number, tray, readings))
+    }),
+    stocks: trays.map(tray => measure.most(parcel.logged(tray))),
+    sources: last_weighings(parcel),
+  }
+}
+
 // Returns the logged trays in which each tray's stones may have been weighed last.
 fn last_weighings(parcel: Parcel) -> List<Set<Int>> {
+  claim result.size == parcel.sorting.trays.size
+  claim every tray, last in result {
+    every source in last {
+      0 <= source < tray and is_last_weighing(parcel, source, tray)
+    }
+  }
+
   var found = List<Set<Int>>()
   for tray in parcel.sorting.trays {
     var last = Set<Int>()

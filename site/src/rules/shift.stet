@@ -7,6 +7,7 @@ import ./audit_spec {
   is_held_in_doubt, is_on_bench, is_suspected, needs_blind_count, needs_recheck, shift_balances,
 }
 import ./changes { Change, loses_no_figures }
+import ./overfill_spec { has_no_overfill }
 import ./parcel { NewTray, Parcel, has_tray }
 import ./readings { Reader, Reading, Sealing, Sight, TrayId, by_sorter, most_readings }
 import ./sorting { Sorting }
@@ -219,12 +220,14 @@ spec fn keeps_figures(was: Shift, now: Shift) -> Bool {
     and loses_no_figures(was.parcels, now.parcels, now.changes[was.changes.size..])
 }
 
-// Each parcel has to be whole by itself.
+// Each parcel has to be whole by itself, and no set of its trays can hold more than there was.
 spec fn is_all_accounted_for(parcels: [Parcel], taken: [Reading]) -> Bool {
   every number, parcel in parcels {
-    audit.is_all_back(parcel, number, taken) and every tray in parcel.sorting.on_bench() {
-      audit.matches_own_log(parcel, TrayId { parcel: number, tray }, taken)
-    }
+    audit.is_all_back(parcel, number, taken)
+      and has_no_overfill(parcel, number, taken)
+      and every tray in parcel.sorting.on_bench() {
+        audit.matches_own_log(parcel, TrayId { parcel: number, tray }, taken)
+      }
   }
 }
 

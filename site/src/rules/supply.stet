@@ -19,13 +19,7 @@ type Search = way(List<Transfer>) | exhausted(sources: Set<Int>)
 
 // Returns some trays that together need more than all of their sources have.
 pub fn Supply.shortfall(self) -> List<Int>? {
-  claim if result is none {
-    every trays: List<Int> {
-      every sources: List<Int> {
-        if @draws_only_on(trays, sources) { total(@needs, trays) <= total(@stocks, sources) }
-      }
-    }
-  }
+  claim if result is none { @has_no_shortfall() }
 
   var shares = Shares { given: List.filled(@stocks.size, Map<Int, Int>()), spare: @stocks }
   for tray, need in @needs {
@@ -125,6 +119,14 @@ fn Supply.allows(self, transfer: Transfer) -> Bool {
     and 0 <= transfer.source < @stocks.size
     and 0 <= transfer.tray < @needs.size
     and @sources[transfer.tray].has(transfer.source)
+}
+
+pub spec fn Supply.has_no_shortfall(self) -> Bool {
+  every trays: List<Int> {
+    every sources: List<Int> {
+      if @draws_only_on(trays, sources) { total(@needs, trays) <= total(@stocks, sources) }
+    }
+  }
 }
 
 pub spec fn Supply.draws_only_on(self, trays: [Int], sources: [Int]) -> Bool {
