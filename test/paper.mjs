@@ -24,6 +24,30 @@ const regrouped = parcel(300, 15000, [
   [[29, 30], [tray(20, 1000, { isLogged: false })]],
 ]);
 
+// A parcel is sorted at random. Its figures may have up to nine digits, and any text may be far
+// wider than a sheet. Its slip is mistyped, so that a supervisor's parts are on the record too.
+function drawn(seed) {
+  let state = seed;
+  const below = limit => (state = (state * 48271 + 11) % 2147483647) % limit;
+  const words = () => "W8".repeat([2, 15, 60][below(3)]);
+  const unit = [1, 1_000, 999_999][seed % 3];
+  const units = [999], sorts = [];
+  let bench = [0];
+  while (units.length < 25) {
+    const sources = bench.filter((_, at) => at == 0 || below(4) < seed % 4);
+    const total = sources.reduce((sum, it) => sum + units[it], 0);
+    const count = Math.min(total, 1 + below(12));
+    const shares = repeat(count, at => Math.floor((total + at) / count));
+    bench = [...bench.filter(it => !sources.includes(it)), ...repeat(count, at => units.length + at)];
+    units.push(...shares);
+    sorts.push([sources, shares.map(it =>
+      tray(it * unit, it * unit, { size: "W".repeat(below(11)), isLogged: below(3) > 0 }))]);
+  }
+
+  const parcels = [parcel(999 * unit, 999 * unit, sorts, words())];
+  return { parcels, sorter: words(), seal: words(), supervisor: `X${words()}`, note: words() };
+}
+
 const shifts = {
   regrouped: { parcels: [regrouped] },
   zoomed: { parcels: [regrouped], isZoomed: true },
@@ -34,9 +58,11 @@ const shifts = {
     parcels: [parcel(300, 15000, repeat(20, at =>
       [[2 * at], [tray(10, 500), tray(290 - 10 * at, 14500 - 500 * at)]]))],
   },
+  ...Object.fromEntries(repeat(6, at => [`drawn ${at + 1}`, drawn(at + 1)])),
 };
 
 const carats = weight => (weight / 100).toFixed(2);
+const figures = it => `${it.stones.toLocaleString("en")} stones · ${it.carats} ct`;
 const squeezed = text => text.replace(/\s/g, "");
 
 // Returns a parcel's trays in order, each with its code and the codes of its sources.
@@ -50,12 +76,15 @@ function traysOf({ stones, weight, sorts }, number) {
   return trays.map((it, at) => ({ ...it, code: code(at), carats: carats(it.weight) }));
 }
 
-async function workThrough(page, { parcels, isZoomed, sorter = "Naledi", seal = "S" }) {
+const mistyped = slip => ({ ...slip, stones: slip.stones + 1 });
+
+async function workThrough(page, shift) {
+  const { parcels, isZoomed, sorter = "Naledi", seal = "S", supervisor, note } = shift;
   await page.start(sorter);
   const bench = [];
   for (const [number, { reference, sorts }] of parcels.entries()) {
     const trays = traysOf(parcels[number], number);
-    await page.addParcel(reference, trays[0]);
+    await page.addParcel(reference, supervisor ? mistyped(trays[0]) : trays[0]);
     let next = 1;
     for (const [, filled] of sorts) {
       await page.sort(trays[0].code, trays.slice(next, (next += filled.length)));
@@ -65,12 +94,14 @@ async function workThrough(page, { parcels, isZoomed, sorter = "Naledi", seal = 
   }
 
   await page.click("Begin weigh-back");
+  if (supervisor) await page.handOver(supervisor);
   for (const it of bench) await page.readTray(it, seal + it.code);
+  if (supervisor) await page.correctSlipAndSign(parcels[0].stones, note);
   await page.waitFor("Print");
   if (isZoomed) await page.click("Zoom in");
 }
 
-function faultsOf(sheets, { parcels }) {
+function faultsOf(sheets, { parcels, supervisor }) {
   const faults = [];
   for (const [at, runs] of sheets.entries()) {
     for (const { text, points, hiddenBy } of runs) {
@@ -84,13 +115,14 @@ function faultsOf(sheets, { parcels }) {
   const text = squeezed(legible.map(run => run.text).join(""));
   for (const [number, sorted] of parcels.entries()) {
     const trays = traysOf(sorted, number);
-    const whole = `${sorted.stones.toLocaleString("en")} stones · ${trays[0].carats} ct`;
+    const whole = figures(trays[0]);
     const lines = trays.map(it => [
       it.code, it.color, it.size, it.from.join("+") || "Issued",
       it.isLogged ? `${it.stones} ${it.carats}` : "– –",
     ].join(" "));
 
     lines.push(`Issued ${whole} Weighed back ${whole} Difference 0 stones · 0.00 ct`);
+    if (supervisor) lines.push(`${figures(mistyped(trays[0]))} Changed to ${whole}`);
     for (const line of lines) {
       if (!text.includes(squeezed(line))) faults.push(`"${line}" can't be read`);
     }

@@ -1,9 +1,9 @@
-// What a sorter does on the built page, in a tab that takes DevTools commands through `send`.
+// What a sorter or a supervisor does on the built page, in a tab that takes DevTools commands through `send`.
 
 // This runs in the page. It waits for the control that has this label, and clicks it or types in it.
 async function use(label, action, typed) {
   const nameOf = it => it.ariaLabel ?? (it.labels?.[0] ?? it).innerText.trim().split("\n")[0];
-  const find = () => [...document.querySelectorAll("button, input, select")]
+  const find = () => [...document.querySelectorAll("button, input, select, textarea")]
     .find(it => it.checkVisibility() && nameOf(it) == label);
   for (let tries = 0; !find(); tries++) {
     if (tries == 3000) throw new Error(`Nothing matches "${label}": ${document.body.innerText}`);
@@ -64,6 +64,22 @@ export function steps(send, address) {
       }
 
       await click("Log it");
+    },
+
+    async handOver(supervisor) {
+      for (const button of ["Stop for a supervisor", "Stop"]) await click(button);
+      await type("Supervisor's name", supervisor);
+      await click("Begin the blind count");
+    },
+
+    async correctSlipAndSign(stones, note) {
+      await click("Correct a figure");
+      await type("Logged tray", "A (the slip)");
+      await type("Stones", stones);
+      await type("Reason", note);
+      for (const button of ["Save", "Sign"]) await click(button);
+      await type("Note (optional)", note);
+      await click("Sign the record");
     },
 
     async readTray({ stones, carats }, seal) {
