@@ -6,7 +6,7 @@ supervisor settles what's left. It has no server, and keeps its shifts in the br
 in Stet, whose pages are experimental.
 
     stet run --watch    # serves the page
-    stet test           # runs the tests, some of which need Chromium
+    stet test           # runs the tests, some of which need Chromium, and with --scripts prints too
     stet prove          # proves the claims
 
 ## Using it
@@ -34,7 +34,7 @@ These must always hold:
 
 - A reading that has been saved is never erased, whatever another tab does.
 - Every figure that was ever logged in a shift is on its record, either as it stands or in the list
-  of changes.
+  of changes, and can be read on the printed record.
 - During the weigh-back no figure shows, old or new. Unless the sorter balances, none shows from the
   first seal until the supervisor's blind count ends.
 - A shift is cleared only if every tray has been read, every parcel balances by itself and no seal
@@ -91,6 +91,8 @@ The other rules follow.
   was changed back.
 - **The map follows the work.** On a laptop it shows the tray in hand, or else the first marked
   branch, without scrolling. A parcel's table comes before its map, in the log and on the record.
+- **On paper a table takes the map's place,** with every tray's code, grade, sources and logged
+  figures. On A4 and Letter nothing overlaps, and no type is under 7 points, whatever the map's zoom.
 
 These are the supervisor's.
 
@@ -314,9 +316,10 @@ moves one, or logs a tray with more than there was. every_set.tests holds the wa
 and the recheck to a slow model that tries every set of trays.
 
 Tests check that each copy's warning and the signature print, and that the changes, the readings and
-the tray list fit across a sheet. The rest of the printed layout, and the phone layout, were only
-looked at. No test breaks a printout into sheets, and a large parcel's record can print with figures
-hidden (bug 1 in REVIEWS.md).
+the tray list fit across a sheet. The scripts in test/ print large and random records to A4 and
+Letter, in Chromium with the default margins, and read the sheets back. They check that no text is
+covered, cropped or under 7 points, and that every tray and total is there. The phone layout was only
+looked at, and no other browser's printing was tried.
 
 ## Limits
 

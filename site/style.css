@@ -62,11 +62,27 @@ h2 {
 
 /* The tables have up to eight columns, which have to fit across a sheet. */
 @media print {
+  /* The smallest type is a tray's code, and this keeps it over 7 points. */
+  html {
+    font-size: max(100%, 12pt);
+  }
+
   main th,
   main td {
     min-width: 0;
     padding-inline: 0.3rem;
     font-size: 0.7rem;
     white-space: normal;
+  }
+
+  main tr {
+    break-inside: avoid;
+  }
+
+  /* What someone typed can be any length, and one word that's too wide would shrink every sheet. */
+  main td.typed,
+  main hgroup {
+    min-width: 4rem;
+    overflow-wrap: anywhere;
   }
 }

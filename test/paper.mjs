@@ -166,7 +166,7 @@ async function connect(browser) {
 
 const server = await serve(process.env.SITE);
 const profile = fs.mkdtempSync(path.join(os.tmpdir(), "paper-"));
-const flags = ["--headless", "--remote-debugging-pipe", `--user-data-dir=${profile}`];
+const flags = ["--headless", "--disable-gpu", "--remote-debugging-pipe", `--user-data-dir=${profile}`];
 if (process.env.STET_NO_BROWSER_SANDBOX) flags.push("--no-sandbox");
 const browser = spawn(process.env.CHROME_PATH || process.env.CHROME || "chromium", flags, {
   stdio: ["ignore", "ignore", "ignore", "pipe", "pipe"],

@@ -40,12 +40,12 @@ pub view ChangesTable(shift: Shift) {
   live made = rows(shift)
   live columns = [
     column("tray", "Tray", sortable: false),
-    column("reference", "Parcel", sortable: false),
+    column("reference", "Parcel", sortable: false, cell_class: "typed"),
     column("was", "Was logged as", sortable: false, cell_class: "wrap"),
     column("now", "Change", sortable: false, cell_class: "wrap"),
     column("at", "Time", sortable: false),
-    column("by", "By", sortable: false),
-    column("reason", "Reason", sortable: false, cell_class: "wrap"),
+    column("by", "By", sortable: false, cell_class: "typed"),
+    column("reason", "Reason", sortable: false, cell_class: "wrap typed"),
   ]
   live table =
     data_table.table(@made, row => "{row.number}", @columns, @query, on.query: @query = value)

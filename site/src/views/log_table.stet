@@ -26,16 +26,16 @@ fn rows(parcel: Parcel, number: Int) -> List<Row> {
   })
 }
 
-pub view LogTable(parcel: Parcel, number: Int, on.edit: Int) {
+pub view LogTable(parcel: Parcel, number: Int, can_edit: Bool = true, on.edit: Int) {
   live columns = [
     column("code", "Tray", sortable: false),
-    column("grade", "Color and size"),
+    column("grade", "Color and size", sortable: can_edit),
     column("from", "From", sortable: false),
     column("stones", "Stones", sortable: false, numeric: true),
     column("carats", "Carats", sortable: false, numeric: true),
-    column("now", "Now"),
+    column("now", "Now", sortable: can_edit),
     data_table.actions_column("Edit"),
-  ]
+  ].filter(it => can_edit or it.field != "actions")
   var query = all_rows
   live table = data_table.table(
     rows(parcel, number),

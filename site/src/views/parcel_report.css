@@ -3,3 +3,13 @@
     font-size: 1.05rem;
   }
 }
+
+h3 {
+  break-after: avoid;
+}
+
+@media screen {
+  .printed-log {
+    display: none;
+  }
+}

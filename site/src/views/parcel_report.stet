@@ -8,7 +8,7 @@ import ../rules/parcel { Parcel }
 import ../rules/readings { Reading, TrayId, codes, latest, parcel_letter }
 import ../rules/shift { Shift }
 import ../rules/weighing { Scale, Weighing }
-import ./log_table { all_rows }
+import ./log_table { LogTable, all_rows }
 import ./sorting_map { Mark, SortingMap }
 
 pub view ParcelReport(
@@ -35,7 +35,7 @@ pub view ParcelReport(
       <Totals whole={whole} scale={shift.scale}/>
     } else {
       <p class="alert warning">"Some of this parcel's trays weren't weighed back."</p>
-      // Neither the map nor a comparison gives these figures, so the record would lack them.
+      // Neither the map nor a comparison gives these figures, so the screen would lack them.
       for tray in parcel.sorting.on_bench() {
         id = TrayId { parcel: number, tray }
         if parcel.logged(tray) is some(logged) and latest(@taken, id) is none {
@@ -57,6 +57,11 @@ pub view ParcelReport(
       scale={shift.scale}
     />
     <SortingMap sorting={parcel.sorting} number={number} marks={@marks}/>
+    // On paper this takes the map's place.
+    <div class="printed-log">
+      <h3>"Trays as logged"</h3>
+      <LogTable parcel={parcel} number={number} can_edit={false}/>
+    </div>
   </section>
 }
 

@@ -39,9 +39,9 @@ pub view ReadingsTable(shift: Shift) {
     column("occasion", "Reading"),
     column("stones", "Stones"),
     column("carats", "Carats", sortable: false, numeric: true),
-    column("seal", "Seal"),
+    column("seal", "Seal", cell_class: "typed"),
     column("at", "Time"),
-    column("by", "By"),
+    column("by", "By", cell_class: "typed"),
     column("is_final", "Standing", cell_class: "card-top"),
   ]
   live table =

@@ -296,3 +296,18 @@ test "a parcel's comparisons come before its map" {
   tab = referred_shift()
   expect tab.count(css(".parcel > :has(table) ~ .map")) == 1
 }
+
+test "on paper, and only there, a table of the trays takes the map's place" {
+  set_time_limit(120s)
+  tab = referred_shift()
+  expect tab.is_visible(css(".map")) and not tab.is_visible("Trays as logged")
+  tab.set_printing(true)
+  expect not tab.is_visible(css(".map")) and tab.count(css(".printed-log button")) == 0
+  expect rows(tab, ".printed-log", 6) == [
+    "A | Mixed | Issued | 83 | 69.83 | Emptied",
+    "A1 | Mixed | A | 46 | 41.19 | Emptied",
+    "A2 | Mixed | A | 37 | 28.64 | On the bench",
+    "A3 | Mixed | A1 | – | – | On the bench",
+    "A4 | Mixed | A1 | – | – | On the bench",
+  ]
+}

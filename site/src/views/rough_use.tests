@@ -52,7 +52,9 @@ test "of a hundred trays only the wrong one is rechecked, and the record has the
   skip_to_record(tab)
   expect tab.texts(css(".verdict li"))
     == ["A110's seal, S2, is in doubt.", "A110 was 0.02 ct light at the weigh-back."]
-  expect tab.count(css(".parcel tbody tr")) == 122 and tab.count(css(".readings tbody tr")) == 101
+  expect [".parcel > :not(.printed-log)", ".printed-log", ".readings"].map(
+    part => tab.count(css("{part} tbody tr"))
+  ) == [122, 111, 101]
 }
 
 test "a supervisor can count all of a hundred trays, correct one and clear the shift" {

@@ -105,3 +105,16 @@ test "while other trays are counted, the map doesn't call that one sealed" {
   break_off(tab)
   expect verdict(tab) == ["Unsigned", "A2's seal, S2, is in doubt.", "A1's seal, S3, is in doubt."]
 }
+
+test "a very long seal that's in doubt still fits across a sheet" {
+  set_time_limit(120s)
+  tab = usual_shift()
+  read_tray(tab, "A1", "3", "3.00", "0".repeat(200))
+  stop(tab)
+  take_over(tab)
+  break_off(tab)
+  tab.resize(700, 1000)
+  tab.set_printing(true)
+  expect tab.has_text(css(".verdict"), "0, is in doubt.")
+  expect not tab.overflows_horizontally(css("html"))
+}

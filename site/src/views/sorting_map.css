@@ -6,10 +6,6 @@ svg {
   padding-bottom: 2.6rem;
 }
 
-.map {
-  break-inside: avoid;
-}
-
 [data-tone] {
   --edge: light-dark(#9fb0c2, #526479);
   --wash: var(--card);
@@ -55,12 +51,9 @@ tspan {
   stroke-width: 0.75;
 }
 
+/* A map can be zoomed, and can be far larger than a sheet. So a table is printed in its place. */
 @media print {
-  svg {
-    padding-bottom: 0;
-  }
-
-  .map :global(button) {
+  .map {
     display: none;
   }
 }

@@ -56,7 +56,8 @@ ul {
   white-space: pre-line;
 }
 
-p {
+p,
+li {
   overflow-wrap: anywhere;
 }
 
