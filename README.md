@@ -6,7 +6,7 @@ supervisor settles what's left. It has no server, and keeps its shifts in the br
 in Stet, whose pages are experimental.
 
     stet run --watch    # serves the page
-    stet test           # runs the tests, some of which need Chromium, and with --scripts prints too
+    stet test --scripts # runs the tests, some of which need Chromium
     stet prove          # proves the claims
 
 ## Using it
@@ -92,7 +92,7 @@ The other rules follow.
 - **The map follows the work.** On a laptop it shows the tray in hand, or else the first marked
   branch, without scrolling. A parcel's table comes before its map, in the log and on the record.
 - **On paper a table takes the map's place,** with every tray's code, grade, sources and logged
-  figures. On A4 and Letter nothing overlaps, and no type is under 7 points, whatever the map's zoom.
+  figures. On A4 and Letter nothing overlaps, and no type is under 7 points, whatever the zoom.
 
 These are the supervisor's.
 
@@ -318,8 +318,8 @@ and the recheck to a slow model that tries every set of trays.
 Tests check that each copy's warning and the signature print, and that the changes, the readings and
 the tray list fit across a sheet. The scripts in test/ print large and random records to A4 and
 Letter, in Chromium with the default margins, and read the sheets back. They check that no text is
-covered, cropped or under 7 points, and that every tray and total is there. The phone layout was only
-looked at, and no other browser's printing was tried.
+covered, cropped or under 7 points, and that every tray and total is there. The phone layout was
+only looked at, and no other browser's printing was tried.
 
 ## Limits
 

@@ -6,8 +6,8 @@ export function readSheets(pdf) {
   const objects = new Map();
   const pattern = /(\d+) 0 obj\n([^]*?)(?: stream\n([^]*?)\nendstream)?\nendobj/g;
   for (const [, id, head, data] of pdf.toString("latin1").matchAll(pattern)) {
-    const isPacked = data && head.includes("/FlateDecode");
-    const stream = isPacked ? zlib.inflateSync(Buffer.from(data, "latin1")).toString("latin1") : data;
+    const packed = head.includes("/FlateDecode") && Buffer.from(data, "latin1");
+    const stream = packed ? zlib.inflateSync(packed).toString("latin1") : data;
     objects.set(id, { head, stream });
   }
 
@@ -48,12 +48,16 @@ function readFont(font, follow) {
   return glyph => [texts.get(glyph) ?? "?", (widths.get(glyph) ?? usual) / 1000];
 }
 
-const times = ([a, b, c, d, e, f], [g, h, i, j, k, l]) =>
-  [a * g + b * i, a * h + b * j, c * g + d * i, c * h + d * j, e * g + f * i + k, e * h + f * j + l];
+const times = ([a, b, c, d, e, f], [g, h, i, j, k, l]) => [
+  a * g + b * i, a * h + b * j,
+  c * g + d * i, c * h + d * j,
+  e * g + f * i + k, e * h + f * j + l,
+];
 
 // A box is its left, bottom, right and top.
 function boxAround(points, [a, b, c, d, e, f]) {
-  const xs = points.map(([x, y]) => a * x + c * y + e), ys = points.map(([x, y]) => b * x + d * y + f);
+  const xs = points.map(([x, y]) => a * x + c * y + e);
+  const ys = points.map(([x, y]) => b * x + d * y + f);
   return [Math.min(...xs), Math.min(...ys), Math.max(...xs), Math.max(...ys)];
 }
 
@@ -61,8 +65,8 @@ const shared = (one, other) => one.map((it, at) => (at < 2 ? Math.max : Math.min
 
 // Half a point either way is only rounding.
 function overlap(one, other) {
-  const [left, bottom, right, top] = shared(one, other);
-  return right - left > 0.5 && top - bottom > 0.5;
+  const along = at => Math.min(one[at + 2], other[at + 2]) - Math.max(one[at], other[at]);
+  return along(0) > 0.5 && along(1) > 0.5;
 }
 
 const isWithin = (box, clip) => shared(box, clip).every((it, at) => Math.abs(it - box[at]) <= 0.5);

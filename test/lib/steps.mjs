@@ -1,6 +1,6 @@
-// What a sorter or a supervisor does on the built page, in a tab that takes DevTools commands through `send`.
+// What a sorter or a supervisor does on the built page, through DevTools commands.
 
-// This runs in the page. It waits for the control that has this label, and clicks it or types in it.
+// This runs in the page. It waits for the control with this label, and clicks it or types in it.
 async function use(label, action, typed) {
   const nameOf = it => it.ariaLabel ?? (it.labels?.[0] ?? it).innerText.trim().split("\n")[0];
   const find = () => [...document.querySelectorAll("button, input, select, textarea")]

@@ -1,4 +1,3 @@
-#!/usr/bin/env node
 // Prints records from the built page, on A4 and on Letter, and reads the sheets back. A page test
 // can turn print styles on, but can't break a printout into sheets. Set SHEETS to a folder to keep
 // the PDFs.
@@ -7,59 +6,18 @@ import fs from "node:fs";
 import http from "node:http";
 import os from "node:os";
 import path from "node:path";
-import { readSheets } from "./lib/pdf.mjs";
-import { steps } from "./lib/steps.mjs";
+import { readSheets } from "./pdf.mjs";
+import { steps } from "./steps.mjs";
 
 const papers = { A4: [8.27, 11.69], Letter: [8.5, 11] };
-const repeat = (count, make) => Array.from({ length: count }, (_, at) => make(at));
+
+export const repeat = (count, make) => Array.from({ length: count }, (_, at) => make(at));
 
 // A tray has a color, a size, its stones and its weight in hundredths, and may be left blank.
-const tray = (stones, weight, more = {}) =>
+export const tray = (stones, weight, more = {}) =>
   ({ color: "Cape", size: "+11", stones, weight, isLogged: true, ...more });
-const parcel = (stones, weight, sorts, reference = "JWA-1") =>
+export const parcel = (stones, weight, sorts, reference = "JWA-1") =>
   ({ reference, stones, weight, sorts });
-
-const regrouped = parcel(300, 15000, [
-  [[0], [...repeat(28, () => tray(10, 500)), tray(13, 611), tray(7, 389, { color: "Gray" })]],
-  [[29, 30], [tray(20, 1000, { isLogged: false })]],
-]);
-
-// A parcel is sorted at random. Its figures may have up to nine digits, and any text may be far
-// wider than a sheet. Its slip is mistyped, so that a supervisor's parts are on the record too.
-function drawn(seed) {
-  let state = seed;
-  const below = limit => (state = (state * 48271 + 11) % 2147483647) % limit;
-  const words = () => "W8".repeat([2, 15, 60][below(3)]);
-  const unit = [1, 1_000, 999_999][seed % 3];
-  const units = [999], sorts = [];
-  let bench = [0];
-  while (units.length < 25) {
-    const sources = bench.filter((_, at) => at == 0 || below(4) < seed % 4);
-    const total = sources.reduce((sum, it) => sum + units[it], 0);
-    const count = Math.min(total, 1 + below(12));
-    const shares = repeat(count, at => Math.floor((total + at) / count));
-    bench = [...bench.filter(it => !sources.includes(it)), ...repeat(count, at => units.length + at)];
-    units.push(...shares);
-    sorts.push([sources, shares.map(it =>
-      tray(it * unit, it * unit, { size: "W".repeat(below(11)), isLogged: below(3) > 0 }))]);
-  }
-
-  const parcels = [parcel(999 * unit, 999 * unit, sorts, words())];
-  return { parcels, sorter: words(), seal: words(), supervisor: `X${words()}`, note: words() };
-}
-
-const shifts = {
-  regrouped: { parcels: [regrouped] },
-  zoomed: { parcels: [regrouped], isZoomed: true },
-  "two parcels": {
-    parcels: [parcel(300, 15000, [[[0], repeat(30, () => tray(10, 500))]]), parcel(5, 250, [])],
-  },
-  chain: {
-    parcels: [parcel(300, 15000, repeat(20, at =>
-      [[2 * at], [tray(10, 500), tray(290 - 10 * at, 14500 - 500 * at)]]))],
-  },
-  ...Object.fromEntries(repeat(6, at => [`drawn ${at + 1}`, drawn(at + 1)])),
-};
 
 const carats = weight => (weight / 100).toFixed(2);
 const figures = it => `${it.stones.toLocaleString("en")} stones · ${it.carats} ct`;
@@ -79,7 +37,7 @@ function traysOf({ stones, weight, sorts }, number) {
 const mistyped = slip => ({ ...slip, stones: slip.stones + 1 });
 
 async function workThrough(page, shift) {
-  const { parcels, isZoomed, sorter = "Naledi", seal = "S", supervisor, note } = shift;
+  const { parcels, sorter = "Naledi", seal = "S", supervisor, note } = shift;
   await page.start(sorter);
   const bench = [];
   for (const [number, { reference, sorts }] of parcels.entries()) {
@@ -98,7 +56,6 @@ async function workThrough(page, shift) {
   for (const it of bench) await page.readTray(it, seal + it.code);
   if (supervisor) await page.correctSlipAndSign(parcels[0].stones, note);
   await page.waitFor("Print");
-  if (isZoomed) await page.click("Zoom in");
 }
 
 function faultsOf(sheets, { parcels, supervisor }) {
@@ -141,7 +98,7 @@ function serve(site) {
     response.end(fs.readFileSync(file));
   });
 
-  return new Promise(done => server.listen(0, "127.0.0.1", () => done(server)));
+  return new Promise(done => server.unref().listen(0, "127.0.0.1", () => done(server)));
 }
 
 // Returns a function that sends a DevTools command to a new tab.
@@ -164,35 +121,48 @@ async function connect(browser) {
   return send;
 }
 
-const server = await serve(process.env.SITE);
-const profile = fs.mkdtempSync(path.join(os.tmpdir(), "paper-"));
-const flags = ["--headless", "--disable-gpu", "--remote-debugging-pipe", `--user-data-dir=${profile}`];
-if (process.env.STET_NO_BROWSER_SANDBOX) flags.push("--no-sandbox");
-const browser = spawn(process.env.CHROME_PATH || process.env.CHROME || "chromium", flags, {
-  stdio: ["ignore", "ignore", "ignore", "pipe", "pipe"],
-  timeout: 600_000,
-});
-const closed = new Promise(done => browser.on("close", done));
-const send = await connect(browser);
+function launch(profile) {
+  const flags = ["--headless", "--remote-debugging-pipe", `--user-data-dir=${profile}`];
+  if (process.env.STET_NO_BROWSER_SANDBOX) flags.push("--no-sandbox");
+  return spawn(process.env.CHROME_PATH || process.env.CHROME || "chromium", flags, {
+    stdio: ["ignore", "ignore", "ignore", "pipe", "pipe"],
+    timeout: 600_000,
+  });
+}
 
-try {
-  const page = steps(send, `http://127.0.0.1:${server.address().port}/`);
-  for (const [name, shift] of Object.entries(shifts)) {
-    await workThrough(page, shift);
-    for (const [paper, [paperWidth, paperHeight]] of Object.entries(papers)) {
-      const { data } = await send("Page.printToPDF", { paperWidth, paperHeight });
-      const pdf = Buffer.from(data, "base64");
-      if (process.env.SHEETS) fs.writeFileSync(`${process.env.SHEETS}/${name} ${paper}.pdf`, pdf);
-      const sheets = readSheets(pdf);
-      const faults = faultsOf(sheets, shift);
-      console.log(`${name}, on ${paper}: ${sheets.length} sheets, ${faults.length} faults`);
-      for (const fault of faults.slice(0, 5)) console.log(`  ${fault}`);
-      if (faults.length > 0) process.exitCode = 1;
-    }
+async function checkSheets(send, name, shift) {
+  for (const [paper, [paperWidth, paperHeight]] of Object.entries(papers)) {
+    const { data } = await send("Page.printToPDF", { paperWidth, paperHeight });
+    const pdf = Buffer.from(data, "base64");
+    if (process.env.SHEETS) fs.writeFileSync(`${process.env.SHEETS}/${name} ${paper}.pdf`, pdf);
+    const sheets = readSheets(pdf);
+    const faults = faultsOf(sheets, shift);
+    console.log(`${name}, on ${paper}: ${sheets.length} sheets, ${faults.length} faults`);
+    for (const fault of faults.slice(0, 5)) console.log(`  ${fault}`);
+    if (faults.length > 0) process.exitCode = 1;
   }
-} finally {
-  send("Browser.close");
-  await closed;
-  server.close();
-  fs.rmSync(profile, { recursive: true, force: true, maxRetries: 10 });
+}
+
+// Takes each of these named shifts to its record, and fails the script if one prints badly.
+export async function checkRecords(shifts) {
+  const server = await serve(process.env.SITE);
+  const profile = fs.mkdtempSync(path.join(os.tmpdir(), "paper-"));
+  const browser = launch(profile);
+  const closed = new Promise(done => browser.on("close", done));
+  const send = await connect(browser);
+  try {
+    const page = steps(send, `http://127.0.0.1:${server.address().port}/`);
+    for (const [name, shift] of Object.entries(shifts)) {
+      await workThrough(page, shift);
+      await checkSheets(send, name, shift);
+      if (!shift.isZoomedToo) continue;
+      await page.click("Zoom in");
+      await checkSheets(send, `${name} and zoomed`, shift);
+    }
+  } finally {
+    send("Browser.close");
+    await closed;
+    server.close();
+    fs.rmSync(profile, { recursive: true, force: true, maxRetries: 10 });
+  }
 }
