@@ -144,3 +144,15 @@ test "a reading and a logged tray can be too much together, and only their branc
   expect is_accounted_for(parcel, 0, found([(2, 5, 5), (5, 2, 2), (6, 8, 8)]))
   expect to_recheck([parcel], found([(2, 5, 5), (5, 3, 3), (6, 7, 7)])) == "A5 A6"
 }
+
+test "thirty logged trays can all be regrouped into thirty blank ones, which make a billion sets" {
+  var parcel = Parcel("Regrouped", weighed(300, 150))
+  parcel.sort([0], List.filled(30, logged(10, 5)))
+  parcel.sort(List.filled_by(30, at => at + 1), List.filled(30, unlogged))
+  var rows = List<(Int, Count, Weight)>()
+  for tray in 31..=60 {
+    rows.push(if tray % 2 == 0 { (tray, 3, 1.25) } else { (tray, 17, 8.75) })
+  }
+
+  expect is_accounted_for(parcel, 0, found(rows))
+}

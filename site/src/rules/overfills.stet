@@ -137,7 +137,13 @@ fn last_weighings(parcel: Parcel) -> List<Set<Int>> {
   }
 
   var found = List<Set<Int>>()
-  for tray in parcel.sorting.trays {
+  for at, tray in parcel.sorting.trays {
+    // The trays of one sort share their sources.
+    if at > 0 and tray.sources == parcel.sorting.trays[at - 1].sources {
+      found.push(copy found[at - 1])
+      continue
+    }
+
     var last = Set<Int>()
     for source in tray.sources {
       if parcel.logged(source) is not none {
