@@ -274,12 +274,6 @@ fn to_blame(parcels: [Parcel], readings: [Reading]) -> List<Comparison> {
     in_doubt.append(doubts_in(parcels, number, readings))
   }
 
-  prove every number: Int {
-    every branch: Branch {
-      if is_in_doubt(parcels, number, branch, readings) { has_branch(in_doubt, number, branch) }
-    }
-  }
-
   innermost(in_doubt)
 }
 

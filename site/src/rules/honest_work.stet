@@ -117,7 +117,6 @@ pub proof fn lone_error_is_found(
 
   decreases branch.trays.size
 
-  edges_are_weighed(parcel, branch)
   if not branch.on_bench.has(wrong.tray) {
     true_branch_agrees(parcel, wrong.parcel, branch, readings, stones)
     true_branch_is_not_overread(parcel, wrong.parcel, branch, readings, stones)

@@ -62,7 +62,6 @@ pub fn of_parcel(shift: Shift, number: Int) -> ParcelList {
     total: total_of(rows.filter(row => row.kind == first.kind)),
   })
 
-  prove every it in grades { rows.any(row => row.kind == it.kind) }
   ParcelList { rows, grades, total: total_of(rows) }
 }
 

@@ -39,8 +39,6 @@ proof fn met_needs_hold_no_more(
     every source in 0..size {
       if is_last_weighing(parcel, source, tray) { sources.has(source) }
     }
-  } by {
-    prove range_list(0, size)[source] == source
   }
 
   prove stones.draws_only_on(set, sources) and weight.draws_only_on(set, sources)

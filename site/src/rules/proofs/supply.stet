@@ -50,22 +50,7 @@ proof fn bounds_add_up(
   claim total(supply.needs[..size], trays) <= all_received(transfers, trays, size)
   claim all_sent(transfers, sources, size) <= total(supply.stocks[..size], sources)
 
-  if size > 0 {
-    bounds_add_up(supply, transfers, trays, sources, size - 1)
-    next_tray_adds(transfers, trays, sources, size - 1)
-  }
-}
-
-proof fn next_tray_adds(transfers: [Transfer], trays: [Int], sources: [Int], at: Int) {
-  require at >= 0
-  claim all_received(transfers, trays, at + 1)
-    == all_received(transfers, trays, at) + if trays.has(at) { received(transfers, at) } else { 0 }
-  claim all_sent(transfers, sources, at + 1)
-    == all_sent(transfers, sources, at) + if sources.has(at) { sent(transfers, at) } else { 0 }
-
-  if transfers.size > 0 {
-    next_tray_adds(transfers[..transfers.size - 1], trays, sources, at)
-  }
+  if size > 0 { bounds_add_up(supply, transfers, trays, sources, size - 1) }
 }
 
 proof fn sources_sent_it(supply: Supply, transfers: [Transfer], trays: [Int], sources: [Int]) {
