@@ -5,9 +5,9 @@ import ./audit_spec {
 }
 import ./balance { Balance }
 import ./branch_spec { is_branch }
-import ./branches { Branch }
-import ./overfill_spec { has_no_overfill }
-import ./overfills
+import ./branches { Branch, is_narrower }
+import ./overfill_spec { has_no_overfill, known_contents }
+import ./overfills { Overfill }
 import ./parcel { Parcel }
 import ./readings { Reading, TrayId, codes, is_settled, latest }
 
@@ -42,7 +42,10 @@ pub fn is_accounted_for(parcel: Parcel, number: Int, readings: [Reading]) -> Boo
   claim result == parcel_balances(parcel, number, readings)
 
   // These hold however a branch is defined, and however overfills are looked for.
-  claim if result { has_no_overfill(parcel, number, readings) }
+  claim if result {
+    has_no_overfill(parcel, known_contents(parcel, number, readings))
+  }
+
   claim if result { is_all_back(parcel, number, readings) }
   claim if result {
     every tray in parcel.sorting.on_bench() {
@@ -53,7 +56,7 @@ pub fn is_accounted_for(parcel: Parcel, number: Int, readings: [Reading]) -> Boo
   is_all_read = parcel.sorting.on_bench()
     .all(tray => latest(readings, TrayId { parcel: number, tray }) is not none)
   is_all_read
-    and overfills.in_log(parcel).is_empty()
+    and overfills.in_log(parcel, number).is_empty()
     and overfills.in_readings(parcel, number, readings).is_empty()
     and branches.all(parcel).all(branch => branch_agrees(parcel, number, branch, readings))
 }
@@ -140,7 +143,7 @@ spec fn has_every_branch(comparisons: [Comparison], parcel: Parcel, number: Int)
 pub fn Comparison.is_part_of(self, wider: Comparison) -> Bool {
   claim result == (@parcel == wider.parcel and lies_within(@branch, wider.branch))
 
-  @parcel == wider.parcel and @branch.is_part_of(wider.branch)
+  @parcel == wider.parcel and is_narrower(@branch.trays, wider.branch.trays)
 }
 
 // Names a comparison by its trays, as in "A1 → A3 + A4".
@@ -196,26 +199,32 @@ pub fn mismatches_in_log(parcels: [Parcel]) -> List<Comparison> {
 }
 
 // Returns the trays that were logged with more than there was, unless a mismatch explains that.
-pub fn overfills_in_log(parcels: [Parcel]) -> List<Comparison> {
-  var found = List<Comparison>()
-  for number, parcel in parcels {
-    found.append(overfills.in_log(parcel).map(it => Comparison.of(parcel, number, it, [])))
-  }
+pub fn overfills_in_log(parcels: [Parcel]) -> List<Overfill> {
+  var found = List<Overfill>()
+  for number, parcel in parcels { found.append(nearest(overfills.in_log(parcel, number))) }
 
   mismatches = mismatches_in_log(parcels)
-  narrowest(found).filter(wide => not mismatches.any(it => it == wide or it.is_part_of(wide)))
+  found.filter(overfill => not mismatches.any(it => it.explains(overfill)))
 }
 
-pub fn overfills_in_readings(parcels: [Parcel], readings: [Reading]) -> List<Comparison> {
-  var found = List<Comparison>()
+pub fn overfills_in_readings(parcels: [Parcel], readings: [Reading]) -> List<Overfill> {
+  var found = List<Overfill>()
   for number, parcel in parcels {
-    found.append(
-      overfills.in_readings(parcel, number, readings)
-        .map(it => Comparison.of(parcel, number, it, readings))
-    )
+    found.append(nearest(overfills.in_readings(parcel, number, readings)))
   }
 
-  narrowest(found)
+  found
+}
+
+// Of one parcel's overfills, drops any that only follows the stones further back than another.
+fn nearest(found: [Overfill]) -> List<Overfill> {
+  found.filter(far => not found.any(near => is_narrower(near.upstream, far.upstream)))
+}
+
+// The mismatch is about the same trays as the overfill, or is among those upstream of it.
+fn Comparison.explains(self, overfill: Overfill) -> Bool {
+  is_same = @branch.trays == overfill.upstream and @branch.passed_on == overfill.filled
+  @parcel == overfill.parcel and (is_same or is_narrower(@branch.trays, overfill.upstream))
 }
 
 // `suspected` has all the trays of the branches in doubt, and `due` those to open again.

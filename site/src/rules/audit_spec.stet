@@ -27,7 +27,7 @@ pub spec fn is_all_read(parcel: Parcel, number: Int, readings: [Reading]) -> Boo
 
 pub spec fn parcel_balances(parcel: Parcel, number: Int, readings: [Reading]) -> Bool {
   is_all_read(parcel, number, readings)
-    and overfills.in_log(parcel).is_empty()
+    and overfills.in_log(parcel, number).is_empty()
     and overfills.in_readings(parcel, number, readings).is_empty()
     and every branch: Branch {
       if is_branch(parcel, branch) { edges_agree(parcel, number, branch, readings) }
@@ -56,8 +56,7 @@ pub spec fn is_in_doubt(
 // The branch has all of the readings that show some overfill. Its totals may well match.
 pub spec fn is_overread(parcel: Parcel, number: Int, branch: Branch, readings: [Reading]) -> Bool {
   any overfill in overfills.in_readings(parcel, number, readings) {
-    not overfill.on_bench.is_empty()
-      and every tray in overfill.on_bench { branch.on_bench.has(tray) }
+    not overfill.read.is_empty() and every tray in overfill.read { branch.on_bench.has(tray) }
   }
 }
 

@@ -1,6 +1,7 @@
 // Finds the parts of a parcel's sorting that can be balanced on their own, because everything that
 // entered or left them was weighed.
 import ./branch_spec { comes_from, has_true_edges, is_branch, is_narrowest, starts_at, surrounds }
+import ./overfills { Overfill }
 import ./parcel { Parcel }
 import ./sorting { Sorting }
 
@@ -33,12 +34,12 @@ fn is_filled_from(sorting: Sorting, tray: Int, others: [Int]) -> Bool {
   sorting.trays[tray].sources.any(source => others.has(source))
 }
 
-pub fn Branch.is_part_of(self, wider: Branch) -> Bool {
-  @trays.size < wider.trays.size and @trays.all(tray => wider.trays.has(tray))
+pub fn is_narrower(trays: [Int], wider: [Int]) -> Bool {
+  trays.size < wider.size and trays.all(tray => wider.has(tray))
 }
 
-pub fn Branch.has_readings_of(self, overfill: Branch) -> Bool {
-  not overfill.on_bench.is_empty() and overfill.on_bench.all(tray => @on_bench.has(tray))
+pub fn Branch.has_readings_of(self, overfill: Overfill) -> Bool {
+  not overfill.read.is_empty() and overfill.read.all(tray => @on_bench.has(tray))
 }
 
 pub fn whole_parcel(sorting: Sorting) -> Branch {

@@ -2,6 +2,7 @@
 import ./audit { Comparison }
 import ./balance { Balance }
 import ./changes { Change }
+import ./overfills { Overfill }
 import ./parcel { Parcel }
 import ./readings { Reading, Sealing, TrayId, codes, last_seal, latest }
 import ./weighing { Scale }
@@ -60,7 +61,7 @@ pub fn fault(balance: Balance, scale: Scale) -> Text {
   faults.join(" and ")
 }
 
-pub fn overfill_sentence(overfill: Comparison, scale: Scale) -> Text {
+pub fn overfill_sentence(overfill: Overfill, scale: Scale) -> Text {
   compared = overfill.balance
   var extra = List<Text>()
   if compared.has_extra_stones() {
@@ -69,24 +70,23 @@ pub fn overfill_sentence(overfill: Comparison, scale: Scale) -> Text {
 
   if compared.is_too_heavy() { extra.push("{scale.show(compared.weight_difference())} ct") }
 
-  trays = (overfill.branch.passed_on + overfill.branch.on_bench).sorted()
-  verb = if overfill.branch.on_bench.is_empty() {
+  verb = if overfill.read.is_empty() {
     "was logged with"
-  } else if trays.size == 1 {
+  } else if overfill.filled.size == 1 {
     "has"
   } else {
     "have"
   }
 
   (filled, sources) =
-    (codes(overfill.parcel, trays), codes(overfill.parcel, overfill.branch.entering))
+    (codes(overfill.parcel, overfill.filled), codes(overfill.parcel, overfill.sources))
   "{filled} {verb} {extra.join(" and ")} more than there was in {sources}."
 }
 
 // Returns the comparison that an overfill makes disagree, which is the narrowest with its readings.
-pub fn around(overfill: Comparison, comparisons: [Comparison]) -> Comparison? {
+pub fn around(overfill: Overfill, comparisons: [Comparison]) -> Comparison? {
   comparisons
-    .filter(it => it.parcel == overfill.parcel and it.branch.has_readings_of(overfill.branch))
+    .filter(it => it.parcel == overfill.parcel and it.branch.has_readings_of(overfill))
     .min_by(it => it.branch.trays.size)
 }
 
@@ -96,7 +96,7 @@ pub fn overfills_to_name(
   parcels: [Parcel],
   readings: [Reading],
   completed: [Comparison],
-) -> List<Comparison> {
+) -> List<Overfill> {
   audit.overfills_in_log(parcels) + audit.overfills_in_readings(parcels, readings)
     .filter(it => around(it, completed) is some(branch) and not shows(branch.balance, it.balance))
 }
@@ -118,7 +118,7 @@ fn sentence(comparison: Comparison, scale: Scale) -> Text {
   "{comparison.text()} was {fault(comparison.balance, scale)} {when}."
 }
 
-pub fn differences(comparisons: [Comparison], overfills: [Comparison], scale: Scale) -> List<Text> {
+pub fn differences(comparisons: [Comparison], overfills: [Overfill], scale: Scale) -> List<Text> {
   audit.narrowest(comparisons).map(it => sentence(it, scale))
     + overfills.map(it => overfill_sentence(it, scale))
 }

@@ -7,14 +7,15 @@ import ./audit_spec {
 import ./balance { agree, rounding_step }
 import ./branch_spec { comes_from, has_true_edges, is_branch, is_enclosed }
 import ./branches { Branch }
-import ./overfills { bounds_its_trays, exceeds, is_only_from }
+import ./overfill_spec { bounds_its_trays, exceeds, in_tray, known_contents, logged_contents }
+import ./overfills { Overfill, is_only_from }
 import ./parcel { Parcel }
 import ./readings { Reading, TrayId, latest }
 import ./sorting { Sorting }
 import ./weighing { Weighing }
 
 part proofs/honest_work
-part proofs/honest_splits
+part proofs/honest_overfills
 
 // A stone has its true weight in billionths of a carat, and the trays that it passed through.
 pub data Stone { weight: Int, route: List<Int> }

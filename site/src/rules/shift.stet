@@ -7,7 +7,7 @@ import ./audit_spec {
   is_held_in_doubt, is_on_bench, is_suspected, needs_blind_count, needs_recheck, shift_balances,
 }
 import ./changes { Change, loses_no_figures }
-import ./overfill_spec { has_no_overfill }
+import ./overfill_spec { has_no_overfill, known_contents }
 import ./parcel { NewTray, Parcel, has_tray }
 import ./readings { Reader, Reading, Sealing, Sight, TrayId, by_sorter, most_readings }
 import ./sorting { Sorting }
@@ -224,7 +224,7 @@ spec fn keeps_figures(was: Shift, now: Shift) -> Bool {
 spec fn is_all_accounted_for(parcels: [Parcel], taken: [Reading]) -> Bool {
   every number, parcel in parcels {
     audit.is_all_back(parcel, number, taken)
-      and has_no_overfill(parcel, number, taken)
+      and has_no_overfill(parcel, known_contents(parcel, number, taken))
       and every tray in parcel.sorting.on_bench() {
         audit.matches_own_log(parcel, TrayId { parcel: number, tray }, taken)
       }

@@ -4,6 +4,7 @@ import extra/data_table { column }
 import ../rules/audit { Comparison }
 import ../rules/balance { Balance, total_stones, total_weight }
 import ../rules/findings
+import ../rules/overfills { Overfill }
 import ../rules/parcel { Parcel }
 import ../rules/readings { Reading, TrayId, codes, latest, parcel_letter }
 import ../rules/shift { Shift }
@@ -16,13 +17,13 @@ pub view ParcelReport(
   parcel: Parcel,
   number: Int,
   comparisons: [Comparison],
-  overfills: [Comparison],
+  overfills: [Overfill],
 ) {
   live whole = comparisons.first_where(it => it.branch.trays == parcel.sorting.positions())?.balance
   live taken = shift.shown_readings() else []
   live overread = overfills.filter_map(it => findings.around(it, comparisons))
   live faulty = (audit.narrowest(comparisons) + @overread).flat_map(it => it.branch.trays)
-    + overfills.flat_map(it => it.branch.trays + it.branch.passed_on)
+    + overfills.flat_map(it => it.upstream + it.filled)
   live unchecked = findings.unchecked(parcel, comparisons)
   live marks = parcel.sorting.positions().map(tray => {
     usual = mark(parcel, TrayId { parcel: number, tray }, @taken)

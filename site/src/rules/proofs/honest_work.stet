@@ -12,11 +12,14 @@ proof fn honest_parcel_balances(parcel: Parcel, number: Int, readings: [Reading]
     true_branch_agrees(parcel, number, branch, readings, stones)
   }
 
-  spec logged = overfills.in_log(parcel)
-  if logged.size > 0 { true_figures_never_exceed(parcel, 0, logged[0], [], stones) }
+  spec logged = overfills.in_log(parcel, number)
+  if logged.size > 0 {
+    true_figures_never_exceed(parcel, logged_contents(parcel), logged[0], stones)
+  }
+
   spec read = overfills.in_readings(parcel, number, readings)
   if read.size > 0 {
-    true_figures_never_exceed(parcel, number, read[0], readings, stones)
+    true_figures_never_exceed(parcel, known_contents(parcel, number, readings), read[0], stones)
   }
 }
 

@@ -6,13 +6,11 @@ part of overfills
 spec fn is_supply_of(
   supply: Supply,
   parcel: Parcel,
-  number: Int,
-  readings: [Reading],
+  contents: [Weighing?],
   measure: Measure,
 ) -> Bool {
   supply.needs.size == parcel.sorting.trays.size and every tray in 0..supply.needs.size {
-    supply.needs[tray]
-        == (if tray > 0 { measure.least(held(parcel, number, tray, readings)) } else { 0 })
+    supply.needs[tray] == (if tray > 0 { measure.least(in_tray(contents, tray)) } else { 0 })
       and supply.stocks[tray] == measure.most(parcel.logged(tray))
       and every source in supply.sources[tray] {
         0 <= source < tray and is_last_weighing(parcel, source, tray)
@@ -22,15 +20,14 @@ spec fn is_supply_of(
 
 proof fn met_needs_hold_no_more(
   parcel: Parcel,
-  number: Int,
-  readings: [Reading],
+  contents: [Weighing?],
   stones: Supply,
   weight: Supply,
   set: [Int],
 ) {
-  require is_supply_of(stones, parcel, number, readings, :stones) and stones.has_no_shortfall()
-  require is_supply_of(weight, parcel, number, readings, :weight) and weight.has_no_shortfall()
-  claim not holds_too_much(parcel, number, set, readings)
+  require is_supply_of(stones, parcel, contents, :stones) and stones.has_no_shortfall()
+  require is_supply_of(weight, parcel, contents, :weight) and weight.has_no_shortfall()
+  claim not holds_too_much(parcel, contents, set)
 
   spec size = parcel.sorting.trays.size
   spec sources =
@@ -42,7 +39,7 @@ proof fn met_needs_hold_no_more(
   }
 
   prove stones.draws_only_on(set, sources) and weight.draws_only_on(set, sources)
-  totals_are_figures(parcel, number, readings, stones, weight, set, sources, size)
+  totals_are_figures(parcel, contents, stones, weight, set, sources, size)
   filter_same(
     range_list(0, size),
     source => set.any(tray => is_last_weighing(parcel, source, tray)),
@@ -54,23 +51,22 @@ proof fn met_needs_hold_no_more(
 
 proof fn totals_are_figures(
   parcel: Parcel,
-  number: Int,
-  readings: [Reading],
+  contents: [Weighing?],
   stones: Supply,
   weight: Supply,
   set: [Int],
   sources: [Int],
   size: Int,
 ) {
-  require is_supply_of(stones, parcel, number, readings, :stones)
-  require is_supply_of(weight, parcel, number, readings, :weight)
+  require is_supply_of(stones, parcel, contents, :stones)
+  require is_supply_of(weight, parcel, contents, :weight)
   require 0 <= size <= parcel.sorting.trays.size
 
   spec went_in =
     range_list(0, size).filter(tray => sources.has(tray)).filter_map(tray => parcel.logged(tray))
   spec came_out = range_list(0, size)
     .filter(tray => tray > 0 and set.has(tray))
-    .filter_map(tray => held(parcel, number, tray, readings))
+    .filter_map(tray => in_tray(contents, tray))
   claim total(stones.stocks[..size], sources) == went_in.sum(it => it.stones)
   claim total(stones.needs[..size], set) == came_out.sum(it => it.stones)
   claim total(weight.stocks[..size], sources)
@@ -79,6 +75,6 @@ proof fn totals_are_figures(
     == 2 * came_out.sum(it => it.weight.units) - came_out.sum(rounding_step)
 
   if size > 0 {
-    totals_are_figures(parcel, number, readings, stones, weight, set, sources, size - 1)
+    totals_are_figures(parcel, contents, stones, weight, set, sources, size - 1)
   }
 }
