@@ -1,15 +1,125 @@
-// Puts a shift's comparisons into words.
+// Says what a shift's record finds. Its views lay this out, and judge nothing themselves.
 import ./audit { Comparison }
 import ./balance { Balance }
-import ./changes { Change }
 import ./overfills { Overfill }
 import ./parcel { Parcel }
-import ./readings { Reading, Sealing, TrayId, codes, last_seal, latest }
+import ./readings { Reading, by_sorter, latest }
+import ./shift { Cause, HandOver, Shift }
 import ./weighing { Scale }
+import ./wording
+
+pub type Verdict =
+  | balanced
+  | unsigned
+  | cleared
+  | with_difference
+  // This is closed with a difference too, though its figures may well balance.
+  | with_seal_in_doubt
+  | before_hand_overs(Cause)
+
+pub data Findings {
+  verdict: Verdict,
+  differences: List<Text>,
+  slip_changes: List<Text>,
+  // These are the overfills of a shift that passed before the page looked for them.
+  overlooked: List<Text>,
+  sorters: SortersFindings?,
+  parcels: List<ParcelFindings>,
+}
+
+// These are as they stood at the hand-over.
+pub data SortersFindings { cause: Cause, differences: List<Text> }
+
+pub data ParcelFindings {
+  parcel: Parcel,
+  // This is none until all of the parcel's trays have been read.
+  whole: Balance?,
+  results: List<Result>,
+  wrong: List<Int>,
+  unchecked: List<Int>,
+}
+
+// A comparison whose totals match still disagrees if its readings show an overfill.
+pub data Result { comparison: Comparison, agrees: Bool }
+
+// All that one log and its readings show.
+type Evidence { comparisons: List<Comparison>, overfills: List<Overfill> }
+
+// Returns none while the figures are hidden.
+pub fn of_shift(shift: Shift) -> Findings? {
+  parcels = try shift.figures()
+  taken = try shift.shown_readings()
+  var evidence = Evidence.of(parcels, taken)
+  var unread = audit.on_bench(parcels).filter(tray => latest(taken, tray) is none)
+
+  // An older save keeps the verdict that it had. If it passed, no overfill is held against it, and
+  // if it closed with no supervisor, nor is an unread tray.
+  overlooked = if shift.stage.has_passed() { replace(edit evidence.overfills, []) } else { [] }
+  if shift.supervisor is none { unread.clear() }
+
+  Findings {
+    verdict: verdict_on(shift),
+    differences: unread.map(wording.unread)
+      + shift.doubted_seals.map(tray => wording.doubted_seal(tray, shift.sealings()))
+      + evidence.differences(shift.scale),
+    slip_changes: wording.slip_changes(try shift.shown_changes()),
+    overlooked: overlooked.map(it => wording.excess(it, shift.scale)),
+    sorters: shift.shown_hand_over().map(it => SortersFindings.of(it, taken, shift.scale)),
+    parcels: List.filled_by(parcels.size, number => evidence.about(parcels[number], number)),
+  }
+}
+
+fn verdict_on(shift: Shift) -> Verdict {
+  match shift.stage {
+    :closed(:balanced) => :balanced
+    :closed(:referred) => :before_hand_overs(:referred)
+    :closed(:stopped) => :before_hand_overs(:stopped)
+    :signed(it) if it.settlement == :cleared => :cleared
+    :signed(_) if shift.doubted_seals.is_empty() => :with_difference
+    :signed(_) => :with_seal_in_doubt
+    else => :unsigned
+  }
+}
+
+fn SortersFindings.of(hand_over: HandOver, taken: [Reading], scale: Scale) -> SortersFindings {
+  evidence = Evidence.of(hand_over.parcels, by_sorter(taken))
+  SortersFindings { cause: hand_over.cause, differences: evidence.differences(scale) }
+}
+
+// An overfill that takes readings to show waits until its branch is fully read, and is left out if
+// that branch's totals show it already.
+fn Evidence.of(parcels: [Parcel], taken: [Reading]) -> Evidence {
+  comparisons = completed(parcels, taken)
+  in_readings = audit.overfills_in_readings(parcels, taken)
+    .filter(it => around(it, comparisons) is some(branch) and not shows(branch.balance, it.balance))
+  Evidence { comparisons, overfills: audit.overfills_in_log(parcels) + in_readings }
+}
+
+fn Evidence.differences(self, scale: Scale) -> List<Text> {
+  audit.narrowest(@comparisons).map(it => wording.disagreement(it, scale))
+    + @overfills.map(it => wording.excess(it, scale))
+}
+
+fn Evidence.about(self, parcel: Parcel, number: Int) -> ParcelFindings {
+  comparisons = @comparisons.filter(it => it.parcel == number)
+  overfills = @overfills.filter(it => it.parcel == number)
+  overread = overfills.filter_map(it => around(it, comparisons))
+  ParcelFindings {
+    parcel,
+    whole: comparisons.first_where(it => it.branch.trays == parcel.sorting.positions())?.balance,
+    results: comparisons.map(comparison => Result {
+      comparison,
+      agrees: comparison.balance.agrees() and not overread.has(comparison),
+    }),
+    wrong: (audit.narrowest(comparisons) + overread).flat_map(it => it.branch.trays)
+      + overfills.flat_map(it => it.upstream + it.filled),
+    unchecked: unchecked(parcel, comparisons),
+  }
+}
 
 // A shift that was stopped may have unread trays, which mustn't be taken for missing stones.
-pub fn completed(parcels: [Parcel], readings: [Reading]) -> List<Comparison> {
-  audit.compare(parcels, readings).filter(it => it.is_fully_read(readings))
+pub fn completed(parcels: [Parcel], taken: [Reading]) -> List<Comparison> {
+  audit.compare(parcels, taken).filter(it => it.is_fully_read(taken))
 }
 
 // Returns the logged trays whose figures are on neither side of any of the parcel's comparisons.
@@ -26,79 +136,11 @@ pub fn unchecked(parcel: Parcel, comparisons: [Comparison]) -> List<Int> {
     .filter(tray => parcel.logged(tray) is not none and not compared.has(tray))
 }
 
-fn sign(number: Int) -> Str {
-  if number < 0 { "−" } else if number > 0 { "+" } else { "" }
-}
-
-pub fn stone_difference(balance: Balance) -> Text {
-  "{sign(balance.stone_difference())}{balance.stone_difference().abs().with_noun("stone", "stones")}"
-}
-
-pub fn weight_difference(balance: Balance, scale: Scale) -> Text {
-  "{sign(balance.weight_difference().units)}{scale.show(balance.weight_difference().abs())} ct"
-}
-
-pub fn allowance(balance: Balance) -> Text {
-  digits = "{balance.allowance()}"
-  "±{digits.strip_suffix("0") else digits} ct"
-}
-
-// Says how a comparison that disagrees does so, as in "1 stone short and 0.42 ct light".
-pub fn fault(balance: Balance, scale: Scale) -> Text {
-  var faults = List<Text>()
-  stones = balance.stone_difference()
-  if stones != 0 {
-    faults.push(
-      "{stones.abs().with_noun("stone", "stones")} {if stones < 0 { "short" } else { "over" }}"
-    )
-  }
-
-  weight = balance.weight_difference()
-  if not balance.is_weight_allowed() {
-    faults.push("{scale.show(weight.abs())} ct {if weight < 0 { "light" } else { "heavy" }}")
-  }
-
-  faults.join(" and ")
-}
-
-pub fn overfill_sentence(overfill: Overfill, scale: Scale) -> Text {
-  compared = overfill.balance
-  var extra = List<Text>()
-  if compared.has_extra_stones() {
-    extra.push(compared.stone_difference().with_noun("stone", "stones"))
-  }
-
-  if compared.is_too_heavy() { extra.push("{scale.show(compared.weight_difference())} ct") }
-
-  verb = if overfill.read.is_empty() {
-    "was logged with"
-  } else if overfill.filled.size == 1 {
-    "has"
-  } else {
-    "have"
-  }
-
-  (filled, sources) =
-    (codes(overfill.parcel, overfill.filled), codes(overfill.parcel, overfill.sources))
-  "{filled} {verb} {extra.join(" and ")} more than there was in {sources}."
-}
-
 // Returns the comparison that an overfill makes disagree, which is the narrowest with its readings.
-pub fn around(overfill: Overfill, comparisons: [Comparison]) -> Comparison? {
+fn around(overfill: Overfill, comparisons: [Comparison]) -> Comparison? {
   comparisons
     .filter(it => it.parcel == overfill.parcel and it.branch.has_readings_of(overfill))
     .min_by(it => it.branch.trays.size)
-}
-
-// Returns the overfills for a record to name. One that takes readings to show waits until its
-// branch is among those `completed`, and is left out if that branch's totals show it already.
-pub fn overfills_to_name(
-  parcels: [Parcel],
-  readings: [Reading],
-  completed: [Comparison],
-) -> List<Overfill> {
-  audit.overfills_in_log(parcels) + audit.overfills_in_readings(parcels, readings)
-    .filter(it => around(it, completed) is some(branch) and not shows(branch.balance, it.balance))
 }
 
 fn shows(totals: Balance, overfill: Balance) -> Bool {
@@ -106,47 +148,4 @@ fn shows(totals: Balance, overfill: Balance) -> Bool {
     totals.is_too_heavy() and totals.weight_difference() >= overfill.weight_difference()
   (not overfill.has_extra_stones() or totals.stone_difference() >= overfill.stone_difference())
     and (not overfill.is_too_heavy() or has_its_weight)
-}
-
-fn sentence(comparison: Comparison, scale: Scale) -> Text {
-  when = if comparison.branch.on_bench.is_empty() {
-    "as it was logged"
-  } else {
-    "at the weigh-back"
-  }
-
-  "{comparison.text()} was {fault(comparison.balance, scale)} {when}."
-}
-
-pub fn differences(comparisons: [Comparison], overfills: [Overfill], scale: Scale) -> List<Text> {
-  audit.narrowest(comparisons).map(it => sentence(it, scale))
-    + overfills.map(it => overfill_sentence(it, scale))
-}
-
-pub fn unread(parcels: [Parcel], readings: [Reading]) -> List<Text> {
-  audit.on_bench(parcels)
-    .filter(tray => latest(readings, tray) is none)
-    .map(tray => "{tray.code()} is unread.")
-}
-
-pub fn doubted_seals(trays: [TrayId], sealings: [Sealing]) -> List<Text> {
-  trays.map(tray => {
-    seal = last_seal(sealings, tray) else panic("only a seal that was put on can be in doubt")
-    "{tray.code()}'s seal, {seal}, is in doubt."
-  })
-}
-
-// A slip can also be changed by removing its parcel and adding it again, so a removal counts.
-pub fn slip_changes(made: [Change]) -> List<Text> {
-  claim result.is_empty() == every change in made { change.tray.tray != 0 }
-
-  var sentences = List<Text>()
-  for change in made {
-    if change.tray.tray != 0 { continue }
-    fate = if change.fate == :taken_out { "taken out with their parcel" } else { "changed" }
-    said = "{change.tray.code()}'s slip figures were {fate} ({change.reference})."
-    if not sentences.has(said) { sentences.push(said) }
-  }
-
-  sentences
 }

@@ -1,14 +1,14 @@
 import ./audit
-import ./findings
 import ./helpers { logged, unlogged, weighed }
 import ./parcel { NewTray }
+import ./wording
 
 // Ten stones of 10 ct go through these sorts.
 fn findings_after(sorts: List<(List<Int>, List<NewTray>)>) -> List<Text> {
   var parcel = Parcel("Sorted", weighed(10, 10))
   for (sources, filled) in sorts { parcel.sort(sources, filled) }
   audit.overfills_in_log([Parcel("Other", weighed(99, 99)), parcel])
-    .map(it => findings.overfill_sentence(it, :hundredths))
+    .map(it => wording.excess(it, :hundredths))
 }
 
 test "logged trays may hold all that went in, to within rounding" {

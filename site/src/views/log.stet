@@ -3,10 +3,10 @@ import icons { Icon }
 import widgets/dialog
 import widgets/toasts
 import ../rules/audit
-import ../rules/findings
 import ../rules/parcel { Parcel }
 import ../rules/readings { TrayId, parcel_letter }
 import ../rules/shift { LogEntry, Shift }
+import ../rules/wording
 import ../shifts
 import ./figures_dialogs { FiguresDialog, IssueDialog }
 import ./heading { ShiftHeading }
@@ -42,7 +42,7 @@ pub view SortingLog(address: Str, shift: Shift) {
   }
   for at, overfill in audit.overfills_in_log(@parcels) key at {
     <p class="alert warning">
-      "{findings.overfill_sentence(overfill, shift.scale)} Look for a typing mistake now, or the shift will go to a supervisor."
+      "{wording.excess(overfill, shift.scale)} Look for a typing mistake now, or the shift will go to a supervisor."
     </p>
   }
   for number, parcel in @parcels key number {

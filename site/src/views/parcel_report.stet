@@ -1,38 +1,28 @@
 // One parcel's part of the shift record.
 import fields
 import extra/data_table { column }
-import ../rules/audit { Comparison }
 import ../rules/balance { Balance, total_stones, total_weight }
-import ../rules/findings
-import ../rules/overfills { Overfill }
+import ../rules/findings { ParcelFindings, Result }
 import ../rules/parcel { Parcel }
 import ../rules/readings { Reading, TrayId, codes, latest, parcel_letter }
 import ../rules/shift { Shift }
 import ../rules/weighing { Scale, Weighing }
+import ../rules/wording
 import ./log_table { LogTable, all_rows }
 import ./sorting_map { Mark, SortingMap }
 
-pub view ParcelReport(
-  shift: Shift,
-  parcel: Parcel,
-  number: Int,
-  comparisons: [Comparison],
-  overfills: [Overfill],
-) {
-  live whole = comparisons.first_where(it => it.branch.trays == parcel.sorting.positions())?.balance
+pub view ParcelReport(shift: Shift, number: Int, found: ParcelFindings) {
   live taken = shift.shown_readings() else []
-  live overread = overfills.filter_map(it => findings.around(it, comparisons))
-  live faulty = (audit.narrowest(comparisons) + @overread).flat_map(it => it.branch.trays)
-    + overfills.flat_map(it => it.upstream + it.filled)
-  live unchecked = findings.unchecked(parcel, comparisons)
-  live marks = parcel.sorting.positions().map(tray => {
-    usual = mark(parcel, TrayId { parcel: number, tray }, @taken)
-    if @faulty.has(tray) { Mark { ..usual, tone: :wrong } } else { usual }
+  live marks = found.parcel.sorting.positions().map(tray => {
+    usual = mark(found.parcel, TrayId { parcel: number, tray }, @taken)
+    if found.wrong.has(tray) { Mark { ..usual, tone: :wrong } } else { usual }
   })
+
+  parcel = found.parcel
 
   <section class="card stack parcel">
     <h2>"Parcel {parcel_letter(number)} · {parcel.sorting.reference}"</h2>
-    if @whole is some(whole) {
+    if found.whole is some(whole) {
       <Totals whole={whole} scale={shift.scale}/>
     } else {
       <p class="alert warning">"Some of this parcel's trays weren't weighed back."</p>
@@ -46,17 +36,12 @@ pub view ParcelReport(
         }
       }
     }
-    if not @unchecked.is_empty() {
+    if not found.unchecked.is_empty() {
       <p class="alert warning unchecked">
-        "{@unchecked.map(tray => TrayId { parcel: number, tray }.code()).join(", ")}: logged but not checked. These figures are in no comparison, so don't rely on them."
+        "{found.unchecked.map(tray => TrayId { parcel: number, tray }.code()).join(", ")}: logged but not checked. These figures are in no comparison, so don't rely on them."
       </p>
     }
-    <Comparisons
-      parcel={parcel}
-      comparisons={comparisons}
-      overread={@overread}
-      scale={shift.scale}
-    />
+    <Comparisons parcel={parcel} results={found.results} scale={shift.scale}/>
     <SortingMap sorting={parcel.sorting} number={number} marks={@marks}/>
     // On paper this takes the map's place.
     <div class="printed-log">
@@ -80,7 +65,7 @@ fn total(weighings: [Weighing], scale: Scale) -> Text {
 }
 
 fn difference(compared: Balance, scale: Scale) -> Text {
-  "{findings.stone_difference(compared)} · {findings.weight_difference(compared, scale)}"
+  "{wording.stone_difference(compared)} · {wording.weight_difference(compared, scale)}"
 }
 
 view Totals(whole: Balance, scale: Scale) {
@@ -104,7 +89,8 @@ data Row {
 
 pub Row is fields.Fields
 
-fn Row.of(comparison: Comparison, is_overread: Bool, parcel: Parcel, scale: Scale) -> Row {
+fn Row.of(result: Result, parcel: Parcel, scale: Scale) -> Row {
+  comparison = result.comparison
   compared = comparison.balance
   is_whole = comparison.branch.trays == parcel.sorting.positions()
   Row {
@@ -114,13 +100,12 @@ fn Row.of(comparison: Comparison, is_overread: Bool, parcel: Parcel, scale: Scal
     went_in: total(compared.went_in, scale),
     came_out: total(compared.came_out, scale),
     difference: difference(compared, scale),
-    allowance: "{findings.allowance(compared)} from {compared.weighing_count()} weighings",
-    agrees: compared.agrees() and not is_overread,
+    allowance: "{wording.allowance(compared)} from {compared.weighing_count()} weighings",
+    agrees: result.agrees,
   }
 }
 
-// Those that are `overread` disagree whatever their totals, for an overfill in their readings.
-view Comparisons(parcel: Parcel, comparisons: [Comparison], overread: [Comparison], scale: Scale) {
+view Comparisons(parcel: Parcel, results: [Result], scale: Scale) {
   var query = all_rows
   live columns = [
     column("trays", "Branch", sortable: false, cell_class: "wrap"),
@@ -131,7 +116,7 @@ view Comparisons(parcel: Parcel, comparisons: [Comparison], overread: [Compariso
     column("allowance", "Allowance", sortable: false),
     column("agrees", "Result", cell_class: "card-top"),
   ]
-  live rows = comparisons.map(it => Row.of(it, overread.has(it), parcel, scale))
+  live rows = results.map(it => Row.of(it, parcel, scale))
   live table = data_table.table(@rows, row => row.id, @columns, @query, on.query: @query = value)
 
   <data_table.Table

@@ -1,51 +1,47 @@
 // The top of the record, which says how the shift stands.
 import icons { Icon }
 import locale
-import ../rules/findings
-import ../rules/readings { by_sorter }
-import ../rules/shift { HandOver, Shift, Signature, Stage }
+import ../rules/findings { Findings, SortersFindings, Verdict }
+import ../rules/shift { Settlement, Shift }
 
-table headline(stage: Stage, has_other_copy: Bool) -> Str {
-  :closed(:balanced) | false => "Every stone is accounted for"
-  :closed(:balanced) | true  => "Call a supervisor"
-  :closed(:referred) | _     => "Call a supervisor"
-  :closed(:stopped)  | _     => "Stopped for a supervisor"
-  :signed(it)        | _     => it.settlement.label
-  _                  | _     => "Unsigned"
+table headline(verdict: Verdict, has_other_copy: Bool) -> Str {
+  :balanced                               | false => "Every stone is accounted for"
+  :balanced                               | true  => "Call a supervisor"
+  :unsigned                               | _     => "Unsigned"
+  :cleared                                | _     => Settlement.cleared.label
+  :with_difference or :with_seal_in_doubt | _     => Settlement.with_difference.label
+  :before_hand_overs(:referred)           | _     => "Call a supervisor"
+  :before_hand_overs(:stopped)            | _     => "Stopped for a supervisor"
 }
 
-table advice(stage: Stage, has_other_copy: Bool) -> Str {
-  :closed(:balanced) | false                              => "The counts match, and the weights are within the scale's rounding. Hand in your sealed trays."
-  :closed(:balanced) | true                               => "This copy agrees with its log, but another is different. Leave the trays sealed, and stay at the bench."
-  :closed(:referred) | _                                  => "A difference remains that rechecking can't settle. Leave the trays sealed, and stay at the bench."
-  :closed(:stopped)  | _                                  => "The weigh-back wasn't finished, so this shift hasn't balanced. Stay at the bench."
-  :signed(Signature { settlement: :cleared, .. }) | false => "Every tray has been read, and every parcel balances. Hand in the sealed trays."
-  :signed(Signature { settlement: :cleared, .. }) | true  => "This copy balances, but another is different. Leave the trays sealed."
-  :signed(_)         | _                                  => "This shift didn't balance. Leave the trays sealed."
-  _                  | _                                  => "The trays stay at the bench until the supervisor has signed."
+table advice(verdict: Verdict, has_other_copy: Bool) -> Str {
+  :balanced                     | false => "The counts match, and the weights are within the scale's rounding. Hand in your sealed trays."
+  :balanced                     | true  => "This copy agrees with its log, but another is different. Leave the trays sealed, and stay at the bench."
+  :unsigned                     | _     => "The trays stay at the bench until the supervisor has signed."
+  :cleared                      | false => "Every tray has been read, and every parcel balances. Hand in the sealed trays."
+  :cleared                      | true  => "This copy balances, but another is different. Leave the trays sealed."
+  :with_difference              | _     => "This shift didn't balance. Leave the trays sealed."
+  :with_seal_in_doubt           | _     => "This shift couldn't be cleared. Leave the trays as they are."
+  :before_hand_overs(:referred) | _     => "A difference remains that rechecking can't settle. Leave the trays sealed, and stay at the bench."
+  :before_hand_overs(:stopped)  | _     => "The weigh-back wasn't finished, so this shift hasn't balanced. Stay at the bench."
 }
 
-pub view Verdict(shift: Shift, has_other_copy: Bool, differences: [Text], children: view()) {
+pub view VerdictCard(shift: Shift, found: Findings, has_other_copy: Bool, children: view()) {
   live may_hand_in = shift.stage.has_passed() and not has_other_copy
 
   <section
     class="verdict"
     class.balanced={@may_hand_in}
-    class.unsigned={shift.stage == :unsigned}
+    class.unsigned={found.verdict == :unsigned}
     tabindex="-1"
     autofocus
   >
     <Icon class="emblem" name={if @may_hand_in { icons.badge_check } else { icons.shield_alert }}/>
     <div>
-      <h2>{headline(shift.stage, has_other_copy)}</h2>
-      // Such a shift's figures may well balance.
-      if shift.stage is :signed(_) and not shift.doubted_seals.is_empty() {
-        <p>"This shift couldn't be cleared. Leave the trays as they are."</p>
-      } else {
-        <p>{advice(shift.stage, has_other_copy)}</p>
-      }
-      <Sentences sentences={differences}/>
-      for slip in findings.slip_changes(shift.shown_changes() else []) {
+      <h2>{headline(found.verdict, has_other_copy)}</h2>
+      <p>{advice(found.verdict, has_other_copy)}</p>
+      <Sentences sentences={found.differences}/>
+      for slip in found.slip_changes {
         <p class="alert warning slip">{slip}</p>
       }
       if shift.stage is :signed(signature) {
@@ -59,21 +55,16 @@ pub view Verdict(shift: Shift, has_other_copy: Bool, differences: [Text], childr
   </section>
 }
 
-pub view SortersVerdict(shift: Shift, hand_over: HandOver) {
-  live taken = by_sorter(shift.shown_readings() else [])
-  live comparisons = findings.completed(hand_over.parcels, @taken)
-  live overfills = findings.overfills_to_name(hand_over.parcels, @taken, @comparisons)
-  live differences = findings.differences(@comparisons, @overfills, shift.scale)
-
+pub view SortersVerdict(sorter: Str, found: SortersFindings) {
   <section class="card sorters">
     <h2>"The sorter's verdict, at the hand-over"</h2>
     <p>
-      match hand_over.cause {
-        :referred => "{shift.sorter} was referred to a supervisor."
-        :stopped => "{shift.sorter} stopped the weigh-back for a supervisor."
+      match found.cause {
+        :referred => "{sorter} was referred to a supervisor."
+        :stopped => "{sorter} stopped the weigh-back for a supervisor."
       }
     </p>
-    <Sentences sentences={@differences}/>
+    <Sentences sentences={found.differences}/>
   </section>
 }
 
