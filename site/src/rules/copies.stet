@@ -3,7 +3,7 @@
 // save, even at the same instant, there are two copies.
 import json { Json }
 import ./practice { Drill }
-import ./shift { Shift, keeps_work }
+import ./shift { Progress, Shift, keeps_work }
 
 pub data Saved {
   key id: Text,
@@ -39,9 +39,7 @@ fn Saved.follows(self, other: Saved) -> Bool {
 }
 
 // Of two saves that say the same, this picks the same one in every tab.
-fn Saved.progress(self) -> ((Int, Int, Int, Int), Int, Text) {
-  (@shift.progress(), @saves.size, @address())
-}
+fn Saved.progress(self) -> (Progress, Int, Text) { (@shift.progress(), @saves.size, @address()) }
 
 fn Saved.hides(self, other: Saved) -> Bool {
   claim if result { keeps_work(other.shift, @shift) }

@@ -1,5 +1,5 @@
 // One sorter's shift, from the first parcel to the verdict. A supervisor's steps are in
-// settling.stet.
+// settling.stet, and lineage.stet compares two saves of it.
 import json { Json }
 import unicode
 import ./audit
@@ -13,7 +13,7 @@ import ./readings { Reader, Reading, Sealing, Sight, TrayId, by_sorter, most_rea
 import ./sorting { Sorting }
 import ./weighing { Scale, Weighing }
 
-part settling
+part settling, lineage
 
 // Only a shift that was saved before there were hand-overs is closed as referred or stopped.
 pub type Outcome = balanced | referred | stopped
@@ -276,55 +276,6 @@ pub fn Shift.sortings(self) -> List<Sorting> { @parcels.map(parcel => parcel.sor
 
 pub fn Shift.sealings(self) -> List<Sealing> {
   @readings.map(it => Sealing { tray: it.tray, round: it.round, seal: it.seal })
-}
-
-pub fn Shift.has_work_of(self, other: Shift) -> Bool {
-  claim result == keeps_work(other, self)
-
-  if other.readings.size > @readings.size or @readings[..other.readings.size] != other.readings {
-    return false
-  }
-
-  read_since = @readings[other.readings.size..].map(it => it.tray)
-  if not other.doubted_seals.all(it => @doubted_seals.has(it) or read_since.has(it)) {
-    return false
-  }
-
-  if other.hand_over is none { return true }
-  @hand_over == other.hand_over
-    and other.changes.size <= @changes.size
-    and @changes[..other.changes.size] == other.changes
-    and (other.supervisor is none or @supervisor == other.supervisor)
-    and (other.stage is not :signed(_) or @stage == other.stage)
-}
-
-// Given that this has the other's work, returns whether the other could have gone on to become it.
-pub fn Shift.has_log_and_verdict_of(self, other: Shift) -> Bool {
-  if other.stage is :closed(_) | :signed(_) { return self == other }
-  @sorters_log() == other.sorters_log()
-    and @readings.count(it => is_too_late(other.stage, it.by))
-      == other.readings.count(it => is_too_late(other.stage, it.by))
-}
-
-fn Shift.sorters_log(self) -> (List<Parcel>, List<Change>) {
-  (@hand_over?.parcels else @parcels, @changes.filter(it => it.by == :sorter))
-}
-
-table phase(stage: Stage) -> Int {
-  :sorting or :weighing              => 0
-  :handed_over                       => 1
-  :counting(:blind)                  => 2
-  :unsigned or :counting(:not_blind) => 3
-  :closed(_) or :signed(_)           => 4
-}
-
-fn is_too_late(stage: Stage, reader: Reader) -> Bool {
-  phase(stage) > phase(if reader is :supervisor(sight) { :counting(sight) } else { :weighing })
-}
-
-// No step makes one of these smaller, unless it makes an earlier one greater.
-pub fn Shift.progress(self) -> (Int, Int, Int, Int) {
-  (@readings.size, @doubted_seals.size, phase(@stage), @changes.size)
 }
 
 // Only the last parcel can go, since the others' letters are already on their trays.
