@@ -72,8 +72,7 @@ pub fn of_shift(shift: Shift) -> Findings? {
 fn verdict_on(shift: Shift) -> Verdict {
   match shift.stage {
     :closed(:balanced) => :balanced
-    :closed(:referred) => :before_hand_overs(:referred)
-    :closed(:stopped) => :before_hand_overs(:stopped)
+    :closed(:before_hand_overs(cause)) => :before_hand_overs(cause)
     :signed(it) if it.settlement == :cleared => :cleared
     :signed(_) if shift.doubted_seals.is_empty() => :with_difference
     :signed(_) => :with_seal_in_doubt

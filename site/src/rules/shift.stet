@@ -15,8 +15,20 @@ import ./weighing { Scale, Weighing }
 
 part settling, lineage
 
-// Only a shift that was saved before there were hand-overs is closed as referred or stopped.
-pub type Outcome = balanced | referred | stopped
+// A shift closes without a supervisor only if it balances. Before there were hand-overs, it also
+// closed for whatever would cause one now, and such saves still open.
+pub type Outcome = balanced | before_hand_overs(Cause)
+
+// It's saved as one word: "balanced", or else the cause.
+pub Outcome is Shown, FromText {
+  fn text(self) -> Text {
+    if self is :before_hand_overs(cause) { cause.name } else { "balanced" }
+  }
+
+  fn read(word: Str) -> Outcome? {
+    if word == "balanced" { :balanced } else { :before_hand_overs(try Cause.from_name(word)) }
+  }
+}
 
 pub type Stage =
   | sorting

@@ -172,6 +172,19 @@ test "a reading that it saved with a weight and no stones stays as it is" {
   expect shift.readings[1].weighing == weighed(0, 4)
 }
 
+test "a closed shift is saved with one word for its outcome, as it always was" {
+  (word, outcome) = each<(Str, Outcome)>(
+    ("balanced", :balanced),
+    ("referred", :before_hand_overs(:referred)),
+    ("stopped", :before_hand_overs(:stopped)),
+  )
+  stage = `"stage":{"closed":"` + word + `"}`
+  saved = first_version.replace(`"stage":"weighing"`, stage)
+  shift = json.decode<Shift>(saved)
+  expect shift.stage == :closed(outcome) and json.encode(shift).contains(stage)
+  expect json.try_decode<Shift>(saved.replace(word, "before_hand_overs")) is none
+}
+
 test "a save with a fourth reading, or a tray filled from a later one, isn't read" {
   again = `{"tray":{"parcel":0,"tray":2},"round":0,"seal":"X","at":"1970-01-01T00:00:00.000Z",`
     + `"weighing":{"stones":6,"weight":6.000,"scale":"hundredths"}},`

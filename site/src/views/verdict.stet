@@ -3,6 +3,7 @@ import icons { Icon }
 import locale
 import ../rules/findings { Findings, SortersFindings, Verdict }
 import ../rules/shift { Settlement, Shift }
+import ./older_saves
 
 table headline(verdict: Verdict, has_other_copy: Bool) -> Str {
   :balanced                               | false => "Every stone is accounted for"
@@ -10,20 +11,18 @@ table headline(verdict: Verdict, has_other_copy: Bool) -> Str {
   :unsigned                               | _     => "Unsigned"
   :cleared                                | _     => Settlement.cleared.label
   :with_difference or :with_seal_in_doubt | _     => Settlement.with_difference.label
-  :before_hand_overs(:referred)           | _     => "Call a supervisor"
-  :before_hand_overs(:stopped)            | _     => "Stopped for a supervisor"
+  :before_hand_overs(cause)               | _     => older_saves.headline(cause)
 }
 
 table advice(verdict: Verdict, has_other_copy: Bool) -> Str {
-  :balanced                     | false => "The counts match, and the weights are within the scale's rounding. Hand in your sealed trays."
-  :balanced                     | true  => "This copy agrees with its log, but another is different. Leave the trays sealed, and stay at the bench."
-  :unsigned                     | _     => "The trays stay at the bench until the supervisor has signed."
-  :cleared                      | false => "Every tray has been read, and every parcel balances. Hand in the sealed trays."
-  :cleared                      | true  => "This copy balances, but another is different. Leave the trays sealed."
-  :with_difference              | _     => "This shift didn't balance. Leave the trays sealed."
-  :with_seal_in_doubt           | _     => "This shift couldn't be cleared. Leave the trays as they are."
-  :before_hand_overs(:referred) | _     => "A difference remains that rechecking can't settle. Leave the trays sealed, and stay at the bench."
-  :before_hand_overs(:stopped)  | _     => "The weigh-back wasn't finished, so this shift hasn't balanced. Stay at the bench."
+  :balanced                 | false => "The counts match, and the weights are within the scale's rounding. Hand in your sealed trays."
+  :balanced                 | true  => "This copy agrees with its log, but another is different. Leave the trays sealed, and stay at the bench."
+  :unsigned                 | _     => "The trays stay at the bench until the supervisor has signed."
+  :cleared                  | false => "Every tray has been read, and every parcel balances. Hand in the sealed trays."
+  :cleared                  | true  => "This copy balances, but another is different. Leave the trays sealed."
+  :with_difference          | _     => "This shift didn't balance. Leave the trays sealed."
+  :with_seal_in_doubt       | _     => "This shift couldn't be cleared. Leave the trays as they are."
+  :before_hand_overs(cause) | _     => older_saves.advice(cause)
 }
 
 pub view VerdictCard(shift: Shift, found: Findings, has_other_copy: Bool, children: view()) {
