@@ -1,15 +1,9 @@
-import ./helpers { logged, two_branches, unlogged, weighed }
+import ./helpers { logged, reading_of, two_branches, unlogged, weighed }
 import ./weighing { Count, Weight }
 
 // Each row has a tray of the first parcel, its count and its weight.
 fn found(rows: [(Int, Count, Weight)], parcel: Int = 0) -> List<Reading> {
-  rows.map(((tray, stones, weight)) => Reading {
-    tray: TrayId { parcel, tray },
-    round: 0,
-    weighing: weighed(stones, weight),
-    seal: "",
-    at: Moment.epoch(),
-  })
+  rows.map(((tray, stones, weight)) => reading_of(tray, weighed(stones, weight), parcel: parcel))
 }
 
 fn to_recheck(parcels: [Parcel], readings: [Reading]) -> Text {

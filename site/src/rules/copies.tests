@@ -1,6 +1,5 @@
-import ./helpers { logged, unlogged, weighed }
-import ./readings { Reading, TrayId }
-import ./shift { Refusal, Supervisor }
+import ./helpers { floor_two, logged, read_next, shift_after, unlogged, weighed }
+import ./readings { TrayId }
 
 type Step =
   | split
@@ -32,22 +31,14 @@ fn take_step(edit shift: Shift, step: Step, number: Int) {
     :begin => shift.begin_weigh_back()
     :reopen_log => shift.return_to_sorting()
     :stop => shift.stop()
-    :take_over => shift.take_over(Supervisor { name: "Floor Two", scale: :hundredths }, [])
+    :take_over => shift.take_over(floor_two, [])
     :break_off => shift.break_off(shift.round)
     :count_again => shift.count_again(shift.trays_on_bench())
     :correct => shift.correct(TrayId { parcel: 0, tray: 0 }, figures, "Mistyped", Moment.epoch())
     :sign => shift.sign("{figures.stones}", Moment.epoch())
     :seal => {
       if shift.stage == :sorting { shift.begin_weigh_back() }
-      due = shift.due.first() else fail Refusal.out_of_date
-      shift.record(Reading {
-        tray: due,
-        round: shift.round,
-        weighing: figures,
-        seal: "S{number}",
-        at: shift.started,
-        by: shift.reader() else fail Refusal.out_of_date,
-      })
+      read_next(edit shift, figures)
     }
   }
 }
@@ -55,8 +46,7 @@ fn take_step(edit shift: Shift, step: Step, number: Int) {
 // Returns the copies that the moves leave, and the count in each figure, reading and note that was
 // saved on the way.
 fn play(moves: [Move], is_first_version: Bool) -> (List<Saved>, List<Int>) {
-  var shift = Shift("Naledi", :hundredths, Moment.epoch())
-  shift.log(:issue("P-1", weighed(10, 10)), Moment.epoch())
+  var shift = shift_after([:issue("P-1", weighed(10, 10))])
   first = Saved { id: "one", shift, drill: none, saves: if is_first_version { [] } else { ["S"] } }
   var stored = Map.of([first], it => (it.address(), it)), history: List<Saved> = [first]
   var counts = List<Int>()
@@ -78,9 +68,7 @@ fn play(moves: [Move], is_first_version: Bool) -> (List<Saved>, List<Int>) {
 // Returns the counts on a shift's record, after cutting short whatever hides that.
 fn counts_on_record(take shift: Shift) -> List<Int> {
   if shift.stage == :weighing { shift.stop() }
-  if shift.stage == :handed_over {
-    shift.take_over(Supervisor { name: "Floor Two", scale: :hundredths }, [])
-  }
+  if shift.stage == :handed_over { shift.take_over(floor_two, []) }
 
   if shift.stage is :counting(_) { shift.break_off(shift.round) }
   parcel = shift.figures()?.first() else panic("the parcel shows")

@@ -2,6 +2,7 @@
 // and stones stray between their trays, so that a parcel's total stays right.
 import random
 import ./audit
+import ./helpers { reading_of }
 import ./parcel { NewTray, Parcel }
 import ./readings { Reading, TrayId, latest }
 import ./weighing { Carats, Scale, Weighing }
@@ -51,14 +52,7 @@ fn sorted_carelessly(seed: u64) -> Bench {
     }))
   }
 
-  readings = trays.map((tray, stones) => Reading {
-    tray: TrayId { parcel: 0, tray },
-    round: 0,
-    weighing: weigh(stones, :hundredths),
-    seal: "",
-    at: Moment.epoch(),
-  })
-
+  readings = trays.map((tray, stones) => reading_of(tray, weigh(stones, :hundredths)))
   Bench { parcel, readings }
 }
 
@@ -80,8 +74,8 @@ fn Bench.is_more(self, trays: [Int], sources: [Int]) -> Bool {
     or 2 * (held.sum(it => it.weight.units) - had.sum(it => it.weight.units)) > steps
 }
 
-// A logged tray can be in a set, and be a last weighing for it too. The ticket's rule then has it
-// on both sides. It's stricter to leave it and its allowance out, which true figures still pass.
+// A logged tray can be in a set, and be a last weighing for it too. It then counts on both sides,
+// with its allowance. It's stricter to leave it out of both, which true figures still pass.
 fn Bench.overfilled_sets(self, is_strict: Bool = false) -> List<List<Int>> {
   weighed = @parcel.sorting.positions().filter(it => it > 0 and @figures(it) is not none)
   var sets = List.filled(1, List<Int>())

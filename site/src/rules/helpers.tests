@@ -1,7 +1,10 @@
 import ./parcel { NewTray, Parcel }
+import ./readings { Reading, TrayId }
+import ./shift { LogEntry, Refusal, Shift, Supervisor }
 import ./weighing { Count, Scale, Weighing, Weight }
 
 pub const unlogged = NewTray {}
+pub const floor_two = Supervisor { name: "Floor Two", scale: :hundredths }
 
 pub fn weighed(stones: Count, weight: Weight, scale: Scale = :hundredths) -> Weighing {
   Weighing { stones, weight, scale }
@@ -19,4 +22,30 @@ pub fn two_branches() -> Parcel {
   parcel.sort([1], [unlogged, unlogged])
   parcel.sort([2], [unlogged, unlogged])
   parcel
+}
+
+// This is for the audit, which looks only at a reading's tray and figures.
+pub fn reading_of(tray: Int, weighing: Weighing, parcel: Int = 0) -> Reading {
+  Reading { tray: TrayId { parcel, tray }, round: 0, weighing, seal: "", at: Moment.epoch() }
+}
+
+pub fn shift_after(entries: [LogEntry]) -> Shift {
+  var shift = Shift("Naledi", :hundredths, Moment.epoch())
+  for entry in entries { shift.log(entry, shift.started) }
+  shift
+}
+
+// This is in the shift's round, by whoever's turn it is. The seals go S0, S1 and so on.
+pub fn next_reading(shift: Shift, tray: TrayId, weighing: Weighing) -> Reading {
+  Reading {
+    ..reading_of(tray.tray, weighing, parcel: tray.parcel),
+    round: shift.round,
+    seal: "S{shift.sealings().size}",
+    by: shift.reader() else :sorter,
+  }
+}
+
+pub fn read_next(edit shift: Shift, weighing: Weighing) {
+  tray = shift.due.first() else fail Refusal.out_of_date
+  shift.record(next_reading(shift, tray, weighing))
 }

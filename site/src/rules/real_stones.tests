@@ -3,6 +3,7 @@
 import random
 import ./audit
 import ./findings
+import ./helpers { reading_of }
 import ./parcel { NewTray, Parcel }
 import ./readings { Reading, TrayId }
 import ./weighing { Carats, Scale, Weighing }
@@ -50,13 +51,7 @@ fn sorted_at_random(seed: u64) -> Bench {
 }
 
 fn Bench.read_back(self) -> List<Reading> {
-  @trays.map((tray, stones) => Reading {
-    tray: TrayId { parcel: 0, tray },
-    round: 0,
-    weighing: weigh(stones, :hundredths),
-    seal: "",
-    at: Moment.epoch(),
-  })
+  @trays.map((tray, stones) => reading_of(tray, weigh(stones, :hundredths)))
 }
 
 fn Bench.balances(self) -> Bool { audit.is_accounted_for(@parcel, 0, @read_back()) }

@@ -1,7 +1,7 @@
 // Follows the trays that may have been left open, through any steps that a shift allows.
-import ./helpers { unlogged, weighed }
-import ./readings { Reading, TrayId }
-import ./shift { Refusal, Shift, Supervisor }
+import ./helpers { floor_two, read_next, shift_after, unlogged, weighed }
+import ./readings { TrayId }
+import ./shift { Refusal, Shift }
 import ./tray_list
 
 type Step = read | misread | cut_short | take_over | count_again(first: u8) | sign
@@ -11,9 +11,10 @@ type Bench { shift: Shift, open: Set<TrayId> = Set() }
 
 // Each of three blank trays has one stone of 1 ct, and the first has been misread.
 fn Bench.new() -> Bench {
-  var bench = Bench { shift: Shift("Naledi", :hundredths, Moment.epoch()) }
-  bench.shift.log(:issue("P-1", weighed(3, 3)), Moment.epoch())
-  bench.shift.log(:sort(0, [0], List.filled(3, unlogged)), Moment.epoch())
+  var bench = Bench {
+    shift: shift_after([:issue("P-1", weighed(3, 3)), :sort(0, [0], List.filled(3, unlogged))]),
+  }
+
   bench.shift.begin_weigh_back()
   bench.take_step(:misread)
   bench
@@ -23,15 +24,7 @@ fn Bench.take_step(edit self, step: Step) {
   match step {
     :read | :misread => {
       tray = @shift.due.first() else fail Refusal.out_of_date
-      @shift.record(Reading {
-        tray,
-        round: @shift.round,
-        weighing: weighed(if step == :read { 1 } else { 2 }, 1),
-        seal: "S{@shift.sealings().size}",
-        at: @shift.started,
-        by: @shift.reader() else fail Refusal.out_of_date,
-      })
-
+      read_next(edit @shift, weighed(if step == :read { 1 } else { 2 }, 1))
       _ = @open.swap_remove(tray)
     }
     :cut_short => {
@@ -39,7 +32,7 @@ fn Bench.take_step(edit self, step: Step) {
       if @shift.stage == :weighing { @shift.stop() } else { @shift.break_off(@shift.round) }
       @open.add(in_hand)
     }
-    :take_over => @shift.take_over(Supervisor { name: "Floor Two", scale: :hundredths }, [])
+    :take_over => @shift.take_over(floor_two, [])
     :count_again(first) => @shift.count_again(@shift.trays_on_bench()[first % 3..])
     :sign => @shift.sign("A note", @shift.started)
   }

@@ -1,24 +1,16 @@
-import ./helpers { logged, weighed }
+import ./helpers { floor_two, logged, next_reading, shift_after, weighed }
 import ./weighing { Count, Weight }
 
 // A1 should have 4 stones of 4 ct, and A2 should have 6 of 6 ct.
 fn weighing_back() -> Shift {
-  var shift = Shift("Naledi", :hundredths, Moment.epoch())
-  shift.log(:issue("P-1", weighed(10, 10)), Moment.epoch())
-  shift.log(:sort(0, [0], [logged(4, 4), logged(6, 6)]), Moment.epoch())
+  var shift =
+    shift_after([:issue("P-1", weighed(10, 10)), :sort(0, [0], [logged(4, 4), logged(6, 6)])])
   shift.begin_weigh_back()
   shift
 }
 
 fn Shift.reading(self, tray: Int, stones: Count, weight: Weight) -> Reading {
-  id = TrayId { parcel: 0, tray }
-  Reading {
-    tray: id,
-    round: @round,
-    weighing: weighed(stones, weight),
-    seal: "S{@readings.size}",
-    at: @started,
-  }
+  next_reading(self, TrayId { parcel: 0, tray }, weighed(stones, weight))
 }
 
 fn Shift.find(edit self, tray: Int, stones: Count, weight: Weight) {
@@ -220,7 +212,7 @@ fn unsigned() -> Shift {
   var shift = weighing_back()
   shift.find(1, 4, 4)
   for _ in 0..2 { shift.find(2, 5, 5) }
-  shift.take_over(Supervisor { name: "Floor Two", scale: :hundredths }, [])
+  shift.take_over(floor_two, [])
   shift.break_off(shift.round)
   shift
 }

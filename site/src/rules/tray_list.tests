@@ -1,12 +1,9 @@
-import ./helpers { logged, unlogged, weighed }
+import ./helpers { logged, shift_after, unlogged, weighed }
 import ./parcel { NewTray }
 import ./sorting { Color }
 
 fn split_into(trays: [NewTray]) -> Shift {
-  var shift = Shift("Naledi", :hundredths, Moment.epoch())
-  shift.log(:issue("JWA-1", weighed(30, 20)), shift.started)
-  shift.log(:sort(0, [0], trays), shift.started)
-  shift
+  shift_after([:issue("JWA-1", weighed(30, 20)), :sort(0, [0], trays)])
 }
 
 fn grades_of(trays: [(Color, Str)]) -> List<Text> {

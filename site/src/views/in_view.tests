@@ -2,8 +2,7 @@
 import json
 import test_tabs { BrowserTab, css, open_tab }
 import ../rules/copies { Saved }
-import ../rules/helpers { logged, unlogged, weighed }
-import ../rules/readings { Reading }
+import ../rules/helpers { logged, read_next, shift_after, unlogged, weighed }
 import ../rules/shift { Shift }
 import ./steps { read_tray, take_over }
 
@@ -13,17 +12,17 @@ const laptop_height = 650
 
 // A is split into A1 to A10, and each of those into three blank trays, from A11 to A40.
 fn thirty_trays(read_count: Size, short: [Str] = []) -> Shift {
-  var large = Shift("Naledi", :hundredths, Moment.epoch())
-  large.log(:issue("Large", weighed(300, 150)), large.started)
-  large.log(:sort(0, [0], List.filled(10, logged(30, 15))), large.started)
+  var large = shift_after([
+    :issue("Large", weighed(300, 150)),
+    :sort(0, [0], List.filled(10, logged(30, 15))),
+  ])
   for size in 1..=10 {
     large.log(:sort(0, [size], List.filled(3, unlogged)), large.started)
   }
 
   large.begin_weigh_back()
   for tray in copy large.due[..read_count] {
-    weighing = weighed(if short.has(tray.code()) { 9 } else { 10 }, 5)
-    large.record(Reading { tray, round: 0, weighing, seal: tray.code(), at: large.started })
+    read_next(edit large, weighed(if short.has(tray.code()) { 9 } else { 10 }, 5))
   }
 
   large
@@ -56,7 +55,7 @@ test "the tray in hand is in view with its prompt, and then the first marked bra
   tab = open(thirty_trays(29, short: ["A30"]))
   expect shows_trays(tab, [40]) and is_on_screen(tab, css("#answer"))
   expect not shows_trays(tab, [29])
-  read_tray(tab, "A40", "9", "5", "S1")
+  read_tray(tab, "A40", "9", "5", "T1")
   expect shows_trays(tab, [7, 29, 30, 31]) and is_on_screen(tab, "Begin the recheck")
   tab.click("Begin the recheck")
   for code in ["A29", "A30", "A31"] { read_tray(tab, code, "10", "5", "S{code}") }

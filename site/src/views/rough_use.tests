@@ -1,9 +1,8 @@
 import json
 import test_tabs { BrowserTab, css, open_tab }
 import ../rules/copies { Saved }
-import ../rules/helpers { logged, weighed }
-import ../rules/readings { Reading }
-import ../rules/shift { Shift, Supervisor }
+import ../rules/helpers { floor_two, logged, read_next, shift_after, weighed }
+import ../rules/shift { Shift }
 import ./steps {
   correct, downloaded, read_tray, sign, take_over, skip_to_record, sorted_shift, storage_key,
   weighing_back,
@@ -13,9 +12,10 @@ with test_tabs
 
 // A parcel is split into ten sizes, and each of those into ten colors.
 fn hundred_trays() -> Shift {
-  var large = Shift("Naledi", :hundredths, Moment.epoch())
-  large.log(:issue("Large", weighed(1000, 500)), Moment.epoch())
-  large.log(:sort(0, [0], List.filled(10, logged(100, 50))), Moment.epoch())
+  var large = shift_after([
+    :issue("Large", weighed(1000, 500)),
+    :sort(0, [0], List.filled(10, logged(100, 50))),
+  ])
   for size in 1..=10 {
     large.log(:sort(0, [size], List.filled(10, logged(10, 5))), Moment.epoch())
   }
@@ -34,24 +34,15 @@ test "of a hundred trays only the wrong one is rechecked, and the record has the
   set_time_limit(120s)
   var large = hundred_trays()
   large.begin_weigh_back()
-  for tray in copy large.due[..99] {
-    large.record(Reading {
-      tray,
-      round: 0,
-      weighing: weighed(10, 5),
-      seal: tray.code(),
-      at: large.started,
-    })
-  }
-
+  for _ in 0..99 { read_next(edit large, weighed(10, 5)) }
   tab = open_saved(json.encode(Saved { id: "one", shift: large, drill: none }))
-  read_tray(tab, "A110", "10", "4.98", "S1")
+  read_tray(tab, "A110", "10", "4.98", "T1")
   expect tab.texts(css(".list .code")) == ["A110"]
   tab.click("Begin the recheck")
-  read_tray(tab, "A110", "10", "4.98", "S2")
+  read_tray(tab, "A110", "10", "4.98", "T2")
   skip_to_record(tab)
   expect tab.texts(css(".verdict li"))
-    == ["A110's seal, S2, is in doubt.", "A110 was 0.02 ct light at the weigh-back."]
+    == ["A110's seal, T2, is in doubt.", "A110 was 0.02 ct light at the weigh-back."]
   expect [".parcel > :not(.printed-log)", ".printed-log", ".readings"].map(
     part => tab.count(css("{part} tbody tr"))
   ) == [122, 111, 101]
@@ -66,20 +57,10 @@ test "a supervisor can count all of a hundred trays, correct one and clear the s
       .count(css(".due li"))
     == 100
 
-  large.take_over(Supervisor { name: "Floor Two", scale: :hundredths }, [])
-  for tray in copy large.due[..99] {
-    large.record(Reading {
-      tray,
-      round: 1,
-      weighing: weighed(10, 5),
-      seal: tray.code(),
-      at: large.started,
-      by: :supervisor(:blind),
-    })
-  }
-
+  large.take_over(floor_two, [])
+  for _ in 0..99 { read_next(edit large, weighed(10, 5)) }
   tab = open_saved(json.encode(Saved { id: "one", shift: large, drill: none }))
-  read_tray(tab, "A110", "10", "4.98", "S1")
+  read_tray(tab, "A110", "10", "4.98", "T1")
   correct(tab, "A110", "10", "4.98", "Misread")
   sign(tab, "")
   expect tab.is_visible("Cleared") and downloaded(tab).size == 1 + 111 + 1 + 100 + 1

@@ -4,7 +4,7 @@
 import json
 import test_tabs { BrowserTab, css, open_tab }
 import ../rules/copies { Saved }
-import ../rules/helpers { logged, unlogged, weighed }
+import ../rules/helpers { logged, shift_after, unlogged, weighed }
 import ../rules/readings { TrayId }
 import ../rules/shift { LogEntry, Shift }
 import ./steps { answer }
@@ -17,12 +17,6 @@ const at_first: List<LogEntry> = [
   :issue("ORA-2", weighed(10, 10)),
   :sort(1, [0], [logged(4, 4), logged(6, 6)]),
 ]
-
-fn shift_after(entries: [LogEntry]) -> Shift {
-  var shift = Shift("Naledi", :hundredths, Moment.epoch())
-  for entry in entries { shift.log(entry, Moment.epoch()) }
-  shift
-}
 
 // A tab in the background may see only the last of another's changes, so they come as one save.
 fn save_elsewhere(tab: BrowserTab, shift: Shift) {
