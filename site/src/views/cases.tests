@@ -1,14 +1,6 @@
 // Shifts that don't balance, each as far as its hand-over, for the supervisor's tests to use.
-import test_tabs { BrowserTab, open_tab }
-import ./steps { add_parcel, read_tray, sort, stop }
-
-pub fn issued(stones: Str, carats: Str) -> BrowserTab {
-  tab = open_tab("/")
-  tab.type("Sorter", "Bench One")
-  tab.click("Start the shift")
-  add_parcel(tab, "JWA-1", stones, carats)
-  tab
-}
+import test_tabs { BrowserTab }
+import ./steps { add_parcel, issued, read_tray, sort, stop, weighing_back }
 
 pub fn usual_shift() -> BrowserTab {
   tab = issued("10", "10.00")
@@ -45,10 +37,7 @@ pub fn stray_stone() -> BrowserTab {
 
 // A4 wasn't reached.
 pub fn stopped_early() -> BrowserTab {
-  tab = issued("83", "69.83")
-  sort(tab, "A", ["A"], [("A1", "46", "41.19"), ("A2", "37", "28.64")])
-  sort(tab, "A", ["A1"], [("A3", "", ""), ("A4", "", "")])
-  tab.click("Begin weigh-back")
+  tab = weighing_back()
   read_tray(tab, "A2", "36", "28.00", "S1")
   read_tray(tab, "A3", "20", "20.00", "S2")
   stop(tab)

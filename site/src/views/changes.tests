@@ -1,13 +1,12 @@
 import test_tabs { css, role, wait }
 import ./steps {
-  add_parcel, downloaded, edit_figures, read_tray, rows, skip_to_record, sort, start_shift, stop,
+  add_parcel, downloaded, edit_figures, issued, read_tray, rows, skip_to_record, sort, stop,
 }
 
 with test_tabs
 
 test "a slip that's changed to fit the bench balances, with the change on the record" {
-  tab = start_shift()
-  add_parcel(tab, "JWA-1", "10", "10.00")
+  tab = issued("10", "10.00")
   for button in ["Begin weigh-back", "Back to the log"] { tab.click(button) }
   wait(5m)
   edit_figures(tab, "A", "9", "9.20")
@@ -21,7 +20,7 @@ test "a slip that's changed to fit the bench balances, with the change on the re
   expect tab.is_visible("Every stone is accounted for")
   expect tab.texts(css(".verdict .slip")) == ["A's slip figures were changed (JWA-1)."]
   expect figures.all(figure => tab.has_text(css("main"), figure))
-  expect rows(tab, ".changes", 6)
+  expect rows(tab, ".changes")
     == ["A | JWA-1 | 10 stones · 10.00 ct | Changed to 9 stones · 9.20 ct | 9:05 AM | Naledi"]
   expect downloaded(tab)[1..] == [
     "Naledi,JWA-1,A,Mixed,,9,9.20,0.01,Issued,,,Naledi,",
@@ -31,8 +30,7 @@ test "a slip that's changed to fit the bench balances, with the change on the re
 }
 
 test "figures that are blanked or taken out are listed, and ones that are filled in or kept aren't" {
-  tab = start_shift()
-  add_parcel(tab, "JWA-1", "10", "10.00")
+  tab = issued("10", "10.00")
   sort(tab, "A", ["A"], [("A1", "4", "4.00"), ("A2", "", "")])
   for button in ["Edit figures for A1", "Save", "Edit figures for A2", "Save"] { tab.click(button) }
   edit_figures(tab, "A2", "6", "6.00")
@@ -49,7 +47,7 @@ test "figures that are blanked or taken out are listed, and ones that are filled
   read_tray(tab, "A", "10", "10.00", "S1")
 
   expect tab.is_visible("Every stone is accounted for")
-  expect rows(tab, ".changes", 6) == [
+  expect rows(tab, ".changes") == [
     "A1 | JWA-1 | 4 stones · 4.00 ct | Blanked | 9:00 AM | Naledi",
     "A2 | JWA-1 | 6 stones · 6.00 ct | Taken out | 9:01 AM | Naledi",
     "B | ORA-2 | 5 stones · 2.50 ct | Taken out | 9:02 AM | Naledi",
@@ -64,8 +62,7 @@ test "figures that are blanked or taken out are listed, and ones that are filled
 
 test "emptying just one field blanks nothing" {
   (stones, carats) = each(("4", ""), ("", "4"))
-  tab = start_shift()
-  add_parcel(tab, "JWA-1", "10", "10")
+  tab = issued("10", "10")
   sort(tab, "A", ["A"], [("A1", "4", "4"), ("A2", "", "")])
   edit_figures(tab, "A1", stones, carats)
   expect tab.has_text(role(:alert), "Enter the")
@@ -73,15 +70,14 @@ test "emptying just one field blanks nothing" {
 }
 
 test "a change of scale is spelled out, and a removed parcel keeps its own reference" {
-  tab = start_shift(scale: "0.005 ct")
-  add_parcel(tab, "JWA-1", "10", "10")
+  tab = issued("10", "10", scale: "0.005 ct")
   tab.click("Edit figures for A")
   tab.type("Weighed on a scale that reads to", "0.001 ct")
   for button in ["Save", "Remove parcel", "Take it out"] { tab.click(button) }
   add_parcel(tab, "ORA-2", "5", "5")
   for button in ["Begin weigh-back", "Stop for a supervisor", "Stop"] { tab.click(button) }
   skip_to_record(tab)
-  expect rows(tab, ".changes", 6) == [
+  expect rows(tab, ".changes") == [
     "A | JWA-1 | 10 stones · 10.000 ct on a 0.005 ct scale | Changed to 10 stones · 10.000 ct on a 0.001 ct scale | 9:00 AM | Naledi",
     "A | JWA-1 | 10 stones · 10.000 ct | Taken out | 9:00 AM | Naledi",
   ]
@@ -89,8 +85,7 @@ test "a change of scale is spelled out, and a removed parcel keeps its own refer
 }
 
 test "every figure that was logged is on the record, however early the weigh-back stops" {
-  tab = start_shift()
-  add_parcel(tab, "JWA-1", "30", "30")
+  tab = issued("30", "30")
   sort(tab, "A", ["A"], [("A1", "11", "11"), ("A2", "7", "7"), ("A3", "13", "13")])
   edit_figures(tab, "A3", "12", "12")
   add_parcel(tab, "ORA-2", "5", "5")
@@ -107,16 +102,14 @@ test "every figure that was logged is on the record, however early the weigh-bac
 }
 
 test "a log that was never changed says so" {
-  tab = start_shift()
-  add_parcel(tab, "JWA-1", "10", "10")
+  tab = issued("10", "10")
   tab.click("Begin weigh-back")
   read_tray(tab, "A", "10", "10", "S1")
   expect tab.has_text(css(".changes"), "No change was recorded.") and tab.count(css(".slip")) == 0
 }
 
 test "a slip that was changed and changed back is named, once" {
-  tab = start_shift()
-  add_parcel(tab, "JWA-1", "10", "10")
+  tab = issued("10", "10")
   edit_figures(tab, "A", "9", "9")
   edit_figures(tab, "A", "10", "10")
   tab.click("Begin weigh-back")

@@ -11,7 +11,7 @@ with test_tabs
 const must_compare = "supervisor must compare"
 
 // Returns the address of each shift, or copy of one, that the first screen lists.
-fn listed(tab: BrowserTab) -> List<Text> {
+fn shift_addresses(tab: BrowserTab) -> List<Text> {
   tab.visit("/")
   List.filled_by(tab.count(css(".list li")), at => {
     link =
@@ -105,7 +105,7 @@ test "a lone tab whose saves fail and recover ends with one ordinary record" {
   tab.reload()
   expect tab.is_visible("Every stone is accounted for") and tab.has_text(css("main"), "Hand in")
   expect not tab.has_text(css("main"), "copy") and not tab.has_text(css("main"), must_compare)
-  expect listed(tab).map(address => seals_at(tab, address)) == [["S1", "S2", "S3"]]
+  expect shift_addresses(tab).map(address => seals_at(tab, address)) == [["S1", "S2", "S3"]]
 }
 
 test "an earlier save doesn't stay in storage, and its address still leads to the shift" {
@@ -137,7 +137,7 @@ test "two tabs that take turns, or that only repeat each other, make one record"
   read_tray(first, "A3", "20", "20.00", "S2")
   read_tray(second, "A4", "26", "21.19", "S3")
   for tab in [first, second] { expect tab.has_text(css("main"), "Hand in") }
-  expect listed(first).map(address => seals_at(first, address)) == [["S1", "S2", "S3"]]
+  expect shift_addresses(first).map(address => seals_at(first, address)) == [["S1", "S2", "S3"]]
 }
 
 test "figures that two tabs logged apart are both kept too" {
@@ -149,11 +149,11 @@ test "figures that two tabs logged apart are both kept too" {
   add_parcel(second, "LET-3", "7", "7")
   first.click("Begin weigh-back")
   for tab in [first, second] { expect tab.has_text(css("main"), must_compare) }
-  expect listed(first).size == 2
+  expect shift_addresses(first).size == 2
   expect first.texts(css(".list small")).sorted() == ["JWA-1, LET-3", "JWA-1, ORA-2"]
   first.click(css(".list li:first-child button"))
   first.click("Discard it")
-  expect listed(first).is_empty()
+  expect shift_addresses(first).is_empty()
 }
 
 test "a supervisor's readings from two tabs are both kept, and a signed copy isn't handed in" {
@@ -207,7 +207,7 @@ test "a shift that the page's first version saved ends as one ordinary record" {
   tab.click("Begin the recheck")
   read_tray(tab, "A1", "4", "4", "S2")
   expect tab.has_text(css("main"), "Hand in")
-  expect listed(tab).map(address => seals_at(tab, address)) == [["S0", "S1", "S2"]]
+  expect shift_addresses(tab).map(address => seals_at(tab, address)) == [["S0", "S1", "S2"]]
 }
 
 test "a reading from a tab that still runs that version isn't erased either" {
@@ -223,7 +223,7 @@ test "a reading from a tab that still runs that version isn't erased either" {
     + `"weighing":{"stones":2,"weight":4.000,"scale":"hundredths"}}`
   save_as_first_version(tab, first_version.replace(`],"round":1`, ",{reading}" + `],"round":2`))
   for button in ["All shifts", "The stray stone"] { tab.click(button) }
-  expect listed(tab)[1..].map(address => seals_at(tab, address))
+  expect shift_addresses(tab)[1..].map(address => seals_at(tab, address))
     == [["S0", "S1", "T1"], ["S0", "S1", "S2"]]
 }
 
@@ -275,7 +275,7 @@ fn expect_saved_readings_to_last(moves: [Move]) {
   first.set_storage_full(false)
   reader = open_tab("/")
   var on_record = List<Text>()
-  for address in listed(reader) {
+  for address in shift_addresses(reader) {
     seals = seals_at(reader, address)
     if reader.has_text(css("hgroup"), "Naledi") and not saved.all(seal => seals.has(seal)) {
       expect reader.has_text(css("main"), must_compare)

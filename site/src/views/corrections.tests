@@ -1,8 +1,8 @@
 import test_tabs { BrowserTab, css, open_tab, role, wait }
-import ./cases { issued, log_alone_wrong }
+import ./cases { log_alone_wrong }
 import ./steps {
-  add_parcel, correct, downloaded, read_tray, rows, sign, sort, start_shift, stop, skip_to_record,
-  take_over,
+  correct, downloaded, issued, read_tray, rows, sign, skip_to_record, sort, start_shift, stop,
+  take_over, verdict,
 }
 
 with test_tabs
@@ -32,13 +32,13 @@ test "a correction goes on the record with its reason, and leaves the sorter's v
   tab.reload()
   sign(tab, "")
   expect tab.texts(css(".verdict h2, .verdict li, .slip")) == ["Cleared"]
-  expect rows(tab, ".changes", 7) == [
+  expect rows(tab, ".changes") == [
     "A1 | JWA-1 | 18 stones · 12.32 ct | Changed to 18 stones · 12.23 ct | 9:05 AM | Floor Two | Digits swapped",
   ]
   expect downloaded(tab)[1..4] == [
-    "Bench One,JWA-1,A,Mixed,,30,20.00,0.01,Issued,,,Bench One,",
-    "Bench One,JWA-1,A1,Mixed,A,18,12.23,0.01,Logged,,,Floor Two,",
-    "Bench One,JWA-1,A1,,,18,12.32,0.01,Changed to 18 stones · 12.23 ct,,09:05,Floor Two,Digits swapped",
+    "Naledi,JWA-1,A,Mixed,,30,20.00,0.01,Issued,,,Naledi,",
+    "Naledi,JWA-1,A1,Mixed,A,18,12.23,0.01,Logged,,,Floor Two,",
+    "Naledi,JWA-1,A1,,,18,12.32,0.01,Changed to 18 stones · 12.23 ct,,09:05,Floor Two,Digits swapped",
   ]
   expect tab.texts(css(".sorters li")) == [
     "A → A1 + A2 was 0.09 ct heavy at the weigh-back.",
@@ -64,8 +64,8 @@ test "a log that's wrong by itself is cleared by blanking a tray, whose figures 
   expect tab.is_visible("As it stands, this shift can't be cleared.")
   correct(tab, "A1", "", "", "Never weighed")
   sign(tab, "")
-  expect tab.texts(css(".verdict h2, .verdict li")) == ["Cleared"]
-  expect rows(tab, ".changes", 7)
+  expect verdict(tab) == ["Cleared"]
+  expect rows(tab, ".changes")
     == ["A1 | JWA-1 | 9 stones · 11.00 ct | Blanked | 9:00 AM | Floor Two | Never weighed"]
   expect tab.texts(css(".sorters li")) == ["A1 was logged with 1.00 ct more than there was in A."]
 }
@@ -80,8 +80,7 @@ test "a slip that the supervisor corrects is named beside the verdict" {
 }
 
 test "a corrected slip keeps its fine scale, and so its narrow allowance" {
-  tab = start_shift(scale: "0.001 ct")
-  add_parcel(tab, "JWA-1", "10", "10.004")
+  tab = issued("10", "10.004", scale: "0.001 ct")
   read_thrice(tab, [("A", "10", "10.040")])
   correct(tab, "A (the slip)", "10", "10.040", "Digits swapped")
   sign(tab, "")

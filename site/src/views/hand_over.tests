@@ -1,7 +1,10 @@
 import sim { always }
 import test_tabs { BrowserTab, css, role }
 import ./cases { log_alone_wrong, stone_short, stopped_early }
-import ./steps { answer, break_off, open_saved, pick_tray, read_tray, rows, sign, stop, take_over }
+import ./steps {
+  add_parcel, answer, break_off, open_saved, pick_tray, read_tray, rows, sign, start_shift, stop,
+  take_over, verdict,
+}
 
 with test_tabs
 
@@ -33,7 +36,10 @@ test "the hand-over names the tray in doubt and its last seal, and shows no figu
 }
 
 test "a supervisor's name can't be blank or the sorter's" {
-  tab = stone_short()
+  tab = start_shift(sorter: "Bench One")
+  add_parcel(tab, "JWA-1", "10", "10.00")
+  tab.click("Begin weigh-back")
+  stop(tab)
   for name in ["", " \u{a0}\u{200b}"] {
     tab.type("Supervisor's name", name)
     tab.click("Begin the blind count")
@@ -56,12 +62,12 @@ test "a blind reading needs a new seal, becomes the latest, and leaves the sorte
   tab.reload()
   expect tab.texts(css(".verdict h2")) == ["Unsigned"] and not tab.has_text(css("main"), "Hand in")
   expect tab.count(css(".verdict li")) == 0
-  expect rows(tab, ".readings", 8)[3..] == [
-    "A2 | Recheck 2 | 5 | 5.20 | S4 | 9:00 AM | Bench One | Rechecked",
+  expect rows(tab, ".readings")[3..] == [
+    "A2 | Recheck 2 | 5 | 5.20 | S4 | 9:00 AM | Naledi | Rechecked",
     "A2 | Blind count | 6 | 6.00 | T1 | 9:00 AM | Floor Two | Final",
   ]
   expect tab.texts(css(".sorters p, .sorters li")) == [
-    "Bench One was referred to a supervisor.",
+    "Naledi was referred to a supervisor.",
     "A2 was 1 stone short and 0.80 ct light at the weigh-back.",
   ]
 }
@@ -76,7 +82,7 @@ test "a stopped shift's count has its unread trays too, and keeps what was seale
   break_off(tab)
   expect tab.texts(css(".readings tbody td:nth-child(5)")) == ["S1", "S2", "T1"]
   expect tab.texts(css(".sorters p, .sorters li")) == [
-    "Bench One stopped the weigh-back for a supervisor.",
+    "Naledi stopped the weigh-back for a supervisor.",
     "A2 was 1 stone short and 0.64 ct light at the weigh-back.",
   ]
 }
@@ -120,8 +126,7 @@ test "a shift that closed before there were hand-overs opens on its record, and 
     ("stopped", "Stopped for a supervisor", "Stopped"),
   )
   tab = open_saved(saved_as_referred.replace("referred", outcome))
-  expect tab.texts(css(".verdict h2, .verdict li"))
-    == [headline, "A2 was 1 stone short and 0.80 ct light at the weigh-back."]
+  expect verdict(tab) == [headline, "A2 was 1 stone short and 0.80 ct light at the weigh-back."]
   expect tab.texts(css("main > header button")) == ["Download CSV", "Print"]
   expect tab.count(css(".verdict button, .sorters, main form")) == 0
   tab.click("All shifts")

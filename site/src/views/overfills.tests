@@ -1,11 +1,10 @@
 // Trays that hold more than their stones' last weighings, though every total matches.
 import test_tabs { BrowserTab, css }
-import ./cases { issued }
-import ./steps { break_off, correct, open_saved, read_tray, rows, sign, sort, stop, take_over }
+import ./steps {
+  break_off, correct, issued, open_saved, read_tray, rows, sign, sort, stop, take_over, verdict,
+}
 
 with test_tabs
-
-fn verdict(tab: BrowserTab) -> List<Text> { tab.texts(css(".verdict h2, .verdict li")) }
 
 fn blank(codes: [Str]) -> List<(Str, Str, Str)> { codes.map(code => (code, "", "")) }
 
@@ -51,7 +50,7 @@ test "if they read as before, both are counted blind, and the record names the e
   excess = "A3 has 7 stones and 7.00 ct more than there was in A1."
   expect verdict(tab) == ["Closed with a difference", excess]
   expect tab.texts(css(".sorters li")) == [excess]
-  expect rows(tab, ".parcel", 7) == [
+  expect rows(tab, ".parcel") == [
     "Whole parcel | Weigh-back | 10 stones · 10.00 ct | 10 stones · 10.00 ct | 0 stones · 0.00 ct | ±0.015 ct from 3 weighings | Agrees",
     "A → A1 + A2 | Split | 10 stones · 10.00 ct | 10 stones · 10.00 ct | 0 stones · 0.00 ct | ±0.015 ct from 3 weighings | Agrees",
     "A1 + A2 → A3 + A5 | Weigh-back | 10 stones · 10.00 ct | 10 stones · 10.00 ct | 0 stones · 0.00 ct | ±0.020 ct from 4 weighings | Disagrees",

@@ -1,5 +1,5 @@
 import test_tabs { BrowserTab, css, open_tab }
-import ./steps { answer, sign, skip_to_record, stop, take_over }
+import ./steps { answer, sign, skip_to_record, stop, take_over, verdict }
 
 with test_tabs
 
@@ -61,8 +61,7 @@ test "a drill leads into the supervisor's count, and on to a signature" {
   take_over(tab)
   tab.click("Do this tray for me")
   sign(tab, "Swapped")
-  expect tab.texts(css(".verdict h2, .verdict li"))
-    == ["Closed with a difference", "B2 was 0.21 ct light at the weigh-back."]
+  expect verdict(tab) == ["Closed with a difference", "B2 was 0.21 ct light at the weigh-back."]
   for button in ["All shifts", "Discard", "Discard it"] { tab.click(button) }
   expect tab.count(css(".list li")) == 0
 }

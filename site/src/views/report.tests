@@ -1,6 +1,6 @@
 import test_tabs { BrowserTab, css, open_tab, wait }
 import ./steps {
-  add_parcel, downloaded, read_tray, rows, skip_to_record, sort, start_shift, stop, weighing_back,
+  add_parcel, downloaded, issued, read_tray, rows, skip_to_record, sort, stop, weighing_back,
 }
 
 with test_tabs
@@ -26,7 +26,7 @@ test "the record says where the difference is, and shows its working" {
   ]
   expect tab.texts(css(".stats dd"))
     == ["83 stones · 69.83 ct", "82 stones · 69.42 ct", "−1 stone · −0.41 ct"]
-  expect rows(tab, ".parcel", 7) == [
+  expect rows(tab, ".parcel") == [
     "Whole parcel | Weigh-back | 83 stones · 69.83 ct | 82 stones · 69.42 ct | −1 stone · −0.41 ct | ±0.020 ct from 4 weighings | Disagrees",
     "A → A1 + A2 | Split | 83 stones · 69.83 ct | 83 stones · 69.83 ct | 0 stones · 0.00 ct | ±0.015 ct from 3 weighings | Agrees",
     "A1 → A3 + A4 | Weigh-back | 46 stones · 41.19 ct | 45 stones · 40.77 ct | −1 stone · −0.42 ct | ±0.015 ct from 3 weighings | Disagrees",
@@ -37,8 +37,7 @@ test "the record says where the difference is, and shows its working" {
 }
 
 test "a stone in the wrong parcel is referred, though the shift's total is right" {
-  tab = start_shift()
-  add_parcel(tab, "JWA-1", "10", "10")
+  tab = issued("10", "10")
   add_parcel(tab, "ORA-2", "5", "5")
   tab.click("Begin weigh-back")
   for round in 0..2 {
@@ -60,8 +59,7 @@ test "a stone in the wrong parcel is referred, though the shift's total is right
 }
 
 test "a split that disagrees with itself is referred with no recheck, if the readings all agree" {
-  tab = start_shift()
-  add_parcel(tab, "JWA-1", "10", "10")
+  tab = issued("10", "10")
   sort(tab, "A", ["A"], [("A1", "4", "4.01"), ("A2", "6", "6.01")])
   tab.click("Begin weigh-back")
   read_tray(tab, "A1", "4", "4", "S1")
@@ -89,7 +87,7 @@ test "trays that a stopped shift didn't reach aren't reported as missing stones"
 test "a recheck is listed after the first reading, which stays" {
   tab = referred_shift()
   tab.reload()
-  expect rows(tab, ".readings", 8) == [
+  expect rows(tab, ".readings") == [
     "A2 | First | 37 | 28.65 | S1 | 9:00 AM | Naledi | Final",
     "A3 | First | 19 | 19.66 | S2 | 9:00 AM | Naledi | Rechecked",
     "A4 | First | 26 | 21.12 | S3 | 9:00 AM | Naledi | Rechecked",
@@ -119,8 +117,7 @@ test "the download has the log and every reading" {
 }
 
 test "a stone that moves between two regrouped trays shows in both of their branches" {
-  tab = start_shift()
-  add_parcel(tab, "JWA-1", "40", "40")
+  tab = issued("40", "40")
   sort(
     tab,
     "A",
@@ -138,7 +135,7 @@ test "a stone that moves between two regrouped trays shows in both of their bran
 
   expect tab.is_visible("Call a supervisor")
   skip_to_record(tab)
-  expect rows(tab, ".parcel", 7)[2..] == [
+  expect rows(tab, ".parcel")[2..] == [
     "A1 + A2 → A5 | Weigh-back | 20 stones · 20.00 ct | 19 stones · 19.00 ct | −1 stone · −1.00 ct | ±0.015 ct from 3 weighings | Disagrees",
     "A3 + A4 → A6 | Weigh-back | 20 stones · 20.00 ct | 21 stones · 21.00 ct | +1 stone · +1.00 ct | ±0.015 ct from 3 weighings | Disagrees",
   ]
@@ -156,8 +153,7 @@ test "one unread tray is enough to leave its branch out" {
 
 // A parcel of 10 stones and 10 ct is weighed back at each of these weights, five minutes apart.
 fn weighed_back_as(weights: [Str]) -> BrowserTab {
-  tab = start_shift()
-  add_parcel(tab, "JWA-1", "10", "10")
+  tab = issued("10", "10")
   tab.click("Begin weigh-back")
   for round, carats in weights {
     wait(5m)
@@ -170,7 +166,7 @@ fn weighed_back_as(weights: [Str]) -> BrowserTab {
 
 test "all three readings are on record with their times, and only the third is final" {
   tab = weighed_back_as(["9.50", "9.80", "10"])
-  expect rows(tab, ".readings", 8) == [
+  expect rows(tab, ".readings") == [
     "A | First | 10 | 9.50 | S0 | 9:05 AM | Naledi | Rechecked",
     "A | Recheck 1 | 10 | 9.80 | S1 | 9:10 AM | Naledi | Rechecked",
     "A | Recheck 2 | 10 | 10.00 | S2 | 9:15 AM | Naledi | Final",
@@ -199,8 +195,7 @@ test "only a balanced shift looks balanced, on its record and on the first scree
 }
 
 test "the download letters each parcel's log, and keeps the zeros at the start of a seal" {
-  tab = start_shift()
-  add_parcel(tab, "JWA-1", "10", "10")
+  tab = issued("10", "10")
   add_parcel(tab, "ORA-2", "5", "5")
   tab.click("Begin weigh-back")
   read_tray(tab, "A", "10", "10", "00417")
@@ -212,8 +207,7 @@ test "the download letters each parcel's log, and keeps the zeros at the start o
 }
 
 test "a tray that was never filled doesn't excuse a loss" {
-  tab = start_shift()
-  add_parcel(tab, "JWA-1", "10", "10")
+  tab = issued("10", "10")
   sort(tab, "A", ["A"], [("A1", "", ""), ("A2", "", ""), ("A3", "", "")])
   tab.click("Begin weigh-back")
   read_tray(tab, "A1", "5", "4.99", "S1")
@@ -222,14 +216,13 @@ test "a tray that was never filled doesn't excuse a loss" {
   expect tab.is_visible("The figures don't agree yet")
   stop(tab)
   skip_to_record(tab)
-  expect rows(tab, ".parcel", 7) == [
+  expect rows(tab, ".parcel") == [
     "Whole parcel | Weigh-back | 10 stones · 10.00 ct | 10 stones · 9.98 ct | 0 stones · −0.02 ct | ±0.015 ct from 3 weighings | Disagrees",
   ]
 }
 
 test "a split that gave more than went into it doesn't balance, even if it's tipped back together" {
-  tab = start_shift()
-  add_parcel(tab, "JWA-1", "10", "10")
+  tab = issued("10", "10")
   sort(tab, "A", ["A"], [("A1", "40", "4"), ("A2", "", "")])
   warnings = tab.texts(css(".alert"))
   sort(tab, "A", ["A1", "A2"], [("A3", "", "")])
@@ -260,8 +253,7 @@ const unchecked_note =
   "logged but not checked. These figures are in no comparison, so don't rely on them."
 
 test "a logged tray that was mixed with a blank one is named as unchecked, and the shift balances" {
-  tab = start_shift()
-  add_parcel(tab, "JWA-1", "10", "10")
+  tab = issued("10", "10")
   sort(tab, "A", ["A"], [("A1", "9", "1.00"), ("A2", "", "")])
   sort(tab, "A", ["A1", "A2"], [("A3", "", "")])
   tab.click("Begin weigh-back")
@@ -271,8 +263,7 @@ test "a logged tray that was mixed with a blank one is named as unchecked, and t
 }
 
 test "one that's weighed back by itself isn't" {
-  tab = start_shift()
-  add_parcel(tab, "JWA-1", "10", "10")
+  tab = issued("10", "10")
   sort(tab, "A", ["A"], [("A1", "4", "4"), ("A2", "", "")])
   tab.click("Begin weigh-back")
   read_tray(tab, "A1", "4", "4", "S1")
@@ -281,8 +272,7 @@ test "one that's weighed back by itself isn't" {
 }
 
 test "figures that a stopped shift never got to compare are named too, each in its own parcel" {
-  tab = start_shift()
-  add_parcel(tab, "JWA-1", "10", "10")
+  tab = issued("10", "10")
   add_parcel(tab, "ORA-2", "5", "5")
   sort(tab, "B", ["B"], [("B1", "4", "4"), ("B2", "", "")])
   tab.click("Begin weigh-back")
@@ -303,7 +293,7 @@ test "on paper, and only there, a table of the trays takes the map's place" {
   expect tab.is_visible(css(".map")) and not tab.is_visible("Trays as logged")
   tab.set_printing(true)
   expect not tab.is_visible(css(".map")) and tab.count(css(".printed-log button")) == 0
-  expect rows(tab, ".printed-log", 6) == [
+  expect rows(tab, ".printed-log") == [
     "A | Mixed | Issued | 83 | 69.83 | Emptied",
     "A1 | Mixed | A | 46 | 41.19 | Emptied",
     "A2 | Mixed | A | 37 | 28.64 | On the bench",

@@ -1,11 +1,9 @@
-import json
-import test_tabs { BrowserTab, css, open_tab }
-import ../rules/copies { Saved }
+import test_tabs { css, open_tab }
 import ../rules/helpers { floor_two, logged, read_next, shift_after, weighed }
 import ../rules/shift { Shift }
 import ./steps {
-  correct, downloaded, read_tray, sign, take_over, skip_to_record, sorted_shift, storage_key,
-  weighing_back,
+  as_save, correct, downloaded, open_saved, read_tray, sign, skip_to_record, sorted_shift,
+  storage_key, take_over, weighing_back,
 }
 
 with test_tabs
@@ -23,19 +21,12 @@ fn hundred_trays() -> Shift {
   large
 }
 
-fn open_saved(text: Str) -> BrowserTab {
-  tab = open_tab("/")
-  tab.store_file("shifts/one", text.bytes)
-  tab.visit("/?shift=one")
-  tab
-}
-
 test "of a hundred trays only the wrong one is rechecked, and the record has them all" {
   set_time_limit(120s)
   var large = hundred_trays()
   large.begin_weigh_back()
   for _ in 0..99 { read_next(edit large, weighed(10, 5)) }
-  tab = open_saved(json.encode(Saved { id: "one", shift: large, drill: none }))
+  tab = open_saved(as_save(large))
   read_tray(tab, "A110", "10", "4.98", "T1")
   expect tab.texts(css(".list .code")) == ["A110"]
   tab.click("Begin the recheck")
@@ -53,13 +44,11 @@ test "a supervisor can count all of a hundred trays, correct one and clear the s
   var large = hundred_trays()
   large.begin_weigh_back()
   large.stop()
-  expect open_saved(json.encode(Saved { id: "one", shift: large, drill: none }))
-      .count(css(".due li"))
-    == 100
+  expect open_saved(as_save(large)).count(css(".due li")) == 100
 
   large.take_over(floor_two, [])
   for _ in 0..99 { read_next(edit large, weighed(10, 5)) }
-  tab = open_saved(json.encode(Saved { id: "one", shift: large, drill: none }))
+  tab = open_saved(as_save(large))
   read_tray(tab, "A110", "10", "4.98", "T1")
   correct(tab, "A110", "10", "4.98", "Misread")
   sign(tab, "")

@@ -1,6 +1,6 @@
 // A weighing's allowance comes from its scale, so each form has to log the right one.
 import test_tabs { BrowserTab, css, role }
-import ./steps { add_parcel, read_tray, sign, sort, start_shift, stop, take_over }
+import ./steps { issued, read_tray, sign, sort, start_shift, stop, take_over }
 
 with test_tabs
 
@@ -8,8 +8,7 @@ const scale_field = "Weighed on a scale that reads to"
 
 // Every weight here is a whole number, which any scale would take.
 fn split_on(step: Str) -> BrowserTab {
-  tab = start_shift(scale: "{step} ct")
-  add_parcel(tab, "JWA-1", "10", "10")
+  tab = issued("10", "10", scale: "{step} ct")
   sort(tab, "A", ["A"], [("A1", "4", "4"), ("A2", "", "")])
   tab
 }
@@ -74,8 +73,7 @@ test "a split refuses a weight that the bench's scale couldn't have shown" {
 }
 
 test "a three-place scale takes a comma in the log and at the weigh-back" {
-  tab = start_shift(scale: "0.001 ct")
-  add_parcel(tab, "JWA-1", "10", "12,345")
+  tab = issued("10", "12,345", scale: "0.001 ct")
   sort(tab, "A", ["A"], [("A1", "1", "0,123"), ("A2", "", "")])
   tab.click("Begin weigh-back")
   read_tray(tab, "A1", "1", "0,123", "S1")
@@ -93,8 +91,7 @@ fn read_ten_light_trays(tab: BrowserTab, round: Int) {
 
 test "a loss that a fine scale measured can't be cleared on a coarser one" {
   set_time_limit(120s)
-  tab = start_shift(scale: "0.001 ct")
-  add_parcel(tab, "JWA-1", "40", "10.000")
+  tab = issued("40", "10.000", scale: "0.001 ct")
   sort(tab, "A", ["A"], List.filled_by(10, at => "A{at + 1}").map(code => (code[..], "", "")))
   for round, button in ["Begin weigh-back", "Begin the recheck"] {
     tab.click(button)

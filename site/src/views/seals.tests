@@ -1,14 +1,14 @@
 // A count that's cut short may leave a tray open, and the page can't tell whether it has.
 import test_tabs { BrowserTab, css, role }
-import ./cases { issued, usual_shift }
-import ./steps { answer, break_off, count_again, read_tray, sign, sort, stop, take_over }
+import ./cases { usual_shift }
+import ./steps {
+  answer, break_off, count_again, issued, read_tray, sign, sort, stop, take_over, verdict,
+}
 
 with test_tabs
 
-fn verdict(tab: BrowserTab) -> List<Text> { tab.texts(css(".verdict h2, .verdict li")) }
-
 // Returns the stones, carats and seal of each tray on the tray list.
-fn listed(tab: BrowserTab) -> List<Text> {
+fn on_tray_list(tab: BrowserTab) -> List<Text> {
   tab.click("Tray list")
   cells = tab.texts(css(".trays td"))
   tab.click("Back to the shift")
@@ -42,14 +42,14 @@ test "a stop puts the seal of the tray in hand in doubt, until it's been counted
     tab.reload()
   }
 
-  expect listed(tab) == ["A1 – / – S3", "A2 – / – –"]
+  expect on_tray_list(tab) == ["A1 – / – S3", "A2 – / – –"]
   take_over(tab)
   expect tab.texts(css("#instruction")) == [
     "Seal S2 is in doubt, and may be broken already. Take it off. Then brush the pan clean and press zero.",
   ]
   read_tray(tab, "A2", "6", "6.00", "S4")
   sign(tab, "")
-  expect verdict(tab) == ["Cleared"] and listed(tab) == ["A1 4 / 4.00 S3", "A2 6 / 6.00 S4"]
+  expect verdict(tab) == ["Cleared"] and on_tray_list(tab) == ["A1 4 / 4.00 S3", "A2 6 / 6.00 S4"]
 }
 
 test "if it isn't counted, the shift is closed with a difference, and its reading stands" {
@@ -62,7 +62,7 @@ test "if it isn't counted, the shift is closed with a difference, and its readin
   sign(tab, "Found open")
   expect verdict(tab) == ["Closed with a difference", "A2's seal, S2, is in doubt."]
   expect tab.is_visible("This shift couldn't be cleared. Leave the trays as they are.")
-  expect listed(tab) == ["A1 4 / 4.00 S3", "A2 6 / 6.00 –"]
+  expect on_tray_list(tab) == ["A1 4 / 4.00 S3", "A2 6 / 6.00 –"]
 }
 
 test "a stop at a recheck's notice doubts the first tray's seal, and no other" {
@@ -85,13 +85,13 @@ test "a recount that's broken off can't be cleared until the tray in hand is cou
   break_off(tab)
   expect verdict(tab) == ["Unsigned", "A1's seal, S1, is in doubt."]
   expect tab.is_visible("As it stands, this shift can't be cleared.")
-  expect listed(tab) == ["A1 4 / 4.00 –", "A2 6 / 6.00 S4"]
+  expect on_tray_list(tab) == ["A1 4 / 4.00 –", "A2 6 / 6.00 S4"]
 
   count_again(tab, ["A1"])
   expect not tab.has_text(css("#instruction"), "whole")
   read_tray(tab, "A1", "4", "4.00", "S5")
   sign(tab, "")
-  expect verdict(tab) == ["Cleared"] and listed(tab) == ["A1 4 / 4.00 S5", "A2 6 / 6.00 S4"]
+  expect verdict(tab) == ["Cleared"] and on_tray_list(tab) == ["A1 4 / 4.00 S5", "A2 6 / 6.00 S4"]
 }
 
 test "while other trays are counted, the map doesn't call that one sealed" {

@@ -1,14 +1,12 @@
 import test_tabs { BrowserTab, css, open_tab, role, wait }
 import ./cases { stone_short, stopped_early, stray_stone, usual_shift }
 import ./steps {
-  answer, break_off, count_again, downloaded, pick_tray, read_tray, rows, sign, take_over,
+  answer, break_off, count_again, downloaded, pick_tray, read_tray, rows, sign, take_over, verdict,
 }
 
 with test_tabs
 
 const cannot_clear = "As it stands, this shift can't be cleared."
-
-fn verdict(tab: BrowserTab) -> List<Text> { tab.texts(css(".verdict h2, .verdict li")) }
 
 fn says_to_hand_in(tab: BrowserTab) -> Bool { tab.has_text(css("main"), "Hand in") }
 
@@ -38,13 +36,13 @@ test "a shift whose stone was found is cleared with no note, and only then says 
   expect tab.texts(css(".signed, .note")) == ["Signed by Floor Two, Mar 1, 2027, 9:05 AM."]
   expect tab.count(css(".readings tbody tr")) == 5
   expect tab.texts(css(".sorters p, .sorters li")) == [
-    "Bench One was referred to a supervisor.",
+    "Naledi was referred to a supervisor.",
     "A2 was 1 stone short and 0.80 ct light at the weigh-back.",
   ]
   expect downloaded(tab)[7..] == [
-    "Bench One,JWA-1,A2,Mixed,A,5,5.20,0.01,Recheck 2,S4,09:00,Bench One,",
-    "Bench One,JWA-1,A2,Mixed,A,6,6.00,0.01,Blind count,T1,09:00,Floor Two,",
-    "Bench One,,,,,,,,Signed: Cleared,,09:05,Floor Two,",
+    "Naledi,JWA-1,A2,Mixed,A,5,5.20,0.01,Recheck 2,S4,09:00,Naledi,",
+    "Naledi,JWA-1,A2,Mixed,A,6,6.00,0.01,Blind count,T1,09:00,Floor Two,",
+    "Naledi,,,,,,,,Signed: Cleared,,09:05,Floor Two,",
   ]
   tab.click("All shifts")
   expect tab.texts(css(".list .badge")) == ["Cleared"]
@@ -66,7 +64,7 @@ test "one that still disagrees needs a note, and is closed with each parcel's di
   expect tab.is_visible("Note: Sent to security") and not says_to_hand_in(tab)
   expect not tab.is_visible(css(".verdict.balanced"))
   expect downloaded(tab).last()
-    == "Bench One,,,,,,,,Signed: Closed with a difference,,09:00,Floor Two,Sent to security"
+    == "Naledi,,,,,,,,Signed: Closed with a difference,,09:00,Floor Two,Sent to security"
   tab.click("All shifts")
   expect tab.texts(css(".list .badge")) == ["Closed with a difference"]
 }
@@ -83,7 +81,7 @@ test "a stray stone that's put back is cleared only when both of its trays are c
   read_tray(tab, "B", "5", "2.50", "T4")
   sign(tab, "")
   expect verdict(tab) == ["Cleared"] and tab.count(css(".sorters li")) == 2
-  expect rows(tab, ".readings", 8)[4..] == [
+  expect rows(tab, ".readings")[4..] == [
     "A | Blind count | 9 | 9.78 | T1 | 9:00 AM | Floor Two | Rechecked",
     "B | Blind count | 6 | 2.72 | T2 | 9:00 AM | Floor Two | Rechecked",
     "A | Recount (not blind) | 10 | 10.00 | T3 | 9:00 AM | Floor Two | Final",
@@ -102,13 +100,13 @@ test "a supervisor's reading takes its allowance from the supervisor's scale" {
   take_over(tab)
   read_tray(tab, "A1", "4", "4.006", "T1")
   expect tab.is_visible(cannot_clear)
-  expect rows(tab, ".parcel", 7)[2]
+  expect rows(tab, ".parcel")[2]
     == "A1 | Weigh-back | 4 stones · 4.00 ct | 4 stones · 4.006 ct | 0 stones · +0.006 ct | ±0.0055 ct from 2 weighings | Disagrees"
   count_again(tab, ["A1"])
   read_tray(tab, "A1", "4", "4.005", "T2")
   sign(tab, "")
   expect verdict(tab) == ["Cleared"]
-  expect rows(tab, ".parcel", 7)[0]
+  expect rows(tab, ".parcel")[0]
     == "Whole parcel | Weigh-back | 10 stones · 10.00 ct | 10 stones · 10.005 ct | 0 stones · +0.005 ct | ±0.0105 ct from 3 weighings | Agrees"
 }
 

@@ -1,9 +1,16 @@
 // What a sorter or a supervisor does on the page, for the other tests to use.
+import json
 import test_tabs { BrowserTab, css, open_tab, role }
+import ../rules/copies { Saved }
+import ../rules/shift { Shift }
 
-pub fn start_shift(scale: Str = "0.01 ct", browser: Str = "tab") -> BrowserTab {
+pub fn start_shift(
+  scale: Str = "0.01 ct",
+  sorter: Str = "Naledi",
+  browser: Str = "tab",
+) -> BrowserTab {
   tab = open_tab("/", browser: browser)
-  tab.type("Sorter", "Naledi")
+  tab.type("Sorter", sorter)
   tab.type("Your bench scale reads to", scale)
   tab.click("Start the shift")
   tab
@@ -17,6 +24,12 @@ pub fn add_parcel(tab: BrowserTab, reference: Str, stones: Str, carats: Str) {
   tab.click("Add parcel")
 }
 
+pub fn issued(stones: Str, carats: Str, scale: Str = "0.01 ct") -> BrowserTab {
+  tab = start_shift(scale: scale)
+  add_parcel(tab, "JWA-1", stones, carats)
+  tab
+}
+
 pub fn edit_figures(tab: BrowserTab, code: Str, stones: Str, carats: Str) {
   tab.click("Edit figures for {code}")
   tab.type("Stones", stones)
@@ -24,11 +37,16 @@ pub fn edit_figures(tab: BrowserTab, code: Str, stones: Str, carats: Str) {
   tab.click("Save")
 }
 
-// Returns the rows of the tables in `within`, with a bar between the cells.
-pub fn rows(tab: BrowserTab, within: Str, columns: Size) -> List<Text> {
-  cells = tab.texts(css("{within} tbody td")).filter(cell => not cell.is_blank())
-  cells.chunks(columns).list().map(row => row.join(" | "))
+// Returns the rows of the tables in `within`, with a bar between the cells that aren't empty.
+pub fn rows(tab: BrowserTab, within: Str) -> List<Text> {
+  cells = tab.texts(css("{within} tbody td"))
+  if cells.is_empty() { return [] }
+  columns = cells.size / tab.texts(css("{within} tbody tr")).size
+  cells.chunks(columns).list().map(row => row.filter(cell => not cell.is_blank()).join(" | "))
 }
+
+// Returns the record's headline, and then its differences.
+pub fn verdict(tab: BrowserTab) -> List<Text> { tab.texts(css(".verdict h2, .verdict li")) }
 
 // Each of the filled trays has its code, its stones and its carats.
 pub fn sort(tab: BrowserTab, parcel: Str, sources: [Str], filled: [(Str, Str, Str)]) {
@@ -49,8 +67,7 @@ pub fn sort(tab: BrowserTab, parcel: Str, sources: [Str], filled: [(Str, Str, St
 
 // A2 should have 37 stones of 28.64 ct. A3 and A4 aren't logged, and share 46 of 41.19 ct.
 pub fn sorted_shift() -> BrowserTab {
-  tab = start_shift()
-  add_parcel(tab, "JWA-1", "83", "69.83")
+  tab = issued("83", "69.83")
   sort(tab, "A", ["A"], [("A1", "46", "41.19"), ("A2", "37", "28.64")])
   sort(tab, "A", ["A1"], [("A3", "", ""), ("A4", "", "")])
   tab
@@ -75,11 +92,19 @@ pub fn read_tray(tab: BrowserTab, code: Str, stones: Str, carats: Str, seal: Str
 // A save is stored under the name that its address gives.
 pub fn storage_key(address: Str) -> Text { address.replace("/?shift=", "shifts/") }
 
-// Opens one of the saves in rules/samples.
-pub fn open_saved(text: Str) -> BrowserTab {
+pub fn as_save(shift: Shift) -> Text { json.encode(Saved { id: "one", shift, drill: none }) }
+
+// Stores a save of the shift "one" as another tab would, and returns its address.
+pub fn store_save(tab: BrowserTab, save: Str) -> Text {
+  address = "/?shift={json.try_decode<Saved>(save)?.address() else "one"}"
+  tab.store_file(storage_key(address), save.bytes)
+  address
+}
+
+pub fn open_saved(save: Str, window: (Int, Int)? = none) -> BrowserTab {
   tab = open_tab("/")
-  tab.store_file("shifts/one_first", text.bytes)
-  tab.visit("/?shift=one_first")
+  if window is some((width, height)) { tab.resize(width, height) }
+  tab.visit(store_save(tab, save))
   tab
 }
 

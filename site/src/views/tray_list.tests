@@ -1,23 +1,15 @@
 import test_tabs { BrowserTab, css, open_tab, role }
-import ./cases { issued, stone_short, usual_shift }
+import ./cases { stone_short, usual_shift }
 import ./steps {
-  add_parcel, answer, correct, count_again, pick_tray, read_tray, sign, skip_to_record, sort,
-  start_shift, stop, storage_key, take_over,
+  add_parcel, answer, correct, count_again, issued, pick_tray, read_tray, rows, sign,
+  skip_to_record, sort, start_shift, stop, storage_key, take_over,
 }
 
 with test_tabs
 
-// Returns each row of some tables, with a bar between the cells that aren't empty.
-fn lines(tab: BrowserTab, within: Str, columns: Size) -> List<Text> {
-  tab.texts(css("{within} tbody td"))
-    .chunks(columns)
-    .list()
-    .map(row => row.filter(cell => not cell.is_blank()).join(" | "))
-}
+fn trays(tab: BrowserTab) -> List<Text> { rows(tab, ".trays") }
 
-fn trays(tab: BrowserTab) -> List<Text> { lines(tab, ".trays", 6) }
-
-fn totals(tab: BrowserTab) -> List<Text> { lines(tab, ".totals", 5) }
+fn totals(tab: BrowserTab) -> List<Text> { rows(tab, ".totals") }
 
 fn status(tab: BrowserTab) -> Text { tab.texts(css(".standing .badge")).join(", ") }
 
@@ -49,7 +41,7 @@ test "a balanced shift's list has its readings, seals and totals, wherever it's 
   if origin != "Shift record" { tab.click("All shifts") }
   tab.click("Tray list")
   tab.reload()
-  expect tab.has_text(css("hgroup"), "Bench One · Mar 1, 2027") and status(tab) == "Balanced"
+  expect tab.has_text(css("hgroup"), "Naledi · Mar 1, 2027") and status(tab) == "Balanced"
   expect tab.texts(css("h1, h2")) == ["Tray list", "Parcel A · JWA-1"]
   expect trays(tab) == [
     "A1 | White +11 | 10 | 8.00 | S1",
@@ -151,8 +143,7 @@ test "a total from two scales isn't rounded" {
 }
 
 test "a fine scale's last zero is kept" {
-  tab = start_shift(scale: "0.001 ct")
-  add_parcel(tab, "JWA-1", "10", "10.004")
+  tab = issued("10", "10.004", scale: "0.001 ct")
   tab.click("Begin weigh-back")
   for round in 1..=3 {
     if round == 2 { tab.click("Begin the recheck") }

@@ -1,13 +1,11 @@
 // A form names its trays by their codes, and an undo gives those codes to other trays. So whatever
 // one tab has open, and whatever another does meanwhile, it mustn't act on trays that it never
 // showed.
-import json
-import test_tabs { BrowserTab, css, open_tab }
-import ../rules/copies { Saved }
+import test_tabs { BrowserTab, css }
 import ../rules/helpers { logged, shift_after, unlogged, weighed }
 import ../rules/readings { TrayId }
 import ../rules/shift { LogEntry, Shift }
-import ./steps { answer }
+import ./steps { answer, as_save, open_saved, store_save }
 
 with test_tabs
 
@@ -19,16 +17,7 @@ const at_first: List<LogEntry> = [
 ]
 
 // A tab in the background may see only the last of another's changes, so they come as one save.
-fn save_elsewhere(tab: BrowserTab, shift: Shift) {
-  tab.store_file("shifts/one", json.encode(Saved { id: "one", shift, drill: none }).bytes)
-}
-
-fn open(shift: Shift) -> BrowserTab {
-  tab = open_tab("/")
-  save_elsewhere(tab, shift)
-  tab.visit("/?shift=one")
-  tab
-}
+fn save_elsewhere(tab: BrowserTab, shift: Shift) { _ = store_save(tab, as_save(shift)) }
 
 fn cells(tab: BrowserTab) -> List<Text> { tab.texts(css("tbody td")) }
 
@@ -50,7 +39,7 @@ const changes_to_b: List<List<LogEntry>> = [
 test "no form changes a parcel that another tab has changed since it was opened" {
   set_time_limit(120s)
   (opening, saving) = forms[each(0..forms.size)]
-  tab = open(shift_after(at_first))
+  tab = open_saved(as_save(shift_after(at_first)))
   for button in opening { tab.click(button) }
   save_elsewhere(tab, shift_after(at_first + changes_to_b[each(0..changes_to_b.size)]))
   before = cells(tab)
@@ -60,7 +49,7 @@ test "no form changes a parcel that another tab has changed since it was opened"
 }
 
 test "nor is a parcel removed in place of another that had its letter and reference" {
-  tab = open(shift_after(at_first[..2]))
+  tab = open_saved(as_save(shift_after(at_first[..2])))
   tab.click("Remove parcel")
   save_elsewhere(tab, shift_after(at_first[..1] + [:issue("ORA-2", weighed(11, 10))]))
   tab.click("Take it out")
@@ -69,7 +58,7 @@ test "nor is a parcel removed in place of another that had its letter and refere
 
 test "a change to another parcel holds up no form" {
   (opening, saving) = forms[each(0..forms.size)]
-  tab = open(shift_after(at_first))
+  tab = open_saved(as_save(shift_after(at_first)))
   for button in opening { tab.click(button) }
   if saving == "Save" { tab.type("Stones", "3") }
   save_elsewhere(tab, shift_after(at_first + [:sort(0, [0], [unlogged])]))
@@ -83,7 +72,7 @@ test "a half-read tray isn't carried over to another that has taken its code" {
   var since = shift_after([:issue("ORA-2", weighed(10, 10))])
   seen.begin_weigh_back()
   since.begin_weigh_back()
-  tab = open(seen)
+  tab = open_saved(as_save(seen))
   for typed in ["0", "5", "5"] { answer(tab, typed) }
   save_elsewhere(tab, since)
   expect tab.texts(css("form label")) == ["The empty scale shows"]

@@ -1,5 +1,5 @@
 import test_tabs { css, open_tab, role }
-import ./steps { add_parcel, answer, read_tray, start_shift, weighing_back }
+import ./steps { answer, issued, read_tray, start_shift, weighing_back }
 
 with test_tabs
 
@@ -74,8 +74,7 @@ test "a half-read tray that another tab seals isn't carried over to the next tra
 }
 
 test "a finer scale takes a third decimal, and allows less" {
-  tab = start_shift(scale: "0.001 ct")
-  add_parcel(tab, "JWA-1", "3", "1.234")
+  tab = issued("3", "1.234", scale: "0.001 ct")
   tab.click("Begin weigh-back")
   read_tray(tab, "A", "3", "1.232", "S1")
   tab.click("Begin the recheck")

@@ -1,14 +1,12 @@
 // Whole shifts with answers that were worked out by hand, each of which crosses several rules.
 import test_tabs { BrowserTab, css, role }
-import ./cases { issued, usual_shift }
+import ./cases { usual_shift }
 import ./steps {
-  add_parcel, answer, break_off, correct, downloaded, read_tray, rows, sign, sort, start_shift,
-  stop, take_over,
+  add_parcel, answer, break_off, correct, downloaded, issued, read_tray, rows, sign, sort,
+  start_shift, stop, take_over, verdict,
 }
 
 with test_tabs
-
-fn verdict(tab: BrowserTab) -> List<Text> { tab.texts(css(".verdict h2, .verdict li")) }
 
 // Tray 3 comes only from tray 1, which had 2 stones of 2.00 ct, and tray 5 has the rest.
 fn add_mixed_parcel(tab: BrowserTab, letter: Str) {
@@ -58,7 +56,7 @@ test "blanking a tray moves an excess, and leaves the sorter's verdict as it was
   correct(tab, "A2", "", "", "Never weighed")
   sign(tab, "")
   expect verdict(tab) == ["Cleared"] and tab.texts(css(".sorters li")) == sorters
-  expect rows(tab, ".changes", 7) == [
+  expect rows(tab, ".changes") == [
     "A1 | JWA-A | 2 stones · 2.00 ct | Blanked | 9:00 AM | Floor Two | Never weighed",
     "A2 | JWA-A | 8 stones · 8.00 ct | Blanked | 9:00 AM | Floor Two | Never weighed",
   ]
@@ -82,8 +80,7 @@ test "corrections can make an excess, which isn't held against the sorter" {
 }
 
 test "a correction to a coarser scale widens the allowance, and is named beside the verdict" {
-  tab = start_shift(scale: "0.001 ct")
-  add_parcel(tab, "JWA-1", "10", "10.000")
+  tab = issued("10", "10.000", scale: "0.001 ct")
   tab.click("Begin weigh-back")
   read_thrice(tab, [("A", "10", "10.004")])
   expect tab.is_visible("As it stands, this shift can't be cleared.")
@@ -97,7 +94,7 @@ test "a correction to a coarser scale widens the allowance, and is named beside 
   expect tab.texts(css(".parcel td:nth-child(6)")) == ["±0.0055 ct from 2 weighings"]
   expect tab.texts(css(".verdict h2, .verdict .slip"))
     == ["Cleared", "A's slip figures were changed (JWA-1)."]
-  expect rows(tab, ".changes", 7) == [
+  expect rows(tab, ".changes") == [
     "A | JWA-1 | 10 stones · 10.000 ct on a 0.001 ct scale | Changed to 10 stones · 10.00 ct on a 0.01 ct scale | 9:00 AM | Floor Two | Wrong scale",
   ]
 }
@@ -116,8 +113,8 @@ test "a seal in doubt comes between the unread trays and the differences, and is
   expect verdict(tab)[1..] == ["A2 is unread.", "A1's seal, S1, is in doubt.", short]
   expect tab.texts(css(".sorters li")) == [short]
   expect downloaded(tab)[4..] == [
-    "Bench One,JWA-1,A1,Mixed,A,3,3.00,0.01,First,S1,09:00,Bench One,",
-    "Bench One,,,,,,,,Signed: Closed with a difference,,09:00,Floor Two,Called away",
+    "Naledi,JWA-1,A1,Mixed,A,3,3.00,0.01,First,S1,09:00,Naledi,",
+    "Naledi,,,,,,,,Signed: Closed with a difference,,09:00,Floor Two,Called away",
   ]
 }
 
