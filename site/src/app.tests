@@ -1,5 +1,5 @@
 import test_tabs { css, open_tab, role, wait }
-import ./views/steps { read_tray, sorted_shift, weighing_back }
+import ./views/steps { read_tray, read_trays, sorted_shift, weighing_back }
 
 with test_tabs
 
@@ -70,9 +70,7 @@ test "a practice shift can be, even with a reading" {
 
 test "a shift that has balanced isn't offered as open" {
   tab = weighing_back()
-  read_tray(tab, "A2", "37", "28.64", "S1")
-  read_tray(tab, "A3", "20", "20.00", "S2")
-  read_tray(tab, "A4", "26", "21.19", "S3")
+  read_trays(tab, [("A2", "37", "28.64"), ("A3", "20", "20.00"), ("A4", "26", "21.19")])
   tab.click("All shifts")
   expect not tab.is_visible("Continue") and tab.texts(css(".list .badge")) == ["Balanced"]
 }

@@ -1,6 +1,8 @@
 // Shifts that don't balance, each as far as its hand-over, for the supervisor's tests to use.
 import test_tabs { BrowserTab }
-import ./steps { add_parcel, issued, read_tray, sort, stop, weighing_back }
+import ./steps {
+  add_parcel, issued, read_tray, read_trays, read_twice, recheck, sort, stop, weighing_back,
+}
 
 pub fn usual_shift() -> BrowserTab {
   tab = issued("10", "10.00")
@@ -12,12 +14,9 @@ pub fn usual_shift() -> BrowserTab {
 // A2's seals are S2, S3 and S4.
 pub fn stone_short() -> BrowserTab {
   tab = usual_shift()
-  read_tray(tab, "A1", "4", "4.00", "S1")
-  for round, carats in ["5.20", "5.30", "5.20"] {
-    if round > 0 { tab.click("Begin the recheck") }
-    read_tray(tab, "A2", "5", carats, "S{round + 2}")
-  }
-
+  read_trays(tab, [("A1", "4", "4.00"), ("A2", "5", "5.20")])
+  recheck(tab, [("A2", "5", "5.30")], first_seal: 3)
+  recheck(tab, [("A2", "5", "5.20")], first_seal: 4)
   tab
 }
 
@@ -26,20 +25,14 @@ pub fn stray_stone() -> BrowserTab {
   tab = issued("10", "10.00")
   add_parcel(tab, "ORA-2", "5", "2.50")
   tab.click("Begin weigh-back")
-  for round in 0..2 {
-    if round > 0 { tab.click("Begin the recheck") }
-    read_tray(tab, "A", "9", "9.78", "A{round}")
-    read_tray(tab, "B", "6", "2.72", "B{round}")
-  }
-
+  read_twice(tab, [("A", "9", "9.78"), ("B", "6", "2.72")])
   tab
 }
 
 // A4 wasn't reached.
 pub fn stopped_early() -> BrowserTab {
   tab = weighing_back()
-  read_tray(tab, "A2", "36", "28.00", "S1")
-  read_tray(tab, "A3", "20", "20.00", "S2")
+  read_trays(tab, [("A2", "36", "28.00"), ("A3", "20", "20.00")])
   stop(tab)
   tab
 }

@@ -2,8 +2,8 @@
 import test_tabs { BrowserTab, css, open_tab }
 import ./cases { stone_short }
 import ./steps {
-  add_parcel, answer, correct, read_tray, sign, skip_to_record, sorted_shift, stop, storage_key,
-  take_over, weighing_back,
+  add_parcel, answer, correct, read_tray, recheck, sign, skip_to_record, sorted_shift, stop,
+  storage_key, take_over, weighing_back,
 }
 
 with test_tabs
@@ -204,8 +204,7 @@ test "a shift that the page's first version saved ends as one ordinary record" {
   tab = open_tab("/")
   save_as_first_version(tab, first_version)
   tab.visit("/?shift=one")
-  tab.click("Begin the recheck")
-  read_tray(tab, "A1", "4", "4", "S2")
+  recheck(tab, [("A1", "4", "4")], first_seal: 2)
   expect tab.has_text(css("main"), "Hand in")
   expect shift_addresses(tab).map(address => seals_at(tab, address)) == [["S0", "S1", "S2"]]
 }

@@ -1,26 +1,17 @@
 import test_tabs { BrowserTab, css, open_tab, role, wait }
 import ./cases { log_alone_wrong }
 import ./steps {
-  correct, downloaded, issued, read_tray, rows, sign, skip_to_record, sort, start_shift, stop,
+  correct, downloaded, issued, read_thrice, rows, sign, skip_to_record, sort, start_shift, stop,
   take_over, verdict,
 }
 
 with test_tabs
 
-// The sorter reads the trays twice, and the supervisor's blind count gives the same.
-fn read_thrice(tab: BrowserTab, trays: [(Str, Str, Str)]) {
-  tab.click("Begin weigh-back")
-  for round in 0..3 {
-    if round == 1 { tab.click("Begin the recheck") }
-    if round == 2 { take_over(tab) }
-    for (code, stones, carats) in trays { read_tray(tab, code, stones, carats, "{code}-{round}") }
-  }
-}
-
 // A1 should have been logged as 12.23 ct.
 fn mistyped() -> BrowserTab {
   tab = issued("30", "20.00")
   sort(tab, "A", ["A"], [("A1", "18", "12.32"), ("A2", "", "")])
+  tab.click("Begin weigh-back")
   read_thrice(tab, [("A1", "18", "12.23"), ("A2", "12", "7.77")])
   tab
 }
@@ -72,6 +63,7 @@ test "a log that's wrong by itself is cleared by blanking a tray, whose figures 
 
 test "a slip that the supervisor corrects is named beside the verdict" {
   tab = issued("10", "10.00")
+  tab.click("Begin weigh-back")
   read_thrice(tab, [("A", "9", "9.20")])
   correct(tab, "A (the slip)", "9", "9.20", "Wrong slip")
   sign(tab, "")
@@ -81,6 +73,7 @@ test "a slip that the supervisor corrects is named beside the verdict" {
 
 test "a corrected slip keeps its fine scale, and so its narrow allowance" {
   tab = issued("10", "10.004", scale: "0.001 ct")
+  tab.click("Begin weigh-back")
   read_thrice(tab, [("A", "10", "10.040")])
   correct(tab, "A (the slip)", "10", "10.040", "Digits swapped")
   sign(tab, "")

@@ -2,8 +2,8 @@ import sim { always }
 import test_tabs { BrowserTab, css, role }
 import ./cases { log_alone_wrong, stone_short, stopped_early }
 import ./steps {
-  add_parcel, answer, break_off, open_saved, pick_tray, read_tray, rows, sign, start_shift, stop,
-  take_over, verdict,
+  add_parcel, answer, break_off, count_blind, open_saved, pick_tray, read_tray, rows, sign,
+  start_shift, stop, take_over, verdict,
 }
 
 with test_tabs
@@ -75,8 +75,7 @@ test "a blind reading needs a new seal, becomes the latest, and leaves the sorte
 test "a stopped shift's count has its unread trays too, and keeps what was sealed if it's broken off" {
   tab = stopped_early()
   expect tab.texts(css(".list li")) == ["A2 Seal S1", "A4 Not weighed back"]
-  take_over(tab)
-  read_tray(tab, "A2", "37", "28.64", "T1")
+  count_blind(tab, [("A2", "37", "28.64")])
   for button in ["Break off the count", "Carry on"] { tab.click(button) }
   for typed in ["0", "21.19"] { answer(tab, typed) }
   break_off(tab)

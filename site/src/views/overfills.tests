@@ -1,16 +1,13 @@
 // Trays that hold more than their stones' last weighings, though every total matches.
 import test_tabs { BrowserTab, css }
 import ./steps {
-  break_off, correct, issued, open_saved, read_tray, rows, sign, sort, stop, take_over, verdict,
+  break_off, correct, count_blind, issued, open_saved, read_tray, read_trays, read_twice, recheck,
+  rows, sign, sort, stop, take_over, verdict,
 }
 
 with test_tabs
 
 fn blank(codes: [Str]) -> List<(Str, Str, Str)> { codes.map(code => (code, "", "")) }
-
-fn read_trays(tab: BrowserTab, trays: [(Str, Str, Str)], round: Int) {
-  for (code, stones, carats) in trays { read_tray(tab, code, stones, carats, "{code}-{round}") }
-}
 
 const balanced: List<Text> = ["Every stone is accounted for"]
 
@@ -28,22 +25,18 @@ const swapped: List<(Str, Str, Str)> = [("A3", "9", "9.00"), ("A5", "1", "1.00")
 
 test "two trays whose labels were swapped are rechecked blind, and balance once they're put right" {
   tab = two_and_eight()
-  read_trays(tab, swapped, 0)
+  read_trays(tab, swapped)
   expect tab.texts(css(".list .code")) == ["A3", "A5"]
   expect not [".00", " stones", "more than"].any(figure => tab.has_text(css("main"), figure))
-  tab.click("Begin the recheck")
-  read_trays(tab, [("A3", "1", "1.00"), ("A5", "9", "9.00")], 1)
+  recheck(tab, [("A3", "1", "1.00"), ("A5", "9", "9.00")], first_seal: 3)
   expect verdict(tab) == balanced
 }
 
 test "if they read as before, both are counted blind, and the record names the excess" {
   tab = two_and_eight()
-  read_trays(tab, swapped, 0)
-  tab.click("Begin the recheck")
-  read_trays(tab, swapped, 1)
+  read_twice(tab, swapped)
   expect tab.is_visible("Call a supervisor") and tab.texts(css(".due .code")) == ["A3", "A5"]
-  take_over(tab)
-  read_trays(tab, swapped, 2)
+  count_blind(tab, swapped)
   expect tab.is_visible("As it stands, this shift can't be cleared.")
   sign(tab, "Sent to security")
 
@@ -60,14 +53,14 @@ test "if they read as before, both are counted blind, and the record names the e
 
 test "a tray may have all that its source had, to within rounding" {
   tab = two_and_eight()
-  read_trays(tab, [("A3", "2", "2.01"), ("A5", "8", "7.99")], 0)
+  read_trays(tab, [("A3", "2", "2.01"), ("A5", "8", "7.99")])
   expect verdict(tab) == balanced
 }
 
 test "but not a step or a stone more" {
   (a3, a5) = each((("2", "2.02"), ("8", "7.98")), (("3", "2.00"), ("7", "8.00")))
   tab = two_and_eight()
-  read_trays(tab, [("A3", a3.0, a3.1), ("A5", a5.0, a5.1)], 0)
+  read_trays(tab, [("A3", a3.0, a3.1), ("A5", a5.0, a5.1)])
   expect tab.is_visible("Begin the recheck") and tab.texts(css(".list .code")) == ["A3", "A5"]
 }
 
@@ -80,17 +73,16 @@ test "the excess is named beside a difference in the totals, unless that shows i
   )
   found = [swapped[0], ("A5", a5, a5)]
   tab = two_and_eight()
-  read_trays(tab, found, 0)
+  read_trays(tab, found)
   stop(tab)
-  take_over(tab)
-  read_trays(tab, found, 1)
+  count_blind(tab, found)
   expect verdict(tab)[1] == "A1 + A2 → A3 + A5 was {fault} at the weigh-back."
   expect verdict(tab)[2..] == more
 }
 
 test "a branch doesn't disagree until it's fully read" {
   tab = two_and_eight()
-  read_trays(tab, swapped[..1], 0)
+  read_trays(tab, swapped[..1])
   stop(tab)
   expect tab.texts(css(".due .code")) == ["A5"]
   take_over(tab)
@@ -158,18 +150,16 @@ fn shared_sources() -> BrowserTab {
 test "trays that each fit their own sources can't together have more than they share" {
   tab = shared_sources()
   found = [("A9", "16", "16.00"), ("A10", "16", "16.00"), ("A11", "8", "8.00")]
-  read_trays(tab, found, 0)
+  read_trays(tab, found)
   expect tab.texts(css(".list .code")) == ["A9", "A10", "A11"]
-  tab.click("Begin the recheck")
-  read_trays(tab, found, 1)
-  take_over(tab)
-  read_trays(tab, found, 2)
+  recheck(tab, found, first_seal: 4)
+  count_blind(tab, found)
   expect verdict(tab)
     == ["Unsigned", "A9 + A10 have 2 stones and 2.00 ct more than there was in A1 + A2 + A3."]
 }
 
 test "they can have all of it" {
   tab = shared_sources()
-  read_trays(tab, [("A9", "15", "15.00"), ("A10", "15", "15.00"), ("A11", "10", "10.00")], 0)
+  read_trays(tab, [("A9", "15", "15.00"), ("A10", "15", "15.00"), ("A11", "10", "10.00")])
   expect verdict(tab) == balanced
 }

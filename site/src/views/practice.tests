@@ -10,7 +10,7 @@ fn after_first_round(drill: Str) -> BrowserTab {
   tab
 }
 
-fn recheck(tab: BrowserTab, trays: List<Text>) {
+fn recheck_for_me(tab: BrowserTab, trays: List<Text>) {
   expect tab.texts(css(".list .code")) == trays
   tab.click("Begin the recheck")
   for _ in trays { tab.click("Do this tray for me") }
@@ -32,13 +32,13 @@ test "the practice bench shows a weight to read, stones to count and a seal" {
 
 test "the stone in the scoop turns up on the recheck" {
   tab = after_first_round("The stone in the scoop")
-  recheck(tab, ["A3", "A4"])
+  recheck_for_me(tab, ["A3", "A4"])
   expect tab.is_visible("Every stone is accounted for")
 }
 
 test "the stray stone shows in both parcels" {
   tab = after_first_round("The stray stone")
-  recheck(tab, ["A7", "B1"])
+  recheck_for_me(tab, ["A7", "B1"])
   skip_to_record(tab)
   expect tab.texts(css(".verdict li")) == [
     "A7's seal, 7307, is in doubt.",
@@ -49,7 +49,7 @@ test "the stray stone shows in both parcels" {
 
 test "the swapped stone shows only in a weight" {
   tab = after_first_round("The swapped stone")
-  recheck(tab, ["B2"])
+  recheck_for_me(tab, ["B2"])
   skip_to_record(tab)
   expect tab.texts(css(".verdict li"))
     == ["B2's seal, 7307, is in doubt.", "B2 was 0.21 ct light at the weigh-back."]
@@ -57,7 +57,7 @@ test "the swapped stone shows only in a weight" {
 
 test "a drill leads into the supervisor's count, and on to a signature" {
   tab = after_first_round("The swapped stone")
-  recheck(tab, ["B2"])
+  recheck_for_me(tab, ["B2"])
   take_over(tab)
   tab.click("Do this tray for me")
   sign(tab, "Swapped")

@@ -1,13 +1,11 @@
 import sim { always }
 import test_tabs { BrowserTab, css }
-import ./steps { read_tray, weighing_back }
+import ./steps { read_tray, read_trays, recheck, weighing_back }
 
 with test_tabs
 
 fn read_one_short(tab: BrowserTab) {
-  read_tray(tab, "A2", "37", "28.64", "S1")
-  read_tray(tab, "A3", "19", "20.07", "S2")
-  read_tray(tab, "A4", "26", "21.12", "S3")
+  read_trays(tab, [("A2", "37", "28.64"), ("A3", "19", "20.07"), ("A4", "26", "21.12")])
 }
 
 fn shows_any(tab: BrowserTab, figures: [Str]) -> Bool {
@@ -58,13 +56,10 @@ test "no expected figure or earlier reading shows, even after a reload" {
 test "two different counts get a third, and then a supervisor" {
   tab = weighing_back()
   read_one_short(tab)
-  tab.click("Begin the recheck")
-  read_tray(tab, "A3", "18", "20.07", "S4")
-  read_tray(tab, "A4", "26", "21.12", "S5")
+  recheck(tab, [("A3", "18", "20.07"), ("A4", "26", "21.12")], first_seal: 4)
   expect tab.is_visible("The figures still don't agree")
   expect tab.texts(css(".list div")) == ["Seal S4"]
-  tab.click("Begin the recheck")
-  read_tray(tab, "A3", "17", "20.07", "S6")
+  recheck(tab, [("A3", "17", "20.07")], first_seal: 6)
   expect tab.is_visible("Call a supervisor")
 }
 

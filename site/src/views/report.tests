@@ -1,6 +1,7 @@
 import test_tabs { BrowserTab, css, open_tab, wait }
 import ./steps {
-  add_parcel, downloaded, issued, read_tray, rows, skip_to_record, sort, stop, weighing_back,
+  add_parcel, downloaded, issued, read_tray, read_trays, read_twice, recheck, rows, skip_to_record,
+  sort, stop, weighing_back,
 }
 
 with test_tabs
@@ -8,12 +9,8 @@ with test_tabs
 // A3 is one stone of 0.42 ct short both times, though its first reading is a step heavier.
 fn referred_shift() -> BrowserTab {
   tab = weighing_back()
-  read_tray(tab, "A2", "37", "28.65", "S1")
-  read_tray(tab, "A3", "19", "19.66", "S2")
-  read_tray(tab, "A4", "26", "21.12", "S3")
-  tab.click("Begin the recheck")
-  read_tray(tab, "A3", "19", "19.65", "S4")
-  read_tray(tab, "A4", "26", "21.12", "S5")
+  read_trays(tab, [("A2", "37", "28.65"), ("A3", "19", "19.66"), ("A4", "26", "21.12")])
+  recheck(tab, [("A3", "19", "19.65"), ("A4", "26", "21.12")], first_seal: 4)
   skip_to_record(tab)
   tab
 }
@@ -40,30 +37,24 @@ test "a stone in the wrong parcel is referred, though the shift's total is right
   tab = issued("10", "10")
   add_parcel(tab, "ORA-2", "5", "5")
   tab.click("Begin weigh-back")
-  for round in 0..2 {
-    if round == 1 { tab.click("Begin the recheck") }
-    read_tray(tab, "A", "9", "9.25", "A{round}")
-    read_tray(tab, "B", "6", "5.75", "B{round}")
-  }
-
+  read_twice(tab, [("A", "9", "9.25"), ("B", "6", "5.75")])
   skip_to_record(tab)
   expect tab.texts(css(".verdict li")) == [
-    "A's seal, A1, is in doubt.",
+    "A's seal, S3, is in doubt.",
     "A was 1 stone short and 0.75 ct light at the weigh-back.",
     "B was 1 stone over and 0.75 ct heavy at the weigh-back.",
   ]
   expect tab.texts(css(".stats dd"))[3..]
     == ["5 stones · 5.00 ct", "6 stones · 5.75 ct", "+1 stone · +0.75 ct"]
   tab.click("Download CSV")
-  expect tab.downloads()[0].text().contains("Naledi,ORA-2,B,Mixed,,6,5.75,0.01,Recheck 1,B1,")
+  expect tab.downloads()[0].text().contains("Naledi,ORA-2,B,Mixed,,6,5.75,0.01,Recheck 1,S4,")
 }
 
 test "a split that disagrees with itself is referred with no recheck, if the readings all agree" {
   tab = issued("10", "10")
   sort(tab, "A", ["A"], [("A1", "4", "4.01"), ("A2", "6", "6.01")])
   tab.click("Begin weigh-back")
-  read_tray(tab, "A1", "4", "4", "S1")
-  read_tray(tab, "A2", "6", "6", "S2")
+  read_trays(tab, [("A1", "4", "4"), ("A2", "6", "6")])
   expect tab.is_visible("Call a supervisor")
   skip_to_record(tab)
   expect tab.texts(css(".verdict li")) == ["A → A1 + A2 was 0.02 ct heavy as it was logged."]
@@ -127,12 +118,7 @@ test "a stone that moves between two regrouped trays shows in both of their bran
   sort(tab, "A", ["A1", "A2"], [("A5", "", "")])
   sort(tab, "A", ["A3", "A4"], [("A6", "", "")])
   tab.click("Begin weigh-back")
-  for round in 0..2 {
-    if round == 1 { tab.click("Begin the recheck") }
-    read_tray(tab, "A5", "19", "19", "S{round}")
-    read_tray(tab, "A6", "21", "21", "T{round}")
-  }
-
+  read_twice(tab, [("A5", "19", "19"), ("A6", "21", "21")])
   expect tab.is_visible("Call a supervisor")
   skip_to_record(tab)
   expect rows(tab, ".parcel")[2..] == [
@@ -143,8 +129,7 @@ test "a stone that moves between two regrouped trays shows in both of their bran
 
 test "one unread tray is enough to leave its branch out" {
   tab = weighing_back()
-  read_tray(tab, "A2", "37", "28.64", "S1")
-  read_tray(tab, "A3", "20", "20.07", "S2")
+  read_trays(tab, [("A2", "37", "28.64"), ("A3", "20", "20.07")])
   stop(tab)
   expect tab.is_visible("Stopped for a supervisor")
   skip_to_record(tab)
@@ -210,9 +195,7 @@ test "a tray that was never filled doesn't excuse a loss" {
   tab = issued("10", "10")
   sort(tab, "A", ["A"], [("A1", "", ""), ("A2", "", ""), ("A3", "", "")])
   tab.click("Begin weigh-back")
-  read_tray(tab, "A1", "5", "4.99", "S1")
-  read_tray(tab, "A2", "5", "4.99", "S2")
-  read_tray(tab, "A3", "0", "0", "S3")
+  read_trays(tab, [("A1", "5", "4.99"), ("A2", "5", "4.99"), ("A3", "0", "0")])
   expect tab.is_visible("The figures don't agree yet")
   stop(tab)
   skip_to_record(tab)
@@ -266,8 +249,7 @@ test "one that's weighed back by itself isn't" {
   tab = issued("10", "10")
   sort(tab, "A", ["A"], [("A1", "4", "4"), ("A2", "", "")])
   tab.click("Begin weigh-back")
-  read_tray(tab, "A1", "4", "4", "S1")
-  read_tray(tab, "A2", "6", "6", "S2")
+  read_trays(tab, [("A1", "4", "4"), ("A2", "6", "6")])
   expect tab.is_visible("Every stone is accounted for") and tab.count(css(".unchecked")) == 0
 }
 

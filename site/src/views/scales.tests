@@ -1,6 +1,8 @@
 // A weighing's allowance comes from its scale, so each form has to log the right one.
 import test_tabs { BrowserTab, css, role }
-import ./steps { issued, read_tray, sign, sort, start_shift, stop, take_over }
+import ./steps {
+  count_blind, issued, read_trays, read_twice, sign, sort, start_shift, stop, take_over,
+}
 
 with test_tabs
 
@@ -16,8 +18,7 @@ fn split_on(step: Str) -> BrowserTab {
 // Weighs the trays back, and returns each weighing's tray and scale step from the download.
 fn steps_on_record(tab: BrowserTab) -> List<Text> {
   tab.click("Begin weigh-back")
-  read_tray(tab, "A1", "4", "4", "S1")
-  read_tray(tab, "A2", "6", "6", "S2")
+  read_trays(tab, [("A1", "4", "4"), ("A2", "6", "6")])
   tab.click("Download CSV")
   tab.downloads()[0].text().lines()[1..].map(line => {
     cells = line.split(',').list()
@@ -76,27 +77,20 @@ test "a three-place scale takes a comma in the log and at the weigh-back" {
   tab = issued("10", "12,345", scale: "0.001 ct")
   sort(tab, "A", ["A"], [("A1", "1", "0,123"), ("A2", "", "")])
   tab.click("Begin weigh-back")
-  read_tray(tab, "A1", "1", "0,123", "S1")
-  read_tray(tab, "A2", "9", "12,222", "S2")
+  read_trays(tab, [("A1", "1", "0,123"), ("A2", "9", "12,222")])
   expect tab.is_visible("Every stone is accounted for")
   expect tab.texts(css(".tray .detail"))
     == ["10 stones · 12.345 ct", "1 stone · 0.123 ct", "9 stones · 12.222 ct"]
 }
 
-fn read_ten_light_trays(tab: BrowserTab, round: Int) {
-  for tray in 1..=10 {
-    read_tray(tab, "A{tray}", "4", if tray == 10 { "0.950" } else { "1.000" }, "S{round}-{tray}")
-  }
-}
-
 test "a loss that a fine scale measured can't be cleared on a coarser one" {
   set_time_limit(120s)
   tab = issued("40", "10.000", scale: "0.001 ct")
-  sort(tab, "A", ["A"], List.filled_by(10, at => "A{at + 1}").map(code => (code[..], "", "")))
-  for round, button in ["Begin weigh-back", "Begin the recheck"] {
-    tab.click(button)
-    read_ten_light_trays(tab, round)
-  }
+  codes = List.filled_by(10, at => "A{at + 1}")
+  sort(tab, "A", ["A"], codes.map(code => (code[..], "", "")))
+  light = codes.map(code => (code[..], "4", if code == "A10" { "0.950" } else { "1.000" }))
+  tab.click("Begin weigh-back")
+  read_twice(tab, light)
 
   tab.type("Supervisor's scale reads to", "0.01 ct")
   take_over(tab)
@@ -105,8 +99,7 @@ test "a loss that a fine scale measured can't be cleared on a coarser one" {
   expect tab.is_visible("Your scale can't be coarser than the sorter's, which reads to 0.001 ct.")
 
   tab.type("Supervisor's scale reads to", "0.001 ct")
-  take_over(tab)
-  read_ten_light_trays(tab, 2)
+  count_blind(tab, light)
   sign(tab, "Not found")
   expect tab.texts(css(".verdict h2")) == ["Closed with a difference"]
   expect tab.has_text(css(".verdict li"), "A10 was 0.050 ct light at the weigh-back.")

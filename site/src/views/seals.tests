@@ -2,7 +2,8 @@
 import test_tabs { BrowserTab, css, role }
 import ./cases { usual_shift }
 import ./steps {
-  answer, break_off, count_again, issued, read_tray, sign, sort, stop, take_over, verdict,
+  answer, break_off, count_again, issued, read_tray, read_trays, recheck, sign, sort, stop,
+  take_over, verdict,
 }
 
 with test_tabs
@@ -20,16 +21,14 @@ fn at_recheck() -> BrowserTab {
   tab = issued("10", "10.00")
   sort(tab, "A", ["A"], [("A1", "", ""), ("A2", "", "")])
   tab.click("Begin weigh-back")
-  read_tray(tab, "A1", "3", "3.00", "S1")
-  read_tray(tab, "A2", "6", "6.00", "S2")
+  read_trays(tab, [("A1", "3", "3.00"), ("A2", "6", "6.00")])
   tab
 }
 
 // The latest readings balance.
 fn stopped_with_a2_in_hand() -> BrowserTab {
   tab = at_recheck()
-  tab.click("Begin the recheck")
-  read_tray(tab, "A1", "4", "4.00", "S3")
+  recheck(tab, [("A1", "4", "4.00")], first_seal: 3)
   stop(tab)
   tab
 }
@@ -74,10 +73,8 @@ test "a stop at a recheck's notice doubts the first tray's seal, and no other" {
 test "a recount that's broken off can't be cleared until the tray in hand is counted again" {
   set_time_limit(120s)
   tab = usual_shift()
-  read_tray(tab, "A1", "4", "4.00", "S1")
-  read_tray(tab, "A2", "5", "5.00", "S2")
-  tab.click("Begin the recheck")
-  read_tray(tab, "A2", "5", "5.00", "S3")
+  read_trays(tab, [("A1", "4", "4.00"), ("A2", "5", "5.00")])
+  recheck(tab, [("A2", "5", "5.00")], first_seal: 3)
   take_over(tab)
   read_tray(tab, "A2", "6", "6.00", "S4")
   count_again(tab, ["A1", "A2"])

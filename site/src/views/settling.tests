@@ -1,7 +1,8 @@
 import test_tabs { BrowserTab, css, open_tab, role, wait }
 import ./cases { stone_short, stopped_early, stray_stone, usual_shift }
 import ./steps {
-  answer, break_off, count_again, downloaded, pick_tray, read_tray, rows, sign, take_over, verdict,
+  answer, break_off, count_again, count_blind, downloaded, pick_tray, read_tray, read_trays,
+  recheck, rows, sign, take_over, verdict,
 }
 
 with test_tabs
@@ -12,16 +13,13 @@ fn says_to_hand_in(tab: BrowserTab) -> Bool { tab.has_text(css("main"), "Hand in
 
 fn stone_found() -> BrowserTab {
   tab = stone_short()
-  take_over(tab)
-  read_tray(tab, "A2", "6", "6.00", "T1")
+  count_blind(tab, [("A2", "6", "6.00")])
   tab
 }
 
 fn stray_stone_confirmed() -> BrowserTab {
   tab = stray_stone()
-  take_over(tab)
-  read_tray(tab, "A", "9", "9.78", "T1")
-  read_tray(tab, "B", "6", "2.72", "T2")
+  count_blind(tab, [("A", "9", "9.78"), ("B", "6", "2.72")])
   tab
 }
 
@@ -92,13 +90,10 @@ test "a stray stone that's put back is cleared only when both of its trays are c
 test "a supervisor's reading takes its allowance from the supervisor's scale" {
   set_time_limit(120s)
   tab = usual_shift()
-  read_tray(tab, "A1", "4", "4.03", "S1")
-  read_tray(tab, "A2", "6", "6.00", "S2")
-  tab.click("Begin the recheck")
-  read_tray(tab, "A1", "4", "4.03", "S3")
+  read_trays(tab, [("A1", "4", "4.03"), ("A2", "6", "6.00")])
+  recheck(tab, [("A1", "4", "4.03")], first_seal: 3)
   tab.type("Supervisor's scale reads to", "0.001 ct")
-  take_over(tab)
-  read_tray(tab, "A1", "4", "4.006", "T1")
+  count_blind(tab, [("A1", "4", "4.006")])
   expect tab.is_visible(cannot_clear)
   expect rows(tab, ".parcel")[2]
     == "A1 | Weigh-back | 4 stones · 4.00 ct | 4 stones · 4.006 ct | 0 stones · +0.006 ct | ±0.0055 ct from 2 weighings | Disagrees"
@@ -129,8 +124,7 @@ test "a recount needs a tray, and can be broken off too" {
 
 test "an unread tray is a difference, but isn't a loss" {
   tab = stopped_early()
-  take_over(tab)
-  read_tray(tab, "A2", "37", "28.64", "T1")
+  count_blind(tab, [("A2", "37", "28.64")])
   break_off(tab)
   sign(tab, "A4 is locked away")
   expect verdict(tab) == ["Closed with a difference", "A4 is unread."]
@@ -140,10 +134,7 @@ test "a stopped shift is cleared once it's all been read, and an added tray is b
   set_time_limit(120s)
   tab = stopped_early()
   pick_tray(tab, "A3")
-  take_over(tab)
-  read_tray(tab, "A2", "37", "28.64", "T1")
-  read_tray(tab, "A3", "20", "20.00", "T2")
-  read_tray(tab, "A4", "26", "21.19", "T3")
+  count_blind(tab, [("A2", "37", "28.64"), ("A3", "20", "20.00"), ("A4", "26", "21.19")])
   sign(tab, "")
   expect verdict(tab) == ["Cleared"]
   expect tab.texts(css(".readings tbody td:nth-child(2)"))

@@ -89,6 +89,28 @@ pub fn read_tray(tab: BrowserTab, code: Str, stones: Str, carats: Str, seal: Str
   for typed in ["0", carats, stones, seal] { answer(tab, typed) }
 }
 
+// Each tray has its code, its stones and its carats. With "S", the seals go S1, S2 and so on.
+pub fn read_trays(
+  tab: BrowserTab,
+  trays: [(Str, Str, Str)],
+  letter: Str = "S",
+  first_seal: Int = 1,
+) {
+  for at, (code, stones, carats) in trays {
+    read_tray(tab, code, stones, carats, "{letter}{first_seal + at}")
+  }
+}
+
+pub fn recheck(tab: BrowserTab, trays: [(Str, Str, Str)], first_seal: Int) {
+  tab.click("Begin the recheck")
+  read_trays(tab, trays, first_seal: first_seal)
+}
+
+pub fn read_twice(tab: BrowserTab, trays: [(Str, Str, Str)]) {
+  read_trays(tab, trays)
+  recheck(tab, trays, first_seal: trays.size + 1)
+}
+
 // A save is stored under the name that its address gives.
 pub fn storage_key(address: Str) -> Text { address.replace("/?shift=", "shifts/") }
 
@@ -127,12 +149,24 @@ pub fn take_over(tab: BrowserTab) {
   tab.click(css(".hand-over .primary"))
 }
 
+// The seals go T1, T2 and so on.
+pub fn count_blind(tab: BrowserTab, trays: [(Str, Str, Str)]) {
+  take_over(tab)
+  read_trays(tab, trays, letter: "T")
+}
+
+// The sorter reads the trays twice, and the supervisor's blind count gives the same.
+pub fn read_thrice(tab: BrowserTab, trays: [(Str, Str, Str)]) {
+  read_twice(tab, trays)
+  count_blind(tab, trays)
+}
+
 pub fn break_off(tab: BrowserTab) {
   for button in ["Break off the count", "Break off"] { tab.click(button) }
 }
 
 // Goes from a hand-over to the record, without adding a reading. If the first tray to count has a
-// seal, that leaves it in doubt.
+// seal, that leaves it in doubt, so a test of the record's differences should `count_blind`.
 pub fn skip_to_record(tab: BrowserTab) {
   take_over(tab)
   if tab.is_visible("Break off the count") { break_off(tab) }

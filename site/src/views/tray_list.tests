@@ -1,8 +1,8 @@
 import test_tabs { BrowserTab, css, open_tab, role }
-import ./cases { stone_short, usual_shift }
+import ./cases { stone_short, stray_stone, usual_shift }
 import ./steps {
-  add_parcel, answer, correct, count_again, issued, pick_tray, read_tray, rows, sign,
-  skip_to_record, sort, start_shift, stop, storage_key, take_over,
+  add_parcel, answer, correct, count_again, count_blind, issued, pick_tray, read_thrice, read_tray,
+  read_trays, recheck, rows, sign, skip_to_record, sort, start_shift, stop, storage_key, take_over,
 }
 
 with test_tabs
@@ -31,9 +31,7 @@ test "a balanced shift's list has its readings, seals and totals, wherever it's 
   tab = issued("30", "20.00")
   split_by_grade(tab, [("White", "+11", "", ""), ("Cape", "+11", "", ""), ("White", "+11", "", "")])
   tab.click("Begin weigh-back")
-  read_tray(tab, "A1", "10", "8.00", "S1")
-  read_tray(tab, "A2", "12", "7.00", "S2")
-  read_tray(tab, "A3", "8", "5.00", "S3")
+  read_trays(tab, [("A1", "10", "8.00"), ("A2", "12", "7.00"), ("A3", "8", "5.00")])
   expect tab.has_text(css("main"), "Hand in")
 
   (way_back, origin) =
@@ -92,10 +90,8 @@ test "a shift with no parcel has no list, even at the list's address" {
 
 test "a rechecked tray has one row, with its latest reading and seal" {
   tab = usual_shift()
-  read_tray(tab, "A1", "4", "4.01", "S1")
-  read_tray(tab, "A2", "5", "5.20", "S2")
-  tab.click("Begin the recheck")
-  read_tray(tab, "A2", "6", "6.00", "S3")
+  read_trays(tab, [("A1", "4", "4.01"), ("A2", "5", "5.20")])
+  recheck(tab, [("A2", "6", "6.00")], first_seal: 3)
   tab.click("Tray list")
   expect status(tab) == "Balanced"
   expect trays(tab) == ["A1 | Mixed | 4 | 4.01 | S1", "A2 | Mixed | 6 | 6.00 | S3"]
@@ -128,10 +124,8 @@ test "a supervisor can look at the list without losing the hand-over's form" {
 
 test "a total from two scales isn't rounded" {
   tab = usual_shift()
-  read_tray(tab, "A1", "4", "4.03", "S1")
-  read_tray(tab, "A2", "6", "6.00", "S2")
-  tab.click("Begin the recheck")
-  read_tray(tab, "A1", "4", "4.03", "S3")
+  read_trays(tab, [("A1", "4", "4.03"), ("A2", "6", "6.00")])
+  recheck(tab, [("A1", "4", "4.03")], first_seal: 3)
   tab.type("Supervisor's scale reads to", "0.001 ct")
   take_over(tab)
   read_tray(tab, "A1", "4", "4.005", "S4")
@@ -145,35 +139,22 @@ test "a total from two scales isn't rounded" {
 test "a fine scale's last zero is kept" {
   tab = issued("10", "10.004", scale: "0.001 ct")
   tab.click("Begin weigh-back")
-  for round in 1..=3 {
-    if round == 2 { tab.click("Begin the recheck") }
-    if round == 3 { take_over(tab) }
-    read_tray(tab, "A", "10", "10.040", "S{round}")
-  }
-
+  read_thrice(tab, [("A", "10", "10.040")])
   correct(tab, "A (the slip)", "10", "10.040", "Digits swapped")
   sign(tab, "")
   tab.click("Tray list")
-  expect trays(tab) == ["A | Mixed | 10 | 10.040 | S3"]
+  expect trays(tab) == ["A | Mixed | 10 | 10.040 | T1"]
   expect totals(tab) == ["Mixed | 1 | 10 | 10.040", "Whole parcel | 1 | 10 | 10.040"]
 }
 
 test "each parcel has its own totals, and none takes in both" {
-  tab = issued("10", "10.00")
-  add_parcel(tab, "ORA-2", "5", "2.50")
-  tab.click("Begin weigh-back")
-  for round in 0..3 {
-    if round == 1 { tab.click("Begin the recheck") }
-    if round == 2 { take_over(tab) }
-    read_tray(tab, "A", "9", "9.78", "S{2 * round + 1}")
-    read_tray(tab, "B", "6", "2.72", "S{2 * round + 2}")
-  }
-
+  tab = stray_stone()
+  count_blind(tab, [("A", "9", "9.78"), ("B", "6", "2.72")])
   sign(tab, "A stone of A's is in B")
   tab.click("Tray list")
   expect status(tab) == "Closed with a difference"
   expect tab.texts(css("h2, .code")) == ["Parcel A · JWA-1", "A", "Parcel B · ORA-2", "B"]
-  expect trays(tab) == ["A | Mixed | 9 | 9.78 | S5", "B | Mixed | 6 | 2.72 | S6"]
+  expect trays(tab) == ["A | Mixed | 9 | 9.78 | T1", "B | Mixed | 6 | 2.72 | T2"]
   expect totals(tab) == [
     "Mixed | 1 | 9 | 9.78",
     "Whole parcel | 1 | 9 | 9.78",

@@ -1,5 +1,5 @@
 import test_tabs { css, open_tab, role }
-import ./steps { answer, issued, read_tray, start_shift, weighing_back }
+import ./steps { answer, issued, read_tray, recheck, start_shift, weighing_back }
 
 with test_tabs
 
@@ -77,8 +77,7 @@ test "a finer scale takes a third decimal, and allows less" {
   tab = issued("3", "1.234", scale: "0.001 ct")
   tab.click("Begin weigh-back")
   read_tray(tab, "A", "3", "1.232", "S1")
-  tab.click("Begin the recheck")
-  read_tray(tab, "A", "3", "1.233", "S2")
+  recheck(tab, [("A", "3", "1.233")], first_seal: 2)
   expect tab.is_visible("Every stone is accounted for")
 }
 

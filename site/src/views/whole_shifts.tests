@@ -2,8 +2,8 @@
 import test_tabs { BrowserTab, css, role }
 import ./cases { usual_shift }
 import ./steps {
-  add_parcel, answer, break_off, correct, downloaded, issued, read_tray, rows, sign, sort,
-  start_shift, stop, take_over, verdict,
+  add_parcel, answer, break_off, correct, downloaded, issued, read_thrice, read_tray, read_trays,
+  rows, sign, sort, start_shift, stop, take_over, verdict,
 }
 
 with test_tabs
@@ -16,21 +16,12 @@ fn add_mixed_parcel(tab: BrowserTab, letter: Str) {
   sort(tab, letter, ["{letter}2", "{letter}4"], [("{letter}5", "", "")])
 }
 
-fn read_thrice(tab: BrowserTab, trays: [(Str, Str, Str)]) {
-  for round in 0..3 {
-    if round == 1 { tab.click("Begin the recheck") }
-    if round == 2 { take_over(tab) }
-    for (code, stones, carats) in trays { read_tray(tab, code, stones, carats, "{code}-{round}") }
-  }
-}
-
 test "an excess of weight in a second parcel is held against that parcel alone" {
   set_time_limit(120s)
   tab = start_shift()
   for letter in ["A", "B"] { add_mixed_parcel(tab, letter) }
   tab.click("Begin weigh-back")
-  read_tray(tab, "A3", "1", "1.00", "S1")
-  read_tray(tab, "A5", "9", "9.00", "S2")
+  read_trays(tab, [("A3", "1", "1.00"), ("A5", "9", "9.00")], letter: "A")
   read_thrice(tab, [("B3", "2", "2.02"), ("B5", "8", "7.98")])
   expect verdict(tab) == ["Unsigned", "B3 has 0.02 ct more than there was in B1."]
   expect tab.texts(css(".parcel .badge"))
@@ -139,8 +130,7 @@ test "a reference can be used again with no warning, and so can a seal in a new 
   add_parcel(tab, "JWA-9", "5", "2.50")
   expect tab.count(css(".alert")) == 0
   tab.click("Begin weigh-back")
-  read_tray(tab, "A", "10", "10.00", "S1")
-  read_tray(tab, "B", "5", "2.50", "S2")
+  read_trays(tab, [("A", "10", "10.00"), ("B", "5", "2.50")])
   expect verdict(tab) == ["Every stone is accounted for"]
   expect tab.texts(css(".parcel h2")) == ["Parcel A · JWA-9", "Parcel B · JWA-9"]
 
