@@ -1,5 +1,5 @@
 import test_tabs { BrowserTab, css, open_tab }
-import ./steps { answer, sign, skip_to_record, stop, take_over, verdict }
+import ./steps { answer, sign, stop, take_over, verdict }
 
 with test_tabs
 
@@ -39,9 +39,9 @@ test "the stone in the scoop turns up on the recheck" {
 test "the stray stone shows in both parcels" {
   tab = after_first_round("The stray stone")
   recheck_for_me(tab, ["A7", "B1"])
-  skip_to_record(tab)
+  take_over(tab)
+  for _ in 0..2 { tab.click("Do this tray for me") }
   expect tab.texts(css(".verdict li")) == [
-    "A7's seal, 7307, is in doubt.",
     "A2 → A6 + A7 was 1 stone short and 0.22 ct light at the weigh-back.",
     "B1 was 1 stone over and 0.22 ct heavy at the weigh-back.",
   ]
@@ -50,9 +50,9 @@ test "the stray stone shows in both parcels" {
 test "the swapped stone shows only in a weight" {
   tab = after_first_round("The swapped stone")
   recheck_for_me(tab, ["B2"])
-  skip_to_record(tab)
-  expect tab.texts(css(".verdict li"))
-    == ["B2's seal, 7307, is in doubt.", "B2 was 0.21 ct light at the weigh-back."]
+  take_over(tab)
+  tab.click("Do this tray for me")
+  expect tab.texts(css(".verdict li")) == ["B2 was 0.21 ct light at the weigh-back."]
 }
 
 test "a drill leads into the supervisor's count, and on to a signature" {

@@ -1,7 +1,7 @@
 import test_tabs { BrowserTab, css, open_tab, wait }
 import ./steps {
-  add_parcel, downloaded, issued, read_tray, read_trays, read_twice, recheck, rows, skip_to_record,
-  sort, stop, weighing_back,
+  add_parcel, break_off, count_blind, downloaded, issued, read_thrice, read_tray, read_trays,
+  read_twice, recheck, rows, skip_to_record, sort, stop, weighing_back,
 }
 
 with test_tabs
@@ -11,16 +11,21 @@ fn referred_shift() -> BrowserTab {
   tab = weighing_back()
   read_trays(tab, [("A2", "37", "28.65"), ("A3", "19", "19.66"), ("A4", "26", "21.12")])
   recheck(tab, [("A3", "19", "19.65"), ("A4", "26", "21.12")], first_seal: 4)
+  tab
+}
+
+// This has only the sorter's readings.
+fn referred_record() -> BrowserTab {
+  tab = referred_shift()
   skip_to_record(tab)
   tab
 }
 
 test "the record says where the difference is, and shows its working" {
   tab = referred_shift()
-  expect tab.texts(css(".verdict li")) == [
-    "A3's seal, S4, is in doubt.",
-    "A1 → A3 + A4 was 1 stone short and 0.42 ct light at the weigh-back.",
-  ]
+  count_blind(tab, [("A3", "19", "19.65"), ("A4", "26", "21.12")])
+  expect tab.texts(css(".verdict li"))
+    == ["A1 → A3 + A4 was 1 stone short and 0.42 ct light at the weigh-back."]
   expect tab.texts(css(".stats dd"))
     == ["83 stones · 69.83 ct", "82 stones · 69.42 ct", "−1 stone · −0.41 ct"]
   expect rows(tab, ".parcel") == [
@@ -37,10 +42,8 @@ test "a stone in the wrong parcel is referred, though the shift's total is right
   tab = issued("10", "10")
   add_parcel(tab, "ORA-2", "5", "5")
   tab.click("Begin weigh-back")
-  read_twice(tab, [("A", "9", "9.25"), ("B", "6", "5.75")])
-  skip_to_record(tab)
+  read_thrice(tab, [("A", "9", "9.25"), ("B", "6", "5.75")])
   expect tab.texts(css(".verdict li")) == [
-    "A's seal, S3, is in doubt.",
     "A was 1 stone short and 0.75 ct light at the weigh-back.",
     "B was 1 stone over and 0.75 ct heavy at the weigh-back.",
   ]
@@ -64,19 +67,16 @@ test "trays that a stopped shift didn't reach aren't reported as missing stones"
   tab = weighing_back()
   read_tray(tab, "A2", "36", "28.64", "S1")
   stop(tab)
-  skip_to_record(tab)
-  expect tab.texts(css(".verdict li")) == [
-    "A3 is unread.",
-    "A4 is unread.",
-    "A2's seal, S1, is in doubt.",
-    "A2 was 1 stone short at the weigh-back.",
-  ]
+  count_blind(tab, [("A2", "36", "28.64")])
+  break_off(tab)
+  expect tab.texts(css(".verdict li"))
+    == ["A3 is unread.", "A4 is unread.", "A2 was 1 stone short at the weigh-back."]
   expect tab.is_visible("Some of this parcel's trays weren't weighed back.")
   expect tab.texts(css("[data-tone=doubted] tspan")) == ["A3", "A4"]
 }
 
 test "a recheck is listed after the first reading, which stays" {
-  tab = referred_shift()
+  tab = referred_record()
   tab.reload()
   expect rows(tab, ".readings") == [
     "A2 | First | 37 | 28.65 | S1 | 9:00 AM | Naledi | Final",
@@ -88,7 +88,7 @@ test "a recheck is listed after the first reading, which stays" {
 }
 
 test "the download has the log and every reading" {
-  tab = referred_shift()
+  tab = referred_record()
   lines = downloaded(tab)
   [file] = tab.downloads() else panic("there's one download")
   expect file.name == "weigh-back-2027-03-01.csv"
@@ -265,13 +265,13 @@ test "figures that a stopped shift never got to compare are named too, each in i
 }
 
 test "a parcel's comparisons come before its map" {
-  tab = referred_shift()
+  tab = referred_record()
   expect tab.count(css(".parcel > :has(table) ~ .map")) == 1
 }
 
 test "on paper, and only there, a table of the trays takes the map's place" {
   set_time_limit(120s)
-  tab = referred_shift()
+  tab = referred_record()
   expect tab.is_visible(css(".map")) and not tab.is_visible("Trays as logged")
   tab.set_printing(true)
   expect not tab.is_visible(css(".map")) and tab.count(css(".printed-log button")) == 0

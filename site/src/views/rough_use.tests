@@ -2,8 +2,8 @@ import test_tabs { css, open_tab }
 import ../rules/helpers { floor_two, logged, read_next, shift_after, weighed }
 import ../rules/shift { Shift }
 import ./steps {
-  as_save, correct, downloaded, open_saved, read_tray, sign, skip_to_record, sorted_shift,
-  storage_key, take_over, weighing_back,
+  as_save, correct, count_blind, downloaded, open_saved, read_tray, sign, sorted_shift, storage_key,
+  take_over, weighing_back,
 }
 
 with test_tabs
@@ -27,16 +27,15 @@ test "of a hundred trays only the wrong one is rechecked, and the record has the
   large.begin_weigh_back()
   for _ in 0..99 { read_next(edit large, weighed(10, 5)) }
   tab = open_saved(as_save(large))
-  read_tray(tab, "A110", "10", "4.98", "T1")
+  read_tray(tab, "A110", "10", "4.98", "R1")
   expect tab.texts(css(".list .code")) == ["A110"]
   tab.click("Begin the recheck")
-  read_tray(tab, "A110", "10", "4.98", "T2")
-  skip_to_record(tab)
-  expect tab.texts(css(".verdict li"))
-    == ["A110's seal, T2, is in doubt.", "A110 was 0.02 ct light at the weigh-back."]
+  read_tray(tab, "A110", "10", "4.98", "R2")
+  count_blind(tab, [("A110", "10", "4.98")])
+  expect tab.texts(css(".verdict li")) == ["A110 was 0.02 ct light at the weigh-back."]
   expect [".parcel > :not(.printed-log)", ".printed-log", ".readings"].map(
     part => tab.count(css("{part} tbody tr"))
-  ) == [122, 111, 101]
+  ) == [122, 111, 102]
 }
 
 test "a supervisor can count all of a hundred trays, correct one and clear the shift" {

@@ -1,8 +1,9 @@
 import test_tabs { BrowserTab, css, open_tab, role }
 import ./cases { stone_short, stray_stone, usual_shift }
 import ./steps {
-  add_parcel, answer, correct, count_again, count_blind, issued, pick_tray, read_thrice, read_tray,
-  read_trays, recheck, rows, sign, skip_to_record, sort, start_shift, stop, storage_key, take_over,
+  add_parcel, answer, break_off, correct, count_again, count_blind, issued, pick_tray, read_thrice,
+  read_tray, read_trays, recheck, rows, sign, skip_to_record, sort, start_shift, stop, storage_key,
+  take_over,
 }
 
 with test_tabs
@@ -181,11 +182,12 @@ test "a total of a reading and a corrected logged figure is marked as logged" {
   tab = usual_shift()
   read_tray(tab, "A1", "0", "0", "S1")
   stop(tab)
-  skip_to_record(tab)
+  count_blind(tab, [("A1", "0", "0")])
+  break_off(tab)
   correct(tab, "A2", "7", "6.50", "Misread")
   tab.click("Tray list")
   expect status(tab) == "Unsigned"
-  expect trays(tab) == ["A1 | Mixed | 0 | 0.00 | –", "A2 | Mixed | 7 | 6.50 | logged | –"]
+  expect trays(tab) == ["A1 | Mixed | 0 | 0.00 | T1", "A2 | Mixed | 7 | 6.50 | logged | –"]
   expect totals(tab) == ["Mixed | 2 | 7 | 6.50 | logged", "Whole parcel | 2 | 7 | 6.50 | logged"]
 }
 
