@@ -9,8 +9,8 @@
   --sky: #75aadb;
   --good: light-dark(#17714b, #6fd6a4);
   --good-wash: light-dark(#e4f5ec, #12301f);
-  --doubt: light-dark(#96560a, #f3bb62);
-  --doubt-wash: light-dark(#fff1d8, #3a2a0e);
+  --caution: light-dark(#96560a, #f3bb62);
+  --caution-wash: light-dark(#fff1d8, #3a2a0e);
   --bad: light-dark(#b3261e, #ff9c94);
   --bad-wash: light-dark(#fdeae8, #3d1715);
 }

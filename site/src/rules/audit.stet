@@ -1,7 +1,7 @@
 // Compares the readings with the log, and works out where a difference lies.
 import ./audit_spec {
-  edges_agree, is_held_in_doubt, is_in_doubt, is_on_bench, is_suspected, is_to_blame, lies_within,
-  needs_blind_count, needs_recheck, parcel_balances, shift_balances,
+  edges_agree, is_suspected_at_hand_over, disagrees_on_bench, is_on_bench, is_suspected,
+  is_to_blame, lies_within, needs_blind_count, needs_recheck, parcel_balances, shift_balances,
 }
 import ./balance { Balance }
 import ./branch_spec { is_branch }
@@ -9,7 +9,7 @@ import ./branches { Branch, is_narrower }
 import ./overfill_spec { has_no_overfill, known_contents }
 import ./overfills { Overfill }
 import ./parcel { Parcel }
-import ./readings { Reading, TrayId, codes, is_settled, latest }
+import ./readings { Reading, TrayId, codes, is_read_enough, latest }
 
 // No comparison spans two parcels, so an error in one can't cancel an error in another.
 pub data Comparison { parcel: Int, branch: Branch, balance: Balance }
@@ -227,12 +227,12 @@ fn Comparison.explains(self, overfill: Overfill) -> Bool {
   @parcel == overfill.parcel and (is_same or is_narrower(@branch.trays, overfill.upstream))
 }
 
-// `suspected` has all the trays of the branches in doubt, and `due` those to open again.
-pub data Recheck { suspected: List<TrayId>, due: List<TrayId> }
+// `suspected` has all the trays of the branches to blame, and `due` those to open.
+pub data CountPlan { suspected: List<TrayId>, due: List<TrayId> }
 
-pub fn plan_recheck(parcels: [Parcel], readings: [Reading]) -> Recheck {
+pub fn plan_recheck(parcels: [Parcel], readings: [Reading]) -> CountPlan {
   claim every tray in result.due {
-    result.suspected.has(tray) and not is_settled(readings, tray)
+    result.suspected.has(tray) and not is_read_enough(readings, tray)
   }
 
   // A recheck leaves out no tray that needs one, and opens no other.
@@ -243,13 +243,13 @@ pub fn plan_recheck(parcels: [Parcel], readings: [Reading]) -> Recheck {
   claim every id: TrayId { result.due.has(id) == needs_recheck(parcels, id, readings) }
 
   suspected = trays_of(to_blame(parcels, readings))
-  due = on_bench(parcels).filter(tray => suspected.has(tray) and not is_settled(readings, tray))
-  Recheck { suspected, due }
+  due = on_bench(parcels).filter(tray => suspected.has(tray) and not is_read_enough(readings, tray))
+  CountPlan { suspected, due }
 }
 
-pub fn plan_blind_count(parcels: [Parcel], readings: [Reading]) -> Recheck {
+pub fn plan_blind_count(parcels: [Parcel], readings: [Reading]) -> CountPlan {
   claim every id: TrayId {
-    result.suspected.has(id) == is_held_in_doubt(parcels, id, readings)
+    result.suspected.has(id) == is_suspected_at_hand_over(parcels, id, readings)
   }
 
   claim every id: TrayId {
@@ -258,7 +258,7 @@ pub fn plan_blind_count(parcels: [Parcel], readings: [Reading]) -> Recheck {
 
   suspected = trays_of(to_blame(parcels, readings).filter(it => it.is_fully_read(readings)))
   due = on_bench(parcels).filter(tray => suspected.has(tray) or latest(readings, tray) is none)
-  Recheck { suspected, due }
+  CountPlan { suspected, due }
 }
 
 fn to_blame(parcels: [Parcel], readings: [Reading]) -> List<Comparison> {
@@ -269,31 +269,34 @@ fn to_blame(parcels: [Parcel], readings: [Reading]) -> List<Comparison> {
     }
   }
 
-  var in_doubt = List<Comparison>()
+  var disagreeing = List<Comparison>()
   for number in 0..parcels.size {
-    invariant every found in in_doubt { is_in_doubt(parcels, found.parcel, found.branch, readings) }
+    invariant every found in disagreeing {
+      disagrees_on_bench(parcels, found.parcel, found.branch, readings)
+    }
+
     invariant every done: Int {
       every branch: Branch {
-        if done < number and is_in_doubt(parcels, done, branch, readings) {
-          has_branch(in_doubt, done, branch)
+        if done < number and disagrees_on_bench(parcels, done, branch, readings) {
+          has_branch(disagreeing, done, branch)
         }
       }
     }
 
-    in_doubt.append(doubts_in(parcels, number, readings))
+    disagreeing.append(disagreeing_in(parcels, number, readings))
   }
 
-  innermost(in_doubt)
+  innermost(disagreeing)
 }
 
-fn doubts_in(parcels: [Parcel], number: Int, readings: [Reading]) -> List<Comparison> {
+fn disagreeing_in(parcels: [Parcel], number: Int, readings: [Reading]) -> List<Comparison> {
   require 0 <= number < parcels.size
   claim every found in result {
-    found.parcel == number and is_in_doubt(parcels, number, found.branch, readings)
+    found.parcel == number and disagrees_on_bench(parcels, number, found.branch, readings)
   }
 
   claim every branch: Branch {
-    if is_in_doubt(parcels, number, branch, readings) { has_branch(result, number, branch) }
+    if disagrees_on_bench(parcels, number, branch, readings) { has_branch(result, number, branch) }
   }
 
   // A branch whose trays have all been emptied has nothing left to weigh.

@@ -1,4 +1,4 @@
-import ./helpers { logged, reading_of, two_branches, unlogged, weighed }
+import ./helpers { logged, reading_of, two_branches, blank, weighed }
 import ./weighing { Count, Weight }
 
 // Each row has a tray of the first parcel, its count and its weight.
@@ -39,8 +39,8 @@ test "opposite errors in two branches don't cancel" {
 test "nor do they in two branches that several trays enter" {
   var parcel = Parcel("Paired", weighed(40, 40))
   parcel.sort([0], List.filled(4, logged(10, 10)))
-  parcel.sort([1, 2], [unlogged])
-  parcel.sort([3, 4], [unlogged])
+  parcel.sort([1, 2], [blank])
+  parcel.sort([3, 4], [blank])
   expect is_accounted_for(parcel, 0, found([(5, 20, 20), (6, 20, 20)]))
 
   moved = found([(5, 19, 19), (6, 21, 21)])
@@ -55,7 +55,7 @@ test "opposite errors in two parcels don't cancel" {
 
 test "a narrow difference in one parcel doesn't explain a wide one in another" {
   var other = Parcel("Other", weighed(5, 5))
-  other.sort([0], [unlogged, unlogged])
+  other.sort([0], [blank, blank])
   taken = found([(0, 2, 2)]) + found([(1, 3, 3), (2, 3, 3)], parcel: 1)
   expect to_recheck([Parcel("Unsorted", weighed(3, 3)), other], taken) == "A B1 B2"
 }
@@ -107,7 +107,7 @@ test "a blind count has the narrowest branch that disagrees, however often it's 
   expect to_count_blind(two_branches(), all_there) == ""
 }
 
-test "it has every unread tray, but a tray isn't doubted for being beside one" {
+test "it has every unread tray, but a tray isn't suspected for being beside one" {
   expect to_count_blind(two_branches(), []) == "A3 A4 A5 A6"
   expect to_count_blind(two_branches(), one_short[..3]) == "A6"
   expect to_count_blind(two_branches(), one_short[1..]) == "A3 A5 A6"
@@ -115,7 +115,7 @@ test "it has every unread tray, but a tray isn't doubted for being beside one" {
 
 test "a branch that ends at an unread tray's logged figures is still compared" {
   var parcel = Parcel("Wide", weighed(10, 10))
-  parcel.sort([0], [logged(4, 4), unlogged, unlogged])
+  parcel.sort([0], [logged(4, 4), blank, blank])
   expect to_count_blind(parcel, found([(2, 1, 1), (3, 1, 1)])) == "A1 A2 A3"
   expect to_count_blind(parcel, found([(2, 1, 1), (3, 5, 5)])) == "A1"
 }
@@ -123,9 +123,9 @@ test "a branch that ends at an unread tray's logged figures is still compared" {
 test "a tray that's read with too much is rechecked, even beside one that was logged with too much" {
   var parcel = Parcel("Both", weighed(10, 10))
   parcel.sort([0], [logged(2, 2), logged(8, 8)])
-  parcel.sort([1], [unlogged, unlogged])
-  parcel.sort([2], [logged(50, 5), unlogged])
-  parcel.sort([4, 5, 6], [unlogged])
+  parcel.sort([1], [blank, blank])
+  parcel.sort([2], [logged(50, 5), blank])
+  parcel.sort([4, 5, 6], [blank])
   expect to_recheck([parcel], found([(3, 1, 1), (7, 9, 9)])) == ""
   expect to_recheck([parcel], found([(3, 9, 9), (7, 1, 1)])) == "A3 A7"
 }
@@ -133,8 +133,8 @@ test "a tray that's read with too much is rechecked, even beside one that was lo
 test "a reading and a logged tray can be too much together, and only their branch is rechecked" {
   var parcel = Parcel("Mixed", weighed(15, 15))
   parcel.sort([0], [logged(10, 10), logged(5, 5)])
-  parcel.sort([1], [logged(8, 8), unlogged, unlogged])
-  parcel.sort([3, 4], [unlogged])
+  parcel.sort([1], [logged(8, 8), blank, blank])
+  parcel.sort([3, 4], [blank])
   expect is_accounted_for(parcel, 0, found([(2, 5, 5), (5, 2, 2), (6, 8, 8)]))
   expect to_recheck([parcel], found([(2, 5, 5), (5, 3, 3), (6, 7, 7)])) == "A5 A6"
 }
@@ -142,7 +142,7 @@ test "a reading and a logged tray can be too much together, and only their branc
 test "thirty logged trays can all be regrouped into thirty blank ones, which make a billion sets" {
   var parcel = Parcel("Regrouped", weighed(300, 150))
   parcel.sort([0], List.filled(30, logged(10, 5)))
-  parcel.sort(List.filled_by(30, at => at + 1), List.filled(30, unlogged))
+  parcel.sort(List.filled_by(30, at => at + 1), List.filled(30, blank))
   var rows = List<(Int, Count, Weight)>()
   for tray in 31..=60 {
     rows.push(if tray % 2 == 0 { (tray, 3, 1.25) } else { (tray, 17, 8.75) })

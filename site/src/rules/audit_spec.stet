@@ -5,7 +5,7 @@ import ./branch_spec { is_branch }
 import ./branches { Branch }
 import ./overfills
 import ./parcel { Parcel }
-import ./readings { Reading, TrayId, latest }
+import ./readings { Reading, TrayId, latest, most_readings }
 
 // Only the weighings at a branch's edges count, and of a tray's readings only the latest.
 pub spec fn edges_agree(parcel: Parcel, number: Int, branch: Branch, readings: [Reading]) -> Bool {
@@ -39,7 +39,7 @@ pub spec fn shift_balances(parcels: [Parcel], readings: [Reading]) -> Bool {
 }
 
 // The branch disagrees, and still has trays to weigh.
-pub spec fn is_in_doubt(
+pub spec fn disagrees_on_bench(
   parcels: [Parcel],
   number: Int,
   branch: Branch,
@@ -65,15 +65,15 @@ pub spec fn lies_within(narrow: Branch, wide: Branch) -> Bool {
   narrow.trays.size < wide.trays.size and every tray in narrow.trays { wide.trays.has(tray) }
 }
 
-// A branch is let off if a narrower one inside it is in doubt too.
+// A branch is let off if a narrower one inside it disagrees too.
 pub spec fn is_to_blame(
   parcels: [Parcel],
   number: Int,
   branch: Branch,
   readings: [Reading],
 ) -> Bool {
-  is_in_doubt(parcels, number, branch, readings) and every narrow: Branch {
-    not (lies_within(narrow, branch) and is_in_doubt(parcels, number, narrow, readings))
+  disagrees_on_bench(parcels, number, branch, readings) and every narrow: Branch {
+    not (lies_within(narrow, branch) and disagrees_on_bench(parcels, number, narrow, readings))
   }
 }
 
@@ -90,6 +90,9 @@ pub spec fn is_on_bench(parcels: [Parcel], id: TrayId) -> Bool {
 // A tray is read a third time only if its first two readings disagree, and never a fourth.
 pub spec fn may_be_read_again(readings: [Reading], id: TrayId) -> Bool {
   opaque
+
+  claim if result { readings.count(it => it.tray == id) < most_readings }
+
   taken = readings.filter(it => it.tray == id)
   taken.size < 2 or (taken.size == 2 and not agree([taken[0].weighing], [taken[1].weighing]))
 }
@@ -102,7 +105,7 @@ pub spec fn needs_recheck(parcels: [Parcel], id: TrayId, readings: [Reading]) ->
 
 // An unread tray isn't a loss, so only a fully read branch is held against a shift that's handed
 // over. Any narrower branch inside such a one is fully read too.
-pub spec fn is_held_in_doubt(parcels: [Parcel], id: TrayId, readings: [Reading]) -> Bool {
+pub spec fn is_suspected_at_hand_over(parcels: [Parcel], id: TrayId, readings: [Reading]) -> Bool {
   any branch: Branch {
     is_to_blame(parcels, id.parcel, branch, readings)
       and is_fully_read(id.parcel, branch, readings)
@@ -119,5 +122,5 @@ pub spec fn is_fully_read(number: Int, branch: Branch, readings: [Reading]) -> B
 // It doesn't matter how often the tray has been read.
 pub spec fn needs_blind_count(parcels: [Parcel], id: TrayId, readings: [Reading]) -> Bool {
   is_on_bench(parcels, id)
-    and (latest(readings, id) is none or is_held_in_doubt(parcels, id, readings))
+    and (latest(readings, id) is none or is_suspected_at_hand_over(parcels, id, readings))
 }

@@ -5,7 +5,7 @@ import ./parcel { Parcel }
 import ./sorting { Sorting }
 
 // No stone gets into or out of these trays without being logged. Trays that were tipped out
-// together are all inside or all outside, and an unlogged tray is on the same side as its sources.
+// together are all inside or all outside, and a blank tray is on the same side as its sources.
 pub spec fn is_enclosed(parcel: Parcel, trays: [Int]) -> Bool {
   every at, tray in parcel.sorting.trays {
     every source in tray.sources {

@@ -106,7 +106,7 @@ fn starting_at(parcel: Parcel, tray: Int) -> List<Branch> {
   [near, far]
 }
 
-// Trays that were tipped out together can't be told apart afterward, and nor can an unlogged tray
+// Trays that were tipped out together can't be told apart afterward, and nor can a blank tray
 // from its sources. So a branch that has one of those has to have them all.
 fn grow(parcel: Parcel, start: Int, reach: Reach) -> Branch {
   require 0 <= start < parcel.sorting.trays.size
@@ -160,9 +160,9 @@ fn spread(parcel: Parcel, edit inside: Set<Int>, at: Int, reach: Reach) {
   }
 
   sources = parcel.sorting.trays[at].sources
-  is_unlogged = parcel.logged(at) is none
-  if sources.any(source => inside.has(source)) or (is_unlogged and inside.has(at)) {
+  is_blank = parcel.logged(at) is none
+  if sources.any(source => inside.has(source)) or (is_blank and inside.has(at)) {
     for source in sources { inside.add(source) }
-    if is_unlogged or reach == :bench { inside.add(at) }
+    if is_blank or reach == :bench { inside.add(at) }
   }
 }

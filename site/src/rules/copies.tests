@@ -1,4 +1,4 @@
-import ./helpers { floor_two, logged, read_next, shift_after, unlogged, weighed }
+import ./helpers { floor_two, logged, read_next, shift_after, blank, weighed }
 import ./readings { TrayId }
 
 type Step =
@@ -24,7 +24,7 @@ fn take_step(edit shift: Shift, step: Step, number: Int) {
   figures = weighed(100 + number, 4)
   tray = TrayId { parcel: 0, tray: 1 }
   match step {
-    :split => shift.log(:sort(0, [0], [logged(figures.stones, 4), unlogged]), Moment.epoch())
+    :split => shift.log(:sort(0, [0], [logged(figures.stones, 4), blank]), Moment.epoch())
     :undo => shift.log(:undo_sort(0), Moment.epoch())
     :mend => shift.log(:figures(tray, figures), Moment.epoch())
     :blank => shift.log(:blank(tray), Moment.epoch())

@@ -68,10 +68,10 @@ fn Bench.last_weighings(self, tray: Int) -> List<Int> {
 }
 
 fn Bench.is_more(self, trays: [Int], sources: [Int]) -> Bool {
-  (held, had) = (trays.filter_map(it => @figures(it)), sources.filter_map(it => @figures(it)))
-  steps = (held + had).filter(it => it.stones > 0).sum(it => it.scale.step.units)
-  held.sum(it => it.stones) > had.sum(it => it.stones)
-    or 2 * (held.sum(it => it.weight.units) - had.sum(it => it.weight.units)) > steps
+  (has, had) = (trays.filter_map(it => @figures(it)), sources.filter_map(it => @figures(it)))
+  steps = (has + had).filter(it => it.stones > 0).sum(it => it.scale.step.units)
+  has.sum(it => it.stones) > had.sum(it => it.stones)
+    or 2 * (has.sum(it => it.weight.units) - had.sum(it => it.weight.units)) > steps
 }
 
 // A logged tray can be in a set, and be a last weighing for it too. It then counts on both sides,

@@ -3,7 +3,7 @@ import ./readings { Reading, TrayId }
 import ./shift { LogEntry, Refusal, Shift, Supervisor }
 import ./weighing { Count, Scale, Weighing, Weight }
 
-pub const unlogged = NewTray {}
+pub const blank = NewTray {}
 pub const floor_two = Supervisor { name: "Floor Two", scale: :hundredths }
 
 pub fn weighed(stones: Count, weight: Weight, scale: Scale = :hundredths) -> Weighing {
@@ -19,8 +19,8 @@ pub fn logged(stones: Count, weight: Weight) -> NewTray {
 pub fn two_branches() -> Parcel {
   var parcel = Parcel("Two branches", weighed(30, 30))
   parcel.sort([0], [logged(10, 10), logged(20, 20)])
-  parcel.sort([1], [unlogged, unlogged])
-  parcel.sort([2], [unlogged, unlogged])
+  parcel.sort([1], [blank, blank])
+  parcel.sort([2], [blank, blank])
   parcel
 }
 

@@ -1,10 +1,10 @@
 // The other claims are about figures. These are about real stones, and the harm of accusing someone
 // who has lost none. They'd fail if audit_spec.stet or branch_spec.stet asked for too much.
 import ./audit_spec {
-  edges_agree, is_in_doubt, is_overread, is_suspected, is_to_blame, lies_within, parcel_balances,
-  shift_balances,
+  edges_agree, disagrees_on_bench, is_overread, is_suspected, is_to_blame, lies_within,
+  parcel_balances, shift_balances,
 }
-import ./balance { agree, rounding_step }
+import ./balance { Measure, agree, rounding_step }
 import ./branch_spec { comes_from, has_true_edges, is_branch, is_enclosed }
 import ./branches { Branch }
 import ./overfill_spec { bounds_its_trays, exceeds, in_tray, known_contents, logged_contents }
@@ -20,14 +20,12 @@ part proofs/honest_overfills
 // A stone has its true weight in billionths of a carat, and the trays that it passed through.
 pub data Stone { weight: Int, route: List<Int> }
 
-type Measure = count | weight
-
 spec fn Stone.amount(self, measure: Measure) -> Int {
-  if measure == :count { 1 } else { @weight }
+  if measure == :stones { 1 } else { @weight }
 }
 
 // This is what a tray really held.
-spec fn held(stones: [Stone], tray: Int, measure: Measure) -> Int {
+spec fn real_amount(stones: [Stone], tray: Int, measure: Measure) -> Int {
   stones.sum(stone => if stone.route.has(tray) { stone.amount(measure) } else { 0 })
 }
 
@@ -35,8 +33,8 @@ spec fn held(stones: [Stone], tray: Int, measure: Measure) -> Int {
 spec fn is_true_of(figures: Weighing?, stones: [Stone], tray: Int) -> Bool {
   shown = figures else return false
   step = shown.scale.step.units * 1_000_000
-  error = shown.weight.units * 1_000_000 - held(stones, tray, :weight)
-  shown.stones == held(stones, tray, :count) and -step <= 2 * error <= step
+  error = shown.weight.units * 1_000_000 - real_amount(stones, tray, :weight)
+  shown.stones == real_amount(stones, tray, :stones) and -step <= 2 * error <= step
 }
 
 // The route starts in the parcel, and each tray on it was filled from the one before.
@@ -124,9 +122,9 @@ pub proof fn lone_error_is_found(
   }
 
   // Any branch that disagrees has the wrong tray in it, and so the narrowest does.
-  prove branch.trays.has(wrong.tray) and is_in_doubt(parcels, wrong.parcel, branch, readings)
+  prove branch.trays.has(wrong.tray) and disagrees_on_bench(parcels, wrong.parcel, branch, readings)
   prove every narrow: Branch {
-    if lies_within(narrow, branch) and is_in_doubt(parcels, wrong.parcel, narrow, readings) {
+    if lies_within(narrow, branch) and disagrees_on_bench(parcels, wrong.parcel, narrow, readings) {
       is_suspected(parcels, wrong, readings)
     }
   } by {

@@ -1,4 +1,4 @@
-// Finds trays that hold more than there was to fill them. A split that has an unlogged tray can't
+// Finds trays that hold more than there was to fill them. A split that has a blank tray can't
 // be balanced until the bench is read, and even then a total can hide one tray's excess behind
 // another's shortage. But no set of trays can hold more than the last weighings of their stones.
 //

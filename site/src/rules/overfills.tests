@@ -1,5 +1,5 @@
 import ./audit
-import ./helpers { logged, unlogged, weighed }
+import ./helpers { logged, blank, weighed }
 import ./parcel { NewTray }
 import ./wording
 
@@ -12,42 +12,42 @@ fn findings_after(sorts: List<(List<Int>, List<NewTray>)>) -> List<Text> {
 }
 
 test "logged trays may hold all that went in, to within rounding" {
-  expect findings_after([([0], [logged(4, 4), logged(6, 6.01), unlogged])]).is_empty()
-  expect findings_after([([0], [logged(4, 4), logged(6, 6.02), unlogged])])
+  expect findings_after([([0], [logged(4, 4), logged(6, 6.01), blank])]).is_empty()
+  expect findings_after([([0], [logged(4, 4), logged(6, 6.02), blank])])
     == ["B1 + B2 was logged with 0.02 ct more than there was in B."]
 }
 
-test "the stones are followed back through unlogged trays, to their last weighing" {
+test "the stones are followed back through blank trays, to their last weighing" {
   expect findings_after([
-    ([0], [logged(4, 4), unlogged]),
-    ([1], [unlogged, unlogged]),
-    ([3], [logged(5, 40), unlogged]),
+    ([0], [logged(4, 4), blank]),
+    ([1], [blank, blank]),
+    ([3], [logged(5, 40), blank]),
   ]) == ["B5 was logged with 1 stone and 36.00 ct more than there was in B1."]
 }
 
 test "stones that were weighed twice on the way don't count twice" {
   expect findings_after([
-    ([0], [logged(9, 9), unlogged]),
-    ([1], [unlogged, unlogged]),
+    ([0], [logged(9, 9), blank]),
+    ([1], [blank, blank]),
     ([3], [logged(8, 8)]),
-    ([4, 5], [logged(15, 9), unlogged]),
+    ([4, 5], [logged(15, 9), blank]),
   ]) == ["B6 was logged with 5 stones more than there was in B."]
 }
 
 test "a split whose figures are all there is reported as a mismatch, and not again" {
-  expect findings_after([([0], [logged(4, 4), logged(60, 6)]), ([1], [logged(2, 2), unlogged])])
+  expect findings_after([([0], [logged(4, 4), logged(60, 6)]), ([1], [logged(2, 2), blank])])
     .is_empty()
 }
 
 test "each set of splits that gave too much is named whole, and apart from the others" {
   expect findings_after([
     ([0], [logged(5, 5), logged(5, 5)]),
-    ([1], [unlogged, unlogged, unlogged]),
-    ([2], [unlogged, unlogged]),
-    ([3], [logged(4, 1), unlogged]),
+    ([1], [blank, blank, blank]),
+    ([2], [blank, blank]),
+    ([3], [logged(4, 1), blank]),
     ([4], [logged(4, 1)]),
     ([5], [logged(4, 1)]),
-    ([6], [logged(1, 3), unlogged]),
+    ([6], [logged(1, 3), blank]),
     ([7], [logged(1, 3)]),
   ])
     == [
@@ -57,6 +57,6 @@ test "each set of splits that gave too much is named whole, and apart from the o
 }
 
 test "trays of dust don't lend their allowance to one that's too heavy" {
-  expect findings_after([([0], [logged(4, 10.02), logged(1, 0), logged(1, 0), unlogged])])
+  expect findings_after([([0], [logged(4, 10.02), logged(1, 0), logged(1, 0), blank])])
     == ["B1 was logged with 0.02 ct more than there was in B."]
 }

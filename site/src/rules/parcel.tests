@@ -1,4 +1,4 @@
-import ./helpers { logged, two_branches, unlogged, weighed }
+import ./helpers { logged, two_branches, blank, weighed }
 import ./sorting { SortRefusal }
 
 test "splitting and regrouping leave only the last trays on the bench" {
@@ -12,7 +12,7 @@ test "splitting and regrouping leave only the last trays on the bench" {
 test "a sort that can't have happened changes nothing" {
   var parcel = two_branches()
   expect parcel.sort([3, each(1, 7, -1)], [logged(1, 1)]) fails SortRefusal.already_emptied
-  expect parcel.sort([], [unlogged]) fails SortRefusal.nothing_to_sort
+  expect parcel.sort([], [blank]) fails SortRefusal.nothing_to_sort
   expect parcel.sort([3], []) fails SortRefusal.nothing_to_sort
   expect parcel == two_branches()
 }

@@ -48,12 +48,12 @@ pub fn sorted_shift(started: Moment) -> Shift {
 // Returns what's found in a tray on the practice bench in a round. A supervisor may bring a finer
 // scale than the sorter's.
 pub fn Drill.contents(self, id: TrayId, round: Int, scale: Scale) -> Weighing {
-  (stones, weight) = @held(id, round)
+  (stones, weight) = @true_contents(id, round)
   step = scale.step.units
   Weighing { stones, weight: Carats.units((weight.units + step / 2) / step * step), scale }
 }
 
-fn Drill.held(self, id: TrayId, round: Int) -> (Count, Weight) {
+fn Drill.true_contents(self, id: TrayId, round: Int) -> (Count, Weight) {
   match id.code() {
     "A3" => (13, 6.42)
     "A4" if self == :scoop and round == 0 => (7, 3.41)

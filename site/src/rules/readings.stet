@@ -73,16 +73,9 @@ pub fn last_seal(sealings: [Sealing], tray: TrayId) -> Text? {
   sealings.last_where(sealing => sealing.tray == tray)?.seal
 }
 
-// Another reading of a settled tray would tell us nothing new.
-pub fn is_settled(readings: [Reading], tray: TrayId) -> Bool {
-  claim if readings.count(it => it.tray == tray) >= most_readings { result }
-  claim if readings.count(it => it.tray == tray) < 2 { not result }
+// Another reading of this tray would tell us nothing new.
+pub fn is_read_enough(readings: [Reading], tray: TrayId) -> Bool {
   claim result == not audit_spec.may_be_read_again(readings, tray)
-
-  // Two readings settle a tray only if their weights agree as well as their counts.
-  claim if readings.filter(it => it.tray == tray) is [earlier, later] {
-    result == balance.agree([earlier.weighing], [later.weighing])
-  }
 
   taken = of_tray(readings, tray)
   [first, second] = taken else return taken.size >= most_readings

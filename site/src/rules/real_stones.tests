@@ -110,9 +110,9 @@ test "no tray can be logged with more than its sources, or its parcel, ever held
   honest = sorted_at_random(seed)
   for tray in 1..honest.parcel.sorting.trays.size {
     truth = honest.parcel.logged(tray) else continue
-    for held in honest.limits(tray) {
-      stones = held.sum(it => it.stones) + 1
-      weight = Carats.units(held.sum(it => it.weight.units) + 200)
+    for limit in honest.limits(tray) {
+      stones = limit.sum(it => it.stones) + 1
+      weight = Carats.units(limit.sum(it => it.weight.units) + 200)
       for mistyped in [Weighing { ..truth, stones }, Weighing { ..truth, weight }] {
         var bench = copy honest
         bench.parcel.set_logged(tray, mistyped)

@@ -1,5 +1,5 @@
 // Follows the trays that may have been left open, through any steps that a shift allows.
-import ./helpers { floor_two, read_next, shift_after, unlogged, weighed }
+import ./helpers { floor_two, read_next, shift_after, blank, weighed }
 import ./readings { TrayId }
 import ./shift { Refusal, Shift }
 import ./tray_list
@@ -12,7 +12,7 @@ type Bench { shift: Shift, open: Set<TrayId> = Set() }
 // Each of three blank trays has one stone of 1 ct, and the first has been misread.
 fn Bench.new() -> Bench {
   var bench = Bench {
-    shift: shift_after([:issue("P-1", weighed(3, 3)), :sort(0, [0], List.filled(3, unlogged))]),
+    shift: shift_after([:issue("P-1", weighed(3, 3)), :sort(0, [0], List.filled(3, blank))]),
   }
 
   bench.shift.begin_weigh_back()

@@ -36,7 +36,7 @@ spec fn Shift.is_handed_over(self, cause: Cause) -> Bool {
     and identical(verdict.parcels, @parcels)
     and every id: TrayId {
       @due.has(id) == (needs_blind_count(@parcels, id, @readings) or @doubted_seals.has(id))
-        and @suspected.has(id) == is_held_in_doubt(@parcels, id, @readings)
+        and @suspected.has(id) == is_suspected_at_hand_over(@parcels, id, @readings)
     }
 }
 
@@ -73,7 +73,7 @@ fn name_key(name: Str) -> Text {
   unicode.name_key(shown)
 }
 
-// Begins the blind count, with any trays that were `added` to those in doubt.
+// Begins the blind count, with any trays that were `added` to those that are due.
 pub fn Shift.take_over(edit self, supervisor: Supervisor, added: [TrayId]) {
   spec key = name_key(supervisor.name)
   spec is_someone_else = key != "" and key != name_key(old @sorter)
@@ -157,7 +157,7 @@ pub fn Shift.correct(edit self, id: TrayId, figures: Weighing?, reason: Str, at:
   }
 
   if @stage != :unsigned or not has_tray(@parcels, id) { fail Refusal.out_of_date }
-  if @parcels[id.parcel].logged(id.tray) is none { fail Refusal.not_logged }
+  if @parcels[id.parcel].logged(id.tray) is none { fail Refusal.blank_tray }
   if id.tray == 0 and figures is none { fail Refusal.slip_needed }
   if reason.is_blank() { fail Refusal.no_reason }
 

@@ -4,7 +4,8 @@ import json { Json }
 import unicode
 import ./audit
 import ./audit_spec {
-  is_held_in_doubt, is_on_bench, is_suspected, needs_blind_count, needs_recheck, shift_balances,
+  is_suspected_at_hand_over, is_on_bench, is_suspected, needs_blind_count, needs_recheck,
+  shift_balances,
 }
 import ./changes { Change, loses_no_figures }
 import ./overfill_spec { has_no_overfill, known_contents }
@@ -65,7 +66,7 @@ pub table Refusal | message: Str {
   coarser_scale   | "That scale is coarser than the sorter's. Use one that's at least as fine."
   no_trays        | "Pick the trays to count."
   no_reason       | "Give the reason, which goes on the record."
-  not_logged      | "A blank tray can't be given figures now."
+  blank_tray      | "A blank tray can't be given figures now."
   no_note         | "This shift can't be cleared, so it needs a note."
 }
 

@@ -235,7 +235,7 @@ test "a supervisor has no limit of readings, but none passes as blind or as the 
 test "a tray that's been blanked can't be given figures again, and nor can the sorter's log reopen" {
   var shift = unsigned()
   shift.correct(a2, none, "Never weighed", shift.started)
-  expect shift.correct(a2, weighed(5, 5), "Was so", shift.started) fails Refusal.not_logged
+  expect shift.correct(a2, weighed(5, 5), "Was so", shift.started) fails Refusal.blank_tray
   expect shift.log(:figures(a2, weighed(5, 5)), shift.started) fails Refusal.out_of_date
   expect shift.return_to_sorting() fails Refusal.out_of_date
 }

@@ -1,4 +1,4 @@
-import ./helpers { logged, shift_after, unlogged, weighed }
+import ./helpers { logged, shift_after, blank, weighed }
 import ./parcel { NewTray }
 import ./sorting { Color }
 
@@ -25,7 +25,7 @@ test "any other difference makes another grade, and the grades go by their first
 
 test "an emptied tray gives no grade its place or its spelling" {
   white = NewTray { grade: Grade { color: :white, size: "3 gr" } }
-  var shift = split_into([white, unlogged])
+  var shift = split_into([white, blank])
   shift.log(:sort(0, [1], [NewTray { grade: Grade { color: :white, size: "3GR" } }]), shift.started)
   expect of_parcel(shift, 0).grades.map(it => it.grade.text()) == ["Mixed", "White 3GR"]
 }

@@ -1,4 +1,4 @@
-// Says which trays are in doubt, but not why, and lets a supervisor take the shift over.
+// Says which trays are to be counted, but not why, and lets a supervisor take the shift over.
 import ../rules/readings { TrayId }
 import ../rules/shift { Cause, Shift, Supervisor }
 import ../shifts

@@ -14,11 +14,11 @@ fn shows_figures(tab: BrowserTab) -> Bool {
   )
 }
 
-test "the hand-over names the tray in doubt and its last seal, and shows no figure" {
+test "the hand-over names the tray to count and its last seal, and shows no figure" {
   tab = stone_short()
   for _ in 0..2 {
     expect tab.texts(css(".list li")) == ["A2 Seal S4"] and not shows_figures(tab)
-    expect tab.texts(css("[data-tone=doubted] tspan")) == ["A2"]
+    expect tab.texts(css("[data-tone=flagged] tspan")) == ["A2"]
     tab.reload()
   }
 
@@ -109,7 +109,7 @@ test "a tray whose code is typed and left is counted too" {
   expect tab.is_visible("0 of 3 sealed")
 }
 
-test "with no tray in doubt, the record shows as soon as there's a name" {
+test "with no tray to count, the record shows as soon as there's a name" {
   tab = log_alone_wrong()
   expect tab.has_text(css(".hand-over"), "No tray is in doubt.") and not shows_figures(tab)
   take_over(tab)

@@ -1,6 +1,6 @@
 // With 30 trays the maps are several screens tall, and the part that matters has to be in view.
 import test_tabs { BrowserTab, css }
-import ../rules/helpers { logged, read_next, shift_after, unlogged, weighed }
+import ../rules/helpers { logged, read_next, shift_after, blank, weighed }
 import ../rules/shift { Shift }
 import ./steps { as_save, open_saved, read_tray, take_over }
 
@@ -16,7 +16,7 @@ fn thirty_trays(read_count: Size, short: [Str] = []) -> Shift {
     :sort(0, [0], List.filled(10, logged(30, 15))),
   ])
   for size in 1..=10 {
-    large.log(:sort(0, [size], List.filled(3, unlogged)), large.started)
+    large.log(:sort(0, [size], List.filled(3, blank)), large.started)
   }
 
   large.begin_weigh_back()

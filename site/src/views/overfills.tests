@@ -7,7 +7,7 @@ import ./steps {
 
 with test_tabs
 
-fn blank(codes: [Str]) -> List<(Str, Str, Str)> { codes.map(code => (code, "", "")) }
+fn blank_trays(codes: [Str]) -> List<(Str, Str, Str)> { codes.map(code => (code, "", "")) }
 
 const balanced: List<Text> = ["Every stone is accounted for"]
 
@@ -15,8 +15,8 @@ const balanced: List<Text> = ["Every stone is accounted for"]
 fn two_and_eight() -> BrowserTab {
   tab = issued("10", "10.00")
   sort(tab, "A", ["A"], [("A1", "2", "2.00"), ("A2", "8", "8.00")])
-  sort(tab, "A", ["A1"], blank(["A3", "A4"]))
-  sort(tab, "A", ["A2", "A4"], blank(["A5"]))
+  sort(tab, "A", ["A1"], blank_trays(["A3", "A4"]))
+  sort(tab, "A", ["A2", "A4"], blank_trays(["A5"]))
   tab.click("Begin weigh-back")
   tab
 }
@@ -106,11 +106,11 @@ test "a shift that had already passed with swapped labels keeps its verdict, abo
 // Returns the log's warnings too, as they were before the trays were tipped back together.
 fn eight_and(stones: Str) -> (BrowserTab, List<Text>) {
   tab = issued("10", "10.00")
-  sort(tab, "A", ["A"], blank(["A1", "A2"]))
+  sort(tab, "A", ["A"], blank_trays(["A1", "A2"]))
   sort(tab, "A", ["A1"], [("A3", "8", "8.00"), ("A4", "", "")])
   sort(tab, "A", ["A2"], [("A5", stones, "{stones}.00"), ("A6", "", "")])
   warnings = tab.texts(css(".alert"))
-  sort(tab, "A", ["A3", "A4", "A5", "A6"], blank(["A7"]))
+  sort(tab, "A", ["A3", "A4", "A5", "A6"], blank_trays(["A7"]))
   tab.click("Begin weigh-back")
   read_tray(tab, "A7", "10", "10.00", "S1")
   (tab, warnings)
@@ -138,11 +138,11 @@ test "two that log just what it had aren't" {
 fn shared_sources() -> BrowserTab {
   tab = issued("40", "40.00")
   sort(tab, "A", ["A"], ["A1", "A2", "A3", "A4"].map(code => (code, "10", "10.00")))
-  sort(tab, "A", ["A2"], blank(["A5", "A6"]))
-  sort(tab, "A", ["A3"], blank(["A7", "A8"]))
-  sort(tab, "A", ["A1", "A5"], blank(["A9"]))
-  sort(tab, "A", ["A6", "A7"], blank(["A10"]))
-  sort(tab, "A", ["A4", "A8"], blank(["A11"]))
+  sort(tab, "A", ["A2"], blank_trays(["A5", "A6"]))
+  sort(tab, "A", ["A3"], blank_trays(["A7", "A8"]))
+  sort(tab, "A", ["A1", "A5"], blank_trays(["A9"]))
+  sort(tab, "A", ["A6", "A7"], blank_trays(["A10"]))
+  sort(tab, "A", ["A4", "A8"], blank_trays(["A11"]))
   tab.click("Begin weigh-back")
   tab
 }

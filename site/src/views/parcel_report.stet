@@ -56,7 +56,7 @@ fn mark(parcel: Parcel, id: TrayId, taken: [Reading]) -> Mark {
     return Mark { tone: :emptied, detail: parcel.logged(id.tray)?.text() else "Not logged" }
   }
 
-  found = latest(taken, id) else return Mark { tone: :doubted, detail: "Not weighed back" }
+  found = latest(taken, id) else return Mark { tone: :flagged, detail: "Not weighed back" }
   Mark { tone: :done, detail: found.text() }
 }
 

@@ -21,14 +21,14 @@ test "a miscount is narrowed to its branch, and a recheck clears it" {
   read_one_short(tab)
   expect tab.texts(css(".list .code")) == ["A3", "A4"]
   expect tab.texts(css(".list div")) == ["Seal S2", "Seal S3"]
-  expect tab.texts(css("[data-tone=doubted] tspan")) == ["A1", "A3", "A4"]
+  expect tab.texts(css("[data-tone=flagged] tspan")) == ["A1", "A3", "A4"]
 
   tab.click("Begin the recheck")
   expect tab.has_text(css("#instruction"), "seal S2") and tab.is_visible("0 of 2 sealed")
   read_tray(tab, "A3", "20", "20.07", "S4")
 
   // The branch agrees by now, but the page doesn't let on until the round is over.
-  expect tab.texts(css("[data-tone=doubted] tspan")) == ["A1"]
+  expect tab.texts(css("[data-tone=flagged] tspan")) == ["A1"]
   tab.reload()
   read_tray(tab, "A4", "26", "21.12", "S5")
   expect tab.is_visible("Every stone is accounted for")

@@ -1,10 +1,10 @@
 section {
-  border-top: 4px solid var(--doubt);
+  border-top: 4px solid var(--caution);
   font-size: 1rem;
 }
 
 .eyebrow {
-  color: var(--doubt);
+  color: var(--caution);
 }
 
 h2 {

@@ -72,7 +72,7 @@ test "trays that a stopped shift didn't reach aren't reported as missing stones"
   expect tab.texts(css(".verdict li"))
     == ["A3 is unread.", "A4 is unread.", "A2 was 1 stone short at the weigh-back."]
   expect tab.is_visible("Some of this parcel's trays weren't weighed back.")
-  expect tab.texts(css("[data-tone=doubted] tspan")) == ["A3", "A4"]
+  expect tab.texts(css("[data-tone=flagged] tspan")) == ["A3", "A4"]
 }
 
 test "a recheck is listed after the first reading, which stays" {

@@ -17,7 +17,7 @@ svg {
 /* A sealed tray isn't green, since that would suggest that it agrees. */
 [data-tone="sealed"] { --edge: var(--sky); --wash: light-dark(#dfeefb, #142b42) }
 [data-tone="done"] { --edge: var(--good); --wash: var(--good-wash) }
-[data-tone="doubted"] { --edge: var(--doubt); --wash: var(--doubt-wash) }
+[data-tone="flagged"] { --edge: var(--caution); --wash: var(--caution-wash) }
 [data-tone="wrong"] { --edge: var(--bad); --wash: var(--bad-wash) }
 
 .line {

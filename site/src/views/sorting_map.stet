@@ -4,7 +4,7 @@ import ../rules/map_layout { Point, card_height, card_width }
 import ../rules/readings { TrayId }
 import ../rules/sorting { Grade, Sorting }
 
-pub type Tone = plain | emptied | current | sealed | done | doubted | wrong
+pub type Tone = plain | emptied | current | sealed | done | flagged | wrong
 
 // What a screen has to say about one tray.
 pub data Mark { tone: Tone, detail: Text }

@@ -2,7 +2,7 @@
 // one tab has open, and whatever another does meanwhile, it mustn't act on trays that it never
 // showed.
 import test_tabs { BrowserTab, css }
-import ../rules/helpers { logged, shift_after, unlogged, weighed }
+import ../rules/helpers { logged, shift_after, blank, weighed }
 import ../rules/readings { TrayId }
 import ../rules/shift { LogEntry, Shift }
 import ./steps { answer, as_save, open_saved, store_save }
@@ -30,9 +30,9 @@ const forms: List<(List<Text>, Text)> = [
 
 const changes_to_b: List<List<LogEntry>> = [
   [:undo_sort(1), :sort(1, [0], [logged(7, 7), logged(3, 3)])],
-  [:undo_sort(1), :sort(1, [0], [unlogged, unlogged, unlogged])],
+  [:undo_sort(1), :sort(1, [0], [blank, blank, blank])],
   [:undo_sort(1), :withdraw(1), :issue("LET-3", weighed(9, 9)), :sort(1, [0], [logged(9, 9)])],
-  [:sort(1, [2], [unlogged, unlogged])],
+  [:sort(1, [2], [blank, blank])],
   [:figures(TrayId { parcel: 1, tray: 1 }, weighed(5, 4))],
 ]
 
@@ -61,7 +61,7 @@ test "a change to another parcel holds up no form" {
   tab = open_saved(as_save(shift_after(at_first)))
   for button in opening { tab.click(button) }
   if saving == "Save" { tab.type("Stones", "3") }
-  save_elsewhere(tab, shift_after(at_first + [:sort(0, [0], [unlogged])]))
+  save_elsewhere(tab, shift_after(at_first + [:sort(0, [0], [blank])]))
   before = cells(tab)
   tab.click(saving)
   expect cells(tab) != before

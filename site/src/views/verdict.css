@@ -17,8 +17,8 @@
 }
 
 .unsigned {
-  --tone: var(--doubt);
-  background: var(--doubt-wash);
+  --tone: var(--caution);
+  background: var(--caution-wash);
 }
 
 .emblem {
@@ -44,7 +44,7 @@ ul {
 
 .slip {
   margin-top: 0.6rem;
-  border: 1px solid var(--doubt);
+  border: 1px solid var(--caution);
   font-weight: 600;
 }
 

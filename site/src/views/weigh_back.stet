@@ -120,11 +120,11 @@ fn mark(shift: Shift, sorting: Sorting, tray: TrayId, current: TrayId?) -> Mark 
   if tray == current { return Mark { tone: :current, detail: "In hand" } }
   is_suspected = shift.suspected.has(tray)
   if not sorting.holds_stones(tray.tray) {
-    return Mark { tone: if is_suspected { :doubted } else { :emptied }, detail: "Emptied" }
+    return Mark { tone: if is_suspected { :flagged } else { :emptied }, detail: "Emptied" }
   }
 
   if not shift.due.has(tray) {
-    if shift.doubted_seals.has(tray) { return Mark { tone: :doubted, detail: "Seal in doubt" } }
+    if shift.doubted_seals.has(tray) { return Mark { tone: :flagged, detail: "Seal in doubt" } }
 
     // A count that was broken off can leave a tray unread.
     is_sealed = shift.stage == :weighing or last_seal(shift.sealings(), tray) is not none
@@ -135,9 +135,9 @@ fn mark(shift: Shift, sorting: Sorting, tray: TrayId, current: TrayId?) -> Mark 
     }
   }
 
-  if shift.stage != :weighing { return Mark { tone: :doubted, detail: "To count" } }
+  if shift.stage != :weighing { return Mark { tone: :flagged, detail: "To count" } }
   if is_suspected {
-    Mark { tone: :doubted, detail: "To recheck" }
+    Mark { tone: :flagged, detail: "To recheck" }
   } else {
     Mark { tone: :plain, detail: "To weigh" }
   }

@@ -3,10 +3,10 @@ part of branches
 // The way that this tray was filled brings nothing more into the branch.
 spec fn is_whole_at(parcel: Parcel, inside: Set<Int>, at: Int, reach: Reach) -> Bool {
   tray = parcel.sorting.trays.get(at) else return true
-  is_unlogged = parcel.logged(at) is none
-  if (any source in tray.sources { inside.has(source) }) or (is_unlogged and inside.has(at)) {
+  is_blank = parcel.logged(at) is none
+  if (any source in tray.sources { inside.has(source) }) or (is_blank and inside.has(at)) {
     (every source in tray.sources { inside.has(source) })
-      and if is_unlogged or reach == :bench { inside.has(at) }
+      and if is_blank or reach == :bench { inside.has(at) }
   }
 }
 

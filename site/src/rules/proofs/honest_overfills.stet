@@ -12,7 +12,7 @@ proof fn true_figures_never_exceed(
   require every tray in found.filled { is_true_of(in_tray(contents, tray), stones, tray) }
   claim not exceeds(parcel, contents, found.filled, found.sources)
 
-  no_stone_appears(parcel, found, stones, :count)
+  no_stone_appears(parcel, found, stones, :stones)
   no_stone_appears(parcel, found, stones, :weight)
   true_figures_add_up(found.sources, stones, tray => parcel.logged(tray))
   true_figures_add_up(found.filled, stones, tray => in_tray(contents, tray))

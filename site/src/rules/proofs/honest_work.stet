@@ -38,7 +38,7 @@ proof fn true_branch_agrees(
   claim edges_agree(parcel, number, branch, readings)
 
   edges_are_weighed(parcel, branch)
-  stones_are_conserved(parcel, branch, stones, :count)
+  stones_are_conserved(parcel, branch, stones, :stones)
   stones_are_conserved(parcel, branch, stones, :weight)
   true_figures_add_up(branch.entering, stones, tray => parcel.logged(tray))
   true_figures_add_up(branch.passed_on, stones, tray => parcel.logged(tray))
@@ -68,7 +68,7 @@ proof fn edges_are_weighed(parcel: Parcel, branch: Branch) {
 }
 
 spec fn total(trays: [Int], stones: [Stone], measure: Measure) -> Int {
-  trays.sum(tray => held(stones, tray, measure))
+  trays.sum(tray => real_amount(stones, tray, measure))
 }
 
 proof fn true_figures_add_up(trays: [Int], stones: [Stone], figures: fn(Int) -> Weighing?) {
@@ -77,7 +77,7 @@ proof fn true_figures_add_up(trays: [Int], stones: [Stone], figures: fn(Int) -> 
   spec shown = trays.filter_map(figures)
   spec steps = shown.sum(rounding_step) * 1_000_000
   spec error = shown.sum(it => it.weight.units) * 1_000_000 - total(trays, stones, :weight)
-  claim shown.sum(it => it.stones) == total(trays, stones, :count)
+  claim shown.sum(it => it.stones) == total(trays, stones, :stones)
   claim -steps <= 2 * error <= steps
 
   if trays.size > 0 {
@@ -87,8 +87,8 @@ proof fn true_figures_add_up(trays: [Int], stones: [Stone], figures: fn(Int) -> 
 }
 
 proof fn no_stones_weigh_nothing(stones: [Stone], tray: Int) {
-  claim held(stones, tray, :count) >= 0
-  claim if held(stones, tray, :count) == 0 { held(stones, tray, :weight) == 0 }
+  claim real_amount(stones, tray, :stones) >= 0
+  claim if real_amount(stones, tray, :stones) == 0 { real_amount(stones, tray, :weight) == 0 }
 
   if stones.size > 0 { no_stones_weigh_nothing(stones[..stones.size - 1], tray) }
 }
