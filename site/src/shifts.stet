@@ -81,14 +81,18 @@ pub fn issue(address: Str, reference: Str, weighing: Weighing) {
   change(address, shift => shift.log(:issue(reference, weighing), now))
 }
 
-// An entry names its parcel and trays by position, and an undo in another tab can give those to
-// others. So it's refused unless the parcel is still as it was `seen` when the form opened.
-pub fn log(address: Str, number: Int, seen: Parcel, entry: LogEntry) {
-  now = Clock.now()
+// A form names its parcel and trays by position, and an undo in another tab can give those to
+// others. So its change is refused unless the parcel is still as it was `seen` when it opened.
+fn change_parcel(address: Str, number: Int, seen: Parcel, step: fn(edit Shift) fails Refusal) {
   change(address, shift => {
     if shift.figures()?.get(number) != seen { fail Refusal.out_of_date }
-    shift.log(entry, now)
+    step(edit shift)
   })
+}
+
+pub fn log(address: Str, number: Int, seen: Parcel, entry: LogEntry) {
+  now = Clock.now()
+  change_parcel(address, number, seen, shift => shift.log(entry, now))
 }
 
 pub fn record(address: Str, tray: TrayId, round: Int, by: Reader, weighing: Weighing, seal: Str) {
@@ -141,13 +145,9 @@ pub action ask_to_break_off(address: Text, round: Int) {
   }
 }
 
-// Like an entry in the log, this is refused unless the parcel is still as it was `seen`.
 pub fn correct(address: Str, seen: Parcel, tray: TrayId, figures: Weighing?, reason: Str) {
   now = Clock.now()
-  change(address, shift => {
-    if shift.figures()?.get(tray.parcel) != seen { fail Refusal.out_of_date }
-    shift.correct(tray, figures, reason, now)
-  })
+  change_parcel(address, tray.parcel, seen, shift => shift.correct(tray, figures, reason, now))
 }
 
 // A signature is final, so it's refused unless the shift is still as it was `seen`.

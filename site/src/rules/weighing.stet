@@ -77,12 +77,15 @@ pub data Typed { stones: Text = "", weight: Text = "" }
 
 pub fn Weighing.typed(self) -> Typed { Typed { stones: "{@stones}", weight: @scale.show(@weight) } }
 
-pub fn Typed.is_blank(self) -> Bool { @stones.is_blank() and @weight.is_blank() }
-
 pub fn Typed.read(self, scale: Scale) -> Weighing {
   claim if succeeds { result.scale == scale and result.stones > 0 }
 
   stones = read_count(@stones)
   if stones == 0 { fail Mistake.no_stones }
   Weighing { stones, weight: scale.read(@weight), scale }
+}
+
+// Emptying both fields leaves a tray blank.
+pub fn Typed.read_unless_blank(self, scale: Scale) -> Weighing? {
+  if @stones.is_blank() and @weight.is_blank() { none } else { @read(scale) }
 }

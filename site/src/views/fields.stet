@@ -39,6 +39,18 @@ pub view TraysField(label: Str, offered: [TrayId], edit chosen: List<TrayId>) {
   </div>
 }
 
+// Keeps the reason that a form was last refused. A refusal can put the focus back in a field.
+pub helper form_state(field_to_focus: HtmlName? = none) {
+  pub var problem: Text? = none
+
+  pub fn refuse(reason: Str) {
+    @problem = reason
+    if field_to_focus is some(field) { Window.focus(field) }
+  }
+
+  pub fn forget_problem() { @problem = none }
+}
+
 pub view Problem(message: Text?) {
   if message is some(text) { <p class="alert danger" role="alert">{text}</p> }
 }

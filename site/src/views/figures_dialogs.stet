@@ -4,21 +4,22 @@ import ../rules/readings { TrayId }
 import ../rules/shift { LogEntry }
 import ../rules/weighing { Scale, Typed, Weighing }
 import ../shifts
-import ./fields { FigureFields, FormDialog }
+import ./fields { FigureFields, FormDialog, form_state }
 
 pub view IssueDialog(address: Str, bench_scale: Scale, on.close) {
   var reference = ""
   var typed = Typed {}
   var scale = bench_scale
-  var problem: Text? = none
-
-  fn refuse(reason: Str) { @problem = reason }
+  live form = form_state()
 
   fn save() {
-    if @reference.is_blank() { return refuse("Enter the reference from the parcel's slip.") }
-    weighing = @typed.read(@scale) catch mistake { return refuse(mistake.message()) }
+    if @reference.is_blank() {
+      return @form.refuse("Enter the reference from the parcel's slip.")
+    }
+
+    weighing = @typed.read(@scale) catch mistake { return @form.refuse(mistake.message()) }
     shifts.issue(address, @reference.trim(), weighing) catch refusal {
-      return refuse(refusal.message)
+      return @form.refuse(refusal.message)
     }
 
     on.close()
@@ -27,7 +28,7 @@ pub view IssueDialog(address: Str, bench_scale: Scale, on.close) {
   <FormDialog
     title="What does the parcel's slip say?"
     accept="Add parcel"
-    problem={@problem}
+    problem={@form.problem}
     on.save={save()}
     on.close={on.close()}
   >
@@ -40,18 +41,22 @@ pub view FiguresDialog(address: Str, parcel: Parcel, tray: TrayId, bench_scale: 
   var seen = parcel
   var typed = parcel.logged(tray.tray)?.typed() else Typed {}
   var scale = parcel.logged(tray.tray)?.scale else bench_scale
-  var problem: Text? = none
-
-  fn refuse(reason: Str) { @problem = reason }
+  live form = form_state()
 
   fn save() {
-    entry: LogEntry = if @typed.is_blank() {
-      :blank(tray)
-    } else {
-      :figures(tray, @typed.read(@scale) catch mistake { return refuse(mistake.message()) })
+    figures = @typed.read_unless_blank(@scale) catch mistake {
+      return @form.refuse(mistake.message())
     }
 
-    shifts.log(address, tray.parcel, @seen, entry) catch refusal { return refuse(refusal.message) }
+    entry: LogEntry = if figures is some(weighing) {
+      :figures(tray, weighing)
+    } else {
+      :blank(tray)
+    }
+
+    shifts.log(address, tray.parcel, @seen, entry) catch refusal {
+      return @form.refuse(refusal.message)
+    }
 
     on.close()
   }
@@ -59,7 +64,7 @@ pub view FiguresDialog(address: Str, parcel: Parcel, tray: TrayId, bench_scale: 
   <FormDialog
     title="Figures for {tray.code()}"
     accept="Save"
-    problem={@problem}
+    problem={@form.problem}
     on.save={save()}
     on.close={on.close()}
   >
@@ -93,7 +98,7 @@ pub view CorrectionDialog(address: Str, parcels: List<Parcel>, on.close) {
   var typed = Typed {}
   var scale = Scale.hundredths
   var reason = ""
-  var problem: Text? = none
+  live form = form_state()
   live offered = logged_trays(@seen)
 
   fn choose(code: Str) {
@@ -101,18 +106,14 @@ pub view CorrectionDialog(address: Str, parcels: List<Parcel>, on.close) {
     (@chosen, @typed, @scale) = (picked.tray, picked.figures.typed(), picked.figures.scale)
   }
 
-  fn refuse(message: Str) { @problem = message }
-
   fn save() {
-    tray = @chosen else return refuse("Pick the tray whose figures are wrong.")
-    figures: Weighing? = if @typed.is_blank() {
-      none
-    } else {
-      @typed.read(@scale) catch mistake { return refuse(mistake.message()) }
+    tray = @chosen else return @form.refuse("Pick the tray whose figures are wrong.")
+    figures = @typed.read_unless_blank(@scale) catch mistake {
+      return @form.refuse(mistake.message())
     }
 
     shifts.correct(address, @seen[tray.parcel], tray, figures, @reason.trim()) catch refusal {
-      return refuse(refusal.message)
+      return @form.refuse(refusal.message)
     }
 
     on.close()
@@ -121,7 +122,7 @@ pub view CorrectionDialog(address: Str, parcels: List<Parcel>, on.close) {
   <FormDialog
     title="Correct a logged figure"
     accept="Save"
-    problem={@problem}
+    problem={@form.problem}
     on.save={save()}
     on.close={on.close()}
   >

@@ -2,7 +2,7 @@
 import ../rules/readings { TrayId }
 import ../rules/shift { Cause, Shift, Supervisor }
 import ../shifts
-import ./fields { Problem, ScaleField, TraysField }
+import ./fields { Problem, ScaleField, TraysField, form_state }
 import ./recheck_notice { DueTrays }
 
 table headline(cause: Cause) -> Str {
@@ -14,10 +14,8 @@ pub view HandOverForm(address: Str, shift: Shift, cause: Cause) {
   var name = ""
   var scale = shift.scale
   var added = List<TrayId>()
-  var problem: Text? = none
+  live form = form_state()
   live others = shift.trays_on_bench().filter(tray => not shift.due.has(tray))
-
-  fn refuse(reason: Str) { @problem = reason }
 
   fn begin() {
     shifts.take_over(
@@ -25,7 +23,7 @@ pub view HandOverForm(address: Str, shift: Shift, cause: Cause) {
       Supervisor { name: @name.trim(), scale: @scale },
       @added,
     ) catch refusal {
-      refuse(refusal.message)
+      @form.refuse(refusal.message)
     }
   }
 
@@ -46,7 +44,7 @@ pub view HandOverForm(address: Str, shift: Shift, cause: Cause) {
         "Your scale can't be coarser than the sorter's, which reads to {shift.scale.show(shift.scale.step)} ct."
       </small>
       <label>"Supervisor's name" <input autocomplete="off" value={edit @name}/></label>
-      <Problem message={@problem}/>
+      <Problem message={@form.problem}/>
       <button class="primary">
         if shift.due.is_empty() and @added.is_empty() {
           "Show the record"

@@ -6,7 +6,7 @@ import ../rules/routine { Step }
 import ../rules/shift { Stage }
 import ../rules/weighing { Scale, Weighing }
 import ../shifts
-import ./fields { Problem, ScaleField }
+import ./fields { Problem, ScaleField, form_state }
 import ./scene { Props, Scene }
 import ./status_badge { StatusBadge }
 import ./tray_list { TrayListLink }
@@ -71,11 +71,11 @@ view RoutineInPictures() {
 view StartForm() {
   var sorter = ""
   var scale = Scale.hundredths
-  var problem: Text? = none
+  live form = form_state()
 
   fn start() {
     if @sorter.is_blank() {
-      @problem = "Enter your name, which goes on the record."
+      @form.refuse("Enter your name, which goes on the record.")
     } else {
       shifts.start(@sorter.trim(), @scale)
     }
@@ -85,7 +85,7 @@ view StartForm() {
     <h2>"Start a shift"</h2>
     <label>"Sorter" <input autocomplete="name" value={edit @sorter}/></label>
     <ScaleField label="Your bench scale reads to" scale={edit @scale}/>
-    <Problem message={@problem}/>
+    <Problem message={@form.problem}/>
     <button class="primary">"Start the shift"</button>
   </form>
 }

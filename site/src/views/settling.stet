@@ -3,7 +3,7 @@ import icons { Icon }
 import ../rules/readings { TrayId }
 import ../rules/shift { Settlement, Shift, settlement_for }
 import ../shifts
-import ./fields { FormDialog, TraysField }
+import ./fields { FormDialog, TraysField, form_state }
 import ./figures_dialogs { CorrectionDialog }
 
 type Form = count_again | correct | sign
@@ -44,16 +44,16 @@ pub view SettlingButtons(address: Str, shift: Shift) {
 
 view CountDialog(address: Str, shift: Shift, on.close) {
   var chosen = List<TrayId>()
-  var problem: Text? = none
+  live form = form_state()
 
   fn begin() {
-    shifts.count_again(address, @chosen) catch refusal { @problem = refusal.message }
+    shifts.count_again(address, @chosen) catch refusal { @form.refuse(refusal.message) }
   }
 
   <FormDialog
     title="Which trays will you count?"
     accept="Begin the count"
-    problem={@problem}
+    problem={@form.problem}
     on.save={begin()}
     on.close={on.close()}
   >
@@ -65,12 +65,12 @@ view CountDialog(address: Str, shift: Shift, on.close) {
 view SignDialog(address: Str, shift: Shift, settlement: Settlement, on.close) {
   var seen = shift
   var note = ""
-  var problem: Text? = none
+  live form = form_state()
 
   fn save() {
     shifts.sign(address, @seen, @note.trim()) catch refusal {
-      (@seen, @problem) = (shift, refusal.message)
-      return
+      @seen = shift
+      return @form.refuse(refusal.message)
     }
 
     on.close()
@@ -79,7 +79,7 @@ view SignDialog(address: Str, shift: Shift, settlement: Settlement, on.close) {
   <FormDialog
     title="Sign as “{settlement.label}”"
     accept="Sign the record"
-    problem={@problem}
+    problem={@form.problem}
     on.save={save()}
     on.close={on.close()}
   >

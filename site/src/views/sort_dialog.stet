@@ -5,13 +5,13 @@ import ../rules/readings { TrayId }
 import ../rules/sorting { Color, Grade }
 import ../rules/weighing { Scale, Typed }
 import ../shifts
-import ./fields { FormDialog }
+import ./fields { FormDialog, form_state }
 
 data Draft { key id: Int, color: Color = :mixed, size: Text = "", typed: Typed = Typed {} }
 
 fn Draft.read(self, scale: Scale) -> NewTray {
   grade = Grade { color: @color, size: @size.trim() }
-  if @typed.is_blank() { NewTray { grade } } else { NewTray { grade, logged: @typed.read(scale) } }
+  NewTray { grade, logged: @typed.read_unless_blank(scale) }
 }
 
 pub view SortDialog(address: Str, parcel: Parcel, number: Int, scale: Scale, on.close) {
@@ -20,11 +20,9 @@ pub view SortDialog(address: Str, parcel: Parcel, number: Int, scale: Scale, on.
   var sources: List<Int> = if @sorting.on_bench().size == 1 { @sorting.on_bench() } else { [] }
   var drafts: List<Draft> = [Draft { id: 0 }, Draft { id: 1 }]
   var next_id = 2
-  var problem: Text? = none
+  live form = form_state()
 
   fn code(tray: Int) -> Text { TrayId { parcel: number, tray }.code() }
-
-  fn refuse(reason: Str) { @problem = reason }
 
   fn choose(tray: Int, is_chosen: Bool) {
     @sources.retain(other => other != tray)
@@ -37,11 +35,11 @@ pub view SortDialog(address: Str, parcel: Parcel, number: Int, scale: Scale, on.
   }
 
   fn save() {
-    if @sources.is_empty() { return refuse("Tick the trays that you tipped out.") }
+    if @sources.is_empty() { return @form.refuse("Tick the trays that you tipped out.") }
     var filled = List<NewTray>()
     for at, draft in copy @drafts {
       tray = draft.read(scale) catch mistake {
-        return refuse("{code(@sorting.trays.size + at)}: {mistake.message()}")
+        return @form.refuse("{code(@sorting.trays.size + at)}: {mistake.message()}")
       }
 
       filled.push(tray)
@@ -50,7 +48,7 @@ pub view SortDialog(address: Str, parcel: Parcel, number: Int, scale: Scale, on.
     shifts.log(address, number, @seen, :sort(number, @sources.sorted(), filled)) catch refusal {
       // The sorter chooses again, from the trays as they are now.
       (@seen, @sources) = (parcel, [])
-      return refuse(refusal.message)
+      return @form.refuse(refusal.message)
     }
 
     on.close()
@@ -59,7 +57,7 @@ pub view SortDialog(address: Str, parcel: Parcel, number: Int, scale: Scale, on.
   <FormDialog
     title="Split or regroup {@sorting.reference}"
     accept="Log it"
-    problem={@problem}
+    problem={@form.problem}
     on.save={save()}
     on.close={on.close()}
   >

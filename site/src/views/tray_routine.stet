@@ -5,7 +5,7 @@ import ../rules/readings { Reader, TrayId, last_seal }
 import ../rules/shift { Shift }
 import ../rules/weighing { Weighing }
 import ../shifts
-import ./fields { Problem }
+import ./fields { Problem, form_state }
 import ./scene { Props, Scene }
 
 table Prompt | title: Str | question: Str           | unit: Str | button: Str {
@@ -33,22 +33,20 @@ fn instruction(step: Step, old_seal: Text?, is_doubted: Bool) -> Text {
 pub view TrayRoutine(address: Str, shift: Shift, tray: TrayId, by: Reader, drill: Drill?) {
   var step = Step.zero
   var typed = ""
-  var problem: Text? = none
+  live form = form_state(field_to_focus: "answer")
   live prompt = Prompt.all[routine.position(@step)]
   live sorting = shift.sortings()[tray.parcel]
   live grade = @sorting.trays[tray.tray].grade
   live pretend = drill?.contents(tray, shift.round, shift.scale_in_use())
 
-  fn go_to(next: Step) { (@step, @typed, @problem) = (next, "", none) }
-
-  fn refuse(reason: Str) {
-    @problem = reason
-    Window.focus("answer")
+  fn go_to(next: Step) {
+    (@step, @typed) = (next, "")
+    @form.forget_problem()
   }
 
   fn record(weighing: Weighing, seal: Str) {
     shifts.record(address, tray, shift.round, by, weighing, seal) catch refusal {
-      refuse(refusal.message)
+      @form.refuse(refusal.message)
     }
   }
 
@@ -57,7 +55,7 @@ pub view TrayRoutine(address: Str, shift: Shift, tray: TrayId, by: Reader, drill
       record(weighing, routine.read_seal(@typed))
     } else {
       next = @step.after(@typed, shift.scale_in_use()) catch mistake {
-        return refuse(mistake.message())
+        return @form.refuse(mistake.message())
       }
 
       go_to(next)
@@ -100,7 +98,7 @@ pub view TrayRoutine(address: Str, shift: Shift, tray: TrayId, by: Reader, drill
       />
       <span>{@prompt.unit}</span>
     </div>
-    <Problem message={@problem}/>
+    <Problem message={@form.problem}/>
     <div class="row">
       <button type="button" disabled={@step == :zero} on.click={go_to(@step.previous())}>
         "Back"
