@@ -35,7 +35,7 @@ pub fn Change.fate_text(self) -> Text {
 // A new scale may be all that changed, so then each side names its own.
 fn Change.figures_text(self, figures: Weighing) -> Text {
   if @fate is :replaced(now) and now.scale != @was.scale {
-    "{figures.text()} on a {figures.scale.show(figures.scale.step)} ct scale"
+    "{figures.text()} on a {figures.scale.step_text()} ct scale"
   } else {
     figures.text()
   }

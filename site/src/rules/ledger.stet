@@ -89,5 +89,5 @@ fn cells(shift: Shift, sorting: Sorting, id: TrayId, weighing: Weighing) -> List
 
 fn figure_cells(weighing: Weighing) -> List<Text> {
   scale = weighing.scale
-  ["{weighing.stones}", scale.show(weighing.weight), scale.show(scale.step)]
+  ["{weighing.stones}", scale.show(weighing.weight), scale.step_text()]
 }

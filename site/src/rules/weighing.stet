@@ -33,8 +33,7 @@ pub fn Mistake.message(self) -> Text {
       "Something was weighed, so there has to be a stone. Count again, or go back and weigh again."
     :not_a_weight => "Enter the weight in carats, such as 12.34."
     :not_zero => "The empty scale has to show 0. Zero it again, and enter what it shows."
-    :between_steps(scale) =>
-      "This scale reads in steps of {scale.show(scale.step)} ct. Read it again."
+    :between_steps(scale) => "This scale reads in steps of {scale.step_text()} ct. Read it again."
   }
 }
 
@@ -67,6 +66,8 @@ pub fn Scale.show(self, weight: Carats) -> Text {
   text = "{weight}"
   if @places == 2 { text.strip_suffix("0") else text } else { text }
 }
+
+pub fn Scale.step_text(self) -> Text { @show(@step) }
 
 pub fn Weighing.weight_text(self) -> Text { "{@scale.show(@weight)} ct" }
 

@@ -3,7 +3,7 @@ import fields
 import locale
 import extra/data_table { column }
 import ../rules/shift { Shift }
-import ./log_table { all_rows }
+import ./tables { all_rows }
 
 data Row {
   number: Int,

@@ -9,7 +9,7 @@ pub view ScaleField(label: Str, edit scale: Scale) {
     {label}
     <select value={edit @scale}>
       for choice in Scale.all {
-        <option value={choice.name}>"{choice.show(choice.step)} ct"</option>
+        <option value={choice.name}>"{choice.step_text()} ct"</option>
       }
     </select>
   </label>

@@ -2,8 +2,8 @@
 import ../rules/readings { TrayId }
 import ../rules/shift { Cause, Shift, Supervisor }
 import ../shifts
+import ./due_trays { DueTrays }
 import ./fields { Problem, ScaleField, TraysField, form_state }
-import ./recheck_notice { DueTrays }
 
 table headline(cause: Cause) -> Str {
   :referred => "Call a supervisor"
@@ -41,7 +41,7 @@ pub view HandOverForm(address: Str, shift: Shift, cause: Cause) {
     <form on.submit={begin()}>
       <ScaleField label="Supervisor's scale reads to" scale={edit @scale}/>
       <small class="muted">
-        "Your scale can't be coarser than the sorter's, which reads to {shift.scale.show(shift.scale.step)} ct."
+        "Your scale can't be coarser than the sorter's, which reads to {shift.scale.step_text()} ct."
       </small>
       <label>"Supervisor's name" <input autocomplete="off" value={edit @name}/></label>
       <Problem message={@form.problem}/>

@@ -1,4 +1,5 @@
 import locale
+import ../rules/readings { parcel_letter }
 import ../rules/shift { Shift }
 
 // The top of each of a shift's screens. Its children are that screen's buttons.
@@ -7,14 +8,16 @@ pub view ShiftHeading(title: Str, shift: Shift, children: view()) {
     <hgroup>
       <h1>{title}</h1>
       <p>
-        "{shift.sorter} · {locale.date_time(shift.started)} · scale reads to {shift.scale.show(shift.scale.step)} ct"
+        "{shift.sorter} · {locale.date_time(shift.started)} · scale reads to {shift.scale.step_text()} ct"
       </p>
       if shift.supervisor is some(supervisor) {
-        <p>
-          "Supervisor {supervisor.name} · scale reads to {supervisor.scale.show(supervisor.scale.step)} ct"
-        </p>
+        <p>"Supervisor {supervisor.name} · scale reads to {supervisor.scale.step_text()} ct"</p>
       }
     </hgroup>
     <div class="row buttons">children()</div>
   </header>
+}
+
+pub view ParcelHeading(number: Int, reference: Str) {
+  <h2>"Parcel {parcel_letter(number)} · {reference}"</h2>
 }

@@ -9,7 +9,7 @@ import ../rules/shift { LogEntry, Shift }
 import ../rules/wording
 import ../shifts
 import ./figures_dialogs { FiguresDialog, IssueDialog }
-import ./heading { ShiftHeading }
+import ./heading { ParcelHeading, ShiftHeading }
 import ./log_table { LogTable }
 import ./sort_dialog { SortDialog }
 import ./sorting_map { Mark, SortingMap }
@@ -71,7 +71,7 @@ view ParcelLog(address: Str, shift: Shift, parcel: Parcel, number: Int) {
 
   <section class="card stack">
     <header class="row">
-      <h2>"Parcel {@letter} · {parcel.sorting.reference}"</h2>
+      <ParcelHeading number={number} reference={parcel.sorting.reference}/>
       <div class="row end">
         if shift.can_withdraw(number) {
           <button

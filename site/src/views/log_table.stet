@@ -3,9 +3,7 @@ import icons { Icon }
 import extra/data_table { column }
 import ../rules/parcel { Parcel }
 import ../rules/readings { TrayId, codes }
-
-// A record is read and printed whole, so its tables have only one page.
-pub const all_rows = data_table.Query { page_size: 1_000_000 }
+import ./tables { all_rows }
 
 data Row { tray: Int, code: Text, grade: Text, from: Text, stones: Text, carats: Text, now: Text }
 pub Row is fields.Fields

@@ -4,12 +4,14 @@ import extra/data_table { column }
 import ../rules/balance { Balance, total_stones, total_weight }
 import ../rules/findings { ParcelFindings, Result }
 import ../rules/parcel { Parcel }
-import ../rules/readings { Reading, TrayId, codes, latest, parcel_letter }
+import ../rules/readings { Reading, TrayId, codes, latest }
 import ../rules/shift { Shift }
 import ../rules/weighing { Scale, Weighing }
 import ../rules/wording
-import ./log_table { LogTable, all_rows }
+import ./heading { ParcelHeading }
+import ./log_table { LogTable }
 import ./sorting_map { Mark, SortingMap }
+import ./tables { all_rows }
 
 pub view ParcelReport(shift: Shift, number: Int, found: ParcelFindings) {
   live taken = shift.shown_readings() else []
@@ -21,7 +23,7 @@ pub view ParcelReport(shift: Shift, number: Int, found: ParcelFindings) {
   parcel = found.parcel
 
   <section class="card stack parcel">
-    <h2>"Parcel {parcel_letter(number)} · {parcel.sorting.reference}"</h2>
+    <ParcelHeading number={number} reference={parcel.sorting.reference}/>
     if found.whole is some(whole) {
       <Totals whole={whole} scale={shift.scale}/>
     } else {

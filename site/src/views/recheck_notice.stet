@@ -1,7 +1,7 @@
 // Says which trays to recheck. It doesn't say whether the count or the weight is out, or which way.
 import icons { Icon }
-import ../rules/readings { last_seal }
 import ../rules/shift { Shift }
+import ./due_trays { DueTrays }
 
 pub view RecheckNotice(shift: Shift, on.begin) {
   <section class="card stack">
@@ -19,22 +19,4 @@ pub view RecheckNotice(shift: Shift, on.begin) {
       "Begin the recheck"
     </button>
   </section>
-}
-
-pub view DueTrays(shift: Shift) {
-  <ul class="list">
-    for tray in shift.due key tray {
-      <li>
-        <span class="code">{tray.code()}</span>
-        <div>
-          if last_seal(shift.sealings(), tray) is some(seal) {
-            " Seal {seal}"
-            if shift.doubted_seals.has(tray) { <strong>" is in doubt"</strong> }
-          } else {
-            " Not weighed back"
-          }
-        </div>
-      </li>
-    }
-  </ul>
 }

@@ -2,12 +2,11 @@
 import fields
 import icons { Icon }
 import extra/data_table { column }
-import ../rules/readings { parcel_letter }
 import ../rules/shift { Shift }
 import ../rules/tray_list { Figures, ParcelList, Total }
-import ./heading { ShiftHeading }
-import ./log_table { all_rows }
+import ./heading { ParcelHeading, ShiftHeading }
 import ./status_badge { StatusBadge }
+import ./tables { all_rows }
 
 // Where the list was opened from, which is where its way back leads.
 pub type Origin = shift | home
@@ -50,7 +49,7 @@ view ParcelTrays(shift: Shift, number: Int, reference: Str) {
   live listed = tray_list.of_parcel(shift, number)
 
   <section class="card stack">
-    <h2>"Parcel {parcel_letter(number)} · {reference}"</h2>
+    <ParcelHeading number={number} reference={reference}/>
     <Trays listed={@listed} reference={reference}/>
     <h3>"Totals"</h3>
     <Totals listed={@listed} reference={reference}/>

@@ -2,12 +2,12 @@
 // reading.
 import ../rules/map_layout
 import ../rules/practice { Drill }
-import ../rules/readings { TrayId, last_seal, parcel_letter }
+import ../rules/readings { TrayId, last_seal }
 import ../rules/shift { Shift, Stage }
 import ../rules/sorting { Sorting }
 import ../shifts
 import ./hand_over { HandOverForm }
-import ./heading { ShiftHeading }
+import ./heading { ParcelHeading, ShiftHeading }
 import ./recheck_notice { RecheckNotice }
 import ./sorting_map { Mark, SortingMap, card_id }
 import ./tray_list { TrayListLink }
@@ -89,7 +89,7 @@ pub view WeighBack(address: Str, shift: Shift, drill: Drill?, is_showing: Bool) 
       }
       <div class="stack maps">
         for number, sorting in shift.sortings() key number {
-          <h2>"Parcel {parcel_letter(number)} · {sorting.reference}"</h2>
+          <ParcelHeading number={number} reference={sorting.reference}/>
           <SortingMap
             sorting={sorting}
             number={number}
