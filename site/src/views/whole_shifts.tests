@@ -3,10 +3,25 @@ import test_tabs { BrowserTab, css, role }
 import ./cases { usual_shift }
 import ./steps {
   add_parcel, answer, break_off, correct, downloaded, issued, read_thrice, read_tray, read_trays,
-  rows, sign, sort, start_shift, stop, take_over, verdict,
+  recheck, rows, sign, sort, start_shift, stop, take_over, verdict,
 }
 
 with test_tabs
+
+test "the shift in README.md runs as it's shown" {
+  tab = issued("30", "20.00")
+  sort(tab, "A", ["A"], [("A1", "18", "12.23"), ("A2", "12", "7.77")])
+  sort(tab, "A", ["A1"], [("A3", "", ""), ("A4", "", "")])
+  tab.click("Begin weigh-back")
+  read_trays(tab, [("A2", "12", "7.78"), ("A3", "10", "7.00"), ("A4", "7", "4.81")])
+  expect tab.texts(css(".list .code")) == ["A3", "A4"]
+  recheck(tab, [("A3", "10", "7.00"), ("A4", "8", "5.23")], first_seal: 4)
+  expect verdict(tab) == ["Every stone is accounted for"] and rows(tab, ".readings").size == 5
+  expect rows(tab, ".parcel").filter(it => it.starts_with("Whole") or it.starts_with("A2")) == [
+    "Whole parcel | Weigh-back | 30 stones · 20.00 ct | 30 stones · 20.01 ct | 0 stones · +0.01 ct | ±0.020 ct from 4 weighings | Agrees",
+    "A2 | Weigh-back | 12 stones · 7.77 ct | 12 stones · 7.78 ct | 0 stones · +0.01 ct | ±0.010 ct from 2 weighings | Agrees",
+  ]
+}
 
 // Tray 3 comes only from tray 1, which had 2 stones of 2.00 ct, and tray 5 has the rest.
 fn add_mixed_parcel(tab: BrowserTab, letter: Str) {
