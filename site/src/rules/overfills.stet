@@ -226,7 +226,9 @@ fn fed_by(
 ) -> Overfill? {
   proved require is_entered_by_logged(parcel, upstream)
   proved require every tray in weighed { 0 <= tray < contents.size and contents[tray] is not none }
-  claim if result is some(found) { is_overfilled(parcel, contents, found) }
+  claim if result is some(found) {
+    is_overfilled(parcel, contents, found) and every tray in found.filled { weighed.has(tray) }
+  }
 
   sorting = parcel.sorting
   filled = filled_from(sorting, upstream, weighed)
