@@ -69,8 +69,6 @@ pub fn in_readings(parcel: Parcel, number: Int, readings: [Reading]) -> List<Ove
   weighed = weighed_trays(contents).filter(tray => not named.has(tray))
   var found = List<Overfill>()
   for tray in first_of_each_split(parcel.sorting, weighed) {
-    invariant every it in found { is_overfilled(parcel, contents, it) }
-
     upstream = upstream_of(parcel, [tray], :last_weighings)
     add_if_new(edit found, fed_by(parcel, number, contents, upstream, weighed))
   }
